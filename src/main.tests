@@ -1,0 +1,63 @@
+// These tests run the real main on a simulated network and clock.
+import json
+import server/scenarios { checkpoint, send_sigterm, write_bytes }
+
+fn with_server(scenario: fn()) {
+  scenarios.run(main, settings: ["--listen", "127.0.0.1:8090"], scenario)
+}
+
+// Sends a line on the named connection, and returns the lines that arrive within a second.
+fn send(connection: Str, line: Str) -> List<Text> {
+  write_bytes(connection, "{line}\n", 1s).bytes().utf8_lossy().lines().map(reply => copy reply)
+}
+
+fn open_line(id: Int, text: Str) -> Text {
+  json.object().put("id", id).put("call", "open").put("document", "d").text("text", text).finish()
+}
+
+test "an editor opens and closes a document that no other editor can reach" with scenarios {
+  with_server(() => {
+    expect send("a", open_line(1, "1. A clamp.\n2. (Canceled)\n3. A vise."))
+      == [`{"event":"done","id":1,"version":1,"claims":2}`]
+
+    close = `{"id":2,"call":"close","document":"d"}`
+    unknown =
+      `{"event":"error","id":2,"code":"unknown_document","message":"that document isn't open"}`
+    expect send("b", close) == [unknown]
+    expect send("a", close) == [`{"event":"done","id":2}`]
+    expect send("a", close) == [unknown]
+  })
+}
+
+test "a bad request is refused, and the connection carries on" with scenarios {
+  with_server(() => {
+    request = each(
+      `{"id":1,"call":"dance"}`,
+      `{"id":1,"call":"open","document":"d"}`,
+      `{"id":1,"call":"close","document":"d","colour":"red"}`,
+    )
+    expect send("a", request)[0].starts_with(`{"event":"error","id":1,"code":"bad_request"`)
+    expect send("a", open_line(2, "A clamp."))[0].contains(`"code":"unreadable"`)
+  })
+}
+
+test "a line with no id closes the connection" with scenarios {
+  with_server(() => {
+    line = each("hello", "[1]", `{"call":"close","document":"d"}`)
+    reply = write_bytes("a", "{line}\n{open_line(1, "1. A clamp.")}\n", 1s)
+    expect reply.bytes().utf8_lossy().lines() == [
+      `{"event":"error","code":"closing","message":"a request is a JSON object with an integer id"}`,
+    ]
+    expect reply.is_closed()
+  })
+}
+
+test "a shutdown doesn't wait for an idle editor" with scenarios {
+  with_server(() => {
+    _ = send("a", open_line(1, "1. A clamp."))
+    since = checkpoint()
+    send_sigterm()
+    expect since.exit_codes() == [0]
+    expect checkpoint().at - since.at < 1000
+  })
+}

@@ -1,0 +1,40 @@
+// The messages that pass between an editor and the server, each a line of JSON.
+import format
+import json { Json }
+
+pub type DocumentName = Text where 1 <= it.size <= 1024
+
+pub type Request = open(Open) | close(Close)
+pub Request is Json { tag = :member("call") }
+
+pub data Open { id: Int, document: DocumentName, text: Text }
+pub data Close { id: Int, document: DocumentName }
+
+// Each call's last event is `done` or `error`.
+pub type Event = done(Done) | error(Refusal)
+pub Event is Json { tag = :member("event") }
+
+pub data Done { version: Int? = none, claims: Int? = none }
+pub data Refusal { code: ErrorCode, message: Text }
+
+pub type ErrorCode = bad_request | unknown_document | unreadable | over_limit | closing
+
+// The id is none for an error that belongs to no call.
+data Reply is Json { id: Int?, event: format.Flat<Event> }
+
+pub fn line(id: Int?, take event: Event) -> Text {
+  json.encode(Reply { id, event: format.Flat(event) }) + "\n"
+}
+
+pub fn error_line(id: Int?, code: ErrorCode, message: Str) -> Text {
+  line(id, :error(Refusal { code, message }))
+}
+
+// A line is `foreign` if it has no id to answer, so that the peer may not be an editor at all.
+pub type Incoming = request(id: Int, request: Request) | invalid(id: Int, why: Text) | foreign
+
+pub fn read_request(bytes: [u8]) -> Incoming {
+  message = json.parse(bytes) catch _ { return :foreign }
+  id = message.at("id").as_int() else return :foreign
+  :request(id, message.root().decode_strict<Request>() catch e { return :invalid(id, "{e}") })
+}
