@@ -1,0 +1,154 @@
+// Finds where a claim's text refers to other claims.
+import ./source { Span, Unreadable, claim_number }
+import ./tokens { Token, is_attached, skip_words, span_of, text_at }
+
+pub const max_references = 256
+
+// Renumbering writes this in place of the number of a claim that's gone.
+pub const deleted_marker = "[deleted]"
+
+// The claim numbers from `first` to `last`, including both.
+pub data Range { first: Int, last: Int }
+
+pub type Target = numbers(Range) | any_preceding | any_following | marked_deleted
+
+// "claim 1 or 3 to 5" has two references, whose spans are "1" and "3 to 5". One that's in words,
+// such as "any preceding claim", spans all of its words.
+pub data Reference { span: Span, target: Target, is_in_words: Bool = false }
+
+const claim_words: List<Text> = ["claim", "claims"]
+const number_labels: List<Text> = ["no .", "nos .", "no", "numbers", "number", "#", "( s )", "("]
+const range_words: List<Text> = ["-", "to", "through", "thru", "~"]
+const separators: List<Text> = [",", "or", "and", "/", "&"]
+
+const earlier_words: List<Text> = [
+  "preceding", "previous", "foregoing", "above", "prior", "earlier", "aforementioned",
+]
+
+const later_words: List<Text> = ["following", "next", "subsequent", "succeeding", "later", "below"]
+
+// These are longest first, so that the first match is the whole opening.
+const openings: List<Text> = [
+  "one or more of the",
+  "at least one of the",
+  "any one of the",
+  "any of the",
+  "one of the",
+  "either of the",
+  "any one of",
+  "any of",
+  "any one",
+  "any",
+  "the",
+  "an",
+  "a",
+]
+
+const units: List<Text> = [
+  "%", "°", "percent", "wt", "vol", "mol", "ppm", "parts", "times", "degrees", "nm", "μm", "mm",
+  "cm", "m", "inches", "mg", "g", "kg", "ml", "l", "bar", "psi", "kpa", "mpa", "hz", "khz", "mhz",
+  "rpm", "v", "volts", "seconds", "minutes", "hours", "days",
+]
+
+// Returns the references in the text of claim `own`, in order.
+pub fn find(tokens: [Token], own: Int) -> List<Reference> fails Unreadable {
+  var found = List<Reference>(), at = 0
+  while at < tokens.size {
+    if not claim_words.has(tokens[at].text) {
+      at += 1
+    } else if read_list(tokens, at + 1, edit found) is some(end) {
+      at = end
+    } else {
+      if read_words(tokens, at, own) is some(reference) and not overlaps(found, reference) {
+        found.push(reference)
+      }
+
+      at += 1
+    }
+  }
+
+  if found.size > max_references {
+    fail Unreadable { message: "claim {own} has more than {max_references} references" }
+  }
+
+  found
+}
+
+fn overlaps(found: [Reference], next: Reference) -> Bool {
+  found.last() is some(last) and last.span.end > next.span.start
+}
+
+// Reads a list such as "1, 2 or 4 to 6", and returns the index after it.
+fn read_list(tokens: [Token], start: Int, edit found: List<Reference>) -> Int? fails Unreadable {
+  first = number_labels.filter_map(label => skip_words(tokens, start, label)).first() else start
+  var end = try read_item(tokens, first, edit found)
+  loop {
+    var next = end
+    while separators.has(text_at(tokens, next)) { next += 1 }
+    if next == end or is_quantity(tokens, next) { return end }
+    end = read_item(tokens, next, edit found) else return end
+  }
+}
+
+fn read_item(tokens: [Token], at: Int, edit found: List<Reference>) -> Int? fails Unreadable {
+  if skip_words(tokens, at, "[ deleted ]") is some(end) {
+    found.push(Reference { span: span_of(tokens, at, end), target: :marked_deleted })
+    return end
+  }
+
+  if not is_number(tokens, at) { return none }
+  last_at = find_range_end(tokens, at) else at
+  (one, other) = (claim_number(tokens[at].text), claim_number(tokens[last_at].text))
+  range = Range { first: min(one, other), last: max(one, other) }
+  found.push(Reference { span: span_of(tokens, at, last_at + 1), target: :numbers(range) })
+  last_at + 1
+}
+
+// If the number at `at` begins a range, returns the index of the number that ends it.
+fn find_range_end(tokens: [Token], at: Int) -> Int? {
+  if not range_words.has(text_at(tokens, at + 1)) { return none }
+  end = if text_at(tokens, at + 2) == "claim" { at + 3 } else { at + 2 }
+  if is_number(tokens, end) and not is_measure(tokens, end) { end } else { none }
+}
+
+fn is_number(tokens: [Token], at: Int) -> Bool { tokens.get(at)?.kind == :digits }
+
+// In "the alloy of claim 1, 5 to 10% of which is tin", the list ends at the comma.
+fn is_quantity(tokens: [Token], at: Int) -> Bool {
+  is_measure(tokens, at)
+    or (range_words.has(text_at(tokens, at + 1)) and is_measure(tokens, at + 2))
+}
+
+// Returns whether a number begins something like "100 degrees", "2.5" or "2-propanol".
+fn is_measure(tokens: [Token], at: Int) -> Bool {
+  if not is_number(tokens, at) { return false }
+  after = text_at(tokens, at + 1)
+  if units.has(after) { return true }
+  if not is_attached(tokens, at + 1) or not is_attached(tokens, at + 2) { return false }
+  (after == "." and is_number(tokens, at + 2)) or (after == "-" and tokens[at + 2].kind == :letters)
+}
+
+// Reads a reference such as "any preceding claim" or "the claim above", given where "claim" is.
+fn read_words(tokens: [Token], at: Int, own: Int) -> Reference? {
+  is_direction_after = text_at(tokens, at + 1) is "above" | "below"
+  (first, end) = if is_direction_after { (at, at + 2) } else { (at - 1, at + 1) }
+  direction = text_at(tokens, if is_direction_after { at + 1 } else { at - 1 })
+  is_earlier = earlier_words.has(direction)
+  if not is_earlier and not later_words.has(direction) { return none }
+
+  opening = openings.first_where(words => {
+    skip_words(tokens, first - words.words().count(), words) is not none
+  }) else ""
+
+  target: Target = if opening == "the" and tokens[at].text == "claim" {
+    neighbor = if is_earlier { own - 1 } else { own + 1 }
+    :numbers(Range { first: neighbor, last: neighbor })
+  } else if is_earlier {
+    :any_preceding
+  } else {
+    :any_following
+  }
+
+  span = span_of(tokens, first - opening.words().count(), end)
+  Reference { span, target, is_in_words: true }
+}

@@ -1,0 +1,58 @@
+// Describes each reference in the text of claim 7, as its own words and what they mean.
+fn found_in(text: Str) -> List<Text> {
+  find(tokens.split(text, Span { start: 0, end: text.size }), 7).map(reference => {
+    meaning = if reference.target is :numbers(range) {
+      "{range.first}..{range.last}"
+    } else {
+      "{reference.target}"
+    }
+
+    "{reference.span.text_in(text)} = {meaning}"
+  })
+}
+
+test "a single claim" {
+  expect found_in(
+    each("of claim 3, wherein", "Claim3.", "claim No. 3", "claim\n3wherein", "claim (3)")
+  ) == ["3 = 3..3"]
+  expect found_in("a claim form with 3 boxes, to reclaim 5") == []
+}
+
+test "lists of alternatives" {
+  list =
+    each("claim 1 or 2", "claim 1 or claim 2", "claims 1 and/or 2", "claims 1,2", "claims 1, or 2")
+  expect found_in("The clamp of {list}, wherein") == ["1 = 1..1", "2 = 2..2"]
+  expect found_in("claims 1, [deleted] or 4-6")
+    == ["1 = 1..1", "[deleted] = marked_deleted", "4-6 = 4..6"]
+}
+
+test "ranges" {
+  range = each("2 to 5", "2-5", "2 – 5", "2 through 5", "2 to claim 5", "5 to 2")
+  expect found_in("any one of claims {range} further comprising") == ["{range} = 2..5"]
+}
+
+test "a quantity after a reference isn't a claim" {
+  rest =
+    each(" to 100 degrees", " to 90°C", ", 5 to 10% being tin", " and 2-propanol", ", 2.5 cups")
+  expect found_in("heating the alloy of claim 1{rest}") == ["1 = 1..1"]
+}
+
+test "references in words" {
+  all = each(
+    "any preceding claim",
+    "any one of the previous claims",
+    "the foregoing claims",
+    "any claim above",
+  )
+  expect found_in("The clamp of {all}, wherein") == ["{all} = any_preceding"]
+  expect found_in("of the preceding claim") == ["the preceding claim = 6..6"]
+  expect found_in("of the next claim") == ["the next claim = 8..8"]
+  expect found_in("of any following claim") == ["any following claim = any_following"]
+  expect found_in("any of the preceding claims 1 to 3") == ["1 to 3 = 1..3"]
+}
+
+test "too many references, or too large a number, is refused" {
+  expect found_in("claim 1 or ".repeat(max_references)).size == max_references
+  expect found_in("claim 1 or ".repeat(max_references + 1)) fails Unreadable { .. }
+  expect found_in("claims 1 to 99999999999999999999") fails Unreadable { .. }
+}

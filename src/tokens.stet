@@ -1,0 +1,75 @@
+// Splits text into runs of letters, runs of digits and single marks.
+import unicode
+import ./source { Span }
+
+pub type Kind = letters | digits | mark
+
+// `text` is in lower case, with each accent spelled one way.
+pub data Token { kind: Kind, text: Text, span: Span }
+
+pub fn split(document: Str, within: Span) -> List<Token> {
+  var tokens = List<Token>(), start = within.start
+  while document[start..within.end].chars.first() is some(first) {
+    rest = document[start..within.end]
+    kind = kind_of(first)
+    size = match kind {
+      :letters => unicode.split_prefix_where(rest, continues_word).0.size
+      :digits => unicode.split_prefix_where(rest, c => c.is_digit()).0.size
+      :mark => first.utf8_size()
+    }
+
+    if not first.is_space() and not unicode.is_default_ignorable(first) {
+      tokens.push(Token {
+        kind,
+        text: spelling(rest[..size]),
+        span: Span { start, end: start + size },
+      })
+    }
+
+    start += size
+  }
+
+  tokens
+}
+
+fn kind_of(c: Char) -> Kind {
+  if c.is_digit() { :digits } else if unicode.is_letter(c) { :letters } else { :mark }
+}
+
+// Text from a word processor can have separate accents, and soft hyphens inside its words.
+fn continues_word(c: Char) -> Bool {
+  unicode.is_letter(c) or c is '\u{300}'..='\u{36f}' | '\u{ad}'
+}
+
+fn spelling(text: Str) -> Text {
+  if text.is_ascii() { return text.lower_ascii() }
+  match text {
+    "‐" | "‑" | "‒" | "–" | "—" | "−" => "-"
+    "’" => "'"
+    else => unicode.name_key(unicode.nfkc(text.replace("\u{ad}", "")))
+  }
+}
+
+// Returns the text of a token, or "" beyond either end.
+pub fn text_at(tokens: [Token], at: Int) -> Str { tokens.get(at)?.text else "" }
+
+// Returns whether the token at `at` follows the one before it with no space between.
+pub fn is_attached(tokens: [Token], at: Int) -> Bool {
+  0 < at < tokens.size and tokens[at - 1].span.end == tokens[at].span.start
+}
+
+// If the tokens from `at` on are the given words, returns the index after them.
+pub fn skip_words(tokens: [Token], at: Int, words: Str) -> Int? {
+  var next = at
+  for word in words.words() {
+    if text_at(tokens, next) != word { return none }
+    next += 1
+  }
+
+  next
+}
+
+// Returns the span from the token at `first` up to but not including the one at `end`.
+pub fn span_of(tokens: [Token], first: Int, end: Int) -> Span {
+  Span { start: tokens[first].span.start, end: tokens[end - 1].span.end }
+}
