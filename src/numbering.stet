@@ -1,0 +1,117 @@
+// Which claim numbers survive, and so what a reference points at and what's wrong with it.
+import ./references { Range }
+
+// The positions from `start` up to but not including `end`.
+pub data Run { start: Size, end: Size }
+
+// A number that no claim has counts as deleted, whether or not it's marked as canceled.
+pub type Problem = deleted_claim | own_claim | later_claim
+
+pub data BadNumbers { problem: Problem, range: Range }
+
+// The number of the claim at each position.
+pub type Numbering { pub readonly numbers: List<Int> }
+  claim every i in 0..@numbers.size {
+    every j in 0..i { @numbers[j] < @numbers[i] }
+  }
+
+// Returns none unless the numbers rise.
+pub fn Numbering.of(numbers: [Int]) -> Numbering? {
+  claim if result is some(numbering) { numbering.numbers == numbers }
+
+  for at in 0..numbers.size {
+    invariant every i in 0..at {
+      every j in 0..i { numbers[j] < numbers[i] }
+    }
+
+    if at > 0 and numbers[at - 1] >= numbers[at] { return none }
+  }
+
+  Numbering { numbers: copy numbers }
+}
+
+pub spec fn is_within(number: Int, range: Range) -> Bool { range.first <= number <= range.last }
+
+// Returns the positions of the surviving claims whose numbers are in the range.
+pub fn Numbering.positions(self, range: Range) -> Run {
+  claim result.start <= @numbers.size and result.end <= @numbers.size
+  claim every at in 0..@numbers.size {
+    (result.start <= at < result.end) == is_within(@numbers[at], range)
+  }
+
+  Run {
+    start: @numbers.partition_point(number => number < range.first),
+    end: @numbers.partition_point(number => number <= range.last),
+  }
+}
+
+pub fn Numbering.position_of(self, number: Int) -> Size? {
+  claim if result is some(at) {
+    at < @numbers.size and @numbers[at] == number
+  } else {
+    not @numbers.has(number)
+  }
+
+  run = @positions(Range { first: number, last: number })
+  if run.start < run.end { run.start } else { none }
+}
+
+// Returns the parts of the range that no surviving claim has.
+pub fn Numbering.gaps(self, range: Range) -> List<Range> {
+  claim every gap in result { gap.first <= gap.last }
+  claim every number: Int {
+    (any gap in result { is_within(number, gap) })
+      == (is_within(number, range) and not @numbers.has(number))
+  }
+
+  run = @positions(range)
+  var gaps = List<Range>(), next = range.first
+  for at in run.start..run.end {
+    invariant next == if at == run.start { range.first } else { @numbers[at - 1] + 1 }
+    invariant every number: Int {
+      (any gap in gaps { is_within(number, gap) })
+        == (range.first <= number < next and not @numbers.has(number))
+    }
+
+    if next < @numbers[at] { gaps.push(Range { first: next, last: @numbers[at] - 1 }) }
+    next = @numbers[at] + 1
+  }
+
+  if next <= range.last { gaps.push(Range { first: next, last: range.last }) }
+  gaps
+}
+
+pub spec fn reports(found: [BadNumbers], problem: Problem, number: Int) -> Bool {
+  any bad in found { bad.problem == problem and is_within(number, bad.range) }
+}
+
+// Returns what's wrong when claim `own` refers to a range of numbers.
+pub fn Numbering.bad_numbers(self, own: Int, range: Range) -> List<BadNumbers> {
+  claim every number: Int {
+    reports(result, :later_claim, number) == (is_within(number, range) and number > own)
+  }
+
+  claim every number: Int {
+    reports(result, :own_claim, number) == (is_within(number, range) and number == own)
+  }
+
+  claim every number: Int {
+    reports(result, :deleted_claim, number)
+      == (is_within(number, range) and number < own and not @numbers.has(number))
+  }
+
+  claim every bad in result { bad.range.first <= bad.range.last }
+
+  earlier = Range { first: range.first, last: min(range.last, own - 1) }
+  later = Range { first: max(range.first, own + 1), last: range.last }
+  var found = @gaps(earlier).map(gap => BadNumbers { problem: :deleted_claim, range: gap })
+  if range.first <= own <= range.last {
+    found.push(BadNumbers { problem: :own_claim, range: Range { first: own, last: own } })
+  }
+
+  if later.first <= later.last {
+    found.push(BadNumbers { problem: :later_claim, range: later })
+  }
+
+  found
+}
