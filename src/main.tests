@@ -61,3 +61,36 @@ test "a shutdown doesn't wait for an idle editor" with scenarios {
     expect checkpoint().at - since.at < 1000
   })
 }
+
+test "faults are streamed claim by claim" with scenarios {
+  with_server(() => {
+    _ = send("a", open_line(1, "1. A clamp.\n2. A clamp of claim 3."))
+    expect send("a", `{"id":2,"call":"check","document":"d"}`) == [
+      `{"event":"checked","id":2,"claim":1,"faults":0}`,
+      `{"event":"fault","id":2,"claim":2,"kind":"later_claim","at":{"start":32,"end":33,"text":"3"},`
+        + `"message":"refers to later claim 3","numbers":{"first":3,"last":3}}`,
+      `{"event":"checked","id":2,"claim":2,"faults":1}`,
+      `{"event":"done","id":2,"version":1,"claims":2,"faults":1}`,
+    ]
+  })
+}
+
+test "a short call overtakes a long one, which keeps the version that it began with"
+    with scenarios {
+  with_server(() => {
+    _ = send(
+      "a",
+      open_line(1, List.filled_by(300, at => "{at + 1}. A clamp of claim 999.\n").join("")),
+    )
+    requests = [
+      `{"id":2,"call":"check","document":"d"}`,
+      open_line(3, "1. A vise."),
+      `{"id":4,"call":"check","document":"d"}`,
+    ]
+    expect send("a", requests.join("\n")).filter(line => line.contains(`"done"`)) == [
+      `{"event":"done","id":3,"version":2,"claims":1}`,
+      `{"event":"done","id":4,"version":2,"claims":1,"faults":0}`,
+      `{"event":"done","id":2,"version":1,"claims":300,"faults":300}`,
+    ]
+  })
+}

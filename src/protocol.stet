@@ -1,23 +1,45 @@
 // The messages that pass between an editor and the server, each a line of JSON.
 import format
 import json { Json }
+import ./references { Range }
 
 pub type DocumentName = Text where 1 <= it.size <= 1024
 
-pub type Request = open(Open) | close(Close)
+pub type Request = open(Open) | close(Close) | check(Check)
 pub Request is Json { tag = :member("call") }
 
 pub data Open { id: Int, document: DocumentName, text: Text }
 pub data Close { id: Int, document: DocumentName }
+pub data Check { id: Int, document: DocumentName, claim: Int? = none }
 
 // Each call's last event is `done` or `error`.
-pub type Event = done(Done) | error(Refusal)
+pub type Event = fault(Fault) | checked(Checked) | done(Done) | error(Refusal)
 pub Event is Json { tag = :member("event") }
 
-pub data Done { version: Int? = none, claims: Int? = none }
+pub type FaultKind = deleted_claim | own_claim | later_claim | no_earlier_claim
+
+// Some of the document's text, and its offsets in bytes.
+pub data Excerpt { start: Int, end: Int, text: Text }
+
+pub data Fault {
+  claim: Int,
+  kind: FaultKind,
+  at: Excerpt,
+  message: Text,
+  numbers: Range? = none,  // The part of a reference that's at fault.
+}
+
+pub data Checked { claim: Int, faults: Int }
+pub data Done { version: Int? = none, claims: Int? = none, faults: Int? = none }
 pub data Refusal { code: ErrorCode, message: Text }
 
-pub type ErrorCode = bad_request | unknown_document | unreadable | over_limit | closing
+pub type ErrorCode =
+  | bad_request
+  | unknown_document
+  | unknown_claim
+  | unreadable
+  | over_limit
+  | closing
 
 // The id is none for an error that belongs to no call.
 data Reply is Json { id: Int?, event: format.Flat<Event> }

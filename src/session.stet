@@ -1,22 +1,77 @@
-// One editor's documents. Nothing is shared between connections, and nothing here waits.
+// One editor's documents and running calls. Nothing is shared between connections, and nothing here
+// waits: each call does its work in short steps, and the calls take turns.
+import ./check { Checker }
 import ./patent { Patent }
-import ./protocol { Done, Open, Refusal, Request }
+import ./protocol { Done, Event, Open, Refusal, Request }
 import ./source { Unreadable }
 
 pub const max_document_size = 1 << 20
 const max_documents = 64
 const max_held_size = 8 << 20
+const max_calls = 64
+
+// A batch of steps ends at either limit, so that new requests are soon read.
+const steps_per_batch = 32
+const bytes_per_batch = 32 << 10
 
 // Versions count the documents that a session has opened, so no two have the same one.
 type Document { version: Int, patent: Frozen<Patent> }
 
-pub type Session { documents: Map<Text, Document> = Map(), last_version: Int = 0 }
+type Job = check(Checker)
+
+// A call keeps the version that it began with, even if the document is replaced or closed.
+type Call { id: Int, document: Document, job: Job }
+
+pub type Session {
+  documents: Map<Text, Document> = Map(),
+  last_version: Int = 0,
+  calls: Deque<Call> = Deque(),
+}
 
 pub fn Session.new() -> Session { Session {} }
 
-// Returns the lines to send at once.
+pub fn Session.is_busy(self) -> Bool { not @calls.is_empty() }
+
+// Answers a request or starts a call for it, and returns the lines to send at once.
 pub fn Session.handle(edit self, id: Int, request: Request) -> Text {
+  if @is_running(id) { return id_in_use(id) }
   @try_request(id, request) catch refusal { protocol.line(id, :error(refusal)) }
+}
+
+// Answers a request that couldn't be read.
+pub fn Session.refuse(self, id: Int, why: Str) -> Text {
+  if @is_running(id) { id_in_use(id) } else { protocol.error_line(id, :bad_request, why) }
+}
+
+// Runs a batch of the calls' steps, and returns the lines that they made.
+pub fn Session.advance(edit self) -> Text {
+  var output = ""
+  for _ in 0..steps_per_batch {
+    var call = @calls.pop_front() else break
+    events = call.step()
+    for event in events { output.add(protocol.line(call.id, event)) }
+    if events.last() is not some(:done(_)) { @calls.push_back(call) }
+    if output.size >= bytes_per_batch { break }
+  }
+
+  output
+}
+
+fn Call.step(edit self) -> List<Event> {
+  patent = @document.patent
+  var events = match edit @job {
+    :check(checker) => checker.step(patent.value)
+  }
+
+  if edit events.last() is some(:done(done)) { done.version = @document.version }
+  events
+}
+
+fn Session.is_running(self, id: Int) -> Bool { @calls.any(call => call.id == id) }
+
+// This error has no id, or it would seem to end the call that's still running.
+fn id_in_use(id: Int) -> Text {
+  protocol.error_line(none, :bad_request, "the id {id} belongs to a call that's still running")
 }
 
 fn Session.try_request(edit self, id: Int, request: Request) -> Text fails Refusal {
@@ -26,7 +81,18 @@ fn Session.try_request(edit self, id: Int, request: Request) -> Text fails Refus
       if @documents.swap_remove(close.document) is none { fail unknown_document() }
       protocol.line(id, :done(Done {}))
     }
+    :check(check) => @start(id, check.document, patent => :check(Checker.new(patent, check)))
   }
+}
+
+// Returns no lines, since all of a call's events come from its steps.
+fn Session.start(edit self, id: Int, name: Str, new_job: fn(Patent) -> Job fails Refusal) -> Text
+    fails Refusal {
+  document = copy (@documents.get(name) else fail unknown_document())
+  if @calls.size == max_calls { fail over_limit("{max_calls} calls are running already") }
+  job = new_job(document.patent.value)
+  @calls.push_back(Call { id, document, job })
+  ""
 }
 
 fn Session.open(edit self, request: Open) -> Done fails Refusal {
@@ -51,8 +117,10 @@ fn Session.open(edit self, request: Open) -> Done fails Refusal {
   done
 }
 
+// Counts the text of the open documents, and of the old versions that calls still use.
 fn Session.held_size(self) -> Int {
-  @documents.values().sum(document => document.patent.text.size)
+  held = @documents.values() + @calls.map(call => call.document)
+  Map.of(held, document => (document.version, document.patent.text.size)).values().sum()
 }
 
 fn unknown_document() -> Refusal {

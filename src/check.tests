@@ -1,0 +1,47 @@
+pub fn events_of(text: Str, request: Check) -> List<Event> {
+  patent = Patent.parse(text)
+  var checker = Checker.new(patent, request), events = List<Event>()
+  while events.last() is not some(:done(_)) { events.append(checker.step(patent)) }
+  events
+}
+
+const whole: Check = Check { id: 1, document: "d" }
+
+fn faults_in(lines: [Str]) -> List<Text> {
+  events_of(lines.join("\n"), whole).filter_map(event => {
+    if event is :fault(fault) { "{fault.claim}: {fault.message}" } else { none }
+  })
+}
+
+test "references to later and deleted claims are reported" {
+  expect faults_in([
+    "1. A clamp of any preceding claim.",
+    "2. (Canceled)",
+    "3. A clamp of claim 2 or 5.",
+    "5. A clamp of claims 1 to 9.",
+    "7. A clamp of the preceding claim.",
+    "8. A clamp of any preceding claim, any following claim or claim [deleted].",
+  ])
+    == [
+      "1: no claim comes before this one",
+      "3: refers to deleted claim 2",
+      "3: refers to later claim 5",
+      "5: refers to deleted claim 2",
+      "5: refers to deleted claim 4",
+      "5: refers to itself",
+      "5: refers to later claims 6 to 9",
+      "7: refers to deleted claim 6",
+      "8: refers to the claims that come later",
+      "8: refers to a claim that was deleted",
+    ]
+}
+
+test "one claim can be checked by itself" {
+  text = "1. A clamp of claim 9.\n2. (Canceled)\n3. A clamp of claim 1."
+  expect events_of(text, Check { ..whole, claim: 3 })
+    == [:checked(Checked { claim: 3, faults: 0 }), :done(Done { claims: 1, faults: 0 })]
+  expect events_of(text, Check { ..whole, claim: each(2, 4, -1) }) fails Refusal {
+    code: :unknown_claim,
+    ..,
+  }
+}

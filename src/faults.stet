@@ -1,0 +1,45 @@
+// Puts faults into the words and fields that an editor shows.
+import ./numbering { BadNumbers }
+import ./patent { Claim, Patent }
+import ./protocol { Excerpt, Fault, FaultKind }
+import ./references { Range, Reference }
+import ./source { Span }
+
+pub fn excerpt(patent: Patent, span: Span) -> Excerpt {
+  Excerpt { start: span.start, end: span.end, text: span.text_in(patent.text) }
+}
+
+pub fn of_reference(patent: Patent, position: Size, reference: Reference) -> List<Fault> {
+  owner = patent.claims[position]
+  (kind, message): (FaultKind, Str) = match reference.target {
+    :numbers(range) => {
+      return patent.numbering.bad_numbers(owner.number, range)
+        .map(bad => of_numbers(patent, owner, reference, bad))
+    }
+    :any_preceding if position > 0 => return []
+    :any_preceding => (:no_earlier_claim, "no claim comes before this one")
+    :any_following => (:later_claim, "refers to the claims that come later")
+    :marked_deleted => (:deleted_claim, "refers to a claim that was deleted")
+  }
+
+  [Fault { claim: owner.number, kind, at: excerpt(patent, reference.span), message }]
+}
+
+pub fn of_numbers(patent: Patent, owner: Claim, reference: Reference, bad: BadNumbers) -> Fault {
+  (kind, message): (FaultKind, Text) = match bad.problem {
+    :deleted_claim => (:deleted_claim, "refers to deleted {name_claims(bad.range)}")
+    :own_claim => (:own_claim, "refers to itself")
+    :later_claim => (:later_claim, "refers to later {name_claims(bad.range)}")
+  }
+
+  at = excerpt(patent, reference.span)
+  Fault { claim: owner.number, kind, at, message, numbers: bad.range }
+}
+
+fn name_claims(range: Range) -> Text {
+  if range.first == range.last {
+    "claim {range.first}"
+  } else {
+    "claims {range.first} to {range.last}"
+  }
+}
