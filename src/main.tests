@@ -1,5 +1,6 @@
 // These tests run the real main on a simulated network and clock.
 import json
+import tasks
 import server/scenarios { checkpoint, send_sigterm, write_bytes }
 
 fn with_server(scenario: fn()) {
@@ -92,5 +93,45 @@ test "a short call overtakes a long one, which keeps the version that it began w
       `{"event":"done","id":4,"version":2,"claims":1,"faults":0}`,
       `{"event":"done","id":2,"version":1,"claims":300,"faults":300}`,
     ]
+  })
+}
+
+test "a call whose editor isn't reading can be canceled, and doesn't hold up others"
+    with scenarios {
+  with_server(() => {
+    _ = send(
+      "a",
+      open_line(1, List.filled_by(3000, at => "{at + 1}. A clamp of claim 0.\n").join("")),
+    )
+    begun = write_bytes("a", `{"id":2,"call":"check","document":"d"}` + "\n", 0s)
+    expect send("b", open_line(1, "1. A vise.")).size == 1
+
+    rest = write_bytes("a", `{"id":3,"call":"cancel","target":2}` + "\n", 1s)
+    expect (begun.bytes() + rest.bytes()).utf8_lossy().lines().last_items(2) == [
+      `{"event":"error","id":2,"code":"canceled","message":"the call was canceled"}`,
+      `{"event":"done","id":3}`,
+    ]
+  })
+}
+
+test "calls go on while the next request is only partly sent" with scenarios {
+  with_server(() => {
+    _ = send("a", open_line(1, List.filled_by(300, at => "{at + 1}. A clamp.\n").join("")))
+    reply =
+      write_bytes("a", `{"id":2,"call":"check","document":"d"}` + "\n" + `{"id":3,"call":`, 1s)
+    expect reply.bytes().utf8_lossy().lines().size == 301
+    expect send("a", `"close","document":"d"}`) == [`{"event":"done","id":3}`]
+  })
+}
+
+test "editors that work at once under one document name each get their own faults" with scenarios {
+  with_server(() => {
+    last_lines = simulate(only: [], () => tasks.map_index(3, editor => {
+      opening = open_line(1, "1. A clamp" + " of claim 2".repeat(editor))
+      send("editor-{editor}", opening + "\n" + `{"id":2,"call":"check","document":"d"}`).last()
+        else ""
+    }))
+
+    expect last_lines.map(line => json.parse(line).at("faults").int()) == [0, 1, 2]
   })
 }

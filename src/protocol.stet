@@ -5,12 +5,13 @@ import ./references { Range }
 
 pub type DocumentName = Text where 1 <= it.size <= 1024
 
-pub type Request = open(Open) | close(Close) | check(Check)
+pub type Request = open(Open) | close(Close) | check(Check) | cancel(Cancel)
 pub Request is Json { tag = :member("call") }
 
 pub data Open { id: Int, document: DocumentName, text: Text }
 pub data Close { id: Int, document: DocumentName }
 pub data Check { id: Int, document: DocumentName, claim: Int? = none }
+pub data Cancel { id: Int, target: Int }
 
 // Each call's last event is `done` or `error`.
 pub type Event = fault(Fault) | checked(Checked) | done(Done) | error(Refusal)
@@ -39,6 +40,7 @@ pub type ErrorCode =
   | unknown_claim
   | unreadable
   | over_limit
+  | canceled
   | closing
 
 // The id is none for an error that belongs to no call.

@@ -82,6 +82,7 @@ fn Session.try_request(edit self, id: Int, request: Request) -> Text fails Refus
       protocol.line(id, :done(Done {}))
     }
     :check(check) => @start(id, check.document, patent => :check(Checker.new(patent, check)))
+    :cancel(cancel) => @cancel(cancel.target) + protocol.line(id, :done(Done {}))
   }
 }
 
@@ -93,6 +94,13 @@ fn Session.start(edit self, id: Int, name: Str, new_job: fn(Patent) -> Job fails
   job = new_job(document.patent.value)
   @calls.push_back(Call { id, document, job })
   ""
+}
+
+// Returns the call's last line. It's no error if the call has ended, since the editor can't know.
+fn Session.cancel(edit self, target: Int) -> Text {
+  if not @is_running(target) { return "" }
+  @calls.retain(call => call.id != target)
+  protocol.error_line(target, :canceled, "the call was canceled")
 }
 
 fn Session.open(edit self, request: Open) -> Done fails Refusal {

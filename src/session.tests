@@ -1,0 +1,114 @@
+import json
+import ./protocol { Cancel, Check, Close }
+
+fn Session.open_text(edit self, name: Str, text: Str) -> Text {
+  @handle(0, :open(Open { id: 0, document: name, text }))
+}
+
+fn Session.start_check(edit self, id: Int, name: Str) -> Text {
+  @handle(id, :check(Check { id, document: name }))
+}
+
+fn Session.finish(edit self) -> Text {
+  var output = ""
+  while @is_busy() { output.add(@advance()) }
+  output
+}
+
+fn faulty_claims(count: Size) -> Text {
+  List.filled_by(count, at => "{at + 1}. A clamp of claim 0.\n").join("")
+}
+
+test "a running call's id can't be used again" {
+  var session = Session.new()
+  _ = session.open_text("d", "1. A clamp.")
+  expect session.start_check(1, "d") == ""
+  expect session.start_check(1, "d") == id_in_use(1)
+  expect session.refuse(1, "bad") == id_in_use(1)
+  expect session.finish().count(`"done"`) == 1
+  expect session.start_check(1, "d") == ""
+}
+
+test "a refused text closes the document that it was to replace" {
+  var session = Session.new()
+  _ = session.open_text("d", "1. A clamp.")
+  expect session.open_text("d", each("", "x".repeat(max_document_size + 1))).contains(`"error"`)
+  expect session.start_check(1, "d").contains("unknown_document")
+}
+
+test "calls and documents are limited" {
+  var session = Session.new()
+  for at in 0..max_documents {
+    expect session.open_text("d{at}", "1. A clamp.").contains(`"done"`)
+  }
+
+  expect session.open_text("another", "1. A clamp.").contains("over_limit")
+  expect session.open_text("d0", "1. A vise.").contains(`"done"`)
+
+  for id in 1..=max_calls { expect session.start_check(id, "d0") == "" }
+  expect session.start_check(99, "d0").contains("over_limit")
+}
+
+test "old versions count toward the limit on text until their calls end" {
+  var session = Session.new()
+  largest = " ".repeat(max_document_size - 5) + "\n1. A"
+  for version in 1..=max_held_size / max_document_size {
+    expect session.open_text("d", largest).contains(`"done"`)
+    expect session.start_check(version, "d") + session.start_check(-version, "d") == ""
+  }
+
+  expect session.open_text("d", largest).contains("over_limit")
+  _ = session.finish()
+  expect session.open_text("d", largest).contains(`"done"`)
+}
+
+type ClaimCount = Int where 1 <= it <= 40
+type Action = open(ClaimCount) | close | check | cancel(back: u8) | advance
+
+test "each call ends once, and sends what it would have sent alone" (actions: List<Action>) {
+  var session = Session.new(), output = "", expected = Map<Int, Text>(), canceled = Set<Int>()
+  var text: Text? = none
+  taken = actions.first_items(max_calls)
+  for id, action in taken {
+    output.add(match action {
+      :open(count) => {
+        text = faulty_claims(count)
+        session.handle(id, :open(Open { id, document: "d", text: faulty_claims(count) }))
+      }
+      :close => {
+        text = none
+        session.handle(id, :close(Close { id, document: "d" }))
+      }
+      :check => {
+        if text is some(current) {
+          var alone = Session { last_version: session.last_version - 1 }
+          _ = alone.open_text("d", current)
+          expected[id] = alone.start_check(id, "d") + alone.finish()
+        }
+
+        session.start_check(id, "d")
+      }
+      :cancel(back) => {
+        canceled.add(id - back)
+        session.handle(id, :cancel(Cancel { id, target: id - back }))
+      }
+      :advance => session.advance()
+    })
+  }
+
+  output.add(session.finish())
+  by_id = output.lines().group_by(line => json.parse(line).at("id").int())
+  for id, action in taken {
+    if action is :advance { continue }
+    lines = by_id.get(id) else panic("call {id} had no answer")
+    expect lines.find_where(line => line.contains(`"done"`) or line.contains(`"error"`))
+      == lines.size - 1
+
+    alone = (expected.get(id) else continue).lines()
+    if canceled.has(id) and lines[lines.size - 1].contains(`"canceled"`) {
+      expect lines[..lines.size - 1] == alone[..lines.size - 1]
+    } else {
+      expect lines == alone
+    }
+  }
+}
