@@ -1,0 +1,159 @@
+// Which claims build on which, and whether every chain of them introduces a phrase.
+//
+// Claims are named by position. A chain starts at the claim in question and goes from each claim to
+// one of its parents. Their number can double with each claim, so nothing here lists them all.
+import ./numbering { Run }
+
+// A chain may end at a claim that `is_root`: one that refers to no other, or that has a faulty
+// reference as one of its alternatives.
+pub data Node { parents: List<Run>, is_root: Bool }
+
+pub type Graph { pub readonly nodes: List<Node> = [] }
+  // A claim only builds on earlier ones, and every chain has somewhere to end.
+  claim every at in 0..@nodes.size { fits(@nodes[at], at) }
+
+pub spec fn fits(node: Node, at: Int) -> Bool {
+  (node.is_root or node.parents.size > 0)
+    and every run in node.parents { run.start < run.end <= at }
+}
+
+pub fn Graph.new() -> Graph { Graph {} }
+
+pub fn Graph.add(edit self, take node: Node) {
+  require node.is_root or node.parents.size > 0
+  require node.parents.all(run => run.start < run.end <= @nodes.size)
+  claim @nodes == old @nodes + [node]
+
+  @nodes.push(node)
+}
+
+pub spec fn builds_on(node: Node, parent: Int) -> Bool {
+  any run in node.parents { run.start <= parent < run.end }
+}
+
+pub spec fn is_chain(nodes: [Node], from: Int, chain: [Size]) -> Bool {
+  chain.size > 0
+    and chain[0] == from
+    and (every at in chain { at < nodes.size })
+    and (every i in 1..chain.size { builds_on(nodes[chain[i - 1]], chain[i]) })
+    and nodes[chain[chain.size - 1]].is_root
+}
+
+pub spec fn has_introduction(chain: [Size], introduces: [Bool]) -> Bool {
+  any at in chain { at < introduces.size and introduces[at] }
+}
+
+// One chain that lacks a phrase, and each parent that has such a chain.
+pub data Gap { chain: List<Size>, parents: List<Size> }
+
+// `introduces` says which claims introduce the phrase, up to and including the one at `from`.
+// Returns none if every chain does.
+pub fn Graph.find_gap(self, from: Size, introduces: [Bool]) -> Gap? {
+  require introduces.size == from + 1 and from < @nodes.size
+  claim if result is none {
+    every chain: List<Size> {
+      if is_chain(@nodes, from, chain) { has_introduction(chain, introduces) }
+    }
+  }
+
+  claim if result is some(gap) {
+    is_chain(@nodes, from, gap.chain) and not has_introduction(gap.chain, introduces)
+  }
+
+  lacking = @find_lacking(introduces)
+  if lacking.last() != from {
+    prove every chain: List<Size> {
+      if is_chain(@nodes, from, chain) { has_introduction(chain, introduces) }
+    } by {
+      bare_chain_is_lacking(self, introduces, lacking, from, chain)
+    }
+
+    return none
+  }
+
+  var chain: List<Size> = [from], at = from
+  while lacking_parent(@nodes[at], lacking) is some(parent) {
+    invariant chain.size > 0 and chain[0] == from and chain[chain.size - 1] == at
+    invariant every link in chain { lacking.has(link) }
+    invariant every i in 1..chain.size { builds_on(@nodes[chain[i - 1]], chain[i]) }
+
+    chain.push(parent)
+    at = parent
+  }
+
+  Gap { chain, parents: lacking.filter(parent => @nodes[from].has_parent(parent)) }
+}
+
+fn Node.has_parent(self, at: Size) -> Bool { @parents.any(run => run.start <= at < run.end) }
+
+spec fn rises(positions: [Size]) -> Bool {
+  every i in 0..positions.size {
+    every j in 0..i { positions[j] < positions[i] }
+  }
+}
+
+// A claim lacks a phrase if it doesn't introduce it, and is a root or has a parent that lacks it.
+spec fn lists_lacking(nodes: [Node], introduces: [Bool], lacking: [Size], end: Int) -> Bool {
+  end <= nodes.size
+    and end <= introduces.size
+    and (every at in lacking { at < end })
+    and every at in 0..end {
+      lacking.has(at)
+        == (not introduces[at]
+          and (nodes[at].is_root or any parent in lacking { builds_on(nodes[at], parent) }))
+    }
+}
+
+// Returns the claims that have a chain with no introduction, in order.
+fn Graph.find_lacking(self, introduces: [Bool]) -> List<Size> {
+  require introduces.size <= @nodes.size
+  claim rises(result) and lists_lacking(@nodes, introduces, result, introduces.size)
+
+  var lacking = List<Size>()
+  for at in 0..introduces.size {
+    invariant rises(lacking) and lists_lacking(@nodes, introduces, lacking, at)
+
+    node = @nodes[at]
+    if not introduces[at] and (node.is_root or lacking_parent(node, lacking) is not none) {
+      lacking.push(at)
+    }
+  }
+
+  lacking
+}
+
+// This takes the earliest parent in a run, which tends to give the shortest chain.
+fn lacking_parent(node: Node, lacking: [Size]) -> Size? {
+  proved require rises(lacking)
+  claim if result is some(parent) {
+    lacking.has(parent) and builds_on(node, parent)
+  } else {
+    every parent in lacking { not builds_on(node, parent) }
+  }
+
+  for run in node.parents {
+    if lacking.get(lacking.partition_point(at => at < run.start)) is some(parent)
+        and parent < run.end {
+      return parent
+    }
+  }
+
+  none
+}
+
+proof fn bare_chain_is_lacking(
+  graph: Graph,
+  introduces: [Bool],
+  lacking: [Size],
+  from: Size,
+  chain: [Size],
+) {
+  require lists_lacking(graph.nodes, introduces, lacking, introduces.size), from < introduces.size
+  claim if is_chain(graph.nodes, from, chain) and not has_introduction(chain, introduces) {
+    lacking.has(from)
+  }
+
+  if is_chain(graph.nodes, from, chain) and chain.size > 1 {
+    bare_chain_is_lacking(graph, introduces, lacking, chain[1], chain[1..])
+  }
+}
