@@ -1,0 +1,80 @@
+// Joins tokens into words such as "o-ring" and "co2", and finds where a noun phrase ends.
+import ./english { Class, can_be_verb, class_of, is_mass_noun }
+import ./source { Span }
+import ./tokens { Token, is_attached, span_of }
+
+pub data Word { text: Text, class: Class, span: Span }
+
+pub fn join(tokens: [Token]) -> List<Word> {
+  var words = List<Word>(), start = 0
+  while start < tokens.size {
+    var end = start + 1
+    while tokens[start].kind != :mark and continues_word(tokens, end) { end += 1 }
+    text = tokens[start..end].map(token => token.text[..]).join("")
+    class: Class = if tokens[start].kind == :mark and text != "'" { :mark } else { class_of(text) }
+    words.push(Word { text, class, span: span_of(tokens, start, end) })
+    start = end
+  }
+
+  words
+}
+
+fn continues_word(tokens: [Token], at: Int) -> Bool {
+  if not is_attached(tokens, at) { return false }
+  if tokens[at].kind != :mark { return true }
+  if not is_attached(tokens, at + 1) or tokens[at + 1].kind == :mark { return false }
+  tokens[at].text is "-" | "/" or (tokens[at].text == "." and tokens[at - 1].kind == :digits)
+}
+
+// Beyond either end, the text acts as a punctuation mark.
+pub fn class_at(words: [Word], at: Int) -> Class { words.get(at)?.class else :mark }
+
+pub fn word_at(words: [Word], at: Int) -> Str { words.get(at)?.text else "" }
+
+// Returns the end of the noun phrase that begins at `start`, which is `start` if none does.
+// `is_singular` says that it follows "a", so that a word ending in s has to be a verb.
+pub fn phrase_end(words: [Word], start: Int, is_singular: Bool) -> Int {
+  if not class_at(words, start).is_content() { return start }
+  var end = start + 1
+  while class_at(words, end).is_content() and not begins_predicate(words, end, is_singular) {
+    end += 1
+  }
+
+  end
+}
+
+// Returns whether a word says something about the phrase before it, and so isn't part of its name.
+fn begins_predicate(words: [Word], at: Int, is_singular: Bool) -> Bool {
+  before = words[at - 1].class
+  if before is :modifier | :adverb | :participle { return false }  // The noun is yet to come.
+  if before == :plural { return true }
+
+  word = words[at]
+  next = class_at(words, at + 1)
+  match word.class {
+    :adverb => true
+    :participle => next is not :noun | :plural | :gerund  // But see "a spring loaded pin".
+    :gerund => is_action(words, at, is_singular)
+    :plural => is_singular or is_third_person(words, at)
+    else => next.is_determiner() and can_be_verb(word.text)
+  }
+}
+
+// Tells "a sensor measuring light" from "a light measuring unit" and "a wall paneling".
+fn is_action(words: [Word], at: Int, is_singular: Bool) -> Bool {
+  match class_at(words, at + 1) {
+    :mark | :auxiliary | :verb => false
+    :noun => is_mass_noun(words[at + 1].text)
+    :plural => is_singular
+    else => true
+  }
+}
+
+// Tells "the spring presses on the lever" from "the spring clips are steel".
+fn is_third_person(words: [Word], at: Int) -> Bool {
+  match class_at(words, at + 1) {
+    :definite | :indefinite | :determiner | :noun | :plural | :modifier => true
+    :auxiliary | :verb | :participle | :gerund => false
+    else => can_be_verb(words[at].text) and word_at(words, at + 1) != "of"
+  }
+}
