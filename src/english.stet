@@ -70,7 +70,7 @@ const listed_words: List<(Class, Text)> = [
   (
     :connective,
     """
-      also apart away because further if it itself not once only so that then they them thereby
+      also apart away because further if it itself least not once only so that then they them thereby
       therebetween therefor therefrom therein thereof thereon therethrough thereto therewith thus
       together unless when where whereby wherein whereas whether which while
       """,

@@ -1,0 +1,176 @@
+// Finds the phrases that a claim introduces ("a spring") and those that it uses ("the spring").
+// This looks at one claim alone, so a phrase has the same name in every chain.
+import ./english { plural, singular }
+import ./source { Span }
+import ./words { Word, class_at, phrase_end, word_at }
+
+pub type Role = introduction | use
+
+// Two mentions are of the same thing if their names are equal. A phrase can make several mentions.
+pub data Mention { role: Role, name: Text, span: Span }
+
+// A noun phrase, apart from its article. `end` is the index of the word after it.
+type Phrase { names: List<Text>, end: Int, is_any_number: Bool }
+
+const collectives: List<Text> = ["plurality", "pair", "set", "series", "array"]
+
+// These are set expressions, such as "the steps of", which don't point back at anything.
+const idioms: List<Text> = ["other", "like", "former", "latter", "art", "prior art"]
+
+const idioms_before_of: List<Text> = [
+  "step", "steps", "range", "form", "presence", "absence", "case", "basis", "order", "first",
+  "second",
+]
+
+const idiom_starts: List<Text> = ["same", "following", "preceding", "foregoing"]
+
+// Returns a claim's mentions in the order of its text.
+pub fn find(words: [Word]) -> List<Mention> {
+  var mentions = List<Mention>(), at = 0, last_end: Int? = none, was_use = false
+  while at < words.size {
+    class = words[at].class
+
+    // A content word right after a phrase is its verb, as in "the lever moves".
+    can_begin = class.is_determiner() or class == :number or (class.is_content() and at != last_end)
+    if not can_begin {
+      at += 1
+      continue
+    }
+
+    start = if class.is_determiner() { at + 1 } else { at }
+    phrase = read_phrase(words, start, class)
+    names = match class {
+      :definite => phrase.names.filter(name => not is_idiom(words, name, phrase.end))
+      :determiner => []
+      :indefinite | :number => introduced_names(phrase, words[at].text)
+      // In "the spring and lever", the article covers both, so the lever isn't new.
+      _ if class_at(words, at - 1) == :conjunction and last_end == at - 1 and was_use => []
+      else => bare_names(words, at, phrase)
+    }
+
+    role: Role = if class == :definite { :use } else { :introduction }
+    for name in names {
+      span = Span { start: words[at].span.start, end: words[phrase.end - 1].span.end }
+      mentions.push(Mention { role, name, span })
+    }
+
+    last_end = phrase.end
+    was_use = role == :use
+    at = max(phrase.end, at + 1)
+  }
+
+  mentions
+}
+
+// `opening` is the class of the article, or of the first word if there's none.
+fn read_phrase(words: [Word], after_article: Int, opening: english.Class) -> Phrase {
+  var start = after_article, is_any_number = false
+  if opening == :definite {
+    if word_at(words, start) == "said" { start += 1 }
+    if collectives.has(word_at(words, start))
+        and word_at(words, start + 1) == "of"
+        and class_at(words, start + 2).is_content() {
+      start += 2
+    }
+  }
+
+  if word_at(words, start) == "at" and word_at(words, start + 1) == "least" { start += 2 }
+  if class_at(words, start) == :number and not is_figure(words, start) {
+    has_or_more = word_at(words, start + 1) == "or" and word_at(words, start + 2) == "more"
+    is_any_number =
+      word_at(words, start) == "one" and (has_or_more or word_at(words, start - 1) == "least")
+    start += if has_or_more { 3 } else { 1 }
+  }
+
+  is_singular = opening == :indefinite
+  if read_series(words, start, is_singular) is some(series) { return series }
+
+  // After an article, a figure is part of the name ("a 5 mm gap"), and a verb is ("a send queue").
+  is_odd_start = opening.is_determiner()
+    and opening != :determiner
+    and (is_figure(words, start) or class_at(words, start) == :verb)
+  end = phrase_end(words, if is_odd_start { start + 1 } else { start }, is_singular)
+  Phrase { names: if end > start { [name_of(words[start..end])] } else { [] }, end, is_any_number }
+}
+
+fn is_figure(words: [Word], at: Int) -> Bool {
+  class_at(words, at) == :number and words[at].text[0].is_digit()
+}
+
+// Reads "first and second springs" as a first spring and a second spring.
+fn read_series(words: [Word], start: Int, is_singular: Bool) -> Phrase? {
+  var modifiers = List<Text>(), at = start, is_last = false
+  loop {
+    if class_at(words, at) != :modifier or modifiers.has(words[at].text) { return none }
+    modifiers.push(words[at].text)
+    at += 1
+    if is_last { break }
+
+    has_comma = word_at(words, at) == ","
+    if has_comma { at += 1 }
+    is_last = class_at(words, at) == :conjunction
+    if is_last { at += 1 } else if not has_comma { return none }
+
+    // As in "a first and a second spring". A different kind of article begins another phrase.
+    if class_at(words, at).is_determiner() and class_at(words, at) == class_at(words, start - 1) {
+      at += 1
+    }
+  }
+
+  end = phrase_end(words, at - 1, is_singular)
+  if end == at { return none }
+  thing = with_last_word(name_of(words[at..end]), singular)
+  Phrase { names: modifiers.map(modifier => "{modifier} {thing}"), end, is_any_number: false }
+}
+
+fn introduced_names(phrase: Phrase, first_word: Str) -> List<Text> {
+  phrase.names.flat_map(name => {
+    one = with_last_word(name, singular)
+    if phrase.is_any_number {
+      [one, if one == name { with_last_word(name, plural) } else { name }]
+    } else if first_word == "another" {
+      [name, "other {name}"]
+    } else {
+      [name]
+    }
+  })
+}
+
+// A phrase with no article can be new too, as in "comprising springs" or "made of steel".
+fn bare_names(words: [Word], start: Int, phrase: Phrase) -> List<Text> {
+  before = class_at(words, start - 1)
+  if phrase.end == start or before == :auxiliary { return [] }
+
+  // This leaves out the likes of "in contact" and "at rest".
+  last = words[phrase.end - 1]
+  if before == :preposition
+      and last.class != :plural
+      and not english.is_mass_noun(last.text)
+      and word_at(words, start - 1) is not "of" | "with" | "from" | "for" {
+    return []
+  }
+
+  // In "receiving data" and "to hold sheets", the first word is a verb.
+  may_be_verb =
+    before != :verb and (words[start].class == :gerund or word_at(words, start - 1) == "to")
+  if may_be_verb and phrase.end > start + 1 {
+    return phrase.names + [name_of(words[start + 1..phrase.end])]
+  }
+
+  copy phrase.names
+}
+
+fn is_idiom(words: [Word], name: Str, end: Int) -> Bool {
+  next = word_at(words, end)
+  idioms.has(name)
+    or idiom_starts.any(start => name == start or name.starts_with("{start} "))
+    or (next == "of" and idioms_before_of.has(name))
+    or (next == "consisting" and name == "group")
+}
+
+fn name_of(words: [Word]) -> Text { words.map(word => word.text[..]).join(" ").replace("-", " ") }
+
+fn with_last_word(name: Str, change: fn(Str) -> Text) -> Text {
+  (start, last) = name.cut_last(' ')
+  if last is some(word) { "{start} {change(word)}" } else { change(name) }
+}

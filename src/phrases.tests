@@ -1,0 +1,51 @@
+import ./tokens
+
+fn mentions_in(text: Str) -> List<Mention> {
+  find(words.join(tokens.split(text, Span { start: 0, end: text.size })))
+}
+
+// Writes an introduction as +name, and a use as ?name.
+fn summary(text: Str) -> Text {
+  mentions_in(text).map(each => (if each.role == :use { "?" } else { "+" }) + each.name).join(", ")
+}
+
+test "articles tell an introduction from a use" {
+  expect summary("A clamp comprising a spring, wherein the spring biases said Lever.")
+    == "+clamp, +spring, ?spring, ?lever"
+  expect summary("the said O-ring and an O ring") == "?o ring, +o ring"
+  expect summary("another end, each end and its tip") == "+end, +other end"
+  expect summary("a 5 mm gap and the send queue") == "+5 mm gap, ?send queue"
+  expect mentions_in("and the coil spring is")[0].span == Span { start: 4, end: 19 }
+}
+
+test "quantities aren't part of a name" {
+  expect summary("a plurality of springs") == "+plurality, +springs"
+  expect summary("the plurality of springs") == "?springs"
+  expect summary("two or more pins, the two pins") == "+pins, ?pins"
+  expect summary(each("at least one body", "one or more bodies")) == "+body, +bodies"
+  expect summary("the at least one body") == "?body"
+  expect summary("at least one of the pins") == "?pins"
+}
+
+test "a series names each of its members" {
+  expect summary("first and second springs") == "+first spring, +second spring"
+  expect summary("a first and a second spring") == "+first spring, +second spring"
+  expect summary("the first, second, or third pin") == "?first pin, ?second pin, ?third pin"
+  expect summary("an upper and the lower jaw") == "+upper, ?lower jaw"
+}
+
+test "a phrase with no article is new, unless it only describes something" {
+  expect summary("comprising water, ethanol and locking tabs")
+    .starts_with("+water, +ethanol, +locking tabs")
+  expect summary("receiving data; and storing the data")
+    == "+receiving data, +data, +storing, ?data"
+  expect summary("the arm supports cables") == "?arm, +cables"
+  expect summary("the arm is spring steel in contact with the base") == "?arm, ?base"
+  expect summary("the spring and lever") == "?spring"
+}
+
+test "set expressions aren't uses" {
+  expect summary(each("the steps of", "the group consisting of", "the same size", "the other"))
+    == ""
+  expect summary("the step and the group") == "?step, ?group"
+}
