@@ -2,7 +2,8 @@
 //
 // Claims are named by position. A chain starts at the claim in question and goes from each claim to
 // one of its parents. Their number can double with each claim, so nothing here lists them all.
-import ./numbering { Run }
+import ./numbering { Numbering, Run, points_at }
+import ./references { Target }
 
 // A chain may end at a claim that `is_root`: one that refers to no other, or that has a faulty
 // reference as one of its alternatives.
@@ -29,6 +30,25 @@ pub fn Graph.add(edit self, take node: Node) {
 
 pub spec fn builds_on(node: Node, parent: Int) -> Bool {
   any run in node.parents { run.start <= parent < run.end }
+}
+
+// Makes the node for the claim at position `own`, whose references have these targets.
+pub fn Node.of(numbering: Numbering, own: Size, targets: [Target]) -> Node {
+  require own < numbering.numbers.size
+  claim every at: Int {
+    builds_on(result, at)
+      == (at < own and any target in targets { points_at(numbering.numbers, own, target, at) })
+  }
+
+  var parents = List<Run>()
+  for target in targets {
+    run = numbering.targets(own, target)
+    end = min(run.end, own)
+    if run.start < end { parents.push(Run { start: run.start, end }) }
+  }
+
+  is_root = targets.is_empty() or not targets.all(target => numbering.is_sound(own, target))
+  Node { parents, is_root }
 }
 
 pub spec fn is_chain(nodes: [Node], from: Int, chain: [Size]) -> Bool {
@@ -82,6 +102,30 @@ pub fn Graph.find_gap(self, from: Size, introduces: [Bool]) -> Gap? {
   }
 
   Gap { chain, parents: lacking.filter(parent => @nodes[from].has_parent(parent)) }
+}
+
+// Returns the claims where a chain from `from` first meets an introduction, earliest first.
+pub fn Graph.find_sources(self, from: Size, introduces: [Bool]) -> List<Size> {
+  require introduces.size == from + 1 and from < @nodes.size
+
+  // `lowest_start[end]` is the start of the longest run that has been reached and has that end.
+  var lowest_start = List.filled(from + 2, from + 1)
+  var reached_from = from + 1
+  var sources = List<Size>()
+  lowest_start[from + 1] = from
+  for at in reverse 0..from + 1 {
+    reached_from = min(reached_from, lowest_start[at + 1])
+    if at < reached_from { continue }
+    if introduces[at] {
+      sources.push(at)
+    } else {
+      for run in @nodes[at].parents {
+        lowest_start[run.end] = min(lowest_start[run.end], run.start)
+      }
+    }
+  }
+
+  sources.reversed()
 }
 
 fn Node.has_parent(self, at: Size) -> Bool { @parents.any(run => run.start <= at < run.end) }

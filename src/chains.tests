@@ -29,3 +29,10 @@ test "2 to the 998th chains are traced at once" {
   expect graph.find_gap(999, List.filled_by(1000, at => at == 0)) is none
   expect graph.find_gap(999, List.filled_by(1000, at => at > 0 and at < 999))?.chain == [999, 0]
 }
+
+test "each chain's source is the introduction nearest to the claim" {
+  graph = graph_of([[], [0], [0], [], [1, 2]])
+  expect graph.find_sources(4, [true, true, false, true, false]) == [0, 1]
+  expect graph.find_sources(4, [true, true, true, true, false]) == [1, 2]
+  expect graph.find_sources(4, [true, true, true, true, true]) == [4]
+}

@@ -1,11 +1,13 @@
 // The `check` call, which streams a document's faults claim by claim.
 import ./faults
 import ./patent { Patent }
-import ./protocol { Check, Checked, Done, Event, Refusal }
+import ./phrases { Mention }
+import ./protocol { Check, Checked, Done, Event, Refusal, Source, Traced }
 
 // It checks the claims at the positions `first..end`, and has reached `item` in the one at
 // `position`.
 pub type Checker {
+  is_tracing: Bool,
   first: Size,
   end: Size,
   position: Size,
@@ -15,27 +17,49 @@ pub type Checker {
 }
 
 pub fn Checker.new(patent: Patent, request: Check) -> Checker fails Refusal {
-  number = request.claim else return Checker { first: 0, end: patent.claims.size, position: 0 }
-  position = patent.find_claim(number)
-  Checker { first: position, end: position + 1, position }
+  first = if request.claim is some(number) { patent.find_claim(number) } else { 0 }
+  end = if request.claim is none { patent.claims.size } else { first + 1 }
+  Checker { is_tracing: request.trace, first, end, position: first }
 }
 
-// Checks one reference, or finishes a claim or the call.
+// Checks one reference or phrase, or finishes a claim or the call.
 pub fn Checker.step(edit self, patent: Patent) -> List<Event> {
   if @position == @end {
     return [:done(Done { claims: @end - @first, faults: @total_faults })]
   }
 
-  events = check_item(patent, @position, @item) else return [@finish_claim(patent)]
+  events = @check_item(patent) else return [@finish_claim(patent)]
   @item += 1
   @claim_faults += events.count(event => event is :fault(_))
   events
 }
 
-// Returns none once the claim has no more items.
-fn check_item(patent: Patent, position: Size, item: Size) -> List<Event>? {
-  reference = try patent.claims[position].references.get(item)
-  faults.of_reference(patent, position, reference).map(fault => Event.fault(fault))
+// A claim's items are its references and then its uses. Returns none once it has no more.
+fn Checker.check_item(self, patent: Patent) -> List<Event>? {
+  current = patent.claims[@position]
+  if current.references.get(@item) is some(reference) {
+    return faults.of_reference(patent, @position, reference).map(fault => Event.fault(fault))
+  }
+
+  use = try current.uses.get(@item - current.references.size)
+  if patent.find_gap(@position, use) is some(gap) {
+    return [:fault(faults.of_phrase(patent, @position, use, gap))]
+  }
+
+  if @is_tracing { [:traced(traced(patent, @position, use))] } else { [] }
+}
+
+fn traced(patent: Patent, position: Size, use: Mention) -> Traced {
+  Traced {
+    claim: patent.claims[position].number,
+    at: faults.excerpt(patent, use.span),
+    phrase: use.name,
+    sources: patent.find_sources(position, use).map(place => Source {
+      claim: patent.claims[place.position].number,
+      start: place.span.start,
+      end: place.span.end,
+    }),
+  }
 }
 
 fn Checker.finish_claim(edit self, patent: Patent) -> Event {

@@ -45,3 +45,39 @@ test "one claim can be checked by itself" {
     ..,
   }
 }
+
+test "a phrase needs an introduction in every alternative" {
+  expect faults_in([
+    "1. A clamp comprising a base.",
+    "2. The clamp of claim 1, further comprising a spring.",
+    "3. The clamp of claim 1, further comprising a lever and a spring.",
+    "4. The clamp of claim 2 or 3, wherein the spring holds the lever on the base.",
+    "5. The clamp of any preceding claim, wherein the spring is steel.",
+    "6. A vise, wherein the jaw is a jaw like the base.",
+    "7. The clamp of claim 4, wherein the spring seat is flat.",
+  ])
+    == [
+      `4: "lever" isn't introduced earlier in the chain 1 > 2 > 4`,
+      `5: "spring" isn't introduced earlier in the chain 1 > 5`,
+      `6: "jaw" isn't introduced earlier in this claim`,
+      `6: "base" isn't introduced earlier in this claim`,
+      `7: "spring seat" isn't introduced earlier in the chain 1 > 2 > 4 > 7`,
+    ]
+}
+
+test "a faulty reference is an alternative that introduces nothing" {
+  expect faults_in(["1. A clamp.", "2. (Canceled) A clamp.", "3. The clamp of claim 1 or 2."]) == [
+    "3: refers to deleted claim 2",
+    `3: "clamp" isn't introduced earlier in this claim, which begins with a faulty reference`,
+  ]
+}
+
+test "a trace leads to the introduction in each alternative" {
+  text = "1. A pin.\n2. A nut and a pin.\n3. The pin of claim 1 or 2."
+  expect events_of(text, Check { ..whole, claim: 3, trace: true })[0] == :traced(Traced {
+    claim: 3,
+    at: protocol.Excerpt { start: 33, end: 40, text: "The pin" },
+    phrase: "pin",
+    sources: [Source { claim: 1, start: 3, end: 8 }, Source { claim: 2, start: 23, end: 28 }],
+  })
+}

@@ -1,6 +1,8 @@
 // Puts faults into the words and fields that an editor shows.
+import ./chains { Gap }
 import ./numbering { BadNumbers }
 import ./patent { Claim, Patent }
+import ./phrases { Mention }
 import ./protocol { Excerpt, Fault, FaultKind }
 import ./references { Range, Reference }
 import ./source { Span }
@@ -41,5 +43,30 @@ fn name_claims(range: Range) -> Text {
     "claim {range.first}"
   } else {
     "claims {range.first} to {range.last}"
+  }
+}
+
+pub fn of_phrase(patent: Patent, position: Size, use: Mention, gap: Gap) -> Fault {
+  chain = patent.numbers_at(gap.chain.reversed())
+  place = if chain.size == 1 {
+    "this claim"
+  } else {
+    "the chain {chain.map(number => "{number}").join(" > ")}"
+  }
+
+  note = if patent.is_cut_short(gap.chain[gap.chain.size - 1]) {
+    ", which begins with a faulty reference"
+  } else {
+    ""
+  }
+
+  Fault {
+    claim: patent.claims[position].number,
+    kind: :not_introduced,
+    at: excerpt(patent, use.span),
+    message: "\"{use.name}\" isn't introduced earlier in {place}{note}",
+    phrase: use.name,
+    chain,
+    parents: patent.numbers_at(gap.parents),
   }
 }

@@ -1,5 +1,5 @@
 // Which claim numbers survive, and so what a reference points at and what's wrong with it.
-import ./references { Range }
+import ./references { Range, Target }
 
 // The positions from `start` up to but not including `end`.
 pub data Run { start: Size, end: Size }
@@ -54,6 +54,40 @@ pub fn Numbering.position_of(self, number: Int) -> Size? {
 
   run = @positions(Range { first: number, last: number })
   if run.start < run.end { run.start } else { none }
+}
+
+pub spec fn points_at(numbers: [Int], own: Int, target: Target, at: Int) -> Bool {
+  0 <= at < numbers.size and match target {
+    :numbers(range) => is_within(numbers[at], range)
+    :any_preceding => at < own
+    :any_following => at > own
+    :marked_deleted => false
+  }
+}
+
+// Returns the surviving claims that a reference points at, from the claim at position `own`.
+pub fn Numbering.targets(self, own: Size, target: Target) -> Run {
+  require own < @numbers.size
+  claim result.start <= @numbers.size and result.end <= @numbers.size
+  claim every at: Int {
+    (result.start <= at < result.end) == points_at(@numbers, own, target, at)
+  }
+
+  match target {
+    :numbers(range) => @positions(range)
+    :any_preceding => Run { start: 0, end: own }
+    :any_following => Run { start: own + 1, end: @numbers.size }
+    :marked_deleted => Run { start: 0, end: 0 }
+  }
+}
+
+// Returns whether a reference names earlier, surviving claims and nothing else. It counts them and
+// doesn't list the gaps, since it runs for every reference as a document is opened.
+pub fn Numbering.is_sound(self, own: Size, target: Target) -> Bool {
+  run = @targets(own, target)
+  if run.start >= run.end or run.end > own { return false }
+  :numbers(range) = target else return true
+  run.end - run.start == range.last - range.first + 1
 }
 
 // Returns the parts of the range that no surviving claim has.

@@ -1,34 +1,62 @@
-// A document's claims, read once when it's opened.
+// A document's claims, read once when it's opened, and the tracing of a phrase through them.
+import ./chains { Gap, Graph, Node }
 import ./layout
 import ./numbering { Numbering }
+import ./phrases { Mention }
 import ./protocol { Refusal }
 import ./references { Reference }
 import ./source { ClaimNumber, Span, Unreadable }
 import ./tokens
+import ./words
 
-pub data Claim { number: ClaimNumber, body: Span, references: List<Reference> }
+pub data Claim { number: ClaimNumber, body: Span, references: List<Reference>, uses: List<Mention> }
+
+// Where a claim first introduces a phrase.
+pub data Introduction { position: Size, span: Span }
 
 // `claims` has the surviving claims in order. A claim's index there is called its position.
 pub type Patent {
   pub readonly text: Text,
   pub readonly claims: List<Claim>,
   pub readonly numbering: Numbering,
+  pub readonly graph: Graph,
+  introductions: Map<Text, List<Introduction>>,  // Each name's list is in order of position.
 }
 
 pub fn Patent.parse(take text: Text) -> Patent fails Unreadable {
-  claims = layout.split(text).map(entry => read_claim(text, entry))
-  numbering = Numbering.of(claims.map(each => Int(each.number)))
+  entries = layout.split(text)
+  numbering = Numbering.of(entries.map(entry => Int(entry.number)))
     else panic("layout refuses numbers that don't rise")
-  Patent { text, claims, numbering }
+
+  var claims = List<Claim>(), graph = Graph.new(), introductions = Map<Text, List<Introduction>>()
+  for position, entry in entries {
+    pieces = tokens.split(text, entry.body)
+    found = references.find(pieces, entry.number)
+    graph.add(Node.of(numbering, position, found.map(reference => reference.target)))
+
+    var uses = List<Mention>()
+    for mention in take phrases.find(words.join(pieces)) {
+      if is_part_of_reference(mention, found) { continue }
+      match mention.role {
+        :use => uses.push(mention)
+        :introduction => {
+          edit places = introductions.get_or_insert(mention.name, [])
+          if places.last()?.position != position {
+            places.push(Introduction { position, span: mention.span })
+          }
+        }
+      }
+    }
+
+    claims.push(Claim { number: entry.number, body: entry.body, references: found, uses })
+  }
+
+  Patent { text, claims, numbering, graph, introductions }
 }
 
-fn read_claim(text: Str, entry: layout.Entry) -> Claim fails Unreadable {
-  pieces = tokens.split(text, entry.body)
-  Claim {
-    number: entry.number,
-    body: entry.body,
-    references: references.find(pieces, entry.number),
-  }
+// "The next claim" is a reference, and not a phrase that needs an introduction.
+fn is_part_of_reference(mention: Mention, found: [Reference]) -> Bool {
+  found.any(reference => reference.span.start <= mention.span.start < reference.span.end)
 }
 
 // Returns the position of the claim that a request names.
@@ -37,4 +65,34 @@ pub fn Patent.find_claim(self, number: Int) -> Size fails Refusal {
     code: :unknown_claim,
     message: "claim {number} is deleted or doesn't exist",
   }
+}
+
+pub fn Patent.numbers_at(self, positions: [Size]) -> List<Int> {
+  positions.map(position => @numbering.numbers[position])
+}
+
+// Returns whether a chain with this root ends at a faulty reference, and not an independent claim.
+pub fn Patent.is_cut_short(self, root: Size) -> Bool { not @claims[root].references.is_empty() }
+
+// Returns none if every chain introduces a phrase before the claim at `position` uses it.
+pub fn Patent.find_gap(self, position: Size, use: Mention) -> Gap? {
+  @graph.find_gap(position, @introduces_first(position, use))
+}
+
+// Returns the introductions that a use can be traced to, taking the nearest claim in each chain.
+pub fn Patent.find_sources(self, position: Size, use: Mention) -> List<Introduction> {
+  places = @introductions.get(use.name) else return []
+  @graph.find_sources(position, @introduces_first(position, use))
+    .map(source => places[places.partition_point(place => place.position < source)])
+}
+
+// For each claim up to `position`, says whether it introduces a phrase ahead of this use of it.
+fn Patent.introduces_first(self, position: Size, use: Mention) -> List<Bool> {
+  var introduces = List.filled(position + 1, false)
+  for place in @introductions.get(use.name) else return introduces {
+    if place.span.end > use.span.start { break }
+    introduces[place.position] = true
+  }
+
+  introduces
 }

@@ -10,14 +10,14 @@ pub Request is Json { tag = :member("call") }
 
 pub data Open { id: Int, document: DocumentName, text: Text }
 pub data Close { id: Int, document: DocumentName }
-pub data Check { id: Int, document: DocumentName, claim: Int? = none }
+pub data Check { id: Int, document: DocumentName, claim: Int? = none, trace: Bool = false }
 pub data Cancel { id: Int, target: Int }
 
 // Each call's last event is `done` or `error`.
-pub type Event = fault(Fault) | checked(Checked) | done(Done) | error(Refusal)
+pub type Event = fault(Fault) | traced(Traced) | checked(Checked) | done(Done) | error(Refusal)
 pub Event is Json { tag = :member("event") }
 
-pub type FaultKind = deleted_claim | own_claim | later_claim | no_earlier_claim
+pub type FaultKind = deleted_claim | own_claim | later_claim | no_earlier_claim | not_introduced
 
 // Some of the document's text, and its offsets in bytes.
 pub data Excerpt { start: Int, end: Int, text: Text }
@@ -28,7 +28,13 @@ pub data Fault {
   at: Excerpt,
   message: Text,
   numbers: Range? = none,  // The part of a reference that's at fault.
+  phrase: Text? = none,
+  chain: List<Int>? = none,    // One chain that lacks the phrase, from its first claim to this one.
+  parents: List<Int>? = none,  // Each of this claim's alternatives that has such a chain.
 }
+
+pub data Traced { claim: Int, at: Excerpt, phrase: Text, sources: List<Source> }
+pub data Source { claim: Int, start: Int, end: Int }
 
 pub data Checked { claim: Int, faults: Int }
 pub data Done { version: Int? = none, claims: Int? = none, faults: Int? = none }
