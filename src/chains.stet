@@ -2,7 +2,7 @@
 //
 // Claims are named by position. A chain starts at the claim in question and goes from each claim to
 // one of its parents. Their number can double with each claim, so nothing here lists them all.
-import ./numbering { Numbering, Run, points_at }
+import ./numbering { Numbering, Run, names_only_earlier, points_at }
 import ./references { Target }
 
 // A chain may end at a claim that `is_root`: one that refers to no other, or that has a faulty
@@ -39,6 +39,10 @@ pub fn Node.of(numbering: Numbering, own: Size, targets: [Target]) -> Node {
     builds_on(result, at)
       == (at < own and any target in targets { points_at(numbering.numbers, own, target, at) })
   }
+
+  claim result.is_root
+    == (targets.size == 0
+      or any target in targets { not names_only_earlier(numbering.numbers, own, target) })
 
   var parents = List<Run>()
   for target in targets {

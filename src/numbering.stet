@@ -81,13 +81,54 @@ pub fn Numbering.targets(self, own: Size, target: Target) -> Run {
   }
 }
 
-// Returns whether a reference names earlier, surviving claims and nothing else. It counts them and
-// doesn't list the gaps, since it runs for every reference as a document is opened.
+// A reference is sound if it names at least one claim, and only earlier, surviving ones.
+pub spec fn names_only_earlier(numbers: [Int], own: Int, target: Target) -> Bool {
+  match target {
+    :numbers(range) => {
+      range.first <= range.last < numbers[own]
+        and every number in range.first..range.last + 1 { numbers.has(number) }
+    }
+    :any_preceding => own > 0
+    :any_following | :marked_deleted => false
+  }
+}
+
+// This counts the claims and doesn't list the gaps, since it runs for every reference in a
+// document.
 pub fn Numbering.is_sound(self, own: Size, target: Target) -> Bool {
+  require own < @numbers.size
+  claim result == names_only_earlier(@numbers, own, target)
+
   run = @targets(own, target)
+  if target is :numbers(range) {
+    proof full_if_counts_match(self, run, range)
+  }
+
   if run.start >= run.end or run.end > own { return false }
   :numbers(range) = target else return true
   run.end - run.start == range.last - range.first + 1
+}
+
+// Rising numbers within a range fill it exactly when there are as many of them as it has.
+proof fn full_if_counts_match(numbering: Numbering, run: Run, range: Range) {
+  require run.start <= numbering.numbers.size and run.end <= numbering.numbers.size
+  require every at in 0..numbering.numbers.size {
+    (run.start <= at < run.end) == is_within(numbering.numbers[at], range)
+  }
+
+  claim if run.start < run.end { run.end - run.start <= range.last - range.first + 1 }
+  claim if run.start < run.end {
+    (run.end - run.start == range.last - range.first + 1)
+      == every number in range.first..range.last + 1 { numbering.numbers.has(number) }
+  }
+
+  decreases run.end
+
+  if run.start + 1 < run.end {
+    last = numbering.numbers[run.end - 1]
+    shorter = Range { first: range.first, last: last - 1 }
+    full_if_counts_match(numbering, Run { start: run.start, end: run.end - 1 }, shorter)
+  }
 }
 
 // Returns the parts of the range that no surviving claim has.
