@@ -1,3 +1,5 @@
+import ./model { Draft, Model, model_of }
+
 pub fn events_of(text: Str, request: Check) -> List<Event> {
   patent = Patent.parse(text)
   var checker = Checker.new(patent, request), events = List<Event>()
@@ -81,3 +83,73 @@ test "a trace leads to the introduction in each alternative" {
     sources: [Source { claim: 1, start: 3, end: 8 }, Source { claim: 2, start: 23, end: 28 }],
   })
 }
+
+test "a check agrees with a model that lists every chain" (drafts: List<Draft>) {
+  plain = model_of(drafts)
+  var events = events_of(plain.text(), Check { ..whole, trace: true })
+  for own in plain.survivors() {
+    count =
+      events.find_where(event => event is :checked(_)) else panic("claim {own} wasn't checked")
+    expect events[count] == :checked(Checked {
+      claim: own,
+      faults: events[..count].count(event => event is :fault(_)),
+    })
+
+    reference_count =
+      events[..count].count(event => event is :fault(fault) and fault.phrase is none)
+    expect_references(plain, own, events[..reference_count])
+    expect_phrases(plain, own, events[reference_count..count])
+    events.remove_range(0, count + 1)
+  }
+
+  expect events is [:done(_)]
+}
+
+fn expect_references(plain: Model, own: Int, events: [Event]) {
+  var reported = List<(Int, protocol.FaultKind)>()
+  for event in events {
+    :fault(protocol.Fault { numbers: some(range), kind, .. }) = event else panic("a stray event")
+    for number in range.first..=range.last { reported.push((number, kind)) }
+  }
+
+  expect reported
+    == plain.cited(own).filter(number => not plain.is_parent(own, number)).map(number => {
+      kind: protocol.FaultKind = if number > own {
+        :later_claim
+      } else if number == own {
+        :own_claim
+      } else {
+        :deleted_claim
+      }
+
+      (number, kind)
+    })
+}
+
+fn expect_phrases(plain: Model, own: Int, events: [Event]) {
+  chains = plain.chains(own)
+  var seen = 0
+  for at, wording in plain.drafts[own - 1].wording {
+    :the(part) = wording else continue
+    lacking = chains.filter(chain => plain.source(chain, at, part) is none)
+    match events[seen] {
+      :fault(fault) => {
+        expect fault.phrase == part.name
+        expect lacking.has(fault.chain else [])
+        expect fault.parents == distinct(lacking.filter_map(chain => chain.get(chain.size - 2)))
+      }
+      :traced(trace) => {
+        expect trace.phrase == part.name and lacking == []
+        expect trace.sources.map(each => each.claim)
+          == distinct(chains.filter_map(chain => plain.source(chain, at, part)))
+      }
+      else => panic("a stray event")
+    }
+
+    seen += 1
+  }
+
+  expect seen == events.size
+}
+
+fn distinct(numbers: [Int]) -> List<Int> { Set.of(numbers).keys().sorted() }
