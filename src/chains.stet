@@ -132,6 +132,40 @@ pub fn Graph.find_sources(self, from: Size, introduces: [Bool]) -> List<Size> {
   sources.reversed()
 }
 
+// Returns the first of a claim's chains. `advance_chain` gives the others.
+pub fn Graph.first_chain(self, from: Size) -> List<Size> {
+  var chain: List<Size> = [from]
+  @extend_to_root(edit chain)
+  chain
+}
+
+// Changes a chain to the next in dictionary order, or empties it if it was the last.
+pub fn Graph.advance_chain(self, edit chain: List<Size>) {
+  var lowest = 0
+  while chain.last() is some(last) {
+    if @nodes[last].parent_from(lowest) is some(parent) {
+      chain.push(parent)
+      return @extend_to_root(edit chain)
+    }
+
+    lowest = last + 1
+    _ = chain.pop()
+  }
+}
+
+fn Graph.extend_to_root(self, edit chain: List<Size>) {
+  loop {
+    node = @nodes[chain[chain.size - 1]]
+    if node.is_root { return }
+    chain.push(node.parent_from(0) else panic("a claim that isn't a root has a parent"))
+  }
+}
+
+// Returns the earliest parent whose position is at least `lowest`.
+fn Node.parent_from(self, lowest: Size) -> Size? {
+  @parents.filter_map(run => if lowest < run.end { max(run.start, lowest) } else { none }).min()
+}
+
 fn Node.has_parent(self, at: Size) -> Bool { @parents.any(run => run.start <= at < run.end) }
 
 spec fn rises(positions: [Size]) -> Bool {

@@ -135,3 +135,17 @@ test "editors that work at once under one document name each get their own fault
     expect last_lines.map(line => json.parse(line).at("faults").int()) == [0, 1, 2]
   })
 }
+
+test "a claim is expanded once for each alternative" with scenarios {
+  with_server(() => {
+    _ = send(
+      "a",
+      open_line(1, "1. A pin.\n2. The pin of claim 1, bent.\n3. The pin of claim 1 or 2, hot."),
+    )
+    expect send("a", `{"id":2,"call":"expand","document":"d","claim":3}`) == [
+      `{"event":"chain","id":2,"chain":[1,3],"is_broken":false,"text":"A pin; hot."}`,
+      `{"event":"chain","id":2,"chain":[1,2,3],"is_broken":false,"text":"A pin; bent; hot."}`,
+      `{"event":"done","id":2,"version":1,"chains":2,"has_more":false}`,
+    ]
+  })
+}

@@ -3,13 +3,20 @@ import ./chains { Gap, Graph, Node }
 import ./layout
 import ./numbering { Numbering }
 import ./phrases { Mention }
+import ./preamble { Preamble }
 import ./protocol { Refusal }
 import ./references { Reference }
 import ./source { ClaimNumber, Span, Unreadable }
 import ./tokens
 import ./words
 
-pub data Claim { number: ClaimNumber, body: Span, references: List<Reference>, uses: List<Mention> }
+pub data Claim {
+  number: ClaimNumber,
+  body: Span,
+  preamble: Preamble,
+  references: List<Reference>,
+  uses: List<Mention>,
+}
 
 // Where a claim first introduces a phrase.
 pub data Introduction { position: Size, span: Span }
@@ -34,8 +41,10 @@ pub fn Patent.parse(take text: Text) -> Patent fails Unreadable {
     found = references.find(pieces, entry.number)
     graph.add(Node.of(numbering, position, found.map(reference => reference.target)))
 
+    mentions = phrases.find(words.join(pieces))
+    opening = preamble.find(entry.body, pieces, mentions, found)
     var uses = List<Mention>()
-    for mention in take phrases.find(words.join(pieces)) {
+    for mention in take mentions {
       if is_part_of_reference(mention, found) { continue }
       match mention.role {
         :use => uses.push(mention)
@@ -48,7 +57,13 @@ pub fn Patent.parse(take text: Text) -> Patent fails Unreadable {
       }
     }
 
-    claims.push(Claim { number: entry.number, body: entry.body, references: found, uses })
+    claims.push(Claim {
+      number: entry.number,
+      body: entry.body,
+      preamble: opening,
+      references: found,
+      uses,
+    })
   }
 
   Patent { text, claims, numbering, graph, introductions }

@@ -5,16 +5,24 @@ import ./references { Range }
 
 pub type DocumentName = Text where 1 <= it.size <= 1024
 
-pub type Request = open(Open) | close(Close) | check(Check) | cancel(Cancel)
+pub type Request = open(Open) | close(Close) | check(Check) | expand(Expand) | cancel(Cancel)
 pub Request is Json { tag = :member("call") }
 
 pub data Open { id: Int, document: DocumentName, text: Text }
 pub data Close { id: Int, document: DocumentName }
 pub data Check { id: Int, document: DocumentName, claim: Int? = none, trace: Bool = false }
+pub data Expand { id: Int, document: DocumentName, claim: Int, limit: Size? = none }
 pub data Cancel { id: Int, target: Int }
 
 // Each call's last event is `done` or `error`.
-pub type Event = fault(Fault) | traced(Traced) | checked(Checked) | done(Done) | error(Refusal)
+pub type Event =
+  | fault(Fault)
+  | traced(Traced)
+  | checked(Checked)
+  | chain(Chain)
+  | done(Done)
+  | error(Refusal)
+
 pub Event is Json { tag = :member("event") }
 
 pub type FaultKind = deleted_claim | own_claim | later_claim | no_earlier_claim | not_introduced
@@ -37,7 +45,18 @@ pub data Traced { claim: Int, at: Excerpt, phrase: Text, sources: List<Source> }
 pub data Source { claim: Int, start: Int, end: Int }
 
 pub data Checked { claim: Int, faults: Int }
-pub data Done { version: Int? = none, claims: Int? = none, faults: Int? = none }
+
+// A chain `is_broken` if its first claim has a faulty reference, so that its beginning is missing.
+pub data Chain { chain: List<Int>, is_broken: Bool, text: Text }
+
+pub data Done {
+  version: Int? = none,
+  claims: Int? = none,
+  faults: Int? = none,
+  chains: Int? = none,
+  has_more: Bool? = none,
+}
+
 pub data Refusal { code: ErrorCode, message: Text }
 
 pub type ErrorCode =

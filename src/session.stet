@@ -1,6 +1,7 @@
 // One editor's documents and running calls. Nothing is shared between connections, and nothing here
 // waits: each call does its work in short steps, and the calls take turns.
 import ./check { Checker }
+import ./expand { Expander }
 import ./patent { Patent }
 import ./protocol { Done, Event, Open, Refusal, Request }
 import ./source { Unreadable }
@@ -17,7 +18,7 @@ const bytes_per_batch = 32 << 10
 // Versions count the documents that a session has opened, so no two have the same one.
 type Document { version: Int, patent: Frozen<Patent> }
 
-type Job = check(Checker)
+type Job = check(Checker) | expand(Expander)
 
 // A call keeps the version that it began with, even if the document is replaced or closed.
 type Call { id: Int, document: Document, job: Job }
@@ -61,6 +62,7 @@ fn Call.step(edit self) -> List<Event> {
   patent = @document.patent
   var events = match edit @job {
     :check(checker) => checker.step(patent.value)
+    :expand(expander) => expander.step(patent.value)
   }
 
   if edit events.last() is some(:done(done)) { done.version = @document.version }
@@ -82,6 +84,7 @@ fn Session.try_request(edit self, id: Int, request: Request) -> Text fails Refus
       protocol.line(id, :done(Done {}))
     }
     :check(check) => @start(id, check.document, patent => :check(Checker.new(patent, check)))
+    :expand(expand) => @start(id, expand.document, patent => :expand(Expander.new(patent, expand)))
     :cancel(cancel) => @cancel(cancel.target) + protocol.line(id, :done(Done {}))
   }
 }

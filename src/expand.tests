@@ -1,0 +1,63 @@
+import ./model { Draft, model_of }
+
+fn expanded(text: Str, number: Int, limit: Size? = none) -> (List<Chain>, Done) {
+  patent = Patent.parse(text)
+  var expander = Expander.new(patent, Expand { id: 1, document: "d", claim: number, limit })
+  var found = List<Chain>()
+  loop {
+    match expander.step(patent) {
+      [:chain(chain)] => found.push(chain)
+      [:done(done)] => return (found, done)
+      else => panic("a stray event")
+    }
+  }
+}
+
+const clamps = """
+  1. A clamp comprising a base.
+  2. The clamp (10) of claim 1, further comprising a spring.
+  3. A clamp according to claim 1 or claim 2 wherein the base is steel.
+  4. A kit comprising the clamp of claim 2.
+  5. The kit of claim 4, further comprising a box.
+  6. The steel clamp of claim 1, wherein the base is flat.
+  7. The clamp of claim 1 or 9.
+  """
+
+fn texts(number: Int) -> List<Text> { expanded(clamps, number).0.map(chain => chain.text) }
+
+test "each alternative is written out as one sentence" {
+  expect texts(3) == [
+    "A clamp comprising a base; wherein the base is steel.",
+    "A clamp comprising a base; further comprising a spring; wherein the base is steel.",
+  ]
+}
+
+test "a claim for something else keeps all of its words" {
+  expect texts(5) == [
+    "A clamp comprising a base; further comprising a spring.\n"
+      + "A kit comprising the clamp of claim 2; further comprising a box.",
+  ]
+  expect texts(6)
+    == ["A clamp comprising a base.\nThe steel clamp of claim 1, wherein the base is flat."]
+}
+
+test "a faulty reference gives a broken chain" {
+  expect expanded(clamps, 7).0 == [
+    Chain { chain: [7], is_broken: true, text: "The clamp of claim 1 or 9." },
+    Chain { chain: [1, 7], is_broken: false, text: "A clamp comprising a base." },
+  ]
+}
+
+test "a limit stops an expansion that would never end" {
+  text = "1. A clamp.\n"
+    + List.filled_by(99, at => "{at + 2}. The clamp of any preceding claim.\n").join("")
+  expect expanded(text, 100, 3).1 == Done { chains: 3, has_more: true }
+  expect expanded(text, 3, 2).1 == Done { chains: 2, has_more: false }
+}
+
+test "each of the model's chains comes exactly once" (drafts: List<Draft>) {
+  plain = model_of(drafts)
+  for own in plain.survivors() {
+    expect expanded(plain.text(), own).0.map(each => each.chain) == plain.chains(own)
+  }
+}
