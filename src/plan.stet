@@ -1,0 +1,66 @@
+// A renumbering: which claims survive it, and what number each one gets.
+import ./numbering { Numbering, is_within, points_at }
+import ./references { Range, Target }
+
+// `order[n - 1]` is the position of the claim that gets the number n.
+pub type Plan { pub readonly order: List<Size> }
+  // No claim gets two numbers.
+  claim every i in 0..@order.size {
+    every j in 0..i { @order[j] != @order[i] }
+  }
+
+// Returns none if a position is repeated.
+pub fn Plan.of(order: [Size]) -> Plan? {
+  claim if result is some(plan) { plan.order == order }
+
+  var seen = Set<Size>()
+  for at, position in order {
+    invariant every i in 0..at {
+      seen.has(order[i]) and every j in 0..i { order[j] != order[i] }
+    }
+
+    if not seen.add(position) { return none }
+  }
+
+  Plan { order: copy order }
+}
+
+// Returns the new numbers of the claims that a reference points at, from the claim at `own`.
+pub fn Plan.translate(self, numbering: Numbering, own: Size, target: Target) -> List<Range> {
+  require own < numbering.numbers.size
+  claim every number: Int {
+    (any range in result { is_within(number, range) })
+      == (1 <= number <= @order.size
+        and points_at(numbering.numbers, own, target, @order[number - 1]))
+  }
+
+  run = numbering.targets(own, target)
+  var ranges = List<Range>()
+  for at, position in @order {
+    invariant every range in ranges { range.first <= range.last }
+    invariant every number: Int {
+      (any range in ranges { is_within(number, range) })
+        == (1 <= number <= at and run.start <= @order[number - 1] < run.end)
+    }
+
+    if run.start <= position < run.end { add_number(edit ranges, at + 1) }
+  }
+
+  ranges
+}
+
+// Adds a number to a list of ranges, by extending the last one if it can.
+pub fn add_number(edit ranges: List<Range>, added: Int) {
+  proved require every range in ranges { range.first <= range.last }
+  claim every range in ranges { range.first <= range.last }
+  claim every number: Int {
+    (any range in ranges { is_within(number, range) })
+      == (number == added or any range in old ranges { is_within(number, range) })
+  }
+
+  if edit ranges.last() is some(range) and range.last + 1 == added {
+    range.last = added
+  } else {
+    ranges.push(Range { first: added, last: added })
+  }
+}
