@@ -21,10 +21,20 @@ pub fn of_reference(patent: Patent, position: Size, reference: Reference) -> Lis
     :any_preceding if position > 0 => return []
     :any_preceding => (:no_earlier_claim, "no claim comes before this one")
     :any_following => (:later_claim, "refers to the claims that come later")
-    :marked_deleted => (:deleted_claim, "refers to a claim that was deleted")
+    :marked_deleted => return [of_lost_reference(patent, position, reference)]
   }
 
   [Fault { claim: owner.number, kind, at: excerpt(patent, reference.span), message }]
+}
+
+// This is for a reference that has no numbers, and no claim left to point at.
+pub fn of_lost_reference(patent: Patent, position: Size, reference: Reference) -> Fault {
+  Fault {
+    claim: patent.claims[position].number,
+    kind: :deleted_claim,
+    at: excerpt(patent, reference.span),
+    message: "refers to a claim that was deleted",
+  }
 }
 
 pub fn of_numbers(patent: Patent, owner: Claim, reference: Reference, bad: BadNumbers) -> Fault {

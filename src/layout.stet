@@ -19,8 +19,9 @@ const status_words: List<Text> = [
   "allowed",
 ]
 
-// A claim that hasn't been canceled. Its body leaves out its number and its status.
-pub data Entry { number: ClaimNumber, body: Span }
+// A claim that hasn't been canceled. Its text has its `start` after its number, and its body after
+// any status, such as "(New)".
+pub data Entry { number: ClaimNumber, start: Size, body: Span }
 
 // The "3." that begins a claim, or the "3-5." that begins several canceled ones.
 type Heading { first: ClaimNumber, last: ClaimNumber, span: Span }
@@ -40,7 +41,8 @@ pub fn split(document: Str) -> List<Entry> fails Unreadable {
     }
 
     end = headings.get(index + 1)?.span.start else document.size
-    body = find_body(document, Span { start: heading.span.end, end }) else continue
+    whole = trimmed(document, Span { start: heading.span.end, end })
+    body = find_body(document, whole) else continue
     if heading.first != heading.last {
       fail Unreadable { message: "claims {heading.first}-{heading.last} aren't marked as canceled" }
     }
@@ -49,7 +51,7 @@ pub fn split(document: Str) -> List<Entry> fails Unreadable {
       fail Unreadable { message: "there are more than {max_claims} claims" }
     }
 
-    entries.push(Entry { number: heading.first, body })
+    entries.push(Entry { number: heading.first, start: whole.start, body })
   }
 
   entries
@@ -89,8 +91,7 @@ fn read_heading(line: Str, line_start: Size) -> Heading? fails Unreadable {
 }
 
 // Returns what follows a claim's status, or none if the claim is canceled.
-fn find_body(document: Str, after_heading: Span) -> Span? {
-  whole = trimmed(document, after_heading)
+fn find_body(document: Str, whole: Span) -> Span? {
   text = whole.text_in(document)
   if canceled_words.any(word => text.trim_suffix(".").equals_no_case_ascii(word)) { return none }
   if not text.starts_with("(") and not text.starts_with("[") { return whole }

@@ -149,3 +149,16 @@ test "a claim is expanded once for each alternative" with scenarios {
     ]
   })
 }
+
+test "a preview of a renumbering leaves the document as it was" with scenarios {
+  with_server(() => {
+    _ = send("a", open_line(1, "1. A nut.\n2. A pin.\n3. The pin of claim 2."))
+    expect send("a", `{"id":2,"call":"renumber","document":"d","delete":[1]}`) == [
+      `{"event":"renumbered","id":2,"claim":2,"new_number":1,"text":"1. A pin."}`,
+      `{"event":"renumbered","id":2,"claim":3,"new_number":2,"text":"2. The pin of claim 1."}`,
+      `{"event":"done","id":2,"version":1,"claims":2,"faults":0}`,
+    ]
+    expect send("a", `{"id":3,"call":"check","document":"d"}`).last()
+      == `{"event":"done","id":3,"version":1,"claims":3,"faults":0}`
+  })
+}

@@ -64,8 +64,15 @@ pub fn Model.survivors(self) -> List<Int> {
 }
 
 // Returns each number that a claim refers to, in the order that it's written.
-pub fn Model.cited(self, own: Int) -> List<Int> {
-  @drafts[own - 1].citations.flat_map(citation => match citation {
+pub fn Model.cited(self, own: Int) -> List<Int> { @numbers_in(own, @drafts[own - 1].citations) }
+
+// Leaves out what a claim only refers to as "any preceding claim".
+pub fn Model.named(self, own: Int) -> List<Int> {
+  @numbers_in(own, @drafts[own - 1].citations.filter(citation => citation != :any_preceding))
+}
+
+fn Model.numbers_in(self, own: Int, citations: [Citation]) -> List<Int> {
+  citations.flat_map(citation => match citation {
     :one(number) => [Int(number)]
     :range(one, other) => List.filled_by((one - other).abs() + 1, at => min(one, other) + at)
     :any_preceding => @survivors().filter(number => number < own)

@@ -12,6 +12,7 @@ import ./words
 
 pub data Claim {
   number: ClaimNumber,
+  start: Size,
   body: Span,
   preamble: Preamble,
   references: List<Reference>,
@@ -59,6 +60,7 @@ pub fn Patent.parse(take text: Text) -> Patent fails Unreadable {
 
     claims.push(Claim {
       number: entry.number,
+      start: entry.start,
       body: entry.body,
       preamble: opening,
       references: found,

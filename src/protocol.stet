@@ -5,13 +5,28 @@ import ./references { Range }
 
 pub type DocumentName = Text where 1 <= it.size <= 1024
 
-pub type Request = open(Open) | close(Close) | check(Check) | expand(Expand) | cancel(Cancel)
+pub type Request =
+  | open(Open)
+  | close(Close)
+  | check(Check)
+  | expand(Expand)
+  | renumber(Renumber)
+  | cancel(Cancel)
+
 pub Request is Json { tag = :member("call") }
 
 pub data Open { id: Int, document: DocumentName, text: Text }
 pub data Close { id: Int, document: DocumentName }
 pub data Check { id: Int, document: DocumentName, claim: Int? = none, trace: Bool = false }
 pub data Expand { id: Int, document: DocumentName, claim: Int, limit: Size? = none }
+
+pub data Renumber {
+  id: Int,
+  document: DocumentName,
+  delete: List<Int> = [],
+  order: List<Int>? = none,
+}
+
 pub data Cancel { id: Int, target: Int }
 
 // Each call's last event is `done` or `error`.
@@ -20,6 +35,7 @@ pub type Event =
   | traced(Traced)
   | checked(Checked)
   | chain(Chain)
+  | renumbered(Renumbered)
   | done(Done)
   | error(Refusal)
 
@@ -48,6 +64,8 @@ pub data Checked { claim: Int, faults: Int }
 
 // A chain `is_broken` if its first claim has a faulty reference, so that its beginning is missing.
 pub data Chain { chain: List<Int>, is_broken: Bool, text: Text }
+
+pub data Renumbered { claim: Int, new_number: Int, text: Text }
 
 pub data Done {
   version: Int? = none,

@@ -4,6 +4,7 @@ import ./check { Checker }
 import ./expand { Expander }
 import ./patent { Patent }
 import ./protocol { Done, Event, Open, Refusal, Request }
+import ./renumber { Renumberer }
 import ./source { Unreadable }
 
 pub const max_document_size = 1 << 20
@@ -18,7 +19,7 @@ const bytes_per_batch = 32 << 10
 // Versions count the documents that a session has opened, so no two have the same one.
 type Document { version: Int, patent: Frozen<Patent> }
 
-type Job = check(Checker) | expand(Expander)
+type Job = check(Checker) | expand(Expander) | renumber(Renumberer)
 
 // A call keeps the version that it began with, even if the document is replaced or closed.
 type Call { id: Int, document: Document, job: Job }
@@ -63,6 +64,7 @@ fn Call.step(edit self) -> List<Event> {
   var events = match edit @job {
     :check(checker) => checker.step(patent.value)
     :expand(expander) => expander.step(patent.value)
+    :renumber(renumberer) => renumberer.step(patent.value)
   }
 
   if edit events.last() is some(:done(done)) { done.version = @document.version }
@@ -85,6 +87,9 @@ fn Session.try_request(edit self, id: Int, request: Request) -> Text fails Refus
     }
     :check(check) => @start(id, check.document, patent => :check(Checker.new(patent, check)))
     :expand(expand) => @start(id, expand.document, patent => :expand(Expander.new(patent, expand)))
+    :renumber(renumber) => {
+      @start(id, renumber.document, patent => :renumber(Renumberer.new(patent, renumber)))
+    }
     :cancel(cancel) => @cancel(cancel.target) + protocol.line(id, :done(Done {}))
   }
 }

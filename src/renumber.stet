@@ -1,0 +1,144 @@
+// The `renumber` call, which streams the claims as they would read once some are deleted or moved
+// and the rest are numbered from 1. It's a preview, and doesn't change the document.
+import ./faults
+import ./numbering { BadNumbers, Numbering }
+import ./patent { Patent }
+import ./plan { Plan, add_number }
+import ./protocol { Done, Event, Fault, Refusal, Renumber, Renumbered }
+import ./references { Range, Reference, deleted_marker }
+
+// It has finished `done` claims, and has written the next one up to its reference at `item`.
+pub type Renumberer {
+  plan: Plan,
+  survivors: Numbering,  // The old numbers of the claims that are kept.
+  done: Size = 0,
+  item: Size = 0,
+  text: Text = "",
+  total_faults: Int = 0,
+}
+
+pub fn Renumberer.new(patent: Patent, request: Renumber) -> Renumberer fails Refusal {
+  deleted = Set.of(request.delete.map(number => patent.find_claim(number)))
+  kept = List.filled_by(patent.claims.size, at => Size(at)).filter(at => not deleted.has(at))
+  order = (request.order else patent.numbers_at(kept)).map(number => patent.find_claim(number))
+  if order.size == kept.size
+      and not order.any(at => deleted.has(at))
+      and Plan.of(order) is some(plan) {
+    survivors = Numbering.of(patent.numbers_at(kept)) else panic("a patent's numbers rise")
+    return Renumberer { plan, survivors }
+  }
+
+  fail Refusal { code: :bad_request, message: "`order` has to list each claim that's kept, once" }
+}
+
+// Rewrites one reference, or finishes a claim or the call.
+pub fn Renumberer.step(edit self, patent: Patent) -> List<Event> {
+  position =
+    @plan.order.get(@done) else return [:done(Done { claims: @done, faults: @total_faults })]
+  current = patent.claims[position]
+  copied = current.references.get(@item - 1)?.span.end else current.start
+  reference = current.references.get(@item) else {
+    text = "{@done + 1}. {replace(edit @text, "")}{patent.text[copied..current.body.end]}"
+    @done += 1
+    @item = 0
+    return [:renumbered(Renumbered { claim: current.number, new_number: @done, text })]
+  }
+
+  targets = @plan.translate(patent.numbering, position, reference.target)
+  @text.add(patent.text[copied..reference.span.start])
+  @text.add(
+    rewrite(
+      reference.span.text_in(patent.text),
+      reference,
+      targets,
+      @meaning_if_kept(current.number, reference),
+    )
+  )
+  @item += 1
+
+  found = @find_faults(patent, position, reference, targets)
+  @total_faults += found.size
+  found.map(fault => Event.fault(fault))
+}
+
+// Returns the new numbers that a reference would point at if its text were left as it is.
+fn Renumberer.meaning_if_kept(self, old_number: Int, reference: Reference) -> Range? {
+  new_number = @done + 1
+  match reference.target {
+    :numbers(range) if reference.is_in_words => {
+      neighbor = new_number + range.first - old_number
+      Range { first: neighbor, last: neighbor }
+    }
+    :numbers(range) => range
+    :any_preceding => Range { first: 1, last: new_number - 1 }
+    :any_following => Range { first: new_number + 1, last: @plan.order.size }
+    :marked_deleted => none
+  }
+}
+
+// An old number is never left behind for a claim that's gone, since another claim may now have it.
+fn rewrite(written: Str, reference: Reference, targets: [Range], meaning: Range?) -> Text {
+  if targets is [only] and meaning == only { return written }
+
+  numbers = if targets.is_empty() {
+    deleted_marker
+  } else {
+    list_numbers(targets, dash_in(written))
+  }
+
+  if not reference.is_in_words { return numbers }
+  is_several = targets.sum(range => range.last - range.first + 1) > 1
+  if is_several { "any one of claims {numbers}" } else { "claim {numbers}" }
+}
+
+fn dash_in(written: Str) -> Str {
+  if written.contains("-") { "-" } else if written.contains("–") { "–" } else { " to " }
+}
+
+// Writes ranges as "1, 3 to 5 or 7".
+fn list_numbers(ranges: [Range], dash: Str) -> Text {
+  var text = ""
+  for at, range in ranges {
+    if at > 0 {
+      text.add(if at == ranges.size - 1 { " or " } else { ", " })
+    }
+
+    text.add_int(range.first)
+    if range.last > range.first { text.add("{dash}{range.last}") }
+  }
+
+  text
+}
+
+// Returns what would be wrong with a reference after the change, in terms of the old numbers.
+fn Renumberer.find_faults(
+  self,
+  patent: Patent,
+  position: Size,
+  reference: Reference,
+  targets: [Range],
+) -> List<Fault> {
+  var deleted = List<Range>(), own = List<Range>(), later = List<Range>()
+  if reference.target is :numbers(range) {
+    deleted = @survivors.gaps(range)
+  } else if targets.is_empty() {
+    return [faults.of_lost_reference(patent, position, reference)]
+  }
+
+  var later_positions = List<Size>()
+  for range in targets {
+    for number in max(range.first, @done + 1)..=range.last {
+      if number == @done + 1 {
+        add_number(edit own, patent.claims[position].number)
+      } else {
+        later_positions.push(@plan.order[number - 1])
+      }
+    }
+  }
+
+  for number in patent.numbers_at(later_positions.sorted()) { add_number(edit later, number) }
+  bad_numbers = deleted.map(range => BadNumbers { problem: :deleted_claim, range })
+    + own.map(range => BadNumbers { problem: :own_claim, range })
+    + later.map(range => BadNumbers { problem: :later_claim, range })
+  bad_numbers.map(bad => faults.of_numbers(patent, patent.claims[position], reference, bad))
+}

@@ -1,0 +1,115 @@
+import ./model { Draft, model_of }
+
+data Preview { claims: List<Text> = [], faults: List<Fault> = [] }
+
+fn preview(text: Str, delete: [Int], order: List<Int>? = none) -> Preview {
+  patent = Patent.parse(text)
+  var renumberer =
+    Renumberer.new(patent, Renumber { id: 1, document: "d", delete: copy delete, order })
+  var found = Preview {}
+  loop {
+    for event in renumberer.step(patent) {
+      match event {
+        :renumbered(each) => found.claims.push(each.text)
+        :fault(fault) => found.faults.push(fault)
+        :done(_) => return found
+        else => panic("a stray event")
+      }
+    }
+  }
+}
+
+fn Preview.messages(self) -> List<Text> { @faults.map(fault => "{fault.claim}: {fault.message}") }
+
+const clamps = """
+  1. A clamp with 3 jaws.
+  2. (Canceled)
+  3. (New) The clamp of claim 1.
+  4. The clamp of claim 3 or 1, 4 mm wide.
+  5. The clamp of claims 3-4.
+  6. The clamp of the preceding claim.
+  7. The clamp of any preceding claim.
+  """
+
+test "gaps close, and only the references change" {
+  expect preview(clamps, []) == Preview {
+    claims: [
+      "1. A clamp with 3 jaws.",
+      "2. (New) The clamp of claim 1.",
+      "3. The clamp of claim 2 or 1, 4 mm wide.",
+      "4. The clamp of claims 2-3.",
+      "5. The clamp of the preceding claim.",
+      "6. The clamp of any preceding claim.",
+    ],
+  }
+}
+
+test "a reference to a deleted claim is marked and reported" {
+  found = preview(clamps, [3, 5])
+  expect found.claims[1..] == [
+    "2. The clamp of claim [deleted] or 1, 4 mm wide.",
+    "3. The clamp of claim [deleted].",
+    "4. The clamp of any preceding claim.",
+  ]
+  expect found.messages() == ["4: refers to deleted claim 3", "6: refers to deleted claim 5"]
+}
+
+test "words that would change their meaning are replaced by numbers" {
+  found = preview(clamps, [], [1, 4, 7, 5, 3, 6])
+  expect found.claims[2..] == [
+    "3. The clamp of any one of claims 1 to 2 or 4 to 6.",
+    "4. The clamp of claims 2 or 5.",
+    "5. (New) The clamp of claim 1.",
+    "6. The clamp of claim 4.",
+  ]
+  expect found.messages() == [
+    "4: refers to later claim 3",
+    "7: refers to later claim 3",
+    "7: refers to later claims 5 to 6",
+    "5: refers to later claim 3",
+  ]
+}
+
+test "a request that doesn't fit the document is refused" {
+  expect preview(clamps, [each(2, 8)]) fails Refusal { code: :unknown_claim, .. }
+  order: List<Int> = each([1, 3, 4, 5], [1, 3, 4, 5, 5], [1, 3, 4, 5, 7], [1, 3, 4, 5, 6, 7])
+  expect preview(clamps, [7], order) fails Refusal { code: :bad_request, .. }
+  expect preview(clamps, [1, 3, 4, 5, 6, 7]) == Preview {}
+}
+
+// Claims are sorted by their ranks, and a rank of 0 deletes one.
+test "read again, the preview refers to the same claims" (drafts: List<Draft>, ranks: [u8; 9]) {
+  plain = model_of(drafts)
+  order = plain.survivors()
+    .filter(number => number == 1 or ranks[number] != 0)
+    .sorted_by(number => ranks[number])
+  found = preview(plain.text(), plain.survivors().filter(number => not order.has(number)), order)
+  after = Patent.parse(found.claims.join("\n"))
+  expect after.numbering.numbers == List.filled_by(order.size, at => at + 1)
+
+  for position, own in order {
+    now_cited = after.claims[position].references.flat_map(reference => match reference.target {
+      :numbers(range) => copy order[range.first - 1..range.last]
+      :any_preceding => copy order[..position]
+      :any_following | :marked_deleted => []
+    })
+
+    expect now_cited.sorted() == plain.cited(own).filter(number => order.has(number)).sorted()
+
+    // A later or deleted claim is reported. One that only "any preceding claim" covered just drops
+    // out.
+    for number in 0..=9 {
+      kinds = Set.of(found.faults.filter_map(fault => {
+        range = try fault.numbers
+        if fault.claim == own and range.first <= number <= range.last { fault.kind } else { none }
+      })).keys()
+
+      expect kinds == match order.find(number) {
+        none if plain.named(own).has(number) => [:deleted_claim]
+        some(at) if at == position and plain.cited(own).has(number) => [:own_claim]
+        some(at) if at > position and plain.cited(own).has(number) => [:later_claim]
+        else => []
+      }
+    }
+  }
+}
