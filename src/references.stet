@@ -1,4 +1,5 @@
 // Finds where a claim's text refers to other claims.
+import ./english
 import ./source { Span, Unreadable, claim_number }
 import ./tokens { Token, is_attached, skip_words, span_of, text_at }
 
@@ -86,6 +87,7 @@ fn read_list(tokens: [Token], start: Int, edit found: List<Reference>) -> Int? f
     var next = end
     while separators.has(text_at(tokens, next)) { next += 1 }
     if next == end or is_quantity(tokens, next) { return end }
+    if text_at(tokens, start - 1) == "claim" and is_count(tokens, next) { return end }
     end = read_item(tokens, next, edit found) else return end
   }
 }
@@ -117,6 +119,11 @@ fn is_number(tokens: [Token], at: Int) -> Bool { tokens.get(at)?.kind == :digits
 fn is_quantity(tokens: [Token], at: Int) -> Bool {
   is_measure(tokens, at)
     or (range_words.has(text_at(tokens, at + 1)) and is_measure(tokens, at + 2))
+}
+
+// "Claim 1 and 2 bolts" counts bolts, but "claim 1 or 2 supports a shelf" offers a second claim.
+fn is_count(tokens: [Token], at: Int) -> Bool {
+  text_at(tokens, at - 1) != "or" and english.class_of(text_at(tokens, at + 1)) == :plural
 }
 
 // Returns whether a number begins something like "100 degrees", "2.5" or "2-propanol".

@@ -56,3 +56,9 @@ test "too many references, or too large a number, is refused" {
   expect found_in("claim 1 or ".repeat(max_references + 1)) fails Unreadable { .. }
   expect found_in("claims 1 to 99999999999999999999") fails Unreadable { .. }
 }
+
+test "a count of parts after a reference isn't a claim" {
+  expect found_in(each("the kit of claim 1 and 2 bolts", "claim 1, 2 tablets of which"))
+    == ["1 = 1..1"]
+  expect found_in(each("claim 1 or 2 supports", "claims 1 and 2 supports")).size == 2
+}
