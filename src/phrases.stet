@@ -2,7 +2,7 @@
 // This looks at one claim alone, so a phrase has the same name in every chain.
 import ./english { plural, singular }
 import ./source { Span }
-import ./words { Word, class_at, phrase_end, word_at }
+import ./words { Setting, Word, class_at, phrase_end, setting_at, word_at }
 
 pub type Role = introduction | use
 
@@ -37,8 +37,7 @@ pub fn find(words: [Word]) -> List<Mention> {
       continue
     }
 
-    start = if class.is_determiner() { at + 1 } else { at }
-    phrase = read_phrase(words, start, class)
+    phrase = read_phrase(words, at)
     names = match class {
       :definite => phrase.names.filter(name => not is_idiom(words, name, phrase.end))
       :determiner => []
@@ -62,9 +61,10 @@ pub fn find(words: [Word]) -> List<Mention> {
   mentions
 }
 
-// `opening` is the class of the article, or of the first word if there's none.
-fn read_phrase(words: [Word], after_article: Int, opening: english.Class) -> Phrase {
-  var start = after_article, is_any_number = false
+// `first` is the index of the article, or of the first word if there's none.
+fn read_phrase(words: [Word], first: Int) -> Phrase {
+  opening = words[first].class
+  var start = if opening.is_determiner() { first + 1 } else { first }, is_any_number = false
   if opening == :definite {
     if word_at(words, start) == "said" { start += 1 }
     if collectives.has(word_at(words, start))
@@ -82,14 +82,14 @@ fn read_phrase(words: [Word], after_article: Int, opening: english.Class) -> Phr
     start += if has_or_more { 3 } else { 1 }
   }
 
-  is_singular = opening == :indefinite
-  if read_series(words, start, is_singular) is some(series) { return series }
+  setting = setting_at(words, first)
+  if read_series(words, start, setting) is some(series) { return series }
 
   // After an article, a figure is part of the name ("a 5 mm gap"), and a verb is ("a send queue").
   is_odd_start = opening.is_determiner()
     and opening != :determiner
     and (is_figure(words, start) or class_at(words, start) == :verb)
-  end = phrase_end(words, if is_odd_start { start + 1 } else { start }, is_singular)
+  end = phrase_end(words, if is_odd_start { start + 1 } else { start }, setting)
   Phrase { names: if end > start { [name_of(words[start..end])] } else { [] }, end, is_any_number }
 }
 
@@ -98,7 +98,7 @@ fn is_figure(words: [Word], at: Int) -> Bool {
 }
 
 // Reads "first and second springs" as a first spring and a second spring.
-fn read_series(words: [Word], start: Int, is_singular: Bool) -> Phrase? {
+fn read_series(words: [Word], start: Int, setting: Setting) -> Phrase? {
   var modifiers = List<Text>(), at = start, is_last = false
   loop {
     if class_at(words, at) != :modifier or modifiers.has(words[at].text) { return none }
@@ -117,7 +117,7 @@ fn read_series(words: [Word], start: Int, is_singular: Bool) -> Phrase? {
     }
   }
 
-  end = phrase_end(words, at - 1, is_singular)
+  end = phrase_end(words, at - 1, setting)
   if end == at { return none }
   thing = with_last_word(name_of(words[at..end]), singular)
   Phrase { names: modifiers.map(modifier => "{modifier} {thing}"), end, is_any_number: false }

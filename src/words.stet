@@ -31,20 +31,27 @@ pub fn class_at(words: [Word], at: Int) -> Class { words.get(at)?.class else :ma
 
 pub fn word_at(words: [Word], at: Int) -> Str { words.get(at)?.text else "" }
 
+// What the words before a phrase say about it. One that follows "a" is `singular`, so a word ending
+// in s has to be its verb. One that follows "wherein the" is a `subject`, so a verb is due.
+pub type Setting = singular | subject | other
+
+// Returns the setting of the phrase whose article, or else whose first word, is at `at`.
+pub fn setting_at(words: [Word], at: Int) -> Setting {
+  if class_at(words, at) == :indefinite { return :singular }
+  if class_at(words, at - 1) == :connective { :subject } else { :other }
+}
+
 // Returns the end of the noun phrase that begins at `start`, which is `start` if none does.
-// `is_singular` says that it follows "a", so that a word ending in s has to be a verb.
-pub fn phrase_end(words: [Word], start: Int, is_singular: Bool) -> Int {
+pub fn phrase_end(words: [Word], start: Int, setting: Setting) -> Int {
   if not class_at(words, start).is_content() { return start }
   var end = start + 1
-  while class_at(words, end).is_content() and not begins_predicate(words, end, is_singular) {
-    end += 1
-  }
+  while class_at(words, end).is_content() and not begins_predicate(words, end, setting) { end += 1 }
 
   end
 }
 
 // Returns whether a word says something about the phrase before it, and so isn't part of its name.
-fn begins_predicate(words: [Word], at: Int, is_singular: Bool) -> Bool {
+fn begins_predicate(words: [Word], at: Int, setting: Setting) -> Bool {
   before = words[at - 1].class
   if before is :modifier | :adverb | :participle { return false }  // The noun is yet to come.
   if before == :plural { return true }
@@ -54,8 +61,9 @@ fn begins_predicate(words: [Word], at: Int, is_singular: Bool) -> Bool {
   match word.class {
     :adverb => true
     :participle => next is not :noun | :plural | :gerund  // But see "a spring loaded pin".
-    :gerund => is_action(words, at, is_singular)
-    :plural => is_singular or is_third_person(words, at)
+    :gerund => is_action(words, at, setting == :singular)
+    :plural => setting == :singular or is_third_person(words, at, setting)
+    _ if word.text is "input" | "output" | "set" | "cut" | "read" => word_at(words, at + 1) == "by"
     else => next.is_determiner() and can_be_verb(word.text)
   }
 }
@@ -71,10 +79,27 @@ fn is_action(words: [Word], at: Int, is_singular: Bool) -> Bool {
 }
 
 // Tells "the spring presses on the lever" from "the spring clips are steel".
-fn is_third_person(words: [Word], at: Int) -> Bool {
+fn is_third_person(words: [Word], at: Int, setting: Setting) -> Bool {
   match class_at(words, at + 1) {
     :definite | :indefinite | :determiner | :noun | :plural | :modifier => true
     :auxiliary | :verb | :participle | :gerund => false
-    else => can_be_verb(words[at].text) and word_at(words, at + 1) != "of"
+    _ if word_at(words, at + 1) == "of" => false
+    :preposition | :adverb if setting == :subject and words[at].text.ends_with("s") => {
+      not has_verb_ahead(words, at + 1)
+    }
+    else => can_be_verb(words[at].text)
   }
+}
+
+// Returns whether the rest of a clause has a word that could be its verb.
+fn has_verb_ahead(words: [Word], start: Int) -> Bool {
+  var at = start
+  while class_at(words, at) is not :mark | :connective | :conjunction {
+    word = words[at]
+    if word.class is :auxiliary | :verb and not word.text.ends_with("ing") { return true }
+    if word.class == :noun and class_at(words, at + 1).is_determiner() { return true }
+    at += 1
+  }
+
+  false
 }

@@ -3,7 +3,7 @@ fn words_of(text: Str) -> List<Word> { join(tokens.split(text, Span { start: 0, 
 expect words_of("An O-ring, CO2 and/or 2.5 mm - it's.").map(word => word.text)
   == ["an", "o-ring", ",", "co2", "and/or", "2.5", "mm", "-", "it", "'", "s", "."]
 
-// In each example, a bar marks where the phrase after the first word ends.
+// In each example, a bar marks where the phrase after the first article ends.
 test "a phrase ends where its predicate begins" {
   example = each(
     "a spring|.",
@@ -25,8 +25,13 @@ test "a phrase ends where its predicate begins" {
     "the spring seat| defines a bore",
     "the spring|'s end",
     "the spring| (12)",
+    "a score| output by the model",
+    "wherein the layer| dissolves at a low pH",
+    "wherein the spring clips| on the base are steel",
+    "wherein the spring supports| on the base grip the pipe",
   )
   words = words_of(example.replace("|", ""))
-  end = phrase_end(words, 1, words[0].class == :indefinite)
+  article = words.find_where(word => word.class.is_determiner()) else panic("no article")
+  end = phrase_end(words, article + 1, setting_at(words, article))
   expect words[end - 1].span.end == example.find('|')
 }
