@@ -153,3 +153,29 @@ fn expect_phrases(plain: Model, own: Int, events: [Event]) {
 }
 
 fn distinct(numbers: [Int]) -> List<Int> { Set.of(numbers).keys().sorted() }
+
+test "claims as they're really written have only their real faults" {
+  expect faults_in([
+    "1. A hydraulic door closer comprising:",
+    "  a housing (10) defining a cylindrical chamber having a first end and a second end;",
+    "  a piston slidably disposed within the cylindrical chamber;",
+    "  a compression spring positioned between the piston and the first end, the compression",
+    "  spring urging the piston toward the second end; and",
+    "  at least one valve configured to regulate a flow of hydraulic fluid through the housing.",
+    "2. The door closer according to claim 1, further comprising a pinion shaft having a plurality",
+    "  of teeth that mesh with a rack formed on the piston.",
+    "3. The closer as claimed in claim 1 or 2, characterised in that the pinion shaft projects from",
+    "  opposite sides of the housing and the at least one valve meters the hydraulic fluid.",
+    "4. The door closer of claim 1, further comprising first and second end caps, wherein the first",
+    "  end cap seals the first end and the end caps are made of aluminum, the aluminum being bare.",
+    "5. A computer-implemented method comprising: receiving, by one or more processors, a request",
+    "  from a client device; retrieving profile data associated with the request; and determining",
+    "  whether a confidence score output by a model exceeds a threshold.",
+    "6. The method of claim 5, wherein the one or more processors reside in a data center, the",
+    "  confidence score depends on the profile data, and the user selects the threshold.",
+  ])
+    == [
+      `3: "pinion shaft" isn't introduced earlier in the chain 1 > 3`,
+      `6: "user" isn't introduced earlier in the chain 5 > 6`,
+    ]
+}

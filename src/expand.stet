@@ -37,7 +37,7 @@ fn full_text(patent: Patent, positions: [Size]) -> Text {
   for index, position in positions {
     current = patent.claims[position]
     if index > 0
-        and current.preamble.subject == subject
+        and is_same_subject(current.preamble.subject, subject)
         and current.preamble.addition is some(span) {
       addition = unicode.split_prefix_where(
         span.text_in(patent.text),
@@ -54,4 +54,9 @@ fn full_text(patent: Patent, positions: [Size]) -> Text {
   }
 
   text
+}
+
+// "The clamp" can stand for "A pipe clamp", but not the other way around.
+fn is_same_subject(later: Str, earlier: Str) -> Bool {
+  earlier == later or earlier.ends_with(" {later}")
 }

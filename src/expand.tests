@@ -61,3 +61,6 @@ test "each of the model's chains comes exactly once" (drafts: List<Draft>) {
     expect expanded(plain.text(), own).0.map(each => each.chain) == plain.chains(own)
   }
 }
+
+expect expanded("1. A pipe clamp.\n2. The clamp of claim 1, in steel.", 2).0[0].text
+  == "A pipe clamp; in steel."

@@ -9,8 +9,11 @@ pub type Role = introduction | use
 // Two mentions are of the same thing if their names are equal. A phrase can make several mentions.
 pub data Mention { role: Role, name: Text, span: Span }
 
-// A noun phrase, apart from its article. `end` is the index of the word after it.
-type Phrase { names: List<Text>, end: Int, is_any_number: Bool }
+// A noun phrase, apart from its article. `end` is the index of the word after it. `whole` names
+// a series as one thing: "first and second springs" are also "springs".
+type Phrase { names: List<Text>, end: Int, is_any_number: Bool = false, whole: Text? = none }
+
+const max_short_form_words = 8
 
 const collectives: List<Text> = ["plurality", "pair", "set", "series", "array"]
 
@@ -38,7 +41,7 @@ pub fn find(words: [Word]) -> List<Mention> {
     }
 
     phrase = read_phrase(words, at)
-    names = match class {
+    var names = match class {
       :definite => phrase.names.filter(name => not is_idiom(words, name, phrase.end))
       :determiner => []
       :indefinite | :number => introduced_names(phrase, words[at].text)
@@ -48,6 +51,11 @@ pub fn find(words: [Word]) -> List<Mention> {
     }
 
     role: Role = if class == :definite { :use } else { :introduction }
+    if role == :introduction and not names.is_empty() {
+      if phrase.whole is some(whole) { names.push(whole) }
+      if at == 0 { names.append(short_forms(names[0])) }
+    }
+
     for name in names {
       span = Span { start: words[at].span.start, end: words[phrase.end - 1].span.end }
       mentions.push(Mention { role, name, span })
@@ -119,8 +127,10 @@ fn read_series(words: [Word], start: Int, setting: Setting) -> Phrase? {
 
   end = phrase_end(words, at - 1, setting)
   if end == at { return none }
-  thing = with_last_word(name_of(words[at..end]), singular)
-  Phrase { names: modifiers.map(modifier => "{modifier} {thing}"), end, is_any_number: false }
+  written = name_of(words[at..end])
+  thing = with_last_word(written, singular)
+  whole = if written == thing { with_last_word(thing, plural) } else { written }
+  Phrase { names: modifiers.map(modifier => "{modifier} {thing}"), end, whole }
 }
 
 fn introduced_names(phrase: Phrase, first_word: Str) -> List<Text> {
@@ -134,6 +144,16 @@ fn introduced_names(phrase: Phrase, first_word: Str) -> List<Text> {
       [name]
     }
   })
+}
+
+// What a claim is for can be named by its last words, so that "The method of claim 1" can follow
+// "A computer-implemented method".
+fn short_forms(name: Str) -> List<Text> {
+  parts = name.words().list()
+  List.filled_by(
+    min(parts.size - 1, max_short_form_words),
+    at => parts.last_items(at + 1).join(" "),
+  )
 }
 
 // A phrase with no article can be new too, as in "comprising springs" or "made of steel".

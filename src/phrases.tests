@@ -4,9 +4,11 @@ fn mentions_in(text: Str) -> List<Mention> {
   find(words.join(tokens.split(text, Span { start: 0, end: text.size })))
 }
 
-// Writes an introduction as +name, and a use as ?name.
+// Writes an introduction as +name, and a use as ?name. The text is from the middle of a claim.
 fn summary(text: Str) -> Text {
-  mentions_in(text).map(each => (if each.role == :use { "?" } else { "+" }) + each.name).join(", ")
+  mentions_in("; {text}")
+    .map(each => (if each.role == :use { "?" } else { "+" }) + each.name)
+    .join(", ")
 }
 
 test "articles tell an introduction from a use" {
@@ -28,8 +30,8 @@ test "quantities aren't part of a name" {
 }
 
 test "a series names each of its members" {
-  expect summary("first and second springs") == "+first spring, +second spring"
-  expect summary("a first and a second spring") == "+first spring, +second spring"
+  expect summary("first and second springs") == "+first spring, +second spring, +springs"
+  expect summary("a first and a second spring") == "+first spring, +second spring, +springs"
   expect summary("the first, second, or third pin") == "?first pin, ?second pin, ?third pin"
   expect summary("an upper and the lower jaw") == "+upper, ?lower jaw"
 }
@@ -48,4 +50,9 @@ test "set expressions aren't uses" {
   expect summary(each("the steps of", "the group consisting of", "the same size", "the other"))
     == ""
   expect summary("the step and the group") == "?step, ?group"
+}
+
+test "only a claim's subject has short forms" {
+  expect mentions_in("A steel pipe clamp with a coil spring").map(each => each.name)
+    == ["steel pipe clamp", "clamp", "pipe clamp", "coil spring"]
 }
