@@ -1,5 +1,6 @@
-// One editor's documents and running calls. Nothing is shared between connections, and nothing here
-// waits: each call does its work in short steps, and the calls take turns.
+// One editor's documents and running calls, which no other connection shares. Each call does its
+// work in short steps, and the calls take turns.
+import cores
 import ./check { Checker }
 import ./expand { Expander }
 import ./patent { Patent }
@@ -123,13 +124,16 @@ fn Session.open(edit self, request: Open) -> Done fails Refusal {
     fail over_limit("this connection holds too many documents, or too much text")
   }
 
-  patent = Patent.parse(request.text) catch Unreadable(e) {
+  // A large document takes a fifth of a second, which other editors shouldn't have to wait out.
+  parsed = cores.compute(() => Frozen.of(Patent.parse(request.text))) catch Unreadable(e) {
     fail Refusal { code: :unreadable, message: e.message }
   }
 
+  patent = parsed else fail Refusal { code: :canceled, message: "the server stopped the call" }
+
   @last_version += 1
   done = Done { version: @last_version, claims: patent.claims.size }
-  @documents[request.document] = Document { version: @last_version, patent: Frozen.of(patent) }
+  @documents[request.document] = Document { version: @last_version, patent }
   done
 }
 

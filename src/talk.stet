@@ -9,8 +9,8 @@ import ./session { Session, max_document_size }
 // This fits the largest document even if JSON spells each of its bytes as \u0000 does.
 const max_line_size = 7 * max_document_size
 
-// A document that has been read takes up to about this many times the memory of its text.
-const memory_per_text_byte = 64
+// Reading a document can take about this many times the memory of its text.
+const memory_per_text_byte = 192
 
 pub const options: listener.Options = listener.Options {
   idle_timeout: 8h,  // An editor is silent while its user reads.
