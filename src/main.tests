@@ -162,3 +162,15 @@ test "a preview of a renumbering leaves the document as it was" with scenarios {
       == `{"event":"done","id":3,"version":1,"claims":3,"faults":0}`
   })
 }
+
+test "a shutdown cuts off a call that would never end" with scenarios {
+  with_server(() => {
+    later_claims = List.filled_by(99, at => "{at + 2}. The pin of any preceding claim.\n")
+    _ = send("a", open_line(1, "1. A pin.\n" + later_claims.join("")))
+    _ = write_bytes("a", `{"id":2,"call":"expand","document":"d","claim":100}` + "\n", 0s)
+    since = checkpoint()
+    send_sigterm()
+    expect since.exit_codes() == [0]
+    expect checkpoint().at - since.at <= 4000
+  })
+}

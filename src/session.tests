@@ -112,3 +112,21 @@ test "each call ends once, and sends what it would have sent alone" (actions: Li
     }
   }
 }
+
+const scraps: List<Text> = [
+  "\n2. |\n3. |\n5.|\n4-6. |(Canceled)|(|)|claim |claims |1|2|3| |-|–| to | or | and |, |.|[deleted]",
+  "the |said |a |any |of |at least |one |more |first |second |preceding |next |above |plurality ",
+  "spring|s |ing |wherein |is |'|é|\u{301}|\u{ad}|ﷺ|\u{a0}|\u{feff}|%|\n",
+].flat_map(row => row.split('|').map(scrap => copy scrap))
+
+test "every call on any text comes to an end" (picks: List<u8>, tail: Text) {
+  var session = Session.new()
+  text = "1. " + picks.map(pick => scraps[pick % scraps.size][..]).join("") + tail
+  if session.open_text("d", text).contains("unreadable") { return }
+
+  _ = session.handle(1, :check(Check { id: 1, document: "d", trace: true }))
+  _ = session.handle(2, :expand(protocol.Expand { id: 2, document: "d", claim: 2 }))
+  _ = session.handle(3, :renumber(protocol.Renumber { id: 3, document: "d", delete: [1] }))
+  _ = session.handle(4, :renumber(protocol.Renumber { id: 4, document: "d" }))
+  expect session.finish().contains(`{"event":"done","id":4,`)
+}

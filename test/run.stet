@@ -1,8 +1,101 @@
-// Runs the built server, for what a simulation can't show: real sockets, speed and memory.
+// Runs the built server, for what a simulation can't show: real sockets and the largest documents.
 // PROGRAM holds the program's path, and PORT a free port.
 import exec
+import json
 import net
 import settings
+import streams
+
+const max_document_size = 1 << 20
+const max_claims = 10_000
+
+type Editor { socket: net.Conn, lines: streams.LineReader }
+
+fn Editor.new(port: net.Port) -> Editor {
+  Editor {
+    socket: net.connect("127.0.0.1", port),
+    lines: streams.LineReader.new_fail_fast(8 << 20),
+  }
+}
+
+fn Editor.send(self, line: Str) { @socket.add("{line}\n") }
+
+fn Editor.start_open(self, id: Int, text: Str) {
+  @send(`{"id":` + "{id}" + `,"call":"open","document":"d","text":` + json.quote(text) + "}")
+}
+
+// Skips lines until a call ends, and checks that its last line contains `wanted`.
+fn Editor.expect_end(edit self, wanted: Str) {
+  while @socket.next_line(edit @lines) {
+    line = @lines.line()
+    if not line.starts_with(`{"event":"done"`) and not line.starts_with(`{"event":"error"`) {
+      continue
+    }
+
+    if not line.contains(wanted) { panic("wanted {wanted}, but got {line.utf8_lossy()}") }
+    return
+  }
+
+  panic("the connection closed before {wanted}")
+}
+
+// Each claim builds on all the earlier ones, and the last has a fault.
+fn most_claims() -> Text {
+  var text = "1. A clamp comprising a base.\n"
+  for number in 2..max_claims {
+    text.add("{number}. The clamp of any preceding claim, wherein the base has a pin{number}.\n")
+  }
+
+  text + "{max_claims}. The clamp of any preceding claim, wherein the pin2 is flat."
+}
+
+fn run_largest_documents(port: net.Port) {
+  var editor = Editor(port)
+  editor.start_open(1, most_claims())
+  editor.expect_end(`"claims":10000`)
+  editor.send(`{"id":2,"call":"check","document":"d","trace":true}`)
+  editor.expect_end(`"claims":10000,"faults":1}`)
+  editor.send(`{"id":3,"call":"renumber","document":"d","delete":[2,5000]}`)
+  editor.expect_end(`"claims":9998,"faults":0}`)
+
+  editor.start_open(4, "1.  " + "the x ".repeat((max_document_size - 4) / 6))
+  editor.expect_end(`"claims":1}`)
+  editor.send(`{"id":5,"call":"check","document":"d"}`)
+  editor.expect_end(`"faults":174762}`)
+
+  // JSON spells each of these in six bytes.
+  editor.start_open(6, "1. " + "\u{1}".repeat(max_document_size - 3))
+  editor.expect_end(`"claims":1}`)
+  editor.send("x".repeat(8 * max_document_size))
+  editor.expect_end("a line can't be over")
+}
+
+fn run_beside_an_endless_call(port: net.Port) {
+  var editor = Editor(port)
+  editor.start_open(1, most_claims())
+  editor.expect_end(`"id":1`)
+  editor.send(`{"id":2,"call":"expand","document":"d","claim":10000}`)
+
+  // Other editors are served while this one isn't reading, even after they stop sending.
+  var others = List.filled_by(100, _ => Editor(port))
+  for other in others {
+    other.start_open(1, "1. A clamp.\n2. The vise of claim 1.")
+    other.send(`{"id":2,"call":"check","document":"d"}`)
+    _ = Net.shutdown(other.socket)
+  }
+
+  for edit other in others {
+    other.expect_end(`"id":1`)
+    other.expect_end(`"faults":1}`)
+  }
+
+  // It can also write more than the sockets hold before it reads again.
+  editor.start_open(3, "1. " + "\u{1}".repeat(max_document_size - 3))
+  editor.expect_end(`"id":3,"version":2`)
+  editor.send(`{"id":4,"call":"cancel","target":2}`)
+  editor.expect_end(`"id":2,"code":"canceled"`)
+  editor.expect_end(`"id":4`)
+}
 
 fn main() {
   program = Env.get("PROGRAM") else panic("PROGRAM isn't set")
@@ -12,10 +105,7 @@ fn main() {
     else panic("the server didn't start")
   if Exec.stream(server, :output)?.next() is none { panic("the server didn't start") }
 
-  editor = net.connect("127.0.0.1", port)
-  editor.add(`{"id":1,"call":"open","document":"d","text":"1. A clamp."}` + "\n")
-  reply = (editor.next() else []).utf8_lossy()
-  if reply.trim() != `{"event":"done","id":1,"version":1,"claims":1}` { panic("wrong reply") }
-
+  run_largest_documents(port)
+  run_beside_an_endless_call(port)
   if exec.stop(server, :term, 10s) is not :exited(0) { panic("the server didn't stop cleanly") }
 }
