@@ -21,8 +21,7 @@ pub spec fn fits(node: Node, at: Int) -> Bool {
 pub fn Graph.new() -> Graph { Graph {} }
 
 pub fn Graph.add(edit self, take node: Node) {
-  require node.is_root or node.parents.size > 0
-  require node.parents.all(run => run.start < run.end <= @nodes.size)
+  proved require fits(node, @nodes.size)
   claim @nodes == old @nodes + [node]
 
   @nodes.push(node)
@@ -35,6 +34,7 @@ pub spec fn builds_on(node: Node, parent: Int) -> Bool {
 // Makes the node for the claim at position `own`, whose references have these targets.
 pub fn Node.of(numbering: Numbering, own: Size, targets: [Target]) -> Node {
   require own < numbering.numbers.size
+  claim fits(result, own)
   claim every at: Int {
     builds_on(result, at)
       == (at < own and any target in targets { points_at(numbering.numbers, own, target, at) })
