@@ -13,3 +13,26 @@
 4. No fault is made up: a phrase's fault names a real chain that lacks the phrase, and a reference to an earlier, surviving claim is never reported.
 5. Expanding a claim gives each of its chains exactly once.
 6. Calls don't disturb each other: each sees the claims as they were when it began, ends exactly once, and doesn't have to wait for another to end.
+
+## Other rules
+Claims and references:
+- Text before the first claim is ignored. A document with no claims, or whose numbers don't rise, is refused, so a claim's own steps can't be numbered "1." at the start of a line.
+- A number alone on a line ("1.") ends the unfinished sentence above it, if there's one, and doesn't begin a claim.
+- A number that's skipped counts as a deleted claim. A withdrawn claim survives.
+- A reference to any higher number is reported as later, whether or not that claim exists.
+- "Claims 5 to 2" means 2 to 5. A claim's number can't be over 999,999,999.
+- A number after a reference isn't a claim if it's a measure ("claim 1 to 100 degrees") or a count ("claim 1 and 2 bolts").
+
+Phrases:
+- Phrases match by their words, apart from case, hyphens and quantities such as "two" or "at least one". A singular doesn't introduce its plural, but "at least one" and "one or more" introduce both.
+- "First and second springs" are a first spring and a second spring, and introduce "the springs" too.
+- The phrase that opens a claim also introduces its last words, up to eight, so "The method" can follow "A computer-implemented method".
+- Set expressions such as "the steps of", "the group consisting of" and "the same" aren't checked. Nor are phrases after "each" or "its", or the lever in "the spring and lever".
+
+Calls:
+- If `open` refuses a text, the document of that name is closed, so that nothing answers for stale text.
+- `expand` drops a preamble such as "The clamp of claim 1," and joins the rest with a semicolon. A claim for something else, such as "A kit with the clamp of claim 1", is kept whole on a new line.
+- `renumber` numbers the claims from 1, and leaves out canceled ones. A reference with no surviving claim becomes "[deleted]", which later checks report. A range that loses only some claims shrinks, and the preview reports the loss.
+- "Any preceding claim" and "the preceding claim" keep their words in a renumbering unless they'd then mean other claims.
+- An editor that closes its sending side still gets its answers. In a shutdown, running calls have up to 4 seconds.
+- A connection is closed after 8 idle hours, or a minute of silence partway through a line, or a minute in which the editor reads nothing that's waiting for it.

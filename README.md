@@ -1,2 +1,81 @@
 # Patent Claim Checker
-An editor server that traces each phrase in a patent's numbered claims to its introduction.
+An editor server that traces each phrase in a patent's numbered claims to its introduction, through every chain of claims that it builds on. It also reports references to later and deleted claims, writes a claim out in full, and previews a renumbering.
+
+    stet build
+    tmp/main --listen 127.0.0.1:7070
+
+It saves nothing, and a connection can only reach the documents that it sent. There's no sign-in or encryption, so listen only where you trust the network.
+
+## An example
+Run this in bash while the server is listening:
+
+```bash
+exec 3<>/dev/tcp/127.0.0.1/7070
+cat >&3 <<'END'
+{"id":1,"call":"open","document":"d","text":"1. A clamp.\n2. The clamp of claim 1, with a spring.\n3. The clamp of claim 1 or 2, wherein the spring is steel."}
+{"id":2,"call":"check","document":"d"}
+END
+head -n 6 <&3
+```
+```json
+{"event":"done","id":1,"version":1,"claims":3}
+{"event":"checked","id":2,"claim":1,"faults":0}
+{"event":"checked","id":2,"claim":2,"faults":0}
+{"event":"fault","id":2,"claim":3,"kind":"not_introduced","at":{"start":90,"end":100,"text":"the spring"},"message":"\"spring\" isn't introduced earlier in the chain 1 > 3","phrase":"spring","chain":[1,3],"parents":[1]}
+{"event":"checked","id":2,"claim":3,"faults":1}
+{"event":"done","id":2,"version":1,"claims":3,"faults":1}
+```
+
+## The protocol
+Each message is a line of JSON. A request has a `call` and an integer `id` that no running call has. Each of its events carries that id, and the last is `done` or `error`. Send requests without waiting: calls take turns, so their events are interleaved, and each keeps the version of the document that it began with. Its `done` gives that `version`.
+
+| Call | Fields (`?` if optional) | Events | `done` has |
+|-|-|-|-|
+| `open` | `document`, `text` | None. It replaces any document of that name | `claims` |
+| `check` | `document`, `claim`?, `trace`? | For each claim, or just the one named, its `fault`s and then `checked`. With `"trace":true`, a `traced` for each phrase that's introduced | `claims`, `faults` |
+| `expand` | `document`, `claim`, `limit`? | A `chain` for each chain that leads to the claim | `chains`, `has_more` |
+| `renumber` | `document`, `delete`?, `order`? | For each claim that's kept, the `fault`s in its references and then `renumbered` | `claims`, `faults` |
+| `cancel` | `target`, a call's id | That call ends with the error `canceled`, if it's still running | |
+| `close` | `document` | None | |
+
+The number of chains can double with each claim, so give `expand` a `limit` or be ready to cancel it. For `renumber`, `delete` lists claims to remove, and `order` lists all the others in their new order. The document doesn't change, and faults use its old numbers.
+
+| Event | Fields |
+|-|-|
+| `fault` | `claim`, `kind`, `message`, and `at`, which has the `text` and its `start` and `end` as offsets in the document's UTF-8 bytes |
+| … of kind `not_introduced` | `phrase`, one `chain` that lacks it, and `parents`: each of the claim's alternatives that has such a chain |
+| … of kind `deleted_claim`, `later_claim`, `own_claim` or `no_earlier_claim` | `numbers`, with the `first` and `last` at fault, if the reference has any |
+| `traced` | `claim`, `at`, `phrase`, and `sources`: the `claim`, `start` and `end` of the introduction in each chain's nearest claim that has one |
+| `checked` | `claim`, and its count of `faults` |
+| `chain` | `chain`, the full `text`, and `is_broken` if the chain begins with a faulty reference |
+| `renumbered` | `claim`, `new_number`, and the new `text` |
+| `error` | `message`, and a `code`: `bad_request`, `unknown_document`, `unknown_claim`, `unreadable`, `over_limit`, `canceled` or `closing` |
+
+An error has no id if it answers a request whose id is in use, or if it's `closing`, which ends the connection. A line that isn't a JSON object with an id gets that.
+
+A document can have 1 MiB of text, 10,000 claims and 256 references in each. A connection can hold 64 documents, 8 MiB of text and 64 running calls, and a line can be 7 MiB.
+
+## How claims are read
+Claims are in English. Each begins a line with its number and a period, and the numbers rise. `3. (Canceled)` and `3-5. (Canceled)` mark deleted claims. A reference is like `claim 1`, `claim 1 or 3`, `any one of claims 1 to 4`, `any preceding claim` or `the preceding claim`. "The" and "said" use a phrase. "A", "an", a quantity or no article introduces one.
+
+Where a phrase ends is a guess from word lists and endings, so unusual wording can cause a false fault or hide a real one. NOTES.md has the details.
+
+## What's proved and what's tested
+The proofs begin once the text has been read. Finding its claims, references and phrases is only tested.
+
+Proved:
+- Given which claims introduce a phrase, it passes only if every chain has one of them. Otherwise the chain that's named is a real one and has none (src/chains.stet). Working out which claims introduce it ahead of the use is only tested.
+- A claim's parents are exactly the earlier, surviving claims that it refers to, and a chain can begin at it exactly if it has no references or a faulty one (src/chains.stet).
+- In a check, the faults found in a reference's numbers are exactly those that are later, deleted or the claim's own (src/numbering.stet). References with no number, such as "any following claim", are only tested.
+- In a renumbering, no claim gets two numbers, and a reference's new numbers are exactly those of the surviving claims that it pointed at (src/plan.stet). Writing them into the text is only tested, by reading the preview again.
+
+Only tested:
+- The events of `check`, the chains of `expand` and the faults of `renumber`, against a plain model that lists every chain of generated claims (src/model.tests).
+- The wording of an expanded claim, by examples.
+- That calls which overlap end once and send what they would have sent alone, on generated sequences of requests. The real server is run on a simulated network, and test/run.stet gives the built one the largest documents.
+
+## The code
+- **Reading:** `layout` splits the claims, `tokens` and `references` find references, and `english`, `words`, `phrases` and `preamble` find phrases. `patent` holds the result.
+- **Rules:** `numbering`, `chains` and `plan`.
+- **Calls:** `check`, `expand` and `renumber` each work in short steps, and `faults` words what they find.
+- **Serving:** `session` gives the calls turns, `protocol` has the messages, and `talk` has the socket.
