@@ -97,6 +97,7 @@ pub fn Graph.find_gap(self, from: Size, introduces: [Bool]) -> Gap? {
 
   var chain: List<Size> = [from], at = from
   while lacking_parent(@nodes[at], lacking) is some(parent) {
+    // The chain so far is a real one, and goes only through claims that lack the phrase.
     invariant chain.size > 0 and chain[0] == from and chain[chain.size - 1] == at
     invariant every link in chain { lacking.has(link) }
     invariant every i in 1..chain.size { builds_on(@nodes[chain[i - 1]], chain[i]) }
@@ -193,6 +194,7 @@ fn Graph.find_lacking(self, introduces: [Bool]) -> List<Size> {
 
   var lacking = List<Size>()
   for at in 0..introduces.size {
+    // Parents come earlier, so what has been found for the claims before `at` is final.
     invariant rises(lacking) and lists_lacking(@nodes, introduces, lacking, at)
 
     node = @nodes[at]

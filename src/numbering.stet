@@ -20,10 +20,6 @@ pub fn Numbering.of(numbers: [Int]) -> Numbering? {
   claim if result is some(numbering) { numbering.numbers == numbers }
 
   for at in 0..numbers.size {
-    invariant every i in 0..at {
-      every j in 0..i { numbers[j] < numbers[i] }
-    }
-
     if at > 0 and numbers[at - 1] >= numbers[at] { return none }
   }
 

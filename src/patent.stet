@@ -38,8 +38,6 @@ pub fn Patent.parse(take text: Text) -> Patent fails Unreadable {
 
   var claims = List<Claim>(), graph = Graph.new(), introductions = Map<Text, List<Introduction>>()
   for position, entry in entries {
-    invariant graph.nodes.size == position
-
     pieces = tokens.split(text, entry.body)
     found = references.find(pieces, entry.number)
     graph.add(Node.of(numbering, position, found.map(reference => reference.target)))

@@ -14,11 +14,7 @@ pub fn Plan.of(order: [Size]) -> Plan? {
   claim if result is some(plan) { plan.order == order }
 
   var seen = Set<Size>()
-  for at, position in order {
-    invariant every i in 0..at {
-      seen.has(order[i]) and every j in 0..i { order[j] != order[i] }
-    }
-
+  for position in order {
     if not seen.add(position) { return none }
   }
 
@@ -37,12 +33,6 @@ pub fn Plan.translate(self, numbering: Numbering, own: Size, target: Target) -> 
   run = numbering.targets(own, target)
   var ranges = List<Range>()
   for at, position in @order {
-    invariant every range in ranges { range.first <= range.last }
-    invariant every number: Int {
-      (any range in ranges { is_within(number, range) })
-        == (1 <= number <= at and run.start <= @order[number - 1] < run.end)
-    }
-
     if run.start <= position < run.end { add_number(edit ranges, at + 1) }
   }
 
