@@ -179,3 +179,45 @@ test "claims as they're really written have only their real faults" {
       `6: "user" isn't introduced earlier in the chain 5 > 6`,
     ]
 }
+
+// Describes each fault and each trace by its claim, its text, and what was found.
+fn findings(lines: [Str]) -> List<Text> {
+  events_of(lines.join("\n"), Check { ..whole, trace: true }).filter_map(event => match event {
+    :fault(fault) => "{fault.claim} <{fault.at.text}> {fault.message}"
+    :traced(trace) => "{trace.claim} <{trace.at.text}> from {trace.sources.map(each => each.claim)}"
+    else => none
+  })
+}
+
+test "an amended reference points at its new claim" {
+  expect findings([
+    "1. A clamp with a jaw.",
+    "2. The clamp of claim 1, with a spring.",
+    "3. The clamp of claim 1, with a pin.",
+    "4. (Currently amended) The clamp of claim [[2]] 3, wherein the pin is steel.",
+  ]).last_items(2) == ["4 <The clamp> from [1]", "4 <the pin> from [3]"]
+  expect findings([
+    "1. A clamp.",
+    "2. A clamp according to claim [[1]]3.",
+    "3. A clamp according to claim 1.",
+  ]) == ["2 <3> refers to later claim 3"]
+}
+
+test "struck text introduces nothing and uses nothing" {
+  expect findings([
+    "1. A clamp with [[a spring and]] a jaw.",
+    "2. The clamp of claim 1, wherein the spring is steel.",
+    "3. The clamp of claim 1, wherein the [[jaw]] lever is steel.",
+    "4. The clamp of claim 1, wherein the jaw[[s are]] is flat.",
+  ]).filter(finding => not finding.contains("<The clamp> from"))
+    == [
+      `2 <the spring> "spring" isn't introduced earlier in the chain 1 > 2`,
+      `3 <the [[jaw]] lever> "lever" isn't introduced earlier in the chain 1 > 3`,
+      "4 <the jaw> from [1]",
+    ]
+}
+
+test "brackets that aren't closed within their claim strike nothing" {
+  expect findings(["1. A clamp [[with a jaw.", "2. A use of the jaw]] of claim [[2]] 1."])
+    == ["2 <the jaw> from [1]"]
+}

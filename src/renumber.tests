@@ -113,3 +113,16 @@ test "read again, the preview refers to the same claims" (drafts: List<Draft>, r
     }
   }
 }
+
+test "an amended reference is renumbered, and its struck number stays" {
+  text = """
+    1. A clamp with a jaw.
+    2. The clamp of claim 1, with a spring.
+    3. The clamp of claim 1, with a pin.
+    4. (Currently amended) The clamp of claim [[2]] 3, wherein the pin is steel.
+    """
+  found = preview(text, [2])
+  expect found.faults == []
+  expect found.claims[2]
+    == "3. (Currently amended) The clamp of claim [[2]] 2, wherein the pin is steel."
+}
