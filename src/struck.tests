@@ -1,0 +1,135 @@
+// Struck text is read as if it weren't there, so these compare a document with and without it.
+import ./check { Checker }
+import ./expand { Expander }
+import ./model { Draft, model_of }
+import ./patent { Patent }
+import ./protocol { Check, Event, Expand, Renumber }
+import ./renumber { Renumberer }
+
+const struck_texts: List<Text> = [
+  "[[2]]",
+  "[[]]",
+  "[[a lever and ]]",
+  "[[ or claim 9, the nut.]]",
+  "[[-]]",
+  "[[(Canceled)]]",
+  "[[é\n[[ ]x]]",
+]
+
+// These add what the model doesn't write: preambles, and numbers that wrap to the start of a line.
+const last_claims = """
+  10. (New) A vise with a gap of
+  2.5 mm.
+  11. The vise of claim 10, wherein the gap is flat.
+  12. The vise of claims 10 to 11.
+  13. The vise of claim
+  12.
+
+  """
+
+data Strike { at: Size, text: Text }
+
+fn amended(text: Str, strikes: [Strike]) -> Text {
+  var result = copy text
+  for strike in reverse strikes.sorted_by(each => each.at) { result.insert(strike.at, strike.text) }
+  result
+}
+
+// Returns the events of a check, an expansion of each claim, and a renumbering.
+fn answers(text: Str, delete: [Int]) -> List<Event> {
+  patent = Patent.parse(text)
+  var events = List<Event>()
+  var checker = Checker.new(patent, Check { id: 1, document: "d", trace: true })
+  while not step_ends(edit events, checker.step(patent)) {}
+
+  for number in patent.numbering.numbers {
+    var expander = Expander.new(patent, Expand { id: 1, document: "d", claim: number, limit: 4 })
+    while not step_ends(edit events, expander.step(patent)) {}
+  }
+
+  var renumberer = Renumberer.new(patent, Renumber { id: 1, document: "d", delete: copy delete })
+  while not step_ends(edit events, renumberer.step(patent)) {}
+  events
+}
+
+fn step_ends(edit events: List<Event>, step: [Event]) -> Bool {
+  events.extend(step)
+  step.last() is some(:done(_))
+}
+
+// Moves a span of the plain text to where it is once the strikes are added.
+fn moved(start: Int, end: Int, strikes: [Strike]) -> (Int, Int) {
+  (
+    start + strikes.filter(strike => strike.at <= start).sum(strike => strike.text.size),
+    end + strikes.filter(strike => strike.at < end).sum(strike => strike.text.size),
+  )
+}
+
+fn moved_excerpt(at: protocol.Excerpt, strikes: [Strike], sent: Str) -> protocol.Excerpt {
+  (start, end) = moved(at.start, at.end, strikes)
+  protocol.Excerpt { start, end, text: sent[start..end] }
+}
+
+// Struck text can leave a space behind, so spacing isn't compared.
+fn live_characters(text: Str) -> Text {
+  var live = copy text
+  for struck in struck_texts { live = live.replace(struck, "") }
+  live.words().list().join("")
+}
+
+fn expect_same_answers(plain: Str, strikes: [Strike], delete: [Int]) {
+  sent = amended(plain, strikes)
+  var expected = answers(plain, delete), found = answers(sent, delete)
+  for edit event in expected {
+    match edit event {
+      :fault(fault) => fault.at = moved_excerpt(fault.at, strikes, sent)
+      :traced(trace) => {
+        trace.at = moved_excerpt(trace.at, strikes, sent)
+        for edit place in trace.sources {
+          (start, end) = moved(place.start, place.end, strikes)
+          place = protocol.Source { claim: place.claim, start, end }
+        }
+      }
+      else => {}
+    }
+  }
+
+  expect found.map(event => without_struck(event)) == expected.map(event => without_struck(event))
+}
+
+fn without_struck(event: Event) -> Event {
+  match event {
+    :chain(chain) => :chain(protocol.Chain { ..chain, text: live_characters(chain.text) })
+    :renumbered(each) => {
+      :renumbered(protocol.Renumbered { ..each, text: live_characters(each.text) })
+    }
+    else => event
+  }
+}
+
+test "struck text changes no answer" (drafts: List<Draft>, picks: List<(u16, u8)>, deletes: Bool) {
+  plain = model_of(drafts).text() + last_claims
+  strikes = picks.map(((place, pick)) => Strike {
+    at: Int(place) * 7919 % plain.size,  // Generated numbers are mostly small.
+    text: struck_texts[pick % struck_texts.size],
+  })
+
+  expect_same_answers(plain, strikes, if deletes { [1, 11] } else { [] })
+}
+
+test "struck text changes no answer, at any place in a claim" {
+  strike = Strike { at: each(0..last_claims.size), text: "[[ or claim 9, the nut.]]" }
+  expect_same_answers(last_claims, [strike], [])
+}
+
+// Only a reference that's rewritten, or a preamble that's dropped, can lose it. Here neither is.
+test "struck text is kept as written, at any place in a claim" {
+  plain = "1. (New) A clamp. \n2. A kit with the clamp of claim 1.\n"
+  sent = amended(plain, [Strike { at: each(0..plain.size + 1), text: "[[a  nut.]]" }])
+  events = answers(sent, [])
+  expect events.count(event => event is :renumbered(each) and each.text.contains("[[a  nut.]]"))
+    == 1
+  expect events.any(event => {
+    event is :chain(chain) and chain.chain == [1, 2] and chain.text.contains("[[a  nut.]]")
+  })
+}
