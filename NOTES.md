@@ -13,11 +13,13 @@
 4. No fault is made up: a phrase's fault names a real chain that lacks the phrase, and a reference to an earlier, surviving claim is never reported.
 5. Expanding a claim gives each of its chains exactly once.
 6. Calls don't disturb each other: each sees the claims as they were when it began, ends exactly once, and doesn't have to wait for another to end.
+7. Adding struck text to a claim never changes which faults it or any other claim has, or which claims a renumbered reference points at.
 
 ## Other rules
 Claims and references:
 - Text before the first claim is ignored. A document with no claims, or whose numbers don't rise, is refused, so a claim's own steps can't be numbered "1." at the start of a line.
 - A number alone on a line ("1.") ends the unfinished sentence above it, if there's one, and doesn't begin a claim.
+- A line that begins a claim ends the one above, even after an open `[[`. So struck text can't run over a line that starts like "2. The". Struck text before a claim's number, as in "[[2]] 3. The", belongs to that claim.
 - A number that's skipped counts as a deleted claim. A withdrawn claim survives.
 - A reference to any higher number is reported as later, whether or not that claim exists.
 - "Claims 5 to 2" means 2 to 5. A claim's number can't be over 999,999,999.
@@ -31,7 +33,7 @@ Phrases:
 
 Calls:
 - If `open` refuses a text, the document of that name is closed, so that nothing answers for stale text.
-- `expand` drops a preamble such as "The clamp of claim 1," and joins the rest with a semicolon. A claim for something else, such as "A kit with the clamp of claim 1", is kept whole on a new line.
+- `expand` drops a preamble such as "The clamp of claim 1," and joins the rest with a semicolon. A claim for something else, such as "A kit with the clamp of claim 1", is kept whole on a new line. Struck text goes with a dropped preamble only if it comes before the end of the last reference.
 - `renumber` numbers the claims from 1, and leaves out canceled ones. A reference with no surviving claim becomes "[deleted]", which later checks report. A range that loses only some claims shrinks, and the preview reports the loss.
 - "Any preceding claim" and "the preceding claim" keep their words in a renumbering unless they'd then mean other claims.
 - An editor that closes its sending side still gets its answers. In a shutdown, running calls have up to 4 seconds.

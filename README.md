@@ -58,6 +58,8 @@ A document can have 1 MiB of text, 10,000 claims and 256 references in each. A c
 ## How claims are read
 Claims are in English. Each begins a line with its number and a period, and the numbers rise. `3. (Canceled)` and `3-5. (Canceled)` mark deleted claims. A reference is like `claim 1`, `claim 1 or 3`, `any one of claims 1 to 4`, `any preceding claim` or `the preceding claim`. "The" and "said" use a phrase. "A", "an", a quantity or no article introduces one.
 
+Within a claim, everything from `[[` to the next `]]` is struck, and is read as if it weren't there, even inside a word. A `[[` that isn't closed within its claim is ordinary text. Offsets count the document as it was sent. `renumber` and `expand` keep struck text as written, except inside a reference that's rewritten or a preamble that's dropped.
+
 Where a phrase ends is a guess from word lists and endings, so unusual wording can cause a false fault or hide a real one. NOTES.md has the details.
 
 ## What's proved and what's tested
@@ -71,11 +73,12 @@ Proved:
 
 Only tested:
 - The events of `check`, the chains of `expand` and the faults of `renumber`, against a plain model that lists every chain of generated claims (src/model.tests).
+- That struck text changes no answer, by adding it anywhere in generated claims (src/struck.tests).
 - The wording of an expanded claim, by examples.
 - That calls which overlap end once and send what they would have sent alone, on generated sequences of requests. The real server is run on a simulated network, and test/run.stet gives the built one the largest documents.
 
 ## The code
-- **Reading:** `layout` splits the claims, `tokens` and `references` find references, and `english`, `words`, `phrases` and `preamble` find phrases. `patent` holds the result.
+- **Reading:** `struck` takes out struck text, `layout` splits the claims, `tokens` and `references` find references, and `english`, `words`, `phrases` and `preamble` find phrases. `patent` holds the result.
 - **Rules:** `numbering`, `chains` and `plan`.
 - **Calls:** `check`, `expand` and `renumber` each work in short steps, and `faults` words what they find.
 - **Serving:** `session` gives the calls turns, `protocol` has the messages, and `talk` has the socket.

@@ -54,10 +54,9 @@ fn traced(patent: Patent, position: Size, use: Mention) -> Traced {
     claim: patent.claims[position].number,
     at: faults.excerpt(patent, use.span),
     phrase: use.name,
-    sources: patent.find_sources(position, use).map(place => Source {
-      claim: patent.claims[place.position].number,
-      start: place.span.start,
-      end: place.span.end,
+    sources: patent.find_sources(position, use).map(place => {
+      span = patent.text.locate(place.span)
+      Source { claim: patent.claims[place.position].number, start: span.start, end: span.end }
     }),
   }
 }

@@ -1,7 +1,9 @@
 // The `expand` call, which streams a claim written out in full, once for each of its chains.
 import unicode
-import ./patent { Patent }
+import ./patent { Claim, Patent }
 import ./protocol { Chain, Done, Event, Expand, Refusal }
+import ./source { Span }
+import ./struck { AmendedText }
 
 // `next` is the chain to send next, or is empty after the last.
 pub type Expander { next: List<Size>, sent: Int = 0, limit: Int? }
@@ -34,26 +36,52 @@ pub fn Expander.step(edit self, patent: Patent) -> List<Event> {
 // with the clamp of claim 1", is kept whole on a new line, so that none of its words are lost.
 fn full_text(patent: Patent, positions: [Size]) -> Text {
   var text = "", subject = ""
+  var period: Size? = none  // Where the sentence so far ends. Struck text can follow it.
   for index, position in positions {
     current = patent.claims[position]
+    var dropped = Span { start: current.heading.start, end: current.body.start }
     if index > 0
         and is_same_subject(current.preamble.subject, subject)
         and current.preamble.addition is some(span) {
-      addition = unicode.split_prefix_where(
-        span.text_in(patent.text),
+      (gap, addition) = unicode.split_prefix_where(
+        span.text_in(patent.text.live),
         c => c.is_space() or c is ',' | ';' | ':' | ')',
-      ).1
-      if addition is "" | "." { continue }
-      if text.ends_with(".") { _ = text.pop() }
-      text.add("; {addition}")
+      )
+      if addition is "" | "." {
+        struck = patent.text.struck_in(Span { start: span.start, end: current.end + 1 })
+        if struck != "" { text.add(" {struck.trim_end()}") }
+        continue
+      }
+
+      if period is some(at) { text.replace_range(at, at + 1, "") }
+      text.add("; ")
+      dropped = Span { start: span.start, end: span.start + gap.size }
     } else {
       if index > 0 { text.add("\n") }
-      text.add(current.body.text_in(patent.text))
       subject = current.preamble.subject
     }
+
+    period = add_rest(edit text, patent.text, current, dropped)
   }
 
   text
+}
+
+// Adds what a claim says after the part that's `dropped`, and that part's struck text. Returns the
+// offset in `text` of the period that ends the claim, if one does.
+fn add_rest(edit text: Text, document: AmendedText, current: Claim, dropped: Span) -> Size? {
+  text.add(document.struck_in(dropped))
+  rest = Span { start: dropped.end, end: current.body.end }
+  ending = document.quote_around(Span { start: rest.end, end: current.end })
+  text.add(document.quote_around(Span { start: rest.start, end: current.end }))
+  period = if rest.text_in(document.live).ends_with(".") {
+    text.size - ending.size - 1
+  } else {
+    none
+  }
+
+  text.truncate(text.size - unicode.split_suffix_where(ending, c => c.is_space()).1.size)
+  period
 }
 
 // "The clamp" can stand for "A pipe clamp", but not the other way around.

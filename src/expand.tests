@@ -75,3 +75,14 @@ test "an amended reference gives the chain of its new claim" {
   expect expanded(text, 4).0.map(each => (each.chain, each.text))
     == [([1, 3, 4], "A clamp with a jaw; with a pin; wherein the pin is steel.")]
 }
+
+test "struck text after a preamble's references is kept" {
+  text = """
+    1. A clamp. [[It is red.]]
+    2. The [[vise]] clamp of claim 1 [[with a jaw]].
+    3. The clamp of claim [[1]] 2, [[in tin]] in steel[[.]]
+    4. The clamp of claim 3, with a pin.
+    """
+  expect expanded(text, 4).0[0].text
+    == "A clamp [[It is red.]] [[with a jaw]]; [[in tin]] in steel[[.]]; with a pin."
+}

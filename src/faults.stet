@@ -8,7 +8,8 @@ import ./references { Range, Reference }
 import ./source { Span }
 
 pub fn excerpt(patent: Patent, span: Span) -> Excerpt {
-  Excerpt { start: span.start, end: span.end, text: span.text_in(patent.text) }
+  place = patent.text.locate(span)
+  Excerpt { start: place.start, end: place.end, text: patent.text.quote(span) }
 }
 
 pub fn of_reference(patent: Patent, position: Size, reference: Reference) -> List<Fault> {

@@ -19,12 +19,18 @@ const status_words: List<Text> = [
   "allowed",
 ]
 
-// A claim that hasn't been canceled. Its text has its `start` after its number, and its body after
-// any status, such as "(New)".
-pub data Entry { number: ClaimNumber, start: Size, body: Span }
+// A claim that hasn't been canceled. Its `heading` runs from the start of a line to just after its
+// number, and the rest goes on to the `end` of its last line. Its `body` is that rest, without the
+// whitespace around it or a status such as "(New)".
+pub data Entry { number: ClaimNumber, heading: Span, body: Span, end: Size }
 
 // The "3." that begins a claim, or the "3-5." that begins several canceled ones.
 type Heading { first: ClaimNumber, last: ClaimNumber, span: Span }
+
+// Returns the start of each line that begins a claim, whether or not it's canceled.
+pub fn claim_starts(document: Str) -> List<Size> fails Unreadable {
+  find_headings(document).map(heading => heading.span.start)
+}
 
 pub fn split(document: Str) -> List<Entry> fails Unreadable {
   headings = find_headings(document)
@@ -40,7 +46,7 @@ pub fn split(document: Str) -> List<Entry> fails Unreadable {
       }
     }
 
-    end = headings.get(index + 1)?.span.start else document.size
+    end = if headings.get(index + 1) is some(next) { next.span.start - 1 } else { document.size }
     whole = trimmed(document, Span { start: heading.span.end, end })
     body = find_body(document, whole) else continue
     if heading.first != heading.last {
@@ -51,7 +57,7 @@ pub fn split(document: Str) -> List<Entry> fails Unreadable {
       fail Unreadable { message: "there are more than {max_claims} claims" }
     }
 
-    entries.push(Entry { number: heading.first, start: whole.start, body })
+    entries.push(Entry { number: heading.first, heading: heading.span, body, end })
   }
 
   entries
@@ -106,8 +112,10 @@ fn find_body(document: Str, whole: Span) -> Span? {
 fn trimmed(document: Str, span: Span) -> Span {
   text = span.text_in(document)
   start = span.start + leading_space(text)
-  Span { start, end: start + unicode.trim(document[start..span.end]).size }
+  Span { start, end: start + trim(text).size }
 }
+
+pub fn trim(text: Str) -> Str { unicode.trim(text[leading_space(text)..]) }
 
 // Counts the bytes of leading whitespace, and of the byte order mark that some files begin with.
 fn leading_space(text: Str) -> Size {

@@ -7,13 +7,15 @@ import ./preamble { Preamble }
 import ./protocol { Refusal }
 import ./references { Reference }
 import ./source { ClaimNumber, Span, Unreadable }
+import ./struck { AmendedText }
 import ./tokens
 import ./words
 
 pub data Claim {
   number: ClaimNumber,
-  start: Size,
+  heading: Span,
   body: Span,
+  end: Size,
   preamble: Preamble,
   references: List<Reference>,
   uses: List<Mention>,
@@ -24,21 +26,25 @@ pub data Introduction { position: Size, span: Span }
 
 // `claims` has the surviving claims in order. A claim's index there is called its position.
 pub type Patent {
-  pub readonly text: Text,
+  pub readonly text: AmendedText,
   pub readonly claims: List<Claim>,
   pub readonly numbering: Numbering,
   pub readonly graph: Graph,
   introductions: Map<Text, List<Introduction>>,  // Each name's list is in order of position.
 }
 
-pub fn Patent.parse(take text: Text) -> Patent fails Unreadable {
-  entries = layout.split(text)
+pub fn Patent.parse(take sent: Text) -> Patent fails Unreadable {
+  // Struck text has to end within its claim, but it can also change how a line begins. So the
+  // claims are found again once it's gone.
+  starts = layout.claim_starts(sent)
+  text = AmendedText.new(sent, starts)
+  entries = layout.split(text.live)
   numbering = Numbering.of(entries.map(entry => Int(entry.number)))
     else panic("layout refuses numbers that don't rise")
 
   var claims = List<Claim>(), graph = Graph.new(), introductions = Map<Text, List<Introduction>>()
   for position, entry in entries {
-    pieces = tokens.split(text, entry.body)
+    pieces = tokens.split(text.live, entry.body)
     found = references.find(pieces, entry.number)
     graph.add(Node.of(numbering, position, found.map(reference => reference.target)))
 
@@ -60,8 +66,9 @@ pub fn Patent.parse(take text: Text) -> Patent fails Unreadable {
 
     claims.push(Claim {
       number: entry.number,
-      start: entry.start,
+      heading: entry.heading,
       body: entry.body,
+      end: entry.end,
       preamble: opening,
       references: found,
       uses,

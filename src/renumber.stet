@@ -1,11 +1,13 @@
 // The `renumber` call, which streams the claims as they would read once some are deleted or moved
 // and the rest are numbered from 1. It's a preview, and doesn't change the document.
 import ./faults
+import ./layout
 import ./numbering { BadNumbers, Numbering }
 import ./patent { Patent }
 import ./plan { Plan, add_number }
 import ./protocol { Done, Event, Fault, Refusal, Renumber, Renumbered }
 import ./references { Range, Reference, deleted_marker }
+import ./source { Span }
 
 // It has finished `done` claims, and has written the next one up to its reference at `item`.
 pub type Renumberer {
@@ -36,24 +38,19 @@ pub fn Renumberer.step(edit self, patent: Patent) -> List<Event> {
   position =
     @plan.order.get(@done) else return [:done(Done { claims: @done, faults: @total_faults })]
   current = patent.claims[position]
-  copied = current.references.get(@item - 1)?.span.end else current.start
+  copied = current.references.get(@item - 1)?.span.end else current.heading.end
   reference = current.references.get(@item) else {
-    text = "{@done + 1}. {replace(edit @text, "")}{patent.text[copied..current.body.end]}"
+    @text.add(patent.text.quote_around(Span { start: copied, end: current.end }))
+    text = "{patent.text.struck_in(current.heading)}{@done + 1}. {layout.trim(@text)}"
+    @text.clear()
     @done += 1
     @item = 0
     return [:renumbered(Renumbered { claim: current.number, new_number: @done, text })]
   }
 
   targets = @plan.translate(patent.numbering, position, reference.target)
-  @text.add(patent.text[copied..reference.span.start])
-  @text.add(
-    rewrite(
-      reference.span.text_in(patent.text),
-      reference,
-      targets,
-      @meaning_if_kept(current.number, reference),
-    )
-  )
+  @text.add(patent.text.quote_around(Span { start: copied, end: reference.span.start }))
+  @text.add(rewrite(patent, reference, targets, @meaning_if_kept(current.number, reference)))
   @item += 1
 
   found = @find_faults(patent, position, reference, targets)
@@ -77,13 +74,18 @@ fn Renumberer.meaning_if_kept(self, old_number: Int, reference: Reference) -> Ra
 }
 
 // An old number is never left behind for a claim that's gone, since another claim may now have it.
-fn rewrite(written: Str, reference: Reference, targets: [Range], meaning: Range?) -> Text {
-  if targets is [only] and meaning == only { return written }
+fn rewrite(patent: Patent, reference: Reference, targets: [Range], meaning: Range?) -> Text {
+  if targets is [only] and meaning == only { return patent.text.quote(reference.span) }
 
   numbers = if targets.is_empty() {
-    deleted_marker
+    // Two closing brackets would strike out everything since a stray "[[".
+    if patent.text.live.get(reference.span.end) == ']' {
+      "{deleted_marker} "
+    } else {
+      deleted_marker
+    }
   } else {
-    list_numbers(targets, dash_in(written))
+    list_numbers(targets, dash_in(reference.span.text_in(patent.text.live)))
   }
 
   if not reference.is_in_words { return numbers }

@@ -126,3 +126,8 @@ test "an amended reference is renumbered, and its struck number stays" {
   expect found.claims[2]
     == "3. (Currently amended) The clamp of claim [[2]] 2, wherein the pin is steel."
 }
+
+test "the mark for a deleted claim doesn't close a stray pair of brackets" {
+  expect preview("1. A pin.\n2. A nut.\n3. A kit [[of claim 1 or 2].", [2]).claims[1]
+    == "2. A kit [[of claim 1 or [deleted] ]."
+}

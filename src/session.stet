@@ -140,7 +140,7 @@ fn Session.open(edit self, request: Open) -> Done fails Refusal {
 // Counts the text of the open documents, and of the old versions that calls still use.
 fn Session.held_size(self) -> Int {
   held = @documents.values() + @calls.map(call => call.document)
-  Map.of(held, document => (document.version, document.patent.text.size)).values().sum()
+  Map.of(held, document => (document.version, document.patent.text.sent_size())).values().sum()
 }
 
 fn unknown_document() -> Refusal {

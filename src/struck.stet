@@ -1,0 +1,68 @@
+// Takes out the text that an applicant has struck with [[double brackets]], so that nothing reads
+// it, and puts it back wherever the document is quoted.
+import ./source { Span }
+
+// Some struck text, with its brackets. `at` is the offset in the live text where it was.
+type Cut { at: Size, sent: Span }
+
+// Every span in the program is in `live`. Only these methods reach the text as it was sent.
+pub type AmendedText { pub readonly live: Text, sent: Text, cuts: List<Cut> }
+
+// `claim_starts` has rising offsets in `sent`, which no struck text runs across.
+pub fn AmendedText.new(take sent: Text, claim_starts: [Size]) -> AmendedText {
+  var live = "", cuts = List<Cut>(), start = 0
+  for end in claim_starts + [sent.size] {
+    while find_struck(sent, Span { start, end }) is some(struck) {
+      live.add(sent[start..struck.start])
+      cuts.push(Cut { at: live.size, sent: struck })
+      start = struck.end
+    }
+
+    live.add(sent[start..end])
+    start = end
+  }
+
+  AmendedText { live, sent, cuts }
+}
+
+fn find_struck(sent: Str, within: Span) -> Span? {
+  start = within.start + try within.text_in(sent).bytes.find_bytes("[[")
+  size = try sent[start..within.end].bytes.find_bytes("]]")
+  Span { start, end: start + size + 2 }
+}
+
+pub fn AmendedText.sent_size(self) -> Size { @sent.size }
+
+// Returns where some words are in the text as it was sent, without struck text at either end.
+pub fn AmendedText.locate(self, words: Span) -> Span {
+  require words.start < words.end
+
+  Span { start: @offset_after(words.start), end: @offset_before(words.end) }
+}
+
+// Returns the text that `locate` finds.
+pub fn AmendedText.quote(self, words: Span) -> Str { @locate(words).text_in(@sent) }
+
+// Returns a span as it was sent, with any struck text at its ends.
+pub fn AmendedText.quote_around(self, span: Span) -> Str {
+  @sent[@offset_before(span.start)..@offset_after(span.end)]
+}
+
+// Returns just a span's struck text, apart from any at its end, with a space after each piece.
+pub fn AmendedText.struck_in(self, span: Span) -> Text {
+  @cuts[@count_before(span.start)..@count_before(span.end)]
+    .map(cut => "{cut.sent.text_in(@sent)} ")
+    .join("")
+}
+
+fn AmendedText.count_before(self, at: Int) -> Size { @cuts.partition_point(cut => cut.at < at) }
+
+// A live offset has two offsets in the sent text, before and after whatever was struck there.
+fn AmendedText.offset_before(self, at: Size) -> Size { @offset_past(@count_before(at), at) }
+
+fn AmendedText.offset_after(self, at: Size) -> Size { @offset_past(@count_before(at + 1), at) }
+
+fn AmendedText.offset_past(self, cut_count: Size, at: Size) -> Size {
+  last = @cuts.get(cut_count - 1) else return at
+  last.sent.end + (at - last.at)
+}
