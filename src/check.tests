@@ -221,3 +221,20 @@ test "brackets that aren't closed within their claim strike nothing" {
   expect findings(["1. A clamp [[with a jaw.", "2. A use of the jaw]] of claim [[2]] 1."])
     == ["2 <the jaw> from [1]"]
 }
+
+pub const canceled_lines: List<Text> = [
+  "2.-3. (Canceled)",
+  "2. - 3. (Cancelled)",
+  "2 - 3. (Canceled)",
+  "2-3 (Canceled)",
+  "2 to 3. (Canceled)",
+  "Claims 2-3 (Canceled)",
+  "Claim 2: (canceled).",
+  "2. (Canceled without prejudice)",
+]
+
+test "a reference to a canceled claim is reported" {
+  lines = ["1. A clamp.", each(canceled_lines), "4. A clamp according to claim 2."]
+  expect findings(lines) == ["4 <2> refers to deleted claim 2"]
+  expect Patent.parse(lines.join("\n")).claims.size == 2
+}

@@ -1,3 +1,4 @@
+import ./check { canceled_lines }
 import ./model { Draft, model_of }
 
 data Preview { claims: List<Text> = [], faults: List<Fault> = [] }
@@ -130,4 +131,9 @@ test "an amended reference is renumbered, and its struck number stays" {
 test "the mark for a deleted claim doesn't close a stray pair of brackets" {
   expect preview("1. A pin.\n2. A nut.\n3. A kit [[of claim 1 or 2].", [2]).claims[1]
     == "2. A kit [[of claim 1 or [deleted] ]."
+}
+
+test "a line that cancels claims is left out" {
+  expect preview("1. A clamp.\n{each(canceled_lines)}\n4. A clamp according to claim 2.", []).claims
+    == ["1. A clamp.", "2. A clamp according to claim [deleted]."]
 }
