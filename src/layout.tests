@@ -45,3 +45,66 @@ test "the number of claims is limited" {
   expect split(document).size == max_claims
   expect split(document + "99999. A vise.") fails Unreadable { .. }
 }
+
+// The choices for each part of a line that cancels claims. The two about a range come in the
+// middle.
+const line_parts: List<List<Text>> = [
+  ["", "Claim", "claims", "CLAIMS"],
+  ["2", "2 ."],
+  ["-", "–", "—", "to", "Through"],
+  ["4", "4 ."],
+  ["", ":"],
+  [
+    "( Canceled )",
+    "[ CANCELLED ]",
+    "( deleted_without_prejudice )",
+    "[ Canceled , see_claim 9 . ]",
+    "( cancelled ( in_2020 ) )",
+  ],
+  ["", "."],
+]
+
+// In the parts, a space stands for any spacing or none, and an underscore for one space.
+fn canceling_line(picks: [u8; 7], is_range: Bool, spacing: [u8]) -> Text {
+  spaces = ["", " ", " \t", "\u{a0}"]
+  var line = "", count = 0
+  for at, choices in line_parts {
+    if at is 2 | 3 and not is_range { continue }
+    for piece in choices[picks[at] % choices.size].words() {
+      line.add(spaces[(spacing.get(count) else 1) % spaces.size] + piece.replace("_", " "))
+      count += 1
+    }
+  }
+
+  line
+}
+
+test "any line that cancels claims takes its numbers, and is in no claim's text" (
+  picks: [u8; 7],
+  is_range: Bool,
+  spacing: List<u8>,
+) {
+  line = canceling_line(picks, is_range, spacing)
+  next = if is_range { 5 } else { 3 }
+  expect bodies("1. A clamp\n{line}\r\n{next}. A jig.") == ["1: A clamp", "{next}: A jig."]
+  expect bodies("{line}\n{next}. A jig.") == ["{next}: A jig."]
+  expect split("2. A clamp.\n{line}") fails Unreadable { .. }
+  expect split("{line}\n{next - 1}. A jig.") fails Unreadable { .. }
+}
+
+test "a line with anything more, or less, cancels nothing" {
+  line = each(
+    "claim 2 (not canceled)",
+    "claim 2 (cancellation)",
+    "of claim 2 (canceled)",
+    "claim 2 (canceled) or 3",
+    "2 (deleted) files (10).",
+    "2.5 (deleted)",
+    "2 to (deleted)",
+    "claims (deleted)",
+    "2 (deleted",
+  )
+  expect bodies("1. A use\n{line}") == ["1: A use\n{line}"]
+}
+
+expect split("1. A clamp.\n3-2 (Canceled)") fails Unreadable { .. }
