@@ -14,12 +14,14 @@
 5. Expanding a claim gives each of its chains exactly once.
 6. Calls don't disturb each other: each sees the claims as they were when it began, ends exactly once, and doesn't have to wait for another to end.
 7. Adding struck text to a claim never changes which faults it or any other claim has, or which claims a renumbered reference points at.
+8. A reference to a canceled claim is reported, in whichever of README.md's ways the claim was canceled.
 
 ## Other rules
 Claims and references:
 - Text before the first claim is ignored. A document with no claims, or whose numbers don't rise, is refused, so a claim's own steps can't be numbered "1." at the start of a line.
 - A number alone on a line ("1.") ends the unfinished sentence above it, if there's one, and doesn't begin a claim.
 - A line that begins a claim ends the one above, even after an open `[[`. So struck text can't run over a line that starts like "2. The". Struck text before a claim's number, as in "[[2]] 3. The", belongs to that claim.
+- Text between a line that cancels claims and the next claim is ignored. A canceled range that falls, such as "3-2 (Canceled)", is refused.
 - A number that's skipped counts as a deleted claim. A withdrawn claim survives.
 - A reference to any higher number is reported as later, whether or not that claim exists.
 - "Claims 5 to 2" means 2 to 5. A claim's number can't be over 999,999,999.

@@ -56,7 +56,15 @@ An error has no id if it answers a request whose id is in use, or if it's `closi
 A document can have 1 MiB of text, 10,000 claims and 256 references in each. A connection can hold 64 documents, 8 MiB of text and 64 running calls, and a line can be 7 MiB.
 
 ## How claims are read
-Claims are in English. Each begins a line with its number and a period, and the numbers rise. `3. (Canceled)` and `3-5. (Canceled)` mark deleted claims. A reference is like `claim 1`, `claim 1 or 3`, `any one of claims 1 to 4`, `any preceding claim` or `the preceding claim`. "The" and "said" use a phrase. "A", "an", a quantity or no article introduces one.
+Claims are in English. Each begins a line with its number and a period, and the numbers rise. A reference is like `claim 1`, `claim 1 or 3`, `any one of claims 1 to 4`, `any preceding claim` or `the preceding claim`. "The" and "said" use a phrase. "A", "an", a quantity or no article introduces one.
+
+A line marks claims as deleted, and belongs to no claim's text, if it has just these, in upper or lower case and however spaced:
+- optionally "Claim" or "Claims";
+- one number, or two joined by a dash, "to" or "through", each with or without a period;
+- optionally a colon;
+- a mark in round or square brackets whose first word is "canceled", "cancelled" or "deleted", and optionally a period.
+
+So `2.-3. (Canceled)` and `Claim 2: [deleted without prejudice].` both do. Their numbers have to rise like any others. `3. Canceled.` and `3. (Canceled) A vise.` are deleted too.
 
 Within a claim, everything from `[[` to the next `]]` is struck, and is read as if it weren't there, even inside a word. A `[[` that isn't closed within its claim is ordinary text. Offsets count the document as it was sent. `renumber` and `expand` keep struck text as written, except inside a reference that's rewritten or a preamble that's dropped.
 
