@@ -34,10 +34,7 @@ pub type Patent {
 }
 
 pub fn Patent.parse(take sent: Text) -> Patent fails Unreadable {
-  // Struck text has to end within its claim, but it can also change how a line begins. So the
-  // claims are found again once it's gone.
-  starts = layout.claim_starts(sent)
-  text = AmendedText.new(sent, starts)
+  text = AmendedText.new(sent)
   entries = layout.split(text.live)
   numbering = Numbering.of(entries.map(entry => Int(entry.number)))
     else panic("layout refuses numbers that don't rise")

@@ -1,6 +1,7 @@
 // Takes out the text that an applicant has struck with [[double brackets]], so that nothing reads
 // it, and puts it back wherever the document is quoted.
-import ./source { Span }
+import ./layout
+import ./source { Span, Unreadable }
 
 // Some struck text, with its brackets. `at` is the offset in the live text where it was.
 type Cut { at: Size, sent: Span }
@@ -8,10 +9,23 @@ type Cut { at: Size, sent: Span }
 // Every span in the program is in `live`. Only these methods reach the text as it was sent.
 pub type AmendedText { pub readonly live: Text, sent: Text, cuts: List<Cut> }
 
-// `claim_starts` has rising offsets in `sent`, which no struck text runs across.
-pub fn AmendedText.new(take sent: Text, claim_starts: [Size]) -> AmendedText {
+// Struck text has to end within its claim, but it can also hide that a line begins one. So the
+// claims are first found with just the struck text that's on one line taken out.
+pub fn AmendedText.new(take sent: Text) -> AmendedText fails Unreadable {
+  var line_ends = List<Size>()
+  for at, byte in sent.bytes {
+    if byte == '\n' { line_ends.push(at) }
+  }
+
+  by_line = cut_between(sent, line_ends)
+  claim_starts = layout.claim_starts(by_line.live).map(at => by_line.offset_before(at))
+  cut_between(take by_line.sent, claim_starts)
+}
+
+// `borders` has rising offsets in `sent`, which no struck text runs across.
+fn cut_between(take sent: Text, borders: [Size]) -> AmendedText {
   var live = "", cuts = List<Cut>(), start = 0
-  for end in claim_starts + [sent.size] {
+  for end in borders + [sent.size] {
     while find_struck(sent, Span { start, end }) is some(struck) {
       live.add(sent[start..struck.start])
       cuts.push(Cut { at: live.size, sent: struck })

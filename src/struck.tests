@@ -13,7 +13,8 @@ const struck_texts: List<Text> = [
   "[[ or claim 9, the nut.]]",
   "[[-]]",
   "[[(Canceled)]]",
-  "[[é\n[[ ]x]]",
+  "[[é\n]x]]",
+  "[[ [[x]]",
 ]
 
 // These add what the model doesn't write: preambles, and numbers that wrap to the start of a line.
@@ -132,4 +133,11 @@ test "struck text is kept as written, at any place in a claim" {
   expect events.any(event => {
     event is :chain(chain) and chain.chain == [1, 2] and chain.text.contains("[[a  nut.]]")
   })
+}
+
+test "a stray bracket doesn't reach into a claim whose first line has struck text" {
+  line = each("Claim 2 (Canceled) [[A vise.]]", "[[3]] 2. (Canceled)", "2[[-3]]. (Canceled)")
+  expect answers("1. A clamp [[with a jaw.\n{line}\n4. A kit.", []).filter_map(event => {
+    if event is :renumbered(each) { each.text } else { none }
+  }) == ["1. A clamp [[with a jaw.", "2. A kit."]
 }
