@@ -238,3 +238,33 @@ test "a reference to a canceled claim is reported" {
   expect findings(lines) == ["4 <2> refers to deleted claim 2"]
   expect Patent.parse(lines.join("\n")).claims.size == 2
 }
+
+const unusual_phrases: List<Text> = [
+  "through hole",
+  "further spring",
+  "via",
+  "least significant bit",
+  "(meth)acrylate",
+]
+
+test "a phrase is checked, whatever word it begins with" {
+  phrase = each(unusual_phrases)
+  second = "2. The clamp of claim 1, wherein the {phrase} is steel."
+  expect findings(["1. A clamp.", second])[1..]
+    == ["2 <the {phrase}> \"{phrase}\" isn't introduced earlier in the chain 1 > 2"]
+  expect findings(["1. A clamp with a {phrase}.", second])[1..] == ["2 <the {phrase}> from [1]"]
+}
+
+test "the or each spring uses a spring" {
+  second = "2. The clamp of claim 1, wherein the or each spring is steel."
+  expect findings(["1. A clamp.", second])[1..]
+    == [`2 <the or each spring> "spring" isn't introduced earlier in the chain 1 > 2`]
+  expect findings(["1. A clamp with a spring.", second])[1..] == ["2 <the or each spring> from [1]"]
+}
+
+test "a through hole isn't a through bolt" {
+  expect faults_in([
+    "1. A clamp with a through hole.",
+    "2. The clamp of claim 1, wherein the through bolt is steel.",
+  ]) == [`2: "through bolt" isn't introduced earlier in the chain 1 > 2`]
+}
