@@ -268,3 +268,64 @@ test "a through hole isn't a through bolt" {
     "2. The clamp of claim 1, wherein the through bolt is steel.",
   ]) == [`2: "through bolt" isn't introduced earlier in the chain 1 > 2`]
 }
+
+// Words of every class, and marks. None of them makes a reference or a set expression.
+const vocabulary: List<Text> = """
+  spring lever steel upper lower radially coupled biasing extend comprising through via of in with
+  at least further not only wherein and or can is each no a an one two more 5 2.5 plurality
+  ( ) [ ] " ' , ; . - — / + % (meth) é
+  """.words()
+  .map(word => copy word)
+
+// Each pick is a word, and whether a space follows it.
+fn wording(picks: [(u8, Bool)], choices: [Text]) -> Text {
+  picks
+    .map(((pick, is_tight)) => {
+      word = choices[Int(pick) * 31 % choices.size]  // Generated numbers are mostly small.
+      is_mark = not word.bytes[0].is_letter() and word != "é"
+      if not is_tight { " {word} " } else if is_mark { copy word } else { " {word}" }
+    })
+    .join("")
+}
+
+// Returns the text and offsets of each phrase that has a fault or a trace.
+fn answered(text: Str) -> List<protocol.Excerpt> {
+  events_of(text, Check { ..whole, trace: true }).filter_map(event => match event {
+    :fault(fault) => fault.at
+    :traced(trace) => trace.at
+    else => none
+  })
+}
+
+test "no the or said is passed over in silence" (
+  parts: List<(List<(u8, Bool)>, Bool)>,
+  last: List<(u8, Bool)>,
+) {
+  var text = "1. A clamp", articles = List<Int>()
+  for (picks, is_said) in parts {
+    text.add(wording(picks.first_items(4), vocabulary))
+    if text.bytes.last() is some('a'..='z') or text.ends_with("é") { text.add(" ") }
+    articles.push(text.size)
+    text.add(if is_said { "said " } else { "The " })
+  }
+
+  text.add(wording(last.first_items(4), vocabulary))
+  found = answered(text)
+  for at in articles {
+    rest = text[at..].cut(' ').1 else ""
+    if not rest.bytes.any(byte => byte.is_letter() or byte.is_digit()) { continue }
+    expect found.any(phrase => phrase.start <= at < phrase.end)
+  }
+}
+
+test "the same words after a introduce a phrase" (picks: List<(u8, Bool)>) {
+  phrase = wording(picks.first_items(4), vocabulary) + " pin"
+
+  // "The or each pin" and "the/each pin" use "pin".
+  if phrase.contains("each") and (phrase.words().has("or") or phrase.contains("/")) { return }
+
+  first = "1. A clamp with a {phrase}.\n"
+  second = "2. A use of claim 1 with "
+  events = events_of("{first}{second}the {phrase}.", Check { ..whole, claim: 2, trace: true })
+  expect events[0] is :traced(trace) and trace.at.start == first.size + second.size
+}
