@@ -15,6 +15,7 @@
 6. Calls don't disturb each other: each sees the claims as they were when it began, ends exactly once, and doesn't have to wait for another to end.
 7. Adding struck text to a claim never changes which faults it or any other claim has, or which claims a renumbered reference points at.
 8. A reference to a canceled claim is reported, in whichever of README.md's ways the claim was canceled.
+9. No phrase after "the" or "said" is passed over in silence, other than a reference or a set expression that README.md lists.
 
 ## Other rules
 Claims and references:
@@ -31,7 +32,10 @@ Phrases:
 - Phrases match by their words, apart from case, hyphens and quantities such as "two" or "at least one". A singular doesn't introduce its plural, but "at least one" and "one or more" introduce both.
 - "First and second springs" are a first spring and a second spring, and introduce "the springs" too.
 - The phrase that opens a claim also introduces its last words, up to eight, so "The method" can follow "A computer-implemented method".
-- Set expressions such as "the steps of", "the group consisting of" and "the same" aren't checked. Nor are phrases after "each" or "its", or the lever in "the spring and lever".
+- Phrases after "each" or "its" aren't checked, and nor is the lever in "the spring and lever".
+- A quantity with no noun is itself the phrase, so "at least one of the pins" introduces "the at least one of the pins", by the name "one".
+- A name that begins with "through", "via", "further" or "least" is also introduced after a quantity, "of", "with", "comprising", "including" or "having". Other unusual names need "a" or "an".
+- Brackets and quotation marks at the start of a name don't count, apart from a prefix as in "(meth)acrylate".
 
 Calls:
 - If `open` refuses a text, the document of that name is closed, so that nothing answers for stale text.

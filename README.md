@@ -56,7 +56,7 @@ An error has no id if it answers a request whose id is in use, or if it's `closi
 A document can have 1 MiB of text, 10,000 claims and 256 references in each. A connection can hold 64 documents, 8 MiB of text and 64 running calls, and a line can be 7 MiB.
 
 ## How claims are read
-Claims are in English. Each begins a line with its number and a period, and the numbers rise. A reference is like `claim 1`, `claim 1 or 3`, `any one of claims 1 to 4`, `any preceding claim` or `the preceding claim`. "The" and "said" use a phrase. "A", "an", a quantity or no article introduces one.
+Claims are in English. Each begins a line with its number and a period, and the numbers rise. A reference is like `claim 1`, `claim 1 or 3`, `any one of claims 1 to 4`, `any preceding claim` or `the preceding claim`.
 
 A line marks claims as deleted, and belongs to no claim's text, if it has just these, in upper or lower case and however spaced:
 - optionally "Claim" or "Claims";
@@ -68,7 +68,15 @@ So `2.-3. (Canceled)` and `Claim 2: [deleted without prejudice].` both do. Their
 
 Within a claim, everything from `[[` to the next `]]` is struck, and is read as if it weren't there, even inside a word. A `[[` that isn't closed within its claim is ordinary text. Offsets count the document as it was sent. `renumber` and `expand` keep struck text as written, except inside a reference that's rewritten or a preamble that's dropped.
 
-Where a phrase ends is a guess from word lists and endings, so unusual wording can cause a false fault or hide a real one. NOTES.md has the details.
+Every "the" or "said" with words after it uses a phrase, and so leads to a fault or a trace, unless it's in a reference or a set expression. The same words after "a" or "an" introduce that phrase, and so can a quantity or no article. "The or each spring" uses "spring". A "the" inside a hyphenated word, as in "over-the-air", is just part of that word.
+
+These are all the set expressions. Each counts straight after "the", "said" or "the said":
+- as the whole phrase: "other", "like", "former", "latter", "art" and "prior art";
+- as the whole phrase, before "of": "step", "steps", "range", "form", "presence", "absence", "case", "basis", "order", "first" and "second";
+- "group" before "consisting";
+- with the rest of their phrase, as in "the same size": "same", "following", "preceding" and "foregoing".
+
+Where a phrase ends is a guess from word lists and endings, so unusual wording can cause a false fault or hide a real one. "The first through bolt", for instance, is read as "the first", and so is traced to "a first through hole". A trace's `phrase` shows what was read. NOTES.md has the details.
 
 ## What's proved and what's tested
 The proofs begin once the text has been read. Finding its claims, references and phrases is only tested.
@@ -82,6 +90,8 @@ Proved:
 Only tested:
 - The events of `check`, the chains of `expand` and the faults of `renumber`, against a plain model that lists every chain of generated claims (src/model.tests).
 - That struck text changes no answer, by adding it anywhere in generated claims (src/struck.tests).
+- That each line of the form above cancels its claims, on generated lines (src/layout.tests).
+- That every "the" or "said" is answered, and that "a" introduces the same words, on generated wording (src/check.tests).
 - The wording of an expanded claim, by examples.
 - That calls which overlap end once and send what they would have sent alone, on generated sequences of requests. The real server is run on a simulated network, and test/run.stet gives the built one the largest documents.
 

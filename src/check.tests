@@ -310,7 +310,7 @@ test "no the or said is passed over in silence" (
   }
 
   text.add(wording(last.first_items(4), vocabulary))
-  found = answered(text)
+  found = answered(text.replace("[[", "[ "))  // Struck text uses nothing.
   for at in articles {
     rest = text[at..].cut(' ').1 else ""
     if not rest.bytes.any(byte => byte.is_letter() or byte.is_digit()) { continue }
@@ -323,6 +323,10 @@ test "the same words after a introduce a phrase" (picks: List<(u8, Bool)>) {
 
   // "The or each pin" and "the/each pin" use "pin".
   if phrase.contains("each") and (phrase.words().has("or") or phrase.contains("/")) { return }
+
+  // "An upper and a lower pin" is one series, but "the upper and a lower pin" is two phrases.
+  has_own_article = phrase.words().any(word => word is "a" | "an")
+  if has_own_article and phrase.contains("upper") and phrase.contains("lower") { return }
 
   first = "1. A clamp with a {phrase}.\n"
   second = "2. A use of claim 1 with "

@@ -131,6 +131,9 @@ fn has_suffix(word: Str, suffix: Str) -> Bool {
 
 pub fn can_be_verb(word: Str) -> Bool { noun_verbs.has(singular(word)) }
 
+// These mostly join or qualify other words, but often begin a name too, as in "two through holes".
+pub fn can_lead_name(word: Str) -> Bool { word is "through" | "via" | "further" | "least" }
+
 pub fn is_mass_noun(word: Str) -> Bool { mass_nouns.has(word) }
 
 const irregular_nouns: List<(Text, Text)> = [

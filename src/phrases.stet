@@ -1,8 +1,10 @@
 // Finds the phrases that a claim introduces ("a spring") and those that it uses ("the spring").
 // This looks at one claim alone, so a phrase has the same name in every chain.
-import ./english { plural, singular }
+import ./english { can_lead_name, plural, singular }
 import ./source { Span }
-import ./words { Setting, Word, class_at, phrase_end, setting_at, word_at }
+import ./words {
+  Setting, Word, class_at, end_after_noun, name_end, phrase_end, setting_at, word_at,
+}
 
 pub type Role = introduction | use
 
@@ -11,13 +13,28 @@ pub data Mention { role: Role, name: Text, span: Span }
 
 // A noun phrase, apart from its article. `end` is the index of the word after it. `whole` names
 // a series as one thing: "first and second springs" are also "springs".
-type Phrase { names: List<Text>, end: Int, is_any_number: Bool = false, whole: Text? = none }
+type Phrase {
+  names: List<Text>,
+  end: Int,
+  is_any_number: Bool = false,
+  whole: Text? = none,
+  reread_from: Int? = none,  // Set if the words may not be a phrase, as in "(a) a spring".
+}
 
 const max_short_form_words = 8
 
 const collectives: List<Text> = ["plurality", "pair", "set", "series", "array"]
 
-// These are set expressions, such as "the steps of", which don't point back at anything.
+// A noun is due after these, so "comprising through holes" names some and "passing through holes"
+// doesn't.
+const words_before_nouns: List<Text> = [
+  "of", "with", "comprising", "comprises", "including", "includes", "having", "has",
+]
+
+const brackets: List<Text> = ["(", ")", "[", "]", "\"", "“", "”", "'", "‘"]
+
+// These are set expressions, such as "the steps of", which don't point back at anything. README.md
+// lists them all.
 const idioms: List<Text> = ["other", "like", "former", "latter", "art", "prior art"]
 
 const idioms_before_of: List<Text> = [
@@ -34,7 +51,10 @@ pub fn find(words: [Word]) -> List<Mention> {
     class = words[at].class
 
     // A content word right after a phrase is its verb, as in "the lever moves".
-    can_begin = class.is_determiner() or class == :number or (class.is_content() and at != last_end)
+    can_begin = class.is_determiner()
+      or class == :number
+      or (class.is_content() and at != last_end)
+      or (can_lead_name(words[at].text) and words_before_nouns.has(word_at(words, at - 1)))
     if not can_begin {
       at += 1
       continue
@@ -42,7 +62,8 @@ pub fn find(words: [Word]) -> List<Mention> {
 
     phrase = read_phrase(words, at)
     var names = match class {
-      :definite => phrase.names.filter(name => not is_idiom(words, name, phrase.end))
+      :definite if is_idiom(words, at, phrase.end) => []
+      :definite => copy phrase.names
       :determiner => []
       :indefinite | :number => introduced_names(phrase, words[at].text)
       // In "the spring and lever", the article covers both, so the lever isn't new.
@@ -61,29 +82,40 @@ pub fn find(words: [Word]) -> List<Mention> {
       mentions.push(Mention { role, name, span })
     }
 
-    last_end = phrase.end
+    end = if role == :use { phrase.end } else { phrase.reread_from else phrase.end }
+    last_end = end
     was_use = role == :use
-    at = max(phrase.end, at + 1)
+    at = max(end, at + 1)
   }
 
   mentions
 }
 
-// `first` is the index of the article, or of the first word if there's none.
+// `first` is the index of the article, or of the first word if there's none. After "the" or "said",
+// any words at all give a phrase with a name.
 fn read_phrase(words: [Word], first: Int) -> Phrase {
   opening = words[first].class
+  has_article = opening is :definite | :indefinite
   var start = if opening.is_determiner() { first + 1 } else { first }, is_any_number = false
   if opening == :definite {
-    if word_at(words, start) == "said" { start += 1 }
+    while skip_more_article(words, start) is some(next) and find_word(words, next) is not none {
+      start = next
+    }
+
     if collectives.has(word_at(words, start))
         and word_at(words, start + 1) == "of"
-        and class_at(words, start + 2).is_content() {
+        and (class_at(words, start + 2).is_content() or can_lead_name(word_at(words, start + 2))) {
       start += 2
     }
   }
 
-  if word_at(words, start) == "at" and word_at(words, start + 1) == "least" { start += 2 }
+  var quantity = start
+  if word_at(words, start) == "at" and word_at(words, start + 1) == "least" {
+    start += if has_article and class_at(words, start + 2) == :indefinite { 3 } else { 2 }
+  }
+
   if class_at(words, start) == :number and not is_figure(words, start) {
+    quantity = start
     has_or_more = word_at(words, start + 1) == "or" and word_at(words, start + 2) == "more"
     is_any_number =
       word_at(words, start) == "one" and (has_or_more or word_at(words, start - 1) == "least")
@@ -94,11 +126,54 @@ fn read_phrase(words: [Word], first: Int) -> Phrase {
   if read_series(words, start, setting) is some(series) { return series }
 
   // After an article, a figure is part of the name ("a 5 mm gap"), and a verb is ("a send queue").
-  is_odd_start = opening.is_determiner()
-    and opening != :determiner
-    and (is_figure(words, start) or class_at(words, start) == :verb)
-  end = phrase_end(words, if is_odd_start { start + 1 } else { start }, setting)
-  Phrase { names: if end > start { [name_of(words[start..end])] } else { [] }, end, is_any_number }
+  is_led = can_lead_name(word_at(words, start))
+  is_sure = class_at(words, start).is_content()
+    or (has_article and (is_led or is_figure(words, start) or class_at(words, start) == :verb))
+  if is_sure or is_led {
+    end = name_end(words, start, setting)
+    reread_from = if is_sure { none } else { start }
+    return Phrase { names: [name_of(words[start..end])], end, is_any_number, reread_from }
+  }
+
+  // With no noun after it, a quantity is the name, as in "the at least one of the pins".
+  if quantity < start {
+    return Phrase { names: [name_of(words[quantity..start])], end: start }
+  }
+
+  if has_article and read_any_words(words, first, start) is some(phrase) { return phrase }
+  Phrase { names: [], end: start }
+}
+
+// Skips the rest of "the said", "the or each", "the (or each)" or "the/each".
+fn skip_more_article(words: [Word], start: Int) -> Int? {
+  next = try find_word(words, start)
+  if words[next].class == :definite { return next + 1 }
+
+  each = if words[next].text == "or" { next + 1 } else { next }
+  if word_at(words, each) != "each" or words[each - 1].text is not "or" | "/" { return none }
+  if word_at(words, each + 1) is "," | ")" | "of" { each + 2 } else { each + 1 }
+}
+
+// Reads what doesn't look like a noun phrase, such as "the AND gate" or "the (R)-isomer".
+fn read_any_words(words: [Word], article: Int, start: Int) -> Phrase? {
+  first_word = try find_word(words, start)
+  if words[first_word].class == :definite and words[article].class != :definite { return none }
+
+  setting = setting_at(words, article)
+  var end = name_end(words, first_word, setting)
+  var kept = words[start..end].filter(word => not brackets.has(word.text))
+  if brackets.has(words[start].text) and brackets.has(word_at(words, end)) {
+    rest = if word_at(words, end + 1) == "-" { end + 2 } else { end + 1 }
+    end = end_after_noun(words, rest, setting)
+    kept.extend(words[rest..end])
+  }
+
+  Phrase { names: [name_of(kept)], end, reread_from: start }
+}
+
+// Returns the index of the first word from `start` on that isn't a mark.
+fn find_word(words: [Word], start: Int) -> Int? {
+  start + try words[start..].find_where(word => word.class != :mark and word.text != "'")
 }
 
 fn is_figure(words: [Word], at: Int) -> Bool {
@@ -180,15 +255,23 @@ fn bare_names(words: [Word], start: Int, phrase: Phrase) -> List<Text> {
   copy phrase.names
 }
 
-fn is_idiom(words: [Word], name: Str, end: Int) -> Bool {
+// It has to come straight after the article, so "the two steps of the ladder" is checked.
+fn is_idiom(words: [Word], article: Int, end: Int) -> Bool {
+  start = if word_at(words, article + 1) == "said" { article + 2 } else { article + 1 }
+  name = name_of(words[start..end])
   next = word_at(words, end)
   idioms.has(name)
-    or idiom_starts.any(start => name == start or name.starts_with("{start} "))
+    or idiom_starts.has(word_at(words, start))
     or (next == "of" and idioms_before_of.has(name))
     or (next == "consisting" and name == "group")
 }
 
-fn name_of(words: [Word]) -> Text { words.map(word => word.text[..]).join(" ").replace("-", " ") }
+// A hyphen counts as a space, apart from a sign such as the one in "the - terminal".
+fn name_of(words: [Word]) -> Text {
+  words
+    .map(word => if word.class == :mark { copy word.text } else { word.text.replace("-", " ") })
+    .join(" ")
+}
 
 fn with_last_word(name: Str, change: fn(Str) -> Text) -> Text {
   (start, last) = name.cut_last(' ')

@@ -26,7 +26,7 @@ test "quantities aren't part of a name" {
   expect summary("two or more pins, the two pins") == "+pins, ?pins"
   expect summary(each("at least one body", "one or more bodies")) == "+body, +bodies"
   expect summary("the at least one body") == "?body"
-  expect summary("at least one of the pins") == "?pins"
+  expect summary("at least one of the pins") == "+one, ?pins"
 }
 
 test "a series names each of its members" {
@@ -55,4 +55,77 @@ test "set expressions aren't uses" {
 test "only a claim's subject has short forms" {
   expect mentions_in("A steel pipe clamp with a coil spring").map(each => each.name)
     == ["steel pipe clamp", "clamp", "pipe clamp", "coil spring"]
+}
+
+test "after an article, any word can begin a name" {
+  (written, name) = each(
+    ("via formed in", "via"),
+    ("can holds", "can"),
+    ("further through hole", "further through hole"),
+    ("least recently used entry", "least recently used entry"),
+    ("AND gate", "and gate"),
+    ("“on” state", "on state"),
+    ("(R)-isomer", "r isomer"),
+    ("- terminal", "- terminal"),
+    ("at least a portion", "portion"),
+    ("at least one of", "one"),
+    ("plurality of through holes", "through holes"),
+  )
+  expect mentions_in("the {written}")[0].name == name
+  expect mentions_in("with a {written}").any(each => each.name == name)
+}
+
+test "an unusual name can follow a quantity, or have no article" {
+  expect summary("at least one via") == "+via, +vias"
+  expect summary("two through holes") == "+through holes, +holes"
+  expect summary("comprising through holes") == "+through holes, +holes"
+  expect summary("extends through holes") == "+holes"
+  expect summary("styrene and (meth)acrylate") == "+styrene, +(meth)acrylate"
+}
+
+test "a further spring isn't the spring" {
+  expect summary("a further spring and the further spring") == "+further spring, ?further spring"
+}
+
+test "an a that's a label hides nothing after it" {
+  text = each(
+    "(a) a spring",
+    "a) a spring",
+    "A and a spring",
+    "A, a spring",
+    "(ii)spring",
+    "(b)a spring",
+  )
+  expect summary(text).ends_with("+spring")
+  expect summary("(a) the spring") == "?spring"
+}
+
+test "the article can be longer, or touch the word before it" {
+  article = each(
+    "the or each",
+    "the (or each)",
+    "the, or each,",
+    "the/each",
+    "the or each of the",
+    "a/the",
+    "1—the",
+  )
+  expect summary("{article} spring") == "?spring"
+  expect summary("an over-the-air link") == "+over the air link"
+}
+
+test "the set expressions that README.md lists aren't checked, and near misses are" {
+  article = each("the", "said", "the said")
+  for expression in [
+    "other", "like", "former", "latter", "art", "prior art", "step of", "steps of", "range of",
+    "form of", "presence of", "absence of", "case of", "basis of", "order of", "first of",
+    "second of", "group consisting", "same", "same size", "following steps", "preceding frame",
+    "foregoing",
+  ] {
+    expect summary("{article} {expression}") == ""
+  }
+
+  for phrase in ["other end", "two steps of", "same-side lever", "plurality of following rollers"] {
+    expect summary("{article} {phrase}").starts_with("?")
+  }
 }

@@ -1,17 +1,19 @@
-// Joins tokens into words such as "o-ring" and "co2", and finds where a noun phrase ends.
-import ./english { Class, can_be_verb, class_of, is_mass_noun }
+// Joins tokens into words such as "o-ring", "co2" and "(meth)acrylate", and finds where a noun
+// phrase ends.
+import ./english { Class, can_be_verb, can_lead_name, class_of, is_mass_noun }
 import ./source { Span }
-import ./tokens { Token, is_attached, span_of }
+import ./tokens { Token, is_attached, span_of, text_at }
 
 pub data Word { text: Text, class: Class, span: Span }
 
 pub fn join(tokens: [Token]) -> List<Word> {
   var words = List<Word>(), start = 0
   while start < tokens.size {
-    var end = start + 1
-    while tokens[start].kind != :mark and continues_word(tokens, end) { end += 1 }
+    var end = if has_bracketed_prefix(tokens, start) { start + 4 } else { start + 1 }
+    is_mark = tokens[end - 1].kind == :mark
+    while not is_mark and continues_word(tokens, end) { end += 1 }
     text = tokens[start..end].map(token => token.text[..]).join("")
-    class: Class = if tokens[start].kind == :mark and text != "'" { :mark } else { class_of(text) }
+    class: Class = if is_mark and text != "'" { :mark } else { class_of(text) }
     words.push(Word { text, class, span: span_of(tokens, start, end) })
     start = end
   }
@@ -20,10 +22,34 @@ pub fn join(tokens: [Token]) -> List<Word> {
 }
 
 fn continues_word(tokens: [Token], at: Int) -> Bool {
-  if not is_attached(tokens, at) { return false }
-  if tokens[at].kind != :mark { return true }
-  if not is_attached(tokens, at + 1) or tokens[at + 1].kind == :mark { return false }
+  if not is_attached(tokens, at) or is_definite(tokens, at - 1) { return false }
+  if tokens[at].kind != :mark { return not is_definite(tokens, at) }
+  if not is_between_words(tokens, at) or is_definite(tokens, at + 1) { return false }
   tokens[at].text is "-" | "/" or (tokens[at].text == "." and tokens[at - 1].kind == :digits)
+}
+
+fn is_between_words(tokens: [Token], at: Int) -> Bool {
+  [at, at + 1].all(each => is_attached(tokens, each))
+    and [at - 1, at + 1].all(each => tokens[each].kind != :mark)
+}
+
+// "The" is a word of its own in "a/the pin" and "a jaw—the pin", but not in "over-the-air".
+fn is_definite(tokens: [Token], at: Int) -> Bool {
+  text_at(tokens, at) is "the" | "said"
+    and not [at - 1, at + 1].all(
+      each => text_at(tokens, each) == "-" and is_between_words(tokens, each)
+    )
+}
+
+// Tells "(meth)acrylate" from a label with no space after it, as in "(b)water" or "(ii)water".
+fn has_bracketed_prefix(tokens: [Token], at: Int) -> Bool {
+  text_at(tokens, at) == "("
+    and text_at(tokens, at + 2) == ")"
+    and [1, 2, 3].all(step => is_attached(tokens, at + step))
+    and [at + 1, at + 3].all(
+      each => tokens[each].kind == :letters and not is_definite(tokens, each)
+    )
+    and tokens[at + 1].text.trim_chars(ascii_set("ivx")).size > 1
 }
 
 // Beyond either end, the text acts as a punctuation mark.
@@ -44,7 +70,28 @@ pub fn setting_at(words: [Word], at: Int) -> Setting {
 // Returns the end of the noun phrase that begins at `start`, which is `start` if none does.
 pub fn phrase_end(words: [Word], start: Int, setting: Setting) -> Int {
   if not class_at(words, start).is_content() { return start }
-  var end = start + 1
+  end_after_noun(words, start + 1, setting)
+}
+
+// Returns the end of the name that begins at `start`, whatever kind of word is there.
+pub fn name_end(words: [Word], start: Int, setting: Setting) -> Int {
+  var last = start
+  while not can_be_whole_name(words[last]) and can_lead_name(word_at(words, last + 1)) { last += 1 }
+  if can_be_whole_name(words[last]) {
+    end_after_noun(words, last + 1, setting)
+  } else {
+    phrase_end(words, last + 1, setting)
+  }
+}
+
+// "A via" and "a can" are whole, but in "a through hole" the noun is yet to come.
+fn can_be_whole_name(word: Word) -> Bool {
+  word.class.is_content() or word.class == :auxiliary or word.text == "via"
+}
+
+// Returns the end of a phrase that already has the words before `from`.
+pub fn end_after_noun(words: [Word], from: Int, setting: Setting) -> Int {
+  var end = from
   while class_at(words, end).is_content() and not begins_predicate(words, end, setting) { end += 1 }
 
   end
