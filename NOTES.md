@@ -26,6 +26,7 @@ Claims and references:
 - A number that's skipped counts as a deleted claim. A withdrawn claim survives.
 - A reference to any higher number is reported as later, whether or not that claim exists.
 - "Claims 5 to 2" means 2 to 5. A claim's number can't be over 999,999,999.
+- The "the" in "the claim 1" or "the above claims 1 to 3" is part of the reference.
 - A number after a reference isn't a claim if it's a measure ("claim 1 to 100 degrees") or a count ("claim 1 and 2 bolts").
 
 Phrases:

@@ -333,3 +333,9 @@ test "the same words after a introduce a phrase" (picks: List<(u8, Bool)>) {
   events = events_of("{first}{second}the {phrase}.", Check { ..whole, claim: 2, trace: true })
   expect events[0] is :traced(trace) and trace.at.start == first.size + second.size
 }
+
+test "the words that lead up to a reference's numbers aren't a phrase" {
+  lead = each("any of the above claims", "the previous claims", "said claims", "the claim")
+  expect findings(["1. A clamp.", "2. A use of {lead} 1, by the claim handler."])
+    == [`2 <the claim handler> "claim handler" isn't introduced earlier in the chain 1 > 2`]
+}

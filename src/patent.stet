@@ -77,7 +77,8 @@ pub fn Patent.parse(take sent: Text) -> Patent fails Unreadable {
 
 // "The next claim" is a reference, and not a phrase that needs an introduction.
 fn is_part_of_reference(mention: Mention, found: [Reference]) -> Bool {
-  found.any(reference => reference.span.start <= mention.span.start < reference.span.end)
+  at = mention.span.start
+  found.any(reference => reference.span.start <= at < reference.span.end or reference.article == at)
 }
 
 // Returns the position of the claim that a request names.

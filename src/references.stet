@@ -14,8 +14,9 @@ pub data Range { first: Int, last: Int }
 pub type Target = numbers(Range) | any_preceding | any_following | marked_deleted
 
 // "claim 1 or 3 to 5" has two references, whose spans are "1" and "3 to 5". One that's in words,
-// such as "any preceding claim", spans all of its words.
-pub data Reference { span: Span, target: Target, is_in_words: Bool = false }
+// such as "any preceding claim", spans all of its words. In "the above claims 1 to 3", `article`
+// is the offset of "the".
+pub data Reference { span: Span, target: Target, is_in_words: Bool = false, article: Size? = none }
 
 const claim_words: List<Text> = ["claim", "claims"]
 const number_labels: List<Text> = ["no .", "nos .", "no", "numbers", "number", "#", "( s )", "("]
@@ -55,9 +56,11 @@ const units: List<Text> = [
 pub fn find(tokens: [Token], own: Int) -> List<Reference> fails Unreadable {
   var found = List<Reference>(), at = 0
   while at < tokens.size {
+    count = found.size
     if not claim_words.has(tokens[at].text) {
       at += 1
     } else if read_list(tokens, at + 1, edit found) is some(end) {
+      found[count].article = find_article(tokens, at)
       at = end
     } else {
       if read_words(tokens, at, own) is some(reference) and not overlaps(found, reference) {
@@ -73,6 +76,13 @@ pub fn find(tokens: [Token], own: Int) -> List<Reference> fails Unreadable {
   }
 
   found
+}
+
+// `at` is where "claim" is.
+fn find_article(tokens: [Token], at: Int) -> Size? {
+  before = text_at(tokens, at - 1)
+  first = if earlier_words.has(before) or later_words.has(before) { at - 2 } else { at - 1 }
+  if text_at(tokens, first) is "the" | "said" { tokens[first].span.start } else { none }
 }
 
 fn overlaps(found: [Reference], next: Reference) -> Bool {
