@@ -63,6 +63,16 @@ fn run_largest_documents(port: net.Port) {
   editor.send(`{"id":5,"call":"check","document":"d"}`)
   editor.expect_end(`"faults":174762}`)
 
+  // Each of these phrases has struck text inside it, and begins with a preposition.
+  editor.start_open(7, "1.  " + "the v[[]]ia ".repeat((max_document_size - 4) / 12))
+  editor.expect_end(`"claims":1}`)
+  editor.send(`{"id":8,"call":"check","document":"d"}`)
+  editor.expect_end(`"faults":87381}`)
+
+  // None of these brackets is closed.
+  editor.start_open(9, "1. A" + "[[\n".repeat((max_document_size - 4) / 3))
+  editor.expect_end(`"claims":1}`)
+
   // JSON spells each of these in six bytes.
   editor.start_open(6, "1. " + "\u{1}".repeat(max_document_size - 3))
   editor.expect_end(`"claims":1}`)
