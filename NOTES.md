@@ -1,10 +1,8 @@
 # Notes
 
 ## Open questions
-- **Is a faulty reference an alternative?** Take "claim 1 or 3", where claim 3 is canceled. The spec doesn't say whether the second alternative is a chain. Here it's a chain that introduces nothing, so a phrase that only claim 1 introduces is still reported. That's noisier, but never passes a phrase on the strength of a claim that isn't there.
-- **Does "a coil spring" introduce "the spring"?** Examiners often allow it. Here the words have to match, so it's reported.
-- **Does "any preceding claim" refer to a canceled one?** Here it means the preceding claims that survive, and is a fault only if none does. A range such as "claims 1 to 4" names each of its numbers, so a canceled claim inside it is reported.
-- **What does "claims 1 and 2" mean?** Here all the claims that a claim mentions are alternatives, however they're joined, so each has to introduce a phrase.
+- **Should "the preceding frame" and "the case of the watch" be checked?** They fit set expressions that README.md lists, so they aren't, though they can name a part.
+- **Can struck text run over a line that begins like a claim?** Here "2. The" at the start of a line ends the claim above even after an open `[[`, which is then ordinary text. So striking several whole claims takes a pair of brackets for each, and a claim's struck steps can't be numbered "1." at the start of a line.
 
 ## Rules that must always hold
 1. A phrase counts as introduced only if every alternative chain introduces it first.
@@ -21,16 +19,20 @@
 Claims and references:
 - Text before the first claim is ignored. A document with no claims, or whose numbers don't rise, is refused, so a claim's own steps can't be numbered "1." at the start of a line.
 - A number alone on a line ("1.") ends the unfinished sentence above it, if there's one, and doesn't begin a claim.
-- A line that begins a claim ends the one above, even after an open `[[`. So struck text can't run over a line that starts like "2. The". Struck text before a claim's number, as in "[[2]] 3. The", belongs to that claim.
+- Struck text before a claim's number, as in "[[2]] 3. The", belongs to that claim.
 - Text between a line that cancels claims and the next claim is ignored. A canceled range that falls, such as "3-2 (Canceled)", is refused.
 - A number that's skipped counts as a deleted claim. A withdrawn claim survives.
 - A reference to any higher number is reported as later, whether or not that claim exists.
+- All the claims that a claim mentions are alternatives, however they're joined, so in "claims 1 and 2" each has to introduce a phrase.
+- A faulty reference is an alternative that introduces nothing. With "claim 1 or 3", where claim 3 is canceled, a phrase that only claim 1 introduces is reported.
+- "Any preceding claim" skips canceled claims, and is a fault only if none survives. A range such as "claims 1 to 4" reports each canceled claim inside it.
 - "Claims 5 to 2" means 2 to 5. A claim's number can't be over 999,999,999.
 - The "the" in "the claim 1" or "the above claims 1 to 3" is part of the reference.
 - A number after a reference isn't a claim if it's a measure ("claim 1 to 100 degrees") or a count ("claim 1 and 2 bolts").
 
 Phrases:
 - Phrases match by their words, apart from case, hyphens and quantities such as "two" or "at least one". A singular doesn't introduce its plural, but "at least one" and "one or more" introduce both.
+- "A coil spring" doesn't introduce "the spring".
 - "First and second springs" are a first spring and a second spring, and introduce "the springs" too.
 - The phrase that opens a claim also introduces its last words, up to eight, so "The method" can follow "A computer-implemented method".
 - Phrases after "each" or "its" aren't checked, and nor is the lever in "the spring and lever".
