@@ -36,6 +36,12 @@ test "a refused text closes the document that it was to replace" {
   expect session.start_check(1, "d").contains("unknown_document")
 }
 
+test "a document in which no claim survives is refused" {
+  var session = Session.new()
+  text = each("1-5. (Canceled)", "1: A clamp.\n2: (Canceled)\n3: The clamp of claim 2.")
+  expect session.open_text("d", text).contains(`"code":"unreadable"`)
+}
+
 test "calls and documents are limited" {
   var session = Session.new()
   for at in 0..max_documents {
