@@ -35,6 +35,8 @@ pub fn claim_starts(document: Str) -> List<Size> fails Unreadable {
 }
 
 pub fn split(document: Str) -> List<Entry> fails Unreadable {
+  claim if succeeds { result.size > 0 }
+
   headings = find_headings(document)
   if headings.is_empty() {
     fail Unreadable { message: `there are no claims; each begins a line, as in "1. A clamp"` }

@@ -32,6 +32,7 @@ pub type Patent {
   pub readonly graph: Graph,
   introductions: Map<Text, List<Introduction>>,  // Each name's list is in order of position.
 }
+  claim @claims.size > 0  // With nothing to check, a document would seem to have passed.
 
 pub fn Patent.parse(take sent: Text) -> Patent fails Unreadable {
   text = AmendedText.new(sent)
