@@ -14,10 +14,11 @@
 7. Adding struck text to a claim never changes which faults it or any other claim has, or which claims a renumbered reference points at.
 8. A reference to a canceled claim is reported, in whichever of README.md's ways the claim was canceled.
 9. No phrase after "the" or "said" is passed over in silence, other than a reference or a set expression that README.md lists.
+10. A document that opens has at least one claim to check.
 
 ## Other rules
 Claims and references:
-- Text before the first claim is ignored. A document with no claims, or whose numbers don't rise, is refused, so a claim's own steps can't be numbered "1." at the start of a line.
+- Text before the first claim is ignored. A document in which no claim survives, or whose numbers don't rise, is refused, so a claim's own steps can't be numbered "1." at the start of a line.
 - A number alone on a line ("1.") ends the unfinished sentence above it, if there's one, and doesn't begin a claim.
 - Struck text before a claim's number, as in "[[2]] 3. The", belongs to that claim.
 - Text between a line that cancels claims and the next claim is ignored. A canceled range that falls, such as "3-2 (Canceled)", is refused.

@@ -82,6 +82,7 @@ Where a phrase ends is a guess from word lists and endings, so unusual wording c
 The proofs begin once the text has been read. Finding its claims, references and phrases is only tested.
 
 Proved:
+- A document that's been read has at least one claim (src/patent.stet). That doesn't mean that all of its claims were found.
 - Given which claims introduce a phrase, it passes only if every chain has one of them. Otherwise the chain that's named is a real one and has none (src/chains.stet). Working out which claims introduce it ahead of the use is only tested.
 - A claim's parents are exactly the earlier, surviving claims that it refers to, and a chain can begin at it exactly if it has no references or a faulty one (src/chains.stet).
 - In a check, the faults found in a reference's numbers are exactly those that are later, deleted or the claim's own (src/numbering.stet). References with no number, such as "any following claim", are only tested.

@@ -38,10 +38,6 @@ pub fn split(document: Str) -> List<Entry> fails Unreadable {
   claim if succeeds { result.size > 0 }
 
   headings = find_headings(document)
-  if headings.is_empty() {
-    fail Unreadable { message: `there are no claims; each begins a line, as in "1. A clamp"` }
-  }
-
   var entries = List<Entry>()
   for index, heading in headings {
     if index > 0 and heading.first <= headings[index - 1].last {
@@ -69,6 +65,11 @@ pub fn split(document: Str) -> List<Entry> fails Unreadable {
     }
 
     entries.push(Entry { number: heading.first, heading: heading.span, body, end })
+  }
+
+  if entries.is_empty() {
+    problem = if headings.is_empty() { "there are no claims" } else { "no claim survives" }
+    fail Unreadable { message: "{problem}; each begins a line, as in \"1. A clamp\"" }
   }
 
   entries
