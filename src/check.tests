@@ -339,3 +339,70 @@ test "the words that lead up to a reference's numbers aren't a phrase" {
   expect findings(["1. A clamp.", "2. A use of {lead} 1, by the claim handler."])
     == [`2 <the claim handler> "claim handler" isn't introduced earlier in the chain 1 > 2`]
 }
+
+pub const buckets = """
+  Listing of Claims:
+  Claims 1-5 (canceled)
+  Claim 6 (previously presented): A bucket with a handle.
+  Claim 7 (new): The bucket of claim 6, wherein the lid is wood.
+  Claim 8 (new): A bucket according to claim 3.
+  """
+
+pub const third_headings: List<Text> = [
+  "3 (New)",
+  "3 (new):",
+  "Claim 3.",
+  "CLAIM 3:",
+  "Claim 3. (New)",
+  "Claim 3: [Original]",
+  "Claim 3 (Withdrawn - currently amended).",
+  "Claim [[4]] 3 (new):",
+]
+
+pub const wrapped_kits = """
+  Claim 1. A clamp with a jaw.
+  Claim 2. A kit with a box and the clamp of
+  claim 1.
+  Claim 3. The kit of
+  Claim 2: wherein the jaw is flat.
+  """
+
+fn count_and_faults(lines: [Str]) -> (Int, List<Text>) {
+  (Patent.parse(lines.join("\n")).claims.size, faults_in(lines))
+}
+
+test "an amendment listing is read" {
+  expect count_and_faults([buckets])
+    == (3, [`7: "lid" isn't introduced earlier in the chain 6 > 7`, "8: refers to deleted claim 3"])
+  expect count_and_faults([
+    "Claims 1-5 (canceled)",
+    "Claim 6 (previously presented): A bucket with a handle.",
+    "Claim 7 (new): The bucket of claim 3, wherein the lid is wood.",
+  ]).1.has("7: refers to deleted claim 3")
+}
+
+test "a claim with another heading is checked after a canceled one" {
+  third = "{each(third_headings)} A clamp according to claim 2."
+  expect count_and_faults(["1. A clamp.", "2. (Canceled)", third])
+    == (2, ["3: refers to deleted claim 2"])
+}
+
+test "a heading with a status ends an unfinished claim" {
+  expect count_and_faults([
+    "1. A clamp",
+    "2 (New) The clamp of claim 1, with a spring.",
+    "3. The clamp of claim 1, wherein the spring is steel.",
+  ]) == (3, [`3: "spring" isn't introduced earlier in the chain 1 > 3`])
+}
+
+test "a reference that wraps onto a new line isn't a heading" {
+  expect count_and_faults([wrapped_kits]) == (3, [])
+}
+
+test "a canceled mark deletes its claim, whatever text follows" {
+  expect count_and_faults([
+    "Claim 1: A clamp.",
+    "Claim 2 (canceled): The clamp of claim 1, with a pin.",
+    "Claim 3: A clamp according to claim 2.",
+  ]) == (2, ["3: refers to deleted claim 2"])
+}

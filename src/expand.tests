@@ -1,3 +1,4 @@
+import ./check { buckets, wrapped_kits }
 import ./model { Draft, model_of }
 
 fn expanded(text: Str, number: Int, limit: Size? = none) -> (List<Chain>, Done) {
@@ -85,4 +86,10 @@ test "struck text after a preamble's references is kept" {
     """
   expect expanded(text, 4).0[0].text
     == "A clamp [[It is red.]] [[with a jaw]]; [[in tin]] in steel[[.]]; with a pin."
+}
+
+test "headings and their statuses are left out" {
+  expect expanded(buckets, 7).0.map(each => (each.chain, each.text))
+    == [([6, 7], "A bucket with a handle; wherein the lid is wood.")]
+  expect expanded(wrapped_kits, 3).0.map(each => each.chain) == [[1, 2, 3]]
 }

@@ -1,4 +1,4 @@
-import ./check { canceled_lines }
+import ./check { buckets, canceled_lines, third_headings }
 import ./model { Draft, model_of }
 
 data Preview { claims: List<Text> = [], faults: List<Fault> = [] }
@@ -136,4 +136,20 @@ test "the mark for a deleted claim doesn't close a stray pair of brackets" {
 test "a line that cancels claims is left out" {
   expect preview("1. A clamp.\n{each(canceled_lines)}\n4. A clamp according to claim 2.", []).claims
     == ["1. A clamp.", "2. A clamp according to claim [deleted]."]
+}
+
+test "an amendment listing keeps its headings" {
+  found = preview(buckets, [])
+  expect found.messages() == ["8: refers to deleted claim 3"]
+  expect found.claims == [
+    "Claim 1 (previously presented): A bucket with a handle.",
+    "Claim 2 (new): The bucket of claim 1, wherein the lid is wood.",
+    "Claim 3 (new): A bucket according to claim [deleted].",
+  ]
+}
+
+test "only a heading's number changes" {
+  heading = each(third_headings)
+  expect preview("1. A clamp.\n2. (Canceled)\n{heading} A clamp according to claim 2.", []).claims
+    == ["1. A clamp.", "{heading.replace("3", "2")} A clamp according to claim [deleted]."]
 }
