@@ -37,22 +37,27 @@ pub fn Model.text(self) -> Text {
       :left_out => continue
     }
 
-    citations = draft.citations.map(citation => match citation {
-      :one(number) => "claim {number}"
-      :range(one, other) => "claims {min(one, other)} to {max(one, other)}"
-      :any_preceding => "any preceding claim"
-      :the_preceding => "the preceding claim"
-    })
-
-    parts = draft.wording.map(wording => match wording {
-      :a(part) => "a {part}"
-      :the(part) => "the {part}"
-    })
-
-    text.add("{at + 1}. {status}A clamp as in {citations.join(" or ")}, with {parts.join(", ")}.\n")
+    text.add("{at + 1}. {status}{draft.sentence()}.\n")
   }
 
   text
+}
+
+// Returns a claim's words, with no heading and no period.
+pub fn Draft.sentence(self) -> Text {
+  citations = @citations.map(citation => match citation {
+    :one(number) => "claim {number}"
+    :range(one, other) => "claims {min(one, other)} to {max(one, other)}"
+    :any_preceding => "any preceding claim"
+    :the_preceding => "the preceding claim"
+  })
+
+  parts = @wording.map(wording => match wording {
+    :a(part) => "a {part}"
+    :the(part) => "the {part}"
+  })
+
+  "A clamp as in {citations.join(" or ")}, with {parts.join(", ")}"
 }
 
 pub fn Model.survives(self, number: Int) -> Bool {

@@ -37,7 +37,7 @@ fn amended(text: Str, strikes: [Strike]) -> Text {
 }
 
 // Returns the events of a check, an expansion of each claim, and a renumbering.
-fn answers(text: Str, delete: [Int]) -> List<Event> {
+pub fn answers(text: Str, delete: [Int]) -> List<Event> {
   patent = Patent.parse(text)
   var events = List<Event>()
   var checker = Checker.new(patent, Check { id: 1, document: "d", trace: true })
@@ -123,15 +123,40 @@ test "struck text changes no answer, at any place in a claim" {
   expect_same_answers(last_claims, [strike], [])
 }
 
+const headed_claims = """
+  Claims 1-5 (canceled)
+  Claim 10: A vise with a gap.
+  11 (Currently amended): The vise of
+  claim 10.
+  Claim 12 (canceled): The vise of
+  claim 11.
+  Claim 13. The vise of claims 11 to 12, wherein the gap is flat.
+  Claim 14. (New) A kit.
+
+  """
+
+test "struck text changes no answer, at any place in any heading" {
+  strike = Strike { at: each(0..headed_claims.size), text: each("[[ 9 (new):]]", "[[é\n]x]]") }
+  expect_same_answers(headed_claims, [strike], [])
+}
+
+test "struck text doesn't run over a line that begins a claim" {
+  heading = each("2.", "2 (New)", "Claim 2:", "Claim [[3]] 2 [withdrawn].")
+  expect Patent.parse("1. A clamp [[with a jaw.\n{heading} A vise.]]").claims.size == 2
+}
+
 // Only a reference that's rewritten, or a preamble that's dropped, can lose it. Here neither is.
 test "struck text is kept as written, at any place in a claim" {
-  plain = "1. (New) A clamp. \n2. A kit with the clamp of claim 1.\n"
+  second = each("2.", "Claim 12:", " 12 (new):")
+  plain = "1. (New) A clamp. \n{second} A kit with the clamp of claim 1.\n"
   sent = amended(plain, [Strike { at: each(0..plain.size + 1), text: "[[a  nut.]]" }])
   events = answers(sent, [])
   expect events.count(event => event is :renumbered(each) and each.text.contains("[[a  nut.]]"))
     == 1
   expect events.any(event => {
-    event is :chain(chain) and chain.chain == [1, 2] and chain.text.contains("[[a  nut.]]")
+    event is :chain(chain)
+      and chain.chain == [1, if second == "2." { 2 } else { 12 }]
+      and chain.text.contains("[[a  nut.]]")
   })
 }
 
