@@ -15,11 +15,15 @@
 8. A reference to a canceled claim is reported, in whichever of README.md's ways the claim was canceled.
 9. No phrase after "the" or "said" is passed over in silence, other than a reference or a set expression that README.md lists.
 10. A document that opens has at least one claim to check.
+11. Whichever of README.md's headings its claims have, a document has the same faults, chains and new numbers.
 
 ## Other rules
 Claims and references:
 - Text before the first claim is ignored. A document in which no claim survives, or whose numbers don't rise, is refused, so a claim's own steps can't be numbered "1." at the start of a line.
 - A number alone on a line ("1.") ends the unfinished sentence above it, if there's one, and doesn't begin a claim.
+- A line leaves a sentence unfinished unless it's blank, has just a heading, or ends with a period (which may be inside quotation marks) or a closing bracket. Text before the first claim is no claim's sentence.
+- In a canceled claim's text, "Claim 3." after an unfinished line still begins a claim, unless its number doesn't rise or that line ends with "of", "to", "in", "per", "or" or "and".
+- A status also counts at the start of the line after its heading, if the heading has none and would begin a claim without it.
 - Struck text before a claim's number, as in "[[2]] 3. The", belongs to that claim.
 - Text between a line that cancels claims and the next claim is ignored. A canceled range that falls, such as "3-2 (Canceled)", is refused.
 - A number that's skipped counts as a deleted claim. A withdrawn claim survives.
@@ -45,6 +49,7 @@ Calls:
 - If `open` refuses a text, the document of that name is closed, so that nothing answers for stale text.
 - `expand` drops a preamble such as "The clamp of claim 1," and joins the rest with a semicolon. A claim for something else, such as "A kit with the clamp of claim 1", is kept whole on a new line. Struck text goes with a dropped preamble only if it comes before the end of the last reference.
 - `renumber` numbers the claims from 1, and leaves out canceled ones. A reference with no surviving claim becomes "[deleted]", which later checks report. A range that loses only some claims shrinks, and the preview reports the loss.
+- `renumber` drops the whitespace around each claim, and puts one space after a plain "3." that has no status on its line.
 - "Any preceding claim" and "the preceding claim" keep their words in a renumbering unless they'd then mean other claims.
 - An editor that closes its sending side still gets its answers. In a shutdown, running calls have up to 4 seconds.
 - A connection is closed after 8 idle hours, or a minute of silence partway through a line, or a minute in which the editor reads nothing that's waiting for it.

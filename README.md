@@ -56,7 +56,16 @@ An error has no id if it answers a request whose id is in use, or if it's `closi
 A document can have 1 MiB of text, 10,000 claims and 256 references in each. A connection can hold 64 documents, 8 MiB of text and 64 running calls, and a line can be 7 MiB.
 
 ## How claims are read
-Claims are in English. Each begins a line with its number and a period, and the numbers rise. A reference is like `claim 1`, `claim 1 or 3`, `any one of claims 1 to 4`, `any preceding claim` or `the preceding claim`.
+Claims are in English. Each begins a line with a heading, and the numbers rise. A reference is like `claim 1`, `claim 1 or 3`, `any one of claims 1 to 4`, `any preceding claim` or `the preceding claim`.
+
+These are all the headings. They can be mixed, and be in upper or lower case:
+- A number and a period: `3.`
+- Optionally "Claim", a number and a status, with an optional period or colon before and after the status: `3 (New)`, `3. (New)` or `Claim 3 (previously presented):`. A status is a mark in round or square brackets, on the heading's line, whose first words are "original", "new", "amended", "currently amended", "previously", "withdrawn", "not entered" or "allowed". A canceled mark in its place, as described below, deletes the claim, whatever text follows.
+- "Claim", a number, and a period or colon: `Claim 3.` or `Claim 3:`. A reference can wrap onto a new line, so this doesn't count straight after a line that leaves a claim's sentence unfinished.
+
+A heading is no reference, and neither it nor its status introduces or uses a phrase. `expand` leaves both out, and `renumber` changes only the number.
+
+Other layouts, such as `3:` or `3)`, aren't read. Such a line is part of the claim above, or is ignored if that one's canceled or there's none, so compare `open`'s count of `claims` with what you expect. A document in which no claim survives is refused as `unreadable`.
 
 A line marks claims as deleted, and belongs to no claim's text, if it has just these, in upper or lower case and however spaced:
 - optionally "Claim" or "Claims";
@@ -66,7 +75,7 @@ A line marks claims as deleted, and belongs to no claim's text, if it has just t
 
 So `2.-3. (Canceled)` and `Claim 2: [deleted without prejudice].` both do. Their numbers have to rise like any others. `3. Canceled.` and `3. (Canceled) A vise.` are deleted too.
 
-Within a claim, everything from `[[` to the next `]]` is struck, and is read as if it weren't there, even inside a word. A `[[` that isn't closed within its claim is ordinary text. Offsets count the document as it was sent. `renumber` and `expand` keep struck text as written, except inside a reference that's rewritten or a preamble that's dropped.
+Within a claim, everything from `[[` to the next `]]` is struck, and is read as if it weren't there, even inside a word. A `[[` that isn't closed within its claim is ordinary text, so struck text never runs over a line that begins a claim, with any of these headings. Offsets count the document as it was sent. `renumber` and `expand` keep struck text as written, except inside a reference that's rewritten or a preamble that's dropped.
 
 Every "the" or "said" with words after it uses a phrase, and so leads to a fault or a trace, unless it's in a reference or a set expression. The same words after "a" or "an" introduce that phrase, and so can a quantity or no article. "The or each spring" uses "spring". A "the" inside a hyphenated word, as in "over-the-air", is just part of that word.
 
@@ -91,6 +100,7 @@ Proved:
 Only tested:
 - The events of `check`, the chains of `expand` and the faults of `renumber`, against a plain model that lists every chain of generated claims (src/model.tests).
 - That struck text changes no answer, by adding it anywhere in generated claims (src/struck.tests).
+- That a document has the same faults, chains and new numbers under any of the headings, and that `renumber` keeps them, on generated claims and headings (src/patent.tests).
 - That each line of the form above cancels its claims, on generated lines (src/layout.tests).
 - That every "the" or "said" is answered, and that "a" introduces the same words, on generated wording (src/check.tests).
 - The wording of an expanded claim, by examples.

@@ -7,27 +7,41 @@ pub const max_claims = 10_000
 
 const canceled_words: List<Text> = ["canceled", "cancelled", "deleted"]
 
+// A status is a mark in brackets that begins with one of these.
 const status_words: List<Text> = [
   "original",
   "new",
   "amended",
   "currently amended",
-  "previously presented",
-  "previously amended",
+  "previously",
   "withdrawn",
-  "withdrawn-currently amended",
   "not entered",
   "allowed",
 ]
 
-// A claim that hasn't been canceled. Its `heading` runs from the start of a line to just after its
-// number, and the rest goes on to the `end` of its last line. Its `body` is that rest, without the
-// whitespace around it or a status such as "(New)".
-pub data Entry { number: ClaimNumber, heading: Span, body: Span, end: Size }
+const words_before_reference: List<Text> = ["of", "to", "in", "per", "or", "and"]
 
-// The "3." that begins a claim, or the "3-5." that begins several canceled ones. One that
-// `is_canceled` is a whole line, such as "Claims 3 to 5 (Canceled)".
-type Heading { first: ClaimNumber, last: ClaimNumber, span: Span, is_canceled: Bool = false }
+// A claim that hasn't been canceled. Its `heading` runs from the start of a line to just after its
+// number and any period or colon, and the rest goes on to the `end` of its last line. Its `body` is
+// that rest, without the whitespace around it or a status such as "(New):". If the heading is more
+// than a plain "3.", `digits` is where its number is.
+pub data Entry { number: ClaimNumber, heading: Span, digits: Span?, body: Span, end: Size }
+
+type Form =
+  | plain          // "3. A clamp", or "3-5. Canceled"
+  | lone_number    // "3." with nothing more on its line
+  | named          // "Claim 3:"
+  | with_status    // "3 (New)", or "Claim 3 (canceled): A clamp"
+  | canceled_line  // "Claims 3 to 5 (Canceled)", whose span is the whole line
+
+// What begins a claim, or several canceled ones.
+type Heading { form: Form, first: ClaimNumber, last: ClaimNumber, span: Span, digits: Span? = none }
+
+// A status or a canceled mark. Its `size` includes its brackets.
+type Mark { size: Size, is_canceled: Bool }
+
+// What a claim says after its status.
+type Body { span: Span, is_canceled: Bool }
 
 // Returns the start of each line that begins a claim, whether or not it's canceled.
 pub fn claim_starts(document: Str) -> List<Size> fails Unreadable {
@@ -52,10 +66,10 @@ pub fn split(document: Str) -> List<Entry> fails Unreadable {
       }
     }
 
-    if heading.is_canceled { continue }
+    if heading.form == :canceled_line { continue }
     end = if headings.get(index + 1) is some(next) { next.span.start - 1 } else { document.size }
-    whole = trimmed(document, Span { start: heading.span.end, end })
-    body = find_body(document, whole) else continue
+    body = find_body(document, trimmed(document, Span { start: heading.span.end, end }))
+    if body.is_canceled { continue }
     if heading.first != heading.last {
       fail Unreadable { message: "claims {heading.first}-{heading.last} aren't marked as canceled" }
     }
@@ -64,7 +78,13 @@ pub fn split(document: Str) -> List<Entry> fails Unreadable {
       fail Unreadable { message: "there are more than {max_claims} claims" }
     }
 
-    entries.push(Entry { number: heading.first, heading: heading.span, body, end })
+    entries.push(Entry {
+      number: heading.first,
+      heading: heading.span,
+      digits: heading.digits,
+      body: body.span,
+      end,
+    })
   }
 
   if entries.is_empty() {
@@ -76,25 +96,79 @@ pub fn split(document: Str) -> List<Entry> fails Unreadable {
 }
 
 fn find_headings(document: Str) -> List<Heading> fails Unreadable {
-  var headings = List<Heading>(), start = 0, is_mid_sentence = false
+  var headings = List<Heading>(), start = 0, awaits_text = false
+  var above = Body { span: Span { start: 0, end: 0 }, is_canceled: false }  // Just its last line.
   for line in document.split('\n') {
-    text = unicode.trim(line)
-    if read_canceled_line(line, start) is some(heading) {
+    var rest = Span { start, end: start + line.size }
+    found = read_canceled_line(line, start)
+      else read_full_heading(line, start)
+      else read_plain_heading(line, start)
+    if found is some(heading)
+        and not (headings.last() is some(last) and is_wrapped(document, heading, last, above)) {
       headings.push(heading)
-    } else if read_heading(line, start) is some(heading) {
-      // A wrapped line can leave the end of "… of claim 1." on a line of its own.
-      is_alone = text.size == heading.span.end - heading.span.start - leading_space(line)
-      if headings.is_empty() or not (is_alone and is_mid_sentence) { headings.push(heading) }
+      rest.start = heading.span.end
+      above.is_canceled = heading.form == :canceled_line
+      awaits_text = not above.is_canceled
     }
 
-    is_mid_sentence = text != "" and not [".", ")", "]"].any(mark => text.ends_with(mark))
+    above.span = trimmed(document, rest)
+    if awaits_text and above.span.start < above.span.end {
+      above = find_body(document, above.span)
+      awaits_text = false
+    }
+
     start += line.size + 1
   }
 
   headings
 }
 
-fn read_heading(line: Str, line_start: Size) -> Heading? fails Unreadable {
+// A wrapped line can begin with the "claim 1." or the "1." of "… of claim 1." `above` is what the
+// claim headed `last` has on the line before.
+fn is_wrapped(document: Str, heading: Heading, last: Heading, above: Body) -> Bool {
+  if heading.form is not :lone_number | :named { return false }
+  text = above.span.text_in(document)
+  unquoted = unicode.split_suffix_where(text, c => c is '"' | '\'' | '”' | '’').0
+  if text == "" or unquoted.ends_with(".") or text.ends_with(")") or text.ends_with("]") {
+    return false
+  }
+
+  if heading.form == :lone_number or not above.is_canceled { return true }
+
+  // What follows a canceled mark needn't be a sentence, and a claim that's taken for more of it
+  // would vanish with no fault to show for it.
+  heading.first <= last.last
+    or words_before_reference.has(
+      unicode.split_suffix_where(text, unicode.is_letter).1.lower_ascii()
+    )
+}
+
+// Reads a heading that has "Claim", a status or both.
+fn read_full_heading(line: Str, line_start: Size) -> Heading? fails Unreadable {
+  after_word = strip_words(line, "claim")
+  label = after_word else line
+  (digits, after_digits) =
+    unicode.split_prefix_where(label[leading_space(label)..], c => c.is_digit())
+  if digits == "" { return none }
+
+  after_stop = strip_stop(after_digits)
+  rest = after_stop else after_digits
+  has_status = read_mark(trim(rest)) is not none
+  if not has_status and (after_word is none or after_stop is none) { return none }
+
+  number = claim_number(digits)
+  line_end = line_start + line.size
+  digits_end = line_end - after_digits.size
+  Heading {
+    form: if has_status { :with_status } else { :named },
+    first: number,
+    last: number,
+    span: Span { start: line_start, end: line_end - rest.size },
+    digits: Span { start: digits_end - digits.size, end: digits_end },
+  }
+}
+
+fn read_plain_heading(line: Str, line_start: Size) -> Heading? fails Unreadable {
   (label, after_dot) = line[leading_space(line)..].cut('.')
   rest = try after_dot
   if rest.get(0) is some(next) and next.is_digit() { return none }  // It's a measure, like 2.5 mm.
@@ -102,6 +176,7 @@ fn read_heading(line: Str, line_start: Size) -> Heading? fails Unreadable {
   (first, last) = if label.contains("–") { label.cut_text("–") } else { label.cut('-') }
   if not is_digits(first) or not is_digits(last else first) { return none }
   heading = Heading {
+    form: if unicode.trim(rest) == "" { :lone_number } else { :plain },
     first: claim_number(first),
     last: claim_number(last else first),
     span: Span { start: line_start, end: line_start + line.size - rest.size },
@@ -113,7 +188,8 @@ fn read_heading(line: Str, line_start: Size) -> Heading? fails Unreadable {
 // Reads a line that has just a label and a mark, such as "Claims 2.-3.: (Canceled by amendment)."
 fn read_canceled_line(line: Str, line_start: Size) -> Heading? fails Unreadable {
   open = try line.find_in(ascii_set("(["))
-  if not is_canceled_mark(unicode.trim(unicode.trim(line[open..]).trim_suffix("."))) { return none }
+  ending = unicode.trim(unicode.trim(line[open..]).trim_suffix("."))
+  if read_mark(ending) != Mark { size: ending.size, is_canceled: true } { return none }
 
   label = tokens.split(line, Span { start: 0, end: open })
   var at = if text_at(label, 0) is "claim" | "claims" { 1 } else { 0 }
@@ -126,10 +202,10 @@ fn read_canceled_line(line: Str, line_start: Size) -> Heading? fails Unreadable 
 
   if (skip_words(label, at, ":") else at) != label.size { return none }
   Heading {
+    form: :canceled_line,
     first: claim_number(first),
     last: claim_number(last),
     span: Span { start: line_start, end: line_start + line.size },
-    is_canceled: true,
   }
 }
 
@@ -141,32 +217,58 @@ fn read_number(label: [Token], edit at: Int) -> Text? {
   digits
 }
 
-// `text` begins with a bracket, which has to close at its very end.
-fn is_canceled_mark(text: Str) -> Bool {
-  first_word = unicode.split_prefix_where(trim(text[1..]), unicode.is_letter).0
-  if not canceled_words.has(first_word.lower_ascii()) { return false }
+// Reads the mark that `text` begins with, which may have brackets of its own inside it.
+fn read_mark(text: Str) -> Mark? {
+  if not text.starts_with("(") and not text.starts_with("[") { return none }
+  is_canceled = canceled_words.any(word => strip_words(text[1..], word) is not none)
+  if not is_canceled and status_words.all(words => strip_words(text[1..], words) is none) {
+    return none
+  }
 
   var depth = 0
   for at, byte in text.bytes {
     if byte is '(' | '[' { depth += 1 }
     if byte is ')' | ']' { depth -= 1 }
-    if depth == 0 { return at == text.size - 1 }
+    if depth == 0 { return Mark { size: at + 1, is_canceled } }
   }
 
-  false
+  none
 }
 
-// Returns what follows a claim's status, or none if the claim is canceled.
-fn find_body(document: Str, whole: Span) -> Span? {
+// `whole` is the text after a heading, without the whitespace around it.
+fn find_body(document: Str, whole: Span) -> Body {
   text = whole.text_in(document)
-  if canceled_words.any(word => text.trim_suffix(".").equals_no_case_ascii(word)) { return none }
-  if not text.starts_with("(") and not text.starts_with("[") { return whole }
+  if canceled_words.any(word => text.trim_suffix(".").equals_no_case_ascii(word)) {
+    return Body { span: Span { start: whole.end, end: whole.end }, is_canceled: true }
+  }
 
-  close = text.find_in(ascii_set(")]")) else return whole
-  status = text[1..close].trim().lower_ascii()
-  if canceled_words.has(status) { return none }
-  if not status_words.has(status) { return whole }
-  trimmed(document, Span { start: whole.start + close + 1, end: whole.end })
+  mark = read_mark(text) else return Body { span: whole, is_canceled: false }
+  rest = strip_stop(text[mark.size..]) else text[mark.size..]
+  Body {
+    span: trimmed(document, Span { start: whole.end - rest.size, end: whole.end }),
+    is_canceled: mark.is_canceled,
+  }
+}
+
+// If `text` begins with these whole words, in any case and however spaced, returns what follows.
+fn strip_words(text: Str, words: Str) -> Str? {
+  from text
+
+  var rest = text
+  for word in words.words() {
+    (first, after) = unicode.split_prefix_where(rest[leading_space(rest)..], unicode.is_letter)
+    if not first.equals_no_case_ascii(word) { return none }
+    rest = after
+  }
+
+  rest
+}
+
+// If `text` begins with a colon, or a period that isn't a decimal point, returns what follows.
+fn strip_stop(text: Str) -> Str? {
+  start = text[leading_space(text)..]
+  if start.get(1) is some(next) and next.is_digit() { return start.strip_prefix(":") }
+  start.strip_prefix(":") else start.strip_prefix(".")
 }
 
 fn trimmed(document: Str, span: Span) -> Span {

@@ -97,8 +97,8 @@ test "a line with anything more, or less, cancels nothing" {
     "claim 2 (not canceled)",
     "claim 2 (cancellation)",
     "of claim 2 (canceled)",
-    "claim 2 (canceled) or 3",
-    "2 (deleted) files (10).",
+    "claims 2 (canceled) or 3",
+    "2-3 (deleted) files (10).",
     "2.5 (deleted)",
     "2 to (deleted)",
     "claims (deleted)",
@@ -108,3 +108,54 @@ test "a line with anything more, or less, cancels nothing" {
 }
 
 expect split("1. A clamp.\n3-2 (Canceled)") fails Unreadable { .. }
+
+test "a canceled mark after one number cancels it, whatever follows" {
+  line = each("claim 2 (canceled) or 3", "2 (deleted) files (10).")
+  expect bodies("1. A use\n{line}") == ["1: A use"]
+}
+
+test "a line that only looks like a heading stays in its claim" {
+  line = each(
+    "2 (newly made) pins.",
+    "2 (currently) pins.",
+    "2 (not new) pins.",
+    "2 (new pins.",
+    "2: A vise.",
+    "Claim 2 has a vise.",
+    "Claim 2.5 mm.",
+    "Claims 2: A vise.",
+    "Claimed 2: A vise.",
+  )
+  expect bodies("1. A use.\n{line}") == ["1: A use.\n{line}"]
+}
+
+test "only a claim's unfinished sentence holds on to the next line" {
+  above = each(
+    "Listing of claims:",
+    "Claims 1-2 (canceled)\nNew claims:",
+    "Claim 2 (canceled) without prejudice",
+    "Claim 2 (canceled):",
+    "Claim 2: Canceled",
+    "Claim 2:\nCanceled",
+    "Claim 2:",
+    "Claim 2 (new):",
+    "Claim 2: A clamp\n",
+    "Claim 2: A clamp (10)",
+    "Claim 2: A clamp marked “up.”",
+  )
+  expect bodies("{above}\nClaim 3{each(". ", ":\n")}A vise.").last() == "3: A vise."
+  expect bodies("Claim 2 (canceled):\n3.\nA vise.") == ["3: A vise."]
+  expect bodies("Claim 2: A clamp\nClaim 3: A vise.") == ["2: A clamp\nClaim 3: A vise."]
+}
+
+test "a reference can wrap in a canceled claim" {
+  ending = each("like\nclaim 1.", "of\nclaim 3.", "of claim\n3.")
+  expect bodies("1. A clamp.\n2. (Canceled) A kit {ending}\nClaim 4: A vise.")
+    == ["1: A clamp.", "4: A vise."]
+}
+
+test "numbers have to rise from any heading to any other" {
+  first = each("2. A clamp.", "2 (New) A clamp.", "Claim 2: A clamp.", "Claim 2 (canceled):")
+  second = each("2.", "2 (New)", "Claim 1:", "Claim 2 (canceled):")
+  expect split("{first}\n{second} A vise.\n3. A jig.") fails Unreadable { .. }
+}

@@ -14,6 +14,7 @@ import ./words
 pub data Claim {
   number: ClaimNumber,
   heading: Span,
+  digits: Span?,
   body: Span,
   end: Size,
   preamble: Preamble,
@@ -65,6 +66,7 @@ pub fn Patent.parse(take sent: Text) -> Patent fails Unreadable {
     claims.push(Claim {
       number: entry.number,
       heading: entry.heading,
+      digits: entry.digits,
       body: entry.body,
       end: entry.end,
       preamble: opening,

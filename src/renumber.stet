@@ -3,11 +3,12 @@
 import ./faults
 import ./layout
 import ./numbering { BadNumbers, Numbering }
-import ./patent { Patent }
+import ./patent { Claim, Patent }
 import ./plan { Plan, add_number }
 import ./protocol { Done, Event, Fault, Refusal, Renumber, Renumbered }
 import ./references { Range, Reference, deleted_marker }
 import ./source { Span }
+import ./struck { AmendedText }
 
 // It has finished `done` claims, and has written the next one up to its reference at `item`.
 pub type Renumberer {
@@ -38,10 +39,11 @@ pub fn Renumberer.step(edit self, patent: Patent) -> List<Event> {
   position =
     @plan.order.get(@done) else return [:done(Done { claims: @done, faults: @total_faults })]
   current = patent.claims[position]
-  copied = current.references.get(@item - 1)?.span.end else current.heading.end
+  copied =
+    current.references.get(@item - 1)?.span.end else (current.digits else current.heading).end
   reference = current.references.get(@item) else {
     @text.add(patent.text.quote_around(Span { start: copied, end: current.end }))
-    text = "{patent.text.struck_in(current.heading)}{@done + 1}. {layout.trim(@text)}"
+    text = with_number(patent.text, current, @done + 1, @text)
     @text.clear()
     @done += 1
     @item = 0
@@ -56,6 +58,16 @@ pub fn Renumberer.step(edit self, patent: Patent) -> List<Event> {
   found = @find_faults(patent, position, reference, targets)
   @total_faults += found.size
   found.map(fault => Event.fault(fault))
+}
+
+// A plain "3." is written afresh. Any other heading stays as it is, and `rest` has the part of it
+// after the number.
+fn with_number(document: AmendedText, current: Claim, number: Int, rest: Str) -> Text {
+  digits =
+    current.digits else return "{document.struck_in(current.heading)}{number}. {layout.trim(rest)}"
+  before = document.quote_around(Span { start: current.heading.start, end: digits.start })
+  inside = document.struck_in(Span { start: digits.start + 1, end: digits.end })
+  layout.trim("{before}{inside}{number}{rest}")
 }
 
 // Returns the new numbers that a reference would point at if its text were left as it is.

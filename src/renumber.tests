@@ -153,3 +153,8 @@ test "only a heading's number changes" {
   expect preview("1. A clamp.\n2. (Canceled)\n{heading} A clamp according to claim 2.", []).claims
     == ["1. A clamp.", "{heading.replace("3", "2")} A clamp according to claim [deleted]."]
 }
+
+test "a plain heading is tidied, and any other is kept as written" {
+  expect preview("  2.A pin.\n3.\nA nut.\n  Claim  4 :\nA jig. \n05.(New)A kit.", []).claims
+    == ["1. A pin.", "2. A nut.", "Claim  3 :\nA jig.", "4.(New)A kit."]
+}

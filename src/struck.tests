@@ -13,6 +13,7 @@ const struck_texts: List<Text> = [
   "[[ or claim 9, the nut.]]",
   "[[-]]",
   "[[(Canceled)]]",
+  "[[ 9 (new):]]",
   "[[é\n]x]]",
   "[[ [[x]]",
 ]
