@@ -49,6 +49,31 @@ fn most_claims() -> Text {
   text + "{max_claims}. The clamp of any preceding claim, wherein the pin2 is flat."
 }
 
+// Each claim is headed in one of three ways, and has a reference that wraps onto a new line.
+fn longest_listing() -> Text {
+  var text = "Claim 1 (original): A clamp.\n"
+  for number in 2..=max_claims {
+    heading = ["Claim {number} (new):", "Claim {number}.", "{number} [Withdrawn]"][number % 3]
+    text.add("{heading} A clamp according to\nclaim {number - 1}.\n")
+  }
+
+  text
+}
+
+fn run_largest_listings(port: net.Port) {
+  var editor = Editor(port)
+  editor.start_open(1, longest_listing())
+  editor.expect_end(`"claims":10000`)
+  editor.send(`{"id":2,"call":"check","document":"d"}`)
+  editor.expect_end(`"claims":10000,"faults":0}`)
+  editor.send(`{"id":3,"call":"renumber","document":"d","delete":[5000]}`)
+  editor.expect_end(`"claims":9999,"faults":1}`)
+
+  // None of these statuses is closed.
+  editor.start_open(4, "1. A" + "\n2 (new".repeat((max_document_size - 4) / 7))
+  editor.expect_end(`"claims":1}`)
+}
+
 fn run_largest_documents(port: net.Port) {
   var editor = Editor(port)
   editor.start_open(1, most_claims())
@@ -116,6 +141,7 @@ fn main() {
   if Exec.stream(server, :output)?.next() is none { panic("the server didn't start") }
 
   run_largest_documents(port)
+  run_largest_listings(port)
   run_beside_an_endless_call(port)
   if exec.stop(server, :term, 10s) is not :exited(0) { panic("the server didn't stop cleanly") }
 }
