@@ -1,8 +1,8 @@
 # Notes
 
 ## Open questions
-- **Should "the preceding frame" and "the case of the watch" be checked?** They fit set expressions that README.md lists, so they aren't, though they can name a part.
-- **Can struck text run over a line that begins like a claim?** Here "2. The" at the start of a line ends the claim above even after an open `[[`, which is then ordinary text. So striking several whole claims takes a pair of brackets for each, and a claim's struck steps can't be numbered "1." at the start of a line.
+- **Should "(Previously canceled)" delete its claim?** Its first word makes it a status, so here the claim survives, and a reference to it isn't reported.
+- **Does a canceled claim's text have a sentence to leave unfinished?** Here "Claim 3:" begins a claim after "Claim 2 (canceled) without prejudice", since it would otherwise vanish with no fault. The exact rule is below.
 
 ## Rules that must always hold
 1. A phrase counts as introduced only if every alternative chain introduces it first.
@@ -11,7 +11,7 @@
 4. No fault is made up: a phrase's fault names a real chain that lacks the phrase, and a reference to an earlier, surviving claim is never reported.
 5. Expanding a claim gives each of its chains exactly once.
 6. Calls don't disturb each other: each sees the claims as they were when it began, ends exactly once, and doesn't have to wait for another to end.
-7. Adding struck text to a claim never changes which faults it or any other claim has, or which claims a renumbered reference points at.
+7. Adding struck text to a claim never changes which faults it or any other claim has, or which claims a renumbered reference points at. Struck text doesn't run over a line that begins a claim, with any of README.md's headings, so brackets around such a line aren't struck text.
 8. A reference to a canceled claim is reported, in whichever of README.md's ways the claim was canceled.
 9. No phrase after "the" or "said" is passed over in silence, other than a reference or a set expression that README.md lists.
 10. A document that opens has at least one claim to check.
@@ -25,6 +25,8 @@ Claims and references:
 - In a canceled claim's text, "Claim 3." after an unfinished line still begins a claim, unless its number doesn't rise or that line ends with "of", "to", "in", "per", "or" or "and".
 - A status also counts at the start of the line after its heading, if the heading has none and would begin a claim without it.
 - Struck text before a claim's number, as in "[[2]] 3. The", belongs to that claim.
+- Striking several whole claims takes a pair of brackets for each, and a claim's struck steps can't be numbered "1." at the start of a line.
+- In "[[[", struck text begins at the first bracket, so it takes the opening bracket of a square status with it.
 - Text between a line that cancels claims and the next claim is ignored. A canceled range that falls, such as "3-2 (Canceled)", is refused.
 - A number that's skipped counts as a deleted claim. A withdrawn claim survives.
 - A reference to any higher number is reported as later, whether or not that claim exists.
@@ -37,6 +39,7 @@ Claims and references:
 
 Phrases:
 - Phrases match by their words, apart from case, hyphens and quantities such as "two" or "at least one". A singular doesn't introduce its plural, but "at least one" and "one or more" introduce both.
+- "The preceding frame" and "the case of the watch" are set expressions, and aren't checked, though they can name a part.
 - "A coil spring" doesn't introduce "the spring".
 - "First and second springs" are a first spring and a second spring, and introduce "the springs" too.
 - The phrase that opens a claim also introduces its last words, up to eight, so "The method" can follow "A computer-implemented method".
