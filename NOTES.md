@@ -26,7 +26,7 @@ Claims and references:
 - A status also counts at the start of the line after its heading, if the heading has none and would begin a claim without it.
 - Struck text before a claim's number, as in "[[2]] 3. The", belongs to that claim.
 - Striking several whole claims takes a pair of brackets for each, and a claim's struck steps can't be numbered "1." at the start of a line.
-- In "[[[", struck text begins at the first bracket, so it takes the opening bracket of a square status with it.
+- In "[[[", the extra bracket is live, as in "[[[New]]Canceled]", unless the struck text closes it, as in "[[[New] ]]". Struck text ends at the first "]]", so it can't end with a bracket of its own.
 - Text between a line that cancels claims and the next claim is ignored. A canceled range that falls, such as "3-2 (Canceled)", is refused.
 - A number that's skipped counts as a deleted claim. A withdrawn claim survives.
 - A reference to any higher number is reported as later, whether or not that claim exists.

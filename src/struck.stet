@@ -42,7 +42,14 @@ fn cut_between(take sent: Text, borders: [Size]) -> AmendedText {
 fn find_struck(sent: Str, within: Span) -> Span? {
   start = within.start + try within.text_in(sent).bytes.find_bytes("[[")
   size = try sent[start..within.end].bytes.find_bytes("]]")
-  Span { start, end: start + size + 2 }
+  Span { start: start + count_live_brackets(sent[start + 2..start + size]), end: start + size + 2 }
+}
+
+// In "[[[New]]Canceled]" the first bracket belongs to the live text, and in "[[[New] ]]" the third
+// is struck. They differ in whether the struck text closes it.
+fn count_live_brackets(inside: Str) -> Size {
+  unclosed = inside.count("[") - inside.count("]")
+  unclosed.clamp(0, inside.bytes.skip(0, "["))
 }
 
 pub fn AmendedText.sent_size(self) -> Size { @sent.size }

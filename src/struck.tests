@@ -167,3 +167,14 @@ test "a stray bracket doesn't reach into a claim whose first line has struck tex
     if event is :renumbered(each) { each.text } else { none }
   }) == ["1. A clamp [[with a jaw.", "2. A kit."]
 }
+
+test "a square bracket just before struck text isn't struck with it" {
+  (second, cited) = each(
+    ("2. [[[New]]Canceled]", "2"),
+    ("2. [[[New] ]](Canceled)", "2"),
+    ("2. A vise.", "[[[2]]deleted]"),
+  )
+  expect answers("1. A clamp.\n{second}\n3. A kit of claim {cited}.", [])
+      .count(event => event is :fault(fault) and fault.kind == :deleted_claim)
+    == 2
+}
