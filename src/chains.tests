@@ -1,5 +1,7 @@
 // Each item lists a claim's parents, and one with none is a root.
 fn graph_of(parents: [List<Size>]) -> Graph {
+  require every at, each in parents { each.all(parent => parent < at) }
+
   var graph = Graph.new()
   for each in parents {
     graph.add(Node {

@@ -106,24 +106,30 @@ test "a check agrees with a model that lists every chain" (drafts: List<Draft>) 
 }
 
 fn expect_references(plain: Model, own: Int, events: [Event]) {
-  var reported = List<(Int, protocol.FaultKind)>()
+  var reported = List<(Int?, protocol.FaultKind)>(), expected = List<(Int?, protocol.FaultKind)>()
   for event in events {
-    :fault(protocol.Fault { numbers: some(range), kind, .. }) = event else panic("a stray event")
-    for number in range.first..=range.last { reported.push((number, kind)) }
+    :fault(fault) = event else panic("a stray event")
+    expect fault.claim == own
+    if fault.numbers is some(range) {
+      for number in range.first..=range.last { reported.push((number, fault.kind)) }
+    } else {
+      reported.push((none, fault.kind))
+    }
   }
 
-  expect reported
-    == plain.cited(own).filter(number => not plain.is_parent(own, number)).map(number => {
-      kind: protocol.FaultKind = if number > own {
-        :later_claim
-      } else if number == own {
-        :own_claim
-      } else {
-        :deleted_claim
+  for citation in plain.drafts[own - 1].citations {
+    match citation {
+      :faulty(:any_following) => expected.push((none, :later_claim))
+      :faulty(:marked_deleted) => expected.push((none, :deleted_claim))
+      else => for number in plain.numbers_in(own, [citation]) {
+        if number > own { expected.push((number, :later_claim)) }
+        if number == own { expected.push((number, :own_claim)) }
+        if number < own and not plain.survives(number) { expected.push((number, :deleted_claim)) }
       }
+    }
+  }
 
-      (number, kind)
-    })
+  expect reported == expected
 }
 
 fn expect_phrases(plain: Model, own: Int, events: [Event]) {

@@ -4,12 +4,32 @@
 pub const max_drafts = 7
 
 pub type Number = Int where 0 <= it <= 8
-pub type Citation = one(Number) | range(Number, Number) | any_preceding | the_preceding
+
+pub type Citation =
+  | one(Number)
+  | range(Number, Number)
+  | any_preceding
+  | the_preceding
+  | faulty(FaultyWords)
+
+pub type FaultyWords = any_following | the_following | marked_deleted
+
+// Chooses among the ways to write the same thing.
+pub type Spelling = Int where 0 <= it < 420
+
 pub type Part = spring | lever | pin
 pub type Wording = a(Part) | the(Part)
 pub type Status = live | amended | new | canceled | left_out
 
-pub data Draft { status: Status, citations: List<Citation>, wording: List<Wording> }
+// Numbers that are drawn freely are mostly faulty, so a draft that `looks_back` has its own moved
+// to earlier claims, which makes longer chains.
+pub data Draft {
+  status: Status,
+  citations: List<Citation>,
+  wording: List<Wording>,
+  spelling: Spelling = 0,
+  looks_back: Bool = false,
+}
 
 // Claim n is `drafts[n - 1]`.
 pub data Model { drafts: List<Draft> }
@@ -17,12 +37,23 @@ pub data Model { drafts: List<Draft> }
 // The first claim always survives, so that the text is never refused for having none.
 pub fn model_of(drafts: [Draft]) -> Model {
   first = Draft { status: :live, citations: [], wording: [:a(:spring)] }
-  Model {
-    drafts: [first] + drafts.first_items(max_drafts).map(draft => Draft {
-      status: draft.status,
-      citations: copy draft.citations.first_items(3),
-      wording: copy draft.wording.first_items(4),
-    }),
+  var model = Model { drafts: [first] }
+  for draft in drafts.first_items(max_drafts) {
+    citations = draft.citations.first_items(4).map(citation => {
+      if draft.looks_back { citation.within(model.drafts.size) } else { citation }
+    })
+
+    model.drafts.push(Draft { ..draft, citations, wording: copy draft.wording.first_items(4) })
+  }
+
+  model
+}
+
+fn Citation.within(self, count: Int) -> Citation {
+  match self {
+    :one(number) => :one(number % count + 1)
+    :range(one, other) => :range(one % count + 1, other % count + 1)
+    else => self
   }
 }
 
@@ -45,20 +76,59 @@ pub fn Model.text(self) -> Text {
 
 // Returns a claim's words, with no heading and no period.
 pub fn Draft.sentence(self) -> Text {
-  citations = @citations.map(citation => match citation {
-    :one(number) => "claim {number}"
-    :range(one, other) => "claims {min(one, other)} to {max(one, other)}"
-    :any_preceding => "any preceding claim"
-    :the_preceding => "the preceding claim"
-  })
-
   parts = @wording.map(wording => match wording {
     :a(part) => "a {part}"
     :the(part) => "the {part}"
   })
 
-  "A clamp as in {citations.join(" or ")}, with {parts.join(", ")}"
+  "A clamp as in {@references()}, with {parts.join(", ")}"
 }
+
+const list_openings: List<Text> = [
+  "claim ", "claims ", "any one of claims ", "Claim No. ", "claim(s) ", "the above claims ",
+  "CLAIM",
+]
+
+const separators: List<Text> = [", ", " or ", " and ", ",", ", or ", " and/or ", " or claim "]
+const range_words: List<Text> = [" to ", "-", " – ", " through ", " to claim "]
+
+const any_preceding: List<Text> = [
+  "any preceding claim",
+  "any one of the previous claims",
+  "any claim above",
+]
+
+// Numbers that follow each other make one list, as in "claims 1, 3 or 5 to 7".
+fn Draft.references(self) -> Text {
+  var text = "", is_in_list = false
+  for at, citation in @citations {
+    pick = @spelling * (at + 1) + at
+    words = match citation {
+      :one(number) => "{number}"
+      :range(one, other) => "{one}{choose(range_words, pick)}{other}"
+      :faulty(:marked_deleted) => "[deleted]"
+      :any_preceding => choose(any_preceding, pick)
+      :the_preceding => choose(["the preceding claim", "the claim above"], pick)
+      :faulty(:any_following) => choose(["any following claim", "any of the later claims"], pick)
+      :faulty(:the_following) => choose(["the next claim", "the claim below"], pick)
+    }
+
+    is_item = citation is :one(_) | :range(_, _) | :faulty(:marked_deleted)
+    if is_item and is_in_list {
+      text.add(choose(separators, pick))
+    } else {
+      if at > 0 { text.add(" or ") }
+      if is_item { text.add(choose(list_openings, pick)) }
+    }
+
+    text.add(words)
+    is_in_list = is_item
+  }
+
+  text
+}
+
+fn choose(choices: [Text], pick: Int) -> Text { choices[pick % choices.size] }
 
 pub fn Model.survives(self, number: Int) -> Bool {
   @drafts.get(number - 1)?.status is some(:live | :amended | :new)
@@ -71,17 +141,21 @@ pub fn Model.survivors(self) -> List<Int> {
 // Returns each number that a claim refers to, in the order that it's written.
 pub fn Model.cited(self, own: Int) -> List<Int> { @numbers_in(own, @drafts[own - 1].citations) }
 
-// Leaves out what a claim only refers to as "any preceding claim".
+// Leaves out what a claim only refers to as "any preceding claim" or "any following claim".
 pub fn Model.named(self, own: Int) -> List<Int> {
-  @numbers_in(own, @drafts[own - 1].citations.filter(citation => citation != :any_preceding))
+  citations = @drafts[own - 1].citations
+  @numbers_in(own, citations.filter(each => each is not :any_preceding | :faulty(:any_following)))
 }
 
-fn Model.numbers_in(self, own: Int, citations: [Citation]) -> List<Int> {
+pub fn Model.numbers_in(self, own: Int, citations: [Citation]) -> List<Int> {
   citations.flat_map(citation => match citation {
     :one(number) => [Int(number)]
     :range(one, other) => List.filled_by((one - other).abs() + 1, at => min(one, other) + at)
     :any_preceding => @survivors().filter(number => number < own)
     :the_preceding => [own - 1]
+    :faulty(:any_following) => @survivors().filter(number => number > own)
+    :faulty(:the_following) => [own + 1]
+    :faulty(:marked_deleted) => []
   })
 }
 
@@ -93,7 +167,12 @@ pub fn Model.is_parent(self, own: Int, number: Int) -> Bool {
 pub fn Model.chains(self, own: Int) -> List<List<Int>> {
   cited = @cited(own)
   var chains = List<List<Int>>()
-  if cited.is_empty() or cited.any(number => not @is_parent(own, number)) { chains.push([own]) }
+  if cited.is_empty()
+      or cited.any(number => not @is_parent(own, number))
+      or @drafts[own - 1].citations.any(citation => citation is :faulty(_)) {
+    chains.push([own])
+  }
+
   for parent in @survivors().filter(number => @is_parent(own, number)) {
     for chain in @chains(parent) { chains.push(chain + [own]) }
   }

@@ -92,10 +92,19 @@ test "read again, the preview refers to the same claims" (drafts: List<Draft>, r
     now_cited = after.claims[position].references.flat_map(reference => match reference.target {
       :numbers(range) => copy order[range.first - 1..range.last]
       :any_preceding => copy order[..position]
-      :any_following | :marked_deleted => []
+      :any_following => copy order[position + 1..]
+      :marked_deleted => []
     })
 
     expect now_cited.sorted() == plain.cited(own).filter(number => order.has(number)).sorted()
+
+    // A reference with no numbers is reported once it has no claim left.
+    lost = plain.drafts[own - 1].citations.count(citation => {
+      citation is :any_preceding | :faulty(:any_following | :marked_deleted)
+        and not plain.numbers_in(own, [citation]).any(number => order.has(number))
+    })
+
+    expect found.faults.count(fault => fault.claim == own and fault.numbers is none) == lost
 
     // A later or deleted claim is reported. One that only "any preceding claim" covered just drops
     // out.

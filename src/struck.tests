@@ -111,9 +111,16 @@ fn without_struck(event: Event) -> Event {
 
 test "struck text changes no answer" (drafts: List<Draft>, picks: List<(u16, u8)>, deletes: Bool) {
   plain = model_of(drafts).text() + last_claims
-  strikes = picks.map(((place, pick)) => Strike {
-    at: Int(place) * 7919 % plain.size,  // Generated numbers are mostly small.
-    text: struck_texts[pick % struck_texts.size],
+  strikes = picks.map(((place, pick)) => {
+    // Generated numbers are mostly small, and a place can't be inside a character.
+    before = plain.first_bytes(Int(place) * 7919 % plain.size)
+    text = struck_texts[pick % struck_texts.size]
+
+    // Struck text that would close a live bracket takes that bracket with it, so it goes ahead.
+    Strike {
+      at: if text.contains("]x") { before.trim_suffix("[").size } else { before.size },
+      text,
+    }
   })
 
   expect_same_answers(plain, strikes, if deletes { [1, 11] } else { [] })
