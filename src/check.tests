@@ -412,3 +412,10 @@ test "a canceled mark deletes its claim, whatever text follows" {
     "Claim 3: A clamp according to claim 2.",
   ]) == (2, ["3: refers to deleted claim 2"])
 }
+
+test "at least doesn't make a phrase the subject of a verb" {
+  expect faults_in([
+    "1. A clamp with at least three coil springs on a base, wherein at least one pin bears on it.",
+    "2. The clamp of claim 1, wherein the coil springs are steel and the pin is brass.",
+  ]) == []
+}

@@ -64,7 +64,8 @@ pub type Setting = singular | subject | other
 // Returns the setting of the phrase whose article, or else whose first word, is at `at`.
 pub fn setting_at(words: [Word], at: Int) -> Setting {
   if class_at(words, at) == :indefinite { return :singular }
-  if class_at(words, at - 1) == :connective { :subject } else { :other }
+  before = if word_at(words, at - 1) == "least" { at - 3 } else { at - 1 }  // Past "at least".
+  if class_at(words, before) == :connective { :subject } else { :other }
 }
 
 // Returns the end of the noun phrase that begins at `start`, which is `start` if none does.
