@@ -133,21 +133,32 @@ fn expect_references(plain: Model, own: Int, events: [Event]) {
 }
 
 fn expect_phrases(plain: Model, own: Int, events: [Event]) {
-  chains = plain.chains(own)
+  (text, chains) = (plain.text(), plain.chains(own))
   var seen = 0
-  for at, wording in plain.drafts[own - 1].wording {
-    :the(part) = wording else continue
-    lacking = chains.filter(chain => plain.source(chain, at, part) is none)
+  for at, use in plain.drafts[own - 1].phrases() {
+    if not use.is_use { continue }
+    name = use.names[0]
+    lacking = chains.filter(chain => plain.source(chain, at, name) is none)
     match events[seen] {
       :fault(fault) => {
-        expect fault.phrase == part.name
+        expect fault.claim == own and fault.kind == :not_introduced and fault.phrase == name
+        expect fault.at.text == use.text and text[fault.at.start..fault.at.end] == use.text
         expect lacking.has(fault.chain else [])
         expect fault.parents == distinct(lacking.filter_map(chain => chain.get(chain.size - 2)))
       }
       :traced(trace) => {
-        expect trace.phrase == part.name and lacking == []
+        expect trace.claim == own and trace.phrase == name and lacking == []
+        expect trace.at.text == use.text and text[trace.at.start..trace.at.end] == use.text
         expect trace.sources.map(each => each.claim)
-          == distinct(chains.filter_map(chain => plain.source(chain, at, part)))
+          == distinct(chains.filter_map(chain => plain.source(chain, at, name)))
+
+        for place in trace.sources {
+          first = plain.first_introduction(place.claim, name) else panic("it isn't introduced")
+          written = plain.drafts[place.claim - 1].phrases()[first].text
+          expect text[place.start..place.end]
+            == written.trim_prefix("a plurality of ").trim_prefix("at least ")
+          expect text[..place.start].lines().last()?.starts_with("{place.claim}. ") == true
+        }
       }
       else => panic("a stray event")
     }

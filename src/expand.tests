@@ -59,7 +59,19 @@ test "a limit stops an expansion that would never end" {
 test "each of the model's chains comes exactly once" (drafts: List<Draft>) {
   plain = model_of(drafts)
   for own in plain.survivors() {
-    expect expanded(plain.text(), own).0.map(each => each.chain) == plain.chains(own)
+    chains = expanded(plain.text(), own).0
+    expect chains.map(each => each.chain) == plain.chains(own)
+    for each in chains {
+      expect each.is_broken == not plain.drafts[each.chain[0] - 1].citations.is_empty()
+
+      // Only a preamble can be dropped, so the text has each claim's other phrases, in order.
+      var rest = each.text[..]
+      for number in each.chain {
+        for phrase in plain.drafts[number - 1].phrases()[1..] {
+          rest = rest.cut_text(phrase.text).1 else panic("{phrase.text} is missing")
+        }
+      }
+    }
   }
 }
 

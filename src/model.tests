@@ -17,8 +17,12 @@ pub type FaultyWords = any_following | the_following | marked_deleted
 // Chooses among the ways to write the same thing.
 pub type Spelling = Int where 0 <= it < 420
 
-pub type Part = spring | lever | pin
-pub type Wording = a(Part) | the(Part)
+// A document has just three parts, so that claims often share one. Its vocabulary names them.
+pub type Part = Int where 0 <= it < 3
+pub type Vocabulary = unrelated | nested | ordinal | unusual
+
+pub type Wording = a(Part) | the(Part) | several(Part) | the_several(Part) | at_least_one(Part)
+
 pub type Status = live | amended | new | canceled | left_out
 
 // Numbers that are drawn freely are mostly faulty, so a draft that `looks_back` has its own moved
@@ -29,21 +33,28 @@ pub data Draft {
   wording: List<Wording>,
   spelling: Spelling = 0,
   looks_back: Bool = false,
+  begins_with_use: Bool = false,
+  vocabulary: Vocabulary = :unrelated,
 }
+
+// A phrase as it's written, with the one name that it uses or all those that it introduces.
+pub data Phrase { text: Text, is_use: Bool, names: List<Text> }
 
 // Claim n is `drafts[n - 1]`.
 pub data Model { drafts: List<Draft> }
 
 // The first claim always survives, so that the text is never refused for having none.
 pub fn model_of(drafts: [Draft]) -> Model {
-  first = Draft { status: :live, citations: [], wording: [:a(:spring)] }
+  vocabulary = drafts.first()?.vocabulary else :unrelated
+  first = Draft { status: :live, citations: [], wording: [:a(0)], vocabulary }
   var model = Model { drafts: [first] }
   for draft in drafts.first_items(max_drafts) {
     citations = draft.citations.first_items(4).map(citation => {
       if draft.looks_back { citation.within(model.drafts.size) } else { citation }
     })
 
-    model.drafts.push(Draft { ..draft, citations, wording: copy draft.wording.first_items(4) })
+    wording = copy draft.wording.first_items(4)
+    model.drafts.push(Draft { ..draft, citations, wording, vocabulary })
   }
 
   model
@@ -76,12 +87,59 @@ pub fn Model.text(self) -> Text {
 
 // Returns a claim's words, with no heading and no period.
 pub fn Draft.sentence(self) -> Text {
-  parts = @wording.map(wording => match wording {
-    :a(part) => "a {part}"
-    :the(part) => "the {part}"
-  })
+  phrases = @phrases()
+  var text = copy phrases[0].text
+  if not @citations.is_empty() {
+    text.add(choose([" as in ", " of ", " according to "], @spelling / 4) + @references())
+  }
 
-  "A clamp as in {@references()}, with {parts.join(", ")}"
+  for at, phrase in phrases[1..] {
+    link = choose([", ", " and ", " coupled to ", "; ", " on "], @spelling + at)
+    text.add("{if at == 0 { ", with " } else { link[..] }}{phrase.text}")
+  }
+
+  text
+}
+
+fn Vocabulary.name(self, part: Part) -> Str {
+  match self {
+    :unrelated => ["spring", "lever", "pin"][part]
+    :nested => ["spring", "coil spring", "spring seat"][part]
+    :ordinal => ["first arm", "second arm", "arm"][part]
+    :unusual => ["through hole", "o ring", "clamp"][part]
+  }
+}
+
+// Returns a claim's phrases in order. The first is what the claim is for.
+pub fn Draft.phrases(self) -> List<Phrase> {
+  opening = if @begins_with_use {
+    Phrase { text: "The clamp", is_use: true, names: ["clamp"] }
+  } else {
+    Phrase { text: "A pipe clamp", is_use: false, names: ["pipe clamp", "clamp"] }
+  }
+
+  var phrases: List<Phrase> = [opening]
+  for at, wording in @wording {
+    pick = @spelling * (at + 1)
+    (articles, part): (List<Text>, Part) = match wording {
+      :a(part) => (["a", "an", "A"], part)
+      :the(part) => (["the", "said", "the said", "THE", "the at least one"], part)
+      :several(part) => (["two", "a plurality of", "at least three"], part)
+      :the_several(part) => (["the", "said two", "the plurality of"], part)
+      :at_least_one(part) => (["at least one"], part)
+    }
+
+    one = @vocabulary.name(part)
+    name = if wording is :several(_) | :the_several(_) { "{one}s" } else { copy one }
+    written = if pick % 7 == 6 { name.upper_ascii() } else { name.replace("o ring", "o-ring") }
+    phrases.push(Phrase {
+      text: "{choose(articles, pick)} {written}",
+      is_use: wording is :the(_) | :the_several(_),
+      names: if wording is :at_least_one(_) { [name, "{one}s"] } else { [name] },
+    })
+  }
+
+  phrases
 }
 
 const list_openings: List<Text> = [
@@ -180,12 +238,15 @@ pub fn Model.chains(self, own: Int) -> List<List<Int>> {
   chains
 }
 
-// Returns the last claim in a chain that introduces a part, before its last claim's wording at
-// `at`.
-pub fn Model.source(self, chain: [Int], at: Int, part: Part) -> Int? {
+// Returns the last claim in a chain that introduces a name, before its last claim's phrase at `at`.
+pub fn Model.source(self, chain: [Int], at: Int, name: Str) -> Int? {
   own = chain[chain.size - 1]
   chain.reversed().first_where(number => {
-    wording = @drafts[number - 1].wording
-    wording.first_items(if number == own { at } else { wording.size }).has(:a(part))
+    @first_introduction(number, name) is some(first) and (number != own or first < at)
   })
+}
+
+// Returns which of a claim's phrases is the first to introduce a name.
+pub fn Model.first_introduction(self, number: Int, name: Str) -> Int? {
+  @drafts[number - 1].phrases().find_where(phrase => not phrase.is_use and phrase.names.has(name))
 }
