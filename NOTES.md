@@ -35,7 +35,7 @@ Claims and references:
 - "Any preceding claim" skips canceled claims, and is a fault only if none survives. A range such as "claims 1 to 4" reports each canceled claim inside it.
 - "Claims 5 to 2" means 2 to 5. A claim's number can't be over 999,999,999.
 - The "the" in "the claim 1" or "the above claims 1 to 3" is part of the reference.
-- A number after a reference isn't a claim if it's a measure ("claim 1 to 100 degrees") or a count ("claim 1 and 2 bolts").
+- A number after a reference isn't a claim if it's a measure ("claim 1 to 100 degrees") or a count ("claim 1 and 2 bolts"). In "claim 1 or 2 to 100 degrees", the 2 is a claim.
 
 Phrases:
 - Phrases match by their words, apart from case, hyphens and quantities such as "two" or "at least one". A singular doesn't introduce its plural, but "at least one" and "one or more" introduce both.

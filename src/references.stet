@@ -125,8 +125,10 @@ fn find_range_end(tokens: [Token], at: Int) -> Int? {
 
 fn is_number(tokens: [Token], at: Int) -> Bool { tokens.get(at)?.kind == :digits }
 
-// In "the alloy of claim 1, 5 to 10% of which is tin", the list ends at the comma.
+// In "the alloy of claim 1, 5 to 10% of which is tin", the list ends at the comma. But
+// "heating the alloy of claim 1 or 2 to 100 degrees" offers a second claim.
 fn is_quantity(tokens: [Token], at: Int) -> Bool {
+  if text_at(tokens, at - 1) == "or" and text_at(tokens, at + 1) == "to" { return false }
   is_measure(tokens, at)
     or (range_words.has(text_at(tokens, at + 1)) and is_measure(tokens, at + 2))
 }

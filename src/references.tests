@@ -37,6 +37,11 @@ test "a quantity after a reference isn't a claim" {
   expect found_in("heating the alloy of claim 1{rest}") == ["1 = 1..1"]
 }
 
+test "the last alternative is a claim, even if a measure comes next" {
+  expect found_in("heating the alloy of claim 1 or 2 to 100 degrees") == ["1 = 1..1", "2 = 2..2"]
+  expect found_in("the alloy of claim 1 or 2-3 mm wire") == ["1 = 1..1"]
+}
+
 test "references in words" {
   all = each(
     "any preceding claim",
