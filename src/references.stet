@@ -15,8 +15,15 @@ pub type Target = numbers(Range) | any_preceding | any_following | marked_delete
 
 // "claim 1 or 3 to 5" has two references, whose spans are "1" and "3 to 5". One that's in words,
 // such as "any preceding claim", spans all of its words. In "the above claims 1 to 3", `article`
-// is the offset of "the".
-pub data Reference { span: Span, target: Target, is_in_words: Bool = false, article: Size? = none }
+// is the offset of "the". A reference `is_crowded` if the words beside it could be misread once it
+// ends in a lone number, as those of "any preceding claim and 2 bolts" could.
+pub data Reference {
+  span: Span,
+  target: Target,
+  is_in_words: Bool = false,
+  is_crowded: Bool = false,
+  article: Size? = none,
+}
 
 const claim_words: List<Text> = ["claim", "claims"]
 const number_labels: List<Text> = ["no .", "nos .", "no", "numbers", "number", "#", "( s )", "("]
@@ -94,12 +101,21 @@ fn read_list(tokens: [Token], start: Int, edit found: List<Reference>) -> Int? f
   first = number_labels.filter_map(label => skip_words(tokens, start, label)).first() else start
   var end = try read_item(tokens, first, edit found)
   loop {
-    var next = end
-    while separators.has(text_at(tokens, next)) { next += 1 }
-    if next == end or is_quantity(tokens, next) { return end }
-    if text_at(tokens, start - 1) == "claim" and is_count(tokens, next) { return end }
+    next = find_next_item(tokens, end) else return end
+    if text_at(tokens, start - 1) == "claim" and is_count(tokens, next, next + 1) { return end }
     end = read_item(tokens, next, edit found) else return end
+    if text_at(tokens, start - 1) == "claim" and is_count(tokens, next, end) {
+      found[found.size - 1].is_crowded = true
+    }
   }
+}
+
+// Returns where a list would go on, after an item that ends at `end`.
+fn find_next_item(tokens: [Token], end: Int) -> Int? {
+  var next = end
+  while separators.has(text_at(tokens, next)) { next += 1 }
+  is_item = is_number(tokens, next) or skip_words(tokens, next, "[ deleted ]") is not none
+  if next > end and is_item and not is_quantity(tokens, next) { next } else { none }
 }
 
 fn read_item(tokens: [Token], at: Int, edit found: List<Reference>) -> Int? fails Unreadable {
@@ -112,15 +128,25 @@ fn read_item(tokens: [Token], at: Int, edit found: List<Reference>) -> Int? fail
   last_at = find_range_end(tokens, at) else at
   (one, other) = (claim_number(tokens[at].text), claim_number(tokens[last_at].text))
   range = Range { first: min(one, other), last: max(one, other) }
-  found.push(Reference { span: span_of(tokens, at, last_at + 1), target: :numbers(range) })
+  found.push(Reference {
+    span: span_of(tokens, at, last_at + 1),
+    target: :numbers(range),
+    is_crowded: last_at > at and find_number_after_range_word(tokens, last_at) is not none,
+  })
+
   last_at + 1
 }
 
 // If the number at `at` begins a range, returns the index of the number that ends it.
 fn find_range_end(tokens: [Token], at: Int) -> Int? {
+  end = try find_number_after_range_word(tokens, at)
+  if is_measure(tokens, end) { none } else { end }
+}
+
+fn find_number_after_range_word(tokens: [Token], at: Int) -> Int? {
   if not range_words.has(text_at(tokens, at + 1)) { return none }
   end = if text_at(tokens, at + 2) == "claim" { at + 3 } else { at + 2 }
-  if is_number(tokens, end) and not is_measure(tokens, end) { end } else { none }
+  if is_number(tokens, end) { end } else { none }
 }
 
 fn is_number(tokens: [Token], at: Int) -> Bool { tokens.get(at)?.kind == :digits }
@@ -134,13 +160,14 @@ fn is_quantity(tokens: [Token], at: Int) -> Bool {
 }
 
 // "Claim 1 and 2 bolts" counts bolts, but "claim 1 or 2 supports a shelf" offers a second claim.
-fn is_count(tokens: [Token], at: Int) -> Bool {
-  text_at(tokens, at - 1) != "or" and english.class_of(text_at(tokens, at + 1)) == :plural
+fn is_count(tokens: [Token], start: Int, end: Int) -> Bool {
+  text_at(tokens, start - 1) != "or" and english.class_of(text_at(tokens, end)) == :plural
 }
 
 // Returns whether a number begins something like "100 degrees", "2.5" or "2-propanol".
-fn is_measure(tokens: [Token], at: Int) -> Bool {
-  if not is_number(tokens, at) { return false }
+fn is_measure(tokens: [Token], at: Int) -> Bool { is_number(tokens, at) and has_unit(tokens, at) }
+
+fn has_unit(tokens: [Token], at: Int) -> Bool {
   after = text_at(tokens, at + 1)
   if units.has(after) { return true }
   if not is_attached(tokens, at + 1) or not is_attached(tokens, at + 2) { return false }
@@ -168,6 +195,10 @@ fn read_words(tokens: [Token], at: Int, own: Int) -> Reference? {
     :any_following
   }
 
-  span = span_of(tokens, first - opening.words().count(), end)
-  Reference { span, target, is_in_words: true }
+  start = first - opening.words().count()
+  is_crowded = find_next_item(tokens, end) is not none
+    or find_number_after_range_word(tokens, end - 1) is not none
+    or has_unit(tokens, end - 1)
+    or (is_number(tokens, start - 2) and range_words.has(text_at(tokens, start - 1)))
+  Reference { span: span_of(tokens, start, end), target, is_in_words: true, is_crowded }
 }

@@ -100,9 +100,22 @@ fn rewrite(patent: Patent, reference: Reference, targets: [Range], meaning: Rang
     list_numbers(targets, dash_in(reference.span.text_in(patent.text.live)))
   }
 
-  if not reference.is_in_words { return numbers }
+  // "The" and "above" part a reference from words that would otherwise be read as more of it.
+  if not reference.is_in_words {
+    ends_alone = targets.last() is some(range) and range.first == range.last
+    return if reference.is_crowded and ends_alone { "{numbers} above" } else { numbers }
+  }
+
   is_several = targets.sum(range => range.last - range.first + 1) > 1
-  if is_several { "any one of claims {numbers}" } else { "claim {numbers}" }
+  opening = if is_several {
+    "any one of claims"
+  } else if reference.is_crowded {
+    "the claim"
+  } else {
+    "claim"
+  }
+
+  if reference.is_crowded { "{opening} {numbers} above" } else { "{opening} {numbers}" }
 }
 
 fn dash_in(written: Str) -> Str {

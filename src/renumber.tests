@@ -78,6 +78,16 @@ test "a request that doesn't fit the document is refused" {
   expect preview(clamps, [1, 3, 4, 5, 6, 7]) == Preview {}
 }
 
+// Returns each number that a claim refers to.
+fn cited_at(patent: Patent, position: Size) -> List<Int> {
+  patent.claims[position].references.flat_map(reference => match reference.target {
+    :numbers(range) => List.filled_by(range.last - range.first + 1, at => range.first + at)
+    :any_preceding => copy patent.numbering.numbers[..position]
+    :any_following => copy patent.numbering.numbers[position + 1..]
+    :marked_deleted => []
+  })
+}
+
 // Claims are sorted by their ranks, and a rank of 0 deletes one.
 test "read again, the preview refers to the same claims" (drafts: List<Draft>, ranks: [u8; 9]) {
   plain = model_of(drafts)
@@ -89,13 +99,7 @@ test "read again, the preview refers to the same claims" (drafts: List<Draft>, r
   expect after.numbering.numbers == List.filled_by(order.size, at => at + 1)
 
   for position, own in order {
-    now_cited = after.claims[position].references.flat_map(reference => match reference.target {
-      :numbers(range) => copy order[range.first - 1..range.last]
-      :any_preceding => copy order[..position]
-      :any_following => copy order[position + 1..]
-      :marked_deleted => []
-    })
-
+    now_cited = cited_at(after, position).map(number => order[number - 1])
     expect now_cited.sorted() == plain.cited(own).filter(number => order.has(number)).sorted()
 
     // A reference with no numbers is reported once it has no claim left.
@@ -122,6 +126,49 @@ test "read again, the preview refers to the same claims" (drafts: List<Draft>, r
       }
     }
   }
+}
+
+const reference_forms: List<Text> = [
+  "claim 3",
+  "claim 1 or 3",
+  "claims 2 to 3",
+  "claim 1 and 2-3",
+  "claim 1 or 2-3",
+  "claims 1-4",
+  "claim 4, 1 to 3",
+  "any preceding claim",
+  "the preceding claim",
+  "claim 1 or the claim above",
+  "claim 1 to the preceding claim",
+]
+
+const words_after_reference: List<Text> = [
+  "", " and 2 bolts", ", 2 of which", " or 3", ", 4 mm wide", " to 100 degrees", " to 4 bolts",
+  "-3", " supports a shelf", " parts", "-based", ".5", ", [deleted] or 2", ", 2 to 3% tin",
+]
+
+test "the words after a rewritten reference aren't read as part of it" {
+  text = "1. A pin.\n2. A nut.\n3. A jig.\n4. A vise.\n"
+    + "5. A kit with the tool of {each(reference_forms)}{each(words_after_reference)}."
+  order: List<Int> =
+    each([2, 3, 4, 5], [1, 2, 4, 5], [1, 2, 3, 5], [1, 5], [2, 4, 1, 3, 5], [4, 1, 5, 3, 2])
+  found = preview(text, [1, 2, 3, 4].filter(number => not order.has(number)), order)
+  position = order.find(5) else panic("claim 5 is kept")
+  now_cited = cited_at(Patent.parse(found.claims.join("\n")), position)
+  expect now_cited.map(number => order.get(number - 1) else 0).sorted()
+    == cited_at(Patent.parse(text), 4).filter(number => order.has(number)).sorted()
+}
+
+test "a rewritten reference is closed off only where it could be misread" {
+  (before, after) = each(
+    ("any preceding claim and 2 bolts", "any one of claims 1 or 3 above and 2 bolts"),
+    ("any preceding claim, 4 mm wide", "any one of claims 1 or 3, 4 mm wide"),
+    ("the preceding claim, 2 of which", "the claim 3 above, 2 of which"),
+    ("claim 1 and 2-3 supports", "claim 1 and 3 above supports"),
+    ("claim 1 or 2-3 supports", "claim 1 or 3 supports"),
+  )
+  expect preview("1. A pin.\n2. A nut.\n3. A jig.\n4. A kit of {before}.", [2], [1, 4, 3]).claims[1]
+    == "2. A kit of {after}."
 }
 
 test "an amended reference is renumbered, and its struck number stays" {
