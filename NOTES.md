@@ -54,6 +54,7 @@ Calls:
 - `renumber` numbers the claims from 1, and leaves out canceled ones. A reference with no surviving claim becomes "[deleted]", which later checks report. A range that loses only some claims shrinks, and the preview reports the loss.
 - `renumber` drops the whitespace around each claim, and puts one space after a plain "3." that has no status on its line.
 - "Any preceding claim" and "the preceding claim" keep their words in a renumbering unless they'd then mean other claims.
-- A rewritten reference gains the word "above" if the words beside it could otherwise be misread, as in "any one of claims 1 to 3 above and 2 bolts". It does so even if the claim now comes later, which is reported.
+- A rewritten reference gains the word "herein" if the words beside it could otherwise be misread, as in "any one of claims 1 to 3 herein and 2 bolts".
+- A range that a renumbering splits counts as several references, so a preview can have more than `open` accepts.
 - An editor that closes its sending side still gets its answers. In a shutdown, running calls have up to 4 seconds.
 - A connection is closed after 8 idle hours, or a minute of silence partway through a line, or a minute in which the editor reads nothing that's waiting for it.

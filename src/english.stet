@@ -70,9 +70,9 @@ const listed_words: List<(Class, Text)> = [
   (
     :connective,
     """
-      also apart away because further if it itself least not once only so that then they them thereby
-      therebetween therefor therefrom therein thereof thereon therethrough thereto therewith thus
-      together unless when where whereby wherein whereas whether which while
+      also apart away because further herein if it itself least not once only so that then they them
+      thereby therebetween therefor therefrom therein thereof thereon therethrough thereto therewith
+      thus together unless when where whereby wherein whereas whether which while
       """,
   ),
   (:verb, "comprising consisting containing had has have having including using"),

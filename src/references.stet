@@ -161,7 +161,8 @@ fn is_quantity(tokens: [Token], at: Int) -> Bool {
 
 // "Claim 1 and 2 bolts" counts bolts, but "claim 1 or 2 supports a shelf" offers a second claim.
 fn is_count(tokens: [Token], start: Int, end: Int) -> Bool {
-  text_at(tokens, start - 1) != "or" and english.class_of(text_at(tokens, end)) == :plural
+  next = text_at(tokens, end)
+  text_at(tokens, start - 1) != "or" and next != "claims" and english.class_of(next) == :plural
 }
 
 // Returns whether a number begins something like "100 degrees", "2.5" or "2-propanol".
@@ -199,6 +200,10 @@ fn read_words(tokens: [Token], at: Int, own: Int) -> Reference? {
   is_crowded = find_next_item(tokens, end) is not none
     or find_number_after_range_word(tokens, end - 1) is not none
     or has_unit(tokens, end - 1)
-    or (is_number(tokens, start - 2) and range_words.has(text_at(tokens, start - 1)))
+    or (may_end_reference(tokens, start - 2) and range_words.has(text_at(tokens, start - 1)))
   Reference { span: span_of(tokens, start, end), target, is_in_words: true, is_crowded }
+}
+
+fn may_end_reference(tokens: [Token], at: Int) -> Bool {
+  is_number(tokens, at) or text_at(tokens, at) is "claim" | "claims" | "above" | "below"
 }

@@ -100,10 +100,10 @@ fn rewrite(patent: Patent, reference: Reference, targets: [Range], meaning: Rang
     list_numbers(targets, dash_in(reference.span.text_in(patent.text.live)))
   }
 
-  // "The" and "above" part a reference from words that would otherwise be read as more of it.
+  // "The" and "herein" part a reference from words that would otherwise be read as more of it.
   if not reference.is_in_words {
     ends_alone = targets.last() is some(range) and range.first == range.last
-    return if reference.is_crowded and ends_alone { "{numbers} above" } else { numbers }
+    return if reference.is_crowded and ends_alone { "{numbers} herein" } else { numbers }
   }
 
   is_several = targets.sum(range => range.last - range.first + 1) > 1
@@ -115,7 +115,7 @@ fn rewrite(patent: Patent, reference: Reference, targets: [Range], meaning: Rang
     "claim"
   }
 
-  if reference.is_crowded { "{opening} {numbers} above" } else { "{opening} {numbers}" }
+  if reference.is_crowded { "{opening} {numbers} herein" } else { "{opening} {numbers}" }
 }
 
 fn dash_in(written: Str) -> Str {

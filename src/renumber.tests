@@ -128,6 +128,16 @@ test "read again, the preview refers to the same claims" (drafts: List<Draft>, r
   }
 }
 
+// Renumbers a document whose fifth claim ends with these words, and reads the preview again.
+fn expect_same_references(words: Str, take order: List<Int>) {
+  text = "1. A pin.\n2. A nut.\n3. A jig.\n4. A vise.\n5. A kit with the tool of {words}."
+  found = preview(text, [1, 2, 3, 4].filter(number => not order.has(number)), order)
+  position = order.find(5) else panic("claim 5 is kept")
+  now_cited = cited_at(Patent.parse(found.claims.join("\n")), position)
+  expect now_cited.map(number => order.get(number - 1) else 0).sorted()
+    == cited_at(Patent.parse(text), 4).filter(number => order.has(number)).sorted()
+}
+
 const reference_forms: List<Text> = [
   "claim 3",
   "claim 1 or 3",
@@ -148,23 +158,42 @@ const words_after_reference: List<Text> = [
 ]
 
 test "the words after a rewritten reference aren't read as part of it" {
-  text = "1. A pin.\n2. A nut.\n3. A jig.\n4. A vise.\n"
-    + "5. A kit with the tool of {each(reference_forms)}{each(words_after_reference)}."
-  order: List<Int> =
-    each([2, 3, 4, 5], [1, 2, 4, 5], [1, 2, 3, 5], [1, 5], [2, 4, 1, 3, 5], [4, 1, 5, 3, 2])
-  found = preview(text, [1, 2, 3, 4].filter(number => not order.has(number)), order)
-  position = order.find(5) else panic("claim 5 is kept")
-  now_cited = cited_at(Patent.parse(found.claims.join("\n")), position)
-  expect now_cited.map(number => order.get(number - 1) else 0).sorted()
-    == cited_at(Patent.parse(text), 4).filter(number => order.has(number)).sorted()
+  expect_same_references(
+    each(reference_forms) + each(words_after_reference),
+    each([2, 3, 4, 5], [1, 2, 4, 5], [1, 2, 3, 5], [1, 5], [2, 4, 1, 3, 5], [4, 1, 5, 3, 2]),
+  )
+}
+
+test "jumbles that were once misread after a renumbering" {
+  expect_same_references("claim 1 to claim above claim", [3, 5, 4])
+  expect_same_references("claim 1 and 1 claims above", [5])
+  expect_same_references("claim above - above claim", [5, 3])
+}
+
+const reference_scraps: List<Text> = """
+  claim claims 1 2 3 4 1-3 2-4 to - , or and [deleted] preceding next above any the bolts mm ( ) .5
+  """.words()
+  .map(word => copy word)
+
+test "a jumble of references means the same claims after a renumbering" (
+  picks: List<u8>,
+  ranks: [u8; 5],
+) {
+  // Generated numbers are mostly small. A long jumble would have too many references to open.
+  jumble =
+    picks.first_items(12).map(pick => reference_scraps[Int(pick) * 7 % reference_scraps.size][..])
+  order = [1, 2, 3, 4, 5]
+    .filter(number => number == 5 or ranks[number - 1] != 0)
+    .sorted_by(number => ranks[number - 1])
+  expect_same_references("claim {jumble.join(" ")}", order)
 }
 
 test "a rewritten reference is closed off only where it could be misread" {
   (before, after) = each(
-    ("any preceding claim and 2 bolts", "any one of claims 1 or 3 above and 2 bolts"),
+    ("any preceding claim and 2 bolts", "any one of claims 1 or 3 herein and 2 bolts"),
     ("any preceding claim, 4 mm wide", "any one of claims 1 or 3, 4 mm wide"),
-    ("the preceding claim, 2 of which", "the claim 3 above, 2 of which"),
-    ("claim 1 and 2-3 supports", "claim 1 and 3 above supports"),
+    ("the preceding claim, 2 of which", "the claim 3 herein, 2 of which"),
+    ("claim 1 and 2-3 supports", "claim 1 and 3 herein supports"),
     ("claim 1 or 2-3 supports", "claim 1 or 3 supports"),
   )
   expect preview("1. A pin.\n2. A nut.\n3. A jig.\n4. A kit of {before}.", [2], [1, 4, 3]).claims[1]
