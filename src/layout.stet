@@ -50,10 +50,18 @@ pub fn claim_starts(document: Str) -> List<Size> fails Unreadable {
 
 pub fn split(document: Str) -> List<Entry> fails Unreadable {
   claim if succeeds { result.size > 0 }
+  claim if succeeds {
+    every at in 1..result.size { result[at - 1].number < result[at].number }
+  }
 
   headings = find_headings(document)
   var entries = List<Entry>()
   for index, heading in headings {
+    invariant every at in 1..entries.size { entries[at - 1].number < entries[at].number }
+    invariant if entries.last() is some(entry) {
+      index > 0 and entry.number <= headings[index - 1].last
+    }
+
     if index > 0 and heading.first <= headings[index - 1].last {
       fail Unreadable {
         message: "claim {heading.first} follows claim {headings[index - 1].last}; numbers must rise",

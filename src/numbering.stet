@@ -18,6 +18,7 @@ pub type Numbering { pub readonly numbers: List<Int> }
 // Returns none unless the numbers rise.
 pub fn Numbering.of(numbers: [Int]) -> Numbering? {
   claim if result is some(numbering) { numbering.numbers == numbers }
+  claim (result is not none) == every at in 1..numbers.size { numbers[at - 1] < numbers[at] }
 
   for at in 0..numbers.size {
     if at > 0 and numbers[at - 1] >= numbers[at] { return none }

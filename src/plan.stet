@@ -12,6 +12,9 @@ pub type Plan { pub readonly order: List<Size> }
 // Returns none if a position is repeated.
 pub fn Plan.of(order: [Size]) -> Plan? {
   claim if result is some(plan) { plan.order == order }
+  claim (result is not none) == every i in 0..order.size {
+    every j in 0..i { order[j] != order[i] }
+  }
 
   var seen = Set<Size>()
   for position in order {
