@@ -5,6 +5,8 @@
 import ./numbering { Numbering, Run, names_only_earlier, points_at }
 import ./references { Target }
 
+part proofs/chains
+
 // A chain may end at a claim that `is_root`: one that refers to no other, or that has a faulty
 // reference as one of its alternatives.
 pub data Node { parents: List<Run>, is_root: Bool }
@@ -67,6 +69,16 @@ pub spec fn has_introduction(chain: [Size], introduces: [Bool]) -> Bool {
   any at in chain { at < introduces.size and introduces[at] }
 }
 
+// Whether some chain that goes from a claim straight to `parent` has no introduction.
+pub spec fn is_bare_through(nodes: [Node], introduces: [Bool], from: Int, parent: Int) -> Bool {
+  any chain: List<Size> {
+    is_chain(nodes, from, chain)
+      and chain.size > 1
+      and chain[1] == parent
+      and not has_introduction(chain, introduces)
+  }
+}
+
 // One chain that lacks a phrase, and each parent that has such a chain.
 pub data Gap { chain: List<Size>, parents: List<Size> }
 
@@ -82,6 +94,12 @@ pub fn Graph.find_gap(self, from: Size, introduces: [Bool]) -> Gap? {
 
   claim if result is some(gap) {
     is_chain(@nodes, from, gap.chain) and not has_introduction(gap.chain, introduces)
+  }
+
+  claim if result is some(gap) {
+    rises(gap.parents) and every parent: Size {
+      gap.parents.has(parent) == is_bare_through(@nodes, introduces, from, parent)
+    }
   }
 
   lacking = @find_lacking(introduces)
@@ -106,7 +124,14 @@ pub fn Graph.find_gap(self, from: Size, introduces: [Bool]) -> Gap? {
     at = parent
   }
 
-  Gap { chain, parents: lacking.filter(parent => @nodes[from].has_parent(parent)) }
+  parents = lacking.filter(parent => @nodes[from].has_parent(parent))
+  prove every parent: Size {
+    parents.has(parent) == is_bare_through(@nodes, introduces, from, parent)
+  } by {
+    lacking_parents_are_bare(self, introduces, lacking, from, parent)
+  }
+
+  Gap { chain, parents }
 }
 
 // Returns the claims where a chain from `from` first meets an introduction, earliest first.
@@ -169,7 +194,7 @@ fn Node.parent_from(self, lowest: Size) -> Size? {
 
 fn Node.has_parent(self, at: Size) -> Bool { @parents.any(run => run.start <= at < run.end) }
 
-spec fn rises(positions: [Size]) -> Bool {
+pub spec fn rises(positions: [Size]) -> Bool {
   every i in 0..positions.size {
     every j in 0..i { positions[j] < positions[i] }
   }
@@ -223,21 +248,4 @@ fn lacking_parent(node: Node, lacking: [Size]) -> Size? {
   }
 
   none
-}
-
-proof fn bare_chain_is_lacking(
-  graph: Graph,
-  introduces: [Bool],
-  lacking: [Size],
-  from: Size,
-  chain: [Size],
-) {
-  require lists_lacking(graph.nodes, introduces, lacking, introduces.size), from < introduces.size
-  claim if is_chain(graph.nodes, from, chain) and not has_introduction(chain, introduces) {
-    lacking.has(from)
-  }
-
-  if is_chain(graph.nodes, from, chain) and chain.size > 1 {
-    bare_chain_is_lacking(graph, introduces, lacking, chain[1], chain[1..])
-  }
 }
