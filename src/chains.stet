@@ -134,9 +134,24 @@ pub fn Graph.find_gap(self, from: Size, introduces: [Bool]) -> Gap? {
   Gap { chain, parents }
 }
 
+// Whether `source` is the first claim on some chain from `from` that introduces the phrase.
+pub spec fn is_source(nodes: [Node], introduces: [Bool], from: Int, source: Int) -> Bool {
+  0 <= source < introduces.size and introduces[source] and any chain: List<Size> {
+    is_chain(nodes, from, chain) and any i in 0..chain.size {
+      chain[i] == source and not has_introduction(chain[..i], introduces)
+    }
+  }
+}
+
 // Returns the claims where a chain from `from` first meets an introduction, earliest first.
 pub fn Graph.find_sources(self, from: Size, introduces: [Bool]) -> List<Size> {
   require introduces.size == from + 1 and from < @nodes.size
+  claim rises(result)
+  claim every source: Size {
+    result.has(source) == is_source(@nodes, introduces, from, source)
+  } by {
+    sources_are_reached(self, introduces, from, source)
+  }
 
   // `lowest_start[end]` is the start of the longest run that has been reached and has that end.
   var lowest_start = List.filled(from + 2, from + 1)
@@ -144,12 +159,36 @@ pub fn Graph.find_sources(self, from: Size, introduces: [Bool]) -> List<Size> {
   var sources = List<Size>()
   lowest_start[from + 1] = from
   for at in reverse 0..from + 1 {
+    // The runs that have been reached cover just the claims that those from `at` on lead to.
+    invariant lowest_start.size == from + 2
+    invariant every earlier in 0..at {
+      (reached_from <= earlier or is_covered(lowest_start, at, earlier))
+        == is_reached_from(@nodes, introduces, from, at, earlier)
+    }
+
+    invariant every i in 0..sources.size {
+      at <= sources[i] <= from and every j in 0..i { sources[j] > sources[i] }
+    }
+
+    invariant every later in at..from + 1 {
+      sources.has(later) == (introduces[later] and is_reached(@nodes, introduces, from, later))
+    }
+
     reached_from = min(reached_from, lowest_start[at + 1])
+    prove (reached_from <= at) == is_reached(@nodes, introduces, from, at)
     if at < reached_from { continue }
     if introduces[at] {
       sources.push(at)
     } else {
-      for run in @nodes[at].parents {
+      spec before = lowest_start
+      for index, run in @nodes[at].parents {
+        invariant lowest_start.size == from + 2
+        invariant every earlier in 0..at {
+          is_covered(lowest_start, at, earlier)
+            == (is_covered(before, at, earlier)
+              or any done in @nodes[at].parents[..index] { done.start <= earlier < done.end })
+        }
+
         lowest_start[run.end] = min(lowest_start[run.end], run.start)
       }
     }
