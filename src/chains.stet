@@ -58,11 +58,15 @@ pub fn Node.of(numbering: Numbering, own: Size, targets: [Target]) -> Node {
 }
 
 pub spec fn is_chain(nodes: [Node], from: Int, chain: [Size]) -> Bool {
+  is_path(nodes, from, chain) and nodes[chain[chain.size - 1]].is_root
+}
+
+// A path is the start of a chain.
+pub spec fn is_path(nodes: [Node], from: Int, chain: [Size]) -> Bool {
   chain.size > 0
     and chain[0] == from
     and (every at in chain { at < nodes.size })
     and (every i in 1..chain.size { builds_on(nodes[chain[i - 1]], chain[i]) })
-    and nodes[chain[chain.size - 1]].is_root
 }
 
 pub spec fn has_introduction(chain: [Size], introduces: [Bool]) -> Bool {
@@ -197,8 +201,28 @@ pub fn Graph.find_sources(self, from: Size, introduces: [Bool]) -> List<Size> {
   sources.reversed()
 }
 
+// Whether `chain` is ahead of `other` in dictionary order.
+pub spec fn comes_before(chain: [Size], other: [Size]) -> Bool {
+  last = other.last() else return false
+  start = other[..other.size - 1]
+  comes_before(chain, start)
+    or (start.is_prefix_of(chain) and (chain.size == start.size or chain[start.size] < last))
+}
+
+// Whether a walk through the chains has passed `chain` once it's at `next`, which is empty at the
+// end.
+pub spec fn is_passed(chain: [Size], next: [Size]) -> Bool {
+  next.size == 0 or comes_before(chain, next)
+}
+
 // Returns the first of a claim's chains. `advance_chain` gives the others.
 pub fn Graph.first_chain(self, from: Size) -> List<Size> {
+  require from < @nodes.size
+  claim is_chain(@nodes, from, result)
+  claim every other: List<Size> {
+    not (is_chain(@nodes, from, other) and is_passed(other, result))
+  }
+
   var chain: List<Size> = [from]
   @extend_to_root(edit chain)
   chain
@@ -206,11 +230,57 @@ pub fn Graph.first_chain(self, from: Size) -> List<Size> {
 
 // Changes a chain to the next in dictionary order, or empties it if it was the last.
 pub fn Graph.advance_chain(self, edit chain: List<Size>) {
+  proved require chain.size > 0 and is_chain(@nodes, chain[0], chain)
+  claim terminates
+  claim chain.size == 0 or is_chain(@nodes, (old chain)[0], chain)
+
+  // It passes the chain that it was at, and skips no other.
+  claim every other: List<Size> {
+    if is_chain(@nodes, (old chain)[0], other) {
+      is_passed(other, chain) == (is_passed(other, old chain) or other == old chain)
+    }
+  }
+
+  spec from = chain[0]
+  spec given = chain
   var lowest = 0
+  prove every other: List<Size> {
+    comes_before(other, chain + [0]) == (comes_before(other, given) or other == given)
+  }
+
   while chain.last() is some(last) {
+    // The next chain is the first that isn't ahead of `chain + [lowest]`.
+    invariant chain.size == 0 or is_path(@nodes, from, chain)
+    invariant 0 <= lowest <= @nodes.size
+    invariant if chain.size == 0 { lowest == from + 1 }
+    invariant every other: List<Size> {
+      if is_chain(@nodes, from, other) {
+        comes_before(other, chain + [lowest]) == (comes_before(other, given) or other == given)
+      }
+    }
+
+    decreases chain.size
+
     if @nodes[last].parent_from(lowest) is some(parent) {
+      prove every other: List<Size> {
+        if is_chain(@nodes, from, other) {
+          comes_before(other, chain + [parent]) == comes_before(other, chain + [lowest])
+        }
+      } by {
+        skips_no_chain(@nodes, from, chain, lowest, parent, other)
+      }
+
       chain.push(parent)
       return @extend_to_root(edit chain)
+    }
+
+    prove every other: List<Size> {
+      if is_chain(@nodes, from, other) {
+        comes_before(other, chain[..chain.size - 1] + [last + 1])
+          == comes_before(other, chain + [lowest])
+      }
+    } by {
+      leaves_no_chain(@nodes, from, chain, lowest, other)
     }
 
     lowest = last + 1
@@ -218,16 +288,51 @@ pub fn Graph.advance_chain(self, edit chain: List<Size>) {
   }
 }
 
+// Makes the start of a chain into the first chain that starts that way.
 fn Graph.extend_to_root(self, edit chain: List<Size>) {
+  proved require chain.size > 0 and is_path(@nodes, chain[0], chain)
+  claim terminates
+  claim is_chain(@nodes, (old chain)[0], chain)
+  claim every other: List<Size> {
+    if is_chain(@nodes, (old chain)[0], other) {
+      comes_before(other, chain) == comes_before(other, old chain)
+    }
+  }
+
+  spec from = chain[0]
   loop {
+    invariant is_path(@nodes, from, chain)
+    invariant every other: List<Size> {
+      if is_chain(@nodes, from, other) {
+        comes_before(other, chain) == comes_before(other, old chain)
+      }
+    }
+
+    decreases chain[chain.size - 1]
+
     node = @nodes[chain[chain.size - 1]]
     if node.is_root { return }
-    chain.push(node.parent_from(0) else panic("a claim that isn't a root has a parent"))
+    parent = node.parent_from(0) else panic("a claim that isn't a root has a parent")
+    prove every other: List<Size> {
+      if is_chain(@nodes, from, other) {
+        comes_before(other, chain + [parent]) == comes_before(other, chain)
+      }
+    } by {
+      skips_no_chain(@nodes, from, chain, 0, parent, other)
+    }
+
+    chain.push(parent)
   }
 }
 
 // Returns the earliest parent whose position is at least `lowest`.
 fn Node.parent_from(self, lowest: Size) -> Size? {
+  proved require every run in @parents { run.start < run.end }
+  claim if result is some(parent) { lowest <= parent and builds_on(self, parent) }
+  claim every at: Size {
+    if lowest <= at and builds_on(self, at) { result is some(parent) and parent <= at }
+  }
+
   @parents.filter_map(run => if lowest < run.end { max(run.start, lowest) } else { none }).min()
 }
 

@@ -1,25 +1,76 @@
 // The `expand` call, which streams a claim written out in full, once for each of its chains.
 import unicode
+import ./chains { is_chain, is_not_before_itself, is_passed }
 import ./patent { Claim, Patent }
 import ./protocol { Chain, Done, Event, Expand, Refusal }
 import ./source { Span }
 import ./struck { AmendedText }
 
-// `next` is the chain to send next, or is empty after the last.
-pub type Expander { next: List<Size>, sent: Int = 0, limit: Int? }
+// `next` is the chain to send next, or is empty after the last. `given` has those that were sent.
+pub type Expander {
+  next: List<Size>,
+  sent: Int = 0,
+  limit: Int?,
+  position: ProofOnly<Size>,
+  given: ProofOnly<List<List<Size>>> = proof_only([]),
+}
+
+// It has sent each of the claim's chains ahead of `next` once, and nothing else.
+pub spec fn Expander.fits(self, patent: Patent) -> Bool {
+  nodes = patent.graph.nodes
+  @sent == @given.size
+    and (@next.size == 0 or is_chain(nodes, @position, @next))
+    and every chain: List<Size> {
+      @given.count_of(chain)
+        == if is_chain(nodes, @position, chain) and is_passed(chain, @next) { 1 } else { 0 }
+    }
+}
 
 pub fn Expander.new(patent: Patent, request: Expand) -> Expander fails Refusal {
+  claim succeeds == patent.numbering.numbers.has(request.claim)
+  claim if succeeds {
+    result.fits(patent)
+      and result.position < patent.claims.size
+      and patent.numbering.numbers[result.position] == request.claim
+      and result.limit == request.limit
+      and result.sent == 0
+  }
+
+  position = patent.find_claim(request.claim)
   Expander {
-    next: patent.graph.first_chain(patent.find_claim(request.claim)),
+    next: patent.graph.first_chain(position),
     limit: request.limit,
+    position: proof_only(position),
   }
 }
 
 pub fn Expander.step(edit self, patent: Patent) -> List<Event> {
+  proved require @fits(patent)
+  claim @fits(patent) and @position == old @position and @limit == old @limit
+  claim match result {
+    [:chain(sent)] => {
+      @given == old @given + [old @next]
+        and sent.chain == (old @next).reversed().map(at => patent.numbering.numbers[at])
+    }
+    [:done(done)] => @given == old @given
+      and done.chains == @given.size
+      and (done.has_more == false or @limit == @sent)
+    else => false
+  }
+
+  // Unless it says that there are more, each chain has been sent exactly once.
+  claim if result is [:done(done)] {
+    (done.has_more == false) == every chain: List<Size> {
+      @given.count_of(chain) == if is_chain(patent.graph.nodes, @position, chain) { 1 } else { 0 }
+    }
+  }
+
+  proof is_not_before_itself(@next, @next)
   if @next.is_empty() or @limit == @sent {
     return [:done(Done { chains: @sent, has_more: not @next.is_empty() })]
   }
 
+  @given = proof_only(@given + [@next])
   positions = @next.reversed()
   patent.graph.advance_chain(edit @next)
   @sent += 1

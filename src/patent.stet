@@ -34,6 +34,7 @@ pub type Patent {
   introductions: Map<Text, List<Introduction>>,  // Each name's list is in order of position.
 }
   claim @claims.size > 0  // With nothing to check, a document would seem to have passed.
+  claim @numbering.numbers.size == @claims.size and @graph.nodes.size == @claims.size
 
 pub fn Patent.parse(take sent: Text) -> Patent fails Unreadable {
   text = AmendedText.new(sent)
@@ -86,6 +87,11 @@ fn is_part_of_reference(mention: Mention, found: [Reference]) -> Bool {
 
 // Returns the position of the claim that a request names.
 pub fn Patent.find_claim(self, number: Int) -> Size fails Refusal {
+  claim succeeds == @numbering.numbers.has(number)
+  claim if succeeds {
+    result < @claims.size and @numbering.numbers[result] == number
+  }
+
   @numbering.position_of(number) else fail Refusal {
     code: :unknown_claim,
     message: "claim {number} is deleted or doesn't exist",

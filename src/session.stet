@@ -24,6 +24,14 @@ type Job = check(Checker) | expand(Expander) | renumber(Renumberer)
 
 // A call keeps the version that it began with, even if the document is replaced or closed.
 type Call { id: Int, document: Document, job: Job }
+  claim @job.fits(@document.patent.value)
+
+spec fn Job.fits(self, patent: Patent) -> Bool {
+  match self {
+    :check(_) | :renumber(_) => true
+    :expand(expander) => expander.fits(patent)
+  }
+}
 
 pub type Session {
   documents: Map<Text, Document> = Map(),

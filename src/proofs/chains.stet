@@ -188,3 +188,31 @@ proof fn reached_has_chain(
     reached_has_chain(graph, introduces, from, child, [child] + chain, i + 1)
   }
 }
+
+// No chain comes between two ways to go on from a path, if there's no parent between them.
+proof fn skips_no_chain(
+  nodes: [Node],
+  from: Int,
+  path: [Size],
+  lowest: Size,
+  parent: Size,
+  other: [Size],
+) {
+  require is_path(nodes, from, path), is_chain(nodes, from, other), lowest <= parent
+  require every at in lowest..parent { not builds_on(nodes[path[path.size - 1]], at) }
+  claim comes_before(other, path + [parent]) == comes_before(other, path + [lowest])
+}
+
+// A path with no parent left to try is done with, and so is each chain that starts with it.
+proof fn leaves_no_chain(nodes: [Node], from: Int, path: [Size], lowest: Size, other: [Size]) {
+  require is_path(nodes, from, path), is_chain(nodes, from, other), nodes.size <= 1 << 48
+  require every at: Size { at < lowest or not builds_on(nodes[path[path.size - 1]], at) }
+  claim comes_before(other, path[..path.size - 1] + [path[path.size - 1] + 1])
+    == comes_before(other, path + [lowest])
+}
+
+// A walk hasn't passed the chain that it's at.
+pub proof fn is_not_before_itself(chain: [Size], start: [Size]) {
+  require start.is_prefix_of(chain)
+  claim not comes_before(chain, start)
+}
