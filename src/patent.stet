@@ -1,5 +1,6 @@
 // A document's claims, read once when it's opened, and the tracing of a phrase through them.
 import ./chains { Gap, Graph, Node }
+import ./introductions { Index, Introduction }
 import ./layout
 import ./numbering { Numbering }
 import ./phrases { Mention }
@@ -22,16 +23,13 @@ pub data Claim {
   uses: List<Mention>,
 }
 
-// Where a claim first introduces a phrase.
-pub data Introduction { position: Size, span: Span }
-
 // `claims` has the surviving claims in order. A claim's index there is called its position.
 pub type Patent {
   pub readonly text: AmendedText,
   pub readonly claims: List<Claim>,
   pub readonly numbering: Numbering,
   pub readonly graph: Graph,
-  introductions: Map<Text, List<Introduction>>,  // Each name's list is in order of position.
+  pub readonly index: Index,
 }
   claim @claims.size > 0  // With nothing to check, a document would seem to have passed.
   claim @numbering.numbers.size == @claims.size and @graph.nodes.size == @claims.size
@@ -42,28 +40,16 @@ pub fn Patent.parse(take sent: Text) -> Patent fails Unreadable {
   numbering = Numbering.of(entries.map(entry => Int(entry.number)))
     else panic("layout refuses numbers that don't rise")
 
-  var claims = List<Claim>(), graph = Graph.new(), introductions = Map<Text, List<Introduction>>()
+  var claims = List<Claim>(), graph = Graph.new(), index = Index.new()
   for position, entry in entries {
     pieces = tokens.split(text.live, entry.body)
     found = references.find(pieces, entry.number)
     graph.add(Node.of(numbering, position, found.map(reference => reference.target)))
 
-    mentions = phrases.find(words.join(pieces))
+    var mentions = phrases.find(words.join(pieces))
     opening = preamble.find(entry.body, pieces, mentions, found)
-    var uses = List<Mention>()
-    for mention in take mentions {
-      if is_part_of_reference(mention, found) { continue }
-      match mention.role {
-        :use => uses.push(mention)
-        :introduction => {
-          edit places = introductions.get_or_insert(mention.name, [])
-          if places.last()?.position != position {
-            places.push(Introduction { position, span: mention.span })
-          }
-        }
-      }
-    }
-
+    mentions.retain(mention => not is_part_of_reference(mention, found))
+    index.add(position, mentions)
     claims.push(Claim {
       number: entry.number,
       heading: entry.heading,
@@ -72,11 +58,11 @@ pub fn Patent.parse(take sent: Text) -> Patent fails Unreadable {
       end: entry.end,
       preamble: opening,
       references: found,
-      uses,
+      uses: mentions.into_filtered(mention => mention.role == :use),
     })
   }
 
-  Patent { text, claims, numbering, graph, introductions }
+  Patent { text, claims, numbering, graph, index }
 }
 
 // "The next claim" is a reference, and not a phrase that needs an introduction.
@@ -107,23 +93,13 @@ pub fn Patent.is_cut_short(self, root: Size) -> Bool { not @claims[root].referen
 
 // Returns none if every chain introduces a phrase before the claim at `position` uses it.
 pub fn Patent.find_gap(self, position: Size, use: Mention) -> Gap? {
-  @graph.find_gap(position, @introduces_first(position, use))
+  @graph.find_gap(position, @index.introduces_first(position, use))
 }
 
 // Returns the introductions that a use can be traced to, taking the nearest claim in each chain.
 pub fn Patent.find_sources(self, position: Size, use: Mention) -> List<Introduction> {
-  places = @introductions.get(use.name) else return []
-  @graph.find_sources(position, @introduces_first(position, use))
-    .map(source => places[places.partition_point(place => place.position < source)])
-}
-
-// For each claim up to `position`, says whether it introduces a phrase ahead of this use of it.
-fn Patent.introduces_first(self, position: Size, use: Mention) -> List<Bool> {
-  var introduces = List.filled(position + 1, false)
-  for place in @introductions.get(use.name) else return introduces {
-    if place.span.end > use.span.start { break }
-    introduces[place.position] = true
-  }
-
-  introduces
+  @index.find_places(
+    @graph.find_sources(position, @index.introduces_first(position, use)),
+    use.name,
+  )
 }
