@@ -33,18 +33,22 @@ pub spec fn builds_on(node: Node, parent: Int) -> Bool {
   any run in node.parents { run.start <= parent < run.end }
 }
 
-// Makes the node for the claim at position `own`, whose references have these targets.
+// Whether this is the node for the claim at position `own`, whose references have these targets.
+pub spec fn is_node_of(node: Node, numbers: [Int], own: Size, targets: [Target]) -> Bool {
+  own < numbers.size
+    and (every at: Int {
+      builds_on(node, at)
+        == (at < own and any target in targets { points_at(numbers, own, target, at) })
+    })
+    and node.is_root
+      == (targets.size == 0
+        or any target in targets { not names_only_earlier(numbers, own, target) })
+}
+
 pub fn Node.of(numbering: Numbering, own: Size, targets: [Target]) -> Node {
   require own < numbering.numbers.size
   claim fits(result, own)
-  claim every at: Int {
-    builds_on(result, at)
-      == (at < own and any target in targets { points_at(numbering.numbers, own, target, at) })
-  }
-
-  claim result.is_root
-    == (targets.size == 0
-      or any target in targets { not names_only_earlier(numbering.numbers, own, target) })
+  claim is_node_of(result, numbering.numbers, own, targets)
 
   var parents = List<Run>()
   for target in targets {

@@ -1,6 +1,6 @@
 // A document's claims, read once when it's opened, and the tracing of a phrase through them.
-import ./chains { Gap, Graph, Node }
-import ./introductions { Index, Introduction }
+import ./chains { Gap, Graph, Node, is_chain, is_node_of, rises }
+import ./introductions { Index, Introduction, introduces_ahead, is_first }
 import ./layout
 import ./numbering { Numbering }
 import ./phrases { Mention }
@@ -33,6 +33,19 @@ pub type Patent {
 }
   claim @claims.size > 0  // With nothing to check, a document would seem to have passed.
   claim @numbering.numbers.size == @claims.size and @graph.nodes.size == @claims.size
+  claim @index.mentions.size == @claims.size
+
+  // All that's worked out here agrees with the numbers, references and mentions that were read.
+  claim every at, each in @claims {
+    @numbering.numbers[at] == each.number
+      and is_node_of(
+        @graph.nodes[at],
+        @numbering.numbers,
+        at,
+        each.references.map(reference => reference.target),
+      )
+      and each.uses == @index.mentions[at].filter(mention => mention.role == :use)
+  }
 
 pub fn Patent.parse(take sent: Text) -> Patent fails Unreadable {
   text = AmendedText.new(sent)
@@ -91,15 +104,61 @@ pub fn Patent.numbers_at(self, positions: [Size]) -> List<Int> {
 // Returns whether a chain with this root ends at a faulty reference, and not an independent claim.
 pub fn Patent.is_cut_short(self, root: Size) -> Bool { not @claims[root].references.is_empty() }
 
+// Whether a chain has no claim that introduces a phrase ahead of this use of it.
+pub spec fn Patent.lacks(self, chain: [Size], position: Size, use: Mention) -> Bool {
+  every at in chain { not introduces_ahead(@index.mentions, at, position, use) }
+}
+
+// Rule 1: every one of a claim's chains introduces the phrase first.
+pub spec fn Patent.is_introduced(self, position: Size, use: Mention) -> Bool {
+  every chain: List<Size> {
+    not (is_chain(@graph.nodes, position, chain) and @lacks(chain, position, use))
+  }
+}
+
+// Whether some chain that goes from a claim straight to `parent` lacks the phrase.
+pub spec fn Patent.lacks_through(self, parent: Size, position: Size, use: Mention) -> Bool {
+  any chain: List<Size> {
+    is_chain(@graph.nodes, position, chain)
+      and chain.size > 1
+      and chain[1] == parent
+      and @lacks(chain, position, use)
+  }
+}
+
+// Whether `source` is the nearest claim to introduce the phrase, on some chain.
+pub spec fn Patent.is_source(self, source: Size, position: Size, use: Mention) -> Bool {
+  introduces_ahead(@index.mentions, source, position, use) and any chain: List<Size> {
+    is_chain(@graph.nodes, position, chain)
+      and any i in 0..chain.size { chain[i] == source and @lacks(chain[..i], position, use) }
+  }
+}
+
 // Returns none if every chain introduces a phrase before the claim at `position` uses it.
 pub fn Patent.find_gap(self, position: Size, use: Mention) -> Gap? {
+  require position < @claims.size
+  claim (result is none) == @is_introduced(position, use)
+  claim if result is some(gap) {
+    is_chain(@graph.nodes, position, gap.chain)
+      and @lacks(gap.chain, position, use)
+      and rises(gap.parents)
+      and every parent: Size {
+        gap.parents.has(parent) == @lacks_through(parent, position, use)
+      }
+  }
+
   @graph.find_gap(position, @index.introduces_first(position, use))
 }
 
 // Returns the introductions that a use can be traced to, taking the nearest claim in each chain.
 pub fn Patent.find_sources(self, position: Size, use: Mention) -> List<Introduction> {
-  @index.find_places(
-    @graph.find_sources(position, @index.introduces_first(position, use)),
-    use.name,
-  )
+  require position < @claims.size
+  claim rises(result.map(place => place.position))
+  claim every place in result { is_first(place, @index.mentions, use.name) }
+  claim every source: Size {
+    (any place in result { place.position == source }) == @is_source(source, position, use)
+  }
+
+  sources = @graph.find_sources(position, @index.introduces_first(position, use))
+  @index.find_places(sources, use.name)
 }
