@@ -42,10 +42,7 @@ fn Checker.check_item(self, patent: Patent) -> List<Event>? {
   }
 
   use = try current.uses.get(@item - current.references.size)
-  if patent.find_gap(@position, use) is some(gap) {
-    return [:fault(faults.of_phrase(patent, @position, use, gap))]
-  }
-
+  if faults.of_use(patent, @position, use) is some(fault) { return [:fault(fault)] }
   if @is_tracing { [:traced(traced(patent, @position, use))] } else { [] }
 }
 

@@ -1,10 +1,10 @@
 // Puts faults into the words and fields that an editor shows.
-import ./chains { Gap }
-import ./numbering { BadNumbers }
+import ./chains { is_chain }
+import ./numbering { BadNumbers, is_within, names_only_earlier }
 import ./patent { Claim, Patent }
 import ./phrases { Mention }
 import ./protocol { Excerpt, Fault, FaultKind }
-import ./references { Range, Reference }
+import ./references { Range, Reference, Target }
 import ./source { Span }
 
 pub fn excerpt(patent: Patent, span: Span) -> Excerpt {
@@ -12,7 +12,61 @@ pub fn excerpt(patent: Patent, span: Span) -> Excerpt {
   Excerpt { start: place.start, end: place.end, text: patent.text.quote(span) }
 }
 
+pub spec fn reports(found: [Fault], kind: FaultKind, number: Int) -> Bool {
+  any fault in found {
+    fault.kind == kind and fault.numbers is some(range) and is_within(number, range)
+  }
+}
+
+// Whether each fault is about some of the numbers that claim `own` refers to.
+pub spec fn are_about_numbers(found: [Fault], own: Int) -> Bool {
+  every fault in found {
+    fault.claim == own
+      and fault.kind is :deleted_claim | :own_claim | :later_claim
+      and fault.numbers is some(range)
+      and range.first <= range.last
+  }
+}
+
+// Whether there's just one fault, which has no numbers.
+pub spec fn is_only(found: [Fault], own: Int, kind: FaultKind) -> Bool {
+  found is [fault] and fault.claim == own and fault.kind == kind and fault.numbers is none
+}
+
+// Rules 2 and 4: these are exactly the faults of a reference from the claim at `position`.
+pub spec fn are_faults_of(found: [Fault], numbers: [Int], position: Size, target: Target) -> Bool {
+  own = numbers.get(position) else return false
+  match target {
+    :numbers(range) => {
+      are_about_numbers(found, own) and every number: Int {
+        is_named = is_within(number, range)
+        reports(found, :later_claim, number) == (is_named and number > own)
+          and reports(found, :own_claim, number) == (is_named and number == own)
+          and reports(found, :deleted_claim, number)
+            == (is_named and number < own and not numbers.has(number))
+      }
+    }
+    :any_preceding if position > 0 => found.size == 0
+    :any_preceding => is_only(found, own, :no_earlier_claim)
+    :any_following => is_only(found, own, :later_claim)
+    :marked_deleted => is_only(found, own, :deleted_claim)
+  }
+}
+
+// A reference that names only earlier, surviving claims is never reported.
+pub proof fn sound_has_no_faults(found: [Fault], numbers: [Int], position: Size, target: Target) {
+  require are_faults_of(found, numbers, position, target)
+  claim if names_only_earlier(numbers, position, target) { found.size == 0 }
+
+  if found.first() is some(fault) and fault.numbers is some(range) {
+    prove range.first > range.last or reports(found, fault.kind, range.first)
+  }
+}
+
 pub fn of_reference(patent: Patent, position: Size, reference: Reference) -> List<Fault> {
+  require position < patent.claims.size
+  claim are_faults_of(result, patent.numbering.numbers, position, reference.target)
+
   owner = patent.claims[position]
   (kind, message): (FaultKind, Str) = match reference.target {
     :numbers(range) => {
@@ -57,7 +111,32 @@ fn name_claims(range: Range) -> Text {
   }
 }
 
-pub fn of_phrase(patent: Patent, position: Size, use: Mention, gap: Gap) -> Fault {
+// Rule 4: the fault names a real chain that lacks the phrase, and just the parents that have one.
+pub spec fn is_fault_of(fault: Fault, patent: Patent, position: Size, use: Mention) -> Bool {
+  fault.kind == :not_introduced
+    and patent.numbering.numbers.get(position) == fault.claim
+    and fault.phrase == use.name
+    and fault.chain is some(numbers)
+    and (any chain: List<Size> {
+      is_chain(patent.graph.nodes, position, chain)
+        and patent.lacks(chain, position, use)
+        and numbers == chain.reversed().map(at => patent.numbering.numbers.get(at) else 0)
+    })
+    and fault.parents is some(parents)
+    and every number: Int {
+      parents.has(number) == any at in 0..patent.numbering.numbers.size {
+        patent.numbering.numbers[at] == number and patent.lacks_through(at, position, use)
+      }
+    }
+}
+
+// Returns none if the phrase is introduced.
+pub fn of_use(patent: Patent, position: Size, use: Mention) -> Fault? {
+  require position < patent.claims.size
+  claim (result is none) == patent.is_introduced(position, use)
+  claim if result is some(fault) { is_fault_of(fault, patent, position, use) }
+
+  gap = try patent.find_gap(position, use)
   chain = patent.numbers_at(gap.chain.reversed())
   place = if chain.size == 1 {
     "this claim"
