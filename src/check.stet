@@ -1,8 +1,8 @@
 // The `check` call, which streams a document's faults claim by claim.
-import ./faults
-import ./patent { Patent }
+import ./faults { are_faults_of, is_fault_of }
+import ./patent { Claim, Patent }
 import ./phrases { Mention }
-import ./protocol { Check, Checked, Done, Event, Refusal, Source, Traced }
+import ./protocol { Check, Checked, Done, Event, Fault, Refusal, Source, Traced }
 
 // It checks the claims at the positions `first..end`, and has reached `item` in the one at
 // `position`.
@@ -17,6 +17,23 @@ pub type Checker {
 }
 
 pub fn Checker.new(patent: Patent, request: Check) -> Checker fails Refusal {
+  claim fails == (request.claim is some(number) and not patent.numbering.numbers.has(number))
+  claim if succeeds {
+    result.position == result.first
+      and result.item == 0
+      and result.is_tracing == request.trace
+      and result.claim_faults == 0
+      and result.total_faults == 0
+  }
+
+  claim if succeeds and request.claim is none {
+    result.first == 0 and result.end == patent.claims.size
+  }
+
+  claim if succeeds and request.claim is some(number) {
+    patent.numbering.numbers.get(result.first) == number and result.end == result.first + 1
+  }
+
   first = if request.claim is some(number) { patent.find_claim(number) } else { 0 }
   end = if request.claim is none { patent.claims.size } else { first + 1 }
   Checker { is_tracing: request.trace, first, end, position: first }
@@ -24,6 +41,32 @@ pub fn Checker.new(patent: Patent, request: Check) -> Checker fails Refusal {
 
 // Checks one reference or phrase, or finishes a claim or the call.
 pub fn Checker.step(edit self, patent: Patent) -> List<Event> {
+  require @position == @end or @position < patent.claims.size
+
+  // No item and no claim is skipped, and the counts are those of the faults that were sent.
+  spec was = old self
+  claim if was.position == was.end {
+    self == was and result is [:done(done)] and done.faults == @total_faults
+  } else if was.item < item_count(patent.claims[was.position]) {
+    was.is_answer(result, patent)
+      and self == Checker { ..was, item: @item, claim_faults: @claim_faults }
+      and @item == was.item + 1
+      and @claim_faults == was.claim_faults + result.count(event => event is :fault(_))
+  } else {
+    result == [
+      :checked(Checked { claim: patent.claims[was.position].number, faults: was.claim_faults }),
+    ]
+      and self == Checker {
+        ..was,
+        position: @position,
+        item: 0,
+        claim_faults: 0,
+        total_faults: @total_faults,
+      }
+      and @position == was.position + 1
+      and @total_faults == was.total_faults + was.claim_faults
+  }
+
   if @position == @end {
     return [:done(Done { claims: @end - @first, faults: @total_faults })]
   }
@@ -34,8 +77,35 @@ pub fn Checker.step(edit self, patent: Patent) -> List<Event> {
   events
 }
 
-// A claim's items are its references and then its uses. Returns none once it has no more.
+// A claim's items are its references and then its uses.
+pub spec fn item_count(current: Claim) -> Int { current.references.size + current.uses.size }
+
+// Whether these are the right events for the item that it has reached.
+pub spec fn Checker.is_answer(self, events: [Event], patent: Patent) -> Bool {
+  current = patent.claims.get(@position) else return false
+  if current.references.get(@item) is some(reference) {
+    return any found: List<Fault> {
+      events == found.map(fault => Event.fault(fault))
+        and are_faults_of(found, patent.numbering.numbers, @position, reference.target)
+    }
+  }
+
+  use = current.uses.get(@item - current.references.size) else return false
+  if not patent.is_introduced(@position, use) {
+    events is [:fault(fault)] and is_fault_of(fault, patent, @position, use)
+  } else if @is_tracing {
+    events is [:traced(trace)] and is_trace_of(trace, patent, @position, use)
+  } else {
+    events.size == 0
+  }
+}
+
+// Returns none once the claim has no more items.
 fn Checker.check_item(self, patent: Patent) -> List<Event>? {
+  require @position < patent.claims.size
+  claim (result is not none) == (@item < item_count(patent.claims[@position]))
+  claim if result is some(events) { @is_answer(events, patent) }
+
   current = patent.claims[@position]
   if current.references.get(@item) is some(reference) {
     return faults.of_reference(patent, @position, reference).map(fault => Event.fault(fault))
@@ -46,7 +116,20 @@ fn Checker.check_item(self, patent: Patent) -> List<Event>? {
   if @is_tracing { [:traced(traced(patent, @position, use))] } else { [] }
 }
 
+// A trace names the nearest claim that introduces the phrase in each chain, and no other.
+pub spec fn is_trace_of(trace: Traced, patent: Patent, position: Size, use: Mention) -> Bool {
+  numbers = patent.numbering.numbers
+  numbers.get(position) == trace.claim and trace.phrase == use.name and every number: Int {
+    (any source in trace.sources { source.claim == number }) == any at in 0..numbers.size {
+      numbers[at] == number and patent.is_source(at, position, use)
+    }
+  }
+}
+
 fn traced(patent: Patent, position: Size, use: Mention) -> Traced {
+  require position < patent.claims.size
+  claim is_trace_of(result, patent, position, use)
+
   Traced {
     claim: patent.claims[position].number,
     at: faults.excerpt(patent, use.span),
