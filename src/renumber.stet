@@ -1,5 +1,6 @@
 // The `renumber` call, which streams the claims as they would read once some are deleted or moved
 // and the rest are numbered from 1. It's a preview, and doesn't change the document.
+import ./chains { rises }
 import ./faults
 import ./layout
 import ./numbering { BadNumbers, Numbering }
@@ -20,22 +21,101 @@ pub type Renumberer {
   total_faults: Int = 0,
 }
 
+// Whether its plan and its survivors are the same claims of this document.
+pub spec fn Renumberer.fits(self, patent: Patent) -> Bool {
+  numbers = patent.numbering.numbers
+  (every at in @plan.order { at < numbers.size }) and every number: Int {
+    @survivors.numbers.has(number) == is_kept(numbers, @plan.order, number)
+  }
+}
+
+pub spec fn is_kept(numbers: [Int], order: [Size], number: Int) -> Bool {
+  any at in order { numbers.get(at) == number }
+}
+
+// A request deletes only claims that exist, and any order lists each of the others once.
+pub spec fn is_valid(request: Renumber, numbers: [Int]) -> Bool {
+  if any number in request.delete { not numbers.has(number) } { return false }
+  order = request.order else return true
+  (every number: Int {
+    order.has(number) == (numbers.has(number) and not request.delete.has(number))
+  })
+    and every i in 0..order.size {
+      every j in 0..i { order[j] != order[i] }
+    }
+}
+
 pub fn Renumberer.new(patent: Patent, request: Renumber) -> Renumberer fails Refusal {
-  deleted = Set.of(request.delete.map(number => patent.find_claim(number)))
-  kept = List.filled_by(patent.claims.size, at => Size(at)).filter(at => not deleted.has(at))
-  order = (request.order else patent.numbers_at(kept)).map(number => patent.find_claim(number))
-  if order.size == kept.size
-      and not order.any(at => deleted.has(at))
+  spec numbers = patent.numbering.numbers
+  claim succeeds == is_valid(request, numbers)
+  claim if succeeds {
+    result.fits(patent) and result.done == 0 and result.item == 0 and result.text == ""
+  }
+
+  // It keeps just the claims that aren't deleted, in the order asked for or else their old one.
+  claim if succeeds {
+    every number: Int {
+      is_kept(numbers, result.plan.order, number)
+        == (numbers.has(number) and not request.delete.has(number))
+    }
+  }
+
+  claim if succeeds {
+    if request.order is some(order) {
+      result.plan.order.map(at => numbers[at]) == order
+    } else {
+      rises(result.plan.order)
+    }
+  }
+
+  survivors = find_survivors(patent, request.delete)
+  listed = request.order else survivors.numbers
+  order = listed.map(number => patent.find_claim(number))
+  proof is_arrangement_by_size(listed, survivors)
+  if listed.size == survivors.numbers.size
+      and listed.all(number => survivors.position_of(number) is not none)
       and Plan.of(order) is some(plan) {
-    survivors = Numbering.of(patent.numbers_at(kept)) else panic("a patent's numbers rise")
     return Renumberer { plan, survivors }
   }
 
   fail Refusal { code: :bad_request, message: "`order` has to list each claim that's kept, once" }
 }
 
+fn find_survivors(patent: Patent, delete: [Int]) -> Numbering fails Refusal {
+  claim succeeds == every number in delete { patent.numbering.numbers.has(number) }
+  claim if succeeds {
+    every number: Int {
+      result.numbers.has(number)
+        == (patent.numbering.numbers.has(number) and not delete.has(number))
+    }
+  }
+
+  for number in delete { _ = patent.find_claim(number) }
+  deleted = Set.of(delete)
+  Numbering.of(patent.numbering.numbers.filter(number => not deleted.has(number)))
+    else panic("a patent's numbers rise")
+}
+
+// A list of survivors with no repeats has them all exactly if it's as long as theirs.
+proof fn is_arrangement_by_size(listed: [Int], survivors: Numbering) {
+  claim if listed.all_distinct(number => number)
+      and listed.all(number => survivors.numbers.has(number)) {
+    (listed.size == survivors.numbers.size) == survivors.numbers.all(number => listed.has(number))
+  }
+
+  if listed.all_distinct(number => number) and listed.all(number => survivors.numbers.has(number)) {
+    pigeonhole(listed, number => number, survivors.numbers)
+    if survivors.numbers.all(number => listed.has(number)) {
+      pigeonhole(survivors.numbers, number => number, listed)
+    }
+  }
+}
+
 // Rewrites one reference, or finishes a claim or the call.
 pub fn Renumberer.step(edit self, patent: Patent) -> List<Event> {
+  proved require @fits(patent)
+  claim @fits(patent) and @plan == old @plan
+
   position =
     @plan.order.get(@done) else return [:done(Done { claims: @done, faults: @total_faults })]
   current = patent.claims[position]

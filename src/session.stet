@@ -28,8 +28,9 @@ type Call { id: Int, document: Document, job: Job }
 
 spec fn Job.fits(self, patent: Patent) -> Bool {
   match self {
-    :check(_) | :renumber(_) => true
+    :check(_) => true
     :expand(expander) => expander.fits(patent)
+    :renumber(renumberer) => renumberer.fits(patent)
   }
 }
 
