@@ -1,6 +1,6 @@
 // Puts faults into the words and fields that an editor shows.
 import ./chains { is_chain }
-import ./numbering { BadNumbers, is_within, names_only_earlier }
+import ./numbering { BadNumbers, covers, is_within, names_only_earlier }
 import ./patent { Claim, Patent }
 import ./phrases { Mention }
 import ./protocol { Excerpt, Fault, FaultKind }
@@ -92,7 +92,34 @@ pub fn of_lost_reference(patent: Patent, position: Size, reference: Reference) -
   }
 }
 
-pub fn of_numbers(patent: Patent, owner: Claim, reference: Reference, bad: BadNumbers) -> Fault {
+// This is for numbers that have been sorted by what's wrong with them.
+pub fn of_ranges(
+  patent: Patent,
+  position: Size,
+  reference: Reference,
+  deleted: [Range],
+  own: [Range],
+  later: [Range],
+) -> List<Fault> {
+  require position < patent.claims.size
+  proved require every range in deleted + own + later { range.first <= range.last }
+  claim are_about_numbers(result, patent.claims[position].number)
+  claim every number: Int {
+    reports(result, :deleted_claim, number) == covers(deleted, number)
+  }
+
+  claim every number: Int { reports(result, :own_claim, number) == covers(own, number) }
+  claim every number: Int {
+    reports(result, :later_claim, number) == covers(later, number)
+  }
+
+  bad_numbers = deleted.map(range => BadNumbers { problem: :deleted_claim, range })
+    + own.map(range => BadNumbers { problem: :own_claim, range })
+    + later.map(range => BadNumbers { problem: :later_claim, range })
+  bad_numbers.map(bad => of_numbers(patent, patent.claims[position], reference, bad))
+}
+
+fn of_numbers(patent: Patent, owner: Claim, reference: Reference, bad: BadNumbers) -> Fault {
   (kind, message): (FaultKind, Text) = match bad.problem {
     :deleted_claim => (:deleted_claim, "refers to deleted {name_claims(bad.range)}")
     :own_claim => (:own_claim, "refers to itself")

@@ -29,6 +29,10 @@ pub fn Numbering.of(numbers: [Int]) -> Numbering? {
 
 pub spec fn is_within(number: Int, range: Range) -> Bool { range.first <= number <= range.last }
 
+pub spec fn covers(ranges: [Range], number: Int) -> Bool {
+  any range in ranges { is_within(number, range) }
+}
+
 // Returns the positions of the surviving claims whose numbers are in the range.
 pub fn Numbering.positions(self, range: Range) -> Run {
   claim result.start <= @numbers.size and result.end <= @numbers.size

@@ -1,5 +1,5 @@
 // A renumbering: which claims survive it, and what number each one gets.
-import ./numbering { Numbering, is_within, points_at }
+import ./numbering { Numbering, covers, is_within, points_at }
 import ./references { Range, Target }
 
 // `order[n - 1]` is the position of the claim that gets the number n.
@@ -24,14 +24,28 @@ pub fn Plan.of(order: [Size]) -> Plan? {
   Plan { order: copy order }
 }
 
+// Whether a new number is that of a claim which a reference points at, from the claim at `own`.
+pub spec fn Plan.is_target(self, numbers: [Int], own: Int, target: Target, number: Int) -> Bool {
+  1 <= number <= @order.size and points_at(numbers, own, target, @order[number - 1])
+}
+
+// Whether the ranges have just those new numbers, and none of them is empty.
+pub spec fn Plan.are_targets(
+  self,
+  numbers: [Int],
+  own: Int,
+  target: Target,
+  ranges: [Range],
+) -> Bool {
+  (every range in ranges { range.first <= range.last }) and every number: Int {
+    covers(ranges, number) == @is_target(numbers, own, target, number)
+  }
+}
+
 // Returns the new numbers of the claims that a reference points at, from the claim at `own`.
 pub fn Plan.translate(self, numbering: Numbering, own: Size, target: Target) -> List<Range> {
   require own < numbering.numbers.size
-  claim every number: Int {
-    (any range in result { is_within(number, range) })
-      == (1 <= number <= @order.size
-        and points_at(numbering.numbers, own, target, @order[number - 1]))
-  }
+  claim @are_targets(numbering.numbers, own, target, result)
 
   run = numbering.targets(own, target)
   var ranges = List<Range>()
@@ -39,6 +53,38 @@ pub fn Plan.translate(self, numbering: Numbering, own: Size, target: Target) -> 
     if run.start <= position < run.end { add_number(edit ranges, at + 1) }
   }
 
+  ranges
+}
+
+// Returns the positions of the claims whose new numbers are in the ranges, and are over `own`.
+pub fn Plan.positions_after(self, own: Size, ranges: [Range]) -> List<Size> {
+  claim every at: Size {
+    result.has(at)
+      == any index in own..@order.size { @order[index] == at and covers(ranges, index + 1) }
+  }
+
+  var positions = List<Size>()
+  for done, range in ranges {
+    invariant every at: Size {
+      positions.has(at) == any index in own..@order.size {
+        @order[index] == at and covers(ranges[..done], index + 1)
+      }
+    }
+
+    if range.last > own {
+      positions.extend(@order[max(range.first - 1, own)..range.last])
+    }
+  }
+
+  positions
+}
+
+pub fn as_ranges(numbers: [Int]) -> List<Range> {
+  claim every range in result { range.first <= range.last }
+  claim every number: Int { covers(result, number) == numbers.has(number) }
+
+  var ranges = List<Range>()
+  for number in numbers.sorted() { add_number(edit ranges, number) }
   ranges
 }
 

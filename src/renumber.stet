@@ -1,13 +1,13 @@
 // The `renumber` call, which streams the claims as they would read once some are deleted or moved
 // and the rest are numbered from 1. It's a preview, and doesn't change the document.
 import ./chains { rises }
-import ./faults
+import ./faults { are_about_numbers, is_only, reports }
 import ./layout
-import ./numbering { BadNumbers, Numbering }
+import ./numbering { Numbering, covers, is_within, points_at }
 import ./patent { Claim, Patent }
-import ./plan { Plan, add_number }
+import ./plan { Plan, add_number, as_ranges }
 import ./protocol { Done, Event, Fault, Refusal, Renumber, Renumbered }
-import ./references { Range, Reference, deleted_marker }
+import ./references { Range, Reference, Target, deleted_marker }
 import ./source { Span }
 import ./struck { AmendedText }
 
@@ -217,7 +217,43 @@ fn list_numbers(ranges: [Range], dash: Str) -> Text {
   text
 }
 
-// Returns what would be wrong with a reference after the change, in terms of the old numbers.
+// Rules 2 and 4 in a preview: these are exactly the faults of a reference from the claim that's
+// being written. They use the old numbers.
+pub spec fn Renumberer.are_faults(self, found: [Fault], numbers: [Int], target: Target) -> Bool {
+  order = @plan.order
+  position = order.get(@done) else return false
+  own = numbers.get(position) else return false
+  if target is not :numbers(_)
+      and not any at in order { points_at(numbers, position, target, at) } {
+    return is_only(found, own, :deleted_claim)
+  }
+
+  are_about_numbers(found, own) and every number: Int {
+    reports(found, :deleted_claim, number)
+        == (target is :numbers(range)
+          and is_within(number, range)
+          and not is_kept(numbers, order, number))
+      and reports(found, :own_claim, number)
+        == (number == own and points_at(numbers, position, target, position))
+      and reports(found, :later_claim, number) == @is_later(numbers, position, target, number)
+  }
+}
+
+// Whether a reference points at the claim with this old number, and that claim is yet to be
+// written.
+pub spec fn Renumberer.is_later(
+  self,
+  numbers: [Int],
+  own: Int,
+  target: Target,
+  number: Int,
+) -> Bool {
+  any index in @done + 1..@plan.order.size {
+    points_at(numbers, own, target, @plan.order[index]) and numbers[@plan.order[index]] == number
+  }
+}
+
+// Returns what would be wrong with a reference after the change. `targets` has its new numbers.
 fn Renumberer.find_faults(
   self,
   patent: Patent,
@@ -225,27 +261,32 @@ fn Renumberer.find_faults(
   reference: Reference,
   targets: [Range],
 ) -> List<Fault> {
-  var deleted = List<Range>(), own = List<Range>(), later = List<Range>()
+  spec numbers = patent.numbering.numbers
+  proved require @fits(patent) and @plan.order.get(@done) == position
+  proved require @plan.are_targets(numbers, position, reference.target, targets)
+  claim @are_faults(result, numbers, reference.target)
+
+  var deleted = List<Range>(), own = List<Range>()
   if reference.target is :numbers(range) {
     deleted = @survivors.gaps(range)
   } else if targets.is_empty() {
     return [faults.of_lost_reference(patent, position, reference)]
   }
 
-  var later_positions = List<Size>()
-  for range in targets {
-    for number in max(range.first, @done + 1)..=range.last {
-      if number == @done + 1 {
-        add_number(edit own, patent.claims[position].number)
-      } else {
-        later_positions.push(@plan.order[number - 1])
-      }
-    }
+  prove if targets.size > 0 { covers(targets, targets[0].first) }
+  if targets.any(range => range.first <= @done + 1 <= range.last) {
+    add_number(edit own, patent.claims[position].number)
   }
 
-  for number in patent.numbers_at(later_positions.sorted()) { add_number(edit later, number) }
-  bad_numbers = deleted.map(range => BadNumbers { problem: :deleted_claim, range })
-    + own.map(range => BadNumbers { problem: :own_claim, range })
-    + later.map(range => BadNumbers { problem: :later_claim, range })
-  bad_numbers.map(bad => faults.of_numbers(patent, patent.claims[position], reference, bad))
+  later = as_ranges(patent.numbers_at(@plan.positions_after(@done + 1, targets)))
+  prove every number: Int {
+    covers(later, number) == @is_later(numbers, position, reference.target, number)
+  }
+
+  prove every number: Int {
+    covers(own, number)
+      == (number == numbers[position] and points_at(numbers, position, reference.target, position))
+  }
+
+  faults.of_ranges(patent, position, reference, deleted, own, later)
 }
