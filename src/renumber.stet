@@ -7,8 +7,9 @@ import ./numbering { Numbering, covers, is_within, points_at }
 import ./patent { Claim, Patent }
 import ./plan { Plan, add_number, as_ranges }
 import ./protocol { Done, Event, Fault, Refusal, Renumber, Renumbered }
-import ./references { Range, Reference, Target, deleted_marker }
+import ./references { Range, Reference, Target }
 import ./source { Span }
+import ./spelling { spells }
 import ./struck { AmendedText }
 
 // It has finished `done` claims, and has written the next one up to its reference at `item`.
@@ -132,7 +133,7 @@ pub fn Renumberer.step(edit self, patent: Patent) -> List<Event> {
 
   targets = @plan.translate(patent.numbering, position, reference.target)
   @text.add(patent.text.quote_around(Span { start: copied, end: reference.span.start }))
-  @text.add(rewrite(patent, reference, targets, @meaning_if_kept(current.number, reference)))
+  @text.add(@rewrite(patent, position, reference, targets))
   @item += 1
 
   found = @find_faults(patent, position, reference, targets)
@@ -150,8 +151,29 @@ fn with_number(document: AmendedText, current: Claim, number: Int, rest: Str) ->
   layout.trim("{before}{inside}{number}{rest}")
 }
 
-// Returns the new numbers that a reference would point at if its text were left as it is.
+// Whether a reference's words would name this new number, if they were left as they are in the
+// claim that's being written. "The preceding claim" keeps its distance from that claim.
+pub spec fn Renumberer.names_if_kept(
+  self,
+  old_number: Int,
+  reference: Reference,
+  number: Int,
+) -> Bool {
+  match reference.target {
+    :numbers(range) if reference.is_in_words => number - (@done + 1) == range.first - old_number
+    :numbers(range) => is_within(number, range)
+    :any_preceding => 1 <= number <= @done
+    :any_following => @done + 1 < number <= @plan.order.size
+    :marked_deleted => false
+  }
+}
+
 fn Renumberer.meaning_if_kept(self, old_number: Int, reference: Reference) -> Range? {
+  claim every number: Int {
+    (result is some(range) and is_within(number, range))
+      == @names_if_kept(old_number, reference, number)
+  }
+
   new_number = @done + 1
   match reference.target {
     :numbers(range) if reference.is_in_words => {
@@ -165,56 +187,47 @@ fn Renumberer.meaning_if_kept(self, old_number: Int, reference: Reference) -> Ra
   }
 }
 
+// Rule 3: the text of a reference in the preview names just the new numbers of the surviving claims
+// that it pointed at, either by its `original` words or by listing them.
+pub spec fn Renumberer.is_wording(
+  self,
+  text: [u8],
+  original: [u8],
+  numbers: [Int],
+  reference: Reference,
+) -> Bool {
+  position = @plan.order.get(@done) else return false
+  own = numbers.get(position) else return false
+  is_unchanged = text == original and every number: Int {
+    @names_if_kept(own, reference, number)
+      == @plan.is_target(numbers, position, reference.target, number)
+  }
+
+  is_unchanged or any ranges: List<Range> {
+    @plan.are_targets(numbers, position, reference.target, ranges)
+      and spells(text, ranges, reference.is_in_words)
+  }
+}
+
 // An old number is never left behind for a claim that's gone, since another claim may now have it.
-fn rewrite(patent: Patent, reference: Reference, targets: [Range], meaning: Range?) -> Text {
-  if targets is [only] and meaning == only { return patent.text.quote(reference.span) }
+fn Renumberer.rewrite(
+  self,
+  patent: Patent,
+  position: Size,
+  reference: Reference,
+  targets: [Range],
+) -> Text {
+  spec numbers = patent.numbering.numbers
+  proved require position < numbers.size and @plan.order.get(@done) == position
+  proved require @plan.are_targets(numbers, position, reference.target, targets)
+  claim @is_wording(result, patent.text.quote(reference.span), numbers, reference)
 
-  numbers = if targets.is_empty() {
-    // Two closing brackets would strike out everything since a stray "[[".
-    if patent.text.live.get(reference.span.end) == ']' {
-      "{deleted_marker} "
-    } else {
-      deleted_marker
-    }
-  } else {
-    list_numbers(targets, dash_in(reference.span.text_in(patent.text.live)))
+  original = patent.text.quote(reference.span)
+  if targets is [only] and @meaning_if_kept(patent.claims[position].number, reference) == only {
+    return original
   }
 
-  // "The" and "herein" part a reference from words that would otherwise be read as more of it.
-  if not reference.is_in_words {
-    ends_alone = targets.last() is some(range) and range.first == range.last
-    return if reference.is_crowded and ends_alone { "{numbers} herein" } else { numbers }
-  }
-
-  is_several = targets.sum(range => range.last - range.first + 1) > 1
-  opening = if is_several {
-    "any one of claims"
-  } else if reference.is_crowded {
-    "the claim"
-  } else {
-    "claim"
-  }
-
-  if reference.is_crowded { "{opening} {numbers} herein" } else { "{opening} {numbers}" }
-}
-
-fn dash_in(written: Str) -> Str {
-  if written.contains("-") { "-" } else if written.contains("–") { "–" } else { " to " }
-}
-
-// Writes ranges as "1, 3 to 5 or 7".
-fn list_numbers(ranges: [Range], dash: Str) -> Text {
-  var text = ""
-  for at, range in ranges {
-    if at > 0 {
-      text.add(if at == ranges.size - 1 { " or " } else { ", " })
-    }
-
-    text.add_int(range.first)
-    if range.last > range.first { text.add("{dash}{range.last}") }
-  }
-
-  text
+  spelling.write(targets, reference, patent.text.live)
 }
 
 // Rules 2 and 4 in a preview: these are exactly the faults of a reference from the claim that's
