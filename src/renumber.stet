@@ -117,13 +117,41 @@ pub fn Renumberer.step(edit self, patent: Patent) -> List<Event> {
   proved require @fits(patent)
   claim @fits(patent) and @plan == old @plan
 
+  // No claim or reference is skipped, and each claim gets the number that the plan gives it.
+  spec was = old self
+  claim if was.plan.order.get(was.done) is some(at) {
+    owner = patent.claims[at]
+    if owner.references.get(was.item) is some(next) {
+      @done == was.done
+        and @item == was.item + 1
+        and was.has_rewritten(
+          @text,
+          text_before(patent.text, owner, was.item),
+          patent.text.quote(next.span),
+          patent.numbering.numbers,
+          next,
+        )
+        and any found: List<Fault> {
+          result == found.map(fault => Event.fault(fault))
+            and was.are_faults(found, patent.numbering.numbers, next.target)
+            and @total_faults == was.total_faults + found.size
+        }
+    } else {
+      result is [:renumbered(each)]
+        and each.claim == owner.number
+        and each.new_number == was.done + 1
+        and self == Renumberer { ..was, done: @done, item: 0, text: "" }
+        and @done == was.done + 1
+    }
+  } else {
+    self == was and result is [:done(done)] and done.faults == @total_faults
+  }
+
   position =
     @plan.order.get(@done) else return [:done(Done { claims: @done, faults: @total_faults })]
   current = patent.claims[position]
-  copied =
-    current.references.get(@item - 1)?.span.end else (current.digits else current.heading).end
   reference = current.references.get(@item) else {
-    @text.add(patent.text.quote_around(Span { start: copied, end: current.end }))
+    @text.add(text_before(patent.text, current, @item))
     text = with_number(patent.text, current, @done + 1, @text)
     @text.clear()
     @done += 1
@@ -132,13 +160,37 @@ pub fn Renumberer.step(edit self, patent: Patent) -> List<Event> {
   }
 
   targets = @plan.translate(patent.numbering, position, reference.target)
-  @text.add(patent.text.quote_around(Span { start: copied, end: reference.span.start }))
-  @text.add(@rewrite(patent, position, reference, targets))
-  @item += 1
-
+  wording = @rewrite(patent, position, reference, targets)
   found = @find_faults(patent, position, reference, targets)
+  @text.add(text_before(patent.text, current, @item))
+  @text.add(wording)
+  @item += 1
   @total_faults += found.size
   found.map(fault => Event.fault(fault))
+}
+
+// Whether `text` is what it had written, then the words `before` a reference, and then its wording.
+pub spec fn Renumberer.has_rewritten(
+  self,
+  text: [u8],
+  before: [u8],
+  original: [u8],
+  numbers: [Int],
+  reference: Reference,
+) -> Bool {
+  any wording: Text {
+    text == @text + before + wording and @is_wording(wording, original, numbers, reference)
+  }
+}
+
+// Returns what a claim says between its reference at `item`, or its end, and the reference or the
+// claim's number before that.
+fn text_before(document: AmendedText, current: Claim, item: Size) -> Str {
+  from document
+
+  start = current.references.get(item - 1)?.span.end else (current.digits else current.heading).end
+  end = current.references.get(item)?.span.start else current.end
+  document.quote_around(Span { start, end })
 }
 
 // A plain "3." is written afresh. Any other heading stays as it is, and `rest` has the part of it
