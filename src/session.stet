@@ -39,6 +39,8 @@ pub type Session {
   last_version: Int = 0,
   calls: Deque<Call> = Deque(),
 }
+  // Running calls have different ids, so an event or a cancel is never taken for another call's.
+  claim @calls.items().all_distinct(call => call.id)
 
 pub fn Session.new() -> Session { Session {} }
 
@@ -70,6 +72,8 @@ pub fn Session.advance(edit self) -> Text {
 }
 
 fn Call.step(edit self) -> List<Event> {
+  claim @id == old @id and identical(@document, old @document)
+
   patent = @document.patent
   var events = match edit @job {
     :check(checker) => checker.step(patent.value)
@@ -89,6 +93,8 @@ fn id_in_use(id: Int) -> Text {
 }
 
 fn Session.try_request(edit self, id: Int, request: Request) -> Text fails Refusal {
+  proved require not @is_running(id)
+
   match request {
     :open(open) => protocol.line(id, :done(@open(open)))
     :close(close) => {
@@ -107,6 +113,8 @@ fn Session.try_request(edit self, id: Int, request: Request) -> Text fails Refus
 // Returns no lines, since all of a call's events come from its steps.
 fn Session.start(edit self, id: Int, name: Str, new_job: fn(Patent) -> Job fails Refusal) -> Text
     fails Refusal {
+  proved require not @is_running(id)
+
   document = copy (@documents.get(name) else fail unknown_document())
   if @calls.size == max_calls { fail over_limit("{max_calls} calls are running already") }
   job = new_job(document.patent.value)

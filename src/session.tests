@@ -15,10 +15,6 @@ fn Session.finish(edit self) -> Text {
   output
 }
 
-fn faulty_claims(count: Size) -> Text {
-  List.filled_by(count, at => "{at + 1}. A clamp of claim 0.\n").join("")
-}
-
 test "a running call's id can't be used again" {
   var session = Session.new()
   _ = session.open_text("d", "1. A clamp.")
@@ -69,7 +65,36 @@ test "old versions count toward the limit on text until their calls end" {
 }
 
 type ClaimCount = Int where 1 <= it <= 40
-type Action = open(ClaimCount) | close | check | cancel(back: u8) | advance
+type Kind = check | expand | renumber
+type Action = open(ClaimCount) | close | call(Kind) | cancel(back: u8) | advance
+
+// Each kind of call has more to say about a longer document, and none is over in one step.
+fn branching_claims(count: Size) -> Text {
+  "1. A clamp.\n"
+    + List.filled_by(count, at => "{at + 2}. The vise of claims 0 to {at + 1}.\n").join("")
+}
+
+fn Kind.request(self, id: Int) -> Request {
+  match self {
+    :check => :check(Check { id, document: "d" })
+    :expand => :expand(protocol.Expand { id, document: "d", claim: 7 })
+    :renumber => :renumber(protocol.Renumber { id, document: "d", delete: [2] })
+  }
+}
+
+test "a short call ends while all the others go on" {
+  var session = Session.new()
+  _ = session.open_text("d", branching_claims(60))
+  for id in 1..max_calls {
+    expect session.handle(id, :expand(protocol.Expand { id, document: "d", claim: 61 })) == ""
+  }
+
+  _ = session.open_text("d", "1. A pin.\n2. A nut.\n7. A kit.")
+  expect session.handle(99, each(Kind.all).request(99)) == ""
+  var output = ""
+  for _ in 0..10 { output.add(session.advance()) }
+  expect output.count(`"done"`) == 1 and output.contains(`{"event":"done","id":99,`)
+}
 
 test "each call ends once, and sends what it would have sent alone" (actions: List<Action>) {
   var session = Session.new(), output = "", expected = Map<Int, Text>(), canceled = Set<Int>()
@@ -78,21 +103,21 @@ test "each call ends once, and sends what it would have sent alone" (actions: Li
   for id, action in taken {
     output.add(match action {
       :open(count) => {
-        text = faulty_claims(count)
-        session.handle(id, :open(Open { id, document: "d", text: faulty_claims(count) }))
+        text = branching_claims(count)
+        session.handle(id, :open(Open { id, document: "d", text: branching_claims(count) }))
       }
       :close => {
         text = none
         session.handle(id, :close(Close { id, document: "d" }))
       }
-      :check => {
+      :call(kind) => {
         if text is some(current) {
           var alone = Session { last_version: session.last_version - 1 }
           _ = alone.open_text("d", current)
-          expected[id] = alone.start_check(id, "d") + alone.finish()
+          expected[id] = alone.handle(id, kind.request(id)) + alone.finish()
         }
 
-        session.start_check(id, "d")
+        session.handle(id, kind.request(id))
       }
       :cancel(back) => {
         canceled.add(id - back)
