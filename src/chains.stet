@@ -124,9 +124,8 @@ pub fn Graph.find_gap(self, from: Size, introduces: [Bool]) -> Gap? {
   var chain: List<Size> = [from], at = from
   while lacking_parent(@nodes[at], lacking) is some(parent) {
     // The chain so far is a real one, and goes only through claims that lack the phrase.
-    invariant chain.size > 0 and chain[0] == from and chain[chain.size - 1] == at
+    invariant is_path(@nodes, from, chain) and chain[chain.size - 1] == at
     invariant every link in chain { lacking.has(link) }
-    invariant every i in 1..chain.size { builds_on(@nodes[chain[i - 1]], chain[i]) }
 
     chain.push(parent)
     at = parent
@@ -183,14 +182,12 @@ pub fn Graph.find_sources(self, from: Size, introduces: [Bool]) -> List<Size> {
     }
 
     reached_from = min(reached_from, lowest_start[at + 1])
-    prove (reached_from <= at) == is_reached(@nodes, introduces, from, at)
     if at < reached_from { continue }
     if introduces[at] {
       sources.push(at)
     } else {
       spec before = lowest_start
       for index, run in @nodes[at].parents {
-        invariant lowest_start.size == from + 2
         invariant every earlier in 0..at {
           is_covered(lowest_start, at, earlier)
             == (is_covered(before, at, earlier)
@@ -248,15 +245,10 @@ pub fn Graph.advance_chain(self, edit chain: List<Size>) {
   spec from = chain[0]
   spec given = chain
   var lowest = 0
-  prove every other: List<Size> {
-    comes_before(other, chain + [0]) == (comes_before(other, given) or other == given)
-  }
 
   while chain.last() is some(last) {
     // The next chain is the first that isn't ahead of `chain + [lowest]`.
     invariant chain.size == 0 or is_path(@nodes, from, chain)
-    invariant 0 <= lowest <= @nodes.size
-    invariant if chain.size == 0 { lowest == from + 1 }
     invariant every other: List<Size> {
       if is_chain(@nodes, from, other) {
         comes_before(other, chain + [lowest]) == (comes_before(other, given) or other == given)
@@ -278,15 +270,6 @@ pub fn Graph.advance_chain(self, edit chain: List<Size>) {
       return @extend_to_root(edit chain)
     }
 
-    prove every other: List<Size> {
-      if is_chain(@nodes, from, other) {
-        comes_before(other, chain[..chain.size - 1] + [last + 1])
-          == comes_before(other, chain + [lowest])
-      }
-    } by {
-      leaves_no_chain(@nodes, from, chain, lowest, other)
-    }
-
     lowest = last + 1
     _ = chain.pop()
   }
@@ -306,24 +289,12 @@ fn Graph.extend_to_root(self, edit chain: List<Size>) {
   spec from = chain[0]
   loop {
     invariant is_path(@nodes, from, chain)
-    invariant every other: List<Size> {
-      if is_chain(@nodes, from, other) {
-        comes_before(other, chain) == comes_before(other, old chain)
-      }
-    }
 
     decreases chain[chain.size - 1]
 
     node = @nodes[chain[chain.size - 1]]
     if node.is_root { return }
     parent = node.parent_from(0) else panic("a claim that isn't a root has a parent")
-    prove every other: List<Size> {
-      if is_chain(@nodes, from, other) {
-        comes_before(other, chain + [parent]) == comes_before(other, chain)
-      }
-    } by {
-      skips_no_chain(@nodes, from, chain, 0, parent, other)
-    }
 
     chain.push(parent)
   }

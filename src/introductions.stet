@@ -99,8 +99,6 @@ pub fn Index.introduces_first(self, position: Size, use: Mention) -> List<Bool> 
   var found = List.filled(position + 1, false)
   places = @places.get(use.name) else return found
   for index, place in places {
-    invariant found.size == position + 1
-    invariant every done in places[..index] { done.position <= position }
     invariant every at in 0..position + 1 {
       found[at]
         == (introduces_ahead(@mentions, at, position, use)

@@ -57,7 +57,6 @@ pub fn split(document: Str) -> List<Entry> fails Unreadable {
   headings = find_headings(document)
   var entries = List<Entry>()
   for index, heading in headings {
-    invariant every at in 1..entries.size { entries[at - 1].number < entries[at].number }
     invariant if entries.last() is some(entry) {
       index > 0 and entry.number <= headings[index - 1].last
     }

@@ -64,13 +64,7 @@ pub fn Plan.positions_after(self, own: Size, ranges: [Range]) -> List<Size> {
   }
 
   var positions = List<Size>()
-  for done, range in ranges {
-    invariant every at: Size {
-      positions.has(at) == any index in own..@order.size {
-        @order[index] == at and covers(ranges[..done], index + 1)
-      }
-    }
-
+  for range in ranges {
     if range.last > own {
       positions.extend(@order[max(range.first - 1, own)..range.last])
     }

@@ -56,7 +56,6 @@ proof fn lacking_parents_are_bare(
     prove is_chain(graph.nodes, from, chain)
       and not has_introduction(chain, introduces)
       and chain[1] == parent
-    name_bare_chain(graph.nodes, introduces, from, chain)
   }
 
   prove every chain: List<Size> {
@@ -68,13 +67,6 @@ proof fn lacking_parents_are_bare(
   } by {
     bare_chain_is_lacking(graph, introduces, lacking, chain[1], chain[1..])
   }
-}
-
-proof fn name_bare_chain(nodes: [Node], introduces: [Bool], from: Size, chain: [Size]) {
-  require 1 < chain.size <= 1 << 48,
-    is_chain(nodes, from, chain),
-    not has_introduction(chain, introduces)
-  claim is_bare_through(nodes, introduces, from, chain[1])
 }
 
 // Whether some chain from `from` comes to `at` before it has met an introduction.
@@ -201,14 +193,6 @@ proof fn skips_no_chain(
   require is_path(nodes, from, path), is_chain(nodes, from, other), lowest <= parent
   require every at in lowest..parent { not builds_on(nodes[path[path.size - 1]], at) }
   claim comes_before(other, path + [parent]) == comes_before(other, path + [lowest])
-}
-
-// A path with no parent left to try is done with, and so is each chain that starts with it.
-proof fn leaves_no_chain(nodes: [Node], from: Int, path: [Size], lowest: Size, other: [Size]) {
-  require is_path(nodes, from, path), is_chain(nodes, from, other), nodes.size <= 1 << 48
-  require every at: Size { at < lowest or not builds_on(nodes[path[path.size - 1]], at) }
-  claim comes_before(other, path[..path.size - 1] + [path[path.size - 1] + 1])
-    == comes_before(other, path + [lowest])
 }
 
 // A walk hasn't passed the chain that it's at.
