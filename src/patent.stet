@@ -71,11 +71,23 @@ pub fn Patent.parse(take sent: Text) -> Patent fails Unreadable {
       end: entry.end,
       preamble: opening,
       references: found,
-      uses: mentions.into_filtered(mention => mention.role == :use),
+      uses: only_uses(mentions),
     })
   }
 
   Patent { text, claims, numbering, graph, index }
+}
+
+// Filtering in place would leave the document holding room for every introduction.
+fn only_uses(take mentions: List<Mention>) -> List<Mention> {
+  claim result == (old mentions).filter(mention => mention.role == :use)
+
+  var uses = List<Mention>()
+  for mention in take mentions {
+    if mention.role == :use { uses.push(mention) }
+  }
+
+  uses
 }
 
 // "The next claim" is a reference, and not a phrase that needs an introduction.
