@@ -3,6 +3,7 @@
 ## Open questions
 - **Should "(Previously canceled)" delete its claim?** Its first word makes it a status, so here the claim survives, and a reference to it isn't reported.
 - **Does a canceled claim's text have a sentence to leave unfinished?** Here "Claim 3:" begins a claim after "Claim 2 (canceled) without prejudice", since it would otherwise vanish with no fault. The exact rule is below.
+- **Can struck text end with a square bracket?** It runs to the next "]]", so "[[[New]]] (Canceled)" leaves a bracket behind, and that claim isn't read as canceled. Rules 7 and 8 suggest that all six brackets should go.
 
 ## Rules that must always hold
 1. A phrase counts as introduced only if every alternative chain introduces it first.
@@ -26,7 +27,7 @@ Claims and references:
 - A status also counts at the start of the line after its heading, if the heading has none and would begin a claim without it.
 - Struck text before a claim's number, as in "[[2]] 3. The", belongs to that claim.
 - Striking several whole claims takes a pair of brackets for each, and a claim's struck steps can't be numbered "1." at the start of a line.
-- In "[[[", the extra bracket is live, as in "[[[New]]Canceled]", unless the struck text closes it, as in "[[[New] ]]". Struck text ends at the first "]]", so it can't end with a bracket of its own.
+- In "[[[", the extra bracket is live, as in "[[[New]]Canceled]", unless the struck text closes it, as in "[[[New] ]]".
 - Text between a line that cancels claims and the next claim is ignored. A canceled range that falls, such as "3-2 (Canceled)", is refused.
 - A number that's skipped counts as a deleted claim. A withdrawn claim survives.
 - A reference to any higher number is reported as later, whether or not that claim exists.
@@ -35,7 +36,7 @@ Claims and references:
 - "Any preceding claim" skips canceled claims, and is a fault only if none survives. A range such as "claims 1 to 4" reports each canceled claim inside it.
 - "Claims 5 to 2" means 2 to 5. A claim's number can't be over 999,999,999.
 - The "the" in "the claim 1" or "the above claims 1 to 3" is part of the reference.
-- A number after a reference isn't a claim if it's a measure ("claim 1 to 100 degrees") or a count ("claim 1 and 2 bolts"). In "claim 1 or 2 to 100 degrees", the 2 is a claim.
+- A number after a reference isn't a claim if it's a measure ("claim 1 to 100 degrees") or a count ("claim 1 and 2 bolts", but not "2 claims"). In "claim 1 or 2 to 100 degrees", the 2 is a claim.
 
 Phrases:
 - Phrases match by their words, apart from case, hyphens and quantities such as "two" or "at least one". A singular doesn't introduce its plural, but "at least one" and "one or more" introduce both.

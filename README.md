@@ -88,26 +88,43 @@ These are all the set expressions. Each counts straight after "the", "said" or "
 Where a phrase ends is a guess from word lists and endings, so unusual wording can cause a false fault or hide a real one. "The first through bolt", for instance, is read as "the first", and so is traced to "a first through hole". A trace's `phrase` shows what was read. NOTES.md has the details.
 
 ## What's proved and what's tested
-The proofs begin once the text has been read. Finding its claims, references and phrases is only tested.
+The proofs begin once the text has been read. Finding its claims, their references and their phrases, and giving each phrase its name, is only tested. So "refers to", "introduces" and "uses" below mean as it was read. The proofs cover calls that return, and don't rule out a panic. They end at the events, and turning those into JSON and sending them is only tested.
 
-Proved:
-- A document that's been read has at least one claim (src/patent.stet). That doesn't mean that all of its claims were found.
-- Given which claims introduce a phrase, it passes only if every chain has one of them. Otherwise the chain that's named is a real one and has none (src/chains.stet). Working out which claims introduce it ahead of the use is only tested.
-- A claim's parents are exactly the earlier, surviving claims that it refers to, and a chain can begin at it exactly if it has no references or a faulty one (src/chains.stet).
-- In a check, the faults found in a reference's numbers are exactly those that are later, deleted or the claim's own (src/numbering.stet). References with no number, such as "any following claim", are only tested.
-- In a renumbering, no claim gets two numbers, and a reference's new numbers are exactly those of the surviving claims that it pointed at (src/plan.stet). Writing them into the text is only tested, by reading the preview again.
+Proved of a document (src/patent.stet):
+- It has at least one claim. That doesn't mean that all of its claims were found.
+- A claim's parents are exactly the earlier, surviving claims that it refers to, and a chain can begin at it exactly if it has no references or a faulty one.
+
+Proved of `check` (src/check.stet and src/faults.stet):
+- It answers each reference and each used phrase of the claims that were asked for, once, and its counts of faults are right.
+- A phrase passes exactly if every chain introduces it first: anywhere in an earlier claim, or in its own claim in words that end before it begins.
+- A phrase's fault names a real chain that lacks it, and its `parents` are exactly the alternatives that have such a chain.
+- A trace's sources are exactly the claims that are the nearest in some chain to introduce the phrase.
+- The numbers that are reported in a reference are exactly those that are later, deleted or the claim's own. "Any following claim" and "[deleted]" are always reported, and "any preceding claim" only in the first claim.
+
+Proved of `expand` (src/expand.stet):
+- It sends only the claim's real chains, and none twice. It stops early only at its `limit`, and `has_more` is false exactly if it has sent them all.
+
+Proved of `renumber` (src/renumber.stet and src/spelling.stet):
+- A request fits its document exactly if the claims to delete exist and any `order` lists each of the others once. Each kept claim then gets one `new_number`, in that order or else its old one.
+- Each reference keeps its words only if they'd name exactly the new numbers of the surviving claims that it pointed at. Otherwise it's written as a list of just those numbers, or as "[deleted]" if there are none. Copying the text around it, and writing the new number into the heading, is only tested. So is that the reference is read back that way among the words beside it.
+- The numbers that are reported in a reference are exactly those that would then be later, deleted or the claim's own. A reference with no numbers is also reported if it has no claim left.
+
+Proved of a connection (src/session.stet):
+- Its running calls have different ids, and a step of a call never changes which version of the document it has.
 
 Only tested:
-- The events of `check`, the chains of `expand` and the faults of `renumber`, against a plain model that lists every chain of generated claims (src/model.tests).
+- The events of `check`, the chains of `expand` and the faults of `renumber`, from the text on, against a plain model that lists every chain of generated claims (src/model.tests). These have lists, ranges, references in words, plurals, quantities and names of several words.
+- Each event's messages and offsets, and a chain's `is_broken`.
+- That a preview, when it's read again, refers to the same claims. That's tried on the model's claims, and on references followed by awkward words or jumbled together, but only on one line (src/renumber.tests).
 - That struck text changes no answer, by adding it anywhere in generated claims (src/struck.tests).
 - That a document has the same faults, chains and new numbers under any of the headings, and that `renumber` keeps them, on generated claims and headings (src/patent.tests).
 - That each line of the form above cancels its claims, on generated lines (src/layout.tests).
 - That every "the" or "said" is answered, and that "a" introduces the same words, on generated wording (src/check.tests).
-- The wording of an expanded claim, by examples.
-- That calls which overlap end once and send what they would have sent alone, on generated sequences of requests. The real server is run on a simulated network, and test/run.stet gives the built one the largest documents.
+- The wording of an expanded claim, by examples, and that it loses no phrase of the model's.
+- That calls of every kind which overlap end once and send what they would have sent alone, on generated sequences of requests, and that a short call ends among endless ones. The real server is run on a simulated network, and test/run.stet gives the built one the largest documents.
 
 ## The code
 - **Reading:** `struck` takes out struck text, `layout` splits the claims, `tokens` and `references` find references, and `english`, `words`, `phrases` and `preamble` find phrases. `patent` holds the result.
-- **Rules:** `numbering`, `chains` and `plan`.
-- **Calls:** `check`, `expand` and `renumber` each work in short steps, and `faults` words what they find.
+- **Rules:** `numbering`, `chains`, `introductions` and `plan`. src/proofs has the lemmas for `chains`.
+- **Calls:** `check`, `expand` and `renumber` each work in short steps, `faults` words what they find, and `spelling` writes a renumbered reference.
 - **Serving:** `session` gives the calls turns, `protocol` has the messages, and `talk` has the socket.
