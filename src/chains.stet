@@ -258,6 +258,7 @@ pub fn Graph.advance_chain(self, edit chain: List<Size>) {
     decreases chain.size
 
     if @nodes[last].parent_from(lowest) is some(parent) {
+      // No chain is skipped, since there's no parent between `lowest` and this one.
       prove every other: List<Size> {
         if is_chain(@nodes, from, other) {
           comes_before(other, chain + [parent]) == comes_before(other, chain + [lowest])
