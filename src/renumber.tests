@@ -81,7 +81,9 @@ test "a request that doesn't fit the document is refused" {
 // Returns each number that a claim refers to.
 fn cited_at(patent: Patent, position: Size) -> List<Int> {
   patent.claims[position].references.flat_map(reference => match reference.target {
-    :numbers(range) => List.filled_by(range.last - range.first + 1, at => range.first + at)
+    // Damaged input can have a range of millions, and these documents have only a few claims.
+    :numbers(range) =>
+      List.filled_by(min(range.last - range.first + 1, 1000), at => range.first + at)
     :any_preceding => copy patent.numbering.numbers[..position]
     :any_following => copy patent.numbering.numbers[position + 1..]
     :marked_deleted => []
