@@ -174,3 +174,12 @@ test "a shutdown cuts off a call that would never end" with scenarios {
     expect checkpoint().at - since.at <= 4000
   })
 }
+
+test "a text that can't be decoded closes the document that it was to replace" with scenarios {
+  with_server(() => {
+    _ = send("a", open_line(1, "1. A clamp."))
+    half_a_character = `{"id":2,"call":"open","document":"d","text":"1. The \ud83d."}`
+    expect send("a", half_a_character)[0].contains(`"code":"bad_request"`)
+    expect send("a", `{"id":3,"call":"check","document":"d"}`)[0].contains("unknown_document")
+  })
+}
