@@ -183,3 +183,48 @@ test "a text that can't be decoded closes the document that it was to replace" w
     expect send("a", `{"id":3,"call":"check","document":"d"}`)[0].contains("unknown_document")
   })
 }
+
+type Opening =
+  | accepted
+  | unreadable
+  | half_character
+  | null_text
+  | no_text
+  | extra_field
+  | id_in_use
+
+// The only claim has this number, which shows what text an answer is for.
+fn Opening.lines(self, name: Str, number: Int) -> Text {
+  text = "\"text\":\"{number}. A clamp.\""
+  fields = match self {
+    :accepted | :id_in_use => ",{text}"
+    :unreadable => `,"text":"A clamp."`
+    :half_character => `,"text":"\ud83d"`
+    :null_text => `,"text":null`
+    :no_text => ""
+    :extra_field => ",{text},\"language\":\"en\""
+  }
+
+  running = if self == :id_in_use { `{"id":1,"call":"check","document":"long"}` + "\n" } else { "" }
+  "{running}\{\"id\":1,\"call\":\"open\",\"document\":\"{name}\"{fields}}"
+}
+
+test "a check answers for the last text that was sent under its name, or for none" (
+  openings: List<(Opening, Bool)>,
+) with scenarios {
+  with_server(() => {
+    long = List.filled_by(40, at => "{at + 1}. A clamp.\n").join("")
+    _ = send("a", open_line(1, long).replace(`"d"`, `"long"`))
+    var latest = Map<Text, Int?>()
+    for number, (opening, is_first) in openings.first_items(6) {
+      sent_to = if is_first { "d" } else { "e" }
+      _ = send("a", opening.lines(sent_to, number))
+      latest[sent_to] = if opening == :accepted { number } else { none }
+
+      for name, wanted in latest {
+        answer = send("a", "\{\"id\":2,\"call\":\"check\",\"document\":\"{name}\"}")[0]
+        expect json.parse(answer).at("claim").as_int() == wanted
+      }
+    }
+  })
+}
