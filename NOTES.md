@@ -50,7 +50,7 @@ Phrases:
 - Brackets and quotation marks at the start of a name don't count, apart from a prefix as in "(meth)acrylate".
 
 Calls:
-- If `open` refuses a text, the document of that name is closed, so that nothing answers for stale text.
+- If an `open` is refused for any reason, even as a `bad_request`, the document of that name is closed, so that nothing answers for stale text.
 - `expand` drops a preamble such as "The clamp of claim 1," and joins the rest with a semicolon. A claim for something else, such as "A kit with the clamp of claim 1", is kept whole on a new line. Struck text goes with a dropped preamble only if it comes before the end of the last reference.
 - `renumber` numbers the claims from 1, and leaves out canceled ones. A reference with no surviving claim becomes "[deleted]", which later checks report. A range that loses only some claims shrinks, and the preview reports the loss.
 - `renumber` drops the whitespace around each claim, and puts one space after a plain "3." that has no status on its line.

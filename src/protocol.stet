@@ -98,10 +98,19 @@ pub fn error_line(id: Int?, code: ErrorCode, message: Str) -> Text {
 }
 
 // A line is `foreign` if it has no id to answer, so that the peer may not be an editor at all.
-pub type Incoming = request(id: Int, request: Request) | invalid(id: Int, why: Text) | foreign
+// An `invalid` one has the name of the document that it was to open, if that much can be read.
+pub type Incoming =
+  | request(id: Int, request: Request)
+  | invalid(id: Int, why: Text, opened: Text?)
+  | foreign
 
 pub fn read_request(bytes: [u8]) -> Incoming {
   message = json.parse(bytes) catch _ { return :foreign }
   id = message.at("id").as_int() else return :foreign
-  :request(id, message.root().decode_strict<Request>() catch e { return :invalid(id, "{e}") })
+  request = message.root().decode_strict<Request>() catch e {
+    is_open = message.at("call").as_text() == "open"
+    return :invalid(id, "{e}", if is_open { message.at("document").as_text() } else { none })
+  }
+
+  :request(id, request)
 }

@@ -48,14 +48,20 @@ pub fn Session.is_busy(self) -> Bool { not @calls.is_empty() }
 
 // Answers a request or starts a call for it, and returns the lines to send at once.
 pub fn Session.handle(edit self, id: Int, request: Request) -> Text {
+  if request is :open(open) { @forget(open.document) }
   if @is_running(id) { return id_in_use(id) }
   @try_request(id, request) catch refusal { protocol.line(id, :error(refusal)) }
 }
 
 // Answers a request that couldn't be read.
-pub fn Session.refuse(self, id: Int, why: Str) -> Text {
+pub fn Session.refuse(edit self, id: Int, why: Str, opened: Text? = none) -> Text {
+  if opened is some(name) { @forget(name) }
   if @is_running(id) { id_in_use(id) } else { protocol.error_line(id, :bad_request, why) }
 }
+
+// Every `open` begins with this, so that if it's refused, later calls don't answer for the old
+// text.
+fn Session.forget(edit self, name: Str) { @documents.swap_remove(name) }
 
 // Runs a batch of the calls' steps, and returns the lines that they made.
 pub fn Session.advance(edit self) -> Text {
@@ -130,9 +136,6 @@ fn Session.cancel(edit self, target: Int) -> Text {
 }
 
 fn Session.open(edit self, request: Open) -> Done fails Refusal {
-  // If the new text is refused, later calls mustn't answer for the old text in its place.
-  @documents.swap_remove(request.document)
-
   if request.text.size > max_document_size {
     fail over_limit("a document can't be over {max_document_size} bytes")
   }

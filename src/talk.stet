@@ -41,7 +41,7 @@ pub fn handle_connection(edit connection: Connection) fails EndReason {
       send(edit connection, match protocol.read_request(bytes) {
         :request(_, :open(open)) if not has_memory_for(open.text) => fail EndReason.full
         :request(id, request) => session.handle(id, request)
-        :invalid(id, why) => session.refuse(id, why)
+        :invalid(id, why, opened) => session.refuse(id, why, opened)
         :foreign =>
           return send(edit connection, closing("a request is a JSON object with an integer id"))
       })
