@@ -430,3 +430,13 @@ test "at least doesn't make a phrase the subject of a verb" {
     "2. The clamp of claim 1, wherein the coil springs are steel and the pin is brass.",
   ]) == []
 }
+
+test "claims are found on lines that end as a word processor ends them" {
+  expect count_and_faults(["1. A clamp.\r2. A vise with a pin.\r3. A kit with the pin."])
+    == (3, [`3: "pin" isn't introduced earlier in this claim`])
+}
+
+test "an invisible mark doesn't hide a heading" {
+  expect count_and_faults(["1. A clamp with a pin.", "\u{200b}2. A kit with the pin."])
+    == (2, [`2: "pin" isn't introduced earlier in this claim`])
+}
