@@ -1,5 +1,6 @@
 // A claim means the same under any heading, so these compare a document whose headings are drawn
 // with the same claims headed "1.".
+import arrays
 import ./model { Draft, model_of }
 import ./protocol { Event }
 import ./struck { answers }
@@ -104,4 +105,41 @@ test "a claim's heading changes no answer, and is kept in a renumbering" (
 
   expect answers(headed, delete).map(event => comparable(event))
     == expected.map(event => comparable(event))
+}
+
+const line_breaks: List<Text> = ["\r", "\r\n", "\r\r\n", "\u{b}", "\u{85}", "\u{2028}", "\u{2029}"]
+const invisible_marks: List<Text> = ["", "\u{200b}", "\u{200e}", "\u{2060}", "\u{feff}", "\u{202c}"]
+
+// Leaves out a text's spacing and invisible marks as well.
+fn visible(event: Event) -> Event {
+  match comparable(event) {
+    :chain(chain) => :chain(protocol.Chain { ..chain, text: printed(chain.text) })
+    :renumbered(each) => :renumbered(protocol.Renumbered { ..each, text: printed(each.text) })
+    other => other
+  }
+}
+
+fn printed(text: Str) -> Text { text.bytes.filter(byte => 32 < byte < 127).utf8_lossy() }
+
+test "how lines end, and invisible marks at their ends, change no answer" (
+  first: Style,
+  others: List<(Draft, Style)>,
+  line_break: Pick,
+  marks: [Pick; 2],
+) {
+  styles = [first] + others.map(other => other.1)
+  var plain = ""
+  for at, draft in model_of(others.map(other => other.0)).drafts {
+    if draft.status == :left_out { continue }
+    heading = styles[at].heading(at + 1, draft.status == :canceled).replace("\r", "")
+    ending = styles[at].wrapped.map(number => ", as in\nclaim {number}") else ""
+    plain.add("{heading}{draft.sentence()}{ending}.\n")
+  }
+
+  // Neither pair of brackets is closed within its claim.
+  plain.add("10. A jig [[of tin.\nClaims 11-12 (canceled)\n13.\nA vise [[of tin.\n14. A kit.]]")
+  [before, after] = arrays.map(marks, pick => invisible_marks[pick % invisible_marks.size][..])
+  sent = plain.replace("\n", "{before}{line_breaks[line_break % line_breaks.size]}{after}")
+  expect answers(sent, []).map(event => visible(event))
+    == answers(plain, []).map(event => visible(event))
 }
