@@ -21,6 +21,7 @@
 ## Other rules
 Claims and references:
 - Text before the first claim is ignored. A document in which no claim survives, or whose numbers don't rise, is refused, so a claim's own steps can't be numbered "1." at the start of a line.
+- A line ends at LF, CR, CR LF, a vertical tab, or one of Unicode's line and paragraph separators. Invisible marks at its ends, such as a zero-width space, count as whitespace.
 - A number alone on a line ("1.") ends the unfinished sentence above it, if there's one, and doesn't begin a claim.
 - A line leaves a sentence unfinished unless it's blank, has just a heading, or ends with a period (which may be inside quotation marks) or a closing bracket. Text before the first claim is no claim's sentence.
 - In a canceled claim's text, "Claim 3." after an unfinished line still begins a claim, unless its number doesn't rise or that line ends with "of", "to", "in", "per", "or" or "and".

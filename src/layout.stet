@@ -74,7 +74,7 @@ pub fn split(document: Str) -> List<Entry> fails Unreadable {
     }
 
     if heading.form == :canceled_line { continue }
-    end = if headings.get(index + 1) is some(next) { next.span.start - 1 } else { document.size }
+    end = headings.get(index + 1).map(next => line_end_above(document, next)) else document.size
     body = find_body(document, trimmed(document, Span { start: heading.span.end, end }))
     if body.is_canceled { continue }
     if heading.first != heading.last {
@@ -102,11 +102,16 @@ pub fn split(document: Str) -> List<Entry> fails Unreadable {
   entries
 }
 
+fn line_end_above(document: Str, heading: Heading) -> Size {
+  document.first_bytes(heading.span.start - 1).size
+}
+
 fn find_headings(document: Str) -> List<Heading> fails Unreadable {
-  var headings = List<Heading>(), start = 0, awaits_text = false
+  var headings = List<Heading>(), awaits_text = false
   var above = Body { span: Span { start: 0, end: 0 }, is_canceled: false }  // Just its last line.
-  for line in document.split('\n') {
-    var rest = Span { start, end: start + line.size }
+  for span in source.lines(document) {
+    (line, start) = (span.text_in(document), span.start)
+    var rest = copy span
     found = read_canceled_line(line, start)
       else read_full_heading(line, start)
       else read_plain_heading(line, start)
@@ -123,8 +128,6 @@ fn find_headings(document: Str) -> List<Heading> fails Unreadable {
       above = find_body(document, above.span)
       awaits_text = false
     }
-
-    start += line.size + 1
   }
 
   headings
@@ -183,7 +186,7 @@ fn read_plain_heading(line: Str, line_start: Size) -> Heading? fails Unreadable 
   (first, last) = if label.contains("–") { label.cut_text("–") } else { label.cut('-') }
   if not is_digits(first) or not is_digits(last else first) { return none }
   heading = Heading {
-    form: if unicode.trim(rest) == "" { :lone_number } else { :plain },
+    form: if trim(rest) == "" { :lone_number } else { :plain },
     first: claim_number(first),
     last: claim_number(last else first),
     span: Span { start: line_start, end: line_start + line.size - rest.size },
@@ -195,7 +198,7 @@ fn read_plain_heading(line: Str, line_start: Size) -> Heading? fails Unreadable 
 // Reads a line that has just a label and a mark, such as "Claims 2.-3.: (Canceled by amendment)."
 fn read_canceled_line(line: Str, line_start: Size) -> Heading? fails Unreadable {
   open = try line.find_in(ascii_set("(["))
-  ending = unicode.trim(unicode.trim(line[open..]).trim_suffix("."))
+  ending = trim(trim(line[open..]).trim_suffix("."))
   if read_mark(ending) != Mark { size: ending.size, is_canceled: true } { return none }
 
   label = tokens.split(line, Span { start: 0, end: open })
@@ -284,9 +287,11 @@ fn trimmed(document: Str, span: Span) -> Span {
   Span { start, end: start + trim(text).size }
 }
 
-pub fn trim(text: Str) -> Str { unicode.trim(text[leading_space(text)..]) }
-
-// Counts the bytes of leading whitespace, and of the byte order mark that some files begin with.
-fn leading_space(text: Str) -> Size {
-  unicode.split_prefix_where(text, c => c.is_space() or c == '\u{feff}').0.size
+pub fn trim(text: Str) -> Str {
+  unicode.split_suffix_where(text[leading_space(text)..], is_blank).0
 }
+
+fn leading_space(text: Str) -> Size { unicode.split_prefix_where(text, is_blank).0.size }
+
+// Pasted text can have marks that don't show, such as a byte order mark or a zero-width space.
+fn is_blank(c: Char) -> Bool { c.is_space() or unicode.is_default_ignorable(c) }

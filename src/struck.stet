@@ -12,11 +12,7 @@ pub type AmendedText { pub readonly live: Text, sent: Text, cuts: List<Cut> }
 // Struck text has to end within its claim, but it can also hide that a line begins one. So the
 // claims are first found with just the struck text that's on one line taken out.
 pub fn AmendedText.new(take sent: Text) -> AmendedText fails Unreadable {
-  var line_ends = List<Size>()
-  for at, byte in sent.bytes {
-    if byte == '\n' { line_ends.push(at) }
-  }
-
+  line_ends = source.lines(sent).map(line => line.end)
   by_line = cut_between(sent, line_ends)
   claim_starts = layout.claim_starts(by_line.live).map(at => by_line.offset_before(at))
   cut_between(take by_line.sent, claim_starts)
