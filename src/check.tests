@@ -440,3 +440,13 @@ test "an invisible mark doesn't hide a heading" {
   expect count_and_faults(["1. A clamp with a pin.", "\u{200b}2. A kit with the pin."])
     == (2, [`2: "pin" isn't introduced earlier in this claim`])
 }
+
+test "a page footer doesn't bring a canceled claim back" {
+  expect count_and_faults([
+    "1. A clamp.",
+    "2. Canceled.",
+    "",
+    "Page 2 of 4",
+    "3. A kit of claim 2.",
+  ]) == (2, ["3: refers to deleted claim 2"])
+}
