@@ -159,3 +159,25 @@ test "numbers have to rise from any heading to any other" {
   second = each("2.", "2 (New)", "Claim 1:", "Claim 2 (canceled):")
   expect split("{first}\n{second} A vise.\n3. A jig.") fails Unreadable { .. }
 }
+
+const canceled_claims: List<Text> = [
+  "2. Canceled.",
+  "2. deleted",
+  "2.\nCancelled.",
+  "2-3. Canceled.",
+  "Claim 2: Canceled",
+  "2. (Canceled) A vise.",
+  "2 [deleted]: A vise",
+  "Claims 2-3 (Canceled)",
+]
+
+const stray_lines: List<Text> = ["", "Page 2 of 4", "New claims:", "- 7 -", "(New)", "A vise."]
+
+test "a claim that's canceled in any way stays so, whatever lines follow it" (
+  way: u8,
+  picks: List<u8>,
+) {
+  below = picks.map(pick => "\n{stray_lines[pick % stray_lines.size]}").join("")
+  canceled = canceled_claims[way % canceled_claims.size]
+  expect bodies("1. A clamp.\n{canceled}{below}\n4. A jig.") == ["1: A clamp.", "4: A jig."]
+}
