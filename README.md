@@ -73,7 +73,7 @@ A line marks claims as deleted, and belongs to no claim's text, if it has just t
 - optionally a colon;
 - a mark in round or square brackets whose first word is "canceled", "cancelled" or "deleted", and optionally a period.
 
-So `2.-3. (Canceled)` and `Claim 2: [deleted without prejudice].` both do. Their numbers have to rise like any others. `3. Canceled.` and `3. (Canceled) A vise.` are deleted too.
+So `2.-3. (Canceled)` and `Claim 2: [deleted without prejudice].` both do. Their numbers have to rise like any others. `3. Canceled.` and `3. (Canceled) A vise.` are deleted too, whatever lines follow them.
 
 Within a claim, everything from `[[` to the next `]]` is struck, and is read as if it weren't there, even inside a word. A `[[` that isn't closed within its claim is ordinary text, so struck text never runs over a line that begins a claim, with any of these headings. Offsets count the document as it was sent. `renumber` and `expand` keep struck text as written, except inside a reference that's rewritten or a preamble that's dropped.
 

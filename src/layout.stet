@@ -248,7 +248,8 @@ fn read_mark(text: Str) -> Mark? {
 // `whole` is the text after a heading, without the whitespace around it.
 fn find_body(document: Str, whole: Span) -> Body {
   text = whole.text_in(document)
-  if canceled_words.any(word => text.trim_suffix(".").equals_no_case_ascii(word)) {
+  first_line = trim(source.lines(text)[0].text_in(text))
+  if canceled_words.any(word => first_line.trim_suffix(".").equals_no_case_ascii(word)) {
     return Body { span: Span { start: whole.end, end: whole.end }, is_canceled: true }
   }
 
