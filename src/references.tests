@@ -67,3 +67,30 @@ test "a count of parts after a reference isn't a claim" {
     == ["1 = 1..1"]
   expect found_in(each("claim 1 or 2 supports", "claims 1 and 2 supports")).size == 2
 }
+
+test "each number in a list can have its own label" {
+  list = each("claim No. 1 or No. 9", "claim #1 or #9", "claim (1) or (9)", "claim(s) nos 1 or 9")
+  expect found_in("The clamp of {list}, wherein") == ["1 = 1..1", "9 = 9..9"]
+}
+
+test "a range is read to its end, however it's worded" {
+  range = each(
+    "claims 1 up to 4",
+    "claims 1 up to and including 4",
+    "claims 1--4",
+    "claims (1) to (4)",
+    "claims 1 to claims 4",
+    "the claims from 1 to 4",
+  )
+  expect found_in("any of {range}, wherein") is [only] and only.ends_with(" = 1..4")
+}
+
+test "a number that only looks like more of a list isn't a claim" {
+  text = each(
+    "(1) the clamp of claim 1 and (2) a box",
+    "a clamp (see claim 1) and (2) a box",
+    "the case of claim 1 and No. 2 pencil",
+    "the method of claim 1, for claims from 2 insurers",
+  )
+  expect found_in(text) == ["1 = 1..1"]
+}
