@@ -142,13 +142,38 @@ pub fn Draft.phrases(self) -> List<Phrase> {
   phrases
 }
 
-const list_openings: List<Text> = [
-  "claim ", "claims ", "any one of claims ", "Claim No. ", "claim(s) ", "the above claims ",
-  "CLAIM",
+// What opens a list, and what comes before its later numbers and after each one.
+const list_forms: List<(Text, Text, Text)> = [
+  ("claim ", "", ""),
+  ("claims ", "", ""),
+  ("any one of claims ", "", ""),
+  ("Claim No. ", "", ""),
+  ("claim(s) ", "", ""),
+  ("the above claims ", "", ""),
+  ("CLAIM", "", ""),
+  ("claim No. ", "No. ", ""),
+  ("claim(s) nos ", "number ", ""),
+  ("claims #", "#", ""),
+  ("claims (", "(", ")"),
 ]
 
 const separators: List<Text> = [", ", " or ", " and ", ",", ", or ", " and/or ", " or claim "]
-const range_words: List<Text> = [" to ", "-", " – ", " through ", " to claim "]
+
+const range_words: List<Text> = [
+  " to ",
+  "-",
+  " – ",
+  " through ",
+  " to claim ",
+  " up to ",
+  " up to and including ",
+  "--",
+  " through to ",
+  " to claims ",
+  "—",
+  " to and including ",
+  " thru ",
+]
 
 const any_preceding: List<Text> = [
   "any preceding claim",
@@ -159,12 +184,13 @@ const any_preceding: List<Text> = [
 // Numbers that follow each other make one list, as in "claims 1, 3 or 5 to 7".
 fn Draft.references(self) -> Text {
   var text = "", is_in_list = false
+  (opening, before, after) = list_forms[@spelling % list_forms.size]
   for at, citation in @citations {
     pick = @spelling * (at + 1) + at
     words = match citation {
-      :one(number) => "{number}"
-      :range(one, other) => "{one}{choose(range_words, pick)}{other}"
-      :faulty(:marked_deleted) => "[deleted]"
+      :one(number) => "{number}{after}"
+      :range(one, other) => "{one}{after}{choose(range_words, pick)}{before}{other}{after}"
+      :faulty(:marked_deleted) => "[deleted]{after}"
       :any_preceding => choose(any_preceding, pick)
       :the_preceding => choose(["the preceding claim", "the claim above"], pick)
       :faulty(:any_following) => choose(["any following claim", "any of the later claims"], pick)
@@ -173,10 +199,10 @@ fn Draft.references(self) -> Text {
 
     is_item = citation is :one(_) | :range(_, _) | :faulty(:marked_deleted)
     if is_item and is_in_list {
-      text.add(choose(separators, pick))
+      text.add(choose(separators, pick) + before)
     } else {
       if at > 0 { text.add(" or ") }
-      if is_item { text.add(choose(list_openings, pick)) }
+      if is_item { text.add(opening) }
     }
 
     text.add(words)

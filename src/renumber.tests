@@ -152,11 +152,17 @@ const reference_forms: List<Text> = [
   "the preceding claim",
   "claim 1 or the claim above",
   "claim 1 to the preceding claim",
+  "claim 1 up to and including the preceding claim",
+  "claims No. 1 to No. 3",
+  "claims (1) to (3)",
+  "claim (4) or (2)-(3)",
+  "any claim from 1 to 3",
 ]
 
 const words_after_reference: List<Text> = [
   "", " and 2 bolts", ", 2 of which", " or 3", ", 4 mm wide", " to 100 degrees", " to 4 bolts",
   "-3", " supports a shelf", " parts", "-based", ".5", ", [deleted] or 2", ", 2 to 3% tin",
+  " up to 4 bolts", " to (4)",
 ]
 
 test "the words after a rewritten reference aren't read as part of it" {
@@ -174,6 +180,7 @@ test "jumbles that were once misread after a renumbering" {
 
 const reference_scraps: List<Text> = """
   claim claims 1 2 3 4 1-3 2-4 to - , or and [deleted] preceding next above any the bolts mm ( ) .5
+  up from no. #
   """.words()
   .map(word => copy word)
 
@@ -183,7 +190,7 @@ test "a jumble of references means the same claims after a renumbering" (
 ) {
   // Generated numbers are mostly small. A long jumble would have too many references to open.
   jumble =
-    picks.first_items(12).map(pick => reference_scraps[Int(pick) * 7 % reference_scraps.size][..])
+    picks.first_items(12).map(pick => reference_scraps[Int(pick) * 11 % reference_scraps.size][..])
   order = [1, 2, 3, 4, 5]
     .filter(number => number == 5 or ranks[number - 1] != 0)
     .sorted_by(number => ranks[number - 1])
