@@ -35,6 +35,8 @@ Claims and references:
 - All the claims that a claim mentions are alternatives, however they're joined, so in "claims 1 and 2" each has to introduce a phrase.
 - A faulty reference is an alternative that introduces nothing. With "claim 1 or 3", where claim 3 is canceled, a phrase that only claim 1 introduces is reported.
 - "Any preceding claim" skips canceled claims, and is a fault only if none survives. A range such as "claims 1 to 4" reports each canceled claim inside it.
+- A list's numbers are joined by commas, "or", "and", "/" or "&". If its first is labeled or in brackets, the others can be too, as in "claim No. 1 or No. 3" and "claims (1) to (4)".
+- A range has a dash, "~", "to", "up to", "through", "thru", "through to" or "(up) to and including". It can begin with "from", which goes if it's rewritten.
 - "Claims 5 to 2" means 2 to 5. A claim's number can't be over 999,999,999.
 - The "the" in "the claim 1" or "the above claims 1 to 3" is part of the reference.
 - A number after a reference isn't a claim if it's a measure ("claim 1 to 100 degrees") or a count ("claim 1 and 2 bolts", but not "2 claims"). In "claim 1 or 2 to 100 degrees", the 2 is a claim.

@@ -1,7 +1,7 @@
 // Finds where a claim's text refers to other claims.
 import ./english
 import ./source { Span, Unreadable, claim_number }
-import ./tokens { Token, is_attached, skip_words, span_of, text_at }
+import ./tokens { Token, is_attached, skip_any, skip_back, skip_words, span_of, text_at }
 
 pub const max_references = 256
 
@@ -25,10 +25,27 @@ pub data Reference {
   article: Size? = none,
 }
 
+// How a list begins: "claim 1", "claim No. 1" or "claim (1)". Its later numbers can be written the
+// same way, but the 2 in "(1) the clamp of claim 1 and (2) a box" is no claim.
+type Labeling = bare | labeled | bracketed
+
 const claim_words: List<Text> = ["claim", "claims"]
-const number_labels: List<Text> = ["no .", "nos .", "no", "numbers", "number", "#", "( s )", "("]
-const range_words: List<Text> = ["-", "to", "through", "thru", "~"]
+const number_labels: List<Text> = ["no .", "nos .", "no", "nos", "numbers", "number", "#"]
 const separators: List<Text> = [",", "or", "and", "/", "&"]
+
+// In each list of wordings, one comes before any shorter one that's part of it.
+const range_words: List<Text> = [
+  "up to and including",
+  "to and including",
+  "up to",
+  "through to",
+  "to",
+  "through",
+  "thru",
+  "- -",
+  "-",
+  "~",
+]
 
 const earlier_words: List<Text> = [
   "preceding", "previous", "foregoing", "above", "prior", "earlier", "aforementioned",
@@ -36,7 +53,6 @@ const earlier_words: List<Text> = [
 
 const later_words: List<Text> = ["following", "next", "subsequent", "succeeding", "later", "below"]
 
-// These are longest first, so that the first match is the whole opening.
 const openings: List<Text> = [
   "one or more of the",
   "at least one of the",
@@ -98,54 +114,87 @@ fn overlaps(found: [Reference], next: Reference) -> Bool {
 
 // Reads a list such as "1, 2 or 4 to 6", and returns the index after it.
 fn read_list(tokens: [Token], start: Int, edit found: List<Reference>) -> Int? fails Unreadable {
-  first = number_labels.filter_map(label => skip_words(tokens, start, label)).first() else start
-  var end = try read_item(tokens, first, edit found)
+  (labeling, first) = read_label(tokens, skip_words(tokens, start, "( s )") else start)
+  var end = try read_item(tokens, first, labeling, edit found)
   loop {
-    next = find_next_item(tokens, end) else return end
+    next = find_next_item(tokens, end, labeling) else return end
     if text_at(tokens, start - 1) == "claim" and is_count(tokens, next, next + 1) { return end }
-    end = read_item(tokens, next, edit found) else return end
+    end = read_item(tokens, next, labeling, edit found) else return end
     if text_at(tokens, start - 1) == "claim" and is_count(tokens, next, end) {
       found[found.size - 1].is_crowded = true
     }
   }
 }
 
-// Returns where a list would go on, after an item that ends at `end`.
-fn find_next_item(tokens: [Token], end: Int) -> Int? {
-  var next = end
-  while separators.has(text_at(tokens, next)) { next += 1 }
-  is_item = is_number(tokens, next) or skip_words(tokens, next, "[ deleted ]") is not none
-  if next > end and is_item and not is_quantity(tokens, next) { next } else { none }
+fn read_label(tokens: [Token], at: Int) -> (Labeling, Int) {
+  if skip_any(tokens, at, number_labels) is some(next) { return (:labeled, next) }
+  if text_at(tokens, at) == "(" { (:bracketed, at + 1) } else { (:bare, at) }
 }
 
-fn read_item(tokens: [Token], at: Int, edit found: List<Reference>) -> Int? fails Unreadable {
+// Skips all that's between two numbers of a list, given a way to skip the words that join them.
+fn skip_gap(tokens: [Token], at: Int, labeling: Labeling, skip_joiner: fn(Int) -> Int?) -> Int? {
+  if labeling == :bracketed and text_at(tokens, at) == ")" {
+    return skip_words(tokens, try skip_joiner(at + 1), "(")
+  }
+
+  next = try skip_joiner(at)
+  if labeling == :labeled { skip_any(tokens, next, number_labels) else next } else { next }
+}
+
+// Returns where a list would go on, after an item that ends at `end`.
+fn find_next_item(tokens: [Token], end: Int, labeling: Labeling) -> Int? {
+  next = try skip_gap(tokens, end, labeling, at => skip_separators(tokens, at))
+  if skip_words(tokens, next, "[ deleted ]") is not none { return next }
+  if not is_number(tokens, next) { return none }
+
+  // In "No. 2-No. 4", the "2-No" isn't a name like "2-propanol".
+  is_range = find_range_end(tokens, next, labeling) is not none
+  if is_range or not is_quantity(tokens, next) { next } else { none }
+}
+
+fn skip_separators(tokens: [Token], at: Int) -> Int? {
+  var next = at
+  while separators.has(text_at(tokens, next)) { next += 1 }
+  if next > at { next } else { none }
+}
+
+fn read_item(tokens: [Token], at: Int, labeling: Labeling, edit found: List<Reference>) -> Int?
+    fails Unreadable {
   if skip_words(tokens, at, "[ deleted ]") is some(end) {
     found.push(Reference { span: span_of(tokens, at, end), target: :marked_deleted })
     return end
   }
 
-  if not is_number(tokens, at) { return none }
-  last_at = find_range_end(tokens, at) else at
-  (one, other) = (claim_number(tokens[at].text), claim_number(tokens[last_at].text))
+  // "From" only begins a range, and is part of it, so that it goes if the range is rewritten.
+  first_at = skip_words(tokens, at, "from") else at
+  if not is_number(tokens, first_at) { return none }
+  last_at = find_range_end(tokens, first_at, labeling) else first_at
+  if at < first_at and last_at == first_at { return none }
+
+  (one, other) = (claim_number(tokens[first_at].text), claim_number(tokens[last_at].text))
   range = Range { first: min(one, other), last: max(one, other) }
   found.push(Reference {
     span: span_of(tokens, at, last_at + 1),
     target: :numbers(range),
-    is_crowded: last_at > at and find_number_after_range_word(tokens, last_at) is not none,
+    is_crowded: last_at > at
+      and find_number_after_range_word(tokens, last_at, labeling) is not none,
   })
 
   last_at + 1
 }
 
 // If the number at `at` begins a range, returns the index of the number that ends it.
-fn find_range_end(tokens: [Token], at: Int) -> Int? {
-  end = try find_number_after_range_word(tokens, at)
+fn find_range_end(tokens: [Token], at: Int, labeling: Labeling) -> Int? {
+  end = try find_number_after_range_word(tokens, at, labeling)
   if is_measure(tokens, end) { none } else { end }
 }
 
-fn find_number_after_range_word(tokens: [Token], at: Int) -> Int? {
-  if not range_words.has(text_at(tokens, at + 1)) { return none }
-  end = if text_at(tokens, at + 2) == "claim" { at + 3 } else { at + 2 }
+fn find_number_after_range_word(tokens: [Token], at: Int, labeling: Labeling) -> Int? {
+  end = try skip_gap(tokens, at + 1, labeling, start => {
+    next = try skip_any(tokens, start, range_words)
+    skip_any(tokens, next, claim_words) else next
+  })
+
   if is_number(tokens, end) { end } else { none }
 }
 
@@ -154,15 +203,21 @@ fn is_number(tokens: [Token], at: Int) -> Bool { tokens.get(at)?.kind == :digits
 // In "the alloy of claim 1, 5 to 10% of which is tin", the list ends at the comma. But
 // "heating the alloy of claim 1 or 2 to 100 degrees" offers a second claim.
 fn is_quantity(tokens: [Token], at: Int) -> Bool {
-  if text_at(tokens, at - 1) == "or" and text_at(tokens, at + 1) == "to" { return false }
+  if is_offered(tokens, at) and text_at(tokens, at + 1) is "to" | "up" { return false }
   is_measure(tokens, at)
-    or (range_words.has(text_at(tokens, at + 1)) and is_measure(tokens, at + 2))
+    or (skip_any(tokens, at + 1, range_words) is some(end) and is_measure(tokens, end))
+}
+
+// Returns whether a list's later number comes after "or" or a label.
+fn is_offered(tokens: [Token], at: Int) -> Bool {
+  before = text_at(tokens, at - 1)
+  before == "or" or not separators.has(before)
 }
 
 // "Claim 1 and 2 bolts" counts bolts, but "claim 1 or 2 supports a shelf" offers a second claim.
 fn is_count(tokens: [Token], start: Int, end: Int) -> Bool {
   next = text_at(tokens, end)
-  text_at(tokens, start - 1) != "or" and next != "claims" and english.class_of(next) == :plural
+  not is_offered(tokens, start) and next != "claims" and english.class_of(next) == :plural
 }
 
 // Returns whether a number begins something like "100 degrees", "2.5" or "2-propanol".
@@ -197,10 +252,10 @@ fn read_words(tokens: [Token], at: Int, own: Int) -> Reference? {
   }
 
   start = first - opening.words().count()
-  is_crowded = find_next_item(tokens, end) is not none
-    or find_number_after_range_word(tokens, end - 1) is not none
+  is_crowded = find_next_item(tokens, end, :bare) is not none
+    or find_number_after_range_word(tokens, end - 1, :bare) is not none
     or has_unit(tokens, end - 1)
-    or (may_end_reference(tokens, start - 2) and range_words.has(text_at(tokens, start - 1)))
+    or (skip_back(tokens, start, range_words) is some(word) and may_end_reference(tokens, word - 1))
   Reference { span: span_of(tokens, start, end), target, is_in_words: true, is_crowded }
 }
 

@@ -73,6 +73,8 @@ test "each number in a list can have its own label" {
   expect found_in("The clamp of {list}, wherein") == ["1 = 1..1", "9 = 9..9"]
 }
 
+expect found_in("claims No. 1 or No. 2-No. 4") == ["1 = 1..1", "2-No. 4 = 2..4"]
+
 test "a range is read to its end, however it's worded" {
   range = each(
     "claims 1 up to 4",

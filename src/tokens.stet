@@ -69,6 +69,25 @@ pub fn skip_words(tokens: [Token], at: Int, words: Str) -> Int? {
   next
 }
 
+// Does the same for the first of several choices that fits.
+pub fn skip_any(tokens: [Token], at: Int, choices: [Text]) -> Int? {
+  for words in choices {
+    if skip_words(tokens, at, words) is some(next) { return next }
+  }
+
+  none
+}
+
+// Returns where the first of the choices begins, of those that fit just before `end`.
+pub fn skip_back(tokens: [Token], end: Int, choices: [Text]) -> Int? {
+  for words in choices {
+    start = end - words.words().count()
+    if skip_words(tokens, start, words) is not none { return start }
+  }
+
+  none
+}
+
 // Returns the span from the token at `first` up to but not including the one at `end`.
 pub fn span_of(tokens: [Token], first: Int, end: Int) -> Span {
   Span { start: tokens[first].span.start, end: tokens[end - 1].span.end }
