@@ -450,3 +450,8 @@ test "a page footer doesn't bring a canceled claim back" {
     "3. A kit of claim 2.",
   ]) == (2, ["3: refers to deleted claim 2"])
 }
+
+test "the immediately preceding claim is reported if it's canceled" {
+  expect faults_in(["1. A pin.", "2. (Canceled)", "3. A kit of the immediately preceding claim."])
+    == ["3: refers to deleted claim 2"]
+}

@@ -96,3 +96,15 @@ test "a number that only looks like more of a list isn't a claim" {
   )
   expect found_in(text) == ["1 = 1..1"]
 }
+
+test "the words around a direction say how many claims it means" {
+  (words, meaning) = each(
+    ("the immediately preceding claim", "6..6"),
+    ("said preceding claim", "6..6"),
+    ("either of the two preceding claims", "5..6"),
+    ("the preceding claim(s)", "any_preceding"),
+    ("one of the preceding patent claims", "any_preceding"),
+    ("any one of the above-mentioned claims", "any_preceding"),
+  )
+  expect found_in("The clamp of {words}, wherein") == ["{words} = {meaning}"]
+}
