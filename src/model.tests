@@ -10,6 +10,7 @@ pub type Citation =
   | range(Number, Number)
   | any_preceding
   | the_preceding
+  | the_two_preceding
   | faulty(FaultyWords)
 
 pub type FaultyWords = any_following | the_following | marked_deleted
@@ -154,6 +155,7 @@ const list_forms: List<(Text, Text, Text)> = [
   ("claim No. ", "No. ", ""),
   ("claim(s) nos ", "number ", ""),
   ("claims #", "#", ""),
+  ("the said patent claim ", "", ""),
   ("claims (", "(", ")"),
 ]
 
@@ -179,6 +181,26 @@ const any_preceding: List<Text> = [
   "any preceding claim",
   "any one of the previous claims",
   "any claim above",
+  "one of the preceding patent claims",
+  "any of said above-mentioned claims",
+  "one of the aforesaid claims",
+  "the preceding claim(s)",
+]
+
+const the_preceding: List<Text> = [
+  "the preceding claim",
+  "the claim above",
+  "the immediately preceding claim",
+  "said previous claim",
+  "the said last preceding patent claim",
+  "the claim directly above",
+]
+
+const the_two_preceding: List<Text> = [
+  "the two preceding claims",
+  "either of the previous two claims",
+  "one of the two immediately preceding claims",
+  "the two claims above",
 ]
 
 // Numbers that follow each other make one list, as in "claims 1, 3 or 5 to 7".
@@ -192,7 +214,8 @@ fn Draft.references(self) -> Text {
       :range(one, other) => "{one}{after}{choose(range_words, pick)}{before}{other}{after}"
       :faulty(:marked_deleted) => "[deleted]{after}"
       :any_preceding => choose(any_preceding, pick)
-      :the_preceding => choose(["the preceding claim", "the claim above"], pick)
+      :the_preceding => choose(the_preceding, pick)
+      :the_two_preceding => choose(the_two_preceding, pick)
       :faulty(:any_following) => choose(["any following claim", "any of the later claims"], pick)
       :faulty(:the_following) => choose(["the next claim", "the claim below"], pick)
     }
@@ -237,6 +260,7 @@ pub fn Model.numbers_in(self, own: Int, citations: [Citation]) -> List<Int> {
     :range(one, other) => List.filled_by((one - other).abs() + 1, at => min(one, other) + at)
     :any_preceding => @survivors().filter(number => number < own)
     :the_preceding => [own - 1]
+    :the_two_preceding => [own - 2, own - 1]
     :faulty(:any_following) => @survivors().filter(number => number > own)
     :faulty(:the_following) => [own + 1]
     :faulty(:marked_deleted) => []

@@ -150,6 +150,8 @@ const reference_forms: List<Text> = [
   "claim 4, 1 to 3",
   "any preceding claim",
   "the preceding claim",
+  "the two preceding claims",
+  "the preceding claim(s)",
   "claim 1 or the claim above",
   "claim 1 to the preceding claim",
   "claim 1 up to and including the preceding claim",
@@ -180,7 +182,7 @@ test "jumbles that were once misread after a renumbering" {
 
 const reference_scraps: List<Text> = """
   claim claims 1 2 3 4 1-3 2-4 to - , or and [deleted] preceding next above any the bolts mm ( ) .5
-  up from no. #
+  up from no. # two said patent immediately (s)
   """.words()
   .map(word => copy word)
 
