@@ -34,6 +34,7 @@ Claims and references:
 - A reference to any higher number is reported as later, whether or not that claim exists.
 - All the claims that a claim mentions are alternatives, however they're joined, so in "claims 1 and 2" each has to introduce a phrase.
 - A faulty reference is an alternative that introduces nothing. With "claim 1 or 3", where claim 3 is canceled, a phrase that only claim 1 introduces is reported.
+- "The preceding claim", "said preceding claim" and "the immediately preceding claim" mean the number before, and "the two preceding claims" the two before, up to ten. "The preceding claim(s)" means any of them. "Patent claim" is the same as "claim".
 - "Any preceding claim" skips canceled claims, and is a fault only if none survives. A range such as "claims 1 to 4" reports each canceled claim inside it.
 - A list's numbers are joined by commas, "or", "and", "/" or "&". If its first is labeled or in brackets, the others can be too, as in "claim No. 1 or No. 3" and "claims (1) to (4)".
 - A range has a dash, "~", "to", "up to", "through", "thru", "through to" or "(up) to and including". It can begin with "from", which goes if it's rewritten.

@@ -29,6 +29,18 @@ pub data Reference {
 // same way, but the 2 in "(1) the clamp of claim 1 and (2) a box" is no claim.
 type Labeling = bare | labeled | bracketed
 
+type Direction = earlier | later
+
+// The words that lead up to "claim", as in "either of the two preceding claims". `start` is the
+// index of the first, and `article` is the offset of "the".
+type Lead {
+  start: Int,
+  is_choice: Bool = false,
+  article: Size? = none,
+  count: Int? = none,
+  direction: Direction? = none,
+}
+
 const claim_words: List<Text> = ["claim", "claims"]
 const number_labels: List<Text> = ["no .", "nos .", "no", "nos", "numbers", "number", "#"]
 const separators: List<Text> = [",", "or", "and", "/", "&"]
@@ -49,25 +61,20 @@ const range_words: List<Text> = [
 
 const earlier_words: List<Text> = [
   "preceding", "previous", "foregoing", "above", "prior", "earlier", "aforementioned",
+  "aforesaid", "above - mentioned", "above mentioned", "abovementioned",
 ]
 
 const later_words: List<Text> = ["following", "next", "subsequent", "succeeding", "later", "below"]
 
-const openings: List<Text> = [
-  "one or more of the",
-  "at least one of the",
-  "any one of the",
-  "any of the",
-  "one of the",
-  "either of the",
-  "any one of",
-  "any of",
-  "any one",
-  "any",
-  "the",
-  "an",
-  "a",
+const nearness_words: List<Text> = ["immediately", "directly", "last", "next"]
+const counts: List<Text> = ["two", "three", "four", "five", "six", "seven", "eight", "nine", "ten"]
+const articles: List<Text> = ["the said", "the", "said"]
+
+const choices: List<Text> = [
+  "one or more of", "at least one of", "any one of", "any of", "one of", "either of",
 ]
+
+const indefinite_choices: List<Text> = ["any one", "any", "an", "a"]
 
 const units: List<Text> = [
   "%", "°", "percent", "wt", "vol", "mol", "ppm", "parts", "times", "degrees", "nm", "μm", "mm",
@@ -83,7 +90,7 @@ pub fn find(tokens: [Token], own: Int) -> List<Reference> fails Unreadable {
     if not claim_words.has(tokens[at].text) {
       at += 1
     } else if read_list(tokens, at + 1, edit found) is some(end) {
-      found[count].article = find_article(tokens, at)
+      found[count].article = read_lead(tokens, at).article
       at = end
     } else {
       if read_words(tokens, at, own) is some(reference) and not overlaps(found, reference) {
@@ -101,11 +108,38 @@ pub fn find(tokens: [Token], own: Int) -> List<Reference> fails Unreadable {
   found
 }
 
-// `at` is where "claim" is.
-fn find_article(tokens: [Token], at: Int) -> Size? {
-  before = text_at(tokens, at - 1)
-  first = if earlier_words.has(before) or later_words.has(before) { at - 2 } else { at - 1 }
-  if text_at(tokens, first) is "the" | "said" { tokens[first].span.start } else { none }
+// Reads backward from `claim_at`, which is where "claim" is.
+fn read_lead(tokens: [Token], claim_at: Int) -> Lead {
+  var lead = Lead { start: claim_at }
+  _ = lead.extend(tokens, ["patent"])
+  lead.extend_by_count(tokens)
+  if lead.extend(tokens, earlier_words) {
+    lead.direction = :earlier
+  } else if lead.extend(tokens, later_words) {
+    lead.direction = :later
+  }
+
+  if lead.direction is not none {
+    _ = lead.extend(tokens, nearness_words)
+    lead.extend_by_count(tokens)
+  }
+
+  if lead.extend(tokens, articles) { lead.article = tokens[lead.start].span.start }
+  lead.is_choice = lead.extend(tokens, choices)
+    or (lead.article is none and lead.extend(tokens, indefinite_choices))
+  lead
+}
+
+// Takes in one of the wordings, if it comes just before.
+fn Lead.extend(edit self, tokens: [Token], wordings: [Text]) -> Bool {
+  @start = skip_back(tokens, @start, wordings) else return false
+  true
+}
+
+fn Lead.extend_by_count(edit self, tokens: [Token]) {
+  if @extend(tokens, counts) {
+    @count = counts.find(tokens[@start].text).map(index => index + 2)
+  }
 }
 
 fn overlaps(found: [Reference], next: Reference) -> Bool {
@@ -232,26 +266,32 @@ fn has_unit(tokens: [Token], at: Int) -> Bool {
 
 // Reads a reference such as "any preceding claim" or "the claim above", given where "claim" is.
 fn read_words(tokens: [Token], at: Int, own: Int) -> Reference? {
-  is_direction_after = text_at(tokens, at + 1) is "above" | "below"
-  (first, end) = if is_direction_after { (at, at + 2) } else { (at - 1, at + 1) }
-  direction = text_at(tokens, if is_direction_after { at + 1 } else { at - 1 })
-  is_earlier = earlier_words.has(direction)
-  if not is_earlier and not later_words.has(direction) { return none }
-
-  opening = openings.first_where(words => {
-    skip_words(tokens, first - words.words().count(), words) is not none
-  }) else ""
-
-  target: Target = if opening == "the" and tokens[at].text == "claim" {
-    neighbor = if is_earlier { own - 1 } else { own + 1 }
-    :numbers(Range { first: neighbor, last: neighbor })
-  } else if is_earlier {
-    :any_preceding
-  } else {
-    :any_following
+  lead = read_lead(tokens, at)
+  after_claim = skip_words(tokens, at + 1, "( s )") else at + 1
+  last = skip_any(tokens, after_claim, nearness_words) else after_claim
+  (direction, end): (Direction, Int) = match text_at(tokens, last) {
+    "above" => (:earlier, last + 1)
+    "below" => (:later, last + 1)
+    else => (try lead.direction, after_claim)
   }
 
-  start = first - opening.words().count()
+  is_singular = tokens[at].text == "claim" and after_claim == at + 1
+  count = if lead.article is none {
+    none
+  } else if is_singular and not lead.is_choice {
+    1
+  } else {
+    lead.count
+  }
+
+  target: Target = match (direction, count) {
+    (:earlier, some(size)) => :numbers(Range { first: own - size, last: own - 1 })
+    (:later, some(size)) => :numbers(Range { first: own + 1, last: own + size })
+    (:earlier, none) => :any_preceding
+    (:later, none) => :any_following
+  }
+
+  start = lead.start
   is_crowded = find_next_item(tokens, end, :bare) is not none
     or find_number_after_range_word(tokens, end - 1, :bare) is not none
     or has_unit(tokens, end - 1)
@@ -260,5 +300,5 @@ fn read_words(tokens: [Token], at: Int, own: Int) -> Reference? {
 }
 
 fn may_end_reference(tokens: [Token], at: Int) -> Bool {
-  is_number(tokens, at) or text_at(tokens, at) is "claim" | "claims" | "above" | "below"
+  is_number(tokens, at) or text_at(tokens, at) is "claim" | "claims" | "above" | "below" | ")"
 }

@@ -212,7 +212,7 @@ pub spec fn Renumberer.names_if_kept(
   number: Int,
 ) -> Bool {
   match reference.target {
-    :numbers(range) if reference.is_in_words => number - (@done + 1) == range.first - old_number
+    :numbers(range) if reference.is_in_words => is_within(number - (@done + 1) + old_number, range)
     :numbers(range) => is_within(number, range)
     :any_preceding => 1 <= number <= @done
     :any_following => @done + 1 < number <= @plan.order.size
@@ -229,8 +229,8 @@ fn Renumberer.meaning_if_kept(self, old_number: Int, reference: Reference) -> Ra
   new_number = @done + 1
   match reference.target {
     :numbers(range) if reference.is_in_words => {
-      neighbor = new_number + range.first - old_number
-      Range { first: neighbor, last: neighbor }
+      shift = new_number - old_number
+      Range { first: range.first + shift, last: range.last + shift }
     }
     :numbers(range) => range
     :any_preceding => Range { first: 1, last: new_number - 1 }

@@ -254,3 +254,10 @@ test "a plain heading is tidied, and any other is kept as written" {
   expect preview("  2.A pin.\n3.\nA nut.\n  Claim  4 :\nA jig. \n05.(New)A kit.", []).claims
     == ["1. A pin.", "2. A nut.", "Claim  3 :\nA jig.", "4.(New)A kit."]
 }
+
+test "the two preceding claims keep their words only while they mean the same two" {
+  text = "1. A pin.\n2. A nut.\n3. A jig.\n4. A kit of the two preceding claims."
+  expect preview(text, [1]).claims[2] == "3. A kit of the two preceding claims."
+  expect preview(text, [3], [2, 1, 4]).claims[2] == "3. A kit of claim 1."
+  expect_same_references("any preceding claim(s) to the preceding claim", [1, 4, 3, 5, 2])
+}
