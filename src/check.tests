@@ -455,3 +455,18 @@ test "the immediately preceding claim is reported if it's canceled" {
   expect faults_in(["1. A pin.", "2. (Canceled)", "3. A kit of the immediately preceding claim."])
     == ["3: refers to deleted claim 2"]
 }
+
+test "a list under one the introduces nothing" {
+  expect faults_in([
+    "1. A clamp with a spring, wherein the spring, lever and pin are steel.",
+    "2. The clamp of claim 1, wherein the lever holds the pin.",
+  ])
+    == [
+      `2: "lever" isn't introduced earlier in the chain 1 > 2`,
+      `2: "pin" isn't introduced earlier in the chain 1 > 2`,
+    ]
+}
+
+test "a count in figures can be repeated" {
+  expect faults_in(["1. A clamp with 2 bolts, wherein the 2 bolts are steel."]) == []
+}
