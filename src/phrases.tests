@@ -129,3 +129,28 @@ test "the set expressions that README.md lists aren't checked, and near misses a
     expect summary("{article} {phrase}").starts_with("?")
   }
 }
+
+const parts: List<Text> = ["spring", "lever", "coil springs", "upper jaw", "pin", "water"]
+const joiners: List<Text> = [", ", " and ", " or ", ", and ", " and/or "]
+
+test "a subject that begins with the introduces none of its members" (
+  first: u8,
+  others: List<(u8, u8)>,
+) {
+  members =
+    others.map(((joiner, part)) => joiners[joiner % joiners.size] + parts[part % parts.size])
+  subject = parts[first % parts.size] + members.join("")
+  expect summary("wherein the {subject} are steel") == "?{parts[first % parts.size]}"
+}
+
+test "a list that isn't under the introduces its members" {
+  expect summary("comprising a pin on the base, springs and levers").ends_with("+springs, +levers")
+  expect summary("wherein the pin is flat, with springs, and levers").ends_with("+springs, +levers")
+}
+
+test "whatever a quantity introduces can be used in the same words" {
+  quantity = each("two", "2", "12", "at least 2", "2 or more", "two or more", "2.5 mm", "3-way")
+  phrase = "{quantity} {each("bolts", "coil springs", "through holes")}"
+  used = mentions_in("the {phrase}")[0].name
+  expect mentions_in("with {phrase}").any(each => each.role == :introduction and each.name == used)
+}
