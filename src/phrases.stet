@@ -47,6 +47,7 @@ const idiom_starts: List<Text> = ["same", "following", "preceding", "foregoing"]
 // Returns a claim's mentions in the order of its text.
 pub fn find(words: [Word]) -> List<Mention> {
   var mentions = List<Mention>(), at = 0, last_end: Int? = none, was_use = false
+  var was_subject = false  // The last phrase was part of a subject that begins with "the".
   while at < words.size {
     class = words[at].class
 
@@ -60,14 +61,19 @@ pub fn find(words: [Word]) -> List<Mention> {
       continue
     }
 
+    // In "the spring and lever", the article covers both, so the lever isn't new. It covers all of
+    // a subject, but elsewhere a comma often leads on to new parts.
+    is_in_subject = was_subject and last_end is some(gap) and is_joiner(words[gap..at])
+    shares_article =
+      is_in_subject or (was_use and last_end == at - 1 and class_at(words, at - 1) == :conjunction)
+
     phrase = read_phrase(words, at)
     var names = match class {
       :definite if is_idiom(words, at, phrase.end) => []
       :definite => copy phrase.names
       :determiner => []
       :indefinite | :number => introduced_names(phrase, words[at].text)
-      // In "the spring and lever", the article covers both, so the lever isn't new.
-      _ if class_at(words, at - 1) == :conjunction and last_end == at - 1 and was_use => []
+      _ if shares_article => []
       else => bare_names(words, at, phrase)
     }
 
@@ -85,10 +91,16 @@ pub fn find(words: [Word]) -> List<Mention> {
     end = if role == :use { phrase.end } else { phrase.reread_from else phrase.end }
     last_end = end
     was_use = role == :use
+    was_subject = (was_use and setting_at(words, at) == :subject)
+      or (is_in_subject and (was_use or class.is_content()))
     at = max(end, at + 1)
   }
 
   mentions
+}
+
+fn is_joiner(words: [Word]) -> Bool {
+  not words.is_empty() and words.all(word => word.text == "," or word.class == :conjunction)
 }
 
 // `first` is the index of the article, or of the first word if there's none. After "the" or "said",
@@ -114,9 +126,9 @@ fn read_phrase(words: [Word], first: Int) -> Phrase {
     start += if has_article and class_at(words, start + 2) == :indefinite { 3 } else { 2 }
   }
 
-  if class_at(words, start) == :number and not is_figure(words, start) {
+  has_or_more = word_at(words, start + 1) == "or" and word_at(words, start + 2) == "more"
+  if class_at(words, start) == :number and (has_or_more or not is_figure(words, start)) {
     quantity = start
-    has_or_more = word_at(words, start + 1) == "or" and word_at(words, start + 2) == "more"
     is_any_number =
       word_at(words, start) == "one" and (has_or_more or word_at(words, start - 1) == "least")
     start += if has_or_more { 3 } else { 1 }
@@ -129,7 +141,11 @@ fn read_phrase(words: [Word], first: Int) -> Phrase {
   is_led = can_lead_name(word_at(words, start))
   is_sure = class_at(words, start).is_content()
     or (has_article and (is_led or is_figure(words, start) or class_at(words, start) == :verb))
-  if is_sure or is_led {
+
+  // With no article, "2 bolts" introduces both "the 2 bolts" and "the bolts".
+  is_counted = is_figure(words, start)
+    and (class_at(words, start + 1).is_content() or can_lead_name(word_at(words, start + 1)))
+  if is_sure or is_led or is_counted {
     end = name_end(words, start, setting)
     reread_from = if is_sure { none } else { start }
     return Phrase { names: [name_of(words[start..end])], end, is_any_number, reread_from }
