@@ -470,3 +470,19 @@ test "a list under one the introduces nothing" {
 test "a count in figures can be repeated" {
   expect faults_in(["1. A clamp with 2 bolts, wherein the 2 bolts are steel."]) == []
 }
+
+test "a name can wrap at its hyphen" {
+  expect faults_in(["1. A clamp with a spring-", "loaded pin, the spring-loaded pin being tin."])
+    == []
+}
+
+test "a dash between clauses isn't a hyphen" {
+  expect faults_in(["1. A clamp with a pin—which is tin—and a nut on the pin."]) == []
+  expect faults_in(["1. A pin.", "2. A kit of claim 1 or 3—wherein it is tin."])
+    == ["2: refers to later claim 3"]
+}
+
+test "a subscript or superscript is part of its name" {
+  expect faults_in(["1. A dye with an R¹ group, wherein the R² group is methyl."])
+    == [`1: "r2 group" isn't introduced earlier in this claim`]
+}
