@@ -486,3 +486,34 @@ test "a subscript or superscript is part of its name" {
   expect faults_in(["1. A dye with an R¹ group, wherein the R² group is methyl."])
     == [`1: "r2 group" isn't introduced earlier in this claim`]
 }
+
+// Each row has the ways to write one name.
+const spellings: List<List<Text>> = [
+  ["spring"],
+  ["spring-loaded pin", "spring loaded pin", "spring-\nloaded pin", "spring‐ \r\n  loaded pin"],
+  ["3-way valve", "3-\nway valve"],
+  ["R1 group", "R¹ group", "R₁ group"],
+  ["R12 group", "R¹² group"],
+  ["CO2-based gel", "CO₂-based gel"],
+  ["Si-O bond", "Si—O bond", "Si–O bond"],
+  ["Si—C bond"],
+]
+
+test "a name introduces just itself, however it's written and whatever clause follows" {
+  names = spellings.flat_map(row => row.map(name => (row[0], name)))
+  ((one, introduced), (other, used)) = (each(names), each(names))
+  clause = each(", which is tin", "—which is tin", "—being tin", "—if any")
+  expect faults_in(["1. A kit with a {introduced}{clause}; and the {used}{clause}."]).is_empty()
+    == (one == other)
+}
+
+test "a dash before a clause hides no claim" {
+  list = each("claim 1 or 3", "claims 1, 3", "claims 2 to 3", "claims 2—3")
+  clause = each("—wherein", "-wherein", "–wherein", "-\nwherein", "—characterized in that")
+  expect faults_in(["1. A pin.", "2. A kit of {list}{clause} it is tin."])
+    .has("2: refers to later claim 3")
+}
+
+test "a hyphen at the end of a line doesn't join an article or a conjunction" {
+  expect faults_in(["1. A kit comprising-", "a pin-", "and a nut on the pin."]) == []
+}
