@@ -52,6 +52,7 @@ Phrases:
 - A figure after "the" is part of the name, so "the 2 bolts" needs "2 bolts", which introduces "the bolts" too. "2 or more" is a quantity.
 - A quantity with no noun is itself the phrase, so "at least one of the pins" introduces "the at least one of the pins", by the name "one".
 - A name that begins with "through", "via", "further" or "least" is also introduced after a quantity, "of", "with", "comprising", "including" or "having". Other unusual names need "a" or "an".
+- A word can wrap at its hyphen, but one that's split into syllables, as in "com-" and "pression", is two words. A long dash joins words only before a noun or a number, as in "Si—O". "R¹" and "R₁" are the same as "R1".
 - Brackets and quotation marks at the start of a name don't count, apart from a prefix as in "(meth)acrylate".
 
 Calls:

@@ -205,7 +205,7 @@ fn read_canceled_line(line: Str, line_start: Size) -> Heading? fails Unreadable 
   var at = if text_at(label, 0) is "claim" | "claims" { 1 } else { 0 }
   first = try read_number(label, edit at)
   var last = first
-  if text_at(label, at) is "-" | "to" | "through" {
+  if text_at(label, at) is "-" | "—" | "to" | "through" {
     at += 1
     last = try read_number(label, edit at)
   }

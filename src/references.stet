@@ -56,6 +56,7 @@ const range_words: List<Text> = [
   "thru",
   "- -",
   "-",
+  "—",
   "~",
 ]
 
@@ -261,7 +262,9 @@ fn has_unit(tokens: [Token], at: Int) -> Bool {
   after = text_at(tokens, at + 1)
   if units.has(after) { return true }
   if not is_attached(tokens, at + 1) or not is_attached(tokens, at + 2) { return false }
-  (after == "." and is_number(tokens, at + 2)) or (after == "-" and tokens[at + 2].kind == :letters)
+  if after == "." { return is_number(tokens, at + 2) }
+  next = tokens[at + 2]
+  after == "-" and next.kind == :letters and english.class_of(next.text) != :connective
 }
 
 // Reads a reference such as "any preceding claim" or "the claim above", given where "claim" is.

@@ -18,18 +18,31 @@ pub fn split(document: Str, within: Span) -> List<Token> {
       :mark => first.utf8_size()
     }
 
+    is_hyphen = first is '-' | '‐' and tokens.last()?.span.end == start
+    wrap = if is_hyphen { size_of_wrap(rest[size..]) } else { 0 }
+
     if not first.is_space() and not unicode.is_default_ignorable(first) {
       tokens.push(Token {
         kind,
         text: spelling(rest[..size]),
-        span: Span { start, end: start + size },
+        span: Span { start, end: start + size + wrap },
       })
     }
 
-    start += size
+    start += size + wrap
   }
 
   tokens
+}
+
+// A word can wrap at its hyphen, whose span then reaches the rest of it. Returns the size of the
+// whitespace between them, or 0 if the next line doesn't go on with the word.
+fn size_of_wrap(after_hyphen: Str) -> Size {
+  (gap, next) = unicode.split_prefix_where(after_hyphen, c => c.is_space())
+  word = unicode.split_prefix_where(next, unicode.is_letter).0
+  is_wrapped =
+    source.lines(gap).size > 1 and word.lower_ascii() is not "" | "and" | "or" | "a" | "an"
+  if is_wrapped { gap.size } else { 0 }
 }
 
 fn kind_of(c: Char) -> Kind {
@@ -44,7 +57,7 @@ fn continues_word(c: Char) -> Bool {
 fn spelling(text: Str) -> Text {
   if text.is_ascii() { return text.lower_ascii() }
   match text {
-    "‐" | "‑" | "‒" | "–" | "—" | "−" => "-"
+    "‐" | "‑" | "‒" | "–" | "−" => "-"
     "’" => "'"
     else => unicode.name_key(unicode.nfkc(text.replace("\u{ad}", "")))
   }

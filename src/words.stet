@@ -1,7 +1,7 @@
 // Joins tokens into words such as "o-ring", "co2" and "(meth)acrylate", and finds where a noun
 // phrase ends.
 import ./english { Class, can_be_verb, can_lead_name, class_of, is_mass_noun }
-import ./source { Span }
+import ./source { Span, is_digits }
 import ./tokens { Token, is_attached, span_of, text_at }
 
 pub data Word { text: Text, class: Class, span: Span }
@@ -10,10 +10,11 @@ pub fn join(tokens: [Token]) -> List<Word> {
   var words = List<Word>(), start = 0
   while start < tokens.size {
     var end = if has_bracketed_prefix(tokens, start) { start + 4 } else { start + 1 }
-    is_mark = tokens[end - 1].kind == :mark
-    while not is_mark and continues_word(tokens, end) { end += 1 }
-    text = tokens[start..end].map(token => token.text[..]).join("")
-    class: Class = if is_mark and text != "'" { :mark } else { class_of(text) }
+    is_lone = is_mark(tokens[end - 1])
+    while not is_lone and continues_word(tokens, end) { end += 1 }
+    text =
+      tokens[start..end].map(token => if token.text == "—" { "-" } else { token.text[..] }).join("")
+    class: Class = if is_lone and text != "'" { :mark } else { class_of(text) }
     words.push(Word { text, class, span: span_of(tokens, start, end) })
     start = end
   }
@@ -21,16 +22,22 @@ pub fn join(tokens: [Token]) -> List<Word> {
   words
 }
 
+// A subscript or superscript, as in "CO₂", is no claim's number, but it's part of a word.
+fn is_mark(token: Token) -> Bool { token.kind == :mark and not is_digits(token.text) }
+
 fn continues_word(tokens: [Token], at: Int) -> Bool {
   if not is_attached(tokens, at) or is_definite(tokens, at - 1) { return false }
-  if tokens[at].kind != :mark { return not is_definite(tokens, at) }
+  if not is_mark(tokens[at]) { return not is_definite(tokens, at) }
   if not is_between_words(tokens, at) or is_definite(tokens, at + 1) { return false }
+
+  // A long dash is a bond in "Si—O", but mostly it sets off a clause.
+  if tokens[at].text == "—" { return class_of(tokens[at + 1].text) is :noun | :number }
   tokens[at].text is "-" | "/" or (tokens[at].text == "." and tokens[at - 1].kind == :digits)
 }
 
 fn is_between_words(tokens: [Token], at: Int) -> Bool {
   [at, at + 1].all(each => is_attached(tokens, each))
-    and [at - 1, at + 1].all(each => tokens[each].kind != :mark)
+    and [at - 1, at + 1].all(each => not is_mark(tokens[each]))
 }
 
 // "The" is a word of its own in "a/the pin" and "a jaw—the pin", but not in "over-the-air".
