@@ -105,3 +105,9 @@ test "headings and their statuses are left out" {
     == [([6, 7], "A bucket with a handle; wherein the lid is wood.")]
   expect expanded(wrapped_kits, 3).0.map(each => each.chain) == [[1, 2, 3]]
 }
+
+test "no scrap of a reference is left in an expanded claim" {
+  reference = each("claim 1 above", "any one of claims 1 to 2 inclusive")
+  expect expanded("1. A clamp.\n2. A nut.\n3. The clamp of {reference}, in tin.", 3).0[0].text
+    == "A clamp; in tin."
+}
