@@ -111,3 +111,18 @@ test "no scrap of a reference is left in an expanded claim" {
   expect expanded("1. A clamp.\n2. A nut.\n3. The clamp of {reference}, in tin.", 3).0[0].text
     == "A clamp; in tin."
 }
+
+test "a preamble is dropped to its end, and no further" {
+  reference = each("claim 1", "claim (1)", "claims 1 to 2", "any preceding claim")
+  ending = each("", " above", " herein", " hereof", " inclusive", ", inclusive", " (inclusive)")
+  (gap, addition) = each(
+    (", ", "in tin"),
+    (" ", "wherein it is tin"),
+    ("—", "wherein it is tin"),
+    (", ", "above a base"),
+    (", ", "inclusive of a base"),
+    (", ", "(a) being tin"),
+  )
+  text = "1. A clamp.\n2. A nut.\n3. The clamp of {reference}{ending}{gap}{addition}."
+  expect expanded(text, 3).0[0].text == "A clamp; {addition}."
+}
