@@ -57,7 +57,7 @@ Phrases:
 
 Calls:
 - If an `open` is refused for any reason, even as a `bad_request`, the document of that name is closed, so that nothing answers for stale text.
-- `expand` drops a preamble such as "The clamp of claim 1," and joins the rest with a semicolon. A claim for something else, such as "A kit with the clamp of claim 1", is kept whole on a new line. Struck text goes with a dropped preamble only if it comes before the end of the last reference.
+- `expand` drops a preamble such as "The clamp of claim 1," or "The clamp of claim 1 above," and joins the rest with a semicolon. A claim for something else, such as "A kit with the clamp of claim 1", is kept whole on a new line. Struck text goes with a dropped preamble only if it comes before the end of that preamble's last word or number.
 - `renumber` numbers the claims from 1, and leaves out canceled ones. A reference with no surviving claim becomes "[deleted]", which later checks report. A range that loses only some claims shrinks, and the preview reports the loss.
 - `renumber` drops the whitespace around each claim, and puts one space after a plain "3." that has no status on its line.
 - "Any preceding claim" and "the preceding claim" keep their words in a renumbering unless they'd then mean other claims.

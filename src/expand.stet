@@ -96,7 +96,7 @@ fn full_text(patent: Patent, positions: [Size]) -> Text {
         and current.preamble.addition is some(span) {
       (gap, addition) = unicode.split_prefix_where(
         span.text_in(patent.text.live),
-        c => c.is_space() or c is ',' | ';' | ':' | ')',
+        c => c.is_space() or c is ',' | ';' | ':' | ')' | '—',
       )
       if addition is "" | "." {
         struck = patent.text.struck_in(Span { start: span.start, end: current.end + 1 })

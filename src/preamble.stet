@@ -1,8 +1,9 @@
 // Recognizes an opening such as "The clamp of claim 1,", which an expanded claim can do without.
+import ./english
 import ./phrases { Mention }
 import ./references { Reference }
 import ./source { Span }
-import ./tokens { Token }
+import ./tokens { Token, skip_any, text_at }
 
 // `subject` is what the claim is for, or "" if it doesn't begin with that. `addition` is the text
 // after the references, if nothing but the subject comes before them.
@@ -11,6 +12,10 @@ pub data Preamble { subject: Text, addition: Span? }
 const linking_words: List<Text> = [
   "according", "accordance", "and", "any", "as", "claim", "claimed", "claims", "defined",
   "described", "either", "forth", "in", "of", "one", "or", "per", "recited", "set", "to", "with",
+]
+
+const closings: List<Text> = [
+  "above", "herein", "hereof", "inclusive", ", inclusive", "( inclusive )",
 ]
 
 pub fn find(body: Span, tokens: [Token], mentions: [Mention], references: [Reference]) -> Preamble {
@@ -29,6 +34,17 @@ pub fn find(body: Span, tokens: [Token], mentions: [Mention], references: [Refer
 
   Preamble {
     subject: subject.name,
-    addition: if is_plain { Span { start: last.span.end, end: body.end } } else { none },
+    addition: if is_plain { Span { start: find_end(tokens, last), end: body.end } } else { none },
   }
+}
+
+// "Above" closes the preamble in "of claim 1 above, wherein", but not in "of claim 1 above a base".
+fn find_end(tokens: [Token], last: Reference) -> Size {
+  after = tokens.partition_point(token => token.span.start < last.span.end)
+  start = if text_at(tokens, after) == ")" { after + 1 } else { after }
+  end = skip_any(tokens, start, closings) else return last.span.end
+  is_closed = tokens.get(end) is not some(next)
+    or next.kind == :mark
+    or english.class_of(next.text) is :connective | :verb
+  if is_closed { tokens[end - 1].span.end } else { last.span.end }
 }
