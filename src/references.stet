@@ -35,6 +35,7 @@ type Direction = earlier | later
 // index of the first, and `article` is the offset of "the".
 type Lead {
   start: Int,
+  floor: Size,  // The offset where the reference before it ends.
   is_choice: Bool = false,
   article: Size? = none,
   count: Int? = none,
@@ -87,17 +88,18 @@ const units: List<Text> = [
 pub fn find(tokens: [Token], own: Int) -> List<Reference> fails Unreadable {
   var found = List<Reference>(), at = 0
   while at < tokens.size {
-    count = found.size
     if not claim_words.has(tokens[at].text) {
       at += 1
-    } else if read_list(tokens, at + 1, edit found) is some(end) {
-      found[count].article = read_lead(tokens, at).article
+      continue
+    }
+
+    count = found.size
+    lead = read_lead(tokens, at, found.last()?.span.end else 0)
+    if read_list(tokens, at + 1, edit found) is some(end) {
+      found[count].article = lead.article
       at = end
     } else {
-      if read_words(tokens, at, own) is some(reference) and not overlaps(found, reference) {
-        found.push(reference)
-      }
-
+      if read_words(tokens, at, lead, own) is some(reference) { found.push(reference) }
       at += 1
     }
   }
@@ -110,8 +112,8 @@ pub fn find(tokens: [Token], own: Int) -> List<Reference> fails Unreadable {
 }
 
 // Reads backward from `claim_at`, which is where "claim" is.
-fn read_lead(tokens: [Token], claim_at: Int) -> Lead {
-  var lead = Lead { start: claim_at }
+fn read_lead(tokens: [Token], claim_at: Int, floor: Size) -> Lead {
+  var lead = Lead { start: claim_at, floor }
   _ = lead.extend(tokens, ["patent"])
   lead.extend_by_count(tokens)
   if lead.extend(tokens, earlier_words) {
@@ -133,7 +135,9 @@ fn read_lead(tokens: [Token], claim_at: Int) -> Lead {
 
 // Takes in one of the wordings, if it comes just before.
 fn Lead.extend(edit self, tokens: [Token], wordings: [Text]) -> Bool {
-  @start = skip_back(tokens, @start, wordings) else return false
+  start = skip_back(tokens, @start, wordings) else return false
+  if tokens[start].span.start < @floor { return false }
+  @start = start
   true
 }
 
@@ -141,10 +145,6 @@ fn Lead.extend_by_count(edit self, tokens: [Token]) {
   if @extend(tokens, counts) {
     @count = counts.find(tokens[@start].text).map(index => index + 2)
   }
-}
-
-fn overlaps(found: [Reference], next: Reference) -> Bool {
-  found.last() is some(last) and last.span.end > next.span.start
 }
 
 // Reads a list such as "1, 2 or 4 to 6", and returns the index after it.
@@ -268,8 +268,7 @@ fn has_unit(tokens: [Token], at: Int) -> Bool {
 }
 
 // Reads a reference such as "any preceding claim" or "the claim above", given where "claim" is.
-fn read_words(tokens: [Token], at: Int, own: Int) -> Reference? {
-  lead = read_lead(tokens, at)
+fn read_words(tokens: [Token], at: Int, lead: Lead, own: Int) -> Reference? {
   after_claim = skip_words(tokens, at + 1, "( s )") else at + 1
   last = skip_any(tokens, after_claim, nearness_words) else after_claim
   (direction, end): (Direction, Int) = match text_at(tokens, last) {

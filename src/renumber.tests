@@ -178,11 +178,12 @@ test "jumbles that were once misread after a renumbering" {
   expect_same_references("claim 1 to claim above claim", [3, 5, 4])
   expect_same_references("claim 1 and 1 claims above", [5])
   expect_same_references("claim above - above claim", [5, 3])
+  expect_same_references("claim below claims above", [4, 3, 1, 5])
 }
 
 const reference_scraps: List<Text> = """
   claim claims 1 2 3 4 1-3 2-4 to - , or and [deleted] preceding next above any the bolts mm ( ) .5
-  up from no. # two said patent immediately (s)
+  up from no. # below two said patent immediately (s)
   """.words()
   .map(word => copy word)
 
