@@ -1,9 +1,16 @@
 # Notes
 
 ## Open questions
-- **Should "(Previously canceled)" delete its claim?** Its first word makes it a status, so here the claim survives, and a reference to it isn't reported.
+- **Should a reference that can't be read be reported?** "Claim one", "claim [9]", "claims between 1 and 4" and "any preceding method claim" aren't read, and nor is the 3 in "claims 1; 3" or "claim 1 (or 3)". They're neither checked nor renumbered, and there may be no fault to show for it. A new kind of fault could flag them.
+- **Is the 2 in "claims 1 to 3 and 2 bolts" a claim?** Here it is, as in "claims 1 and 2 supports a shelf" and "claim 1, 2 of which", so `renumber` can change a count of parts with no warning. The same goes for the 5 in "claim 1 or 5 to 10% tin". Guessing the other way would miss real references, or a fault could flag the doubt.
+- **What about a patent on insurance claims?** "A previous claim" and "the claim below a limit" are read as references, so they can be reported and rewritten. They could count only in a claim's preamble, but then real ones later in a claim would be missed.
+- **Should "(Previously canceled)" delete its claim?** Its first word makes it a status, so here the claim survives, and a reference to it isn't reported. So does a claim that says "(Currently canceled)", "(Withdrawn) Canceled." or "Canceled without prejudice.", or whose words are all struck.
 - **Does a canceled claim's text have a sentence to leave unfinished?** Here "Claim 3:" begins a claim after "Claim 2 (canceled) without prejudice", since it would otherwise vanish with no fault. The exact rule is below.
 - **Can struck text end with a square bracket?** It runs to the next "]]", so "[[[New]]] (Canceled)" leaves a bracket behind, and that claim isn't read as canceled. Rules 7 and 8 suggest that all six brackets should go.
+- **How much of a name has to match?** "The component (B)" passes after "a component (A)", "the user's foot" after "a user's hand", and "the four stroke engine" after "a two stroke engine". Reading more would find those, and add false faults for the likes of "a spring (12)".
+- **Should parts without their own "the" be checked?** "Each spring" and "its lever" aren't, and "holding the pin, nut and bolt" introduces the nut and the bolt. Checking them would give false faults for "a solution of the dye, ethanol and water".
+- **Should a preview always be something that `open` accepts?** A range that's split over 256 ways is refused when it's read again. `renumber` could refuse the request instead.
+- **Should a document that's built to use up memory be refused?** One range that has half a megabyte of struck text inside it and thousands of deleted claims makes `check` hit the connection's limit of 512 MiB, as one name a megabyte long can in `open`. That connection is reset. Refusing them needs a limit on the length of a reference and of a phrase.
 
 ## Rules that must always hold
 1. A phrase counts as introduced only if every alternative chain introduces it first.
@@ -20,7 +27,7 @@
 
 ## Other rules
 Claims and references:
-- Text before the first claim is ignored. A document in which no claim survives, or whose numbers don't rise, is refused, so a claim's own steps can't be numbered "1." at the start of a line.
+- Text before the first claim is ignored, but text after the last, such as an abstract, is part of that claim. A document in which no claim survives, or whose numbers don't rise, is refused, so a claim's own steps can't be numbered "1." at the start of a line.
 - A line ends at LF, CR, CR LF, a vertical tab, or one of Unicode's line and paragraph separators. Invisible marks at its ends, such as a zero-width space, count as whitespace.
 - A number alone on a line ("1.") ends the unfinished sentence above it, if there's one, and doesn't begin a claim.
 - A line leaves a sentence unfinished unless it's blank, has just a heading, or ends with a period (which may be inside quotation marks) or a closing bracket. Text before the first claim is no claim's sentence.
@@ -36,11 +43,11 @@ Claims and references:
 - A faulty reference is an alternative that introduces nothing. With "claim 1 or 3", where claim 3 is canceled, a phrase that only claim 1 introduces is reported.
 - "The preceding claim", "said preceding claim" and "the immediately preceding claim" mean the number before, and "the two preceding claims" the two before, up to ten. "The preceding claim(s)" means any of them. "Patent claim" is the same as "claim".
 - "Any preceding claim" skips canceled claims, and is a fault only if none survives. A range such as "claims 1 to 4" reports each canceled claim inside it.
-- A list's numbers are joined by commas, "or", "and", "/" or "&". If its first is labeled or in brackets, the others can be too, as in "claim No. 1 or No. 3" and "claims (1) to (4)".
+- A list's numbers are in figures, and are joined by commas, "or", "and", "/" or "&". If its first is labeled or in brackets, the others can be too, as in "claim No. 1 or No. 3" and "claims (1) to (4)".
 - A range has a dash, "~", "to", "up to", "through", "thru", "through to" or "(up) to and including". It can begin with "from", which goes if it's rewritten.
 - "Claims 5 to 2" means 2 to 5. A claim's number can't be over 999,999,999.
 - The "the" in "the claim 1" or "the above claims 1 to 3" is part of the reference.
-- A number after a reference isn't a claim if it's a measure ("claim 1 to 100 degrees") or a count ("claim 1 and 2 bolts", but not "2 claims"). In "claim 1 or 2 to 100 degrees", the 2 is a claim.
+- A number after a reference isn't a claim if it's a measure ("claim 1 to 100 degrees") or a count after the singular "claim" ("claim 1 and 2 bolts", but not "2 claims"). In "claim 1 or 2 to 100 degrees", the 2 is a claim.
 
 Phrases:
 - Phrases match by their words, apart from case, hyphens and quantities such as "two" or "at least one". A singular doesn't introduce its plural, but "at least one" and "one or more" introduce both.
@@ -62,6 +69,5 @@ Calls:
 - `renumber` drops the whitespace around each claim, and puts one space after a plain "3." that has no status on its line.
 - "Any preceding claim" and "the preceding claim" keep their words in a renumbering unless they'd then mean other claims.
 - A rewritten reference gains the word "herein" if the words beside it could otherwise be misread, as in "any one of claims 1 to 3 herein and 2 bolts".
-- A range that a renumbering splits counts as several references, so a preview can have more than `open` accepts.
 - An editor that closes its sending side still gets its answers. In a shutdown, running calls have up to 4 seconds.
 - A connection is closed after 8 idle hours, or a minute of silence partway through a line, or a minute in which the editor reads nothing that's waiting for it.

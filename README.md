@@ -38,7 +38,7 @@ Each message is a line of JSON. A request has a `call` and an integer `id` that 
 | `cancel` | `target`, a call's id | That call ends with the error `canceled`, if it's still running | |
 | `close` | `document` | None | |
 
-The number of chains can double with each claim, so give `expand` a `limit` or be ready to cancel it. For `renumber`, `delete` lists claims to remove, and `order` lists all the others in their new order. The document doesn't change, and faults use its old numbers.
+The number of chains can double with each claim, so give `expand` a `limit` or be ready to cancel it. For `renumber`, `delete` lists claims to remove, and `order` lists all the others in their new order. The document doesn't change, and faults use its old numbers. To make a document of the preview, put a blank line between its claims.
 
 | Event | Fields |
 |-|-|
@@ -56,7 +56,7 @@ An error has no id if it answers a request whose id is in use, or if it's `closi
 A document can have 1 MiB of text, 10,000 claims and 256 references in each. A connection can hold 64 documents, 8 MiB of text and 64 running calls, and a line can be 7 MiB.
 
 ## How claims are read
-Claims are in English. Each begins a line with a heading, and the numbers rise. A reference is like `claim 1`, `claim 1 or 3`, `any one of claims 1 to 4`, `any preceding claim` or `the preceding claim`.
+Claims are in English. Each begins a line with a heading, and the numbers rise. A reference is like `claim 1`, `claim 1 or 3`, `any one of claims 1 to 4`, `any preceding claim` or `the preceding claim`. NOTES.md has the details. Other wordings, such as `claim one`, aren't checked or renumbered, and a number just after a reference can be mistaken for a claim, so read a preview before you use it.
 
 These are all the headings. They can be mixed, and be in upper or lower case:
 - A number and a period: `3.`
@@ -118,9 +118,11 @@ Only tested:
 - That a preview, when it's read again, refers to the same claims. That's tried on the model's claims, and on references followed by awkward words or jumbled together, but only on one line (src/renumber.tests).
 - That struck text changes no answer, by adding it anywhere in generated claims (src/struck.tests).
 - That a document has the same faults, chains and new numbers under any of the headings, and that `renumber` keeps them, on generated claims and headings (src/patent.tests).
-- That each line of the form above cancels its claims, on generated lines (src/layout.tests).
+- That no kind of line break changes an answer, on the same claims and headings.
+- That each line of the form above cancels its claims, whatever lines follow, on generated lines (src/layout.tests).
 - That every "the" or "said" is answered, and that "a" introduces the same words, on generated wording (src/check.tests).
 - The wording of an expanded claim, by examples, and that it loses no phrase of the model's.
+- That a check never answers for text that a later `open` was to replace, on generated sequences of accepted and refused ones (src/main.tests).
 - That calls of every kind which overlap end once and send what they would have sent alone, on generated sequences of requests, and that a short call ends among endless ones. The real server is run on a simulated network, and test/run.stet gives the built one the largest documents.
 
 ## The code
