@@ -1,6 +1,5 @@
 // A claim means the same under any heading, so these compare a document whose headings are drawn
 // with the same claims headed "1.".
-import arrays
 import ./model { Draft, model_of }
 import ./protocol { Event }
 import ./struck { answers }
@@ -125,7 +124,7 @@ test "how lines end, and invisible marks at their ends, change no answer" (
   first: Style,
   others: List<(Draft, Style)>,
   line_break: Pick,
-  marks: [Pick; 2],
+  marks: (Pick, Pick),
 ) {
   styles = [first] + others.map(other => other.1)
   var plain = ""
@@ -138,7 +137,8 @@ test "how lines end, and invisible marks at their ends, change no answer" (
 
   // Neither pair of brackets is closed within its claim.
   plain.add("10. A jig [[of tin.\nClaims 11-12 (canceled)\n13.\nA vise [[of tin.\n14. A kit.]]")
-  [before, after] = arrays.map(marks, pick => invisible_marks[pick % invisible_marks.size][..])
+  before = invisible_marks[marks.0 % invisible_marks.size]
+  after = invisible_marks[marks.1 % invisible_marks.size]
   sent = plain.replace("\n", "{before}{line_breaks[line_break % line_breaks.size]}{after}")
   expect answers(sent, []).map(event => visible(event))
     == answers(plain, []).map(event => visible(event))
