@@ -517,3 +517,26 @@ test "a dash before a clause hides no claim" {
 test "a hyphen at the end of a line doesn't join an article or a conjunction" {
   expect faults_in(["1. A kit comprising-", "a pin-", "and a nut on the pin."]) == []
 }
+
+pub const wordier_cancellations: List<Text> = [
+  "2. (Previously canceled)",
+  "Claim 2 (currently cancelled):",
+  "2. Now deleted.",
+  "2. Canceled without prejudice.",
+  "2. (Withdrawn) Canceled.",
+]
+
+test "a claim that's canceled in more words doesn't survive" {
+  expect count_and_faults(["1. A clamp.", each(wordier_cancellations), "3. A vise as in claim 2."])
+    == (2, ["3: refers to deleted claim 2"])
+}
+
+test "a range can be previously canceled" {
+  expect count_and_faults(["1. A clamp.", "2-3. (Previously canceled)", "4. A vise as in claim 3."])
+    == (2, ["4: refers to deleted claim 3"])
+}
+
+test "a claim that only begins with canceled survives" {
+  second = "2. Canceled check holder with a clip."
+  expect count_and_faults(["1. A clamp.", second, "3. A vise as in claim 2."]) == (3, [])
+}

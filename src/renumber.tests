@@ -1,4 +1,4 @@
-import ./check { buckets, canceled_lines, third_headings }
+import ./check { buckets, canceled_lines, third_headings, wordier_cancellations }
 import ./model { Draft, model_of }
 
 data Preview { claims: List<Text> = [], faults: List<Fault> = [] }
@@ -261,4 +261,9 @@ test "the two preceding claims keep their words only while they mean the same tw
   expect preview(text, [1]).claims[2] == "3. A kit of the two preceding claims."
   expect preview(text, [3], [2, 1, 4]).claims[2] == "3. A kit of claim 1."
   expect_same_references("any preceding claim(s) to the preceding claim", [1, 4, 3, 5, 2])
+}
+
+test "a claim that's canceled in more words is left out" {
+  expect preview("1. A clamp.\n{each(wordier_cancellations)}\n3. A vise as in claim 2.", []).claims
+    == ["1. A clamp.", "2. A vise as in claim [deleted]."]
 }
