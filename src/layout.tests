@@ -181,3 +181,51 @@ test "a claim that's canceled in any way stays so, whatever lines follow it" (
   canceled = canceled_claims[way % canceled_claims.size]
   expect bodies("1. A clamp.\n{canceled}{below}\n4. A jig.") == ["1: A clamp.", "4: A jig."]
 }
+
+// Each of these is what comes before a cancellation with no brackets.
+const bare_openings: List<Text> = [
+  "2. ",
+  "2.\n",
+  "2-3. ",
+  "Claim 2: ",
+  "2. (Withdrawn) ",
+  "2-3. (Original) ",
+  "Claim 2 [previously presented]: ",
+  "2 (New)\n",
+  "2.\n(Allowed).\n\n",
+]
+
+const times: List<Text> = ["", "previously ", "Currently\u{a0}", "NOW  "]
+const cancellations: List<Text> = ["canceled", "Cancelled", "DELETED"]
+
+test "a word for when changes no way of canceling" {
+  (before, after) = each(
+    ("2. (", ") A vise."),
+    ("2.\n[ ", " by amendment]"),
+    ("2 (", "): A vise"),
+    ("Claim 2: (", ")."),
+    ("Claims 2 to 3 [", "]"),
+    ("2.-3. (", " without prejudice)"),
+  )
+  canceled = before + each(times) + each(cancellations) + after
+  expect bodies("1. A clamp.\n{canceled}\nClaim 4: A jig.") == ["1: A clamp.", "4: A jig."]
+}
+
+test "a cancellation with no brackets takes its claim, and no other" {
+  ending = each("", ".", " without prejudice", "  Without Prejudice.", "\nPage 2 of 4")
+  canceled = each(bare_openings) + each(times) + each(cancellations) + ending
+  expect bodies("1. A clamp.\n{canceled}\nClaim 4: A jig.") == ["1: A clamp.", "4: A jig."]
+}
+
+test "a claim that says more than a cancellation survives" {
+  opening = each(bare_openings.filter(words => not words.contains("-")))
+  text = each(times) + each(
+    "canceled check holder.",
+    "deleted-file finder.",
+    "canceled without a stamp.",
+    "canceled without prejudice to a payee, a check.",
+    "not canceled.",
+    "without prejudice.",
+  )
+  expect bodies("{opening}{text}") == ["2: {text}"]
+}
