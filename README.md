@@ -61,7 +61,7 @@ Claims are in English. Each begins a line with a heading, and the numbers rise. 
 These are all the headings. They can be mixed, and be in upper or lower case:
 - A number and a period: `3.`
 - Optionally "Claim", a number and a status, with an optional period or colon before and after the status: `3 (New)`, `3. (New)` or `Claim 3 (previously presented):`. A status is a mark in round or square brackets, on the heading's line, whose first words are "original", "new", "amended", "currently amended", "previously", "withdrawn", "not entered" or "allowed". A canceled mark in its place, as described below, deletes the claim, whatever text follows.
-- "Claim", a number, and a period or colon: `Claim 3.` or `Claim 3:`. A reference can wrap onto a new line, so this doesn't count straight after a line that leaves a claim's sentence unfinished.
+- "Claim", a number, and a period or colon: `Claim 3.` or `Claim 3:`. A reference can wrap onto a new line, so this doesn't count straight after a line that leaves a claim's sentence unfinished. After a canceled claim's unfinished line it does, unless it looks like a wrapped reference, as NOTES.md describes.
 
 A heading is no reference, and neither it nor its status introduces or uses a phrase. `expand` leaves both out, and `renumber` changes only the number.
 
@@ -71,9 +71,9 @@ A line marks claims as deleted, and belongs to no claim's text, if it has just t
 - optionally "Claim" or "Claims";
 - one number, or two joined by a dash, "to" or "through", each with or without a period;
 - optionally a colon;
-- a mark in round or square brackets whose first word is "canceled", "cancelled" or "deleted", and optionally a period.
+- a mark in round or square brackets that begins with "canceled", "cancelled" or "deleted", with or without "previously", "currently" or "now" before it, and optionally a period.
 
-So `2.-3. (Canceled)` and `Claim 2: [deleted without prejudice].` both do. Their numbers have to rise like any others. `3. Canceled.` and `3. (Canceled) A vise.` are deleted too, whatever lines follow them.
+So `2.-3. (Canceled)` and `Claim 2: [deleted without prejudice].` both do. Their numbers have to rise like any others. `3. Canceled.` and `3. (Canceled) A vise.` are deleted too, whatever lines follow them. The form without brackets can have the same words before it, end in "without prejudice" and follow a status, as in `3. (Withdrawn) Now canceled without prejudice.` A claim that says any more on that line survives, and so does one whose words are all struck.
 
 Within a claim, everything from `[[` to the next `]]` is struck, and is read as if it weren't there, even inside a word. A `[[` that isn't closed within its claim is ordinary text, so struck text never runs over a line that begins a claim, with any of these headings. Offsets count the document as it was sent. `renumber` and `expand` keep struck text as written, except inside a reference that's rewritten or a preamble that's dropped.
 
@@ -119,7 +119,7 @@ Only tested:
 - That struck text changes no answer, by adding it anywhere in generated claims (src/struck.tests).
 - That a document has the same faults, chains and new numbers under any of the headings, and that `renumber` keeps them, on generated claims and headings (src/patent.tests).
 - That no kind of line break changes an answer, on the same claims and headings.
-- That each line of the form above cancels its claims, whatever lines follow, on generated lines (src/layout.tests).
+- That each line of the form above cancels its claims, whatever lines follow, on generated lines, and that the form without brackets does, on combinations of its parts (src/layout.tests).
 - That every "the" or "said" is answered, and that "a" introduces the same words, on generated wording (src/check.tests).
 - The wording of an expanded claim, by examples, and that it loses no phrase of the model's.
 - That a check never answers for text that a later `open` was to replace, on generated sequences of accepted and refused ones (src/main.tests).

@@ -6,6 +6,7 @@ import ./tokens { Token, skip_words, text_at }
 pub const max_claims = 10_000
 
 const canceled_words: List<Text> = ["canceled", "cancelled", "deleted"]
+const time_words: List<Text> = ["previously", "currently", "now"]
 
 // A status is a mark in brackets that begins with one of these.
 const status_words: List<Text> = [
@@ -125,8 +126,10 @@ fn find_headings(document: Str) -> List<Heading> fails Unreadable {
 
     above.span = trimmed(document, rest)
     if awaits_text and above.span.start < above.span.end {
-      above = find_body(document, above.span)
-      awaits_text = false
+      // The status can be on an earlier line than the "Canceled" that follows it.
+      start_of_text = headings[headings.size - 1].span.end
+      above = find_body(document, trimmed(document, Span { start: start_of_text, end: span.end }))
+      awaits_text = not above.is_canceled and above.span.start == above.span.end
     }
   }
 
@@ -230,10 +233,8 @@ fn read_number(label: [Token], edit at: Int) -> Text? {
 // Reads the mark that `text` begins with, which may have brackets of its own inside it.
 fn read_mark(text: Str) -> Mark? {
   if not text.starts_with("(") and not text.starts_with("[") { return none }
-  is_canceled = canceled_words.any(word => strip_words(text[1..], word) is not none)
-  if not is_canceled and status_words.all(words => strip_words(text[1..], words) is none) {
-    return none
-  }
+  is_canceled = strip_canceled(text[1..]) is not none
+  if not is_canceled and strip_any(text[1..], status_words) is none { return none }
 
   var depth = 0
   for at, byte in text.bytes {
@@ -248,17 +249,40 @@ fn read_mark(text: Str) -> Mark? {
 // `whole` is the text after a heading, without the whitespace around it.
 fn find_body(document: Str, whole: Span) -> Body {
   text = whole.text_in(document)
-  first_line = trim(source.lines(text)[0].text_in(text))
-  if canceled_words.any(word => first_line.trim_suffix(".").equals_no_case_ascii(word)) {
+  mark = read_mark(text)
+  rest = if mark is some(status) {
+    strip_stop(text[status.size..]) else text[status.size..]
+  } else {
+    text
+  }
+
+  span = trimmed(document, Span { start: whole.end - rest.size, end: whole.end })
+  if opens_with_cancellation(span.text_in(document)) {
     return Body { span: Span { start: whole.end, end: whole.end }, is_canceled: true }
   }
 
-  mark = read_mark(text) else return Body { span: whole, is_canceled: false }
-  rest = strip_stop(text[mark.size..]) else text[mark.size..]
-  Body {
-    span: trimmed(document, Span { start: whole.end - rest.size, end: whole.end }),
-    is_canceled: mark.is_canceled,
+  Body { span, is_canceled: mark?.is_canceled else false }
+}
+
+// Returns whether the first line has only words such as "Now canceled without prejudice."
+fn opens_with_cancellation(text: Str) -> Bool {
+  rest = strip_canceled(trim(source.lines(text)[0].text_in(text))) else return false
+  (strip_words(rest, "without prejudice") else rest) is "" | "."
+}
+
+// If `text` begins with words such as "canceled" or "previously deleted", returns what follows.
+fn strip_canceled(text: Str) -> Str? {
+  strip_any(strip_any(text, time_words) else text, canceled_words)
+}
+
+fn strip_any(text: Str, choices: [Text]) -> Str? {
+  from text
+
+  for words in choices {
+    if strip_words(text, words) is some(rest) { return rest }
   }
+
+  none
 }
 
 // If `text` begins with these whole words, in any case and however spaced, returns what follows.
