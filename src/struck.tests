@@ -185,3 +185,10 @@ test "a square bracket just before struck text isn't struck with it" {
       .count(event => event is :fault(fault) and fault.kind == :deleted_claim)
     == 2
 }
+
+test "a claim is canceled after a struck status in square brackets" {
+  events = answers("1. A clamp.\n2. [[[New]]] (Canceled)\n3. A vise as in claim 2.", [])
+  expect events.filter_map(event => if event is :renumbered(each) { each.text } else { none })
+    == ["1. A clamp.", "2. A vise as in claim [deleted]."]
+  expect events[1] is :fault(fault) and fault.kind == :deleted_claim and fault.at.text == "2"
+}
