@@ -192,3 +192,31 @@ test "a claim is canceled after a struck status in square brackets" {
     == ["1. A clamp.", "2. A vise as in claim [deleted]."]
   expect events[1] is :fault(fault) and fault.kind == :deleted_claim and fault.at.text == "2"
 }
+
+// Writes some words in which every square bracket is closed.
+fn bracketed(steps: [Step]) -> Text {
+  var text = "", depth = 0
+  for step in steps {
+    match step {
+      :word => text.add("x")
+      :open => {
+        text.add("[")
+        depth += 1
+      }
+      :close if depth > 0 => {
+        text.add("] ")  // Two in a row would end the struck text.
+        depth -= 1
+      }
+      :close => {}
+    }
+  }
+
+  text.trim_end() + if depth > 0 { "x" + "]".repeat(depth) } else { "" }
+}
+
+type Step = word | open | close
+
+test "struck text takes its own square brackets, and no others" (steps: List<Step>) {
+  (before, after) = each(("a ", " b"), ("[a ", "] b"), ("[", "a] b"), ("[", "]"), ("a ", "]] b"))
+  expect AmendedText.new("{before}[[{bracketed(steps)}]]{after}").live == before + after
+}
