@@ -4,7 +4,6 @@
 - **Should a reference that can't be read be reported?** "Claim one", "claim [9]", "claims between 1 and 4" and "any preceding method claim" aren't read, and nor is the 3 in "claims 1; 3" or "claim 1 (or 3)". They're neither checked nor renumbered, and there may be no fault to show for it. A new kind of fault could flag them.
 - **Is the 2 in "claims 1 to 3 and 2 bolts" a claim?** Here it is, as in "claims 1 and 2 supports a shelf" and "claim 1, 2 of which", so `renumber` can change a count of parts with no warning. The same goes for the 5 in "claim 1 or 5 to 10% tin". Guessing the other way would miss real references, or a fault could flag the doubt.
 - **What about a patent on insurance claims?** "A previous claim" and "the claim below a limit" are read as references, so they can be reported and rewritten. They could count only in a claim's preamble, but then real ones later in a claim would be missed.
-- **Can struck text end with a square bracket?** It runs to the next "]]", so "[[[New]]] (Canceled)" leaves a bracket behind, and that claim isn't read as canceled. Rules 7 and 8 suggest that all six brackets should go.
 - **How much of a name has to match?** "The component (B)" passes after "a component (A)", "the user's foot" after "a user's hand", and "the four stroke engine" after "a two stroke engine". Reading more would find those, and add false faults for the likes of "a spring (12)".
 - **Should parts without their own "the" be checked?** "Each spring" and "its lever" aren't, and "holding the pin, nut and bolt" introduces the nut and the bolt. Checking them would give false faults for "a solution of the dye, ethanol and water".
 - **Should a preview always be something that `open` accepts?** A range that's split over 256 ways is refused when it's read again. `renumber` could refuse the request instead.

@@ -75,7 +75,7 @@ A line marks claims as deleted, and belongs to no claim's text, if it has just t
 
 So `2.-3. (Canceled)` and `Claim 2: [deleted without prejudice].` both do. Their numbers have to rise like any others. `3. Canceled.` and `3. (Canceled) A vise.` are deleted too, whatever lines follow them. The form without brackets can have the same words before it, end in "without prejudice" and follow a status, as in `3. (Withdrawn) Now canceled without prejudice.` A claim that says any more on that line survives, and so does one whose words are all struck.
 
-Within a claim, everything from `[[` to the next `]]` is struck, and is read as if it weren't there, even inside a word. A `[[` that isn't closed within its claim is ordinary text, so struck text never runs over a line that begins a claim, with any of these headings. Offsets count the document as it was sent. `renumber` and `expand` keep struck text as written, except inside a reference that's rewritten or a preamble that's dropped.
+Within a claim, everything from `[[` to the next `]]` is struck, and is read as if it weren't there, even inside a word. Where struck text opens a square bracket and meets `]]]`, the first of those closes that bracket, so all of `[[[New]]]` is struck. A `[[` that isn't closed within its claim is ordinary text, so struck text never runs over a line that begins a claim, with any of these headings. Offsets count the document as it was sent. `renumber` and `expand` keep struck text as written, except inside a reference that's rewritten or a preamble that's dropped.
 
 Every "the" or "said" with words after it uses a phrase, and so leads to a fault or a trace, unless it's in a reference or a set expression. The same words after "a" or "an" introduce that phrase, and so can a quantity or no article. "The or each spring" uses "spring". A "the" inside a hyphenated word, as in "over-the-air", is just part of that word.
 

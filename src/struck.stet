@@ -37,8 +37,22 @@ fn cut_between(take sent: Text, borders: [Size]) -> AmendedText {
 
 fn find_struck(sent: Str, within: Span) -> Span? {
   start = within.start + try within.text_in(sent).bytes.find_bytes("[[")
-  size = try sent[start..within.end].bytes.find_bytes("]]")
-  Span { start: start + count_live_brackets(sent[start + 2..start + size]), end: start + size + 2 }
+  close = start + try sent[start..within.end].bytes.find_bytes("]]")
+
+  // In "[[[New]]]" the first closing bracket is the struck text's own.
+  spare = sent[close + 2..within.end].bytes.skip(0, "]")
+  end = close + min(spare, count_open_brackets(sent[start + 2..close]))
+  Span { start: start + count_live_brackets(sent[start + 2..end]), end: end + 2 }
+}
+
+fn count_open_brackets(inside: Str) -> Size {
+  var depth = 0
+  for byte in inside.bytes {
+    if byte == '[' { depth += 1 }
+    if byte == ']' and depth > 0 { depth -= 1 }
+  }
+
+  depth
 }
 
 // In "[[[New]]Canceled]" the first bracket belongs to the live text, and in "[[[New] ]]" the third

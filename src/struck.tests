@@ -116,11 +116,17 @@ test "struck text changes no answer" (drafts: List<Draft>, picks: List<(u16, u8)
     before = plain.first_bytes(Int(place) * 7919 % plain.size)
     text = struck_texts[pick % struck_texts.size]
 
-    // Struck text that would close a live bracket takes that bracket with it, so it goes ahead.
-    Strike {
-      at: if text.contains("]x") { before.trim_suffix("[").size } else { before.size },
-      text,
+    // Struck text takes a live bracket with it if that pairs with one of its own, so it goes on the
+    // bracket's other side.
+    at = if text.contains("]x") {
+      before.trim_suffix("[").size
+    } else if text.contains("[x") and plain[before.size] == ']' {
+      before.size + 1
+    } else {
+      before.size
     }
+
+    Strike { at, text }
   })
 
   expect_same_answers(plain, strikes, if deletes { [1, 11] } else { [] })
@@ -217,6 +223,6 @@ fn bracketed(steps: [Step]) -> Text {
 type Step = word | open | close
 
 test "struck text takes its own square brackets, and no others" (steps: List<Step>) {
-  (before, after) = each(("a ", " b"), ("[a ", "] b"), ("[", "a] b"), ("[", "]"), ("a ", "]] b"))
+  (before, after) = each(("a ", " b"), ("[a ", "] b"), ("[", "a] b"), ("[a", "]"), ("a ", "]] b"))
   expect AmendedText.new("{before}[[{bracketed(steps)}]]{after}").live == before + after
 }
