@@ -540,3 +540,45 @@ test "a claim that only begins with canceled survives" {
   second = "2. Canceled check holder with a clip."
   expect count_and_faults(["1. A clamp.", second, "3. A vise as in claim 2."]) == (3, [])
 }
+
+pub const unread_kits = """
+  1. A clamp.
+  2. A pin.
+  3. A nut.
+  4. A kit as in claim three.
+  5. A kit as in claim 1 (or 3).
+  6. A kit as in any preceding method claim.
+  """
+
+// Describes a fault by its claim, its kind and its text.
+pub fn brief(fault: Fault) -> Text { "{fault.claim} {fault.kind.name} <{fault.at.text}>" }
+
+fn briefs_in(text: Str) -> List<Text> {
+  events_of(text, whole)
+    .filter_map(event => if event is :fault(fault) { brief(fault) } else { none })
+}
+
+test "a reference that isn't read is reported" {
+  expect briefs_in(unread_kits)
+    == ["4 unread_reference <claim>", "5 unread_reference <3>", "6 unread_reference <claim>"]
+  expect events_of(unread_kits, whole).last() == :done(Done { claims: 6, faults: 3 })
+}
+
+fn briefs_in_mix(words: Str) -> List<Text> {
+  briefs_in("1. A resin.\n2. A dye.\n3. A wax.\n4. A mix comprising a resin of {words}.")
+}
+
+test "a figure after a reference is reported only if it could be a claim" {
+  expect briefs_in_mix(each("claims 1; 3", "claim 1 or of 3", "claim 1 or alternatively 3"))
+    == ["4 unread_reference <3>"]
+  expect briefs_in_mix(
+    each(
+      "claim 1 and 3-propanol",
+      "claim 1 and 1,3-butadiene",
+      "claim 1 and 5 to 10% tin",
+      "claim 1 and optionally 2 fillers",
+      "claim 1; and (2) a dye",
+      "claim 1 [[or claim three]]",
+    )
+  ) == []
+}

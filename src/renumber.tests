@@ -1,4 +1,6 @@
-import ./check { buckets, canceled_lines, third_headings, wordier_cancellations }
+import ./check {
+  brief, buckets, canceled_lines, third_headings, unread_kits, wordier_cancellations,
+}
 import ./model { Draft, model_of }
 
 data Preview { claims: List<Text> = [], faults: List<Fault> = [] }
@@ -266,4 +268,15 @@ test "the two preceding claims keep their words only while they mean the same tw
 test "a claim that's canceled in more words is left out" {
   expect preview("1. A clamp.\n{each(wordier_cancellations)}\n3. A vise as in claim 2.", []).claims
     == ["1. A clamp.", "2. A vise as in claim [deleted]."]
+}
+
+test "a reference that isn't read is reported, and keeps its words" {
+  found = preview(unread_kits, [2])
+  expect found.faults.map(fault => brief(fault))
+    == ["4 unread_reference <claim>", "5 unread_reference <3>", "6 unread_reference <claim>"]
+  expect found.claims[2..] == [
+    "3. A kit as in claim three.",
+    "4. A kit as in claim 1 (or 3).",
+    "5. A kit as in any preceding method claim.",
+  ]
 }
