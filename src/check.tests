@@ -121,6 +121,7 @@ fn expect_references(plain: Model, own: Int, events: [Event]) {
     match citation {
       :faulty(:any_following) => expected.push((none, :later_claim))
       :faulty(:marked_deleted) => expected.push((none, :deleted_claim))
+      :unread(_) => expected.push((none, :unread_reference))
       else => for number in plain.numbers_in(own, [citation]) {
         if number > own { expected.push((number, :later_claim)) }
         if number == own { expected.push((number, :own_claim)) }
@@ -130,6 +131,19 @@ fn expect_references(plain: Model, own: Int, events: [Event]) {
   }
 
   expect reported == expected
+  expect_unread(plain, own, events.filter_map(event => if event is :fault(fault) {
+    fault
+  } else {
+    none
+  }))
+}
+
+pub fn expect_unread(plain: Model, own: Int, found: [Fault]) {
+  (draft, text) = (plain.drafts[own - 1], plain.text())
+  unread = found.filter(fault => fault.claim == own and fault.kind == :unread_reference)
+  expect unread.all(fault => text[fault.at.start..fault.at.end] == fault.at.text)
+  expect unread.map(fault => fault.at.text)
+    == List.filled_by(draft.citations.size, at => at).filter_map(at => draft.unread_at(at))
 }
 
 fn expect_phrases(plain: Model, own: Int, events: [Event]) {
@@ -581,4 +595,114 @@ test "a figure after a reference is reported only if it could be a claim" {
       "claim 1 [[or claim three]]",
     )
   ) == []
+}
+
+pub const reference_scraps: List<Text> = """
+  claim claims 1 2 3 4 1-3 2-4 to - , or and [deleted] preceding next above any the bolts mm ( ) .5
+  up from no. # below two said patent immediately (s) ; of optionally method
+  """.words()
+  .map(word => copy word)
+
+// Generated numbers are mostly small. A long jumble would have too many references to open.
+pub fn jumble_of(picks: [u8]) -> Text {
+  picks.first_items(12)
+    .map(pick => reference_scraps[Int(pick) * 11 % reference_scraps.size][..])
+    .join(" ")
+}
+
+// Every reference is a fault in a document's only claim, so its faults show what was read.
+test "every claim or claims is either read or reported" (before: List<u8>, after: List<u8>) {
+  text = "9. A kit of {jumble_of(before)} claim {jumble_of(after)}."
+  found = events_of(text, whole).filter_map(event => {
+    if event is :fault(fault) and fault.kind != :not_introduced { fault } else { none }
+  })
+
+  for start in 0..text.size {
+    if not text[start..].starts_with("claim") { continue }
+    next = found.first_where(fault => fault.at.end > start) else panic("it was passed over: {text}")
+    if next.at.start <= start { continue }
+
+    // Otherwise it has to begin a list of numbers.
+    expect next.kind != :unread_reference
+    expect text[start..next.at.start].words()
+      .list()[1..]
+      .all(word => word is "(s)" | "no." | "#" | "(")
+  }
+
+  for fault in found.filter(each => each.kind == :unread_reference) {
+    expect found.count(other => other.at.start < fault.at.end and fault.at.start < other.at.end)
+      == 1
+  }
+}
+
+test "the word claim is reported wherever it's a word of its own" {
+  (before, word, after) = each(
+    ("A ", "CLAIMS", " form"),
+    ("A use of ", "claim", "(s) one"),
+    ("A use of ", "claim", "-3"),
+    ("A use of ", "claim", " ３"),
+    ("A use of one ", "claim", "'s pin"),
+    ("A use of a method ", "claim", "—wherein it is tin"),
+    ("A use of a method ", "claim", "-wherein it is tin"),
+    ("A use of a policy/", "claim", " - or a pin"),
+    ("A use of ", "cl[[x]]aim", " one"),
+  )
+  expect briefs_in("1. {before}{word}{after}.") == ["1 unread_reference <{word}>"]
+}
+
+test "the word claim isn't reported in a heading, a status or a longer word" {
+  expect briefs_in(
+    each(
+      "Listing of claims:\nClaim 1 (previously presented as a claim): A pin.",
+      "1.\n(New claim) A pin.\nClaims 2-3 (canceled)\nand claims like them",
+      "1. A claim-based counter-claim, reclaimed by a claimant.",
+      "1. A claims-\nhandling unit for a 3-claim set of non‐claims.",
+    )
+  ) == []
+}
+
+const read_references: List<Text> = [
+  "claim 1",
+  "claims 1 to 2",
+  "claim No. 1",
+  "claim (1)",
+  "any preceding claim",
+  "the claim above",
+]
+
+const gaps: List<Text> = ["; ", " (or ", " [and, preferably, ", ", or of ", ";optionally "]
+
+test "a figure that could go on from any reference is reported" {
+  figure = each("3", "3, wherein it is tin", "3 to 4", "3,4", "3 and 2 bolts", "3 holds a pin")
+  expect briefs_in_mix(each(read_references) + each(gaps) + figure) == ["4 unread_reference <3>"]
+  expect briefs_in_mix("claim 1 {figure}") == ["4 unread_reference <3>"]
+}
+
+test "a measure, a count, a name or a label after any reference isn't reported" {
+  figure = each(
+    "5 mm wide",
+    "2.5 cups",
+    "5 to 10% tin",
+    "5 weight percent",
+    "1,000 ppm",
+    "1 filler",
+    "2 coil springs",
+    "2 further fillers",
+    "2 or more fillers",
+    "2 or 3 fillers",
+    "2-3 fillers",
+    "3-propanol",
+    "1,3-butadiene",
+    "2,2'-bipyridine",
+    "2-(methylamino)ethanol",
+    "1H-indole",
+    "(2) a dye",
+    "[12]",
+  )
+  expect briefs_in_mix(each(read_references) + each(gaps) + figure) == []
+}
+
+test "a figure that's further from a reference isn't reported" {
+  expect briefs_in_mix(each("claim 1 with 3", "claim 1: 3", "claim 1) or 3", "claim 1 herein or 3"))
+    == []
 }

@@ -62,7 +62,8 @@ test "each of the model's chains comes exactly once" (drafts: List<Draft>) {
     chains = expanded(plain.text(), own).0
     expect chains.map(each => each.chain) == plain.chains(own)
     for each in chains {
-      expect each.is_broken == not plain.drafts[each.chain[0] - 1].citations.is_empty()
+      root = plain.drafts[each.chain[0] - 1]
+      expect each.is_broken == root.citations.any(citation => citation is not :unread(_))
 
       // Only a preamble can be dropped, so the text has each claim's other phrases, in order.
       var rest = each.text[..]

@@ -12,6 +12,7 @@ pub type Citation =
   | the_preceding
   | the_two_preceding
   | faulty(FaultyWords)
+  | unread(is_figure: Bool)
 
 pub type FaultyWords = any_following | the_following | marked_deleted
 
@@ -203,13 +204,32 @@ const the_two_preceding: List<Text> = [
   "the two claims above",
 ]
 
+const unread_words: List<Text> = [
+  "claim three",
+  "any preceding method claim",
+  "claim [2]",
+  "claim II",
+  "one claim between 1 and 4",
+]
+
+const unread_figures: List<Text> = [" (or 3)", "; 3", " or of 3", ", and optionally 3", " [3 or 4]"]
+
+// Returns the word or figure that's reported for a citation, if it's one that isn't read. A figure
+// needs a reference just before it.
+pub fn Draft.unread_at(self, at: Int) -> Text? {
+  :unread(is_figure) = @citations[at] else return none
+  if is_figure and at > 0 and @citations[at - 1] is not :unread(_) { "3" } else { "claim" }
+}
+
 // Numbers that follow each other make one list, as in "claims 1, 3 or 5 to 7".
 fn Draft.references(self) -> Text {
   var text = "", is_in_list = false
   (opening, before, after) = list_forms[@spelling % list_forms.size]
   for at, citation in @citations {
     pick = @spelling * (at + 1) + at
+    is_figure = @unread_at(at) == "3"
     words = match citation {
+      :unread(_) => choose(if is_figure { unread_figures } else { unread_words }, pick)
       :one(number) => "{number}{after}"
       :range(one, other) => "{one}{after}{choose(range_words, pick)}{before}{other}{after}"
       :faulty(:marked_deleted) => "[deleted]{after}"
@@ -224,7 +244,7 @@ fn Draft.references(self) -> Text {
     if is_item and is_in_list {
       text.add(choose(separators, pick) + before)
     } else {
-      if at > 0 { text.add(" or ") }
+      if at > 0 and not is_figure { text.add(" or ") }
       if is_item { text.add(opening) }
     }
 
@@ -263,7 +283,7 @@ pub fn Model.numbers_in(self, own: Int, citations: [Citation]) -> List<Int> {
     :the_two_preceding => [own - 2, own - 1]
     :faulty(:any_following) => @survivors().filter(number => number > own)
     :faulty(:the_following) => [own + 1]
-    :faulty(:marked_deleted) => []
+    :faulty(:marked_deleted) | :unread(_) => []
   })
 }
 

@@ -41,7 +41,13 @@ pub type Event =
 
 pub Event is Json { tag = :member("event") }
 
-pub type FaultKind = deleted_claim | own_claim | later_claim | no_earlier_claim | not_introduced
+pub type FaultKind =
+  | deleted_claim
+  | own_claim
+  | later_claim
+  | no_earlier_claim
+  | unread_reference
+  | not_introduced
 
 // Some of the document's text, and its offsets in bytes.
 pub data Excerpt { start: Int, end: Int, text: Text }

@@ -1,5 +1,6 @@
 import ./check {
-  brief, buckets, canceled_lines, third_headings, unread_kits, wordier_cancellations,
+  brief, buckets, canceled_lines, expect_unread, jumble_of, third_headings, unread_kits,
+  wordier_cancellations,
 }
 import ./model { Draft, model_of }
 
@@ -112,7 +113,10 @@ test "read again, the preview refers to the same claims" (drafts: List<Draft>, r
         and not plain.numbers_in(own, [citation]).any(number => order.has(number))
     })
 
-    expect found.faults.count(fault => fault.claim == own and fault.numbers is none) == lost
+    unread = plain.drafts[own - 1].citations.count(citation => citation is :unread(_))
+    expect found.faults.count(fault => fault.claim == own and fault.numbers is none)
+      == lost + unread
+    expect_unread(plain, own, found.faults)
 
     // A later or deleted claim is reported. One that only "any preceding claim" covered just drops
     // out.
@@ -183,23 +187,14 @@ test "jumbles that were once misread after a renumbering" {
   expect_same_references("claim below claims above", [4, 3, 1, 5])
 }
 
-const reference_scraps: List<Text> = """
-  claim claims 1 2 3 4 1-3 2-4 to - , or and [deleted] preceding next above any the bolts mm ( ) .5
-  up from no. # below two said patent immediately (s)
-  """.words()
-  .map(word => copy word)
-
 test "a jumble of references means the same claims after a renumbering" (
   picks: List<u8>,
   ranks: [u8; 5],
 ) {
-  // Generated numbers are mostly small. A long jumble would have too many references to open.
-  jumble =
-    picks.first_items(12).map(pick => reference_scraps[Int(pick) * 11 % reference_scraps.size][..])
   order = [1, 2, 3, 4, 5]
     .filter(number => number == 5 or ranks[number - 1] != 0)
     .sorted_by(number => ranks[number - 1])
-  expect_same_references("claim {jumble.join(" ")}", order)
+  expect_same_references("claim {jumble_of(picks)}", order)
 }
 
 test "a rewritten reference is closed off only where it could be misread" {
