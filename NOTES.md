@@ -1,13 +1,11 @@
 # Notes
 
 ## Open questions
-- **Should a reference that can't be read be reported?** "Claim one", "claim [9]", "claims between 1 and 4" and "any preceding method claim" aren't read, and nor is the 3 in "claims 1; 3" or "claim 1 (or 3)". They're neither checked nor renumbered, and there may be no fault to show for it. A new kind of fault could flag them.
-- **Is the 2 in "claims 1 to 3 and 2 bolts" a claim?** Here it is, as in "claims 1 and 2 supports a shelf" and "claim 1, 2 of which", so `renumber` can change a count of parts with no warning. The same goes for the 5 in "claim 1 or 5 to 10% tin". Guessing the other way would miss real references, or a fault could flag the doubt.
+- **Should more be allowed between a reference and a figure that's reported?** Only README.md's list is, so the 3 in "claim 1 (and/or 3)", "claim 1 above or 3" and "claim No. 1; No. 3" is neither read nor reported. In "claims 1; 3; 5", only the 3 is reported.
+- **Is the second 1 in "claim 1 and 1,3-butadiene" a claim?** Here it is, as in "claims 1,3", so `renumber` can change that name with no warning. Guessing the other way would miss the 2 in "claim 1 or 2,3-propanol being the solvent".
 - **What about a patent on insurance claims?** "A previous claim" and "the claim below a limit" are read as references, so they can be reported and rewritten. They could count only in a claim's preamble, but then real ones later in a claim would be missed.
 - **How much of a name has to match?** "The component (B)" passes after "a component (A)", "the user's foot" after "a user's hand", and "the four stroke engine" after "a two stroke engine". Reading more would find those, and add false faults for the likes of "a spring (12)".
 - **Should parts without their own "the" be checked?** "Each spring" and "its lever" aren't, and "holding the pin, nut and bolt" introduces the nut and the bolt. Checking them would give false faults for "a solution of the dye, ethanol and water".
-- **Should a preview always be something that `open` accepts?** A range that's split over 256 ways is refused when it's read again. `renumber` could refuse the request instead.
-- **Should a document that's built to use up memory be refused?** One range that has half a megabyte of struck text inside it and thousands of deleted claims makes `check` hit the connection's limit of 512 MiB, as one name a megabyte long can in `open`. That connection is reset. Refusing them needs a limit on the length of a reference and of a phrase.
 
 ## Rules that must always hold
 1. A phrase counts as introduced only if every alternative chain introduces it first.
@@ -21,6 +19,7 @@
 9. No phrase after "the" or "said" is passed over in silence, other than a reference or a set expression that README.md lists.
 10. A document that opens has at least one claim to check.
 11. Whichever of README.md's headings its claims have, a document has the same faults, chains and new numbers.
+12. Every "claim" or "claims" that could be a reference is either read or reported.
 
 ## Other rules
 Claims and references:
@@ -45,6 +44,10 @@ Claims and references:
 - "Claims 5 to 2" means 2 to 5. A claim's number can't be over 999,999,999.
 - The "the" in "the claim 1" or "the above claims 1 to 3" is part of the reference.
 - A number after a reference isn't a claim if it's a measure ("claim 1 to 100 degrees") or a count after the singular "claim" ("claim 1 and 2 bolts", but not "2 claims"). In "claim 1 or 2 to 100 degrees", the 2 is a claim.
+- A claim's unread references are reported among its other references, in the order of its text.
+- "Claim-3" and "claim-wherein" aren't hyphenated words, so their "claim" is reported as unread.
+- A figure that isn't read is a measure or a count, and so isn't reported, if the words straight after it reach a unit or a plural ("5 weight percent", "2 or more coil springs"), or if it's 1 and they reach a noun. "3 holds a pin" is no count, but "3 holding pins" is taken for one.
+- The closing bracket of "claim (1)" is part of the reference, so the 3 in "claim (1) or 3" is reported.
 
 Phrases:
 - Phrases match by their words, apart from case, hyphens and quantities such as "two" or "at least one". A singular doesn't introduce its plural, but "at least one" and "one or more" introduce both.

@@ -45,6 +45,7 @@ The number of chains can double with each claim, so give `expand` a `limit` or b
 | `fault` | `claim`, `kind`, `message`, and `at`, which has the `text` and its `start` and `end` as offsets in the document's UTF-8 bytes |
 | … of kind `not_introduced` | `phrase`, one `chain` that lacks it, and `parents`: each of the claim's alternatives that has such a chain |
 | … of kind `deleted_claim`, `later_claim`, `own_claim` or `no_earlier_claim` | `numbers`, with the `first` and `last` at fault, if the reference has any |
+| … of kind `unread_reference` | Nothing more. Its `at` is the word or figure that wasn't read |
 | `traced` | `claim`, `at`, `phrase`, and `sources`: the `claim`, `start` and `end` of the introduction in each chain's nearest claim that has one |
 | `checked` | `claim`, and its count of `faults` |
 | `chain` | `chain`, the full `text`, and `is_broken` if the chain begins with a faulty reference |
@@ -53,10 +54,16 @@ The number of chains can double with each claim, so give `expand` a `limit` or b
 
 An error has no id if it answers a request whose id is in use, or if it's `closing`, which ends the connection. A line that isn't a JSON object with an id gets that.
 
-A document can have 1 MiB of text, 10,000 claims and 256 references in each. A connection can hold 64 documents, 8 MiB of text and 64 running calls, and a line can be 7 MiB.
+A document can have 1 MiB of text, 10,000 claims and 256 references in each. A connection can hold 64 documents, 8 MiB of text and 64 running calls, and a line can be 7 MiB. Unread references don't count toward the 256. A preview can have too many references to open again, if a range is split. A document that's built to use up memory, such as one with a name a megabyte long, can reach its connection's limit of 512 MiB, which resets that connection.
 
 ## How claims are read
-Claims are in English. Each begins a line with a heading, and the numbers rise. A reference is like `claim 1`, `claim 1 or 3`, `any one of claims 1 to 4`, `any preceding claim` or `the preceding claim`. NOTES.md has the details. Other wordings, such as `claim one`, aren't checked or renumbered, and a number just after a reference can be mistaken for a claim, so read a preview before you use it.
+Claims are in English. Each begins a line with a heading, and the numbers rise. A reference is like `claim 1`, `claim 1 or 3`, `any one of claims 1 to 4`, `any preceding claim` or `the preceding claim`. NOTES.md has the details. A number just after a reference can be mistaken for a claim, as the 2 in "claims 1 to 3 and 2 bolts" is, so read a preview before you use it.
+
+Other wordings, such as `claim one`, aren't checked or renumbered. `check` and `renumber` report an `unread_reference` at:
+- each word "claim" or "claims" in a claim's live text that's no part of a reference, a heading, a status or a hyphenated word;
+- a figure that follows a reference and isn't read as a claim, as in `claims 1; 3` or `claim 1 (or 3)`, where only commas, semicolons, opening brackets, "or", "and", "of", "alternatively", "optionally" and "preferably" lie between. A measure, a count, a figure inside a name ("3-propanol") and one alone in brackets aren't reported.
+
+That fault gives the claim no parent and changes no other fault, and `renumber` leaves its words alone.
 
 These are all the headings. They can be mixed, and be in upper or lower case:
 - A number and a period: `3.`
@@ -92,7 +99,7 @@ The proofs begin once the text has been read. Finding its claims, their referenc
 
 Proved of a document (src/patent.stet):
 - It has at least one claim. That doesn't mean that all of its claims were found.
-- A claim's parents are exactly the earlier, surviving claims that it refers to, and a chain can begin at it exactly if it has no references or a faulty one.
+- A claim's parents are exactly the earlier, surviving claims that it refers to, and a chain can begin at it exactly if it has no references or a faulty one. An unread reference counts as neither.
 
 Proved of `check` (src/check.stet and src/faults.stet):
 - It answers each reference and each used phrase of the claims that were asked for, once, and its counts of faults are right.
@@ -100,6 +107,7 @@ Proved of `check` (src/check.stet and src/faults.stet):
 - A phrase's fault names a real chain that lacks it, and its `parents` are exactly the alternatives that have such a chain.
 - A trace's sources are exactly the claims that are the nearest in some chain to introduce the phrase.
 - The numbers that are reported in a reference are exactly those that are later, deleted or the claim's own. "Any following claim" and "[deleted]" are always reported, and "any preceding claim" only in the first claim.
+- Each word or figure that was found to be an unread reference gets that one fault. Finding them is only tested.
 
 Proved of `expand` (src/expand.stet):
 - It sends only the claim's real chains, and none twice. It stops early only at its `limit`, and `has_more` is false exactly if it has sent them all.
@@ -108,18 +116,20 @@ Proved of `renumber` (src/renumber.stet and src/spelling.stet):
 - A request fits its document exactly if the claims to delete exist and any `order` lists each of the others once. Each kept claim then gets one `new_number`, in that order or else its old one.
 - Each reference keeps its words only if they'd name exactly the new numbers of the surviving claims that it pointed at. Otherwise it's written as a list of just those numbers, or as "[deleted]" if there are none. Copying the text around it, and writing the new number into the heading, is only tested. So is that the reference is read back that way among the words beside it.
 - The numbers that are reported in a reference are exactly those that would then be later, deleted or the claim's own. A reference with no numbers is also reported if it has no claim left.
+- Each unread reference that was found in a kept claim keeps its words, and gets that one fault.
 
 Proved of a connection (src/session.stet):
 - Its running calls have different ids, and a step of a call never changes which version of the document it has.
 
 Only tested:
-- The events of `check`, the chains of `expand` and the faults of `renumber`, from the text on, against a plain model that lists every chain of generated claims (src/model.tests). These have lists, ranges, references in words, plurals, quantities and names of several words.
+- The events of `check`, the chains of `expand` and the faults of `renumber`, from the text on, against a plain model that lists every chain of generated claims (src/model.tests). These have lists, ranges, references in words, unread references, plurals, quantities and names of several words.
 - Each event's messages and offsets, and a chain's `is_broken`.
 - That a preview, when it's read again, refers to the same claims. That's tried on the model's claims, and on references followed by awkward words or jumbled together, but only on one line (src/renumber.tests).
 - That struck text changes no answer, by adding it anywhere in generated claims (src/struck.tests).
 - That a document has the same faults, chains and new numbers under any of the headings, and that `renumber` keeps them, on generated claims and headings (src/patent.tests).
 - That no kind of line break changes an answer, on the same claims and headings.
 - That each line of the form above cancels its claims, whatever lines follow, on generated lines, and that the form without brackets does, on combinations of its parts (src/layout.tests).
+- That every "claim" or "claims" is read or reported, on generated jumbles, and which figures after a reference are reported, on tables of wordings (src/check.tests).
 - That every "the" or "said" is answered, and that "a" introduces the same words, on generated wording (src/check.tests).
 - The wording of an expanded claim, by examples, and that it loses no phrase of the model's.
 - That a check never answers for text that a later `open` was to replace, on generated sequences of accepted and refused ones (src/main.tests).

@@ -367,8 +367,10 @@ test "the same words after a introduce a phrase" (picks: List<(u8, Bool)>) {
 
 test "the words that lead up to a reference's numbers aren't a phrase" {
   lead = each("any of the above claims", "the previous claims", "said claims", "the claim")
-  expect findings(["1. A clamp.", "2. A use of {lead} 1, by the claim handler."])
-    == [`2 <the claim handler> "claim handler" isn't introduced earlier in the chain 1 > 2`]
+  expect findings(["1. A clamp.", "2. A use of {lead} 1, by the claim handler."]) == [
+    "2 <claim> this isn't read as a reference, so it isn't checked or renumbered",
+    `2 <the claim handler> "claim handler" isn't introduced earlier in the chain 1 > 2`,
+  ]
 }
 
 pub const buckets = """
@@ -685,7 +687,9 @@ test "a measure, a count, a name or a label after any reference isn't reported" 
     "5 to 10% tin",
     "5 weight percent",
     "1,000 ppm",
+    "1/2 mol",
     "1 filler",
+    "2 tablets a day",
     "2 coil springs",
     "2 further fillers",
     "2 or more fillers",

@@ -4,7 +4,7 @@ import ./numbering { BadNumbers, covers, is_within, names_only_earlier }
 import ./patent { Claim, Patent }
 import ./phrases { Mention }
 import ./protocol { Excerpt, Fault, FaultKind }
-import ./references { Range, Reference, Target }
+import ./references { Range, Reference, Target, Unread }
 import ./source { Span }
 
 pub fn excerpt(patent: Patent, span: Span) -> Excerpt {
@@ -50,6 +50,7 @@ pub spec fn are_faults_of(found: [Fault], numbers: [Int], position: Size, target
     :any_preceding => is_only(found, own, :no_earlier_claim)
     :any_following => is_only(found, own, :later_claim)
     :marked_deleted => is_only(found, own, :deleted_claim)
+    :unread(_) => is_only(found, own, :unread_reference)
   }
 }
 
@@ -77,9 +78,15 @@ pub fn of_reference(patent: Patent, position: Size, reference: Reference) -> Lis
     :any_preceding => (:no_earlier_claim, "no claim comes before this one")
     :any_following => (:later_claim, "refers to the claims that come later")
     :marked_deleted => return [of_lost_reference(patent, position, reference)]
+    :unread(what) => (:unread_reference, unread_message(what))
   }
 
   [Fault { claim: owner.number, kind, at: excerpt(patent, reference.span), message }]
+}
+
+table unread_message(what: Unread) -> Str {
+  :word   => "this isn't read as a reference, so it isn't checked or renumbered"
+  :figure => "this isn't read as part of the reference before it, so it isn't checked or renumbered"
 }
 
 // This is for a reference that has no numbers, and no claim left to point at.

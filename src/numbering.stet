@@ -62,7 +62,7 @@ pub spec fn points_at(numbers: [Int], own: Int, target: Target, at: Int) -> Bool
     :numbers(range) => is_within(numbers[at], range)
     :any_preceding => at < own
     :any_following => at > own
-    :marked_deleted => false
+    :marked_deleted | :unread(_) => false
   }
 }
 
@@ -78,7 +78,7 @@ pub fn Numbering.targets(self, own: Size, target: Target) -> Run {
     :numbers(range) => @positions(range)
     :any_preceding => Run { start: 0, end: own }
     :any_following => Run { start: own + 1, end: @numbers.size }
-    :marked_deleted => Run { start: 0, end: 0 }
+    :marked_deleted | :unread(_) => Run { start: 0, end: 0 }
   }
 }
 
@@ -90,7 +90,7 @@ pub spec fn names_only_earlier(numbers: [Int], own: Int, target: Target) -> Bool
         and every number in range.first..range.last + 1 { numbers.has(number) }
     }
     :any_preceding => own > 0
-    :any_following | :marked_deleted => false
+    :any_following | :marked_deleted | :unread(_) => false
   }
 }
 

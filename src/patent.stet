@@ -19,7 +19,8 @@ pub data Claim {
   body: Span,
   end: Size,
   preamble: Preamble,
-  references: List<Reference>,
+  references: List<Reference>,  // This has the unread ones too, in the order of the text.
+  is_dependent: Bool,           // Some reference was read.
   uses: List<Mention>,
 }
 
@@ -42,7 +43,7 @@ pub type Patent {
         @graph.nodes[at],
         @numbering.numbers,
         at,
-        each.references.map(reference => reference.target),
+        each.references.filter(reference => reference.is_read()).map(reference => reference.target),
       )
       and each.uses == @index.mentions[at].filter(mention => mention.role == :use)
   }
@@ -57,11 +58,12 @@ pub fn Patent.parse(take sent: Text) -> Patent fails Unreadable {
   for position, entry in entries {
     pieces = tokens.split(text.live, entry.body)
     found = references.find(pieces, entry.number)
-    graph.add(Node.of(numbering, position, found.map(reference => reference.target)))
+    understood = found.filter(reference => reference.is_read())
+    graph.add(Node.of(numbering, position, understood.map(reference => reference.target)))
 
     var mentions = phrases.find(words.join(pieces))
-    opening = preamble.find(entry.body, pieces, mentions, found)
-    mentions.retain(mention => not is_part_of_reference(mention, found))
+    opening = preamble.find(entry.body, pieces, mentions, understood)
+    mentions.retain(mention => not is_part_of_reference(mention, understood))
     index.add(position, mentions)
     claims.push(Claim {
       number: entry.number,
@@ -71,6 +73,7 @@ pub fn Patent.parse(take sent: Text) -> Patent fails Unreadable {
       end: entry.end,
       preamble: opening,
       references: found,
+      is_dependent: not understood.is_empty(),
       uses: only_uses(mentions),
     })
   }
@@ -114,7 +117,7 @@ pub fn Patent.numbers_at(self, positions: [Size]) -> List<Int> {
 }
 
 // Returns whether a chain with this root ends at a faulty reference, and not an independent claim.
-pub fn Patent.is_cut_short(self, root: Size) -> Bool { not @claims[root].references.is_empty() }
+pub fn Patent.is_cut_short(self, root: Size) -> Bool { @claims[root].is_dependent }
 
 // Whether a chain has no claim that introduces a phrase ahead of this use of it.
 pub spec fn Patent.lacks(self, chain: [Size], position: Size, use: Mention) -> Bool {

@@ -48,6 +48,7 @@ pub fn Plan.translate(self, numbering: Numbering, own: Size, target: Target) -> 
   claim @are_targets(numbering.numbers, own, target, result)
 
   run = numbering.targets(own, target)
+  if run.start >= run.end { return [] }
   var ranges = List<Range>()
   for at, position in @order {
     if run.start <= position < run.end { add_number(edit ranges, at + 1) }

@@ -11,7 +11,10 @@ pub const deleted_marker = "[deleted]"
 // The claim numbers from `first` to `last`, including both.
 pub data Range { first: Int, last: Int }
 
-pub type Target = numbers(Range) | any_preceding | any_following | marked_deleted
+// An `unread` word or figure only looks like a reference. It's reported, and points at nothing.
+pub type Target = numbers(Range) | any_preceding | any_following | marked_deleted | unread(Unread)
+
+pub type Unread = word | figure
 
 // "claim 1 or 3 to 5" has two references, whose spans are "1" and "3 to 5". One that's in words,
 // such as "any preceding claim", spans all of its words. In "the above claims 1 to 3", `article`
@@ -24,6 +27,8 @@ pub data Reference {
   is_crowded: Bool = false,
   article: Size? = none,
 }
+
+pub fn Reference.is_read(self) -> Bool { @target is not :unread(_) }
 
 // How a list begins: "claim 1", "claim No. 1" or "claim (1)". Its later numbers can be written the
 // same way, but the 2 in "(1) the clamp of claim 1 and (2) a box" is no claim.
@@ -84,7 +89,22 @@ const units: List<Text> = [
   "rpm", "v", "volts", "seconds", "minutes", "hours", "days",
 ]
 
-// Returns the references in the text of claim `own`, in order.
+// Only these can lie between a reference and a figure that's reported for following it.
+const gap_words: List<Text> = [
+  ",",
+  ";",
+  "(",
+  "[",
+  "\{",
+  "or",
+  "and",
+  "of",
+  "alternatively",
+  "optionally",
+  "preferably",
+]
+
+// Returns the references in the text of claim `own`, in order, with those that aren't read.
 pub fn find(tokens: [Token], own: Int) -> List<Reference> fails Unreadable {
   var found = List<Reference>(), at = 0
   while at < tokens.size {
@@ -98,17 +118,88 @@ pub fn find(tokens: [Token], own: Int) -> List<Reference> fails Unreadable {
     if read_list(tokens, at + 1, edit found) is some(end) {
       found[count].article = lead.article
       at = end
+    } else if read_words(tokens, at, lead, own, edit found) is some(end) {
+      at = end
     } else {
-      if read_words(tokens, at, lead, own) is some(reference) { found.push(reference) }
+      if not is_hyphenated(tokens, at) { found.push(unread_at(tokens, at, :word)) }
       at += 1
+      continue
+    }
+
+    if find_stray_figure(tokens, at) is some(figure) {
+      found.push(unread_at(tokens, figure, :figure))
     }
   }
 
-  if found.size > max_references {
+  if found.count(reference => reference.is_read()) > max_references {
     fail Unreadable { message: "claim {own} has more than {max_references} references" }
   }
 
   found
+}
+
+fn unread_at(tokens: [Token], at: Int, what: Unread) -> Reference {
+  Reference { span: tokens[at].span, target: :unread(what) }
+}
+
+// "Claim-3" doesn't count, since it could be a reference.
+fn is_hyphenated(tokens: [Token], at: Int) -> Bool {
+  has_hyphenated_ending(tokens, at)
+    or (is_joined_by(tokens, at - 1, "-") and tokens[at - 2].kind != :mark)
+}
+
+// Returns where a figure could be more of the reference that ends at `end`, as in "claim 1 (or 3)".
+fn find_stray_figure(tokens: [Token], end: Int) -> Int? {
+  var at = end
+  while gap_words.has(text_at(tokens, at)) { at += 1 }
+  if not is_number(tokens, at) { return none }
+
+  is_alone =
+    text_at(tokens, at - 1) is "(" | "[" | "\{" and text_at(tokens, at + 1) is ")" | "]" | "}"
+  last = skip_rest_of_figure(tokens, at) - 1
+  if is_alone or is_in_name(tokens, last) or is_amount(tokens, last) { none } else { at }
+}
+
+// Returns the index after a figure such as the one in "1,000 ppm", "1/2 mol" or "2,2'-bipyridine".
+fn skip_rest_of_figure(tokens: [Token], at: Int) -> Int {
+  var end = at + 1
+  loop {
+    if text_at(tokens, end) is "'" | "′" and is_attached(tokens, end) {
+      end += 1
+    } else if [",", "/"].any(mark => is_joined_by(tokens, end, mark))
+        and is_number(tokens, end + 1) {
+      end += 2
+    } else {
+      return end
+    }
+  }
+}
+
+// Returns whether a figure runs on into a name, as in "1H-indole" or "2-(methylamino)ethanol".
+fn is_in_name(tokens: [Token], last: Int) -> Bool {
+  (is_attached(tokens, last + 1) and can_be_in_name(tokens[last + 1]))
+    or (is_joined_by(tokens, last + 1, "-") and tokens[last + 2].text is "(" | "[")
+}
+
+// Returns whether a figure begins a measure or a count, as in "5 to 10% tin", "5 weight percent",
+// "2 or more fillers" or "2 coil springs".
+fn is_amount(tokens: [Token], at: Int) -> Bool {
+  other = skip_any(tokens, at + 1, range_words) else skip_words(tokens, at + 1, "or") else at
+  last = if is_number(tokens, other) or text_at(tokens, other) == "more" { other } else { at }
+  if has_unit(tokens, at) or has_unit(tokens, last) { return true }
+
+  start = skip_words(tokens, last + 1, "further") else last + 1
+  for index, token in tokens[start..] {
+    class = english.class_of(token.text)
+    if token.kind != :letters or not class.is_content() or claim_words.has(token.text) { break }
+    if units.has(token.text) or (class == :noun and tokens[last].text == "1") { return true }
+
+    // In "3 holds a pin", the plural is a verb.
+    has_object = text_at(tokens, start + index + 1) is "a" | "an" | "the" | "said"
+    if class == :plural { return not (has_object and english.can_be_verb(token.text)) }
+  }
+
+  false
 }
 
 // Reads backward from `claim_at`, which is where "claim" is.
@@ -152,13 +243,15 @@ fn read_list(tokens: [Token], start: Int, edit found: List<Reference>) -> Int? f
   (labeling, first) = read_label(tokens, skip_words(tokens, start, "( s )") else start)
   var end = try read_item(tokens, first, labeling, edit found)
   loop {
-    next = find_next_item(tokens, end, labeling) else return end
-    if text_at(tokens, start - 1) == "claim" and is_count(tokens, next, next + 1) { return end }
-    end = read_item(tokens, next, labeling, edit found) else return end
+    next = find_next_item(tokens, end, labeling) else break
+    if text_at(tokens, start - 1) == "claim" and is_count(tokens, next, next + 1) { break }
+    end = read_item(tokens, next, labeling, edit found) else break
     if text_at(tokens, start - 1) == "claim" and is_count(tokens, next, end) {
       found[found.size - 1].is_crowded = true
     }
   }
+
+  if labeling == :bracketed { skip_words(tokens, end, ")") else end } else { end }
 }
 
 fn read_label(tokens: [Token], at: Int) -> (Labeling, Int) {
@@ -259,16 +352,28 @@ fn is_count(tokens: [Token], start: Int, end: Int) -> Bool {
 fn is_measure(tokens: [Token], at: Int) -> Bool { is_number(tokens, at) and has_unit(tokens, at) }
 
 fn has_unit(tokens: [Token], at: Int) -> Bool {
-  after = text_at(tokens, at + 1)
-  if units.has(after) { return true }
-  if not is_attached(tokens, at + 1) or not is_attached(tokens, at + 2) { return false }
-  if after == "." { return is_number(tokens, at + 2) }
-  next = tokens[at + 2]
-  after == "-" and next.kind == :letters and english.class_of(next.text) != :connective
+  units.has(text_at(tokens, at + 1))
+    or (is_joined_by(tokens, at + 1, ".") and is_number(tokens, at + 2))
+    or has_hyphenated_ending(tokens, at)
+}
+
+fn has_hyphenated_ending(tokens: [Token], at: Int) -> Bool {
+  is_joined_by(tokens, at + 1, "-") and can_be_in_name(tokens[at + 2])
+}
+
+// The dash in "claim 3-wherein" only sets off a clause.
+fn can_be_in_name(token: Token) -> Bool {
+  token.kind == :letters and english.class_of(token.text) != :connective
+}
+
+// Returns whether this mark is at `at`, with no space on either side.
+fn is_joined_by(tokens: [Token], at: Int, mark: Str) -> Bool {
+  text_at(tokens, at) == mark and is_attached(tokens, at) and is_attached(tokens, at + 1)
 }
 
 // Reads a reference such as "any preceding claim" or "the claim above", given where "claim" is.
-fn read_words(tokens: [Token], at: Int, lead: Lead, own: Int) -> Reference? {
+// Returns the index after it.
+fn read_words(tokens: [Token], at: Int, lead: Lead, own: Int, edit found: List<Reference>) -> Int? {
   after_claim = skip_words(tokens, at + 1, "( s )") else at + 1
   last = skip_any(tokens, after_claim, nearness_words) else after_claim
   (direction, end): (Direction, Int) = match text_at(tokens, last) {
@@ -298,7 +403,8 @@ fn read_words(tokens: [Token], at: Int, lead: Lead, own: Int) -> Reference? {
     or find_number_after_range_word(tokens, end - 1, :bare) is not none
     or has_unit(tokens, end - 1)
     or (skip_back(tokens, start, range_words) is some(word) and may_end_reference(tokens, word - 1))
-  Reference { span: span_of(tokens, start, end), target, is_in_words: true, is_crowded }
+  found.push(Reference { span: span_of(tokens, start, end), target, is_in_words: true, is_crowded })
+  end
 }
 
 fn may_end_reference(tokens: [Token], at: Int) -> Bool {

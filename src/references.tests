@@ -1,6 +1,7 @@
-// Describes each reference in the text of claim 7, as its own words and what they mean.
+// Describes each reference that's read in the text of claim 7, as its own words and what they mean.
 fn found_in(text: Str) -> List<Text> {
-  find(tokens.split(text, Span { start: 0, end: text.size }), 7).map(reference => {
+  found = find(tokens.split(text, Span { start: 0, end: text.size }), 7)
+  found.filter(reference => reference.is_read()).map(reference => {
     meaning = if reference.target is :numbers(range) {
       "{range.first}..{range.last}"
     } else {
@@ -58,6 +59,7 @@ test "references in words" {
 
 test "too many references, or too large a number, is refused" {
   expect found_in("claim 1 or ".repeat(max_references)).size == max_references
+  expect found_in("claim 1; 2 or claim two, ".repeat(max_references)).size == max_references
   expect found_in("claim 1 or ".repeat(max_references + 1)) fails Unreadable { .. }
   expect found_in("claims 1 to 99999999999999999999") fails Unreadable { .. }
 }

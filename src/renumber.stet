@@ -216,7 +216,7 @@ pub spec fn Renumberer.names_if_kept(
     :numbers(range) => is_within(number, range)
     :any_preceding => 1 <= number <= @done
     :any_following => @done + 1 < number <= @plan.order.size
-    :marked_deleted => false
+    :marked_deleted | :unread(_) => false
   }
 }
 
@@ -235,12 +235,13 @@ fn Renumberer.meaning_if_kept(self, old_number: Int, reference: Reference) -> Ra
     :numbers(range) => range
     :any_preceding => Range { first: 1, last: new_number - 1 }
     :any_following => Range { first: new_number + 1, last: @plan.order.size }
-    :marked_deleted => none
+    :marked_deleted | :unread(_) => none
   }
 }
 
 // Rule 3: the text of a reference in the preview names just the new numbers of the surviving claims
-// that it pointed at, either by its `original` words or by listing them.
+// that it pointed at, either by its `original` words or by listing them. Words that weren't read
+// stay as they are.
 pub spec fn Renumberer.is_wording(
   self,
   text: [u8],
@@ -248,6 +249,7 @@ pub spec fn Renumberer.is_wording(
   numbers: [Int],
   reference: Reference,
 ) -> Bool {
+  if not reference.is_read() { return text == original }
   position = @plan.order.get(@done) else return false
   own = numbers.get(position) else return false
   is_unchanged = text == original and every number: Int {
@@ -275,6 +277,7 @@ fn Renumberer.rewrite(
   claim @is_wording(result, patent.text.quote(reference.span), numbers, reference)
 
   original = patent.text.quote(reference.span)
+  if not reference.is_read() { return original }
   if targets is [only] and @meaning_if_kept(patent.claims[position].number, reference) == only {
     return original
   }
@@ -288,6 +291,7 @@ pub spec fn Renumberer.are_faults(self, found: [Fault], numbers: [Int], target: 
   order = @plan.order
   position = order.get(@done) else return false
   own = numbers.get(position) else return false
+  if target is :unread(_) { return is_only(found, own, :unread_reference) }
   if target is not :numbers(_)
       and not any at in order { points_at(numbers, position, target, at) } {
     return is_only(found, own, :deleted_claim)
@@ -331,6 +335,7 @@ fn Renumberer.find_faults(
   proved require @plan.are_targets(numbers, position, reference.target, targets)
   claim @are_faults(result, numbers, reference.target)
 
+  if not reference.is_read() { return faults.of_reference(patent, position, reference) }
   var deleted = List<Range>(), own = List<Range>()
   if reference.target is :numbers(range) {
     deleted = @survivors.gaps(range)

@@ -89,7 +89,7 @@ fn cited_at(patent: Patent, position: Size) -> List<Int> {
       List.filled_by(min(range.last - range.first + 1, 1000), at => range.first + at)
     :any_preceding => copy patent.numbering.numbers[..position]
     :any_following => copy patent.numbering.numbers[position + 1..]
-    :marked_deleted => []
+    :marked_deleted | :unread(_) => []
   })
 }
 
