@@ -228,3 +228,51 @@ test "a check answers for the last text that was sent under its name, or for non
     }
   })
 }
+
+const insurance = """
+  1. A method comprising receiving an insurance claim and a previous claim.
+  2. The method of claim 1, wherein the previous claim is paid.
+  3. The method of claim 1, wherein the previous claim is denied.
+  """
+
+// `value` is in JSON.
+fn open_about_claims(value: Str) -> Text {
+  open_line(1, insurance).trim_suffix("}") + `,"about_claims":` + value + "}"
+}
+
+test "a patent about insurance claims isn't garbled" with scenarios {
+  with_server(() => {
+    expect send("a", open_about_claims("true"))
+      == [`{"event":"done","id":1,"version":1,"claims":3}`]
+
+    checked = send("a", `{"id":2,"call":"check","document":"d","trace":true}`)
+    expect checked.last() == `{"event":"done","id":2,"version":1,"claims":3,"faults":0}`
+    expect checked.count(line => {
+      line.ends_with(`"phrase":"previous claim","sources":[{"claim":1,"start":56,"end":72}]}`)
+    }) == 2
+
+    preview = send("a", `{"id":3,"call":"renumber","document":"d","order":[1,3,2]}`)
+    expect preview.first_items(3).map(line => copy json.parse(line).at("text").text()) == [
+      "1. A method comprising receiving an insurance claim and a previous claim.",
+      "2. The method of claim 1, wherein the previous claim is denied.",
+      "3. The method of claim 1, wherein the previous claim is paid.",
+    ]
+    expect preview.last() == `{"event":"done","id":3,"version":1,"claims":3,"faults":0}`
+  })
+}
+
+test "about_claims holds for one version, and has to be a boolean" with scenarios {
+  with_server(() => {
+    check = `{"id":2,"call":"check","document":"d"}`
+    _ = send("a", open_about_claims("true"))
+    _ = send("a", each(open_line(1, insurance), open_about_claims("false")))
+    found = send("a", check).filter(line => line.starts_with(`{"event":"fault"`))
+    expect found.size == 2
+    expect found[0].contains(`"claim":1,"kind":"unread_reference","at":{"start":46,"end":51,`)
+    expect found[0].contains("about_claims") and not found[0].contains("numbers")
+    expect found[1].contains(`"claim":1,"kind":"no_earlier_claim","at":{"start":56,"end":72,`)
+
+    expect send("a", open_about_claims(`"yes"`))[0].contains(`"code":"bad_request"`)
+    expect send("a", check)[0].contains("unknown_document")
+  })
+}
