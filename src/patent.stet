@@ -27,6 +27,7 @@ pub data Claim {
 // `claims` has the surviving claims in order. A claim's index there is called its position.
 pub type Patent {
   pub readonly text: AmendedText,
+  pub readonly is_about_claims: Bool,  // "Claim" is an ordinary noun unless it has a number.
   pub readonly claims: List<Claim>,
   pub readonly numbering: Numbering,
   pub readonly graph: Graph,
@@ -48,7 +49,7 @@ pub type Patent {
       and each.uses == @index.mentions[at].filter(mention => mention.role == :use)
   }
 
-pub fn Patent.parse(take sent: Text) -> Patent fails Unreadable {
+pub fn Patent.parse(take sent: Text, is_about_claims: Bool = false) -> Patent fails Unreadable {
   text = AmendedText.new(sent)
   entries = layout.split(text.live)
   numbering = Numbering.of(entries.map(entry => Int(entry.number)))
@@ -78,7 +79,7 @@ pub fn Patent.parse(take sent: Text) -> Patent fails Unreadable {
     })
   }
 
-  Patent { text, claims, numbering, graph, index }
+  Patent { text, is_about_claims, claims, numbering, graph, index }
 }
 
 // Filtering in place would leave the document holding room for every introduction.

@@ -143,3 +143,70 @@ test "how lines end, and invisible marks at their ends, change no answer" (
   expect answers(sent, []).map(event => visible(event))
     == answers(plain, []).map(event => visible(event))
 }
+
+const before_noun: List<Text> = [
+  "a",
+  "the",
+  "said",
+  "two",
+  "any",
+  "a previous",
+  "the previous",
+  "any of the preceding",
+  "the two prior",
+  "an insurance",
+  "the insurance",
+  "the next",
+  "one of the above",
+  "processing",
+  "the patent",
+]
+
+const after_noun: List<Text> = ["", "s", "(s)", " above a limit", "s below it", " form", " three"]
+
+const numbered_references: List<Text> = [
+  "of claim 1",
+  "of any one of claims 1 to 2",
+  "of the previous claim 2 or claim 3",
+  "for processing claim 2",
+  "of previous claim No. 3",
+  "of claim [deleted]",
+  "of claim 2 (or 3)",
+]
+
+// Each claim has a reference and then some phrases, which are all about this noun.
+fn claims_about(noun: Str, claims: [(Pick, List<(Pick, Pick)>)]) -> Text {
+  var text = "1. A method.\n2. A method.\n"
+  for at, (reference, phrases) in claims.first_items(5) {
+    text.add("{at + 3}. The method {numbered_references[reference % numbered_references.size]}")
+    for (before, after) in phrases.first_items(4) {
+      text.add(", with {before_noun[before % before_noun.size]} {noun}")
+      text.add(after_noun[after % after_noun.size])
+    }
+
+    text.add(".\n")
+  }
+
+  text
+}
+
+test "in a patent about claims, a claim with no figure is like any other noun" (
+  claims: List<(Pick, List<(Pick, Pick)>)>,
+) {
+  expected = answers(claims_about("frame", claims), [1])
+  expect answers(claims_about("claim", claims), [1], true).map(event => protocol.line(1, event))
+    == expected.map(event => protocol.line(1, event).replace("frame", "claim"))
+}
+
+test "in a patent about claims, a reference doesn't introduce a claim" {
+  text = "1. A pin.\n2. A use {each(numbered_references)}, with the {each("claim", "claims")}."
+  expect answers(text, [], true).any(event => event is :fault(fault) and fault.phrase is not none)
+}
+
+test "in a patent about claims, a deleted mark is reported and keeps its words" {
+  second =
+    "2. A use {each("of claim [Deleted]", "of claims 1 or [ deleted ]", "[of claim [deleted]]")}."
+  events = answers("1. A pin.\n{second}", [], true)
+  expect events.count(event => event is :fault(fault) and fault.kind == :deleted_claim) == 2
+  expect events.any(event => event is :renumbered(each) and each.text == second)
+}

@@ -15,7 +15,7 @@ pub type Request =
 
 pub Request is Json { tag = :member("call") }
 
-pub data Open { id: Int, document: DocumentName, text: Text }
+pub data Open { id: Int, document: DocumentName, text: Text, about_claims: Bool = false }
 pub data Close { id: Int, document: DocumentName }
 pub data Check { id: Int, document: DocumentName, claim: Int? = none, trace: Bool = false }
 pub data Expand { id: Int, document: DocumentName, claim: Int, limit: Size? = none }

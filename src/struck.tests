@@ -38,8 +38,8 @@ fn amended(text: Str, strikes: [Strike]) -> Text {
 }
 
 // Returns the events of a check, an expansion of each claim, and a renumbering.
-pub fn answers(text: Str, delete: [Int]) -> List<Event> {
-  patent = Patent.parse(text)
+pub fn answers(text: Str, delete: [Int], is_about_claims: Bool = false) -> List<Event> {
+  patent = Patent.parse(text, is_about_claims)
   var events = List<Event>()
   var checker = Checker.new(patent, Check { id: 1, document: "d", trace: true })
   while not step_ends(edit events, checker.step(patent)) {}
