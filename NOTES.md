@@ -3,7 +3,6 @@
 ## Open questions
 - **Should more be allowed between a reference and a figure that's reported?** Only README.md's list is, so the 3 in "claim 1 (and/or 3)", "claim 1 above or 3" and "claim No. 1; No. 3" is neither read nor reported. In "claims 1; 3; 5", only the 3 is reported.
 - **Is the second 1 in "claim 1 and 1,3-butadiene" a claim?** Here it is, as in "claims 1,3", so `renumber` can change that name with no warning. Guessing the other way would miss the 2 in "claim 1 or 2,3-propanol being the solvent".
-- **What about a patent on insurance claims?** "A previous claim" and "the claim below a limit" are read as references, so they can be reported and rewritten. They could count only in a claim's preamble, but then real ones later in a claim would be missed.
 - **How much of a name has to match?** "The component (B)" passes after "a component (A)", "the user's foot" after "a user's hand", and "the four stroke engine" after "a two stroke engine". Reading more would find those, and add false faults for the likes of "a spring (12)".
 - **Should parts without their own "the" be checked?** "Each spring" and "its lever" aren't, and "holding the pin, nut and bolt" introduces the nut and the bolt. Checking them would give false faults for "a solution of the dye, ethanol and water".
 
@@ -19,7 +18,8 @@
 9. No phrase after "the" or "said" is passed over in silence, other than a reference or a set expression that README.md lists.
 10. A document that opens has at least one claim to check.
 11. Whichever of README.md's headings its claims have, a document has the same faults, chains and new numbers.
-12. Every "claim" or "claims" that could be a reference is either read or reported.
+12. Without `about_claims`, every "claim" or "claims" that could be a reference is either read or reported.
+13. With `about_claims`, renumbering never changes a mention of a claim that has no figure.
 
 ## Other rules
 Claims and references:
@@ -48,6 +48,7 @@ Claims and references:
 - "Claim-3" and "claim-wherein" aren't hyphenated words, so their "claim" is reported as unread.
 - A figure that isn't read is a measure or a count, and so isn't reported, if the words straight after it reach a unit or a plural ("5 weight percent", "2 or more coil springs"), or if it's 1 and they reach a noun. "3 holds a pin" is no count, but "3 holding pins" is taken for one.
 - The closing bracket of "claim (1)" is part of the reference, so the 3 in "claim (1) or 3" is reported.
+- With `about_claims`, the "claim" of a reference introduces nothing, so "of claim 1" doesn't introduce "the claim". "An insurance claim (12)" has a figure, and so is still a reference.
 
 Phrases:
 - Phrases match by their words, apart from case, hyphens and quantities such as "two" or "at least one". A singular doesn't introduce its plural, but "at least one" and "one or more" introduce both.

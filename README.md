@@ -31,7 +31,7 @@ Each message is a line of JSON. A request has a `call` and an integer `id` that 
 
 | Call | Fields (`?` if optional) | Events | `done` has |
 |-|-|-|-|
-| `open` | `document`, `text` | None. It replaces any document of that name | `claims` |
+| `open` | `document`, `text`, `about_claims`? | None. It replaces any document of that name | `claims` |
 | `check` | `document`, `claim`?, `trace`? | For each claim, or just the one named, its `fault`s and then `checked`. With `"trace":true`, a `traced` for each phrase that's introduced | `claims`, `faults` |
 | `expand` | `document`, `claim`, `limit`? | A `chain` for each chain that leads to the claim | `chains`, `has_more` |
 | `renumber` | `document`, `delete`?, `order`? | For each claim that's kept, the `fault`s in its references and then `renumbered` | `claims`, `faults` |
@@ -64,6 +64,8 @@ Other wordings, such as `claim one`, aren't checked or renumbered. `check` and `
 - a figure that follows a reference and isn't read as a claim, as in `claims 1; 3` or `claim 1 (or 3)`, where only commas, semicolons, opening brackets, "or", "and", "of", "alternatively", "optionally" and "preferably" lie between. A measure, a count, a figure inside a name ("3-propanol") and one alone in brackets aren't reported.
 
 That fault gives the claim no parent and changes no other fault, and `renumber` leaves its words alone.
+
+For a patent about insurance claims or the like, give `open` `"about_claims":true`, which holds for that version of the document. Then only references with figures, and "claim [deleted]", are references, so "any preceding claim" isn't read. Any other "claim" or "claims" is an ordinary noun, which is introduced and used like any other, and is never rewritten or reported as unread. A figure that follows a reference is still reported.
 
 These are all the headings. They can be mixed, and be in upper or lower case:
 - A number and a period: `3.`
@@ -127,7 +129,8 @@ Only tested:
 - That a preview, when it's read again, refers to the same claims. That's tried on the model's claims, and on references followed by awkward words or jumbled together, but only on one line (src/renumber.tests).
 - That struck text changes no answer, by adding it anywhere in generated claims (src/struck.tests).
 - That a document has the same faults, chains and new numbers under any of the headings, and that `renumber` keeps them, on generated claims and headings (src/patent.tests).
-- That no kind of line break changes an answer, on the same claims and headings.
+- That with `about_claims`, a "claim" with no figure gets the same faults, traces, chains and preview as another noun, on generated claims (src/patent.tests).
+- That no kind of line break changes an answer, on generated claims and headings.
 - That each line of the form above cancels its claims, whatever lines follow, on generated lines, and that the form without brackets does, on combinations of its parts (src/layout.tests).
 - That every "claim" or "claims" is read or reported, on generated jumbles, and which figures after a reference are reported, on tables of wordings (src/check.tests).
 - That every "the" or "said" is answered, and that "a" introduces the same words, on generated wording (src/check.tests).

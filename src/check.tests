@@ -368,7 +368,8 @@ test "the same words after a introduce a phrase" (picks: List<(u8, Bool)>) {
 test "the words that lead up to a reference's numbers aren't a phrase" {
   lead = each("any of the above claims", "the previous claims", "said claims", "the claim")
   expect findings(["1. A clamp.", "2. A use of {lead} 1, by the claim handler."]) == [
-    "2 <claim> this isn't read as a reference, so it isn't checked or renumbered",
+    "2 <claim> this isn't read as a reference, so it isn't checked or renumbered; "
+      + "if it's an ordinary noun, open the document with `about_claims`",
     `2 <the claim handler> "claim handler" isn't introduced earlier in the chain 1 > 2`,
   ]
 }

@@ -4,7 +4,7 @@ import ./numbering { BadNumbers, covers, is_within, names_only_earlier }
 import ./patent { Claim, Patent }
 import ./phrases { Mention }
 import ./protocol { Excerpt, Fault, FaultKind }
-import ./references { Range, Reference, Target, Unread }
+import ./references { Range, Reference, Target }
 import ./source { Span }
 
 pub fn excerpt(patent: Patent, span: Span) -> Excerpt {
@@ -78,16 +78,17 @@ pub fn of_reference(patent: Patent, position: Size, reference: Reference) -> Lis
     :any_preceding => (:no_earlier_claim, "no claim comes before this one")
     :any_following => (:later_claim, "refers to the claims that come later")
     :marked_deleted => return [of_lost_reference(patent, position, reference)]
-    :unread(what) => (:unread_reference, unread_message(what))
+    :unread(:word) => (:unread_reference, unread_word)
+    :unread(:figure) => (:unread_reference, unread_figure)
   }
 
   [Fault { claim: owner.number, kind, at: excerpt(patent, reference.span), message }]
 }
 
-table unread_message(what: Unread) -> Str {
-  :word   => "this isn't read as a reference, so it isn't checked or renumbered"
-  :figure => "this isn't read as part of the reference before it, so it isn't checked or renumbered"
-}
+const unread_word = "this isn't read as a reference, so it isn't checked or renumbered; "
+  + "if it's an ordinary noun, open the document with `about_claims`"
+
+const unread_figure = "this isn't read as a claim's number, so it isn't checked or renumbered"
 
 // This is for a reference that has no numbers, and no claim left to point at.
 pub fn of_lost_reference(patent: Patent, position: Size, reference: Reference) -> Fault {

@@ -58,13 +58,17 @@ pub fn Patent.parse(take sent: Text, is_about_claims: Bool = false) -> Patent fa
   var claims = List<Claim>(), graph = Graph.new(), index = Index.new()
   for position, entry in entries {
     pieces = tokens.split(text.live, entry.body)
-    found = references.find(pieces, entry.number)
+    found = references.find(pieces, entry.number, is_about_claims)
     understood = found.filter(reference => reference.is_read())
     graph.add(Node.of(numbering, position, understood.map(reference => reference.target)))
 
     var mentions = phrases.find(words.join(pieces))
     opening = preamble.find(entry.body, pieces, mentions, understood)
     mentions.retain(mention => not is_part_of_reference(mention, understood))
+    if is_about_claims {
+      mentions.retain(mention => not introduces_reference(mention, understood))
+    }
+
     index.add(position, mentions)
     claims.push(Claim {
       number: entry.number,
@@ -98,6 +102,14 @@ fn only_uses(take mentions: List<Mention>) -> List<Mention> {
 fn is_part_of_reference(mention: Mention, found: [Reference]) -> Bool {
   at = mention.span.start
   found.any(reference => reference.span.start <= at < reference.span.end or reference.article == at)
+}
+
+// Where claims are among the parts, "of claim 1" mustn't introduce "the claim".
+fn introduces_reference(mention: Mention, found: [Reference]) -> Bool {
+  mention.role == :introduction
+    and found.any(
+      reference => reference.noun is some(at) and mention.span.start <= at < mention.span.end
+    )
 }
 
 // Returns the position of the claim that a request names.

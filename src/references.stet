@@ -18,14 +18,16 @@ pub type Unread = word | figure
 
 // "claim 1 or 3 to 5" has two references, whose spans are "1" and "3 to 5". One that's in words,
 // such as "any preceding claim", spans all of its words. In "the above claims 1 to 3", `article`
-// is the offset of "the". A reference `is_crowded` if the words beside it could be misread once it
-// ends in a lone number, as those of "any preceding claim and 2 bolts" could.
+// is the offset of "the", and `noun` is that of "claims". A reference `is_crowded` if the words
+// beside it could be misread once it ends in a lone number, as those of "any preceding claim and 2
+// bolts" could.
 pub data Reference {
   span: Span,
   target: Target,
   is_in_words: Bool = false,
   is_crowded: Bool = false,
   article: Size? = none,
+  noun: Size? = none,
 }
 
 pub fn Reference.is_read(self) -> Bool { @target is not :unread(_) }
@@ -104,8 +106,10 @@ const gap_words: List<Text> = [
   "preferably",
 ]
 
-// Returns the references in the text of claim `own`, in order, with those that aren't read.
-pub fn find(tokens: [Token], own: Int) -> List<Reference> fails Unreadable {
+// Returns the references in the text of claim `own`, in order, with those that aren't read. If the
+// patent `is_about_claims`, a "claim" with no number is an ordinary noun.
+pub fn find(tokens: [Token], own: Int, is_about_claims: Bool = false) -> List<Reference>
+    fails Unreadable {
   var found = List<Reference>(), at = 0
   while at < tokens.size {
     if not claim_words.has(tokens[at].text) {
@@ -117,7 +121,11 @@ pub fn find(tokens: [Token], own: Int) -> List<Reference> fails Unreadable {
     lead = read_lead(tokens, at, found.last()?.span.end else 0)
     if read_list(tokens, at + 1, edit found) is some(end) {
       found[count].article = lead.article
+      found[count].noun = tokens[at].span.start
       at = end
+    } else if is_about_claims {
+      at += 1
+      continue
     } else if read_words(tokens, at, lead, own, edit found) is some(end) {
       at = end
     } else {

@@ -278,6 +278,7 @@ fn Renumberer.rewrite(
 
   original = patent.text.quote(reference.span)
   if not reference.is_read() { return original }
+  if patent.is_about_claims and reference.target == :marked_deleted { return original }
   if targets is [only] and @meaning_if_kept(patent.claims[position].number, reference) == only {
     return original
   }

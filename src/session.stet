@@ -145,7 +145,9 @@ fn Session.open(edit self, request: Open) -> Done fails Refusal {
   }
 
   // A large document takes a fifth of a second, which other editors shouldn't have to wait out.
-  parsed = cores.compute(() => Frozen.of(Patent.parse(request.text, request.about_claims))) catch Unreadable(e) {
+  parsed = cores.compute(
+    () => Frozen.of(Patent.parse(request.text, request.about_claims))
+  ) catch Unreadable(e) {
     fail Refusal { code: :unreadable, message: e.message }
   }
 
