@@ -711,3 +711,24 @@ test "a figure that's further from a reference isn't reported" {
   expect briefs_in_mix(each("claim 1 with 3", "claim 1: 3", "claim 1) or 3", "claim 1 herein or 3"))
     == []
 }
+
+test "a resin with one label doesn't introduce one with another" {
+  lines = [
+    "1. A mix comprising a resin (A) and a dye.",
+    "2. The mix of claim 1, comprising a resin (B).",
+    "3. The mix of claim 1 or 2, wherein the resin (B) is red, the resin (A) is blue, the resin is",
+    "dry and the dye (C) is wet.",
+  ]
+  expect findings(lines)[2..] == [
+    `3 <the resin (B)> "resin (B)" isn't introduced earlier in the chain 1 > 3`,
+    "3 <the resin (A)> from [1]",
+    "3 <the resin> from [1, 2]",
+    "3 <the dye (C)> from [1]",
+  ]
+  expect events_of(lines.join("\n"), whole).any(event => {
+    event is :fault(fault)
+      and fault.phrase == "resin (B)"
+      and fault.chain == [1, 3]
+      and fault.parents == [1]
+  })
+}
