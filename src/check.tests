@@ -151,23 +151,23 @@ fn expect_phrases(plain: Model, own: Int, events: [Event]) {
   var seen = 0
   for at, use in plain.drafts[own - 1].phrases() {
     if not use.is_use { continue }
-    name = use.names[0]
-    lacking = chains.filter(chain => plain.source(chain, at, name) is none)
+    (name, quoted) = (use.names[0] + use.label(), use.text + use.label())
+    lacking = chains.filter(chain => plain.source(chain, at, use) is none)
     match events[seen] {
       :fault(fault) => {
         expect fault.claim == own and fault.kind == :not_introduced and fault.phrase == name
-        expect fault.at.text == use.text and text[fault.at.start..fault.at.end] == use.text
+        expect fault.at.text == quoted and text[fault.at.start..fault.at.end] == quoted
         expect lacking.has(fault.chain else [])
         expect fault.parents == distinct(lacking.filter_map(chain => chain.get(chain.size - 2)))
       }
       :traced(trace) => {
         expect trace.claim == own and trace.phrase == name and lacking == []
-        expect trace.at.text == use.text and text[trace.at.start..trace.at.end] == use.text
+        expect trace.at.text == quoted and text[trace.at.start..trace.at.end] == quoted
         expect trace.sources.map(each => each.claim)
-          == distinct(chains.filter_map(chain => plain.source(chain, at, name)))
+          == distinct(chains.filter_map(chain => plain.source(chain, at, use)))
 
         for place in trace.sources {
-          first = plain.first_introduction(place.claim, name) else panic("it isn't introduced")
+          first = plain.first_introduction(place.claim, use) else panic("it isn't introduced")
           written = plain.drafts[place.claim - 1].phrases()[first].text
           expect text[place.start..place.end]
             == written.trim_prefix("a plurality of ").trim_prefix("at least ")
@@ -731,4 +731,36 @@ test "a resin with one label doesn't introduce one with another" {
       and fault.chain == [1, 3]
       and fault.parents == [1]
   })
+}
+
+test "a label tells parts apart, however they're named" {
+  (introduced, used) = each(
+    ("a resin", "the resin"),
+    ("at least one resin", "said resins"),
+    ("2 resins", "the resins"),
+    ("a plurality of resins", "the plurality of resins"),
+    ("water", "the water"),
+    ("another resin", "the other resin"),
+    ("first and second resins", "the second resin"),
+    ("a (meth)acrylate", "the (meth)acrylate"),
+    ("an (R)-isomer", "the (R)-isomer"),
+    ("a “resin", "the “resin"),
+    ("a dye (A) resin", "the resin"),
+  )
+  labels = [(" (A)", 1), ("(A)", 1), ("\n( B )", 2), (" (Γ)", 3), ("", 0)]
+  ((one, first), (other, second)) = (each(labels), each(labels))
+  expect faults_in(["1. A mix with {introduced}{one}; wherein {used}{other} is red."]).is_empty()
+    == (first == second or first == 0 or second == 0)
+}
+
+test "other brackets aren't labels" {
+  other = each(" (12)", " (b)", " (II)", " (B1)", " [B]", " (B, C)", " (12) (B)", ", (B)")
+  expect faults_in(["1. A mix with a resin (A); wherein the resin{other} is red."]) == []
+}
+
+test "a claim's subject has its label in its short forms too" {
+  expect findings(["1. An epoxy resin (A).", "2. The resin (B) of claim 1, on the resin (A)."]) == [
+    `2 <The resin (B)> "resin (B)" isn't introduced earlier in the chain 1 > 2`,
+    "2 <the resin (A)> from [1]",
+  ]
 }

@@ -127,3 +127,8 @@ test "a preamble is dropped to its end, and no further" {
   text = "1. A clamp.\n2. A nut.\n3. The clamp of {reference}{ending}{gap}{addition}."
   expect expanded(text, 3).0[0].text == "A clamp; {addition}."
 }
+
+test "a preamble with a label is kept" {
+  expect expanded("1. A resin.\n2. The resin (B) of claim 1, in tin.", 2).0[0].text
+    == "A resin.\nThe resin (B) of claim 1, in tin."
+}

@@ -25,6 +25,15 @@ pub type Vocabulary = unrelated | nested | ordinal | unusual
 
 pub type Wording = a(Part) | the(Part) | several(Part) | the_several(Part) | at_least_one(Part)
 
+// What follows a phrase in brackets. Only a capital letter is a label.
+pub table Suffix | written: Str | is_label: Bool {
+  nothing        | ""           | false
+  a              | " (A)"       | true
+  b              | " (B)"       | true
+  sign           | " (12)"      | false
+  small          | " (b)"       | false
+}
+
 pub type Status = live | amended | new | canceled | left_out
 
 // Numbers that are drawn freely are mostly faulty, so a draft that `looks_back` has its own moved
@@ -33,6 +42,7 @@ pub data Draft {
   status: Status,
   citations: List<Citation>,
   wording: List<Wording>,
+  suffixes: List<Suffix> = [],
   spelling: Spelling = 0,
   looks_back: Bool = false,
   begins_with_use: Bool = false,
@@ -40,7 +50,16 @@ pub data Draft {
 }
 
 // A phrase as it's written, with the one name that it uses or all those that it introduces.
-pub data Phrase { text: Text, is_use: Bool, names: List<Text> }
+pub data Phrase { text: Text, is_use: Bool, names: List<Text>, suffix: Suffix = :nothing }
+
+pub fn Phrase.label(self) -> Text {
+  if @suffix.is_label { @suffix.written } else { "" }
+}
+
+fn Phrase.introduces(self, use: Phrase) -> Bool {
+  has_other_label = @suffix.is_label and use.suffix.is_label and @suffix != use.suffix
+  not @is_use and @names.has(use.names[0]) and not has_other_label
+}
 
 // Claim n is `drafts[n - 1]`.
 pub data Model { drafts: List<Draft> }
@@ -97,7 +116,7 @@ pub fn Draft.sentence(self) -> Text {
 
   for at, phrase in phrases[1..] {
     link = choose([", ", " and ", " coupled to ", "; ", " on "], @spelling + at)
-    text.add("{if at == 0 { ", with " } else { link[..] }}{phrase.text}")
+    text.add("{if at == 0 { ", with " } else { link[..] }}{phrase.text}{phrase.suffix.written}")
   }
 
   text
@@ -138,6 +157,7 @@ pub fn Draft.phrases(self) -> List<Phrase> {
       text: "{choose(articles, pick)} {written}",
       is_use: wording is :the(_) | :the_several(_),
       names: if wording is :at_least_one(_) { [name, "{one}s"] } else { [name] },
+      suffix: @suffixes.get(at) else :nothing,
     })
   }
 
@@ -308,15 +328,15 @@ pub fn Model.chains(self, own: Int) -> List<List<Int>> {
   chains
 }
 
-// Returns the last claim in a chain that introduces a name, before its last claim's phrase at `at`.
-pub fn Model.source(self, chain: [Int], at: Int, name: Str) -> Int? {
+// Returns the last claim in a chain that introduces a use, before its last claim's phrase at `at`.
+pub fn Model.source(self, chain: [Int], at: Int, use: Phrase) -> Int? {
   own = chain[chain.size - 1]
   chain.reversed().first_where(number => {
-    @first_introduction(number, name) is some(first) and (number != own or first < at)
+    @first_introduction(number, use) is some(first) and (number != own or first < at)
   })
 }
 
-// Returns which of a claim's phrases is the first to introduce a name.
-pub fn Model.first_introduction(self, number: Int, name: Str) -> Int? {
-  @drafts[number - 1].phrases().find_where(phrase => not phrase.is_use and phrase.names.has(name))
+// Returns which of a claim's phrases is the first to introduce a use.
+pub fn Model.first_introduction(self, number: Int, use: Phrase) -> Int? {
+  @drafts[number - 1].phrases().find_where(phrase => phrase.introduces(use))
 }
