@@ -3,8 +3,7 @@
 ## Open questions
 - **Should more be allowed between a reference and a figure that's reported?** Only README.md's list is, so the 3 in "claim 1 (and/or 3)", "claim 1 above or 3" and "claim No. 1; No. 3" is neither read nor reported. In "claims 1; 3; 5", only the 3 is reported.
 - **Is the second 1 in "claim 1 and 1,3-butadiene" a claim?** Here it is, as in "claims 1,3", so `renumber` can change that name with no warning. Guessing the other way would miss the 2 in "claim 1 or 2,3-propanol being the solvent".
-- **How much of a name has to match?** "The component (B)" passes after "a component (A)", "the user's foot" after "a user's hand", and "the four stroke engine" after "a two stroke engine". Reading more would find those, and add false faults for the likes of "a spring (12)".
-- **Should parts without their own "the" be checked?** "Each spring" and "its lever" aren't, and "holding the pin, nut and bolt" introduces the nut and the bolt. Checking them would give false faults for "a solution of the dye, ethanol and water".
+- **Should a name take more than the one label straight after it?** It doesn't, so "a resin (A) or (B)" doesn't introduce "the resin (B)", and in "first and second resins (A) and (B)" both have the label A. In "(A) a resin (B) a dye", the resin has the label B. Each can give a false fault.
 
 ## Rules that must always hold
 1. A phrase counts as introduced only if every alternative chain introduces it first.
@@ -20,6 +19,7 @@
 11. Whichever of README.md's headings its claims have, a document has the same faults, chains and new numbers.
 12. Without `about_claims`, every "claim" or "claims" that could be a reference is either read or reported.
 13. With `about_claims`, renumbering never changes a mention of a claim that has no figure.
+14. An introduction with one label never introduces a use with another.
 
 ## Other rules
 Claims and references:
@@ -62,6 +62,7 @@ Phrases:
 - A name that begins with "through", "via", "further" or "least" is also introduced after a quantity, "of", "with", "comprising", "including" or "having". Other unusual names need "a" or "an".
 - A word can wrap at its hyphen, but one that's split into syllables, as in "com-" and "pression", is two words. A long dash joins words only before a noun or a number, as in "Si—O". "R¹" and "R₁" are the same as "R1".
 - Brackets and quotation marks at the start of a name don't count, apart from a prefix as in "(meth)acrylate".
+- A label can be a capital of any alphabet. A trace's source ends before its introduction's label.
 
 Calls:
 - If an `open` is refused for any reason, even as a `bad_request`, the document of that name is closed, so that nothing answers for stale text.

@@ -88,6 +88,10 @@ Within a claim, everything from `[[` to the next `]]` is struck, and is read as 
 
 Every "the" or "said" with words after it uses a phrase, and so leads to a fault or a trace, unless it's in a reference or a set expression. The same words after "a" or "an" introduce that phrase, and so can a quantity or no article. "The or each spring" uses "spring". A "the" inside a hyphenated word, as in "over-the-air", is just part of that word.
 
+One capital letter alone in round brackets, straight after a name, is its label. A use with a label, such as "the resin (B)", is introduced only by that name with the same label or with none, and its `at` and `phrase` include the label. A use with no label is introduced by the name with any label or none. Other brackets, such as "(12)", "(b)" and "(II)", don't count.
+
+Otherwise names match loosely, so "the user's foot" passes after "a user's hand". Parts without their own "the", as in "each spring" or "the spring and lever", aren't checked.
+
 These are all the set expressions. Each counts straight after "the", "said" or "the said":
 - as the whole phrase: "other", "like", "former", "latter", "art" and "prior art";
 - as the whole phrase, before "of": "step", "steps", "range", "form", "presence", "absence", "case", "basis", "order", "first" and "second";
@@ -97,7 +101,7 @@ These are all the set expressions. Each counts straight after "the", "said" or "
 Where a phrase ends is a guess from word lists and endings, so unusual wording can cause a false fault or hide a real one. "The first through bolt", for instance, is read as "the first", and so is traced to "a first through hole". A trace's `phrase` shows what was read. NOTES.md has the details.
 
 ## What's proved and what's tested
-The proofs begin once the text has been read. Finding its claims, their references and their phrases, and giving each phrase its name, is only tested. So "refers to", "introduces" and "uses" below mean as it was read. The proofs cover calls that return, and don't rule out a panic. They end at the events, and turning those into JSON and sending them is only tested.
+The proofs begin once the text has been read. Finding its claims, their references and their phrases, and giving each phrase its name and label, is only tested. So "refers to", "introduces" and "uses" below mean as it was read. The proofs cover calls that return, and don't rule out a panic. They end at the events, and turning those into JSON and sending them is only tested.
 
 Proved of a document (src/patent.stet):
 - It has at least one claim. That doesn't mean that all of its claims were found.
@@ -105,7 +109,7 @@ Proved of a document (src/patent.stet):
 
 Proved of `check` (src/check.stet and src/faults.stet):
 - It answers each reference and each used phrase of the claims that were asked for, once, and its counts of faults are right.
-- A phrase passes exactly if every chain introduces it first: anywhere in an earlier claim, or in its own claim in words that end before it begins.
+- A phrase passes exactly if every chain introduces it first: anywhere in an earlier claim, or in its own claim in words that end before it begins. An introduction with one label never counts for a use with another.
 - A phrase's fault names a real chain that lacks it, and its `parents` are exactly the alternatives that have such a chain.
 - A trace's sources are exactly the claims that are the nearest in some chain to introduce the phrase.
 - The numbers that are reported in a reference are exactly those that are later, deleted or the claim's own. "Any following claim" and "[deleted]" are always reported, and "any preceding claim" only in the first claim.
@@ -124,7 +128,7 @@ Proved of a connection (src/session.stet):
 - Its running calls have different ids, and a step of a call never changes which version of the document it has.
 
 Only tested:
-- The events of `check`, the chains of `expand` and the faults of `renumber`, from the text on, against a plain model that lists every chain of generated claims (src/model.tests). These have lists, ranges, references in words, unread references, plurals, quantities and names of several words.
+- The events of `check`, the chains of `expand` and the faults of `renumber`, from the text on, against a plain model that lists every chain of generated claims (src/model.tests). These have lists, ranges, references in words, unread references, plurals, quantities, labels and names of several words.
 - Each event's messages and offsets, and a chain's `is_broken`.
 - That a preview, when it's read again, refers to the same claims. That's tried on the model's claims, and on references followed by awkward words or jumbled together, but only on one line (src/renumber.tests).
 - That struck text changes no answer, by adding it anywhere in generated claims (src/struck.tests).

@@ -119,11 +119,13 @@ fn Checker.check_item(self, patent: Patent) -> List<Event>? {
 // A trace names the nearest claim that introduces the phrase in each chain, and no other.
 pub spec fn is_trace_of(trace: Traced, patent: Patent, position: Size, use: Mention) -> Bool {
   numbers = patent.numbering.numbers
-  numbers.get(position) == trace.claim and trace.phrase == use.name and every number: Int {
-    (any source in trace.sources { source.claim == number }) == any at in 0..numbers.size {
-      numbers[at] == number and patent.is_source(at, position, use)
+  numbers.get(position) == trace.claim
+    and trace.phrase == use.labeled_name()
+    and every number: Int {
+      (any source in trace.sources { source.claim == number }) == any at in 0..numbers.size {
+        numbers[at] == number and patent.is_source(at, position, use)
+      }
     }
-  }
 }
 
 fn traced(patent: Patent, position: Size, use: Mention) -> Traced {
@@ -132,8 +134,8 @@ fn traced(patent: Patent, position: Size, use: Mention) -> Traced {
 
   Traced {
     claim: patent.claims[position].number,
-    at: faults.excerpt(patent, use.span),
-    phrase: use.name,
+    at: faults.excerpt(patent, use.labeled_span()),
+    phrase: use.labeled_name(),
     sources: patent.find_sources(position, use).map(place => {
       span = patent.text.locate(place.span)
       Source { claim: patent.claims[place.position].number, start: span.start, end: span.end }

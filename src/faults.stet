@@ -150,7 +150,7 @@ fn name_claims(range: Range) -> Text {
 pub spec fn is_fault_of(fault: Fault, patent: Patent, position: Size, use: Mention) -> Bool {
   fault.kind == :not_introduced
     and patent.numbering.numbers.get(position) == fault.claim
-    and fault.phrase == use.name
+    and fault.phrase == use.labeled_name()
     and fault.chain is some(numbers)
     and (any chain: List<Size> {
       is_chain(patent.graph.nodes, position, chain)
@@ -188,9 +188,9 @@ pub fn of_use(patent: Patent, position: Size, use: Mention) -> Fault? {
   Fault {
     claim: patent.claims[position].number,
     kind: :not_introduced,
-    at: excerpt(patent, use.span),
-    message: "\"{use.name}\" isn't introduced earlier in {place}{note}",
-    phrase: use.name,
+    at: excerpt(patent, use.labeled_span()),
+    message: "\"{use.labeled_name()}\" isn't introduced earlier in {place}{note}",
+    phrase: use.labeled_name(),
     chain,
     parents: patent.numbers_at(gap.parents),
   }

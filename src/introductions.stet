@@ -2,8 +2,8 @@
 import ./phrases { Mention }
 import ./source { Span }
 
-// Where a claim first introduces a phrase.
-pub data Introduction { position: Size, span: Span }
+// Where a claim introduces a phrase, and the letter of its label.
+pub data Introduction { position: Size, span: Span, letter: Char? }
 
 // `mentions` has those of each claim that's been added, by position.
 pub type Index {
@@ -12,34 +12,57 @@ pub type Index {
 }
   claim every name: Text { lists(@places.get(name) else [], @mentions, name) }
 
-pub spec fn introduces(mention: Mention, name: Str) -> Bool {
+spec fn introduces_name(mention: Mention, name: Str) -> Bool {
   mention.role == :introduction and mention.name == name
 }
 
-// Whether a claim introduces a name at this place, and nowhere sooner.
-pub spec fn is_first(place: Introduction, mentions: [List<Mention>], name: Str) -> Bool {
+// Labels only keep an introduction from a use if both have one.
+pub spec fn introduces(mention: Mention, use: Mention) -> Bool {
+  introduces_name(mention, use.name)
+    and (mention.label is none or use.label is none or mention.letter() == use.letter())
+}
+
+spec fn is_place_of(place: Introduction, mention: Mention) -> Bool {
+  mention.span == place.span and mention.letter() == place.letter
+}
+
+// Whether a claim introduces a used phrase at this place, and nowhere sooner.
+pub spec fn is_first(place: Introduction, mentions: [List<Mention>], use: Mention) -> Bool {
   place.position < mentions.size
     and (any mention in mentions[place.position] {
-      introduces(mention, name) and mention.span == place.span
+      introduces(mention, use) and is_place_of(place, mention)
     })
     and every mention in mentions[place.position] {
-      if introduces(mention, name) { place.span.end <= mention.span.end }
+      if introduces(mention, use) { place.span.end <= mention.span.end }
     }
 }
 
-// `places` has one place for each claim that introduces the name, in order.
+// `places` has only introductions of the name, in the order of their claims. It has each claim's
+// first with each label, and its first with none.
 spec fn lists(places: [Introduction], mentions: [List<Mention>], name: Str) -> Bool {
   (every i in 0..places.size {
-    every j in 0..i { places[j].position < places[i].position }
+    every j in 0..i { places[j].position <= places[i].position }
   })
-    and (every place in places { is_first(place, mentions, name) })
+    and (every place in places {
+      place.position < mentions.size and any mention in mentions[place.position] {
+        introduces_name(mention, name) and is_place_of(place, mention)
+      }
+    })
     and every at in 0..mentions.size {
       every mention in mentions[at] {
-        if introduces(mention, name) {
-          any place in places { place.position == at }
+        if introduces_name(mention, name) {
+          any place in places {
+            place.position == at
+              and place.letter == mention.letter()
+              and place.span.end <= mention.span.end
+          }
         }
       }
     }
+}
+
+fn Introduction.suits(self, use: Mention) -> Bool {
+  @letter is none or use.label is none or @letter == use.letter()
 }
 
 pub fn Index.new() -> Index {
@@ -62,6 +85,7 @@ pub fn Index.add(edit self, position: Size, mentions: List<Mention>) {
       note(edit @places.get_or_insert(mention.name, []), Introduction {
         position,
         span: mention.span,
+        letter: mention.letter(),
       })
     }
   }
@@ -70,11 +94,14 @@ pub fn Index.add(edit self, position: Size, mentions: List<Mention>) {
 }
 
 fn note(edit places: List<Introduction>, place: Introduction) {
-  if edit places.last() is some(last) and last.position == place.position {
-    if place.span.end < last.span.end { last = place }
-  } else {
-    places.push(place)
-  }
+  is_known = in_claim(places, place.position)
+    .any(known => known.letter == place.letter and known.span.end <= place.span.end)
+  if not is_known { places.push(place) }
+}
+
+fn in_claim(places: [Introduction], position: Size) -> [Introduction] {
+  start = places.partition_point(place => place.position < position)
+  places[start..places.partition_point(place => place.position <= position)]
 }
 
 // Whether the claim at `at` introduces a phrase ahead of a use of it in the claim at `position`.
@@ -86,7 +113,7 @@ pub spec fn introduces_ahead(
   use: Mention,
 ) -> Bool {
   0 <= at < mentions.size and any mention in mentions[at] {
-    introduces(mention, use.name)
+    introduces(mention, use)
       and (at < position or (at == position and mention.span.end <= use.span.start))
   }
 }
@@ -100,29 +127,36 @@ pub fn Index.introduces_first(self, position: Size, use: Mention) -> List<Bool> 
   places = @places.get(use.name) else return found
   for index, place in places {
     invariant every at in 0..position + 1 {
-      found[at]
-        == (introduces_ahead(@mentions, at, position, use)
-          and any done in places[..index] { done.position == at })
+      found[at] == any done in places[..index] {
+        done.position == at
+          and done.suits(use)
+          and (at < position or done.span.end <= use.span.start)
+      }
     }
 
     if place.position > position { break }
-    found[place.position] = place.position < position or place.span.end <= use.span.start
+    if place.suits(use) and (place.position < position or place.span.end <= use.span.start) {
+      found[place.position] = true
+    }
   }
 
   found
 }
 
-// Returns where each of these claims first introduces a name.
-pub fn Index.find_places(self, positions: [Size], name: Text) -> List<Introduction> {
+// Returns where each of these claims first introduces a used phrase.
+pub fn Index.find_places(self, positions: [Size], use: Mention) -> List<Introduction> {
   proved require every at in positions {
-    at < @mentions.size and any mention in @mentions[at] { introduces(mention, name) }
+    at < @mentions.size and any mention in @mentions[at] { introduces(mention, use) }
   }
 
   claim result.size == positions.size
   claim every i, place in result {
-    place.position == positions[i] and is_first(place, @mentions, name)
+    place.position == positions[i] and is_first(place, @mentions, use)
   }
 
-  places = @places.get(name) else return []
-  positions.map(at => places[places.partition_point(place => place.position < at)])
+  places = @places.get(use.name) else return []
+  positions.map(at => {
+    in_claim(places, at).filter(place => place.suits(use)).min_by(place => place.span.end)
+      else panic("that claim introduces it")
+  })
 }

@@ -182,11 +182,17 @@ pub fn Patent.find_gap(self, position: Size, use: Mention) -> Gap? {
 pub fn Patent.find_sources(self, position: Size, use: Mention) -> List<Introduction> {
   require position < @claims.size
   claim rises(result.map(place => place.position))
-  claim every place in result { is_first(place, @index.mentions, use.name) }
+  claim every place in result { is_first(place, @index.mentions, use) }
+
+  // Rule 14: a use is never traced to an introduction with another label.
+  claim every place in result {
+    not (place.letter is some(letter) and use.label is some(label) and label.letter != letter)
+  }
+
   claim every source: Size {
     (any place in result { place.position == source }) == @is_source(source, position, use)
   }
 
   sources = @graph.find_sources(position, @index.introduces_first(position, use))
-  @index.find_places(sources, use.name)
+  @index.find_places(sources, use)
 }

@@ -3,13 +3,23 @@
 import ./english { can_lead_name, plural, singular }
 import ./source { Span }
 import ./words {
-  Setting, Word, class_at, end_after_noun, name_end, phrase_end, setting_at, word_at,
+  Label, Setting, Word, class_at, end_after_noun, label_at, name_end, phrase_end, setting_at,
+  word_at,
 }
 
 pub type Role = introduction | use
 
-// Two mentions are of the same thing if their names are equal. A phrase can make several mentions.
-pub data Mention { role: Role, name: Text, span: Span }
+// Two mentions are of the same thing if their names are equal and their labels don't differ. A
+// phrase can make several mentions. `name` and `span` leave out the label.
+pub data Mention { role: Role, name: Text, span: Span, label: Label? }
+
+pub fn Mention.letter(self) -> Char? { @label?.letter }
+
+pub fn Mention.labeled_name(self) -> Text {
+  if @label is some(label) { "{@name} ({label.letter})" } else { @name }
+}
+
+pub fn Mention.labeled_span(self) -> Span { Span { ..@span, end: @label?.end else @span.end } }
 
 // A noun phrase, apart from its article. `end` is the index of the word after it. `whole` names
 // a series as one thing: "first and second springs" are also "springs".
@@ -85,7 +95,7 @@ pub fn find(words: [Word]) -> List<Mention> {
 
     for name in names {
       span = Span { start: words[at].span.start, end: words[phrase.end - 1].span.end }
-      mentions.push(Mention { role, name, span })
+      mentions.push(Mention { role, name, span, label: label_at(words, phrase.end) })
     }
 
     end = if role == :use { phrase.end } else { phrase.reread_from else phrase.end }
@@ -178,7 +188,9 @@ fn read_any_words(words: [Word], article: Int, start: Int) -> Phrase? {
   setting = setting_at(words, article)
   var end = name_end(words, first_word, setting)
   var kept = words[start..end].filter(word => not brackets.has(word.text))
-  if brackets.has(words[start].text) and brackets.has(word_at(words, end)) {
+  if brackets.has(words[start].text)
+      and brackets.has(word_at(words, end))
+      and label_at(words, end) is none {
     rest = if word_at(words, end + 1) == "-" { end + 2 } else { end + 1 }
     end = end_after_noun(words, rest, setting)
     kept.extend(words[rest..end])

@@ -4,8 +4,9 @@ import ./source { Span }
 
 pub type Kind = letters | digits | mark
 
-// `text` is in lower case, with each accent spelled one way.
-pub data Token { kind: Kind, text: Text, span: Span }
+// `text` is in lower case, with each accent spelled one way. `is_capital` says how its first
+// letter was written.
+pub data Token { kind: Kind, text: Text, is_capital: Bool, span: Span }
 
 pub fn split(document: Str, within: Span) -> List<Token> {
   var tokens = List<Token>(), start = within.start
@@ -25,6 +26,7 @@ pub fn split(document: Str, within: Span) -> List<Token> {
       tokens.push(Token {
         kind,
         text: spelling(rest[..size]),
+        is_capital: kind == :letters and unicode.is_upper(first),
         span: Span { start, end: start + size + wrap },
       })
     }

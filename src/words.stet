@@ -1,10 +1,11 @@
 // Joins tokens into words such as "o-ring", "co2" and "(meth)acrylate", and finds where a noun
 // phrase ends.
+import unicode
 import ./english { Class, can_be_verb, can_lead_name, class_of, is_mass_noun }
 import ./source { Span, is_digits }
 import ./tokens { Token, is_attached, span_of, text_at }
 
-pub data Word { text: Text, class: Class, span: Span }
+pub data Word { text: Text, class: Class, is_capital: Bool, span: Span }
 
 pub fn join(tokens: [Token]) -> List<Word> {
   var words = List<Word>(), start = 0
@@ -15,7 +16,13 @@ pub fn join(tokens: [Token]) -> List<Word> {
     text =
       tokens[start..end].map(token => if token.text == "—" { "-" } else { token.text[..] }).join("")
     class: Class = if is_lone and text != "'" { :mark } else { class_of(text) }
-    words.push(Word { text, class, span: span_of(tokens, start, end) })
+    words.push(Word {
+      text,
+      class,
+      is_capital: tokens[start].is_capital,
+      span: span_of(tokens, start, end),
+    })
+
     start = end
   }
 
@@ -63,6 +70,16 @@ fn has_bracketed_prefix(tokens: [Token], at: Int) -> Bool {
 pub fn class_at(words: [Word], at: Int) -> Class { words.get(at)?.class else :mark }
 
 pub fn word_at(words: [Word], at: Int) -> Str { words.get(at)?.text else "" }
+
+// One capital letter alone in round brackets. `end` is the offset after them.
+pub data Label { letter: Char, end: Size }
+
+pub fn label_at(words: [Word], at: Int) -> Label? {
+  if word_at(words, at) != "(" or word_at(words, at + 2) != ")" { return none }
+  [letter] = words[at + 1].text.char_list() else return none
+  if not words[at + 1].is_capital { return none }
+  Label { letter: unicode.upper_char(letter), end: words[at + 2].span.end }
+}
 
 // What the words before a phrase say about it. One that follows "a" is `singular`, so a word ending
 // in s has to be its verb. One that follows "wherein the" is a `subject`, so a verb is due.
