@@ -94,14 +94,12 @@ pub fn Index.add(edit self, position: Size, mentions: List<Mention>) {
 }
 
 fn note(edit places: List<Introduction>, place: Introduction) {
-  is_known = in_claim(places, place.position)
-    .any(known => known.letter == place.letter and known.span.end <= place.span.end)
-  if not is_known { places.push(place) }
-}
+  for known in reverse places {
+    if known.position < place.position { break }
+    if known.letter == place.letter and known.span.end <= place.span.end { return }
+  }
 
-fn in_claim(places: [Introduction], position: Size) -> [Introduction] {
-  start = places.partition_point(place => place.position < position)
-  places[start..places.partition_point(place => place.position <= position)]
+  places.push(place)
 }
 
 // Whether the claim at `at` introduces a phrase ahead of a use of it in the claim at `position`.
@@ -155,8 +153,31 @@ pub fn Index.find_places(self, positions: [Size], use: Mention) -> List<Introduc
   }
 
   places = @places.get(use.name) else return []
-  positions.map(at => {
-    in_claim(places, at).filter(place => place.suits(use)).min_by(place => place.span.end)
-      else panic("that claim introduces it")
-  })
+  positions.map(at => first_in_claim(places, at, use) else panic("that claim introduces it"))
+}
+
+fn first_in_claim(places: [Introduction], position: Size, use: Mention) -> Introduction? {
+  proved require every i in 0..places.size {
+    every j in 0..i { places[j].position <= places[i].position }
+  }
+
+  claim if result is some(place) {
+    places.has(place) and place.position == position and place.suits(use)
+  }
+
+  claim every other in places {
+    if other.position == position and other.suits(use) {
+      result is some(place) and place.span.end <= other.span.end
+    }
+  }
+
+  var first: Introduction? = none
+  for place in places[places.partition_point(each => each.position < position)..] {
+    if place.position > position { break }
+    if place.suits(use) and not (first is some(best) and best.span.end <= place.span.end) {
+      first = place
+    }
+  }
+
+  first
 }

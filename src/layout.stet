@@ -234,7 +234,9 @@ fn read_number(label: [Token], edit at: Int) -> Text? {
 fn read_mark(text: Str) -> Mark? {
   if not text.starts_with("(") and not text.starts_with("[") { return none }
   is_canceled = strip_canceled(text[1..]) is not none
-  if not is_canceled and strip_any(text[1..], status_words) is none { return none }
+  if not is_canceled and status_words.all(words => strip_words(text[1..], words) is none) {
+    return none
+  }
 
   var depth = 0
   for at, byte in text.bytes {
@@ -272,17 +274,14 @@ fn opens_with_cancellation(text: Str) -> Bool {
 
 // If `text` begins with words such as "canceled" or "previously deleted", returns what follows.
 fn strip_canceled(text: Str) -> Str? {
-  strip_any(strip_any(text, time_words) else text, canceled_words)
+  strip_one_of(strip_one_of(text, time_words) else text, canceled_words)
 }
 
-fn strip_any(text: Str, choices: [Text]) -> Str? {
+fn strip_one_of(text: Str, words: [Text]) -> Str? {
   from text
 
-  for words in choices {
-    if strip_words(text, words) is some(rest) { return rest }
-  }
-
-  none
+  (first, rest) = unicode.split_prefix_where(text[leading_space(text)..], unicode.is_letter)
+  if words.any(word => first.equals_no_case_ascii(word)) { rest } else { none }
 }
 
 // If `text` begins with these whole words, in any case and however spaced, returns what follows.
