@@ -105,6 +105,21 @@ fn run_largest_documents(port: net.Port) {
   editor.expect_end("a line can't be over")
 }
 
+fn run_most_unread_and_labeled(port: net.Port) {
+  var editor = Editor(port)
+  editor.start_open(1, "1.  " + "claim ".repeat((max_document_size - 4) / 6))
+  editor.expect_end(`"claims":1}`)
+  editor.send(`{"id":2,"call":"check","document":"d"}`)
+  editor.expect_end(`"faults":174762}`)
+  editor.send(`{"id":3,"call":"renumber","document":"d"}`)
+  editor.expect_end(`"faults":174762}`)
+
+  editor.start_open(4, "1. " + "a x (A), a x (B), ".repeat(29_000) + "the x (C), ".repeat(47_000))
+  editor.expect_end(`"claims":1}`)
+  editor.send(`{"id":5,"call":"check","document":"d"}`)
+  editor.expect_end(`"faults":47000}`)
+}
+
 fn run_beside_an_endless_call(port: net.Port) {
   var editor = Editor(port)
   editor.start_open(1, most_claims())
@@ -142,6 +157,7 @@ fn main() {
 
   run_largest_documents(port)
   run_largest_listings(port)
+  run_most_unread_and_labeled(port)
   run_beside_an_endless_call(port)
   if exec.stop(server, :term, 10s) is not :exited(0) { panic("the server didn't stop cleanly") }
 }
