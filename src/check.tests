@@ -692,6 +692,7 @@ test "a measure, a count, a name or a label after any reference isn't reported" 
     "1 filler",
     "2 tablets a day",
     "2 coil springs",
+    "2 spring-loaded O-rings",
     "2 further fillers",
     "2 or more fillers",
     "2 or 3 fillers",

@@ -198,6 +198,7 @@ fn is_amount(tokens: [Token], at: Int) -> Bool {
 
   start = skip_words(tokens, last + 1, "further") else last + 1
   for index, token in tokens[start..] {
+    if index > 0 and is_joined_by(tokens, start + index, "-") { continue }
     class = english.class_of(token.text)
     if token.kind != :letters or not class.is_content() or claim_words.has(token.text) { break }
     if units.has(token.text) or (class == :noun and tokens[last].text == "1") { return true }
