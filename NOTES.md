@@ -62,7 +62,7 @@ Phrases:
 - A name that begins with "through", "via", "further" or "least" is also introduced after a quantity, "of", "with", "comprising", "including" or "having". Other unusual names need "a" or "an".
 - A word can wrap at its hyphen, but one that's split into syllables, as in "com-" and "pression", is two words. A long dash joins words only before a noun or a number, as in "Si—O". "R¹" and "R₁" are the same as "R1".
 - Brackets and quotation marks at the start of a name don't count, apart from a prefix as in "(meth)acrylate".
-- A label can be a capital of any alphabet. A trace's source ends before its introduction's label.
+- A label can be a capital of any alphabet, and can follow a name's closing quotation mark. A trace's source ends before its introduction's label.
 
 Calls:
 - If an `open` is refused for any reason, even as a `bad_request`, the document of that name is closed, so that nothing answers for stale text.

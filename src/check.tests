@@ -746,6 +746,7 @@ test "a label tells parts apart, however they're named" {
     ("a (meth)acrylate", "the (meth)acrylate"),
     ("an (R)-isomer", "the (R)-isomer"),
     ("a “resin", "the “resin"),
+    ("a “resin”", "the \"resin\""),
     ("a dye (A) resin", "the resin"),
   )
   labels = [(" (A)", 1), ("(A)", 1), ("\n( B )", 2), (" (Γ)", 3), ("", 0)]

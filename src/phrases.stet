@@ -93,9 +93,11 @@ pub fn find(words: [Word]) -> List<Mention> {
       if at == 0 { names.append(short_forms(names[0])) }
     }
 
+    is_quoted = word_at(words, phrase.end) is "”" | "\""
+    label = label_at(words, if is_quoted { phrase.end + 1 } else { phrase.end })
     for name in names {
       span = Span { start: words[at].span.start, end: words[phrase.end - 1].span.end }
-      mentions.push(Mention { role, name, span, label: label_at(words, phrase.end) })
+      mentions.push(Mention { role, name, span, label })
     }
 
     end = if role == :use { phrase.end } else { phrase.reread_from else phrase.end }
