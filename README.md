@@ -90,7 +90,7 @@ Every "the" or "said" with words after it uses a phrase, and so leads to a fault
 
 One capital letter alone in round brackets, straight after a name, is its label. A use with a label, such as "the resin (B)", is introduced only by that name with the same label or with none, and its `at` and `phrase` include the label. A use with no label is introduced by the name with any label or none. Other brackets, such as "(12)", "(b)" and "(II)", don't count.
 
-Otherwise names match loosely, so "the user's foot" passes after "a user's hand". Parts without their own "the", as in "each spring" or "the spring and lever", aren't checked.
+Otherwise names match loosely, so "the user's foot" passes after "a user's hand". Parts without their own "the", as in "each spring" or "the spring and lever", aren't checked, and "holding the pin, nut and bolt" introduces the nut and the bolt.
 
 These are all the set expressions. Each counts straight after "the", "said" or "the said":
 - as the whole phrase: "other", "like", "former", "latter", "art" and "prior art";
