@@ -1,9 +1,8 @@
 # Notes
 
 ## Open questions
-- **Should more be allowed between a reference and a figure that's reported?** Only README.md's list is, so the 3 in "claim 1 (and/or 3)", "claim 1 above or 3" and "claim No. 1; No. 3" is neither read nor reported. In "claims 1; 3; 5", only the 3 is reported.
-- **Is the second 1 in "claim 1 and 1,3-butadiene" a claim?** Here it is, as in "claims 1,3", so `renumber` can change that name with no warning. Guessing the other way would miss the 2 in "claim 1 or 2,3-propanol being the solvent".
-- **Should a name take more than the one label straight after it?** It doesn't, so "a resin (A) or (B)" doesn't introduce "the resin (B)", and in "first and second resins (A) and (B)" both have the label A. In "(A) a resin (B) a dye", the resin has the label B. Each can give a false fault.
+- **Can one phrase give two candidates?** The ticket rules out the shorter names of an opening phrase or a count. Other phrases are read in two ways too, such as "receiving user data", "(a) a coil spring" and "another coil spring". Here each of those gives one candidate, or "the data" and "the spring" would be ambiguous between a part and itself.
+- **Are "2 coil springs" and "coil springs" two candidates, if both are written?** Here they are, since a figure is part of a name. "Two coil springs" and "coil springs" are one.
 
 ## Rules that must always hold
 1. A phrase counts as introduced only if every alternative chain introduces it first.
@@ -20,6 +19,8 @@
 12. Without `about_claims`, every "claim" or "claims" that could be a reference is either read or reported.
 13. With `about_claims`, renumbering never changes a mention of a claim that has no figure.
 14. An introduction with one label never introduces a use with another.
+15. A phrase is implied only if every chain gives it a basis, and ambiguous only if a real chain has two candidates for it or for the rest of its name.
+16. `implied` changes only the answers that would be `not_introduced`. Each still gets exactly one answer, and never a trace.
 
 ## Other rules
 Claims and references:
@@ -44,6 +45,7 @@ Claims and references:
 - "Claims 5 to 2" means 2 to 5. A claim's number can't be over 999,999,999.
 - The "the" in "the claim 1" or "the above claims 1 to 3" is part of the reference.
 - A number after a reference isn't a claim if it's a measure ("claim 1 to 100 degrees") or a count after the singular "claim" ("claim 1 and 2 bolts", but not "2 claims"). In "claim 1 or 2 to 100 degrees", the 2 is a claim.
+- The figures of a name such as "1,3-butadiene" can have primes, as in "2,2'-bipyridine". The hyphen in "claims 1,2,3-wherein" sets off a clause, and the one in "claims 1,2,3-claim 5" makes a range, so those figures are claims.
 - A claim's unread references are reported among its other references, in the order of its text.
 - "Claim-3" and "claim-wherein" aren't hyphenated words, so their "claim" is reported as unread.
 - A figure that isn't read is a measure or a count, and so isn't reported, if the words straight after it reach a unit or a plural ("5 weight percent", "2 or more coil springs"), or if it's 1 and they reach a noun. "3 holds a pin" is no count, but "3 holding pins" is taken for one.
@@ -63,6 +65,15 @@ Phrases:
 - A word can wrap at its hyphen, but one that's split into syllables, as in "com-" and "pression", is two words. A long dash joins words only before a noun or a number, as in "Si—O". "R¹" and "R₁" are the same as "R1".
 - Brackets and quotation marks at the start of a name don't count, apart from a prefix as in "(meth)acrylate".
 - A label can be a capital of any alphabet, and can follow a name's closing quotation mark. A trace's source ends before its introduction's label.
+
+Implied bases:
+- A source's or candidate's `name` has no label. A use with a label has only the candidates with that label or none, and so has the rest of its name.
+- "2 coil springs" is the candidate "2 coil springs", and "another coil spring" is "other coil spring".
+- A first word that may be a verb, as in "receiving user data" or "to hold coil springs", is left out of the candidate, unless the phrase begins with that word too.
+- A hyphen counts as a space, so "a coil-spring" is a candidate for "the spring", and the first word of "the spring-loaded pin" is "spring".
+- A verb's other form can be any word of a claim's text, even a noun or part of a hyphenated word. The "ed" form itself doesn't count, so "a request is received" is no basis for "the received request".
+- Forms follow the usual spelling, so "tapped" goes with "tap" and "taped" with "tape". "Red" and "feed" have none.
+- A property's "of" can come after its label, but not after other brackets, as in "the length (12) of".
 
 Calls:
 - If an `open` is refused for any reason, even as a `bad_request`, the document of that name is closed, so that nothing answers for stale text.
