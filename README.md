@@ -59,11 +59,15 @@ A document can have 1 MiB of text, 10,000 claims and 256 references in each. A c
 ## How claims are read
 Claims are in English. Each begins a line with a heading, and the numbers rise. A reference is like `claim 1`, `claim 1 or 3`, `any one of claims 1 to 4`, `any preceding claim` or `the preceding claim`. NOTES.md has the details. A number just after a reference can be mistaken for a claim, as the 2 in "claims 1 to 3 and 2 bolts" is, so read a preview before you use it.
 
+After a reference's first number, figures that are joined by commas without spaces and end in a hyphen and a letter are a name, and are neither read as claims nor reported. So `claim 1 and 1,3-butadiene` refers only to claim 1, but so does `claim 1 or 2,3-propanol being the solvent`.
+
 Other wordings, such as `claim one`, aren't checked or renumbered. `check` and `renumber` report an `unread_reference` at:
 - each word "claim" or "claims" in a claim's live text that's no part of a reference, a heading, a status or a hyphenated word;
 - a figure that follows a reference and isn't read as a claim, as in `claims 1; 3` or `claim 1 (or 3)`, where only commas, semicolons, opening brackets, "or", "and", "of", "alternatively", "optionally" and "preferably" lie between. A measure, a count, a figure inside a name ("3-propanol") and one alone in brackets aren't reported.
 
-That fault gives the claim no parent and changes no other fault, and `renumber` leaves its words alone.
+Nothing else can lie between, so the 3 in `claim 1 (and/or 3)`, `claim 1 above or 3` and `claim No. 1; No. 3` is neither read nor reported. In `claims 1; 3; 5`, only the 3 is reported.
+
+An `unread_reference` gives the claim no parent and changes no other fault, and `renumber` leaves its words alone.
 
 For a patent about insurance claims or the like, give `open` `"about_claims":true`, which holds for that version of the document. Then only references with figures, and "claim [deleted]", are references, so "any preceding claim" isn't read. Any other "claim" or "claims" is an ordinary noun, which is introduced and used like any other, and is never rewritten or reported as unread. A figure that follows a reference is still reported.
 
@@ -89,6 +93,8 @@ Within a claim, everything from `[[` to the next `]]` is struck, and is read as 
 Every "the" or "said" with words after it uses a phrase, and so leads to a fault or a trace, unless it's in a reference or a set expression. The same words after "a" or "an" introduce that phrase, and so can a quantity or no article. "The or each spring" uses "spring". A "the" inside a hyphenated word, as in "over-the-air", is just part of that word.
 
 One capital letter alone in round brackets, straight after a name, is its label. A use with a label, such as "the resin (B)", is introduced only by that name with the same label or with none, and its `at` and `phrase` include the label. A use with no label is introduced by the name with any label or none. Other brackets, such as "(12)", "(b)" and "(II)", don't count.
+
+A name takes only the label straight after it, which can give a false fault. "A resin (A) or (B)" doesn't introduce "the resin (B)", and in "first and second resins (A) and (B)" both have the label A. In "(A) a resin (B) a dye", the resin has the label B.
 
 Otherwise names match loosely, so "the user's foot" passes after "a user's hand". Parts without their own "the", as in "each spring" or "the spring and lever", aren't checked, and "holding the pin, nut and bolt" introduces the nut and the bolt.
 

@@ -132,3 +132,9 @@ test "a preamble with a label is kept" {
   expect expanded("1. A resin.\n2. The resin (B) of claim 1, in tin.", 2).0[0].text
     == "A resin.\nThe resin (B) of claim 1, in tin."
 }
+
+test "a name that begins with figures gives no chain" {
+  start = "1. A resin.\n2. A dye.\n3. A mix comprising a dye of"
+  expect expanded("{start} claim 2 and 1,3-butadiene.", 3).0.map(each => each.chain) == [[2, 3]]
+  expect expanded("{start} claims 1,2.", 3).0.map(each => each.chain) == [[1, 3], [2, 3]]
+}

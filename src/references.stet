@@ -164,18 +164,17 @@ fn find_stray_figure(tokens: [Token], end: Int) -> Int? {
 
   is_alone =
     text_at(tokens, at - 1) is "(" | "[" | "\{" and text_at(tokens, at + 1) is ")" | "]" | "}"
-  last = skip_rest_of_figure(tokens, at) - 1
+  last = skip_rest_of_figure(tokens, at, [",", "/"]) - 1
   if is_alone or is_in_name(tokens, last) or is_amount(tokens, last) { none } else { at }
 }
 
 // Returns the index after a figure such as the one in "1,000 ppm", "1/2 mol" or "2,2'-bipyridine".
-fn skip_rest_of_figure(tokens: [Token], at: Int) -> Int {
+fn skip_rest_of_figure(tokens: [Token], at: Int, joiners: [Str]) -> Int {
   var end = at + 1
   loop {
     if text_at(tokens, end) is "'" | "′" and is_attached(tokens, end) {
       end += 1
-    } else if [",", "/"].any(mark => is_joined_by(tokens, end, mark))
-        and is_number(tokens, end + 1) {
+    } else if joiners.any(mark => is_joined_by(tokens, end, mark)) and is_number(tokens, end + 1) {
       end += 2
     } else {
       return end
@@ -286,7 +285,8 @@ fn find_next_item(tokens: [Token], end: Int, labeling: Labeling) -> Int? {
 
   // In "No. 2-No. 4", the "2-No" isn't a name like "2-propanol".
   is_range = find_range_end(tokens, next, labeling) is not none
-  if is_range or not is_quantity(tokens, next) { next } else { none }
+  if is_range { return next }
+  if is_quantity(tokens, next) or begins_name(tokens, next, labeling) { none } else { next }
 }
 
 fn skip_separators(tokens: [Token], at: Int) -> Int? {
@@ -323,7 +323,7 @@ fn read_item(tokens: [Token], at: Int, labeling: Labeling, edit found: List<Refe
 // If the number at `at` begins a range, returns the index of the number that ends it.
 fn find_range_end(tokens: [Token], at: Int, labeling: Labeling) -> Int? {
   end = try find_number_after_range_word(tokens, at, labeling)
-  if is_measure(tokens, end) { none } else { end }
+  if is_measure(tokens, end) or begins_name(tokens, end, labeling) { none } else { end }
 }
 
 fn find_number_after_range_word(tokens: [Token], at: Int, labeling: Labeling) -> Int? {
@@ -364,6 +364,21 @@ fn has_unit(tokens: [Token], at: Int) -> Bool {
   units.has(text_at(tokens, at + 1))
     or (is_joined_by(tokens, at + 1, ".") and is_number(tokens, at + 2))
     or has_hyphenated_ending(tokens, at)
+}
+
+// Returns whether a figure begins a name such as "1,3-butadiene" or "2,2'-bipyridine".
+fn begins_name(tokens: [Token], at: Int, labeling: Labeling) -> Bool {
+  // A list that has come this far wasn't a name at its second figure. Looking ahead again from each
+  // one would make a long list slow.
+  if is_comma_in_figures(tokens, at - 1) and is_comma_in_figures(tokens, at - 3) { return false }
+
+  last = skip_rest_of_figure(tokens, at, [","]) - 1
+  has_hyphenated_ending(tokens, last)
+    and find_number_after_range_word(tokens, last, labeling) is none
+}
+
+fn is_comma_in_figures(tokens: [Token], at: Int) -> Bool {
+  is_joined_by(tokens, at, ",") and is_number(tokens, at - 1) and is_number(tokens, at + 1)
 }
 
 fn has_hyphenated_ending(tokens: [Token], at: Int) -> Bool {
@@ -411,6 +426,7 @@ fn read_words(tokens: [Token], at: Int, lead: Lead, own: Int, edit found: List<R
   is_crowded = find_next_item(tokens, end, :bare) is not none
     or find_number_after_range_word(tokens, end - 1, :bare) is not none
     or has_unit(tokens, end - 1)
+    or begins_name(tokens, end - 1, :bare)
     or (skip_back(tokens, start, range_words) is some(word) and may_end_reference(tokens, word - 1))
   found.push(Reference { span: span_of(tokens, start, end), target, is_in_words: true, is_crowded })
   end

@@ -110,3 +110,17 @@ test "the words around a direction say how many claims it means" {
   )
   expect found_in("The clamp of {words}, wherein") == ["{words} = {meaning}"]
 }
+
+test "after the first number, figures that run into a name aren't claims" {
+  name = each("1,3-butadiene", "1,2,4-triazole", "2,2'-bipyridine", "2,3-\ndimethylbutane")
+  link = each(" and ", " or ", ", ", ",", " to ", "-", " and/or ")
+  expect found_in("a dye of claim 5{link}{name}") == ["5 = 5..5"]
+  expect found_in("a dye of claims 4 and 5 to {name}") == ["4 = 4..4", "5 = 5..5"]
+  expect found_in("a dye of claims 1,2, {name}") == ["1 = 1..1", "2 = 2..2"]
+}
+
+test "figures that are joined by commas are claims unless they run into a name" {
+  rest = each("", " butadiene", " -butadiene", "-wherein it is tin", "-4", "-claim 4")
+  expect found_in("a dye of claims 1,2,3{rest}").map(each => each[0]) == ['1', '2', '3']
+  expect found_in("a dye of claims 1, 2, 3-butadiene") == ["1 = 1..1", "2 = 2..2"]
+}

@@ -170,7 +170,7 @@ const reference_forms: List<Text> = [
 const words_after_reference: List<Text> = [
   "", " and 2 bolts", ", 2 of which", " or 3", ", 4 mm wide", " to 100 degrees", " to 4 bolts",
   "-3", " supports a shelf", " parts", "-based", ".5", ", [deleted] or 2", ", 2 to 3% tin",
-  " up to 4 bolts", " to (4)",
+  " up to 4 bolts", " to (4)", " and 1,3-butadiene", " to 1,3-butadiene", ",3-butadiene",
 ]
 
 test "the words after a rewritten reference aren't read as part of it" {
@@ -274,4 +274,11 @@ test "a reference that isn't read is reported, and keeps its words" {
     "4. A kit as in claim 1 (or 3).",
     "5. A kit as in any preceding method claim.",
   ]
+}
+
+test "a name that begins with figures isn't renumbered" {
+  text = "1. A resin.\n2. A dye.\n3. A mix comprising a dye of claim 2 and 1,3-butadiene."
+  found = preview(text, [], [2, 1, 3])
+  expect found.faults == []
+  expect found.claims[2] == "3. A mix comprising a dye of claim 1 and 1,3-butadiene."
 }

@@ -98,6 +98,10 @@ fn run_largest_documents(port: net.Port) {
   editor.start_open(9, "1. A" + "[[\n".repeat((max_document_size - 4) / 3))
   editor.expect_end(`"claims":1}`)
 
+  // These figures never come to a name.
+  editor.start_open(10, "1. A kit of claims " + "1,".repeat((max_document_size - 19) / 2))
+  editor.expect_end("more than 256 references")
+
   // JSON spells each of these in six bytes.
   editor.start_open(6, "1. " + "\u{1}".repeat(max_document_size - 3))
   editor.expect_end(`"claims":1}`)
