@@ -87,7 +87,7 @@ pub spec fn is_bare_through(nodes: [Node], introduces: [Bool], from: Int, parent
   }
 }
 
-// One chain that lacks a phrase, and each parent that has such a chain.
+// One chain that lacks a phrase, or a clear basis for it, and each parent that has such a chain.
 pub data Gap { chain: List<Size>, parents: List<Size> }
 
 // `introduces` says which claims introduce the phrase, up to and including the one at `from`.
@@ -312,7 +312,7 @@ fn Node.parent_from(self, lowest: Size) -> Size? {
   @parents.filter_map(run => if lowest < run.end { max(run.start, lowest) } else { none }).min()
 }
 
-fn Node.has_parent(self, at: Size) -> Bool { @parents.any(run => run.start <= at < run.end) }
+pub fn Node.has_parent(self, at: Size) -> Bool { @parents.any(run => run.start <= at < run.end) }
 
 pub spec fn rises(positions: [Size]) -> Bool {
   every i in 0..positions.size {
