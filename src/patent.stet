@@ -69,6 +69,7 @@ pub fn Patent.parse(take sent: Text, is_about_claims: Bool = false) -> Patent fa
       mentions.retain(mention => not introduces_reference(mention, understood))
     }
 
+    phrases.mark_shortened(edit mentions)
     index.add(position, mentions)
     claims.push(Claim {
       number: entry.number,

@@ -9,9 +9,15 @@ import ./words {
 
 pub type Role = introduction | use
 
+// One phrase can introduce a name in several lengths, which mustn't pass for different parts.
+pub type Reading =
+  | whole
+  | shortened  // The end of a whole name, as "coil springs" is in "2 coil springs".
+  | overlong   // Its first word may be no part of the name, as in "receiving user data".
+
 // Two mentions are of the same thing if their names are equal and their labels don't differ. A
 // phrase can make several mentions. `name` and `span` leave out the label.
-pub data Mention { role: Role, name: Text, span: Span, label: Label? }
+pub data Mention { role: Role, name: Text, span: Span, label: Label?, reading: Reading }
 
 pub fn Mention.letter(self) -> Char? { @label?.letter }
 
@@ -40,6 +46,9 @@ const collectives: List<Text> = ["plurality", "pair", "set", "series", "array"]
 const words_before_nouns: List<Text> = [
   "of", "with", "comprising", "comprises", "including", "includes", "having", "has",
 ]
+
+// An "a" before one of these is likely a letter, as in "(a) a spring" or "part A and water".
+const words_after_letters: List<Text> = [")", "]", ",", ".", ":", ";", "and", "or"]
 
 const brackets: List<Text> = ["(", ")", "[", "]", "\"", "“", "”", "'", "‘"]
 
@@ -95,9 +104,11 @@ pub fn find(words: [Word]) -> List<Mention> {
 
     is_quoted = word_at(words, phrase.end) is "”" | "\""
     label = label_at(words, if is_quoted { phrase.end + 1 } else { phrase.end })
-    for name in names {
+    overlong = find_overlong(words, at, phrase)
+    for index, name in names {
       span = Span { start: words[at].span.start, end: words[phrase.end - 1].span.end }
-      mentions.push(Mention { role, name, span, label })
+      reading: Reading = if index == overlong { :overlong } else { :whole }
+      mentions.push(Mention { role, name, span, label, reading })
     }
 
     end = if role == :use { phrase.end } else { phrase.reread_from else phrase.end }
@@ -109,6 +120,38 @@ pub fn find(words: [Word]) -> List<Mention> {
   }
 
   mentions
+}
+
+// Returns which of a phrase's names begins with what may be a letter or a verb. The words after
+// that introduce a name too.
+fn find_overlong(words: [Word], first: Int, phrase: Phrase) -> Size? {
+  if words[first].text == "a" and words_after_letters.has(word_at(words, first + 1)) { return 0 }
+  if first == 0 or not words[first].class.is_content() { return none }
+  if not may_begin_with_verb(words, first, phrase) { return none }
+
+  // In "to upper and lower jaws", it's the "and lower jaws" that comes after the series.
+  if phrase.whole is none { 0 } else { phrase.names.size }
+}
+
+// Marks each name that's just the end of a whole name in the same words. It comes after references
+// are taken out, since the 1 in "claim 1 holding coil springs" is no count.
+pub fn mark_shortened(edit mentions: List<Mention>) {
+  var first = 0, end = 0  // These enclose the mentions that overlap the one at `at`.
+  for at in 0..mentions.size {
+    span = mentions[at].span
+    while first < at and mentions[first].span.end <= span.start { first += 1 }
+    while end < mentions.size and mentions[end].span.start < span.end { end += 1 }
+    if mentions[first..end].any(other => other.is_whole_of(mentions[at])) {
+      mentions[at].reading = :shortened
+    }
+  }
+}
+
+fn Mention.is_whole_of(self, other: Mention) -> Bool {
+  @reading == :whole
+    and @span.end == other.span.end
+    and @name.strip_suffix(other.name) is some(start)
+    and start.ends_with(" ")
 }
 
 fn is_joiner(words: [Word]) -> Bool {
@@ -275,14 +318,18 @@ fn bare_names(words: [Word], start: Int, phrase: Phrase) -> List<Text> {
     return []
   }
 
-  // In "receiving data" and "to hold sheets", the first word is a verb.
-  may_be_verb =
-    before != :verb and (words[start].class == :gerund or word_at(words, start - 1) == "to")
-  if may_be_verb and phrase.end > start + 1 {
+  if may_begin_with_verb(words, start, phrase) {
     return phrase.names + [name_of(words[start + 1..phrase.end])]
   }
 
   copy phrase.names
+}
+
+// In "receiving data" and "to hold sheets", the first word is a verb.
+fn may_begin_with_verb(words: [Word], start: Int, phrase: Phrase) -> Bool {
+  phrase.end > start + 1
+    and class_at(words, start - 1) != :verb
+    and (words[start].class == :gerund or word_at(words, start - 1) == "to")
 }
 
 // It has to come straight after the article, so "the two steps of the ladder" is checked.

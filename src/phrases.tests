@@ -154,3 +154,32 @@ test "whatever a quantity introduces can be used in the same words" {
   used = mentions_in("the {phrase}")[0].name
   expect mentions_in("with {phrase}").any(each => each.role == :introduction and each.name == used)
 }
+
+// Lists the names that a claim's text introduces with this reading.
+fn read_as(reading: Reading, text: Str) -> Text {
+  var mentions = mentions_in(text)
+  mark_shortened(edit mentions)
+  mentions
+    .filter(each => each.role == :introduction and each.reading == reading)
+    .map(each => copy each.name)
+    .join(", ")
+}
+
+test read_as {
+  :whole, "A steel pipe clamp with a pipe clamp"     => "steel pipe clamp, pipe clamp"
+  :shortened, "A steel pipe clamp with a pipe clamp" => "clamp, pipe clamp"
+  :whole, "Locking coil springs"                     => "locking coil springs"
+  :whole, "with 2 coil springs"                      => "2 coil springs"
+  :whole, "with 2 locking coil springs"              => "2 locking coil springs"
+  :whole, "with two through bolt holes"              => "through bolt holes"
+  :whole, "with another coil spring"                 => "other coil spring"
+  :whole, "with a NOT logic gate"                    => "not logic gate"
+  :whole, "with left and right rear arms"            => "left rear arm, right rear arm, rear arms"
+  :whole, "by: receiving user data"                  => "user data"
+  :overlong, "by: receiving user data"               => "receiving user data"
+  :whole, "so as to hold coil springs"               => "coil springs"
+  :whole, "with: (a) a coil spring"                  => "coil spring"
+  :whole, "with: (a) 2 coil springs"                 => "2 coil springs"
+  :whole, "with a part A and cold water"             => "part, cold water"
+  :whole, "fixed to upper and lower jaws"            => "fixed, upper jaw, lower jaw, jaws"
+}
