@@ -1,13 +1,14 @@
 // Which claims introduce each phrase, and so whether one does ahead of a use of it.
-import ./phrases { Mention }
+import ./phrases { Mention, Reading }
 import ./source { Span }
 
 // Where a claim introduces a phrase, and the letter of its label.
-pub data Introduction { position: Size, span: Span, letter: Char? }
+pub data Introduction { position: Size, span: Span, letter: Char?, reading: Reading }
 
 // `mentions` has those of each claim that's been added, by position.
 pub type Index {
   places: Map<Text, List<Introduction>> = Map(),
+  by_last_word: Map<Text, List<Text>> = Map(),  // The names that have more than one word.
   pub readonly mentions: ProofOnly<List<List<Mention>>> = proof_only([]),
 }
   claim every name: Text { lists(@places.get(name) else [], @mentions, name) }
@@ -82,10 +83,16 @@ pub fn Index.add(edit self, position: Size, mentions: List<Mention>) {
     }
 
     if mention.role == :introduction {
-      note(edit @places.get_or_insert(mention.name, []), Introduction {
+      edit places = @places.get_or_insert(mention.name, [])
+      if places.is_empty() and mention.name.has(' ') {
+        @by_last_word.get_or_insert(last_word(mention.name), []).push(mention.name)
+      }
+
+      note(edit places, Introduction {
         position,
         span: mention.span,
         letter: mention.letter(),
+        reading: mention.reading,
       })
     }
   }
@@ -96,7 +103,8 @@ pub fn Index.add(edit self, position: Size, mentions: List<Mention>) {
 fn note(edit places: List<Introduction>, place: Introduction) {
   for known in reverse places {
     if known.position < place.position { break }
-    if known.letter == place.letter and known.span.end <= place.span.end { return }
+    is_alike = known.letter == place.letter and known.reading == place.reading
+    if is_alike and known.span.end <= place.span.end { return }
   }
 
   places.push(place)
@@ -181,3 +189,61 @@ fn first_in_claim(places: [Introduction], position: Size, use: Mention) -> Intro
 
   first
 }
+
+// Returns the introduction that a use would be traced to in one chain. `is_in_chain` covers the
+// claims up to the use's own.
+pub fn Index.find_in_chain(self, is_in_chain: [Bool], use: Mention) -> Introduction? {
+  places = try @places.get(use.name)
+  nearest = try places.last_where(place => {
+    place.is_ahead_of(is_in_chain.size - 1, use) and is_in_chain[place.position]
+  })
+
+  first_in_claim(places, nearest.position, use)
+}
+
+fn Introduction.is_ahead_of(self, position: Size, use: Mention) -> Bool {
+  @suits(use) and (@position < position or (@position == position and @span.end <= use.span.start))
+}
+
+// A longer name that a use may be short for, and a claim that introduces it.
+pub data Candidate { name: Str, position: Size }
+
+// Returns the candidates that any claim has ahead of a use, with those of each name together.
+pub fn Index.find_candidates(self, position: Size, use: Mention) -> List<Candidate> {
+  var found = List<Candidate>()
+  names = @by_last_word.get(last_word(use.name)) else return found
+  for name in names {
+    if not is_short_for(use.name, name) { continue }
+    for place in @places.get(name) else panic("each name that's listed has been introduced") {
+      if place.position > position { break }
+      if place.is_ahead_of(position, use) and can_stand_for(place.reading, name, use.name) {
+        found.push(Candidate { name, position: place.position })
+      }
+    }
+  }
+
+  found
+}
+
+// Whether a longer name has the same last word, and the short one's other words in order.
+fn is_short_for(short: Str, name: Str) -> Bool {
+  if name.size <= short.size or last_word(name) != last_word(short) { return false }
+  var wanted = short
+  for word in name.split(' ') {
+    (first, rest) = wanted.cut(' ')
+    if word == first { wanted = rest else return true }
+  }
+
+  false
+}
+
+// Of a phrase's names in several lengths, a use has just one for a candidate.
+fn can_stand_for(reading: Reading, name: Str, short: Str) -> Bool {
+  match reading {
+    :whole => true
+    :shortened => false
+    :overlong => name.cut(' ').0 == short.cut(' ').0
+  }
+}
+
+fn last_word(name: Str) -> Str { name.cut_last(' ').1 else name }
