@@ -1,13 +1,15 @@
 // The `check` call, which streams a document's faults claim by claim.
+import ./basis
 import ./faults { are_faults_of, is_fault_of }
 import ./patent { Claim, Patent }
 import ./phrases { Mention }
-import ./protocol { Check, Checked, Done, Event, Fault, Refusal, Source, Traced }
+import ./protocol { Check, Checked, Done, Event, Fault, Implied, Refusal, Source, Traced }
 
 // It checks the claims at the positions `first..end`, and has reached `item` in the one at
 // `position`.
 pub type Checker {
   is_tracing: Bool,
+  allows_implied: Bool,
   first: Size,
   end: Size,
   position: Size,
@@ -22,6 +24,7 @@ pub fn Checker.new(patent: Patent, request: Check) -> Checker fails Refusal {
     result.position == result.first
       and result.item == 0
       and result.is_tracing == request.trace
+      and result.allows_implied == request.implied
       and result.claim_faults == 0
       and result.total_faults == 0
   }
@@ -36,7 +39,13 @@ pub fn Checker.new(patent: Patent, request: Check) -> Checker fails Refusal {
 
   first = if request.claim is some(number) { patent.find_claim(number) } else { 0 }
   end = if request.claim is none { patent.claims.size } else { first + 1 }
-  Checker { is_tracing: request.trace, first, end, position: first }
+  Checker {
+    is_tracing: request.trace,
+    allows_implied: request.implied,
+    first,
+    end,
+    position: first,
+  }
 }
 
 // Checks one reference or phrase, or finishes a claim or the call.
@@ -112,8 +121,33 @@ fn Checker.check_item(self, patent: Patent) -> List<Event>? {
   }
 
   use = try current.uses.get(@item - current.references.size)
-  if faults.of_use(patent, @position, use) is some(fault) { return [:fault(fault)] }
+  if @allows_implied {
+    if judged(patent, @position, use) is some(event) { return [event] }
+  } else if faults.of_use(patent, @position, use) is some(fault) {
+    return [:fault(fault)]
+  }
+
   if @is_tracing { [:traced(traced(patent, @position, use))] } else { [] }
+}
+
+// Returns none if the phrase is introduced.
+fn judged(patent: Patent, position: Size, use: Mention) -> Event? {
+  require position < patent.claims.size
+
+  chain = (try patent.find_gap(position, use)).chain
+  match basis.judge(patent, position, use, chain) {
+    :lacking(gap) => :fault(faults.of_gap(patent, position, use, gap))
+    :ambiguous(gap, candidates) =>
+      :fault(faults.of_ambiguity(patent, position, use, gap, candidates))
+    :implied(reason, source) => :implied(Implied {
+      claim: patent.claims[position].number,
+      at: faults.excerpt(patent, use.labeled_span()),
+      phrase: use.labeled_name(),
+      chain: patent.numbers_at(chain.reversed()),
+      reason,
+      source,
+    })
+  }
 }
 
 // A trace names the nearest claim that introduces the phrase in each chain, and no other.

@@ -1,9 +1,9 @@
 // Puts faults into the words and fields that an editor shows.
-import ./chains { is_chain }
+import ./chains { Gap, is_chain }
 import ./numbering { BadNumbers, covers, is_within, names_only_earlier }
 import ./patent { Claim, Patent }
 import ./phrases { Mention }
-import ./protocol { Excerpt, Fault, FaultKind }
+import ./protocol { Excerpt, Fault, FaultKind, NamedSource }
 import ./references { Range, Reference, Target }
 import ./source { Span }
 
@@ -171,7 +171,33 @@ pub fn of_use(patent: Patent, position: Size, use: Mention) -> Fault? {
   claim (result is none) == patent.is_introduced(position, use)
   claim if result is some(fault) { is_fault_of(fault, patent, position, use) }
 
-  gap = try patent.find_gap(position, use)
+  of_gap(patent, position, use, try patent.find_gap(position, use))
+}
+
+pub fn of_gap(patent: Patent, position: Size, use: Mention, gap: Gap) -> Fault {
+  of_phrase(patent, position, use, gap, :not_introduced, "isn't introduced earlier")
+}
+
+pub fn of_ambiguity(
+  patent: Patent,
+  position: Size,
+  use: Mention,
+  gap: Gap,
+  candidates: [NamedSource],
+) -> Fault {
+  names = candidates.map(each => "\"{each.name}\"").join(" or ")
+  fault = of_phrase(patent, position, use, gap, :ambiguous, "could mean {names}")
+  Fault { ..fault, candidates: copy candidates }
+}
+
+fn of_phrase(
+  patent: Patent,
+  position: Size,
+  use: Mention,
+  gap: Gap,
+  kind: FaultKind,
+  problem: Str,
+) -> Fault {
   chain = patent.numbers_at(gap.chain.reversed())
   place = if chain.size == 1 {
     "this claim"
@@ -187,9 +213,9 @@ pub fn of_use(patent: Patent, position: Size, use: Mention) -> Fault? {
 
   Fault {
     claim: patent.claims[position].number,
-    kind: :not_introduced,
+    kind,
     at: excerpt(patent, use.labeled_span()),
-    message: "\"{use.labeled_name()}\" isn't introduced earlier in {place}{note}",
+    message: "\"{use.labeled_name()}\" {problem} in {place}{note}",
     phrase: use.labeled_name(),
     chain,
     parents: patent.numbers_at(gap.parents),

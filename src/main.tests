@@ -276,3 +276,54 @@ test "about_claims holds for one version, and has to be a boolean" with scenario
     expect send("a", check)[0].contains("unknown_document")
   })
 }
+
+test "a check with implied runs beside one without" with scenarios {
+  with_server(() => {
+    text = """
+      1. A clamp with a coil spring and a first pivot arm.
+      2. The clamp of claim 1, wherein the spring is on the first arm and the steel spring is flat.
+      """
+    _ = send("a", open_line(1, text))
+    lines = send(
+      "a",
+      `{"id":2,"call":"check","document":"d","implied":true}`
+        + "\n"
+        + `{"id":3,"call":"check","document":"d"}`,
+    )
+
+    implying = lines.filter(line => line.contains(`"id":2,`))
+    expect implying[1..3] == [
+      `{"event":"implied","id":2,"claim":2,"at":{"start":86,"end":96,"text":"the spring"},`
+        + `"phrase":"spring","chain":[1,2],"reason":"short_form",`
+        + `"source":{"name":"coil spring","claim":1,"start":16,"end":29}}`,
+      `{"event":"implied","id":2,"claim":2,"at":{"start":103,"end":116,"text":"the first arm"},`
+        + `"phrase":"first arm","chain":[1,2],"reason":"short_form",`
+        + `"source":{"name":"first pivot arm","claim":1,"start":34,"end":51}}`,
+    ]
+    expect implying[3].contains(
+      `"not_introduced","at":{"start":121,"end":137,"text":"the steel spring"}`
+    )
+    expect implying[4..] == [
+      `{"event":"checked","id":2,"claim":2,"faults":1}`,
+      `{"event":"done","id":2,"version":1,"claims":2,"faults":1}`,
+    ]
+
+    strict = lines.filter(line => line.contains(`"id":3,`))
+    expect strict.size == 6 and strict.count(line => line.contains(`"kind":"not_introduced"`)) == 3
+    expect send("a", `{"id":4,"call":"check","document":"d","implied":"yes"}`)[0]
+      .contains(`"code":"bad_request"`)
+  })
+}
+
+test "an ambiguous phrase's fault names its candidates" with scenarios {
+  with_server(() => {
+    _ = send("a", open_line(1, "1. A kit with a leaf spring and a coil spring, on the spring."))
+    expect send("a", `{"id":2,"call":"check","document":"d","implied":true}`)[0]
+      == `{"event":"fault","id":2,"claim":1,"kind":"ambiguous",`
+        + `"at":{"start":50,"end":60,"text":"the spring"},`
+        + `"message":"\"spring\" could mean \"leaf spring\" or \"coil spring\" in this claim",`
+        + `"phrase":"spring","chain":[1],"parents":[],"candidates":[`
+        + `{"name":"leaf spring","claim":1,"start":14,"end":27},`
+        + `{"name":"coil spring","claim":1,"start":32,"end":45}]}`
+  })
+}

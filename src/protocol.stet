@@ -17,7 +17,15 @@ pub Request is Json { tag = :member("call") }
 
 pub data Open { id: Int, document: DocumentName, text: Text, about_claims: Bool = false }
 pub data Close { id: Int, document: DocumentName }
-pub data Check { id: Int, document: DocumentName, claim: Int? = none, trace: Bool = false }
+
+pub data Check {
+  id: Int,
+  document: DocumentName,
+  claim: Int? = none,
+  trace: Bool = false,
+  implied: Bool = false,
+}
+
 pub data Expand { id: Int, document: DocumentName, claim: Int, limit: Size? = none }
 
 pub data Renumber {
@@ -33,6 +41,7 @@ pub data Cancel { id: Int, target: Int }
 pub type Event =
   | fault(Fault)
   | traced(Traced)
+  | implied(Implied)
   | checked(Checked)
   | chain(Chain)
   | renumbered(Renumbered)
@@ -48,6 +57,7 @@ pub type FaultKind =
   | no_earlier_claim
   | unread_reference
   | not_introduced
+  | ambiguous
 
 // Some of the document's text, and its offsets in bytes.
 pub data Excerpt { start: Int, end: Int, text: Text }
@@ -59,12 +69,26 @@ pub data Fault {
   message: Text,
   numbers: Range? = none,  // The part of a reference that's at fault.
   phrase: Text? = none,
-  chain: List<Int>? = none,    // One chain that lacks the phrase, from its first claim to this one.
+  chain: List<Int>? = none,    // One chain that's at fault, from its first claim to this one.
   parents: List<Int>? = none,  // Each of this claim's alternatives that has such a chain.
+  candidates: List<NamedSource>? = none,
 }
 
 pub data Traced { claim: Int, at: Excerpt, phrase: Text, sources: List<Source> }
 pub data Source { claim: Int, start: Int, end: Int }
+pub data NamedSource { name: Text, claim: Int, start: Int, end: Int }
+
+// `chain` is one that doesn't introduce the phrase, and the `reason` and `source` are that chain's.
+pub data Implied {
+  claim: Int,
+  at: Excerpt,
+  phrase: Text,
+  chain: List<Int>,
+  reason: Reason,
+  source: NamedSource?,
+}
+
+pub type Reason = short_form
 
 pub data Checked { claim: Int, faults: Int }
 

@@ -1,0 +1,118 @@
+import ./check { events_of }
+import ./protocol { Check, Event, Fault }
+
+const implying: Check = Check { id: 1, document: "d", implied: true }
+
+fn NamedSource.brief(self) -> Text { "{@name} {@claim}:{@start}-{@end}" }
+
+// Describes each fault and implied phrase, with its chain and sources.
+fn answers(lines: [Str]) -> List<Text> {
+  events_of(lines.join("\n"), implying).filter_map(event => match event {
+    :fault(fault) => {
+      candidates = (fault.candidates else []).map(each => ", {each.brief()}").join("")
+      "<{fault.at.text}> {fault.kind} {fault.chain else []} by {fault.parents else []}{candidates}"
+    }
+    :implied(each) => {
+      source = each.source.map(found => ", {found.brief()}") else ""
+      "<{each.at.text}> {each.reason} {each.chain}{source}"
+    }
+    else => none
+  })
+}
+
+// Describes them by just their kind or reason, and the names of their sources.
+fn verdicts(lines: [Str]) -> List<Text> {
+  events_of(lines.join("\n"), implying).filter_map(event => match event {
+    :fault(fault) => {
+      "{fault.kind}" + (fault.candidates else []).map(each => " <{each.name}>").join("")
+    }
+    :implied(each) => "{each.reason}" + (each.source.map(found => " <{found.name}>") else "")
+    else => none
+  })
+}
+
+test "two candidates are ambiguous, and one name twice is not" {
+  lines = [
+    "1. A clamp with a coil spring.",
+    "2. The clamp of claim 1, with a leaf spring.",
+    "3. The clamp of claim 1, with a coil spring and a pin.",
+    "4. The clamp of claim 2 or 3, wherein the spring is steel.",
+    "5. The clamp of claim 3, wherein the spring is steel.",
+  ]
+  expect answers(lines) == [
+    "<the spring> ambiguous [1, 2, 4] by [2], coil spring 1:16-29, leaf spring 2:61-74",
+    "<the spring> short_form [1, 3, 5], coil spring 3:106-119",
+  ]
+}
+
+test "each alternative can have its own basis, but each needs one" {
+  expect answers([
+    "1. A clamp.",
+    "2. The clamp of claim 1, with a coil spring.",
+    "3. The clamp of claim 1, with a leaf spring.",
+    "4. The clamp of claim 1, with a spring.",
+    "5. The clamp of any one of claims 2 to 4, wherein the spring is steel.",
+    "6. The clamp of claim 1, 2 or 3, wherein the spring is steel.",
+    "7. (Canceled)",
+    "8. A vise as in claim 2 or 7, wherein the spring is steel.",
+  ])
+    == [
+      "<the spring> short_form [1, 2, 5], coil spring 2:42-55",
+      "<the spring> not_introduced [1, 6] by [1]",
+      "<7> deleted_claim [] by []",
+      "<the spring> not_introduced [8] by []",
+    ]
+}
+
+test "an opening phrase or a count gives one candidate, and a series gives several" {
+  expect verdicts([
+    "1. A portable fluid dispenser with 2 coil springs, first and second arms and an epoxy resin (A).",
+    "2. The portable dispenser of claim 1, wherein the springs are steel, the arm is flat, the resin",
+    "(A) is red and the resin (B) is blue.",
+  ])
+    == [
+      "short_form <portable fluid dispenser>",
+      "short_form <2 coil springs>",
+      "ambiguous <first arm> <second arm>",
+      "short_form <epoxy resin>",
+      "not_introduced",
+    ]
+  expect verdicts(["1. A portable fluid pump dispenser.", "2. The fluid dispenser of claim 1."])
+    == ["short_form <portable fluid pump dispenser>"]
+}
+
+test "a phrase is never ambiguous between two readings of the same words" {
+  (introduced, used, name) = each(
+    ("receiving user data", "data", "user data"),
+    ("receiving user data; storing user data", "data", "user data"),
+    ("(a) a coil spring; (b) a coil spring", "spring", "coil spring"),
+    ("another coil spring", "spring", "other coil spring"),
+    ("two through bolt holes", "holes", "through bolt holes"),
+    ("an (R)-methyl isomer", "isomer", "r methyl isomer"),
+    ("a “coil spring”", "spring", "coil spring"),
+    ("a kit of claim 1 holding coil springs", "springs", "coil springs"),
+    ("an epoxy resin (A) and an epoxy resin (B)", "resin", "epoxy resin"),
+  )
+  expect verdicts(["1. A kit.", "2. A use, with: {introduced}; wherein the {used} is red."])
+    == ["short_form <{name}>"]
+}
+
+fn branching_springs(hundredth_ending: Str) -> List<Event> {
+  later = List.filled_by(199, at => {
+    ending = if at + 2 == 100 { hundredth_ending } else { "" }
+    "{at + 2}. The clamp of any preceding claim, wherein the spring is steel{ending}.\n"
+  })
+
+  events_of("1. A clamp with a coil spring.\n" + later.join(""), implying)
+    .filter(event => event is :fault(_) | :implied(_))
+}
+
+test "2 to the 198th chains are judged at once" {
+  plain = branching_springs("")
+  expect plain.size == 199 and plain.all(event => event is :implied(_))
+
+  found = branching_springs(", with a leaf spring")
+  expect found.size == 199 and found[..99].all(event => event is :implied(_))
+  expect found[99..].all(event => event is :fault(Fault { kind: :ambiguous, .. }))
+  expect found[100] is :fault(fault) and fault.claim == 102 and fault.parents == [100, 101]
+}
