@@ -1,7 +1,8 @@
 // Judges a phrase that some chain doesn't introduce: whether its basis is implied, ambiguous or
 // missing. Each question is put to all of a claim's chains at once.
-import ./chains { Gap }
+import ./chains { Gap, Graph }
 import ./clashes { Names }
+import ./english
 import ./introductions { Candidate }
 import ./patent { Patent }
 import ./phrases { Mention }
@@ -13,13 +14,15 @@ pub type Verdict =
   | implied(Reason, source: NamedSource?)
 
 // What each claim up to a use's own has for its name, ahead of the use.
-type Clues { introduces: List<Bool>, names: List<Names>, candidates: List<Candidate> }
+type Clues { use: Mention, introduces: List<Bool>, names: List<Names>, candidates: List<Candidate> }
 
 fn Clues.of(patent: Patent, position: Size, use: Mention) -> Clues {
+  from patent
+
   candidates = patent.index.find_candidates(position, use)
   var names = List.filled(position + 1, Names.no_name)
   for each in candidates { names[each.position] = names[each.position].add(each.name) }
-  Clues { introduces: patent.index.introduces_first(position, use), names, candidates }
+  Clues { use, introduces: patent.index.introduces_first(position, use), names, candidates }
 }
 
 // For each claim, says whether it has the name or a candidate for it.
@@ -27,43 +30,111 @@ fn Clues.has_any(self) -> List<Bool> {
   List.filled_by(@names.size, at => @introduces[at] or @names[at] is not :no_name)
 }
 
+// For "the received request", which claims have a form of "receive", and the clues to "request".
+type Action { has_verb: List<Bool>, rest: Clues }
+
+fn Action.of(patent: Patent, position: Size, use: Mention) -> Action? {
+  (first, some(rest)) = use.name.cut(' ') else return none
+  forms = english.other_verb_forms(first)
+  if forms.is_empty() { return none }
+  Action {
+    has_verb: patent.vocabulary.has_ahead(forms, position, use.span.start),
+    rest: Clues.of(patent, position, Mention { ..use, name: rest }),
+  }
+}
+
+// All that a phrase is judged by.
+type Evidence { own: Clues, action: Action? }
+
 // `chain` is one that doesn't introduce the phrase. An implied basis is given as it is there.
 pub fn judge(patent: Patent, position: Size, use: Mention, chain: [Size]) -> Verdict {
   require position < patent.claims.size
 
-  clues = Clues.of(patent, position, use)
-  if patent.graph.find_gap(position, clues.has_any()) is some(gap) { return :lacking(gap) }
-  if clashes.find(patent.graph, position, clues.introduces, clues.names) is some(gap) {
-    return :ambiguous(gap, find_sources(patent, gap.chain, use, clues.candidates))
+  evidence = Evidence {
+    own: Clues.of(patent, position, use),
+    action: Action.of(patent, position, use),
   }
 
-  :implied(:short_form, find_sources(patent, chain, use, clues.candidates)[0])
+  if evidence.find_lacking(patent.graph, position) is some(gap) { return :lacking(gap) }
+  if evidence.find_ambiguous(patent.graph, position) is some(gap) {
+    return :ambiguous(gap, evidence.explain(patent, gap.chain).1)
+  }
+
+  (reason, sources) = evidence.explain(patent, chain)
+  :implied(reason, sources.first())
 }
 
-// Returns the candidates that a chain has, each once, in the order of the text.
-fn find_sources(
-  patent: Patent,
-  chain: [Size],
-  use: Mention,
-  candidates: [Candidate],
-) -> List<NamedSource> {
-  var is_in_chain = List.filled(chain[0] + 1, false)
+fn Evidence.find_lacking(self, graph: Graph, position: Size) -> Gap? {
+  has_own = @own.has_any()
+  action = @action else return graph.find_gap(position, has_own)
+
+  // An action takes both its verb and the rest of its name, which can be in different claims.
+  merge(
+    graph.find_gap(position, either(has_own, action.has_verb)),
+    graph.find_gap(position, either(has_own, action.rest.has_any())),
+  )
+}
+
+// This is for a phrase that no chain lacks, so a chain with nothing for its own name has its verb.
+fn Evidence.find_ambiguous(self, graph: Graph, position: Size) -> Gap? {
+  found = clashes.find(graph, position, @own.introduces, @own.names)
+  action = @action else return found
+  is_settled = either(@own.has_any(), action.rest.introduces)
+  merge(found, clashes.find(graph, position, is_settled, action.rest.names))
+}
+
+fn either(one: [Bool], other: [Bool]) -> List<Bool> {
+  List.filled_by(one.size, at => one[at] or other[at])
+}
+
+// Keeps one of the chains, and the parents of both.
+fn merge(take one: Gap?, take other: Gap?) -> Gap? {
+  var gap = one else return other
+  if other is some(more) {
+    gap.parents.extend(more.parents)
+    gap.parents.sort()
+    gap.parents.dedup()
+  }
+
+  gap
+}
+
+// Returns the rule that applies in a chain which neither introduces nor lacks the phrase, and the
+// names that it finds there.
+fn Evidence.explain(self, patent: Patent, chain: [Size]) -> (Reason, List<NamedSource>) {
+  var is_in_chain = List.filled(@own.names.size, false)
   for at in chain { is_in_chain[at] = true }
 
-  var names = candidates.filter(each => is_in_chain[each.position]).map(each => each.name)
+  longer = @own.find_sources(patent, is_in_chain)
+  if longer.is_empty() and @action is some(action) {
+    return (:action, action.rest.find_sources(patent, is_in_chain))
+  }
+
+  (:short_form, longer)
+}
+
+// Returns the name itself if a chain introduces it, and otherwise each of that chain's candidates.
+fn Clues.find_sources(self, patent: Patent, is_in_chain: [Bool]) -> List<NamedSource> {
+  if find_source(patent, is_in_chain, @use) is some(source) { return [source] }
+
+  var names = @candidates.filter(each => is_in_chain[each.position]).map(each => each.name)
   names.dedup()
   var sources = names.map(name => {
-    place = patent.index.find_in_chain(is_in_chain, Mention { ..use, name })
+    find_source(patent, is_in_chain, Mention { ..@use, name })
       else panic("the chain introduces its candidates")
-    span = patent.text.locate(place.span)
-    NamedSource {
-      name,
-      claim: patent.claims[place.position].number,
-      start: span.start,
-      end: span.end,
-    }
   })
 
   sources.sort_by(each => (each.start, each.name[..]))
   sources
+}
+
+fn find_source(patent: Patent, is_in_chain: [Bool], use: Mention) -> NamedSource? {
+  place = try patent.index.find_in_chain(is_in_chain, use)
+  span = patent.text.locate(place.span)
+  NamedSource {
+    name: use.name,
+    claim: patent.claims[place.position].number,
+    start: span.start,
+    end: span.end,
+  }
 }

@@ -116,3 +116,55 @@ test "2 to the 198th chains are judged at once" {
   expect found[99..].all(event => event is :fault(Fault { kind: :ambiguous, .. }))
   expect found[100] is :fault(fault) and fault.claim == 102 and fault.parents == [100, 101]
 }
+
+test "an action is a basis for what it was done to" {
+  first = "1. A method comprising receiving a request, identifying a user account and "
+    + "transmitting an alert."
+  second = "2. The method of claim 1, wherein the received request is for the identified "
+    + "account and the transmitted alert is in the stored request."
+  later: List<Text> = ["action <user account>", "action <alert>", "not_introduced"]
+  expect verdicts([first, second]) == ["action <request>"] + later
+  expect verdicts([first.replace("receiving", "[[receiving]]"), second])
+    == ["not_introduced"] + later
+}
+
+test "an action's verb and noun have to be in the same chain" {
+  expect answers([
+    "1. A method.",
+    "2. The method of claim 1, with a request.",
+    "3. The method of claim 1, which receives.",
+    "4. The method of claim 2, which receives.",
+    "5. The method of any one of claims 2 to 4, wherein the received request is long.",
+    "6. The method of claim 4, wherein the received request is long.",
+  ])
+    == [
+      "<the received request> not_introduced [1, 2, 5] by [2, 3]",
+      "<the received request> action [1, 2, 4, 6], request 2:44-53",
+    ]
+}
+
+test "a verb counts only in a claim's own words, ahead of the phrase" {
+  expect verdicts([
+    each(
+      "1. A use of a request, wherein the received request is long, by receiving it.",
+      "1. A use of a request that is received, wherein the received request is long.",
+      "1. (New, to add receiving) A use of a request, wherein the received request is long.",
+      "We receive:\n1. A use of a request, wherein the received request is long.",
+      "Claim 1. A use of a request, wherein the claimed request is long.",
+    ),
+  ]) == ["not_introduced"]
+  expect verdicts(["1. A use of a request by a signal-RECEIVING unit, on the received request."])
+    == ["action <request>"]
+}
+
+test "the first rule that applies decides" {
+  (parts, verdict) = each(
+    ("a user request and a page request", "ambiguous <user request> <page request>"),
+    ("a user request, a page request and a request", "action <request>"),
+    ("a request and a received page request", "short_form <received page request>"),
+    ("a user request (B) and a page request (A)", "action <page request>"),
+    ("a request (B)", "not_introduced"),
+  )
+  expect verdicts(["1. A use by receiving {parts}, wherein the received request (A) is long."])
+    == [verdict]
+}

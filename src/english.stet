@@ -124,12 +124,40 @@ pub fn class_of(word: Str) -> Class {
   if singular(word) == word { :noun } else { :plural }
 }
 
+const vowels = ascii_set("aeiouy")
+
 // What's left has to have a vowel, so that "spring" and "sled" have no suffix.
 fn has_suffix(word: Str, suffix: Str) -> Bool {
-  word.strip_suffix(suffix) is some(stem) and stem.find_in(ascii_set("aeiouy")) is not none
+  word.strip_suffix(suffix) is some(stem) and stem.find_in(vowels) is not none
 }
 
 pub fn can_be_verb(word: Str) -> Bool { noun_verbs.has(singular(word)) }
+
+// Returns the other regular forms of a verb that ends in "ed", and none for any other word. The
+// spelling doesn't always show which verb it is, so some of the forms aren't words.
+pub fn other_verb_forms(word: Str) -> List<Text> {
+  // "Red" is no form of "ring", and "feed" is none of "fee".
+  if not has_suffix(word, "ed") or (word.size == 4 and word.ends_with("eed")) { return [] }
+
+  stem = word.trim_suffix("ed")
+  var forms: List<Text> = ["{stem}e", "{stem}es", "{stem}ing", "{stem}eing"]
+  if not would_double(stem) { forms.extend([stem, "{stem}s"]) }
+  if stem.strip_suffix("i") is some(start) { forms.extend(["{start}y", "{start}ying"]) }
+  if stem.size > 3
+      and stem[stem.size - 1] == stem[stem.size - 2]
+      and stem.bytes.last() is some('a'..='z') {
+    single = stem[..stem.size - 1]
+    forms.extend([single, "{single}s"])
+  }
+
+  forms
+}
+
+// "Tap" would give "tapped", so "taped" can only be from "tape".
+fn would_double(stem: Str) -> Bool {
+  stem.find_in(ascii_set("aeiou")) == stem.size - 2
+    and stem.bytes.last() is not some('a' | 'e' | 'i' | 'o' | 'u' | 'w' | 'x' | 'y')
+}
 
 // These mostly join or qualify other words, but often begin a name too, as in "two through holes".
 pub fn can_lead_name(word: Str) -> Bool { word is "through" | "via" | "further" | "least" }

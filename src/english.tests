@@ -25,3 +25,48 @@ test "a noun's two forms lead to each other" {
   expect singular(many) == one
   expect singular(one) == one
 }
+
+test "a past participle leads to its verb's other forms" {
+  forms = each(
+    "received receive receives receiving",
+    "identified identify identifies identifying",
+    "transmitted transmit transmits transmitting",
+    "controlled control controls controlling",
+    "selected select selects selecting",
+    "processed process processes processing",
+    "filled fill fills filling",
+    "added add adds adding",
+    "displayed display displays displaying",
+    "mixed mix mixes mixing",
+    "heated heat heats heating",
+    "opened open opens opening",
+    "tapped tap taps tapping",
+    "taped tape tapes taping",
+    "tied tie ties tying",
+    "dried dry dries drying",
+    "dyed dye dyes dyeing",
+    "agreed agree agrees agreeing",
+    "echoed echo echoes echoing",
+    "used use uses using",
+  )
+    .words()
+    .list()
+  expect forms[1..].all(form => other_verb_forms(forms[0]).has(form))
+}
+
+test "a word that only looks like one of its forms isn't" {
+  (word, other) = each(
+    ("received", "received"),
+    ("received", "receiver"),
+    ("taped", "tap"),
+    ("taped", "tapping"),
+    ("tapped", "tape"),
+    ("pined", "pins"),
+    ("added", "ad"),
+    ("red", "ring"),
+    ("bed", "being"),
+    ("feed", "fee"),
+    ("sent", "send"),
+  )
+  expect not other_verb_forms(word).has(other)
+}

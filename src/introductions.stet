@@ -210,6 +210,8 @@ pub data Candidate { name: Str, position: Size }
 
 // Returns the candidates that any claim has ahead of a use, with those of each name together.
 pub fn Index.find_candidates(self, position: Size, use: Mention) -> List<Candidate> {
+  from self
+
   var found = List<Candidate>()
   names = @by_last_word.get(last_word(use.name)) else return found
   for name in names {

@@ -10,6 +10,7 @@ import ./references { Reference }
 import ./source { ClaimNumber, Span, Unreadable }
 import ./struck { AmendedText }
 import ./tokens
+import ./vocabulary { Vocabulary }
 import ./words
 
 pub data Claim {
@@ -32,6 +33,7 @@ pub type Patent {
   pub readonly numbering: Numbering,
   pub readonly graph: Graph,
   pub readonly index: Index,
+  pub readonly vocabulary: Vocabulary,
 }
   claim @claims.size > 0  // With nothing to check, a document would seem to have passed.
   claim @numbering.numbers.size == @claims.size and @graph.nodes.size == @claims.size
@@ -56,6 +58,7 @@ pub fn Patent.parse(take sent: Text, is_about_claims: Bool = false) -> Patent fa
     else panic("layout refuses numbers that don't rise")
 
   var claims = List<Claim>(), graph = Graph.new(), index = Index.new()
+  var vocabulary = Vocabulary.new()
   for position, entry in entries {
     pieces = tokens.split(text.live, entry.body)
     found = references.find(pieces, entry.number, is_about_claims)
@@ -71,6 +74,7 @@ pub fn Patent.parse(take sent: Text, is_about_claims: Bool = false) -> Patent fa
 
     phrases.mark_shortened(edit mentions)
     index.add(position, mentions)
+    vocabulary.add(position, pieces)
     claims.push(Claim {
       number: entry.number,
       heading: entry.heading,
@@ -84,7 +88,7 @@ pub fn Patent.parse(take sent: Text, is_about_claims: Bool = false) -> Patent fa
     })
   }
 
-  Patent { text, is_about_claims, claims, numbering, graph, index }
+  Patent { text, is_about_claims, claims, numbering, graph, index, vocabulary }
 }
 
 // Filtering in place would leave the document holding room for every introduction.

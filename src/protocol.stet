@@ -88,7 +88,7 @@ pub data Implied {
   source: NamedSource?,
 }
 
-pub type Reason = short_form
+pub type Reason = short_form | action
 
 pub data Checked { claim: Int, faults: Int }
 
