@@ -43,6 +43,23 @@ fn Action.of(patent: Patent, position: Size, use: Mention) -> Action? {
   }
 }
 
+const properties: List<Text> = [
+  "length", "width", "height", "depth", "thickness", "diameter", "size", "shape", "weight",
+  "volume", "surface", "temperature", "ratio",
+]
+
+const property_modifiers: List<Text> = [
+  "inner", "outer", "total", "entire", "average", "molar", "molecular",
+]
+
+// Whether a use names something that any part has, as in "the outer diameter of".
+fn is_property(use: Mention) -> Bool {
+  use.is_before_of and match use.name.cut(' ') {
+    (name, none) => properties.has(name)
+    (modifier, some(name)) => property_modifiers.has(modifier) and properties.has(name)
+  }
+}
+
 // All that a phrase is judged by.
 type Evidence { own: Clues, action: Action? }
 
@@ -65,6 +82,7 @@ pub fn judge(patent: Patent, position: Size, use: Mention, chain: [Size]) -> Ver
 }
 
 fn Evidence.find_lacking(self, graph: Graph, position: Size) -> Gap? {
+  if is_property(@own.use) { return none }
   has_own = @own.has_any()
   action = @action else return graph.find_gap(position, has_own)
 
@@ -75,7 +93,8 @@ fn Evidence.find_lacking(self, graph: Graph, position: Size) -> Gap? {
   )
 }
 
-// This is for a phrase that no chain lacks, so a chain with nothing for its own name has its verb.
+// This is for a phrase that no chain lacks. No property is an action, so a chain with nothing for
+// an action's own name has its verb.
 fn Evidence.find_ambiguous(self, graph: Graph, position: Size) -> Gap? {
   found = clashes.find(graph, position, @own.introduces, @own.names)
   action = @action else return found
@@ -106,11 +125,9 @@ fn Evidence.explain(self, patent: Patent, chain: [Size]) -> (Reason, List<NamedS
   for at in chain { is_in_chain[at] = true }
 
   longer = @own.find_sources(patent, is_in_chain)
-  if longer.is_empty() and @action is some(action) {
-    return (:action, action.rest.find_sources(patent, is_in_chain))
-  }
-
-  (:short_form, longer)
+  if not longer.is_empty() { return (:short_form, longer) }
+  action = @action else return (:property, [])
+  (:action, action.rest.find_sources(patent, is_in_chain))
 }
 
 // Returns the name itself if a chain introduces it, and otherwise each of that chain's candidates.

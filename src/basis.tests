@@ -168,3 +168,51 @@ test "the first rule that applies decides" {
   expect verdicts(["1. A use by receiving {parts}, wherein the received request (A) is long."])
     == [verdict]
 }
+
+test "a property of something needs no introduction" {
+  expect verdicts([
+    "1. A valve with a ball and a plate having a top surface and a bottom surface.",
+    "2. The valve of claim 1, wherein the outer diameter of the ball is less than the thickness of",
+    "the seat, the length is 2 mm, the sealing surface of the ball is smooth and the surface of the",
+    "plate is flat.",
+  ])
+    == [
+      "property",
+      "property",
+      "not_introduced",
+      "not_introduced",
+      "not_introduced",
+      "ambiguous <top surface> <bottom surface>",
+    ]
+}
+
+test "each property counts, alone or after one of its modifiers" {
+  modifier = each("", "inner", "outer", "total", "entire", "average", "molar", "molecular")
+  names = "length width height depth thickness diameter size shape weight volume surface "
+    + "temperature ratio"
+  for name in names.words() {
+    expect verdicts(["1. A ball, wherein the {modifier} {name} of the ball is small."])
+      == ["property"]
+  }
+}
+
+test "a property is one of those names, with of straight after it" {
+  (words, verdict) = each(
+    ("length [[x]] OF", "property"),
+    ("length (L) of", "property"),
+    ("“length” of", "property"),
+    ("length (12) of", "not_introduced"),
+    ("length, of", "not_introduced"),
+    ("length in", "not_introduced"),
+    ("lengths of", "not_introduced"),
+    ("color of", "not_introduced"),
+    ("upper surface of", "not_introduced"),
+    ("average molecular weight of", "not_introduced"),
+  )
+  expect verdicts(["1. A ball, wherein the {words} the ball is small."]) == [verdict]
+}
+
+test "an implied phrase introduces nothing" {
+  expect verdicts(["1. A ball, wherein the outer diameter of the ball is the diameter."])
+    == ["property", "not_introduced"]
+}

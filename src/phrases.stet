@@ -17,7 +17,14 @@ pub type Reading =
 
 // Two mentions are of the same thing if their names are equal and their labels don't differ. A
 // phrase can make several mentions. `name` and `span` leave out the label.
-pub data Mention { role: Role, name: Text, span: Span, label: Label?, reading: Reading }
+pub data Mention {
+  role: Role,
+  name: Text,
+  span: Span,
+  label: Label?,
+  reading: Reading,
+  is_before_of: Bool,
+}
 
 pub fn Mention.letter(self) -> Char? { @label?.letter }
 
@@ -103,12 +110,14 @@ pub fn find(words: [Word]) -> List<Mention> {
     }
 
     is_quoted = word_at(words, phrase.end) is "”" | "\""
-    label = label_at(words, if is_quoted { phrase.end + 1 } else { phrase.end })
+    after_name = if is_quoted { phrase.end + 1 } else { phrase.end }
+    label = label_at(words, after_name)
+    is_before_of = word_at(words, if label is none { after_name } else { after_name + 3 }) == "of"
     overlong = find_overlong(words, at, phrase)
     for index, name in names {
       span = Span { start: words[at].span.start, end: words[phrase.end - 1].span.end }
       reading: Reading = if index == overlong { :overlong } else { :whole }
-      mentions.push(Mention { role, name, span, label, reading })
+      mentions.push(Mention { role, name, span, label, reading, is_before_of })
     }
 
     end = if role == :use { phrase.end } else { phrase.reread_from else phrase.end }

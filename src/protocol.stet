@@ -85,10 +85,10 @@ pub data Implied {
   phrase: Text,
   chain: List<Int>,
   reason: Reason,
-  source: NamedSource?,
+  source: NamedSource?,  // A property has none.
 }
 
-pub type Reason = short_form | action
+pub type Reason = short_form | action | property
 
 pub data Checked { claim: Int, faults: Int }
 
