@@ -1,4 +1,6 @@
+import ./basis_model { Listing, Outcome, Pick, listing_of }
 import ./check { events_of }
+import ./model { Draft, Suffix }
 import ./protocol { Check, Event, Fault }
 
 const implying: Check = Check { id: 1, document: "d", implied: true }
@@ -215,4 +217,93 @@ test "a property is one of those names, with of straight after it" {
 test "an implied phrase introduces nothing" {
   expect verdicts(["1. A ball, wherein the outer diameter of the ball is the diameter."])
     == ["property", "not_introduced"]
+}
+
+test "implied bases agree with a model that judges every chain" (
+  first: List<Pick>,
+  others: List<(Draft, List<Pick>)>,
+  suffix: Suffix,
+) {
+  plain = listing_of(first, others, suffix)
+  (text, starts) = plain.write()
+  strict = events_of(text, Check { ..implying, implied: false, trace: true })
+  events = events_of(text, Check { ..implying, trace: true })
+  expect_only_missing_phrases_change(strict, events)
+  expect events_of(text, implying) == events.filter(event => event is not :traced(_))
+
+  for own in plain.claims.survivors() {
+    for at, item in plain.items[own - 1] {
+      if item.used is none { continue }
+      found = events.filter(event => start_of(event) == starts[own - 1][at])
+      expect found.size == 1
+      expect_verdict(plain, starts, own, at, found[0])
+    }
+  }
+}
+
+fn start_of(event: Event) -> Int? {
+  match event {
+    :fault(fault) => fault.at.start
+    :traced(trace) => trace.at.start
+    :implied(each) => each.at.start
+    else => none
+  }
+}
+
+// Rule 16.
+fn expect_only_missing_phrases_change(strict: [Event], events: [Event]) {
+  expect events.size == strict.size
+  var claim_start = 0
+  for at, event in events {
+    match (strict[at], event) {
+      (:fault(was), :fault(now)) if was.kind == :not_introduced => {
+        expect (now.claim, now.at, now.phrase) == (was.claim, was.at, was.phrase)
+      }
+      (:fault(was), :implied(now)) if was.kind == :not_introduced => {
+        expect (now.claim, now.at) == (was.claim, was.at) and was.phrase == now.phrase
+      }
+      (:checked(was), :checked(now)) => {
+        expect now.claim == was.claim
+        expect now.faults == events[claim_start..at].count(each => each is :fault(_))
+        claim_start = at
+      }
+      (:done(_), :done(now)) => expect now.faults == events.count(each => each is :fault(_))
+      else => expect event == strict[at]
+    }
+  }
+}
+
+fn expect_verdict(plain: Listing, starts: [List<Int>], own: Int, at: Int, event: Event) {
+  chains = plain.claims.chains(own)
+  lacking = chains.filter(chain => plain.judge(chain, at).rule == "lacking")
+  ambiguous = chains.filter(chain => plain.judge(chain, at).rule == "ambiguous")
+  match event {
+    :traced(_) => expect chains.all(chain => plain.judge(chain, at).rule == "introduced")
+    :implied(each) => {
+      expect lacking == [] and ambiguous == [] and chains.has(each.chain)
+      outcome = plain.judge(each.chain, at)
+      expect each.reason.name == outcome.rule
+      expect each.source == sources_of(plain, starts, outcome).first()
+    }
+    :fault(fault) => {
+      (chain, faulty) = (fault.chain else [], if lacking == [] { ambiguous } else { lacking })
+      expect fault.kind == if lacking == [] { :ambiguous } else { :not_introduced }
+      expect faulty.has(chain)
+      expect fault.parents
+        == Set.of(faulty.filter_map(each => each.get(each.size - 2))).keys().sorted()
+
+      candidates = sources_of(plain, starts, plain.judge(chain, at))
+      expect fault.candidates == if lacking == [] { candidates } else { none }
+      expect candidates.all(each => fault.message.contains("\"{each.name}\""))
+    }
+    else => panic("a stray event")
+  }
+}
+
+fn sources_of(plain: Listing, starts: [List<Int>], outcome: Outcome) -> List<NamedSource> {
+  outcome.found.map(each => {
+    start = starts[each.number - 1][each.at]
+    end = start + plain.items[each.number - 1][each.at].text.size
+    NamedSource { name: each.name, claim: each.number, start, end }
+  })
 }
