@@ -2,7 +2,6 @@
 // missing. Each question is put to all of a claim's chains at once.
 import ./chains { Gap, Graph }
 import ./clashes { Names }
-import ./english
 import ./introductions { Candidate }
 import ./patent { Patent }
 import ./phrases { Mention }
@@ -34,11 +33,9 @@ fn Clues.has_any(self) -> List<Bool> {
 type Action { has_verb: List<Bool>, rest: Clues }
 
 fn Action.of(patent: Patent, position: Size, use: Mention) -> Action? {
-  (first, some(rest)) = use.name.cut(' ') else return none
-  forms = english.other_verb_forms(first)
-  if forms.is_empty() { return none }
+  rest = try use.name.cut(' ').1
   Action {
-    has_verb: patent.vocabulary.has_ahead(forms, position, use.span.start),
+    has_verb: try patent.verbs.find(position, use),
     rest: Clues.of(patent, position, Mention { ..use, name: rest }),
   }
 }

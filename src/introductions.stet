@@ -8,7 +8,7 @@ pub data Introduction { position: Size, span: Span, letter: Char?, reading: Read
 // `mentions` has those of each claim that's been added, by position.
 pub type Index {
   places: Map<Text, List<Introduction>> = Map(),
-  by_last_word: Map<Text, List<Text>> = Map(),  // The names that have more than one word.
+  long_names: Map<u8, List<Text>> = Map(),  // Those of several words, by `group_of`.
   pub readonly mentions: ProofOnly<List<List<Mention>>> = proof_only([]),
 }
   claim every name: Text { lists(@places.get(name) else [], @mentions, name) }
@@ -85,7 +85,7 @@ pub fn Index.add(edit self, position: Size, mentions: List<Mention>) {
     if mention.role == :introduction {
       edit places = @places.get_or_insert(mention.name, [])
       if places.is_empty() and mention.name.has(' ') {
-        @by_last_word.get_or_insert(last_word(mention.name), []).push(mention.name)
+        @long_names.get_or_insert(group_of(mention.name), []).push(mention.name)
       }
 
       note(edit places, Introduction {
@@ -213,7 +213,7 @@ pub fn Index.find_candidates(self, position: Size, use: Mention) -> List<Candida
   from self
 
   var found = List<Candidate>()
-  names = @by_last_word.get(last_word(use.name)) else return found
+  names = @long_names.get(group_of(use.name)) else return found
   for name in names {
     if not is_short_for(use.name, name) { continue }
     for place in @places.get(name) else panic("each name that's listed has been introduced") {
@@ -249,3 +249,11 @@ fn can_stand_for(reading: Reading, name: Str, short: Str) -> Bool {
 }
 
 fn last_word(name: Str) -> Str { name.cut_last(' ').1 else name }
+
+// Names with the same last word are in the same group. A list for each word could double the memory
+// that a document takes.
+fn group_of(name: Str) -> u8 {
+  var hash: u8 = 0
+  for byte in last_word(name).bytes { hash = hash *% 31 +% byte }
+  hash
+}

@@ -10,7 +10,7 @@ import ./references { Reference }
 import ./source { ClaimNumber, Span, Unreadable }
 import ./struck { AmendedText }
 import ./tokens
-import ./vocabulary { Vocabulary }
+import ./verbs { Verbs, Vocabulary }
 import ./words
 
 pub data Claim {
@@ -33,7 +33,7 @@ pub type Patent {
   pub readonly numbering: Numbering,
   pub readonly graph: Graph,
   pub readonly index: Index,
-  pub readonly vocabulary: Vocabulary,
+  pub readonly verbs: Verbs,
 }
   claim @claims.size > 0  // With nothing to check, a document would seem to have passed.
   claim @numbering.numbers.size == @claims.size and @graph.nodes.size == @claims.size
@@ -88,7 +88,12 @@ pub fn Patent.parse(take sent: Text, is_about_claims: Bool = false) -> Patent fa
     })
   }
 
-  Patent { text, is_about_claims, claims, numbering, graph, index, vocabulary }
+  var verbs = Verbs.new()
+  for each in claims {
+    for use in each.uses { verbs.add(use, vocabulary) }
+  }
+
+  Patent { text, is_about_claims, claims, numbering, graph, index, verbs }
 }
 
 // Filtering in place would leave the document holding room for every introduction.
