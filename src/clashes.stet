@@ -1,7 +1,10 @@
 // Whether some chain has two different names, given those of each claim. That's called a clash.
 //
 // It takes one pass over the claims, however many chains and names there are.
-import ./chains { Gap, Graph, Node }
+import ./chains { Gap, Graph, Node, builds_on, has_introduction, is_chain, is_path, rises }
+import ./numbering { Run }
+
+part proofs/clashes
 
 // The names that one claim has.
 pub type Names = no_name | one(Str) | several
@@ -11,6 +14,42 @@ pub fn Names.add(self, name: Str) -> Names {
     :no_name => :one(name)
     :one(known) if known == name => self
     else => :several
+  }
+}
+
+spec fn has_other(chain: [Size], names: [Names], name: Str) -> Bool {
+  any at in chain {
+    at < names.size and (names[at] is :several or (names[at] is :one(other) and other != name))
+  }
+}
+
+// Whether this is a chain from `from` that has no barred claim, and has two different names.
+pub spec fn is_clash(
+  nodes: [Node],
+  barred: [Bool],
+  names: [Names],
+  from: Int,
+  chain: [Size],
+) -> Bool {
+  is_chain(nodes, from, chain) and not has_introduction(chain, barred) and has_two(chain, names)
+}
+
+pub spec fn has_two(chain: [Size], names: [Names]) -> Bool {
+  any at in chain {
+    at < names.size
+      and (names[at] is :several or (names[at] is :one(name) and has_other(chain, names, name)))
+  }
+}
+
+pub spec fn is_clash_through(
+  nodes: [Node],
+  barred: [Bool],
+  names: [Names],
+  from: Int,
+  parent: Int,
+) -> Bool {
+  any chain: List<Size> {
+    is_clash(nodes, barred, names, from, chain) and chain.size > 1 and chain[1] == parent
   }
 }
 
@@ -46,6 +85,8 @@ fn Offer.meets(self, need: Need) -> Bool {
 
 // What two sets of chains offer together.
 fn Offer.join(self, other: Offer) -> Offer {
+  claim every need: Need { result.meets(need) == (@meets(need) or other.meets(need)) }
+
   match (self, other) {
     (:clash, _) | (_, :clash) => :clash
     (:mixed, _) | (_, :mixed) => :mixed
@@ -57,6 +98,8 @@ fn Offer.join(self, other: Offer) -> Offer {
 
 // What these chains offer once each has one more claim.
 fn Offer.extend(self, names: Names) -> Offer {
+  claim every need: Need { result.meets(need) == @meets(need.after(names)) }
+
   match names {
     _ if self is :no_chain => self
     :no_name => self
@@ -78,6 +121,14 @@ fn Summary.since(self, start: Size) -> Offer {
 
 // Takes in the claim just before `end`.
 fn Summary.add(self, end: Size, offer: Offer) -> Summary {
+  proved require end > 0 and @since(end - 1) is :no_chain
+  claim result.since(end) is :no_chain
+  claim every start in 0..end {
+    every need: Need {
+      result.since(start).meets(need) == (@since(start).meets(need) or offer.meets(need))
+    }
+  }
+
   match offer {
     :no_chain => self
     :bare => Summary { ..self, bare: end }
@@ -92,8 +143,15 @@ fn Summary.add(self, end: Size, offer: Offer) -> Summary {
 type Survey { offers: List<Offer>, summaries: List<Summary> }
 
 fn Survey.of(graph: Graph, barred: [Bool], names: [Names]) -> Survey {
+  require barred.size == names.size and names.size <= graph.nodes.size
+  claim result.offers.size == names.size and result.is_summarized()
+  claim are_offers(graph.nodes, barred, names, result.offers)
+
   var survey = Survey { offers: [], summaries: [Summary {}] }
   for at in 0..names.size {
+    invariant survey.offers.size == at and survey.is_summarized()
+    invariant are_offers(graph.nodes, barred, names, survey.offers)
+
     offer: Offer = if barred[at] {
       :no_chain
     } else {
@@ -107,16 +165,37 @@ fn Survey.of(graph: Graph, barred: [Bool], names: [Names]) -> Survey {
   survey
 }
 
+fn Survey.of_run(self, run: Run) -> Offer { @summaries[run.end].since(run.start) }
+
 // What a claim's chains offer without the claim itself.
 fn Survey.inherited_by(self, node: Node) -> Offer {
+  proved require @is_summarized() and chains.fits(node, @offers.size)
+  claim every need: Need { result.meets(need) == can_go_on(node, @offers, need) } by {
+    runs_have_parents(self, node, need)
+  }
+
   var offer: Offer = if node.is_root { :bare } else { :no_chain }
-  for run in node.parents { offer = offer.join(@summaries[run.end].since(run.start)) }
+  for index, run in node.parents {
+    invariant every need: Need {
+      offer.meets(need)
+        == ((node.is_root and need is :nothing)
+          or any i in 0..index { @of_run(node.parents[i]).meets(need) })
+    }
+
+    offer = offer.join(@of_run(run))
+  }
+
   offer
 }
 
 // This takes the earliest parent in a run, which tends to give the shortest chain.
 fn Survey.find_parent(self, node: Node, need: Need) -> Size? {
-  run = try node.parents.first_where(run => @summaries[run.end].since(run.start).meets(need))
+  proved require @is_summarized() and chains.fits(node, @offers.size)
+  claim if result is some(parent) {
+    parent < @offers.size and builds_on(node, parent) and @offers[parent].meets(need)
+  }
+
+  run = try node.parents.first_where(run => @of_run(run).meets(need))
   run.start + try @offers[run.start..run.end].find_where(offer => offer.meets(need))
 }
 
@@ -124,13 +203,38 @@ fn Survey.find_parent(self, node: Node, need: Need) -> Size? {
 // has such a chain. Both lists cover the claims up to and including the one at `from`.
 pub fn find(graph: Graph, from: Size, barred: [Bool], names: [Names]) -> Gap? {
   require barred.size == from + 1 and names.size == from + 1 and from < graph.nodes.size
+  claim if result is some(gap) { is_clash(graph.nodes, barred, names, from, gap.chain) }
+  claim if result is none {
+    every chain: List<Size> { not is_clash(graph.nodes, barred, names, from, chain) }
+  }
+
+  claim if result is some(gap) {
+    rises(gap.parents) and every parent: Size {
+      gap.parents.has(parent) == is_clash_through(graph.nodes, barred, names, from, parent)
+    }
+  }
 
   survey = Survey.of(graph, barred, names)
-  if not survey.offers[from].meets(:two) { return none }
+  if not survey.offers[from].meets(:two) {
+    prove every chain: List<Size> { not is_clash(graph.nodes, barred, names, from, chain) } by {
+      chain_is_offered(graph, barred, names, survey.offers, from, chain, :two)
+    }
+
+    return none
+  }
 
   first_need = Need.two.after(names[from])
   var chain: List<Size> = [from], at = from, need = first_need
   while not (need is :nothing and graph.nodes[at].is_root) {
+    // The chain so far is a real one, and has a clash once the rest of it meets `need`.
+    invariant is_path(graph.nodes, from, chain) and chain[chain.size - 1] == at and at <= from
+    invariant not has_introduction(chain, barred)
+    invariant match need {
+      :two => true
+      :other_than(name) => any link in chain { link <= from and names[link] == :one(name) }
+      :nothing => has_two(chain, names)
+    }
+
     at = survey.find_parent(graph.nodes[at], need) else panic("a parent meets the rest of the need")
     need = need.after(names[at])
     chain.push(at)
@@ -138,9 +242,22 @@ pub fn find(graph: Graph, from: Size, barred: [Bool], names: [Names]) -> Gap? {
 
   var parents = List<Size>()
   for parent in 0..from {
+    invariant rises(parents) and every each: Size {
+      parents.has(each)
+        == (each < parent
+          and survey.offers[each].meets(first_need)
+          and builds_on(graph.nodes[from], each))
+    }
+
     if survey.offers[parent].meets(first_need) and graph.nodes[from].has_parent(parent) {
       parents.push(parent)
     }
+  }
+
+  prove every parent: Size {
+    parents.has(parent) == is_clash_through(graph.nodes, barred, names, from, parent)
+  } by {
+    offering_parents_clash(graph, barred, names, survey.offers, from, parent)
   }
 
   Gap { chain, parents }

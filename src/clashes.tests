@@ -1,5 +1,3 @@
-import ./numbering { Run }
-
 type Pick = Int where 0 <= it < 8
 
 // A claim's parents are runs of the earlier claims, and `holds` picks its names.
