@@ -1,6 +1,7 @@
 // The `check` call, which streams a document's faults claim by claim.
-import ./basis
-import ./faults { are_faults_of, is_fault_of }
+import ./basis { is_chain_with, is_gap_of, no_chain_is }
+import ./chains { Gap }
+import ./faults { are_faults_of, has_gap, is_fault_of }
 import ./patent { Claim, Patent }
 import ./phrases { Mention }
 import ./protocol { Check, Checked, Done, Event, Fault, Implied, Refusal, Source, Traced }
@@ -101,7 +102,11 @@ pub spec fn Checker.is_answer(self, events: [Event], patent: Patent) -> Bool {
 
   use = current.uses.get(@item - current.references.size) else return false
   if not patent.is_introduced(@position, use) {
-    events is [:fault(fault)] and is_fault_of(fault, patent, @position, use)
+    if @allows_implied {
+      events is [event] and is_judgment_of(event, patent, @position, use)
+    } else {
+      events is [:fault(fault)] and is_fault_of(fault, patent, @position, use)
+    }
   } else if @is_tracing {
     events is [:traced(trace)] and is_trace_of(trace, patent, @position, use)
   } else {
@@ -130,9 +135,39 @@ fn Checker.check_item(self, patent: Patent) -> List<Event>? {
   if @is_tracing { [:traced(traced(patent, @position, use))] } else { [] }
 }
 
+// Rule 15: a chain that lacks the phrase outweighs an ambiguous one, and it's implied only if
+// there's neither.
+pub spec fn is_judgment_of(event: Event, patent: Patent, position: Size, use: Mention) -> Bool {
+  numbers = patent.numbering.numbers
+  match event {
+    :fault(fault) => any gap: Gap {
+      has_gap(fault, patent, position, use, gap)
+        and if fault.kind == :ambiguous {
+          no_chain_is(:lacking, patent, position, use)
+            and is_gap_of(gap, :ambiguous, patent, position, use)
+        } else {
+          fault.kind == :not_introduced and is_gap_of(gap, :lacking, patent, position, use)
+        }
+    }
+    :implied(implied) => {
+      no_chain_is(:lacking, patent, position, use)
+        and no_chain_is(:ambiguous, patent, position, use)
+        and numbers.get(position) == implied.claim
+        and implied.phrase == use.labeled_name()
+        and any chain: List<Size> {
+          is_chain_with(:implied(implied.reason), patent, chain, position, use)
+            and implied.chain == chain.reversed().map(at => numbers.get(at) else 0)
+        }
+    }
+    else => false
+  }
+}
+
 // Returns none if the phrase is introduced.
 fn judged(patent: Patent, position: Size, use: Mention) -> Event? {
   require position < patent.claims.size
+  claim (result is none) == patent.is_introduced(position, use)
+  claim if result is some(event) { is_judgment_of(event, patent, position, use) }
 
   chain = (try patent.find_gap(position, use)).chain
   match basis.judge(patent, position, use, chain) {

@@ -174,7 +174,20 @@ pub fn of_use(patent: Patent, position: Size, use: Mention) -> Fault? {
   of_gap(patent, position, use, try patent.find_gap(position, use))
 }
 
+// Whether a phrase's fault has this chain and these parents.
+pub spec fn has_gap(fault: Fault, patent: Patent, position: Size, use: Mention, gap: Gap) -> Bool {
+  numbers = patent.numbering.numbers
+  numbers.get(position) == fault.claim
+    and fault.phrase == use.labeled_name()
+    and fault.chain is some(chain)
+    and chain == gap.chain.reversed().map(at => numbers.get(at) else 0)
+    and fault.parents is some(parents)
+    and parents == gap.parents.map(at => numbers.get(at) else 0)
+}
+
 pub fn of_gap(patent: Patent, position: Size, use: Mention, gap: Gap) -> Fault {
+  claim result.kind == :not_introduced and has_gap(result, patent, position, use, gap)
+
   of_phrase(patent, position, use, gap, :not_introduced, "isn't introduced earlier")
 }
 
@@ -185,6 +198,8 @@ pub fn of_ambiguity(
   gap: Gap,
   candidates: [NamedSource],
 ) -> Fault {
+  claim result.kind == :ambiguous and has_gap(result, patent, position, use, gap)
+
   names = candidates.map(each => "\"{each.name}\"").join(" or ")
   fault = of_phrase(patent, position, use, gap, :ambiguous, "could mean {names}")
   Fault { ..fault, candidates: copy candidates }

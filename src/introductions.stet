@@ -8,10 +8,22 @@ pub data Introduction { position: Size, span: Span, letter: Char?, reading: Read
 // `mentions` has those of each claim that's been added, by position.
 pub type Index {
   places: Map<Text, List<Introduction>> = Map(),
-  long_names: Map<u8, List<Text>> = Map(),  // Those of several words, by `group_of`.
+  long_names: Map<u8, List<Text>> = Map(),  // Those of several words, by `group_of` the last.
   pub readonly mentions: ProofOnly<List<List<Mention>>> = proof_only([]),
 }
   claim every name: Text { lists(@places.get(name) else [], @mentions, name) }
+  claim every name: Text { is_grouped(@long_names, @places, name) }
+
+// A name that's been introduced is in its group if it has several words.
+spec fn is_grouped(
+  groups: Map<u8, List<Text>>,
+  places: Map<Text, List<Introduction>>,
+  name: Str,
+) -> Bool {
+  (places.get(name) else []).size == 0
+    or not name.has(' ')
+    or (groups.get(group_of(last_word(name))) is some(names) and names.has(name))
+}
 
 spec fn introduces_name(mention: Mention, name: Str) -> Bool {
   mention.role == :introduction and mention.name == name
@@ -24,7 +36,9 @@ pub spec fn introduces(mention: Mention, use: Mention) -> Bool {
 }
 
 spec fn is_place_of(place: Introduction, mention: Mention) -> Bool {
-  mention.span == place.span and mention.letter() == place.letter
+  mention.span == place.span
+    and mention.letter() == place.letter
+    and mention.reading == place.reading
 }
 
 // Whether a claim introduces a used phrase at this place, and nowhere sooner.
@@ -39,7 +53,7 @@ pub spec fn is_first(place: Introduction, mentions: [List<Mention>], use: Mentio
 }
 
 // `places` has only introductions of the name, in the order of their claims. It has each claim's
-// first with each label, and its first with none.
+// first with each label, and its first with none, for each reading.
 spec fn lists(places: [Introduction], mentions: [List<Mention>], name: Str) -> Bool {
   (every i in 0..places.size {
     every j in 0..i { places[j].position <= places[i].position }
@@ -55,6 +69,7 @@ spec fn lists(places: [Introduction], mentions: [List<Mention>], name: Str) -> B
           any place in places {
             place.position == at
               and place.letter == mention.letter()
+              and place.reading == mention.reading
               and place.span.end <= mention.span.end
           }
         }
@@ -82,10 +97,12 @@ pub fn Index.add(edit self, position: Size, mentions: List<Mention>) {
       lists(@places.get(name) else [], @mentions + [mentions[..at]], name)
     }
 
+    invariant every name: Text { is_grouped(@long_names, @places, name) }
+
     if mention.role == :introduction {
       edit places = @places.get_or_insert(mention.name, [])
       if places.is_empty() and mention.name.has(' ') {
-        @long_names.get_or_insert(group_of(mention.name), []).push(mention.name)
+        @long_names.get_or_insert(group_of(last_word(mention.name)), []).push(mention.name)
       }
 
       note(edit places, Introduction {
@@ -208,27 +225,72 @@ fn Introduction.is_ahead_of(self, position: Size, use: Mention) -> Bool {
 // A longer name that a use may be short for, and a claim that introduces it.
 pub data Candidate { name: Str, position: Size }
 
+// Whether the claim at `at` introduces this candidate ahead of a use in the claim at `position`.
+pub spec fn has_candidate(
+  mentions: [List<Mention>],
+  at: Int,
+  position: Int,
+  use: Mention,
+  name: Str,
+) -> Bool {
+  0 <= at < mentions.size and is_short_for(use.name, name) and any mention in mentions[at] {
+    introduces_name(mention, name)
+      and can_stand_for(mention.reading, name, use.name)
+      and (mention.label is none or use.label is none or mention.letter() == use.letter())
+      and (at < position or (at == position and mention.span.end <= use.span.start))
+  }
+}
+
 // Returns the candidates that any claim has ahead of a use, with those of each name together.
 pub fn Index.find_candidates(self, position: Size, use: Mention) -> List<Candidate> {
   from self
+  claim every at: Size {
+    every name: Text {
+      is_among(result, name, at) == has_candidate(@mentions, at, position, use, name)
+    }
+  }
 
   var found = List<Candidate>()
-  names = @long_names.get(group_of(use.name)) else return found
-  for name in names {
-    if not is_short_for(use.name, name) { continue }
-    for place in @places.get(name) else panic("each name that's listed has been introduced") {
-      if place.position > position { break }
-      if place.is_ahead_of(position, use) and can_stand_for(place.reading, name, use.name) {
-        found.push(Candidate { name, position: place.position })
+  names = @long_names.get(group_of(last_word(use.name))) else return found
+  for index, name in names {
+    invariant every at: Size {
+      every other: Text {
+        is_among(found, other, at)
+          == (names[..index].has(other) and has_candidate(@mentions, at, position, use, other))
       }
     }
+
+    if is_short_for(use.name, name) { found.append(@find_as_candidate(position, use, name)) }
   }
 
   found
 }
 
+pub spec fn is_among(candidates: [Candidate], name: Str, at: Size) -> Bool {
+  any each in candidates { each.name == name and each.position == at }
+}
+
+fn Index.find_as_candidate(self, position: Size, use: Mention, name: Str) -> List<Candidate> {
+  from name
+  proved require is_short_for(use.name, name)
+  claim every each in result { each.name == name }
+  claim every at: Size {
+    (any each in result { each.position == at })
+      == has_candidate(@mentions, at, position, use, name)
+  }
+
+  places = @places.get(name) else return []
+  places
+    .filter(
+      place => place.is_ahead_of(position, use) and can_stand_for(place.reading, name, use.name)
+    )
+    .map(place => Candidate { name, position: place.position })
+}
+
 // Whether a longer name has the same last word, and the short one's other words in order.
 fn is_short_for(short: Str, name: Str) -> Bool {
+  claim if result { name.has(' ') and last_word(name) == last_word(short) }
+
   if name.size <= short.size or last_word(name) != last_word(short) { return false }
   var wanted = short
   for word in name.split(' ') {
@@ -250,10 +312,9 @@ fn can_stand_for(reading: Reading, name: Str, short: Str) -> Bool {
 
 fn last_word(name: Str) -> Str { name.cut_last(' ').1 else name }
 
-// Names with the same last word are in the same group. A list for each word could double the memory
-// that a document takes.
-fn group_of(name: Str) -> u8 {
+// Words share groups, since a list for each could double the memory that a document takes.
+fn group_of(word: Str) -> u8 {
   var hash: u8 = 0
-  for byte in last_word(name).bytes { hash = hash *% 31 +% byte }
+  for byte in word.bytes { hash = hash *% 31 +% byte }
   hash
 }
