@@ -2,7 +2,7 @@
 // missing. Each question is put to all of a claim's chains at once.
 import ./chains { Gap, has_introduction, is_chain, rises }
 import ./clashes { Names }
-import ./introductions { Candidate, has_candidate, introduces_ahead, is_among }
+import ./introductions { Candidate, has_candidate, introduces_ahead, is_among, last_word }
 import ./patent { Patent }
 import ./phrases { Mention }
 import ./protocol { NamedSource, Reason }
@@ -27,6 +27,21 @@ pub spec fn outcome(patent: Patent, chain: [Size], position: Size, use: Mention)
   }
 
   if is_property(use) { :implied(:property) } else { :lacking }
+}
+
+// The harm would be to excuse a part that came from nowhere. Unless "of" follows a phrase, a chain
+// only gives it a basis by introducing the same noun ahead of it, and not under another label.
+pub proof fn basis_needs_its_noun(patent: Patent, chain: [Size], position: Size, use: Mention) {
+  claim use.is_before_of or outcome(patent, chain, position, use) == :lacking or any at in chain {
+    at < patent.index.mentions.size and any mention in patent.index.mentions[at] {
+      mention.role == :introduction
+        and last_word(mention.name) == last_word(use.name)
+        and (at < position or (at == position and mention.span.end <= use.span.start))
+        and (mention.label is none or use.label is none or mention.letter() == use.letter())
+    }
+  }
+
+  prove if rest_of(use) is some(rest) { last_word(rest.name) == last_word(use.name) }
 }
 
 pub spec fn is_candidate(

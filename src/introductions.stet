@@ -310,7 +310,7 @@ fn can_stand_for(reading: Reading, name: Str, short: Str) -> Bool {
   }
 }
 
-fn last_word(name: Str) -> Str { name.cut_last(' ').1 else name }
+pub fn last_word(name: Str) -> Str { name.cut_last(' ').1 else name }
 
 // Words share groups, since a list for each could double the memory that a document takes.
 fn group_of(word: Str) -> u8 {
