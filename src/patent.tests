@@ -61,9 +61,16 @@ fn Style.heading(self, number: Int, is_canceled: Bool) -> Text {
 // Leaves out offsets and line breaks, which differ between the two documents.
 fn comparable(event: Event) -> Event {
   match event {
-    :fault(fault) => {
-      :fault(protocol.Fault { ..fault, at: protocol.Excerpt { ..fault.at, start: 0, end: 0 } })
-    }
+    :fault(fault) => :fault(protocol.Fault {
+      ..fault,
+      at: protocol.Excerpt { ..fault.at, start: 0, end: 0 },
+      candidates: fault.candidates.map(all => all.map(place => without_offsets(place))),
+    })
+    :implied(implied) => :implied(protocol.Implied {
+      ..implied,
+      at: protocol.Excerpt { ..implied.at, start: 0, end: 0 },
+      source: implied.source.map(place => without_offsets(place)),
+    })
     :traced(trace) => :traced(protocol.Traced {
       ..trace,
       at: protocol.Excerpt { ..trace.at, start: 0, end: 0 },
@@ -73,6 +80,10 @@ fn comparable(event: Event) -> Event {
     :renumbered(each) => :renumbered(protocol.Renumbered { ..each, text: one_line(each.text) })
     else => event
   }
+}
+
+fn without_offsets(place: protocol.NamedSource) -> protocol.NamedSource {
+  protocol.NamedSource { ..place, start: 0, end: 0 }
 }
 
 fn one_line(text: Str) -> Text { text.replace("\n", " ") }

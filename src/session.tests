@@ -65,18 +65,19 @@ test "old versions count toward the limit on text until their calls end" {
 }
 
 type ClaimCount = Int where 1 <= it <= 40
-type Kind = check | expand | renumber
+type Kind = check | check_implied | expand | renumber
 type Action = open(ClaimCount) | close | call(Kind) | cancel(back: u8) | advance
 
 // Each kind of call has more to say about a longer document, and none is over in one step.
 fn branching_claims(count: Size) -> Text {
-  "1. A clamp.\n"
+  "1. A clamp with a bench vise.\n"
     + List.filled_by(count, at => "{at + 2}. The vise of claims 0 to {at + 1}.\n").join("")
 }
 
 fn Kind.request(self, id: Int) -> Request {
   match self {
     :check => :check(Check { id, document: "d" })
+    :check_implied => :check(Check { id, document: "d", implied: true })
     :expand => :expand(protocol.Expand { id, document: "d", claim: 7 })
     :renumber => :renumber(protocol.Renumber { id, document: "d", delete: [2] })
   }
@@ -147,7 +148,7 @@ test "each call ends once, and sends what it would have sent alone" (actions: Li
 const scraps: List<Text> = [
   "\n2. |\n3. |\n5.|\n4-6. |(Canceled)|(|)|claim |claims |1|2|3| |-|–| to | or | and |, |.|[deleted]",
   "the |said |a |any |of |at least |one |more |first |second |preceding |next |above |plurality ",
-  "spring|s |ing |wherein |is |'|é|\u{301}|\u{ad}|ﷺ|\u{a0}|\u{feff}|%|\n",
+  "spring|s |ing |ed |wherein |is |'|é|\u{301}|\u{ad}|ﷺ|\u{a0}|\u{feff}|%|\n",
 ].flat_map(row => row.split('|').map(scrap => copy scrap))
 
 test "every call on any text comes to an end" (picks: List<u8>, tail: Text) {
@@ -156,6 +157,7 @@ test "every call on any text comes to an end" (picks: List<u8>, tail: Text) {
   if session.open_text("d", text).contains("unreadable") { return }
 
   _ = session.handle(1, :check(Check { id: 1, document: "d", trace: true }))
+  _ = session.handle(5, :check(Check { id: 5, document: "d", implied: true }))
   _ = session.handle(2, :expand(protocol.Expand { id: 2, document: "d", claim: 2 }))
   _ = session.handle(3, :renumber(protocol.Renumber { id: 3, document: "d", delete: [1] }))
   _ = session.handle(4, :renumber(protocol.Renumber { id: 4, document: "d" }))

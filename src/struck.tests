@@ -37,12 +37,18 @@ fn amended(text: Str, strikes: [Strike]) -> Text {
   result
 }
 
-// Returns the events of a check, an expansion of each claim, and a renumbering.
+// Returns the events of both kinds of check, an expansion of each claim, and a renumbering.
 pub fn answers(text: Str, delete: [Int], is_about_claims: Bool = false) -> List<Event> {
   patent = Patent.parse(text, is_about_claims)
   var events = List<Event>()
   var checker = Checker.new(patent, Check { id: 1, document: "d", trace: true })
   while not step_ends(edit events, checker.step(patent)) {}
+
+  // The faults in references are the same in both, so they're listed once.
+  var judged = List<Event>()
+  checker = Checker.new(patent, Check { id: 1, document: "d", implied: true })
+  while not step_ends(edit judged, checker.step(patent)) {}
+  events.extend(judged.filter(event => event is not :fault(protocol.Fault { phrase: none, .. })))
 
   for number in patent.numbering.numbers {
     var expander = Expander.new(patent, Expand { id: 1, document: "d", claim: number, limit: 4 })
@@ -72,6 +78,11 @@ fn moved_excerpt(at: protocol.Excerpt, strikes: [Strike], sent: Str) -> protocol
   protocol.Excerpt { start, end, text: sent[start..end] }
 }
 
+fn moved_source(place: protocol.NamedSource, strikes: [Strike]) -> protocol.NamedSource {
+  (start, end) = moved(place.start, place.end, strikes)
+  protocol.NamedSource { ..place, start, end }
+}
+
 // Struck text can leave a space behind, so spacing isn't compared.
 fn live_characters(text: Str) -> Text {
   var live = copy text
@@ -84,7 +95,14 @@ fn expect_same_answers(plain: Str, strikes: [Strike], delete: [Int]) {
   var expected = answers(plain, delete), found = answers(sent, delete)
   for edit event in expected {
     match edit event {
-      :fault(fault) => fault.at = moved_excerpt(fault.at, strikes, sent)
+      :fault(fault) => {
+        fault.at = moved_excerpt(fault.at, strikes, sent)
+        fault.candidates = fault.candidates.map(all => all.map(each => moved_source(each, strikes)))
+      }
+      :implied(implied) => {
+        implied.at = moved_excerpt(implied.at, strikes, sent)
+        implied.source = implied.source.map(each => moved_source(each, strikes))
+      }
       :traced(trace) => {
         trace.at = moved_excerpt(trace.at, strikes, sent)
         for edit place in trace.sources {
@@ -135,6 +153,17 @@ test "struck text changes no answer" (drafts: List<Draft>, picks: List<(u16, u8)
 test "struck text changes no answer, at any place in a claim" {
   strike = Strike { at: each(0..last_claims.size), text: "[[ or claim 9, the nut.]]" }
   expect_same_answers(last_claims, [strike], [])
+}
+
+const implying_claims = """
+  1. A method for loading a coil spring and a leaf spring on a pivot arm.
+  2. The method of claim 1, wherein the length of the loaded arm is that of the spring.
+
+  """
+
+test "struck text changes no implied basis, at any place" {
+  strike = Strike { at: each(0..implying_claims.size), text: "[[a lever and ]]" }
+  expect_same_answers(implying_claims, [strike], [])
 }
 
 const headed_claims = """

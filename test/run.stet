@@ -124,6 +124,32 @@ fn run_most_unread_and_labeled(port: net.Port) {
   editor.expect_end(`"faults":47000}`)
 }
 
+// Each claim builds on all the earlier ones, and the next to last brings in a second spring.
+fn most_implied() -> Text {
+  var text = "1. A clamp for loading a coil spring.\n"
+  for number in 2..=max_claims {
+    part = if number == max_claims - 1 { "leaf" } else { "coil" }
+    text.add(
+      "{number}. The clamp of any preceding claim, with a {part} spring on the loaded spring.\n"
+    )
+  }
+
+  text
+}
+
+fn run_most_implied(port: net.Port) {
+  var editor = Editor(port)
+  editor.start_open(1, most_implied())
+  editor.expect_end(`"claims":10000`)
+  editor.send(`{"id":2,"call":"check","document":"d","implied":true}`)
+  editor.expect_end(`"claims":10000,"faults":2}`)
+
+  editor.start_open(3, "1. A z, " + "a w y, a x y, ".repeat(37_000) + "the y, ".repeat(75_000))
+  editor.expect_end(`"claims":1}`)
+  editor.send(`{"id":4,"call":"check","document":"d","implied":true}`)
+  editor.expect_end(`"faults":75000}`)
+}
+
 fn run_beside_an_endless_call(port: net.Port) {
   var editor = Editor(port)
   editor.start_open(1, most_claims())
@@ -162,6 +188,7 @@ fn main() {
   run_largest_documents(port)
   run_largest_listings(port)
   run_most_unread_and_labeled(port)
+  run_most_implied(port)
   run_beside_an_endless_call(port)
   if exec.stop(server, :term, 10s) is not :exited(0) { panic("the server didn't stop cleanly") }
 }
