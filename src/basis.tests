@@ -88,6 +88,7 @@ test "a phrase is never ambiguous between two readings of the same words" {
     ("receiving user data", "data", "user data"),
     ("receiving user data; storing user data", "data", "user data"),
     ("(a) a coil spring; (b) a coil spring", "spring", "coil spring"),
+    ("heating floor heating", "heating", "floor heating"),
     ("another coil spring", "spring", "other coil spring"),
     ("two through bolt holes", "holes", "through bolt holes"),
     ("an (R)-methyl isomer", "isomer", "r methyl isomer"),

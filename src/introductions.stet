@@ -306,7 +306,7 @@ fn can_stand_for(reading: Reading, name: Str, short: Str) -> Bool {
   match reading {
     :whole => true
     :shortened => false
-    :overlong => name.cut(' ').0 == short.cut(' ').0
+    :overlong => short.cut(' ') is (first, some(_)) and first == name.cut(' ').0
   }
 }
 
