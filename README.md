@@ -32,7 +32,7 @@ Each message is a line of JSON. A request has a `call` and an integer `id` that 
 | Call | Fields (`?` if optional) | Events | `done` has |
 |-|-|-|-|
 | `open` | `document`, `text`, `about_claims`? | None. It replaces any document of that name | `claims` |
-| `check` | `document`, `claim`?, `trace`? | For each claim, or just the one named, its `fault`s and then `checked`. With `"trace":true`, a `traced` for each phrase that's introduced | `claims`, `faults` |
+| `check` | `document`, `claim`?, `trace`?, `implied`? | For each claim, or just the one named, its `fault`s and then `checked`. With `"trace":true`, a `traced` for each phrase that's introduced. With `"implied":true`, an `implied` in place of the fault of each phrase whose basis is implied | `claims`, `faults` |
 | `expand` | `document`, `claim`, `limit`? | A `chain` for each chain that leads to the claim | `chains`, `has_more` |
 | `renumber` | `document`, `delete`?, `order`? | For each claim that's kept, the `fault`s in its references and then `renumbered` | `claims`, `faults` |
 | `cancel` | `target`, a call's id | That call ends with the error `canceled`, if it's still running | |
@@ -44,9 +44,11 @@ The number of chains can double with each claim, so give `expand` a `limit` or b
 |-|-|
 | `fault` | `claim`, `kind`, `message`, and `at`, which has the `text` and its `start` and `end` as offsets in the document's UTF-8 bytes |
 | … of kind `not_introduced` | `phrase`, one `chain` that lacks it, and `parents`: each of the claim's alternatives that has such a chain |
+| … of kind `ambiguous` | `phrase`, one `chain` in which it's ambiguous, the `parents` that have such a chain, and that chain's `candidates`, sorted by `start` and then `name` |
 | … of kind `deleted_claim`, `later_claim`, `own_claim` or `no_earlier_claim` | `numbers`, with the `first` and `last` at fault, if the reference has any |
 | … of kind `unread_reference` | Nothing more. Its `at` is the word or figure that wasn't read |
 | `traced` | `claim`, `at`, `phrase`, and `sources`: the `claim`, `start` and `end` of the introduction in each chain's nearest claim that has one |
+| `implied` | `claim`, `at`, `phrase`, one `chain` that doesn't introduce it, that chain's `reason`, and, except for a property, its `source` |
 | `checked` | `claim`, and its count of `faults` |
 | `chain` | `chain`, the full `text`, and `is_broken` if the chain begins with a faulty reference |
 | `renumbered` | `claim`, `new_number`, and the new `text` |
@@ -106,6 +108,21 @@ These are all the set expressions. Each counts straight after "the", "said" or "
 
 Where a phrase ends is a guess from word lists and endings, so unusual wording can cause a false fault or hide a real one. "The first through bolt", for instance, is read as "the first", and so is traced to "a first through hole". A trace's `phrase` shows what was read. NOTES.md has the details.
 
+## Implied bases
+With `"implied":true`, `check` looks again at each phrase that would be `not_introduced`, and changes no other answer. **An implied basis is a guess, for the examiner to confirm.**
+
+The phrase is judged in each of its chains, by the first of these that applies. Only live text that comes before it counts, and words and labels match as above.
+1. The chain introduces it, which is a basis.
+2. `short_form`: A candidate is a longer name that the chain introduces, with the same last word and the phrase's other words in order, as "first pivot arm" is for "the first arm". One candidate is a basis, and with more the chain is ambiguous. A name counts once, however often it's introduced or labeled. The shorter names that an opening phrase or a count also gives aren't further candidates.
+3. `action`: Its first word ends in "ed", and the chain has another regular form of that verb outside its headings and statuses, such as "receive", "receives" or "receiving" for "the received request". The rest of its name is then judged by 1 and 2.
+4. `property`: "Of" follows it directly, and its name is length, width, height, depth, thickness, diameter, size, shape, weight, volume, surface, temperature or ratio, alone or after one of inner, outer, total, entire, average, molar and molecular. That's a basis.
+
+Otherwise the chain lacks it. If any chain lacks it, the phrase is `not_introduced`, and that fault's `chain` and `parents` speak only of such chains. Or else, if any chain is ambiguous, it's an `ambiguous` fault. Or else it gets an `implied` event, with or without `trace`, which isn't counted in `faults`. An implied phrase introduces nothing.
+
+A source or a candidate has its `name`, and the `claim`, `start` and `end` that a trace would give for it in that chain.
+
+The time doesn't depend on the number of chains. It grows with the number of phrases times the number of claims and of names that end in the same word, so 10,000 claims can take ten seconds, and 50,000 phrases among 50,000 such names over a minute.
+
 ## What's proved and what's tested
 The proofs begin once the text has been read. Finding its claims, their references and their phrases, and giving each phrase its name and label, is only tested. So "refers to", "introduces" and "uses" below mean as it was read. The proofs cover calls that return, and don't rule out a panic. They end at the events, and turning those into JSON and sending them is only tested.
 
@@ -113,10 +130,12 @@ Proved of a document (src/patent.stet):
 - It has at least one claim. That doesn't mean that all of its claims were found.
 - A claim's parents are exactly the earlier, surviving claims that it refers to, and a chain can begin at it exactly if it has no references or a faulty one. An unread reference counts as neither.
 
-Proved of `check` (src/check.stet and src/faults.stet):
+Proved of `check` (src/check.stet, src/faults.stet and src/basis.stet):
 - It answers each reference and each used phrase of the claims that were asked for, once, and its counts of faults are right.
-- A phrase passes exactly if every chain introduces it first: anywhere in an earlier claim, or in its own claim in words that end before it begins. An introduction with one label never counts for a use with another.
-- A phrase's fault names a real chain that lacks it, and its `parents` are exactly the alternatives that have such a chain.
+- A phrase counts as introduced exactly if every chain introduces it first: anywhere in an earlier claim, or in its own claim in words that end before it begins. An introduction with one label never counts for a use with another.
+- A `not_introduced` names a real chain that lacks the phrase, and its `parents` are exactly the alternatives that have such a chain.
+- With `implied`, each phrase that isn't introduced gets one answer and no trace, and the other phrases and the references are answered by the same rules as without. The answer is `not_introduced` exactly if some chain lacks the phrase, `ambiguous` exactly if none does and some chain is ambiguous, and `implied` otherwise. An `ambiguous` has a real chain that's ambiguous and exactly the `parents` that have one, and an `implied` has a real chain and that chain's `reason`. That's given the tests on words, which are only tested: whether one name is short for another, which of a phrase's names can be candidates, where a verb's forms are, and what's a property or the rest of a name. The `source` and `candidates` that are sent are only tested too.
+- Unless "of" follows a phrase, a chain only gives it a basis if it introduces a name with the same last word ahead of it, and not under another label.
 - A trace's sources are exactly the claims that are the nearest in some chain to introduce the phrase.
 - The numbers that are reported in a reference are exactly those that are later, deleted or the claim's own. "Any following claim" and "[deleted]" are always reported, and "any preceding claim" only in the first claim.
 - Each word or figure that was found to be an unread reference gets that one fault. Finding them is only tested.
@@ -135,6 +154,7 @@ Proved of a connection (src/session.stet):
 
 Only tested:
 - The events of `check`, the chains of `expand` and the faults of `renumber`, from the text on, against a plain model that lists every chain of generated claims (src/model.tests). These have lists, ranges, references in words, unread references, plurals, quantities, labels and names of several words.
+- The answers with `implied`, with their sources and candidates, from the text on, against a plain model that judges every chain of generated claims (src/basis_model.tests).
 - Each event's messages and offsets, and a chain's `is_broken`.
 - That a preview, when it's read again, refers to the same claims. That's tried on the model's claims, and on references followed by awkward words or jumbled together, but only on one line (src/renumber.tests).
 - That struck text changes no answer, by adding it anywhere in generated claims (src/struck.tests).
@@ -149,7 +169,7 @@ Only tested:
 - That calls of every kind which overlap end once and send what they would have sent alone, on generated sequences of requests, and that a short call ends among endless ones. The real server is run on a simulated network, and test/run.stet gives the built one the largest documents.
 
 ## The code
-- **Reading:** `struck` takes out struck text, `layout` splits the claims, `tokens` and `references` find references, and `english`, `words`, `phrases` and `preamble` find phrases. `patent` holds the result.
-- **Rules:** `numbering`, `chains`, `introductions` and `plan`. src/proofs has the lemmas for `chains`.
+- **Reading:** `struck` takes out struck text, `layout` splits the claims, `tokens` and `references` find references, and `english`, `words`, `phrases` and `preamble` find phrases. `verbs` finds the forms of their verbs. `patent` holds the result.
+- **Rules:** `numbering`, `chains`, `introductions` and `plan`. `basis` judges implied bases, and `clashes` finds it a chain with two candidates. src/proofs has the lemmas for `chains`, `clashes` and `basis`.
 - **Calls:** `check`, `expand` and `renumber` each work in short steps, `faults` words what they find, and `spelling` writes a renumbered reference.
 - **Serving:** `session` gives the calls turns, `protocol` has the messages, and `talk` has the socket.
