@@ -183,7 +183,6 @@ fn names_by_claim(candidates: [Candidate], count: Size) -> List<Names> {
 
   var names = List.filled(count, Names.no_name)
   for index, each in candidates {
-    invariant names.size == count
     invariant every at in 0..count { are_names_of(names[at], candidates[..index], at) }
 
     names[each.position] = names[each.position].add(each.name)

@@ -149,8 +149,9 @@ fn Survey.of(graph: Graph, barred: [Bool], names: [Names]) -> Survey {
 
   var survey = Survey { offers: [], summaries: [Summary {}] }
   for at in 0..names.size {
-    invariant survey.offers.size == at and survey.is_summarized()
+    // Parents come earlier, so the offers of the claims before `at` are final.
     invariant are_offers(graph.nodes, barred, names, survey.offers)
+    invariant survey.offers.size == at and survey.is_summarized()
 
     offer: Offer = if barred[at] {
       :no_chain

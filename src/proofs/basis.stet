@@ -70,13 +70,6 @@ spec fn Evidence.shows_ambiguous(self, chain: [Size]) -> Bool {
     or (@own.has_nothing_in(chain) and @action is some(action) and action.rest.clash_in(chain))
 }
 
-proof fn chain_falls(patent: Patent, position: Size, chain: [Size]) {
-  require is_chain(patent.graph.nodes, position, chain)
-  claim every at in chain { at <= position }
-
-  if chain.size > 1 { chain_falls(patent, chain[1], chain[1..]) }
-}
-
 proof fn clues_show_candidates(clues: Clues, patent: Patent, position: Size, chain: [Size]) {
   require clues.are_right(patent, position), every at in chain { at <= position }
   claim patent.lacks(chain, position, clues.use) == not has_introduction(chain, clues.introduces)
@@ -107,7 +100,6 @@ proof fn outcome_is_evident(evidence: Evidence, patent: Patent, position: Size, 
   }
 
   if is_chain(patent.graph.nodes, position, chain) {
-    chain_falls(patent, position, chain)
     clues_show_candidates(evidence.own, patent, position, chain)
     if evidence.action is some(action) {
       clues_show_candidates(action.rest, patent, position, chain)

@@ -34,8 +34,6 @@ proof fn runs_have_parents(survey: Survey, node: Node, need: Need) {
 
   prove every run in node.parents {
     survey.of_run(run).meets(need) == is_met_in(survey.offers, run.start, run.end, need)
-  } by {
-    prove summarizes(survey.summaries[run.end], survey.offers, run.end)
   }
 }
 
@@ -87,11 +85,8 @@ proof fn chain_is_offered(
   claim if is_fit(graph.nodes, barred, names, from, chain, need) { offers[from].meets(need) }
   decreases from
 
-  if is_fit(graph.nodes, barred, names, from, chain, need) {
-    rest_has_needed(chain, names, need)
-    if chain.size > 1 {
-      chain_is_offered(graph, barred, names, offers, chain[1], chain[1..], need.after(names[from]))
-    }
+  if is_fit(graph.nodes, barred, names, from, chain, need) and chain.size > 1 {
+    chain_is_offered(graph, barred, names, offers, chain[1], chain[1..], need.after(names[from]))
   }
 }
 
@@ -148,7 +143,6 @@ proof fn offer_has_chain(
   claim offered_chain(graph.nodes, names, offers, from, need).size <= from + 1
   decreases from
 
-  rest_has_needed(offered_chain(graph.nodes, names, offers, from, need), names, need)
   if next_parent(graph.nodes[from], offers, from, need.after(names[from])) is some(parent) {
     offer_has_chain(graph, barred, names, offers, parent, need.after(names[from]))
   }
@@ -171,7 +165,6 @@ proof fn offering_parents_clash(
     offer_has_chain(graph, barred, names, offers, parent, need)
     spec chain = [from] + offered_chain(graph.nodes, names, offers, parent, need)
     rest_has_needed(chain, names, :two)
-    prove is_clash(graph.nodes, barred, names, from, chain) and chain[1] == parent
   }
 
   prove every chain: List<Size> {
@@ -179,7 +172,6 @@ proof fn offering_parents_clash(
       offers[chain[1]].meets(need)
     }
   } by {
-    rest_has_needed(chain, names, :two)
     chain_is_offered(graph, barred, names, offers, chain[1], chain[1..], need)
   }
 }
