@@ -1,7 +1,7 @@
 # Notes
 
 ## Open questions
-- **Can one phrase give two candidates?** The ticket rules out the shorter names of an opening phrase or a count. Other phrases are read in two ways too, such as "receiving user data", "(a) a coil spring" and "another coil spring". Here each of those gives one candidate, or "the data" and "the spring" would be ambiguous between a part and itself.
+- **Can one phrase give two candidates?** The ticket rules out the shorter names of an opening phrase or a count. Other phrases are read in two ways too, such as "receiving user data", "(a) a coil spring" and "another coil spring". Here each of those gives one candidate, or "the data" and "the spring" would be ambiguous between a part and itself. The price is that "the bolts" is implied after "a base; locking hex bolts; mounting hex bolts", where both are taken for "hex bolts".
 - **Are "2 coil springs" and "coil springs" two candidates, if both are written?** Here they are, since a figure is part of a name. "Two coil springs" and "coil springs" are one.
 
 ## Rules that must always hold
@@ -69,7 +69,7 @@ Phrases:
 Implied bases:
 - A source's or candidate's `name` has no label. A use with a label has only the candidates with that label or none, and so has the rest of its name.
 - "2 coil springs" is the candidate "2 coil springs", and "another coil spring" is "other coil spring".
-- A first word that may be a verb, as in "receiving user data" or "to hold coil springs", is left out of the candidate, unless the phrase begins with that word too.
+- A first word that may be a verb, as in "receiving user data" or "to hold coil springs", is left out of the candidate, unless the phrase begins with that word too. After "with" or the likes of "a plurality of", it's kept.
 - A hyphen counts as a space, so "a coil-spring" is a candidate for "the spring", and the first word of "the spring-loaded pin" is "spring".
 - A verb's other form can be any word of a claim's text, even a noun or part of a hyphenated word. The "ed" form itself doesn't count, so "a request is received" is no basis for "the received request".
 - Forms follow the usual spelling, so "tapped" goes with "tap" and "taped" with "tape". "Red" and "feed" have none.

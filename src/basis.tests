@@ -100,6 +100,12 @@ test "a phrase is never ambiguous between two readings of the same words" {
     == ["short_form <{name}>"]
 }
 
+test "parts are told apart by a first word that's unlikely to be a verb" {
+  lead = each("with", "on a plurality of", "on two")
+  expect verdicts(["1. A kit {lead} locking hex bolts, {lead} mounting hex bolts, on the bolts."])
+    == ["ambiguous <locking hex bolts> <mounting hex bolts>"]
+}
+
 fn branching_springs(hundredth_ending: Str) -> List<Event> {
   later = List.filled_by(199, at => {
     ending = if at + 2 == 100 { hundredth_ending } else { "" }

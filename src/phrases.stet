@@ -138,6 +138,12 @@ fn find_overlong(words: [Word], first: Int, phrase: Phrase) -> Size? {
   if first == 0 or not words[first].class.is_content() { return none }
   if not may_begin_with_verb(words, first, phrase) { return none }
 
+  // A verb is unlikely in "with locking pins" or "a pair of locking pins".
+  before = word_at(words, first - 1)
+  if before == "with" or (before == "of" and collectives.has(word_at(words, first - 2))) {
+    return none
+  }
+
   // In "to upper and lower jaws", it's the "and lower jaws" that comes after the series.
   if phrase.whole is none { 0 } else { phrase.names.size }
 }
