@@ -92,7 +92,7 @@ So `2.-3. (Canceled)` and `Claim 2: [deleted without prejudice].` both do. Their
 
 Within a claim, everything from `[[` to the next `]]` is struck, and is read as if it weren't there, even inside a word. Where struck text opens a square bracket and meets `]]]`, the first of those closes that bracket, so all of `[[[New]]]` is struck. A `[[` that isn't closed within its claim is ordinary text, so struck text never runs over a line that begins a claim, with any of these headings. Offsets count the document as it was sent. `renumber` and `expand` keep struck text as written, except inside a reference that's rewritten or a preamble that's dropped.
 
-Every "the" or "said" with words after it uses a phrase, and so leads to a fault or a trace, unless it's in a reference or a set expression. The same words after "a" or "an" introduce that phrase, and so can a quantity or no article. "The or each spring" uses "spring". A "the" inside a hyphenated word, as in "over-the-air", is just part of that word.
+Every "the" or "said" with words after it uses a phrase, and so leads to a fault, a trace or an implied basis, unless it's in a reference or a set expression. The same words after "a" or "an" introduce that phrase, and so can a quantity or no article. "The or each spring" uses "spring". A "the" inside a hyphenated word, as in "over-the-air", is just part of that word.
 
 One capital letter alone in round brackets, straight after a name, is its label. A use with a label, such as "the resin (B)", is introduced only by that name with the same label or with none, and its `at` and `phrase` include the label. A use with no label is introduced by the name with any label or none. Other brackets, such as "(12)", "(b)" and "(II)", don't count.
 
