@@ -1,8 +1,7 @@
 # Notes
 
 ## Open questions
-- **Can one phrase give two candidates?** The ticket rules out the shorter names of an opening phrase or a count. Other phrases are read in two ways too, such as "receiving user data", "(a) a coil spring" and "another coil spring". Here each of those gives one candidate, or "the data" and "the spring" would be ambiguous between a part and itself. The price is that "the bolts" is implied after "a base; locking hex bolts; mounting hex bolts", where both are taken for "hex bolts".
-- **Are "2 coil springs" and "coil springs" two candidates, if both are written?** Here they are, since a figure is part of a name. "Two coil springs" and "coil springs" are one.
+- **Should `skip_withdrawn` hide a withdrawn claim's references to later or deleted claims?** The ticket skips each withdrawn claim, but doesn't lift rules 2, 8 and 12. So here such a claim still gets its `later_claim`, `deleted_claim` and `unread_reference` faults, before its `skipped`, and they count in `faults`. It gets nothing about its phrases, or about a reference to itself.
 
 ## Rules that must always hold
 1. A phrase counts as introduced only if every alternative chain introduces it first.
@@ -13,14 +12,15 @@
 6. Calls don't disturb each other: each sees the claims as they were when it began, ends exactly once, and doesn't have to wait for another to end.
 7. Adding struck text to a claim never changes which faults it or any other claim has, or which claims a renumbered reference points at. Struck text doesn't run over a line that begins a claim, with any of README.md's headings, so brackets around such a line aren't struck text.
 8. A reference to a canceled claim is reported, in whichever of README.md's ways the claim was canceled.
-9. No phrase after "the" or "said" is passed over in silence, other than a reference or a set expression that README.md lists.
+9. No phrase after "the" or "said" is passed over in silence, other than a reference or a set expression that README.md lists. A `skipped` event speaks for all of its claim's phrases.
 10. A document that opens has at least one claim to check.
-11. Whichever of README.md's headings its claims have, a document has the same faults, chains and new numbers.
+11. Whichever of README.md's headings its claims have, a document has the same faults, chains and new numbers. Only `skip_withdrawn` tells one status from another.
 12. Without `about_claims`, every "claim" or "claims" that could be a reference is either read or reported.
 13. With `about_claims`, renumbering never changes a mention of a claim that has no figure.
 14. An introduction with one label never introduces a use with another.
 15. A phrase is implied only if every chain gives it a basis, and ambiguous only if a real chain has two candidates for it or for the rest of its name.
 16. `implied` changes only the answers that would be `not_introduced`. Each still gets exactly one answer, and never a trace.
+17. Each surviving claim that a `check` asks for gets exactly one `checked` or `skipped`, in order. Only a withdrawn claim is ever skipped, and only with `skip_withdrawn`.
 
 ## Other rules
 Claims and references:
@@ -74,6 +74,11 @@ Implied bases:
 - A verb's other form can be any word of a claim's text, even a noun or part of a hyphenated word. The "ed" form itself doesn't count, so "a request is received" is no basis for "the received request".
 - Forms follow the usual spelling, so "tapped" goes with "tap" and "taped" with "tape". "Red" and "feed" have none.
 - A property's "of" can come after its label, but not after other brackets, as in "the length (12) of".
+
+Withdrawn claims:
+- A skipped claim is still a parent, and still introduces its phrases to the claims that build on it. Those are checked unless they're withdrawn too.
+- A claim's status is its first mark that isn't struck, so "(Original) (Withdrawn)" and "[[(Withdrawn)]] (Original)" aren't withdrawn.
+- In a skipped claim, "any preceding claim" is reported if all the claims before it are deleted, but not in claim 1.
 
 Calls:
 - If an `open` is refused for any reason, even as a `bad_request`, the document of that name is closed, so that nothing answers for stale text.
