@@ -119,6 +119,8 @@ The phrase is judged in each of its chains, by the first of these that applies. 
 
 Otherwise the chain lacks it. If any chain lacks it, the phrase is `not_introduced`, and that fault's `chain` and `parents` speak only of such chains. Or else, if any chain is ambiguous, it's an `ambiguous` fault. Or else it gets an `implied` event, with or without `trace`, which isn't counted in `faults`. An implied phrase introduces nothing.
 
+One phrase gives one candidate, even if it can be read in two ways, as "receiving user data" can. So a first word that may be a verb can be left out, and two parts taken for one: "the bolts" is implied after "a base; locking hex bolts; retaining hex bolts", where both count as "hex bolts". With "mounting" in place of "retaining", it's ambiguous. A figure is part of a name, so "2 coil springs" and "coil springs", if both are written, are two candidates. "Two coil springs" and "coil springs" are one.
+
 A source or a candidate has its `name`, and the `claim`, `start` and `end` that a trace would give for it in that chain.
 
 The time doesn't depend on the number of chains. It grows with the number of phrases times the number of claims and of names that end in the same word, so 10,000 claims can take ten seconds, and 50,000 phrases among 50,000 such names over a minute.

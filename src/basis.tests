@@ -106,6 +106,22 @@ test "parts are told apart by a first word that's unlikely to be a verb" {
     == ["ambiguous <locking hex bolts> <mounting hex bolts>"]
 }
 
+test "parts that differ only in a first word that may be a verb are one candidate" {
+  (word, verdict) = each(
+    ("retaining", "short_form <hex bolts>"),
+    ("mounting", "ambiguous <hex bolts> <mounting hex bolts>"),
+  )
+  parts = "a base; locking hex bolts; {word} hex bolts"
+  expect verdicts(["1. A kit comprising {parts}, wherein the bolts are steel."]) == [verdict]
+}
+
+test "a count in figures makes another candidate, and one in words doesn't" {
+  (count, verdict) =
+    each(("2", "ambiguous <2 coil springs> <coil springs>"), ("two", "short_form <coil springs>"))
+  expect verdicts(["1. A kit with {count} coil springs; coil springs, on the springs."])
+    == [verdict]
+}
+
 fn branching_springs(hundredth_ending: Str) -> List<Event> {
   later = List.filled_by(199, at => {
     ending = if at + 2 == 100 { hundredth_ending } else { "" }
