@@ -26,7 +26,14 @@ const words_before_reference: List<Text> = ["of", "to", "in", "per", "or", "and"
 // number and any period or colon, and the rest goes on to the `end` of its last line. Its `body` is
 // that rest, without the whitespace around it or a status such as "(New):". If the heading is more
 // than a plain "3.", `digits` is where its number is.
-pub data Entry { number: ClaimNumber, heading: Span, digits: Span?, body: Span, end: Size }
+pub data Entry {
+  number: ClaimNumber,
+  heading: Span,
+  digits: Span?,
+  body: Span,
+  end: Size,
+  is_withdrawn: Bool,  // That's the first word of its status.
+}
 
 type Form =
   | plain          // "3. A clamp", or "3-5. Canceled"
@@ -76,7 +83,8 @@ pub fn split(document: Str) -> List<Entry> fails Unreadable {
 
     if heading.form == :canceled_line { continue }
     end = headings.get(index + 1).map(next => line_end_above(document, next)) else document.size
-    body = find_body(document, trimmed(document, Span { start: heading.span.end, end }))
+    whole = trimmed(document, Span { start: heading.span.end, end })
+    body = find_body(document, whole)
     if body.is_canceled { continue }
     if heading.first != heading.last {
       fail Unreadable { message: "claims {heading.first}-{heading.last} aren't marked as canceled" }
@@ -92,6 +100,7 @@ pub fn split(document: Str) -> List<Entry> fails Unreadable {
       digits: heading.digits,
       body: body.span,
       end,
+      is_withdrawn: has_withdrawn_status(whole.text_in(document)),
     })
   }
 
@@ -264,6 +273,11 @@ fn find_body(document: Str, whole: Span) -> Body {
   }
 
   Body { span, is_canceled: mark?.is_canceled else false }
+}
+
+// `text` is all that follows a heading, without the whitespace around it.
+fn has_withdrawn_status(text: Str) -> Bool {
+  read_mark(text) is not none and strip_words(text[1..], "withdrawn") is not none
 }
 
 // Returns whether the first line has only words such as "Now canceled without prejudice."

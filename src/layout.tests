@@ -229,3 +229,44 @@ test "a claim that says more than a cancellation survives" {
   )
   expect bodies("{opening}{text}") == ["2: {text}"]
 }
+
+fn withdrawn_in(document: Str) -> List<Int> {
+  split(document).filter(entry => entry.is_withdrawn).map(entry => Int(entry.number))
+}
+
+const before_status: List<Text> = ["2. ", "2", "2: ", "Claim 2 ", "CLAIM 2.", "2.\n", "Claim 2:\n"]
+
+test "a claim is withdrawn if that's its status's first word, under any heading" {
+  status = each(
+    "(Withdrawn)",
+    "[WITHDRAWN - currently amended]:",
+    "(withdrawn-new).",
+    "(\u{a0}Withdrawn, see (3) )\n",
+  )
+  expect withdrawn_in("1. A clamp.\n{each(before_status)}{status} A vise.\n3. A jig.") == [2]
+}
+
+test "no other status makes a claim withdrawn" {
+  status = each(
+    "(Previously withdrawn)",
+    "(Currently amended - withdrawn)",
+    "(Original) (Withdrawn)",
+    "(New) Withdrawn",
+  )
+  document = "1. A clamp.\n{each(before_status)}{status} A vise."
+  expect split(document).size == 2 and withdrawn_in(document) == []
+}
+
+test "nor does the word in a claim's text" {
+  text = each(
+    "",
+    "Withdrawn fluid.",
+    "A withdrawn pin.",
+    "“Withdrawn” stamps.",
+    "A tool (withdrawn from a sheath).",
+    "A tool\n(withdrawn from a sheath).",
+    "(Withdrawnness) meters.",
+    "(Withdrawn pins.",
+  )
+  expect withdrawn_in("1. {text}\n2. (Withdrawn) A vise.") == [2]
+}

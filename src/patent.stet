@@ -19,6 +19,7 @@ pub data Claim {
   digits: Span?,
   body: Span,
   end: Size,
+  is_withdrawn: Bool,
   preamble: Preamble,
   references: List<Reference>,  // This has the unread ones too, in the order of the text.
   is_dependent: Bool,           // Some reference was read.
@@ -81,6 +82,7 @@ pub fn Patent.parse(take sent: Text, is_about_claims: Bool = false) -> Patent fa
       digits: entry.digits,
       body: entry.body,
       end: entry.end,
+      is_withdrawn: entry.is_withdrawn,
       preamble: opening,
       references: found,
       is_dependent: not understood.is_empty(),
