@@ -1,22 +1,25 @@
 // The `check` call, which streams a document's faults claim by claim.
 import ./basis { is_chain_with, is_gap_of, no_chain_is }
 import ./chains { Gap }
-import ./faults { are_faults_of, has_gap, is_fault_of }
+import ./faults { are_faults_of, has_gap, is_always_reported, is_fault_of }
 import ./patent { Claim, Patent }
 import ./phrases { Mention }
-import ./protocol { Check, Checked, Done, Event, Fault, Implied, Refusal, Source, Traced }
+import ./protocol { Check, Checked, Done, Event, Fault, Implied, Refusal, Skipped, Source, Traced }
 
 // It checks the claims at the positions `first..end`, and has reached `item` in the one at
 // `position`.
 pub type Checker {
   is_tracing: Bool,
   allows_implied: Bool,
+  skips_withdrawn: Bool,
+  reports_skipped: Bool,  // The option was given, even if it's for a named claim and skips none.
   first: Size,
   end: Size,
   position: Size,
   item: Size = 0,
   claim_faults: Int = 0,
   total_faults: Int = 0,
+  skipped: Int = 0,
 }
 
 pub fn Checker.new(patent: Patent, request: Check) -> Checker fails Refusal {
@@ -26,8 +29,11 @@ pub fn Checker.new(patent: Patent, request: Check) -> Checker fails Refusal {
       and result.item == 0
       and result.is_tracing == request.trace
       and result.allows_implied == request.implied
+      and result.skips_withdrawn == (request.skip_withdrawn and request.claim is none)
+      and result.reports_skipped == request.skip_withdrawn
       and result.claim_faults == 0
       and result.total_faults == 0
+      and result.skipped == 0
   }
 
   claim if succeeds and request.claim is none {
@@ -43,6 +49,8 @@ pub fn Checker.new(patent: Patent, request: Check) -> Checker fails Refusal {
   Checker {
     is_tracing: request.trace,
     allows_implied: request.implied,
+    skips_withdrawn: request.skip_withdrawn and request.claim is none,
+    reports_skipped: request.skip_withdrawn,
     first,
     end,
     position: first,
@@ -53,32 +61,38 @@ pub fn Checker.new(patent: Patent, request: Check) -> Checker fails Refusal {
 pub fn Checker.step(edit self, patent: Patent) -> List<Event> {
   require @position == @end or @position < patent.claims.size
 
-  // No item and no claim is skipped, and the counts are those of the faults that were sent.
+  // No item and no claim is missed, and the counts are those of the events that were sent.
   spec was = old self
   claim if was.position == was.end {
-    self == was and result is [:done(done)] and done.faults == @total_faults
-  } else if was.item < item_count(patent.claims[was.position]) {
+    self == was
+      and result is [:done(done)]
+      and done.faults == @total_faults
+      and done.claims is some(checked)
+      and checked == @end - @first - @skipped
+      and if @reports_skipped { done.skipped == @skipped } else { done.skipped is none }
+  } else if was.item < was.item_count(patent.claims[was.position]) {
     was.is_answer(result, patent)
       and self == Checker { ..was, item: @item, claim_faults: @claim_faults }
       and @item == was.item + 1
       and @claim_faults == was.claim_faults + result.count(event => event is :fault(_))
   } else {
-    result == [
-      :checked(Checked { claim: patent.claims[was.position].number, faults: was.claim_faults }),
-    ]
+    was.is_ending(result, patent.claims[was.position])
       and self == Checker {
         ..was,
         position: @position,
         item: 0,
         claim_faults: 0,
         total_faults: @total_faults,
+        skipped: @skipped,
       }
       and @position == was.position + 1
       and @total_faults == was.total_faults + was.claim_faults
+      and @skipped == was.skipped + result.count(event => event is :skipped(_))
   }
 
   if @position == @end {
-    return [:done(Done { claims: @end - @first, faults: @total_faults })]
+    skipped = if @reports_skipped { @skipped } else { none }
+    return [:done(Done { claims: @end - @first - @skipped, skipped, faults: @total_faults })]
   }
 
   events = @check_item(patent) else return [@finish_claim(patent)]
@@ -87,15 +101,29 @@ pub fn Checker.step(edit self, patent: Patent) -> List<Event> {
   events
 }
 
-// A claim's items are its references and then its uses.
-pub spec fn item_count(current: Claim) -> Int { current.references.size + current.uses.size }
+fn Checker.skips(self, current: Claim) -> Bool { @skips_withdrawn and current.is_withdrawn }
+
+// A claim's items are its references and then, unless it's skipped, its uses.
+pub spec fn Checker.item_count(self, current: Claim) -> Int {
+  current.references.size + if @skips(current) { 0 } else { current.uses.size }
+}
+
+// Rule 17: a claim ends with one event, which is `skipped` only if it's withdrawn.
+pub spec fn Checker.is_ending(self, events: [Event], current: Claim) -> Bool {
+  if @skips_withdrawn and current.is_withdrawn {
+    events == [:skipped(Skipped { claim: current.number })]
+  } else {
+    events == [:checked(Checked { claim: current.number, faults: @claim_faults })]
+  }
+}
 
 // Whether these are the right events for the item that it has reached.
 pub spec fn Checker.is_answer(self, events: [Event], patent: Patent) -> Bool {
   current = patent.claims.get(@position) else return false
   if current.references.get(@item) is some(reference) {
     return any found: List<Fault> {
-      events == found.map(fault => Event.fault(fault))
+      sent = if @skips(current) { found.filter(is_always_reported) } else { found }
+      events == sent.map(fault => Event.fault(fault))
         and are_faults_of(found, patent.numbering.numbers, @position, reference.target)
     }
   }
@@ -117,14 +145,17 @@ pub spec fn Checker.is_answer(self, events: [Event], patent: Patent) -> Bool {
 // Returns none once the claim has no more items.
 fn Checker.check_item(self, patent: Patent) -> List<Event>? {
   require @position < patent.claims.size
-  claim (result is not none) == (@item < item_count(patent.claims[@position]))
+  claim (result is not none) == (@item < @item_count(patent.claims[@position]))
   claim if result is some(events) { @is_answer(events, patent) }
 
   current = patent.claims[@position]
   if current.references.get(@item) is some(reference) {
-    return faults.of_reference(patent, @position, reference).map(fault => Event.fault(fault))
+    found = faults.of_reference(patent, @position, reference)
+    sent = if @skips(current) { found.filter(is_always_reported) } else { found }
+    return sent.map(fault => Event.fault(fault))
   }
 
+  if @skips(current) { return none }
   use = try current.uses.get(@item - current.references.size)
   if @allows_implied {
     if judged(patent, @position, use) is some(event) { return [event] }
@@ -213,10 +244,17 @@ fn traced(patent: Patent, position: Size, use: Mention) -> Traced {
 }
 
 fn Checker.finish_claim(edit self, patent: Patent) -> Event {
-  checked = Checked { claim: patent.claims[@position].number, faults: @claim_faults }
+  current = patent.claims[@position]
+  ending: Event = if @skips(current) {
+    @skipped += 1
+    :skipped(Skipped { claim: current.number })
+  } else {
+    :checked(Checked { claim: current.number, faults: @claim_faults })
+  }
+
   @total_faults += @claim_faults
   @claim_faults = 0
   @item = 0
   @position += 1
-  :checked(checked)
+  ending
 }

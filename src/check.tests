@@ -766,3 +766,94 @@ test "a claim's subject has its label in its short forms too" {
     "2 <the resin (A)> from [1]",
   ]
 }
+
+const skipping: Check = Check { ..whole, skip_withdrawn: true }
+
+// Describes every event of a check.
+fn outline(text: Str, request: Check = skipping) -> List<Text> {
+  events_of(text, request).map(event => match event {
+    :fault(fault) => brief(fault)
+    :traced(trace) => "{trace.claim} traced <{trace.at.text}>"
+    :implied(implied) => "{implied.claim} implied <{implied.at.text}>"
+    :checked(checked) => "{checked.claim} checked"
+    :skipped(skipped) => "{skipped.claim} skipped"
+    :done(Done { claims: some(checked), skipped: some(skipped), faults: some(count), .. }) =>
+      "claims {checked}, skipped {skipped}, faults {count}"
+    else => panic("a stray event")
+  })
+}
+
+pub const restricted_clamps = """
+  1. (Original) A clamp with a jaw.
+  2. (Original) The clamp of claim 1, wherein the spring is steel.
+  3. (Withdrawn) A method, wherein the lever is pulled.
+  4. (Withdrawn) The method of claim 3, wherein the pin is turned.
+  """
+
+test "a withdrawn claim that's named is checked as usual" {
+  expect outline(restricted_clamps, Check { ..skipping, claim: 3 })
+    == ["3 not_introduced <the lever>", "3 checked", "claims 1, skipped 0, faults 1"]
+}
+
+test "only a status that begins with withdrawn is skipped" {
+  text = """
+    Claim 1 (new): A clamp.
+    Claim 2 [WITHDRAWN - currently amended]: A vise, wherein the jaw is flat.
+    3. (Previously withdrawn) A press, wherein the ram is flat.
+    4. A tool (withdrawn from a sheath), wherein the blade is flat.
+    """
+  expect outline(text) == [
+    "1 checked",
+    "2 skipped",
+    "3 not_introduced <the ram>",
+    "3 checked",
+    "4 not_introduced <the blade>",
+    "4 checked",
+    "claims 3, skipped 1, faults 2",
+  ]
+}
+
+test "a skipped claim has no trace and no implied basis" {
+  text = """
+    1. A clamp with a coil spring.
+    2. (Withdrawn) The clamp of claim 1, wherein the spring is steel.
+    3. The clamp of claim 1, wherein the spring is brass.
+    """
+  expect outline(text, Check { ..skipping, trace: true, implied: true }) == [
+    "1 checked",
+    "2 skipped",
+    "3 traced <The clamp>",
+    "3 implied <the spring>",
+    "3 checked",
+    "claims 2, skipped 1, faults 0",
+  ]
+}
+
+test "a skipped claim's references to later and deleted claims are still reported" {
+  text = """
+    1. (Canceled)
+    2. (Withdrawn) The clamp of any preceding claim.
+    3. (Withdrawn) The clamp of claims 1 to 4, wherein the pin is flat.
+    4. (Withdrawn) The clamp of claim [deleted] or any following claim.
+    5. (Withdrawn) The clamp of claim six or claim 2 (or 6).
+    """
+  expect outline(text) == [
+    "2 no_earlier_claim <any preceding claim>",
+    "2 skipped",
+    "3 deleted_claim <1 to 4>",
+    "3 later_claim <1 to 4>",
+    "3 skipped",
+    "4 deleted_claim <[deleted]>",
+    "4 later_claim <any following claim>",
+    "4 skipped",
+    "5 unread_reference <claim>",
+    "5 unread_reference <6>",
+    "5 skipped",
+    "claims 0, skipped 4, faults 7",
+  ]
+}
+
+test "a skipped claim's other faulty references aren't reported" {
+  expect outline("1. (Withdrawn) The clamp of {each("claim 1", "any preceding claim")}.")
+    == ["1 skipped", "claims 0, skipped 1, faults 0"]
+}

@@ -85,6 +85,15 @@ pub fn of_reference(patent: Patent, position: Size, reference: Reference) -> Lis
   [Fault { claim: owner.number, kind, at: excerpt(patent, reference.span), message }]
 }
 
+// Rules 2, 8 and 12 hold in a claim that's skipped too, so it still gets these faults.
+pub fn is_always_reported(fault: Fault) -> Bool {
+  match fault.kind {
+    :deleted_claim | :later_claim | :unread_reference => true
+    :no_earlier_claim => fault.claim > 1  // The claims before it are all deleted.
+    :own_claim | :not_introduced | :ambiguous => false
+  }
+}
+
 const unread_word = "this isn't read as a reference, so it isn't checked or renumbered; "
   + "if it's an ordinary noun, open the document with `about_claims`"
 

@@ -2,6 +2,7 @@
 import json
 import tasks
 import server/scenarios { checkpoint, send_sigterm, write_bytes }
+import ./check { restricted_clamps }
 
 fn with_server(scenario: fn()) {
   scenarios.run(main, settings: ["--listen", "127.0.0.1:8090"], scenario)
@@ -325,5 +326,59 @@ test "an ambiguous phrase's fault names its candidates" with scenarios {
         + `"phrase":"spring","chain":[1],"parents":[],"candidates":[`
         + `{"name":"leaf spring","claim":1,"start":14,"end":27},`
         + `{"name":"coil spring","claim":1,"start":32,"end":45}]}`
+  })
+}
+
+test "a check that skips withdrawn claims runs beside one that doesn't" with scenarios {
+  with_server(() => {
+    _ = send("a", open_line(1, restricted_clamps))
+    lines = send(
+      "a",
+      `{"id":2,"call":"check","document":"d","skip_withdrawn":true}`
+        + "\n"
+        + `{"id":3,"call":"check","document":"d"}`,
+    )
+
+    skipping = lines.filter(line => line.contains(`"id":2,`))
+    expect skipping[0] == `{"event":"checked","id":2,"claim":1,"faults":0}`
+    expect skipping[1].contains(`"not_introduced","at":{"start":78,"end":88,"text":"the spring"}`)
+    expect skipping[2..] == [
+      `{"event":"checked","id":2,"claim":2,"faults":1}`,
+      `{"event":"skipped","id":2,"claim":3}`,
+      `{"event":"skipped","id":2,"claim":4}`,
+      `{"event":"done","id":2,"version":1,"claims":2,"skipped":2,"faults":1}`,
+    ]
+
+    full = lines.filter(line => line.contains(`"id":3,`))
+    expect full
+        .filter(line => line.starts_with(`{"event":"fault"`))
+        .map(line => copy json.parse(line).at("at").at("text").text())
+      == ["the spring", "the lever", "the pin"]
+    expect full.count(line => line.starts_with(`{"event":"checked"`)) == 4
+    expect full[7..] == [`{"event":"done","id":3,"version":1,"claims":4,"faults":3}`]
+    expect send("a", `{"id":4,"call":"check","document":"d","skip_withdrawn":"yes"}`)[0]
+      .contains(`"code":"bad_request"`)
+  })
+}
+
+test "a withdrawn claim that's canceled isn't skipped, and other calls keep the rest"
+    with scenarios {
+  with_server(() => {
+    text = "1. (Withdrawn) A clamp.\n2. (Withdrawn) Canceled.\n3. (Withdrawn) A vise."
+    expect send("a", open_line(1, text)) == [`{"event":"done","id":1,"version":1,"claims":2}`]
+    expect send("a", `{"id":2,"call":"check","document":"d","skip_withdrawn":true}`) == [
+      `{"event":"skipped","id":2,"claim":1}`,
+      `{"event":"skipped","id":2,"claim":3}`,
+      `{"event":"done","id":2,"version":1,"claims":0,"skipped":2,"faults":0}`,
+    ]
+    expect send("a", `{"id":3,"call":"renumber","document":"d"}`) == [
+      `{"event":"renumbered","id":3,"claim":1,"new_number":1,"text":"1. (Withdrawn) A clamp."}`,
+      `{"event":"renumbered","id":3,"claim":3,"new_number":2,"text":"2. (Withdrawn) A vise."}`,
+      `{"event":"done","id":3,"version":1,"claims":2,"faults":0}`,
+    ]
+    expect send("a", `{"id":4,"call":"expand","document":"d","claim":3}`) == [
+      `{"event":"chain","id":4,"chain":[3],"is_broken":false,"text":"A vise."}`,
+      `{"event":"done","id":4,"version":1,"chains":1,"has_more":false}`,
+    ]
   })
 }

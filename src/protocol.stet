@@ -24,6 +24,7 @@ pub data Check {
   claim: Int? = none,
   trace: Bool = false,
   implied: Bool = false,
+  skip_withdrawn: Bool = false,
 }
 
 pub data Expand { id: Int, document: DocumentName, claim: Int, limit: Size? = none }
@@ -43,6 +44,7 @@ pub type Event =
   | traced(Traced)
   | implied(Implied)
   | checked(Checked)
+  | skipped(Skipped)
   | chain(Chain)
   | renumbered(Renumbered)
   | done(Done)
@@ -91,6 +93,7 @@ pub data Implied {
 pub type Reason = short_form | action | property
 
 pub data Checked { claim: Int, faults: Int }
+pub data Skipped { claim: Int }
 
 // A chain `is_broken` if its first claim has a faulty reference, so that its beginning is missing.
 pub data Chain { chain: List<Int>, is_broken: Bool, text: Text }
@@ -100,6 +103,7 @@ pub data Renumbered { claim: Int, new_number: Int, text: Text }
 pub data Done {
   version: Int? = none,
   claims: Int? = none,
+  skipped: Int? = none,
   faults: Int? = none,
   chains: Int? = none,
   has_more: Bool? = none,
