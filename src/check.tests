@@ -857,3 +857,49 @@ test "a skipped claim's other faulty references aren't reported" {
   expect outline("1. (Withdrawn) The clamp of {each("claim 1", "any preceding claim")}.")
     == ["1 skipped", "claims 0, skipped 1, faults 0"]
 }
+
+// The check without the option is compared with the model above.
+test "skipping changes only withdrawn claims, and hides no later or deleted one" (
+  drafts: List<Draft>,
+  trace: Bool,
+  implied: Bool,
+) {
+  plain = model_of(drafts)
+  (text, full) = (plain.text(), Check { ..whole, trace, implied })
+  var expected = List<Event>()
+  for own in plain.survivors() {
+    var usual = events_of(text, Check { ..full, claim: own })
+    if edit usual.last() is some(:done(done)) { done.skipped = 0 }
+    expect events_of(text, Check { ..full, claim: own, skip_withdrawn: true }) == usual
+
+    if plain.drafts[own - 1].status == :withdrawn {
+      // The model's first claim survives, so there's always an earlier one.
+      expected.extend(usual.filter(event => {
+        event is :fault(fault) and fault.phrase is none and fault.kind != :own_claim
+      }))
+
+      expected.push(:skipped(Skipped { claim: own }))
+    } else {
+      expected.extend(usual[..usual.size - 1])
+    }
+  }
+
+  expected.push(:done(Done {
+    claims: expected.count(event => event is :checked(_)),
+    skipped: expected.count(event => event is :skipped(_)),
+    faults: expected.count(event => event is :fault(_)),
+  }))
+
+  expect events_of(text, Check { ..full, skip_withdrawn: true }) == expected
+}
+
+test "a struck status doesn't count, and struck text doesn't hide a live one" {
+  (status, ending) = each(
+    ("[[(Withdrawn)]]", "checked"),
+    ("[[[Withdrawn]]] (Original)", "checked"),
+    ("([[Withdrawn - ]]currently amended)", "checked"),
+    ("[[(Original)]] (Withdrawn)", "skipped"),
+    ("([[Previously ]]with[[-]]drawn)", "skipped"),
+  )
+  expect outline("1. {status} A clamp.")[0] == "1 {ending}"
+}

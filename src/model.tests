@@ -34,7 +34,7 @@ pub table Suffix | written: Str | is_label: Bool {
   small          | " (b)"       | false
 }
 
-pub type Status = live | amended | new | canceled | left_out
+pub type Status = live | amended | new | withdrawn | canceled | left_out
 
 // Numbers that are drawn freely are mostly faulty, so a draft that `looks_back` has its own moved
 // to earlier claims, which makes longer chains.
@@ -96,6 +96,7 @@ pub fn Model.text(self) -> Text {
       :live => ""
       :amended => "(Currently amended) "
       :new => "(New) "
+      :withdrawn => "(Withdrawn) "
       :canceled => "(Canceled) "
       :left_out => continue
     }
@@ -278,7 +279,7 @@ fn Draft.references(self) -> Text {
 fn choose(choices: [Text], pick: Int) -> Text { choices[pick % choices.size] }
 
 pub fn Model.survives(self, number: Int) -> Bool {
-  @drafts.get(number - 1)?.status is some(:live | :amended | :new)
+  @drafts.get(number - 1)?.status is some(:live | :amended | :new | :withdrawn)
 }
 
 pub fn Model.survivors(self) -> List<Int> {

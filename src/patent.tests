@@ -1,7 +1,8 @@
 // A claim means the same under any heading, so these compare a document whose headings are drawn
 // with the same claims headed "1.".
+import ./check { events_of }
 import ./model { Draft, model_of }
-import ./protocol { Event }
+import ./protocol { Check, Event }
 import ./struck { answers }
 
 // Some statuses have words that would be a phrase or a reference in a claim's text.
@@ -115,6 +116,19 @@ test "a claim's heading changes no answer, and is kept in a renumbering" (
 
   expect answers(headed, delete).map(event => comparable(event))
     == expected.map(event => comparable(event))
+}
+
+test "a claim is skipped for its status, whatever its heading" (styles: List<Style>) {
+  var text = "1. A clamp.\n", withdrawn = List<Int>()
+  for at, style in styles {
+    heading = style.heading(at + 2, false)
+    text.add("{heading}A vise (withdrawn from a press).\n")
+    if heading.contains("Withdrawn") { withdrawn.push(at + 2) }
+  }
+
+  expect events_of(text, Check { id: 1, document: "d", skip_withdrawn: true })
+      .filter_map(event => if event is :skipped(each) { each.claim } else { none })
+    == withdrawn
 }
 
 const line_breaks: List<Text> = ["\r", "\r\n", "\r\r\n", "\u{b}", "\u{85}", "\u{2028}", "\u{2029}"]

@@ -65,19 +65,24 @@ test "old versions count toward the limit on text until their calls end" {
 }
 
 type ClaimCount = Int where 1 <= it <= 40
-type Kind = check | check_implied | expand | renumber
+type Kind = check | check_implied | check_skipping | expand | renumber
 type Action = open(ClaimCount) | close | call(Kind) | cancel(back: u8) | advance
 
 // Each kind of call has more to say about a longer document, and none is over in one step.
 fn branching_claims(count: Size) -> Text {
-  "1. A clamp with a bench vise.\n"
-    + List.filled_by(count, at => "{at + 2}. The vise of claims 0 to {at + 1}.\n").join("")
+  later = List.filled_by(count, at => {
+    status = if at % 3 == 1 { "(Withdrawn) " } else { "" }
+    "{at + 2}. {status}The vise of claims 0 to {at + 1}.\n"
+  })
+
+  "1. A clamp with a bench vise.\n" + later.join("")
 }
 
 fn Kind.request(self, id: Int) -> Request {
   match self {
     :check => :check(Check { id, document: "d" })
     :check_implied => :check(Check { id, document: "d", implied: true })
+    :check_skipping => :check(Check { id, document: "d", skip_withdrawn: true })
     :expand => :expand(protocol.Expand { id, document: "d", claim: 7 })
     :renumber => :renumber(protocol.Renumber { id, document: "d", delete: [2] })
   }

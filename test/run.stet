@@ -66,12 +66,20 @@ fn run_largest_listings(port: net.Port) {
   editor.expect_end(`"claims":10000`)
   editor.send(`{"id":2,"call":"check","document":"d"}`)
   editor.expect_end(`"claims":10000,"faults":0}`)
+  editor.send(`{"id":5,"call":"check","document":"d","skip_withdrawn":true}`)
+  editor.expect_end(`"claims":6667,"skipped":3333,"faults":0}`)
   editor.send(`{"id":3,"call":"renumber","document":"d","delete":[5000]}`)
   editor.expect_end(`"claims":9999,"faults":1}`)
 
   // None of these statuses is closed.
   editor.start_open(4, "1. A" + "\n2 (new".repeat((max_document_size - 4) / 7))
   editor.expect_end(`"claims":1}`)
+
+  // Only the unread references in this claim are reported.
+  editor.start_open(6, "1. (Withdrawn) " + "the x, claim ".repeat((max_document_size - 15) / 13))
+  editor.expect_end(`"claims":1}`)
+  editor.send(`{"id":7,"call":"check","document":"d","skip_withdrawn":true,"implied":true}`)
+  editor.expect_end(`"claims":0,"skipped":1,"faults":80658}`)
 }
 
 fn run_largest_documents(port: net.Port) {
