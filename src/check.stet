@@ -2,6 +2,7 @@
 import ./basis { is_chain_with, is_gap_of, no_chain_is }
 import ./chains { Gap }
 import ./faults { are_faults_of, has_gap, is_always_reported, is_fault_of }
+import ./numbering { is_within }
 import ./patent { Claim, Patent }
 import ./phrases { Mention }
 import ./protocol { Check, Checked, Done, Event, Fault, Implied, Refusal, Skipped, Source, Traced }
@@ -139,6 +140,32 @@ pub spec fn Checker.is_answer(self, events: [Event], patent: Patent) -> Bool {
     events is [:traced(trace)] and is_trace_of(trace, patent, @position, use)
   } else {
     events.size == 0
+  }
+}
+
+// Rules 2, 8 and 12: whatever the options, an examiner hears of each reference that's to a later
+// or deleted claim, or that wasn't read.
+pub proof fn hides_no_bad_reference(checker: Checker, events: [Event], patent: Patent) {
+  require checker.position < patent.claims.size
+  require checker.item < patent.claims[checker.position].references.size
+  require checker.is_answer(events, patent)
+
+  spec current = patent.claims[checker.position]
+  spec target = current.references[checker.item].target
+  claim if target is :numbers(range) {
+    every number: Int {
+      if is_within(number, range)
+          and (number > current.number or not patent.numbering.numbers.has(number)) {
+        any event in events {
+          event is :fault(fault) and fault.numbers is some(named) and is_within(number, named)
+        }
+      }
+    }
+  }
+
+  claim if target is :any_following | :marked_deleted | :unread(_) { events is [:fault(_)] }
+  claim if target is :any_preceding and checker.position == 0 and current.number > 1 {
+    events is [:fault(_)]
   }
 }
 
