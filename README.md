@@ -32,7 +32,7 @@ Each message is a line of JSON. A request has a `call` and an integer `id` that 
 | Call | Fields (`?` if optional) | Events | `done` has |
 |-|-|-|-|
 | `open` | `document`, `text`, `about_claims`? | None. It replaces any document of that name | `claims` |
-| `check` | `document`, `claim`?, `trace`?, `implied`? | For each claim, or just the one named, its `fault`s and then `checked`. With `"trace":true`, a `traced` for each phrase that's introduced. With `"implied":true`, an `implied` in place of the fault of each phrase whose basis is implied | `claims`, `faults` |
+| `check` | `document`, `claim`?, `trace`?, `implied`?, `skip_withdrawn`? | For each claim, or just the one named, its `fault`s and then `checked`. With `"trace":true`, a `traced` for each phrase that's introduced. With `"implied":true`, an `implied` in place of the fault of each phrase whose basis is implied. With `"skip_withdrawn":true`, a `skipped` in place of each withdrawn claim's `checked` | `claims`, `faults`, and with `skip_withdrawn`, `skipped` |
 | `expand` | `document`, `claim`, `limit`? | A `chain` for each chain that leads to the claim | `chains`, `has_more` |
 | `renumber` | `document`, `delete`?, `order`? | For each claim that's kept, the `fault`s in its references and then `renumbered` | `claims`, `faults` |
 | `cancel` | `target`, a call's id | That call ends with the error `canceled`, if it's still running | |
@@ -50,6 +50,7 @@ The number of chains can double with each claim, so give `expand` a `limit` or b
 | `traced` | `claim`, `at`, `phrase`, and `sources`: the `claim`, `start` and `end` of the introduction in each chain's nearest claim that has one |
 | `implied` | `claim`, `at`, `phrase`, one `chain` that doesn't introduce it, that chain's `reason`, and, except for a property, its `source` |
 | `checked` | `claim`, and its count of `faults` |
+| `skipped` | `claim` |
 | `chain` | `chain`, the full `text`, and `is_broken` if the chain begins with a faulty reference |
 | `renumbered` | `claim`, `new_number`, and the new `text` |
 | `error` | `message`, and a `code`: `bad_request`, `unknown_document`, `unknown_claim`, `unreadable`, `over_limit`, `canceled` or `closing` |
@@ -92,7 +93,7 @@ So `2.-3. (Canceled)` and `Claim 2: [deleted without prejudice].` both do. Their
 
 Within a claim, everything from `[[` to the next `]]` is struck, and is read as if it weren't there, even inside a word. Where struck text opens a square bracket and meets `]]]`, the first of those closes that bracket, so all of `[[[New]]]` is struck. A `[[` that isn't closed within its claim is ordinary text, so struck text never runs over a line that begins a claim, with any of these headings. Offsets count the document as it was sent. `renumber` and `expand` keep struck text as written, except inside a reference that's rewritten or a preamble that's dropped.
 
-Every "the" or "said" with words after it uses a phrase, and so leads to a fault, a trace or an implied basis, unless it's in a reference or a set expression. The same words after "a" or "an" introduce that phrase, and so can a quantity or no article. "The or each spring" uses "spring". A "the" inside a hyphenated word, as in "over-the-air", is just part of that word.
+Every "the" or "said" with words after it uses a phrase, and so leads to a fault, a trace or an implied basis, unless it's in a reference, a set expression or a claim that's skipped. The same words after "a" or "an" introduce that phrase, and so can a quantity or no article. "The or each spring" uses "spring". A "the" inside a hyphenated word, as in "over-the-air", is just part of that word.
 
 One capital letter alone in round brackets, straight after a name, is its label. A use with a label, such as "the resin (B)", is introduced only by that name with the same label or with none, and its `at` and `phrase` include the label. A use with no label is introduced by the name with any label or none. Other brackets, such as "(12)", "(b)" and "(II)", don't count.
 
@@ -125,15 +126,24 @@ A source or a candidate has its `name`, and the `claim`, `start` and `end` that 
 
 The time doesn't depend on the number of chains. It grows with the number of phrases times the number of claims and of names that end in the same word, so 10,000 claims can take ten seconds, and 50,000 phrases among 50,000 such names over a minute.
 
+## Withdrawn claims
+With `"skip_withdrawn":true`, `check` skips each withdrawn claim, unless the request names it by `claim`. Its phrases get no fault, trace or implied basis, and in its turn it gets `skipped` in place of `checked`. In `done`, `claims` counts the `checked` events, `skipped` the `skipped` ones, and `faults` the faults that were sent.
+
+A claim is withdrawn if the first word of its status is "withdrawn", in upper or lower case and under any heading, as in `3. (Withdrawn)` or `Claim 3 [WITHDRAWN - currently amended]:`. Any other status, such as "(Previously withdrawn)", doesn't count, and nor does the word in a claim's text. `3. (Withdrawn) Canceled.` is deleted, and gets neither event.
+
+**A reference to a later or deleted claim is still reported in a skipped claim,** and so is an `unread_reference`, which could be one. Those faults come before its `skipped`. Its references to itself aren't reported.
+
 ## What's proved and what's tested
-The proofs begin once the text has been read. Finding its claims, their references and their phrases, and giving each phrase its name and label, is only tested. So "refers to", "introduces" and "uses" below mean as it was read. The proofs cover calls that return, and don't rule out a panic. They end at the events, and turning those into JSON and sending them is only tested.
+The proofs begin once the text has been read. Finding its claims, their statuses, their references and their phrases, and giving each phrase its name and label, is only tested. So "refers to", "introduces", "uses" and "withdrawn" below mean as it was read. The proofs cover calls that return, and don't rule out a panic. They end at the events, and turning those into JSON and sending them is only tested.
 
 Proved of a document (src/patent.stet):
 - It has at least one claim. That doesn't mean that all of its claims were found.
 - A claim's parents are exactly the earlier, surviving claims that it refers to, and a chain can begin at it exactly if it has no references or a faulty one. An unread reference counts as neither.
 
 Proved of `check` (src/check.stet, src/faults.stet and src/basis.stet):
-- It answers each reference and each used phrase of the claims that were asked for, once, and its counts of faults are right.
+- Each claim that was asked for gets exactly one `checked` or `skipped`, in order. It's `skipped` exactly if it's withdrawn, `skip_withdrawn` is true and the request names no claim. The counts of claims and faults are right, and `done` has `skipped` only with that option.
+- A skipped claim gets no answer about a phrase, but each of its references to a later or deleted claim, and each unread one, is still reported.
+- It answers each reference and each used phrase of the other claims that were asked for, once. The rest of this list is about those claims.
 - A phrase counts as introduced exactly if every chain introduces it first: anywhere in an earlier claim, or in its own claim in words that end before it begins. An introduction with one label never counts for a use with another.
 - A `not_introduced` names a real chain that lacks the phrase, and its `parents` are exactly the alternatives that have such a chain.
 - With `implied`, each phrase that isn't introduced gets one answer and no trace, and the other phrases and the references are answered by the same rules as without. The answer is `not_introduced` exactly if some chain lacks the phrase, `ambiguous` exactly if none does and some chain is ambiguous, and `implied` otherwise. An `ambiguous` has a real chain that's ambiguous and exactly the `parents` that have one, and an `implied` has a real chain and that chain's `reason`. That's given the tests on words, which are only tested: whether one name is short for another, which of a phrase's names can be candidates, where a verb's forms are, and what's a property or the rest of a name. The `source` and `candidates` that are sent are only tested too.
@@ -157,9 +167,10 @@ Proved of a connection (src/session.stet):
 Only tested:
 - The events of `check`, the chains of `expand` and the faults of `renumber`, from the text on, against a plain model that lists every chain of generated claims (src/model.tests). These have lists, ranges, references in words, unread references, plurals, quantities, labels and names of several words.
 - The answers with `implied`, with their sources and candidates, from the text on, against a plain model that judges every chain of generated claims (src/basis_model.tests).
+- That `skip_withdrawn` skips the same claims under any heading, and changes no other claim's events, on generated claims and headings (src/check.tests and src/patent.tests).
 - Each event's messages and offsets, and a chain's `is_broken`.
 - That a preview, when it's read again, refers to the same claims. That's tried on the model's claims, and on references followed by awkward words or jumbled together, but only on one line (src/renumber.tests).
-- That struck text changes no answer, by adding it anywhere in generated claims (src/struck.tests).
+- That struck text changes no answer, by adding it anywhere in generated claims (src/struck.tests). With `skip_withdrawn`, that's only tried on examples.
 - That a document has the same faults, chains and new numbers under any of the headings, and that `renumber` keeps them, on generated claims and headings (src/patent.tests).
 - That with `about_claims`, a "claim" with no figure gets the same faults, traces, chains and preview as another noun, on generated claims (src/patent.tests).
 - That no kind of line break changes an answer, on generated claims and headings.
