@@ -134,32 +134,42 @@ A claim is withdrawn if the first word of its status is "withdrawn", in upper or
 **A reference to a later or deleted claim is still reported in a skipped claim,** and so is an `unread_reference`, which could be one. Those faults come before its `skipped`. Its references to itself aren't reported.
 
 ## What's proved and what's tested
-The proofs begin once the text has been read. Finding its claims, their statuses, their references and their phrases, and giving each phrase its name and label, is only tested. So "refers to", "introduces", "uses" and "withdrawn" below mean as it was read. The proofs cover calls that return, and don't rule out a panic. They end at the events, and turning those into JSON and sending them is only tested.
+The proofs begin once the text has been read. Finding its claims, their statuses, their references and their phrases, and giving each phrase its name and label, is only tested. So "refers to", "introduces", "uses" and "withdrawn" below mean as it was read. An amount that's misread as a claim's number, for instance, is checked and renumbered as one. REVIEWS.md has such cases.
+
+The proofs cover each step of a call, up to the events that it makes, and don't rule out a panic. Running each call to its end on the right document, and sending its events as JSON with its id, is only tested.
 
 Proved of a document (src/patent.stet):
 - It has at least one claim. That doesn't mean that all of its claims were found.
-- A claim's parents are exactly the earlier, surviving claims that it refers to, and a chain can begin at it exactly if it has no references or a faulty one. An unread reference counts as neither.
+- A claim's parents are exactly the earlier, surviving claims that it refers to. A chain can begin at it exactly if it has no references or a faulty one. Unread references play no part in either.
 
-Proved of `check` (src/check.stet, src/faults.stet and src/basis.stet):
+Proved of `check` (src/check.stet and src/faults.stet):
 - Each claim that was asked for gets exactly one `checked` or `skipped`, in order. It's `skipped` exactly if it's withdrawn, `skip_withdrawn` is true and the request names no claim. The counts of claims and faults are right, and `done` has `skipped` only with that option.
 - A skipped claim gets no answer about a phrase, but each of its references to a later or deleted claim, and each unread one, is still reported.
-- It answers each reference and each used phrase of the other claims that were asked for, once. The rest of this list is about those claims.
+- In a claim that's checked, each reference and each used phrase is looked at once. The rest of this list is about those claims.
 - A phrase counts as introduced exactly if every chain introduces it first: anywhere in an earlier claim, or in its own claim in words that end before it begins. An introduction with one label never counts for a use with another.
 - A `not_introduced` names a real chain that lacks the phrase, and its `parents` are exactly the alternatives that have such a chain.
-- With `implied`, each phrase that isn't introduced gets one answer and no trace, and the other phrases and the references are answered by the same rules as without. The answer is `not_introduced` exactly if some chain lacks the phrase, `ambiguous` exactly if none does and some chain is ambiguous, and `implied` otherwise. An `ambiguous` has a real chain that's ambiguous and exactly the `parents` that have one, and an `implied` has a real chain and that chain's `reason`. That's given the tests on words, which are only tested: whether one name is short for another, which of a phrase's names can be candidates, where a verb's forms are, and what's a property or the rest of a name. The `source` and `candidates` that are sent are only tested too.
-- Unless "of" follows a phrase, a chain only gives it a basis if it introduces a name with the same last word ahead of it, and not under another label.
 - A trace's sources are exactly the claims that are the nearest in some chain to introduce the phrase.
-- The numbers that are reported in a reference are exactly those that are later, deleted or the claim's own. "Any following claim" and "[deleted]" are always reported, and "any preceding claim" only in the first claim.
-- Each word or figure that was found to be an unread reference gets that one fault. Finding them is only tested.
+- The numbers that are reported in a reference are exactly those that are later, deleted or the claim's own. "Any following claim" and "[deleted]" are always reported, and "any preceding claim" only in the first surviving claim.
+- Each word or figure that was found to be an unread reference gets that one fault.
+
+Proved of `check` with `implied` (src/check.stet and src/basis.stet):
+- Each phrase that isn't introduced gets one answer and no trace. The other phrases and the references follow the rules above.
+- That answer is `not_introduced` if some chain lacks the phrase, or else `ambiguous` if some chain is ambiguous, or else `implied`.
+- Either fault names a real chain that has that fault, and exactly the `parents` that have such a chain. An `implied` names a real chain, and gives that chain's `reason`.
+- Unless "of" follows a phrase, a chain only gives it a basis if it introduces a name with the same last word ahead of it, and not under another label.
+
+Judging the words themselves is only tested: which names are candidates for a phrase, where a verb's forms are, and what's a property or the rest of a name. So are the `source` and `candidates` that are sent.
 
 Proved of `expand` (src/expand.stet):
 - It sends only the claim's real chains, and none twice. It stops early only at its `limit`, and `has_more` is false exactly if it has sent them all.
 
 Proved of `renumber` (src/renumber.stet and src/spelling.stet):
-- A request fits its document exactly if the claims to delete exist and any `order` lists each of the others once. Each kept claim then gets one `new_number`, in that order or else its old one.
-- Each reference keeps its words only if they'd name exactly the new numbers of the surviving claims that it pointed at. Otherwise it's written as a list of just those numbers, or as "[deleted]" if there are none. Copying the text around it, and writing the new number into the heading, is only tested. So is that the reference is read back that way among the words beside it.
+- A request's `delete` and `order` are accepted exactly if the claims to delete exist and any `order` lists each of the others once. Each kept claim then gets one `new_number`, in that order or else its old one.
+- Each reference keeps its words only if they'd name exactly the new numbers of the surviving claims that it pointed at. Otherwise it's written as a list of just those numbers, or as "[deleted]" if there are none.
 - The numbers that are reported in a reference are exactly those that would then be later, deleted or the claim's own. A reference with no numbers is also reported if it has no claim left.
 - Each unread reference that was found in a kept claim keeps its words, and gets that one fault.
+
+Each reference's wording is proved, but the `text` that's sent is only tested: that it has those wordings, the words around them and the new heading, and that its references mean the same when it's read again.
 
 Proved of a connection (src/session.stet):
 - Its running calls have different ids, and a step of a call never changes which version of the document it has.
