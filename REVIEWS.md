@@ -60,3 +60,56 @@ README.md or NOTES.md names each of these, and I saw each.
 - **With `about_claims`,** "the preceding claim" gets no fault when that claim is canceled, and the preview lets it point at another. And the 2 in "paying the claim 2 days after filing" is renumbered as a claim.
 - **"Except" and "when dependent on" add alternatives.** "Any preceding claim except claim 1" gets a fault for a phrase that only claim 1 lacks.
 - **An implied basis can be the opposite part:** "the volatile memory" rests on "a non-volatile memory", and isn't counted in `faults`.
+
+## 2027-01-07, second review, at 069058f
+The code is the same as in the review above, so I looked where that one didn't, again in the built server over TCP:
+- about 190 hand-written listings, mostly on what introduces a phrase: verbs, reference numerals, series, plurals, set expressions and claims' subjects;
+- 5,000 generated listings, wrapped at random spaces. Only the wraps in the gaps below changed an answer. Previews of the rest, with claims deleted and moved, had the same parents when opened again;
+- long sessions: 8 MiB of documents, a megabyte reopened 300 times with no growth in memory, and 30 editors each opening a megabyte at once;
+- slow editors, for up to 140 seconds: reading slowly, sending slowly, idle, and silent partway through a line;
+- documents over the limit, a 6 MB request during an endless `expand`, and a shutdown while busy followed by a restart.
+
+I found nothing wrong in the serving. The bugs are again in reading the text, and their numbers go on from those above.
+
+### Bugs, worst first
+**7. A verb introduces a part of the same name, which hides a missing one.** `check` "1. A device with a processor configured to receive data and display an image. / 2. The device of claim 1, wherein the display is flat."
+- Right: `not_introduced` at "the display", since the device has none (rule 1).
+- Seen: no fault, and a trace to the verb "display". "The support" passes in the same way after "legs that support a top", and "the filter" and "the output" after "configured to: receive a signal; filter the signal; and output a value".
+
+**8. With reference numerals or labels, "the spring and lever" introduces the lever.** `check` "1. A clamp with a spring (12). / 2. The clamp of claim 1, wherein the spring (12) and lever (14) are steel. / 3. The clamp of claim 2, wherein the lever (14) is long."
+- Right: `not_introduced` at claim 3's "the lever", as there is without the numerals. NOTES.md says that this lever isn't introduced, and README.md that brackets such as "(12)" don't count.
+- Seen: no fault, and a trace to claim 2's "lever". "The resin (A) and dye (B)" introduces the dye too.
+
+**9. "The array of claim 1" is read as a use of the phrase "claim".** So are "the set of claim 1", "the pair of claim 1" and "the plurality of claim 1". `check` "1. An array of sensors. / 2. The array of claim 1, with a cover."
+- Right: no fault, as with "The array according to claim 1" (rule 4).
+- Seen: `not_introduced` at "The array of claim", with the `phrase` "claim", even with `implied`. `expand` keeps the preamble.
+- It also hides a real fault. "1. A clamp. / 2. The clamp of claim 1, with a pin. / 3. A kit comprising the array of claim 2." has no array and gets no fault, since the phrase is traced to the word "claim" in claim 2 (rule 1).
+
+**10. A figure inside a name is read as a claim, and `renumber` changes the name.** This is like bug 1, but with no amount. Open "1. A vise. / 2. A clamp. / 3. A nut. / 4. The clamp of claim 2, 3D printed in nylon."
+- Right: the one chain [2, 4], no fault, and "claim 1, 3D printed" after `delete` [1].
+- Seen: the preview says "claim 1, **2D** printed", with no fault. `check` reports "The clamp", and `expand` sends a chain [3, 4], and "A clamp; D printed in nylon." for the real one.
+- After "claim 2 and", the preview also changes "3D glasses", "4K video", "3' UTR", "3N HCl", "3H-indole" and "3β-hydroxysterol".
+
+**11. "2.-4. Canceled." leaves claim 2 alive.** `check` "1. A clamp. / 2.-4. Canceled. / 5. A kit with a clamp of claim 2."
+- Right: a `deleted_claim` in claim 5 (rule 2), as there is with "2.-4. (Canceled)" and with "2-4. Canceled." README.md gives both this way of writing a range and the form without brackets, though not the two together.
+- Seen: `open` counts 3 claims, there's no fault, and the preview has a claim "2. -4. Canceled." that the kit still points at. "2.-4. (Canceled);" and "2. and 3. (Canceled)" go the same way.
+
+**12. "The other two pins" is passed over in silence.** `check` "1. A clamp with a lever. / 2. The clamp of claim 1, wherein the other two pins are long, and the pins are steel."
+- Right: `not_introduced` at both phrases, as "the other pins" gets. README.md makes "other" a set expression only as the whole phrase (rule 9).
+- Seen: no event for the first, even with `trace`, and the second is traced to it. "The other through hole" and "the other transmit antenna" get no event either.
+
+**13. "An electrosurgical forceps" doesn't introduce the same words after "the".** `check` "1. An electrosurgical forceps with a jaw. / 2. The electrosurgical forceps of claim 1, with a pin."
+- Right: no fault. README.md says that the same words after "a" or "an" introduce a phrase.
+- Seen: `not_introduced`, even with `implied`. So are "the metal bellows", "the vehicle GPS" and "the user alias", each after "a" and the same words.
+
+Bug 4 also goes beyond abbreviations. "The first radius" is `not_introduced` after "first and second radii", and it's the same with vertices, knives, viruses, cookies, media, criteria, statuses, prostheses and antennae.
+
+### Known gaps that could hurt, for the owner to decide
+README.md or NOTES.md names the rule behind each of these, and I saw each.
+- **Stock wording gets false faults, since a phrase's end is a guess.** "The at least one memory" is reported after "at least one memory storing instructions", and "The storage medium of claim 1" after "A storage medium storing program code", even with `implied`. So is "the front wheel" after "front and rear wheels", "the second lens" after "first to third lenses", and "the RRC message" after "a radio resource control (RRC) message".
+- **A series is always singular.** "The first and second electrodes" gets two faults after "a plurality of first electrodes and a plurality of second electrodes".
+- **More names match that shouldn't.** "The 1,4-dioxane solvent" passes after "a 1,3-butadiene monomer", "the poly(vinyl alcohol)" after "a poly(ethylene glycol)", and "the two phase winding" after "a three phase winding".
+- **"The case of claim 1" is a set expression,** so it passes when claim 1 has no case.
+- **A wrap can get a sound listing refused,** with "claim 1 follows claim 2". That happens where a line of just struck text lies between "according to" and "claim 1.", where "[[claim 1.]]" wraps before its number, and where a claim's last words, "No. 1.", do. If the wrapped number is higher, as in "[[claim / 7.]] claim 1.", there's a false claim 7, and the struck text is read as live.
+- **Only canceled claims can share a heading.** "2-4. (Not entered)" gets the document refused, and "2.-4. (Withdrawn)" is read as a claim 2 that isn't skipped.
+- **"Claim 2 et seq." refers only to claim 2,** with no `unread_reference`, so a canceled claim 3 isn't reported.
