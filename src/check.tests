@@ -570,7 +570,7 @@ pub const unread_kits = """
 // Describes a fault by its claim, its kind and its text.
 pub fn brief(fault: Fault) -> Text { "{fault.claim} {fault.kind.name} <{fault.at.text}>" }
 
-fn briefs_in(text: Str) -> List<Text> {
+pub fn briefs_in(text: Str) -> List<Text> {
   events_of(text, whole)
     .filter_map(event => if event is :fault(fault) { brief(fault) } else { none })
 }

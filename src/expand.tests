@@ -1,7 +1,7 @@
 import ./check { buckets, wrapped_kits }
 import ./model { Draft, model_of }
 
-fn expanded(text: Str, number: Int, limit: Size? = none) -> (List<Chain>, Done) {
+pub fn expanded(text: Str, number: Int, limit: Size? = none) -> (List<Chain>, Done) {
   patent = Patent.parse(text)
   var expander = Expander.new(patent, Expand { id: 1, document: "d", claim: number, limit })
   var found = List<Chain>()

@@ -1,7 +1,8 @@
 import ./check {
-  brief, buckets, canceled_lines, expect_unread, jumble_of, third_headings, unread_kits,
+  brief, briefs_in, buckets, canceled_lines, expect_unread, jumble_of, third_headings, unread_kits,
   wordier_cancellations,
 }
+import ./expand { expanded }
 import ./model { Draft, model_of }
 
 data Preview { claims: List<Text> = [], faults: List<Fault> = [] }
@@ -281,4 +282,57 @@ test "a name that begins with figures isn't renumbered" {
   found = preview(text, [], [2, 1, 3])
   expect found.faults == []
   expect found.claims[2] == "3. A mix comprising a dye of claim 1 and 1,3-butadiene."
+}
+
+const kits = "1. A vise.\n2. A resin.\n3. A dye.\n4. A dye.\n5. A kit with a resin of "
+
+// What every call makes of the words that end the last of the `kits`. The `text` is those words
+// once claim 1 is deleted.
+data Reading { parents: List<Int>, text: Text, faults: List<Text> = [] }
+
+fn reading_of(words: Str) -> Reading {
+  document = "{kits}{words}."
+  found = preview(document, [1])
+  faults = found.faults.map(fault => brief(fault))
+  expect briefs_in(document) == faults
+  Reading {
+    parents: expanded(document, 5).0.map(each => each.chain[0]),
+    text: found.claims[3].trim_prefix("4. A kit with a resin of ").trim_suffix("."),
+    faults,
+  }
+}
+
+test "an amount or a name after a reference gives no parent, and keeps its digits" {
+  rest = each(
+    " and 3 weight percent of carbon",
+    " and 3 coil springs",
+    " and 1,000 ppm of tin",
+    " to 4 liters of water",
+    " to 100℃",
+    " and 3-(methylamino)propanol",
+    " and 3H-indole",
+    ", 3D printed in nylon",
+    " and 3 to 4 mass% of tin",
+    " to 1,200 degrees",
+  )
+  expect reading_of("claim 2{rest}") == Reading { parents: [2], text: "claim 1{rest}" }
+}
+
+test "a figure that may be an amount or a claim is left alone and reported" {
+  (rest, figure) = each((" and 3,5 % tin", "3,5"), (" to 400 K", "400"), (" and 3' UTR", "3"))
+  expect reading_of("claim 2{rest}")
+    == Reading { parents: [2], text: "claim 1{rest}", faults: ["5 unread_reference <{figure}>"] }
+}
+
+test "a claim's number is still read before a plural, a measure or a clause" {
+  (before, after) = each(
+    ("claim 2 or 3 having coil springs", "claim 1 or 2 having coil springs"),
+    ("claim 2 or 3 holding pins", "claim 1 or 2 holding pins"),
+    ("claim 2 or 3 to 100 degrees", "claim 1 or 2 to 100 degrees"),
+    ("claims 2,3 wherein a lid is red", "claims 1,2 wherein a lid is red"),
+    ("claim 2 and 3, wherein a lid is red", "claim 1 and 2, wherein a lid is red"),
+  )
+  expect reading_of(before) == Reading { parents: [2, 3], text: after }
+  expect reading_of("claims 2 to 4 mixed with dyes")
+    == Reading { parents: [2, 3, 4], text: "claims 1 to 3 mixed with dyes" }
 }
