@@ -25,6 +25,23 @@ pub fn Class.is_content(self) -> Bool {
 
 pub fn Class.is_determiner(self) -> Bool { self is :definite | :indefinite | :determiner }
 
+pub const claim_words: List<Text> = ["claim", "claims"]
+
+// Each of these comes before any shorter one that's part of it.
+pub const range_words: List<Text> = [
+  "up to and including",
+  "to and including",
+  "up to",
+  "through to",
+  "to",
+  "through",
+  "thru",
+  "- -",
+  "-",
+  "—",
+  "~",
+]
+
 fn word_set(words: Str) -> Set<Text> { Set.of(words.words().map(word => copy word)) }
 
 // These are never nouns. The third person of each is recognized too.

@@ -1,7 +1,10 @@
 // Finds where a claim's text refers to other claims.
-import ./english
+import ./english { claim_words, range_words }
+import ./figures { has_hyphenated_ending, has_unit, is_amount, is_in_name, skip_rest_of_figure }
 import ./source { Span, Unreadable, claim_number }
-import ./tokens { Token, is_attached, skip_any, skip_back, skip_words, span_of, text_at }
+import ./tokens {
+  Token, is_joined_by, is_number, skip_any, skip_back, skip_words, span_of, text_at,
+}
 
 pub const max_references = 256
 
@@ -49,25 +52,10 @@ type Lead {
   direction: Direction? = none,
 }
 
-const claim_words: List<Text> = ["claim", "claims"]
 const number_labels: List<Text> = ["no .", "nos .", "no", "nos", "numbers", "number", "#"]
 const separators: List<Text> = [",", "or", "and", "/", "&"]
 
 // In each list of wordings, one comes before any shorter one that's part of it.
-const range_words: List<Text> = [
-  "up to and including",
-  "to and including",
-  "up to",
-  "through to",
-  "to",
-  "through",
-  "thru",
-  "- -",
-  "-",
-  "—",
-  "~",
-]
-
 const earlier_words: List<Text> = [
   "preceding", "previous", "foregoing", "above", "prior", "earlier", "aforementioned",
   "aforesaid", "above - mentioned", "above mentioned", "abovementioned",
@@ -84,12 +72,6 @@ const choices: List<Text> = [
 ]
 
 const indefinite_choices: List<Text> = ["any one", "any", "an", "a"]
-
-const units: List<Text> = [
-  "%", "°", "percent", "wt", "vol", "mol", "ppm", "parts", "times", "degrees", "nm", "μm", "mm",
-  "cm", "m", "inches", "mg", "g", "kg", "ml", "l", "bar", "psi", "kpa", "mpa", "hz", "khz", "mhz",
-  "rpm", "v", "volts", "seconds", "minutes", "hours", "days",
-]
 
 // Only these can lie between a reference and a figure that's reported for following it.
 const gap_words: List<Text> = [
@@ -166,48 +148,6 @@ fn find_stray_figure(tokens: [Token], end: Int) -> Int? {
     text_at(tokens, at - 1) is "(" | "[" | "\{" and text_at(tokens, at + 1) is ")" | "]" | "}"
   last = skip_rest_of_figure(tokens, at, [",", "/"]) - 1
   if is_alone or is_in_name(tokens, last) or is_amount(tokens, last) { none } else { at }
-}
-
-// Returns the index after a figure such as the one in "1,000 ppm", "1/2 mol" or "2,2'-bipyridine".
-fn skip_rest_of_figure(tokens: [Token], at: Int, joiners: [Str]) -> Int {
-  var end = at + 1
-  loop {
-    if text_at(tokens, end) is "'" | "′" and is_attached(tokens, end) {
-      end += 1
-    } else if joiners.any(mark => is_joined_by(tokens, end, mark)) and is_number(tokens, end + 1) {
-      end += 2
-    } else {
-      return end
-    }
-  }
-}
-
-// Returns whether a figure runs on into a name, as in "1H-indole" or "2-(methylamino)ethanol".
-fn is_in_name(tokens: [Token], last: Int) -> Bool {
-  (is_attached(tokens, last + 1) and can_be_in_name(tokens[last + 1]))
-    or (is_joined_by(tokens, last + 1, "-") and tokens[last + 2].text is "(" | "[")
-}
-
-// Returns whether a figure begins a measure or a count, as in "5 to 10% tin", "5 weight percent",
-// "2 or more fillers" or "2 coil springs".
-fn is_amount(tokens: [Token], at: Int) -> Bool {
-  other = skip_any(tokens, at + 1, range_words) else skip_words(tokens, at + 1, "or") else at
-  last = if is_number(tokens, other) or text_at(tokens, other) == "more" { other } else { at }
-  if has_unit(tokens, at) or has_unit(tokens, last) { return true }
-
-  start = skip_words(tokens, last + 1, "further") else last + 1
-  for index, token in tokens[start..] {
-    if index > 0 and is_joined_by(tokens, start + index, "-") { continue }
-    class = english.class_of(token.text)
-    if token.kind != :letters or not class.is_content() or claim_words.has(token.text) { break }
-    if units.has(token.text) or (class == :noun and tokens[last].text == "1") { return true }
-
-    // In "3 holds a pin", the plural is a verb.
-    has_object = text_at(tokens, start + index + 1) is "a" | "an" | "the" | "said"
-    if class == :plural { return not (has_object and english.can_be_verb(token.text)) }
-  }
-
-  false
 }
 
 // Reads backward from `claim_at`, which is where "claim" is.
@@ -335,8 +275,6 @@ fn find_number_after_range_word(tokens: [Token], at: Int, labeling: Labeling) ->
   if is_number(tokens, end) { end } else { none }
 }
 
-fn is_number(tokens: [Token], at: Int) -> Bool { tokens.get(at)?.kind == :digits }
-
 // In "the alloy of claim 1, 5 to 10% of which is tin", the list ends at the comma. But
 // "heating the alloy of claim 1 or 2 to 100 degrees" offers a second claim.
 fn is_quantity(tokens: [Token], at: Int) -> Bool {
@@ -360,12 +298,6 @@ fn is_count(tokens: [Token], start: Int, end: Int) -> Bool {
 // Returns whether a number begins something like "100 degrees", "2.5" or "2-propanol".
 fn is_measure(tokens: [Token], at: Int) -> Bool { is_number(tokens, at) and has_unit(tokens, at) }
 
-fn has_unit(tokens: [Token], at: Int) -> Bool {
-  units.has(text_at(tokens, at + 1))
-    or (is_joined_by(tokens, at + 1, ".") and is_number(tokens, at + 2))
-    or has_hyphenated_ending(tokens, at)
-}
-
 // Returns whether a figure begins a name such as "1,3-butadiene" or "2,2'-bipyridine".
 fn begins_name(tokens: [Token], at: Int, labeling: Labeling) -> Bool {
   // A list that has come this far wasn't a name at its second figure. Looking ahead again from each
@@ -379,20 +311,6 @@ fn begins_name(tokens: [Token], at: Int, labeling: Labeling) -> Bool {
 
 fn is_comma_in_figures(tokens: [Token], at: Int) -> Bool {
   is_joined_by(tokens, at, ",") and is_number(tokens, at - 1) and is_number(tokens, at + 1)
-}
-
-fn has_hyphenated_ending(tokens: [Token], at: Int) -> Bool {
-  is_joined_by(tokens, at + 1, "-") and can_be_in_name(tokens[at + 2])
-}
-
-// The dash in "claim 3-wherein" only sets off a clause.
-fn can_be_in_name(token: Token) -> Bool {
-  token.kind == :letters and english.class_of(token.text) != :connective
-}
-
-// Returns whether this mark is at `at`, with no space on either side.
-fn is_joined_by(tokens: [Token], at: Int, mark: Str) -> Bool {
-  text_at(tokens, at) == mark and is_attached(tokens, at) and is_attached(tokens, at + 1)
 }
 
 // Reads a reference such as "any preceding claim" or "the claim above", given where "claim" is.

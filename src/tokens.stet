@@ -73,6 +73,13 @@ pub fn is_attached(tokens: [Token], at: Int) -> Bool {
   0 < at < tokens.size and tokens[at - 1].span.end == tokens[at].span.start
 }
 
+// Returns whether this mark is at `at`, with no space on either side.
+pub fn is_joined_by(tokens: [Token], at: Int, mark: Str) -> Bool {
+  text_at(tokens, at) == mark and is_attached(tokens, at) and is_attached(tokens, at + 1)
+}
+
+pub fn is_number(tokens: [Token], at: Int) -> Bool { tokens.get(at)?.kind == :digits }
+
 // If the tokens from `at` on are the given words, returns the index after them.
 pub fn skip_words(tokens: [Token], at: Int, words: Str) -> Int? {
   var next = at
