@@ -1,7 +1,7 @@
 # Notes
 
 ## Open questions
-- **Should `skip_withdrawn` hide a withdrawn claim's references to later or deleted claims?** The ticket skips each withdrawn claim, but doesn't lift rules 2, 8 and 12. So here such a claim still gets its `later_claim`, `deleted_claim` and `unread_reference` faults, before its `skipped`, and they count in `faults`. It gets nothing about its phrases, or about a reference to itself.
+None.
 
 ## Rules that must always hold
 1. A phrase counts as introduced only if every alternative chain introduces it first.
@@ -21,6 +21,8 @@
 15. A phrase is implied only if every chain gives it a basis, and ambiguous only if a real chain has two candidates for it or for the rest of its name.
 16. `implied` changes only the answers that would be `not_introduced`. Each still gets exactly one answer, and never a trace.
 17. Each surviving claim that a `check` asks for gets exactly one `checked` or `skipped`, in order. Only a withdrawn claim is ever skipped, and only with `skip_withdrawn`.
+18. Writing "and" and an amount with its unit after a reference to one claim never changes the claim's parents, and no preview changes that amount.
+19. A figure in a list or a range that isn't read as a claim is reported, unless it's a measure, a count or part of a name.
 
 ## Other rules
 Claims and references:
@@ -45,6 +47,9 @@ Claims and references:
 - "Claims 5 to 2" means 2 to 5. A claim's number can't be over 999,999,999.
 - The "the" in "the claim 1" or "the above claims 1 to 3" is part of the reference.
 - A number after a reference isn't a claim if it's a measure ("claim 1 to 100 degrees") or a count after the singular "claim" ("claim 1 and 2 bolts", but not "2 claims"). In "claim 1 or 2 to 100 degrees", the 2 is a claim.
+- A figure with its own "claim" before it is always a claim, as the 3 is in "claim 1 to claim 3 parts".
+- Figures that could make one amount, such as "3,5", "3 to 4" or "3 or 4", get one `unread_reference` between them if they're in doubt. The list ends there.
+- A measure's low end is in doubt if the list needs it, as in "claims 2 and 3 to 4 liters" and "claim 2 to 3 to 4 liters".
 - The figures of a name such as "1,3-butadiene" can have primes, as in "2,2'-bipyridine". The hyphen in "claims 1,2,3-wherein" sets off a clause, and the one in "claims 1,2,3-claim 5" makes a range, so those figures are claims.
 - A claim's unread references are reported among its other references, in the order of its text.
 - "Claim-3" and "claim-wherein" aren't hyphenated words, so their "claim" is reported as unread.

@@ -60,13 +60,23 @@ An error has no id if it answers a request whose id is in use, or if it's `closi
 A document can have 1 MiB of text, 10,000 claims and 256 references in each. A connection can hold 64 documents, 8 MiB of text and 64 running calls, and a line can be 7 MiB. Unread references don't count toward the 256. A preview can have too many references to open again, if a range is split. A document that's built to use up memory, such as one with a name a megabyte long, can reach its connection's limit of 512 MiB, which resets that connection.
 
 ## How claims are read
-Claims are in English. Each begins a line with a heading, and the numbers rise. A reference is like `claim 1`, `claim 1 or 3`, `any one of claims 1 to 4`, `any preceding claim` or `the preceding claim`. NOTES.md has the details. A number just after a reference can be mistaken for a claim, as the 2 in "claims 1 to 3 and 2 bolts" is, so read a preview before you use it.
+Claims are in English. Each begins a line with a heading, and the numbers rise. A reference is like `claim 1`, `claim 1 or 3`, `any one of claims 1 to 4`, `any preceding claim` or `the preceding claim`. NOTES.md has the details.
+
+A later figure in a list or a range gives no parent, keeps its digits and isn't reported if it's:
+- a measure, with a unit that the program knows: `claim 2 and 3 weight percent`, `claim 2 to 100℃`;
+- part of a name: `claim 2, 3D printed`, `claim 2 and 3-(methylamino)propanol`;
+- a count, after the singular "claim" and "and", a comma or "to": `claim 2 and 3 coil springs`.
+
+**A figure that may be one of those is left alone too, and reported as an `unread_reference`.** It may be if what follows it could be a unit or something that's counted. After the singular "claim" and "and", a comma or "to", that's any sign or noun, as in `claim 2 to 400 K` or `claim 2 and 3 holding pins`. After "or", a range's dash or the plural "claims", a claim is likelier, so it's only the likes of a lone letter, a prime or a count that can't begin with a verb, as in `claim 2 or 3 coil springs`.
+
+That's a guess from word lists and endings, so read a preview before you use it. Where a claim is likelier, an amount can still be mistaken for one, as the 2 in "claims 1 to 3 and 2 bolts" and the 3 in "claim 2 or 3 locking pins" are. So can any amount before a word such as "of" or "in", as in "claim 2 and 3 of the pins". And a word that isn't known for a verb or an adjective is taken for a noun, so the 3 is reported in "claim 1 to 3 useful for cutting", and passes for a count in "claim 2 and 3 grip pipes".
 
 After a reference's first number, figures that are joined by commas without spaces and end in a hyphen and a letter are a name, and are neither read as claims nor reported. So `claim 1 and 1,3-butadiene` refers only to claim 1, but so does `claim 1 or 2,3-propanol being the solvent`.
 
 Other wordings, such as `claim one`, aren't checked or renumbered. `check` and `renumber` report an `unread_reference` at:
 - each word "claim" or "claims" in a claim's live text that's no part of a reference, a heading, a status or a hyphenated word;
-- a figure that follows a reference and isn't read as a claim, as in `claims 1; 3` or `claim 1 (or 3)`, where only commas, semicolons, opening brackets, "or", "and", "of", "alternatively", "optionally" and "preferably" lie between. A measure, a count, a figure inside a name ("3-propanol") and one alone in brackets aren't reported.
+- a figure that may be an amount, as above;
+- any other figure that follows a reference and isn't read as a claim, as in `claims 1; 3` or `claim 1 (or 3)`, where only commas, semicolons, opening brackets, "or", "and", "of", "alternatively", "optionally" and "preferably" lie between. A measure, a count, a figure inside a name ("3-propanol") and one alone in brackets aren't reported.
 
 Nothing else can lie between, so the 3 in `claim 1 (and/or 3)`, `claim 1 above or 3` and `claim No. 1; No. 3` is neither read nor reported. In `claims 1; 3; 5`, only the 3 is reported.
 
@@ -134,7 +144,7 @@ A claim is withdrawn if the first word of its status is "withdrawn", in upper or
 **A reference to a later or deleted claim is still reported in a skipped claim,** and so is an `unread_reference`, which could be one. Those faults come before its `skipped`. Its references to itself aren't reported.
 
 ## What's proved and what's tested
-The proofs begin once the text has been read. Finding its claims, their statuses, their references and their phrases, and giving each phrase its name and label, is only tested. So "refers to", "introduces", "uses" and "withdrawn" below mean as it was read. An amount that's misread as a claim's number, for instance, is checked and renumbered as one. REVIEWS.md has such cases.
+The proofs begin once the text has been read. Finding its claims, their statuses, their references and their phrases, and giving each phrase its name and label, is only tested. So "refers to", "introduces", "uses" and "withdrawn" below mean as it was read. An amount that's misread as a claim's number, for instance, is checked and renumbered as one.
 
 The proofs cover each step of a call, up to the events that it makes, and don't rule out a panic. Running each call to its end on the right document, and sending its events as JSON with its id, is only tested.
 
@@ -180,6 +190,7 @@ Only tested:
 - That `skip_withdrawn` skips the same claims under any heading, and changes no other claim's events, on generated claims and headings (src/check.tests and src/patent.tests).
 - Each event's messages and offsets, and a chain's `is_broken`.
 - That a preview, when it's read again, refers to the same claims. That's tried on the model's claims, and on references followed by awkward words or jumbled together, but only on one line (src/renumber.tests).
+- That an amount or a name after a reference gives no parent and keeps its digits, and that a figure in doubt is reported, on tables of wordings and generated units (src/renumber.tests).
 - That struck text changes no answer, by adding it anywhere in generated claims (src/struck.tests). With `skip_withdrawn`, that's only tried on examples.
 - That a document has the same faults, chains and new numbers under any of the headings, and that `renumber` keeps them, on generated claims and headings (src/patent.tests).
 - That with `about_claims`, a "claim" with no figure gets the same faults, traces, chains and preview as another noun, on generated claims (src/patent.tests).
@@ -192,7 +203,7 @@ Only tested:
 - That calls of every kind which overlap end once and send what they would have sent alone, on generated sequences of requests, and that a short call ends among endless ones. The real server is run on a simulated network, and test/run.stet gives the built one the largest documents.
 
 ## The code
-- **Reading:** `struck` takes out struck text, `layout` splits the claims, `tokens` and `references` find references, and `english`, `words`, `phrases` and `preamble` find phrases. `verbs` finds the forms of their verbs. `patent` holds the result.
+- **Reading:** `struck` takes out struck text, `layout` splits the claims, `tokens` and `references` find references, `figures` tells amounts from them, and `english`, `words`, `phrases` and `preamble` find phrases. `verbs` finds the forms of their verbs. `patent` holds the result.
 - **Rules:** `numbering`, `chains`, `introductions` and `plan`. `basis` judges implied bases, and `clashes` finds it a chain with two candidates. src/proofs has the lemmas for `chains`, `clashes` and `basis`.
 - **Calls:** `check`, `expand` and `renumber` each work in short steps, `faults` words what they find, and `spelling` writes a renumbered reference.
 - **Serving:** `session` gives the calls turns, `protocol` has the messages, and `talk` has the socket.

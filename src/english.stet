@@ -42,7 +42,7 @@ pub const range_words: List<Text> = [
   "~",
 ]
 
-fn word_set(words: Str) -> Set<Text> { Set.of(words.words().map(word => copy word)) }
+pub fn word_set(words: Str) -> Set<Text> { Set.of(words.words().map(word => copy word)) }
 
 // These are never nouns. The third person of each is recognized too.
 const verbs: Set<Text> = word_set("""
@@ -147,6 +147,8 @@ const vowels = ascii_set("aeiouy")
 fn has_suffix(word: Str, suffix: Str) -> Bool {
   word.strip_suffix(suffix) is some(stem) and stem.find_in(vowels) is not none
 }
+
+pub fn is_article(word: Str) -> Bool { word is "a" | "an" | "the" | "said" }
 
 pub fn can_be_verb(word: Str) -> Bool { noun_verbs.has(singular(word)) }
 

@@ -1,6 +1,9 @@
 // Finds where a claim's text refers to other claims.
 import ./english { claim_words, range_words }
-import ./figures { has_hyphenated_ending, has_unit, is_amount, is_in_name, skip_rest_of_figure }
+import ./figures {
+  Verdict, has_hyphenated_ending, has_unit, is_amount, is_hyphenated_to_name, is_in_name,
+  skip_rest_of_figure,
+}
 import ./source { Span, Unreadable, claim_number }
 import ./tokens {
   Token, is_joined_by, is_number, skip_any, skip_back, skip_words, span_of, text_at,
@@ -19,16 +22,19 @@ pub type Target = numbers(Range) | any_preceding | any_following | marked_delete
 
 pub type Unread = word | figure
 
+// When the words beside a reference could be misread once it's rewritten. Those of "claims 1 to 3
+// to 100 degrees" could if it then `ends_alone`, and those of "any preceding claim and 2 bolts"
+// `always` could.
+pub type Crowding = clear | ends_alone | always
+
 // "claim 1 or 3 to 5" has two references, whose spans are "1" and "3 to 5". One that's in words,
 // such as "any preceding claim", spans all of its words. In "the above claims 1 to 3", `article`
-// is the offset of "the", and `noun` is that of "claims". A reference `is_crowded` if the words
-// beside it could be misread once it ends in a lone number, as those of "any preceding claim and 2
-// bolts" could.
+// is the offset of "the", and `noun` is that of "claims".
 pub data Reference {
   span: Span,
   target: Target,
   is_in_words: Bool = false,
-  is_crowded: Bool = false,
+  crowding: Crowding = :clear,
   article: Size? = none,
   noun: Size? = none,
 }
@@ -38,6 +44,13 @@ pub fn Reference.is_read(self) -> Bool { @target is not :unread(_) }
 // How a list begins: "claim 1", "claim No. 1" or "claim (1)". Its later numbers can be written the
 // same way, but the 2 in "(1) the clamp of claim 1 and (2) a box" is no claim.
 type Labeling = bare | labeled | bracketed
+
+// What leads up to a figure. A `choice` is "or" or a label, and an `addition` is "and", "&" or "/".
+type Link = opening | choice | comma | addition | range_word
+
+// Where a figure stands, in a list that `is_singular` if it follows "claim". A figure `is_awaited`
+// if the list would be unfinished without it, as "claims 2 and" would.
+type Place { link: Link, is_singular: Bool, is_awaited: Bool = false }
 
 type Direction = earlier | later
 
@@ -72,6 +85,8 @@ const choices: List<Text> = [
 ]
 
 const indefinite_choices: List<Text> = ["any one", "any", "an", "a"]
+
+const approximations: List<Text> = ["about", "approximately", "less than", "at most"]
 
 // Only these can lie between a reference and a figure that's reported for following it.
 const gap_words: List<Text> = [
@@ -186,20 +201,34 @@ fn Lead.extend_by_count(edit self, tokens: [Token]) {
   }
 }
 
-// Reads a list such as "1, 2 or 4 to 6", and returns the index after it.
+// Reads a list such as "1, 2 or 4 to 6", and returns the index after it and any figure that ends
+// it.
 fn read_list(tokens: [Token], start: Int, edit found: List<Reference>) -> Int? fails Unreadable {
   (labeling, first) = read_label(tokens, skip_words(tokens, start, "( s )") else start)
-  var end = try read_item(tokens, first, labeling, edit found)
-  loop {
-    next = find_next_item(tokens, end, labeling) else break
-    if text_at(tokens, start - 1) == "claim" and is_count(tokens, next, next + 1) { break }
-    end = read_item(tokens, next, labeling, edit found) else break
-    if text_at(tokens, start - 1) == "claim" and is_count(tokens, next, end) {
-      found[found.size - 1].is_crowded = true
+  is_singular = text_at(tokens, start - 1) == "claim"
+  var end =
+    try read_item(tokens, first, labeling, Place { link: :opening, is_singular }, edit found)
+  var is_open = end == first + 1  // It ends in a lone number, and has yet to have "and" or "or".
+  while find_next_item(tokens, end, labeling) is some(next) {
+    link = link_before(tokens, next)
+    is_awaited = is_open and link == :addition and not is_singular
+    place = Place { link, is_singular, is_awaited }
+    match judge(tokens, next, labeling, place) {
+      :claim_number => {}
+      :amount(after) => return after
+      :unclear(after) => return note_unclear(tokens, next, after, edit found)
     }
+
+    end = read_item(tokens, next, labeling, place, edit found) else break
+    is_open = end == next + 1 and link == :comma
   }
 
   if labeling == :bracketed { skip_words(tokens, end, ")") else end } else { end }
+}
+
+fn note_unclear(tokens: [Token], at: Int, end: Int, edit found: List<Reference>) -> Int {
+  found.push(Reference { span: span_of(tokens, at, end), target: :unread(:figure) })
+  end
 }
 
 fn read_label(tokens: [Token], at: Int) -> (Labeling, Int) {
@@ -217,16 +246,19 @@ fn skip_gap(tokens: [Token], at: Int, labeling: Labeling, skip_joiner: fn(Int) -
   if labeling == :labeled { skip_any(tokens, next, number_labels) else next } else { next }
 }
 
-// Returns where a list would go on, after an item that ends at `end`.
+// Returns where a list could go on, after an item that ends at `end`.
 fn find_next_item(tokens: [Token], end: Int, labeling: Labeling) -> Int? {
   next = try skip_gap(tokens, end, labeling, at => skip_separators(tokens, at))
-  if skip_words(tokens, next, "[ deleted ]") is not none { return next }
-  if not is_number(tokens, next) { return none }
+  is_item = is_number(tokens, next) or skip_words(tokens, next, "[ deleted ]") is not none
+  if is_item { next } else { none }
+}
 
-  // In "No. 2-No. 4", the "2-No" isn't a name like "2-propanol".
-  is_range = find_range_end(tokens, next, labeling) is not none
-  if is_range { return next }
-  if is_quantity(tokens, next) or begins_name(tokens, next, labeling) { none } else { next }
+fn link_before(tokens: [Token], at: Int) -> Link {
+  match text_at(tokens, at - 1) {
+    "," => :comma
+    "and" | "&" | "/" => :addition
+    else => :choice
+  }
 }
 
 fn skip_separators(tokens: [Token], at: Int) -> Int? {
@@ -235,35 +267,129 @@ fn skip_separators(tokens: [Token], at: Int) -> Int? {
   if next > at { next } else { none }
 }
 
-fn read_item(tokens: [Token], at: Int, labeling: Labeling, edit found: List<Reference>) -> Int?
-    fails Unreadable {
+fn read_item(
+  tokens: [Token],
+  at: Int,
+  labeling: Labeling,
+  place: Place,
+  edit found: List<Reference>,
+) -> Int? fails Unreadable {
   if skip_words(tokens, at, "[ deleted ]") is some(end) {
     found.push(Reference { span: span_of(tokens, at, end), target: :marked_deleted })
     return end
   }
 
   // "From" only begins a range, and is part of it, so that it goes if the range is rewritten.
-  first_at = skip_words(tokens, at, "from") else at
-  if not is_number(tokens, first_at) { return none }
-  last_at = find_range_end(tokens, first_at, labeling) else first_at
-  if at < first_at and last_at == first_at { return none }
+  first = skip_words(tokens, at, "from") else at
+  if not is_number(tokens, first) { return none }
+  last = find_number_after_range_word(tokens, first, labeling) else first
+  verdict = if last > first { judge_range_end(tokens, last, labeling, place) } else { none }
+  if verdict == :claim_number {
+    found.push(Reference {
+      span: span_of(tokens, at, last + 1),
+      target: numbers_between(tokens[first], tokens[last]),
+      crowding: crowding_of_range(tokens, last, labeling, place),
+    })
 
-  (one, other) = (claim_number(tokens[first_at].text), claim_number(tokens[last_at].text))
-  range = Range { first: min(one, other), last: max(one, other) }
-  found.push(Reference {
-    span: span_of(tokens, at, last_at + 1),
-    target: :numbers(range),
-    is_crowded: last_at > at
-      and find_number_after_range_word(tokens, last_at, labeling) is not none,
-  })
+    return last + 1
+  }
 
-  last_at + 1
+  if at < first { return none }
+  found.push(Reference { span: tokens[at].span, target: numbers_between(tokens[at], tokens[at]) })
+  if verdict is some(:unclear(end)) { note_unclear(tokens, last, end, edit found) } else { at + 1 }
 }
 
-// If the number at `at` begins a range, returns the index of the number that ends it.
-fn find_range_end(tokens: [Token], at: Int, labeling: Labeling) -> Int? {
-  end = try find_number_after_range_word(tokens, at, labeling)
-  if is_measure(tokens, end) or begins_name(tokens, end, labeling) { none } else { end }
+fn numbers_between(one: Token, other: Token) -> Target fails Unreadable {
+  (start, end) = (claim_number(one.text), claim_number(other.text))
+  :numbers(Range { first: min(start, end), last: max(start, end) })
+}
+
+// Judges a later figure, and any other that would make one amount with it.
+fn judge(tokens: [Token], at: Int, labeling: Labeling, place: Place) -> Verdict {
+  if not is_number(tokens, at) { return :claim_number }
+  if begins_name(tokens, at, labeling) { return :amount(skip_rest_of_figure(tokens, at, [","])) }
+
+  last = figures.last_of_number(tokens, at)
+  if find_number_after_range_word(tokens, last, labeling) is some(end) {
+    // In "No. 2-No. 4", the "2-No" isn't a name like "2-propanol".
+    if skip_any(tokens, last + 1, range_words) != end { return :claim_number }
+    return judge_low_end(tokens, at, end, labeling, place)
+  }
+
+  if skip_any(tokens, last + 1, range_words) is some(next)
+      and skip_any(tokens, next, approximations) is some(end)
+      and is_number(tokens, end) {
+    return judge_low_end(tokens, at, end, labeling, place)
+  }
+
+  judge_before_or(tokens, at, labeling, place)
+}
+
+// The 3 in "claim 2 and 3 or 4 grams" is in doubt for the words after the 4.
+fn judge_before_or(tokens: [Token], at: Int, labeling: Labeling, place: Place) -> Verdict {
+  last = figures.last_of_number(tokens, at)
+  if place.link is :comma | :addition and text_at(tokens, last + 1) == "or" {
+    // After "and", the "or" doesn't show that a claim is due, as it does in "claim 2, 3 or 4".
+    is_added = place.link == :addition and place.is_singular
+    other = Place { ..place, link: if is_added { :comma } else { :choice } }
+    if judge(tokens, last + 2, labeling, other) is :amount(end) | :unclear(end) {
+      return :unclear(end)
+    }
+  }
+
+  figures.judge(tokens, at, place.setting())
+}
+
+fn Place.setting(self) -> figures.Setting {
+  if not @is_singular { return :among_claims }
+  match @link {
+    :opening | :choice => :offered
+    :comma | :addition => :added
+    :range_word => :range_end
+  }
+}
+
+// In "the alloy of claim 1, 5 to 10% of which is tin", the list ends at the comma. But
+// "heating the alloy of claim 1 or 2 to 100 degrees" offers a second claim.
+fn judge_low_end(tokens: [Token], at: Int, high: Int, labeling: Labeling, place: Place) -> Verdict {
+  if place.link == :choice and text_at(tokens, at + 1) is "to" | "up" { return :claim_number }
+
+  // In "claims 4 and 5 to 1,3-butadiene", the name ends no range.
+  is_name = begins_name(tokens, high, labeling) and not is_hyphenated_to_name(tokens, high)
+  if is_name and place.setting().is_claim_due and figures.last_of_number(tokens, at) == at {
+    return :claim_number
+  }
+
+  match judge_before_or(tokens, high, labeling, place) {
+    :claim_number => :claim_number
+    :amount(end) if has_unit(tokens, end - 1) and not place.is_awaited => :amount(end)
+    :amount(end) | :unclear(end) => :unclear(end)
+  }
+}
+
+// `place` is that of the range's first number.
+fn judge_range_end(tokens: [Token], at: Int, labeling: Labeling, place: Place) -> Verdict? {
+  if claim_words.has(tokens[at - 1].text) { return :claim_number }
+  judge(tokens, at, labeling, place.at_range_end(tokens[at - 1].kind == :letters))
+}
+
+// "Claim 2 to 4" may only say where something goes, but "claims 2 to 4" and "claim 2-4" don't. A
+// list's later range has been judged as a whole already.
+fn Place.at_range_end(self, is_worded: Bool) -> Place {
+  is_loose = @link == :opening and @is_singular and is_worded
+  Place { ..self, link: if is_loose { :range_word } else { :choice }, is_awaited: true }
+}
+
+// A range is rewritten with a hyphen or a bare "to", and may shrink to its last number.
+fn crowding_of_range(tokens: [Token], last: Int, labeling: Labeling, place: Place) -> Crowding {
+  rewritten = if place.link == :opening {
+    place.at_range_end(tokens[last - 1].text != "-")
+  } else {
+    place
+  }
+
+  if judge(tokens, last, labeling, rewritten) != :claim_number { return :always }
+  if find_number_after_range_word(tokens, last, labeling) is none { :clear } else { :ends_alone }
 }
 
 fn find_number_after_range_word(tokens: [Token], at: Int, labeling: Labeling) -> Int? {
@@ -275,29 +401,6 @@ fn find_number_after_range_word(tokens: [Token], at: Int, labeling: Labeling) ->
   if is_number(tokens, end) { end } else { none }
 }
 
-// In "the alloy of claim 1, 5 to 10% of which is tin", the list ends at the comma. But
-// "heating the alloy of claim 1 or 2 to 100 degrees" offers a second claim.
-fn is_quantity(tokens: [Token], at: Int) -> Bool {
-  if is_offered(tokens, at) and text_at(tokens, at + 1) is "to" | "up" { return false }
-  is_measure(tokens, at)
-    or (skip_any(tokens, at + 1, range_words) is some(end) and is_measure(tokens, end))
-}
-
-// Returns whether a list's later number comes after "or" or a label.
-fn is_offered(tokens: [Token], at: Int) -> Bool {
-  before = text_at(tokens, at - 1)
-  before == "or" or not separators.has(before)
-}
-
-// "Claim 1 and 2 bolts" counts bolts, but "claim 1 or 2 supports a shelf" offers a second claim.
-fn is_count(tokens: [Token], start: Int, end: Int) -> Bool {
-  next = text_at(tokens, end)
-  not is_offered(tokens, start) and next != "claims" and english.class_of(next) == :plural
-}
-
-// Returns whether a number begins something like "100 degrees", "2.5" or "2-propanol".
-fn is_measure(tokens: [Token], at: Int) -> Bool { is_number(tokens, at) and has_unit(tokens, at) }
-
 // Returns whether a figure begins a name such as "1,3-butadiene" or "2,2'-bipyridine".
 fn begins_name(tokens: [Token], at: Int, labeling: Labeling) -> Bool {
   // A list that has come this far wasn't a name at its second figure. Looking ahead again from each
@@ -305,7 +408,7 @@ fn begins_name(tokens: [Token], at: Int, labeling: Labeling) -> Bool {
   if is_comma_in_figures(tokens, at - 1) and is_comma_in_figures(tokens, at - 3) { return false }
 
   last = skip_rest_of_figure(tokens, at, [","]) - 1
-  has_hyphenated_ending(tokens, last)
+  is_hyphenated_to_name(tokens, last)
     and find_number_after_range_word(tokens, last, labeling) is none
 }
 
@@ -341,13 +444,28 @@ fn read_words(tokens: [Token], at: Int, lead: Lead, own: Int, edit found: List<R
   }
 
   start = lead.start
-  is_crowded = find_next_item(tokens, end, :bare) is not none
-    or find_number_after_range_word(tokens, end - 1, :bare) is not none
-    or has_unit(tokens, end - 1)
-    or begins_name(tokens, end - 1, :bare)
+  is_crowded = runs_on(tokens, end)
     or (skip_back(tokens, start, range_words) is some(word) and may_end_reference(tokens, word - 1))
-  found.push(Reference { span: span_of(tokens, start, end), target, is_in_words: true, is_crowded })
+  found.push(Reference {
+    span: span_of(tokens, start, end),
+    target,
+    is_in_words: true,
+    crowding: if is_crowded { :always } else { :clear },
+  })
+
   end
+}
+
+// Returns whether the words from `end` on would bear on a claim's number, if it came before them.
+fn runs_on(tokens: [Token], end: Int) -> Bool {
+  if find_next_item(tokens, end, :bare) is some(next) {
+    place = Place { link: link_before(tokens, next), is_singular: false }
+    if judge(tokens, next, :bare, place) is not :amount(_) { return true }
+  }
+
+  find_number_after_range_word(tokens, end - 1, :bare) is not none
+    or begins_name(tokens, end - 1, :bare)
+    or figures.judge(tokens, end - 1, :among_claims) != :claim_number
 }
 
 fn may_end_reference(tokens: [Token], at: Int) -> Bool {

@@ -208,7 +208,8 @@ test "a rewritten reference is closed off only where it could be misread" {
     ("any preceding claim and 2 bolts", "any one of claims 1 or 3 herein and 2 bolts"),
     ("any preceding claim, 4 mm wide", "any one of claims 1 or 3, 4 mm wide"),
     ("the preceding claim, 2 of which", "the claim 3 herein, 2 of which"),
-    ("claim 1 and 2-3 supports", "claim 1 and 3 herein supports"),
+    ("claim 1 and 2 to claim 3 supports", "claim 1 and 3 herein supports"),
+    ("claims 2 to 3 to 100 degrees", "claims 3 herein to 100 degrees"),
     ("claim 1 or 2-3 supports", "claim 1 or 3 supports"),
   )
   expect preview("1. A pin.\n2. A nut.\n3. A jig.\n4. A kit of {before}.", [2], [1, 4, 3]).claims[1]
@@ -353,7 +354,7 @@ const single_references: List<(Text, Int)> = [
 
 const amounts: List<Text> = [
   "1", "3", "400", "3.5", "3,5", "1,000", "1,000,000", "3 000", "3/4", "3 1/2", "3-1/2", "3½",
-  "3 to 4", "3-4", "1,000 to 2,000", "3 to about 4", "3 or 4", "3 or more", "3 ± 1", "3 x 4",
+  "3 to 4", "3-4", "1,000 to 2,000", "3 to about 4", "3 or 4", "3 or more ", "3 ± 1", "3 x 4",
   "3×10⁵", "3:1",
 ]
 
@@ -418,7 +419,8 @@ test "a measure, a count or a name gives no parent, in any list or range" {
     "4/5 cup",
     "4-5 mm",
     "4 coil springs",
-    "4 or more spring-loaded pins",
+    "4 or more pins",
+    "4 spring-loaded pins",
     "4D film",
     "4β-sterol",
     "4' UTR",
@@ -482,8 +484,19 @@ test "a figure that could be a claim is either read or reported" {
   expect found.parents[0] == parents[0]
 }
 
-test "a figure is reported if it could end the claims or begin a measure" {
+test "a figure is reported if it could end the claims or begin an amount" {
+  expect reading_of("claim 2 or 3 bolts").faults == ["5 unread_reference <3>"]
+  expect reading_of("claim 2 and 3-4 supports").faults == ["5 unread_reference <3-4>"]
   expect reading_of("claims 2 and 3 to 4 liters").faults == ["5 unread_reference <3 to 4>"]
   expect reading_of("claim 2 to 3 to 4 liters").faults == ["5 unread_reference <3 to 4>"]
   expect reading_of("claims 2 to 3 and 4 to 5 liters").faults == []
 }
+
+test "a word that may be a verb leaves a claim's number alone where one is due" {
+  list = each("claim 2 or 3", "claim 2-3", "claims 2 and 3", "claims 2 to 3")
+  rest = each(" supports", " dissolves in water", " hold pins", " useful for pins", " e.g. a pin")
+  found = reading_of(list + rest)
+  expect found.parents == [2, 3] and found.faults == []
+}
+
+expect reading_of("claims 2 to 3 and 4 bolts").parents == [2, 3, 4]

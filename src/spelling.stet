@@ -37,13 +37,15 @@ pub fn write(ranges: [Range], replaced: Reference, document: Str) -> Text {
 fn opening_for(ranges: [Range], replaced: Reference) -> Str {
   if not replaced.is_in_words { return "" }
   if ranges.sum(range => range.last - range.first + 1) > 1 { return "any one of claims " }
-  if replaced.is_crowded { "the claim " } else { "claim " }
+  if replaced.crowding == :clear { "claim " } else { "the claim " }
 }
 
 // "Herein" does the same for the words after it.
 fn closing_for(ranges: [Range], replaced: Reference, document: Str) -> Str {
   ends_alone = ranges.last() is some(range) and range.first == range.last
-  if replaced.is_crowded and (replaced.is_in_words or ends_alone) { return " herein" }
+  if replaced.crowding == :always or (replaced.crowding == :ends_alone and ends_alone) {
+    return " herein"
+  }
 
   // Two closing brackets would strike out everything since a stray "[[".
   if ranges.is_empty() and document.get(replaced.span.end) == ']' { " " } else { "" }
