@@ -330,3 +330,20 @@ fn sources_of(plain: Listing, starts: [List<Int>], outcome: Outcome) -> List<Nam
     NamedSource { name: each.name, claim: each.number, start, end }
   })
 }
+
+test "a verb introduces no part" {
+  expect verdicts([
+    "1. A device with a processor configured to receive a signal, filter the signal, and display an",
+    "image.",
+    "2. The device of claim 1, wherein the display shows the image, the filter is digital, and the",
+    "filtered signal is weak.",
+  ]) == ["not_introduced", "not_introduced", "action <signal>"]
+  expect answers([
+    "1. A table with legs that support a top.",
+    "2. The table of claim 1, wherein the support is flat, and the legs hold the top.",
+  ]) == ["<the support> not_introduced [1, 2] by [1]"]
+  expect verdicts([
+    "1. A device with a display, memory and a processor configured to display an image.",
+    "2. The device of claim 1, wherein the display is flat and the memory is fast.",
+  ]) == []
+}
