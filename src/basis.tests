@@ -347,3 +347,46 @@ test "a verb introduces no part" {
     "2. The device of claim 1, wherein the display is flat and the memory is fast.",
   ]) == []
 }
+
+const before_verb: List<Text> = [
+  "that",
+  "to",
+  "to receive data and",
+  "to receive data,",
+  "to:",
+  "to: (a)",
+  "to: (b)",
+  "to receive data, and then",
+  "to receive data; and wirelessly",
+  "to selectively",
+  "that can",
+]
+
+test "a word is no part where it's a verb, wherever that verb stands" {
+  word = each("display", "filter", "supports", "power", "glorp")
+  object = each("a cell", "an image", "another cell", "the unit", "said unit")
+  first = "1. A kit with a unit {each(before_verb)} {word} {object}."
+  expect verdicts([first, "2. The kit of claim 1, wherein the {word} is red."])
+    == ["not_introduced"]
+  expect verdicts([first.upper_ascii(), "2. A use of the {word} of claim 1."]) == ["not_introduced"]
+}
+
+test "a part or a step is still introduced where an article happens to follow it" {
+  (words, name) = each(
+    ("with springs the kit holds", "springs"),
+    ("comprising springs the kit holds", "springs"),
+    ("with a plurality of springs the kit holds", "springs"),
+    ("with a pin and 2 springs the kit holds", "springs"),
+    ("with a pin and two springs the kit holds", "springs"),
+    ("with a pin and left and right springs the kit holds", "left spring"),
+    ("with a pin and a spring the kit holds", "spring"),
+    ("for: storing data the kit holds", "data"),
+    ("for: storing a pin", "storing"),
+    ("for: coating a pin", "coating"),
+    ("with a pin and resin A in water", "resin"),
+    ("with a pin, layer a) and layer b)", "layer"),
+  )
+  expect verdicts(["1. A kit {words}.", "2. The kit of claim 1, wherein the {name} is red."]) == []
+}
+
+expect verdicts(["1. Compounds a cell makes.", "2. The compounds of claim 1."]) == []
