@@ -64,6 +64,7 @@ Phrases:
 - "First and second springs" are a first spring and a second spring, and introduce "the springs" too.
 - The phrase that opens a claim also introduces its last words, up to eight, so "The method" can follow "A computer-implemented method".
 - Phrases after "each" or "its" aren't checked, and nor is the lever in "the spring and lever" or "wherein the spring, lever and pin". None of those is introduced either.
+- An "a" doesn't make a verb of the word before it if it's a letter, as in "resin A" or "layer a)". Nor is a series a verb.
 - A figure after "the" is part of the name, so "the 2 bolts" needs "2 bolts", which introduces "the bolts" too. "2 or more" is a quantity.
 - A quantity with no noun is itself the phrase, so "at least one of the pins" introduces "the at least one of the pins", by the name "one".
 - A name that begins with "through", "via", "further" or "least" is also introduced after a quantity, "of", "with", "comprising", "including" or "having". Other unusual names need "a" or "an".

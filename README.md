@@ -105,6 +105,8 @@ Within a claim, everything from `[[` to the next `]]` is struck, and is read as 
 
 Every "the" or "said" with words after it uses a phrase, and so leads to a fault, a trace or an implied basis, unless it's in a reference, a set expression or a claim that's skipped. The same words after "a" or "an" introduce that phrase, and so can a quantity or no article. "The or each spring" uses "spring". A "the" inside a hyphenated word, as in "over-the-air", is just part of that word.
 
+Words with no article or quantity are taken for a verb, and introduce nothing, if "a", "an", "another", "the" or "said" comes straight after them, as in "and display an image". That's a guess. It leaves out a step such as "storing the data", a claim's first words, and words after a figure, a verb such as "comprising" or a preposition other than "to". A verb with no article after it still introduces a part, as "filter" does in "receive, filter and display an image". And "the springs" gets a false fault after "pins and springs the base holds".
+
 One capital letter alone in round brackets, straight after a name, is its label. A use with a label, such as "the resin (B)", is introduced only by that name with the same label or with none, and its `at` and `phrase` include the label. A use with no label is introduced by the name with any label or none. Other brackets, such as "(12)", "(b)" and "(II)", don't count.
 
 A name takes only the label straight after it, which can give a false fault. "A resin (A) or (B)" doesn't introduce "the resin (B)", and in "first and second resins (A) and (B)" both have the label A. In "(A) a resin (B) a dye", the resin has the label B.
@@ -198,6 +200,7 @@ Only tested:
 - That each line of the form above cancels its claims, whatever lines follow, on generated lines, and that the form without brackets does, on combinations of its parts (src/layout.tests).
 - That every "claim" or "claims" is read or reported, on generated jumbles, and which figures after a reference are reported, on tables of wordings (src/check.tests).
 - That every "the" or "said" is answered, and that "a" introduces the same words, on generated wording (src/check.tests).
+- That a verb before an article introduces no part, on tables of wordings (src/basis.tests).
 - The wording of an expanded claim, by examples, and that it loses no phrase of the model's.
 - That a check never answers for text that a later `open` was to replace, on generated sequences of accepted and refused ones (src/main.tests).
 - That calls of every kind which overlap end once and send what they would have sent alone, on generated sequences of requests, and that a short call ends among endless ones. The real server is run on a simulated network, and test/run.stet gives the built one the largest documents.

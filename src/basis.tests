@@ -363,7 +363,7 @@ const before_verb: List<Text> = [
 ]
 
 test "a word is no part where it's a verb, wherever that verb stands" {
-  word = each("display", "filter", "supports", "power", "glorp")
+  word = each("display", "filter", "supports", "power", "ring", "glorp")
   object = each("a cell", "an image", "another cell", "the unit", "said unit")
   first = "1. A kit with a unit {each(before_verb)} {word} {object}."
   expect verdicts([first, "2. The kit of claim 1, wherein the {word} is red."])

@@ -144,7 +144,7 @@ pub fn class_of(word: Str) -> Class {
 const vowels = ascii_set("aeiouy")
 
 // What's left has to have a vowel, so that "spring" and "sled" have no suffix.
-fn has_suffix(word: Str, suffix: Str) -> Bool {
+pub fn has_suffix(word: Str, suffix: Str) -> Bool {
   word.strip_suffix(suffix) is some(stem) and stem.find_in(vowels) is not none
 }
 

@@ -98,6 +98,7 @@ pub fn find(words: [Word]) -> List<Mention> {
       :definite if is_idiom(words, at, phrase.end) => []
       :definite => copy phrase.names
       :determiner => []
+      _ if is_verb(words, at, phrase) => []
       :indefinite | :number => introduced_names(phrase, words[at].text)
       _ if shares_article => []
       else => bare_names(words, at, phrase)
@@ -131,10 +132,33 @@ pub fn find(words: [Word]) -> List<Mention> {
   mentions
 }
 
+fn is_likely_letter(words: [Word], at: Int) -> Bool {
+  word_at(words, at) == "a" and words_after_letters.has(word_at(words, at + 1))
+}
+
+// Returns whether a phrase with no article or quantity is a verb, as "display" is in "and display
+// an image". One such as "storing" also names its step, so it doesn't count.
+fn is_verb(words: [Word], first: Int, phrase: Phrase) -> Bool {
+  is_bare = words[first].class.is_content() or is_likely_letter(words, first)
+  if not is_bare or first == 0 or phrase.whole is not none { return false }
+  if not begins_object(words, phrase.end) { return false }
+
+  before = words[first - 1]
+  is_noun_due =
+    before.class is :number | :verb or (before.class == :preposition and before.text != "to")
+  not is_noun_due and words[first..phrase.end].all(word => not english.has_suffix(word.text, "ing"))
+}
+
+// The "A" in "resin A" is no article.
+fn begins_object(words: [Word], at: Int) -> Bool {
+  is_name = word_at(words, at) == "a" and words[at].is_capital and not words[at - 1].is_capital
+  class_at(words, at) is :definite | :indefinite and not is_name and not is_likely_letter(words, at)
+}
+
 // Returns which of a phrase's names begins with what may be a letter or a verb. The words after
 // that introduce a name too.
 fn find_overlong(words: [Word], first: Int, phrase: Phrase) -> Size? {
-  if words[first].text == "a" and words_after_letters.has(word_at(words, first + 1)) { return 0 }
+  if is_likely_letter(words, first) { return 0 }
   if first == 0 or not words[first].class.is_content() { return none }
   if not may_begin_with_verb(words, first, phrase) { return none }
 
