@@ -1,5 +1,5 @@
 import ./basis_model { Listing, Outcome, Pick, listing_of }
-import ./check { events_of }
+import ./check { briefs_in, events_of }
 import ./model { Draft, Suffix }
 import ./protocol { Check, Event, Fault }
 
@@ -390,3 +390,22 @@ test "a part or a step is still introduced where an article happens to follow it
 }
 
 expect verdicts(["1. Compounds a cell makes.", "2. The compounds of claim 1."]) == []
+
+test "a part isn't introduced by its opposite" {
+  lines = [
+    "1. A non-volatile memory with an anti-reflective coating.",
+    "2. The volatile memory of claim 1, wherein the reflective coating is thin.",
+    "3. The memory of claim 1, wherein the coating is thin.",
+  ]
+  opposites: List<Text> = [
+    "2 not_introduced <The volatile memory>",
+    "2 not_introduced <the reflective coating>",
+  ]
+  expect briefs_in(lines.join("\n")) == opposites + ["3 not_introduced <the coating>"]
+  expect verdicts(lines)
+    == ["not_introduced", "not_introduced", "short_form <anti reflective coating>"]
+  expect verdicts([
+    "1. A non-transitory computer-readable medium.",
+    "2. The computer-readable medium of claim 1.",
+  ]) == []
+}
