@@ -1,5 +1,6 @@
 import ./basis_model { Listing, Outcome, Pick, listing_of }
 import ./check { briefs_in, events_of }
+import ./expand { expanded }
 import ./model { Draft, Suffix }
 import ./protocol { Check, Event, Fault }
 
@@ -408,4 +409,35 @@ test "a part isn't introduced by its opposite" {
     "1. A non-transitory computer-readable medium.",
     "2. The computer-readable medium of claim 1.",
   ]) == []
+}
+
+// Each of these is one word, which a name can only keep whole or leave out.
+const qualities: List<Text> = [
+  "static", "non-static", "anti-static", "non-anti-static", "polar", "non-polar",
+]
+
+const nouns: List<Text> = ["oxidant", "anti-oxidant"]
+
+fn words_picked(picks: [u8], noun: Bool) -> List<Text> {
+  picks.first_items(3).map(pick => copy qualities[pick % qualities.size])
+    + [nouns[if noun { 1 } else { 0 }]]
+}
+
+fn is_subsequence(short: [Text], long: [Text]) -> Bool {
+  first = short.first() else return true
+  long.find(first) is some(at) and is_subsequence(short[1..], long[at + 1..])
+}
+
+test "no call takes a word without its prefix, or with another word's" (
+  introduced: (List<u8>, Bool),
+  used: (List<u8>, Bool),
+) {
+  (long, short) = (words_picked(introduced.0, introduced.1), words_picked(used.0, used.1))
+  lines = ["1. A {long.join(" ")}.", "2. The {short.join(" ")} of claim 1, in tin."]
+  is_ending = long.last_items(short.size) == short
+  is_short_form = long.last() == short.last() and is_subsequence(short, long)
+
+  expect briefs_in(lines.join("\n")).is_empty() == is_ending
+  expect (verdicts(lines) != ["not_introduced"]) == is_short_form
+  expect (expanded(lines.join("\n"), 2).0[0].text == "A {long.join(" ")}; in tin.") == is_ending
 }
