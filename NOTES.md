@@ -63,6 +63,7 @@ Phrases:
 - "A coil spring" doesn't introduce "the spring".
 - "First and second springs" are a first spring and a second spring, and introduce "the springs" too.
 - The phrase that opens a claim also introduces its last words, up to eight, so "The method" can follow "A computer-implemented method".
+- "Non volatile", with a space, is the same as "non-volatile".
 - Phrases after "each" or "its" aren't checked, and nor is the lever in "the spring and lever" or "wherein the spring, lever and pin". None of those is introduced either.
 - An "a" doesn't make a verb of the word before it if it's a letter, as in "resin A" or "layer a)". Nor is a series a verb.
 - A figure after "the" is part of the name, so "the 2 bolts" needs "2 bolts", which introduces "the bolts" too. "2 or more" is a quantity.

@@ -111,6 +111,8 @@ One capital letter alone in round brackets, straight after a name, is its label.
 
 A name takes only the label straight after it, which can give a false fault. "A resin (A) or (B)" doesn't introduce "the resin (B)", and in "first and second resins (A) and (B)" both have the label A. In "(A) a resin (B) a dye", the resin has the label B.
 
+"Non-" or "anti-" is part of the word that it's joined to, so "a non-volatile memory" can be shortened to "the memory" but not to "the volatile memory". That goes for an opening phrase's last words, for a short form, and for the preamble that `expand` drops. No other prefix counts, and these cover just one word, so "the emitting region" is still a short form of "a non-light-emitting region".
+
 Otherwise names match loosely, so "the user's foot" passes after "a user's hand". Parts without their own "the", as in "each spring" or "the spring and lever", aren't checked, and "holding the pin, nut and bolt" introduces the nut and the bolt.
 
 These are all the set expressions. Each counts straight after "the", "said" or "the said":
@@ -200,7 +202,7 @@ Only tested:
 - That each line of the form above cancels its claims, whatever lines follow, on generated lines, and that the form without brackets does, on combinations of its parts (src/layout.tests).
 - That every "claim" or "claims" is read or reported, on generated jumbles, and which figures after a reference are reported, on tables of wordings (src/check.tests).
 - That every "the" or "said" is answered, and that "a" introduces the same words, on generated wording (src/check.tests).
-- That a verb before an article introduces no part, on tables of wordings (src/basis.tests).
+- That a verb before an article introduces no part, on tables of wordings, and that no word counts without its "non-" or "anti-", on generated names (src/basis.tests).
 - The wording of an expanded claim, by examples, and that it loses no phrase of the model's.
 - That a check never answers for text that a later `open` was to replace, on generated sequences of accepted and refused ones (src/main.tests).
 - That calls of every kind which overlap end once and send what they would have sent alone, on generated sequences of requests, and that a short call ends among endless ones. The real server is run on a simulated network, and test/run.stet gives the built one the largest documents.

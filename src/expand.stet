@@ -2,6 +2,7 @@
 import unicode
 import ./chains { is_chain, is_not_before_itself, is_passed }
 import ./patent { Claim, Patent }
+import ./phrases
 import ./protocol { Chain, Done, Event, Expand, Refusal }
 import ./source { Span }
 import ./struck { AmendedText }
@@ -137,5 +138,5 @@ fn add_rest(edit text: Text, document: AmendedText, current: Claim, dropped: Spa
 
 // "The clamp" can stand for "A pipe clamp", but not the other way around.
 fn is_same_subject(later: Str, earlier: Str) -> Bool {
-  earlier == later or earlier.ends_with(" {later}")
+  earlier == later or phrases.has_last_words(earlier, later)
 }

@@ -1,5 +1,5 @@
 // Which claims introduce each phrase, and so whether one does ahead of a use of it.
-import ./phrases { Mention, Reading }
+import ./phrases { Mention, Reading, cut_word }
 import ./source { Span }
 
 // Where a claim introduces a phrase, and the letter of its label.
@@ -292,13 +292,12 @@ fn is_short_for(short: Str, name: Str) -> Bool {
   claim if result { name.has(' ') and last_word(name) == last_word(short) }
 
   if name.size <= short.size or last_word(name) != last_word(short) { return false }
-  var wanted = short
-  for word in name.split(' ') {
-    (first, rest) = wanted.cut(' ')
-    if word == first { wanted = rest else return true }
+  var wanted = short, rest = name
+  loop {
+    (word, after) = cut_word(rest)
+    rest = after else return word == wanted
+    if cut_word(wanted) is (first, some(others)) and first == word { wanted = others }
   }
-
-  false
 }
 
 // Of a phrase's names in several lengths, a use has just one for a candidate.

@@ -337,10 +337,29 @@ fn introduced_names(phrase: Phrase, first_word: Str) -> List<Text> {
 // "A computer-implemented method".
 fn short_forms(name: Str) -> List<Text> {
   parts = name.words().list()
-  List.filled_by(
-    min(parts.size - 1, max_short_form_words),
-    at => parts.last_items(at + 1).join(" "),
-  )
+  List
+    .filled_by(min(parts.size - 1, max_short_form_words), at => parts.last_items(at + 1).join(" "))
+    .filter(form => has_last_words(name, form))
+}
+
+// One of these is part of the word after it, which means the opposite without it.
+fn is_prefix(word: Str) -> Bool { word is "non" | "anti" }
+
+// Returns whether a longer name ends in just these words.
+pub fn has_last_words(name: Str, words: Str) -> Bool {
+  start = name.strip_suffix(" {words}") else return false
+  not is_prefix(start.cut_last(' ').1 else start)
+}
+
+// Cuts a name after its first word, which includes any prefix.
+pub fn cut_word(name: Str) -> (Str, Str?) {
+  var size = 0
+  for word in name.split(' ') {
+    size += word.size + 1
+    if not is_prefix(word) { break }
+  }
+
+  if size > name.size { (name, none) } else { (name[..size - 1], name[size..]) }
 }
 
 // A phrase with no article can be new too, as in "comprising springs" or "made of steel".
