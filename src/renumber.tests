@@ -500,3 +500,23 @@ test "a word that may be a verb leaves a claim's number alone where one is due" 
 }
 
 expect reading_of("claims 2 to 3 and 4 bolts").parents == [2, 3, 4]
+
+test "a line of numbers and a canceled mark deletes its claims" {
+  line = each(
+    "2.-3. Canceled.",
+    "2.-3. (Canceled);",
+    "2. and 3. (Canceled)",
+    "2, 3. (Canceled)",
+    "2. (Withdrawn) (Canceled)",
+    "2. (Withdrawn - Canceled)",
+  )
+  text = "1. A clamp.\n{line}\n4. A kit with a clamp of claim 2."
+  expect Patent.parse(text).claims.size == 2
+  expect briefs_in(text) == ["4 deleted_claim <2>"]
+  expect preview(text, []).claims == ["1. A clamp.", "2. A kit with a clamp of claim [deleted]."]
+}
+
+test "a claim about something canceled survives" {
+  text = "1. A clamp.\n2. (New) A vise for canceled stamps.\n4. A kit with a clamp of claim 2."
+  expect Patent.parse(text).claims.size == 3 and briefs_in(text) == []
+}
