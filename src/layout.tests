@@ -92,6 +92,69 @@ test "any line that cancels claims takes its numbers, and is in no claim's text"
   expect split("{line}\n{next - 1}. A jig.") fails Unreadable { .. }
 }
 
+// Each of these has the numbers 2 to 4, or just some of them.
+const canceled_numbers: List<Text> = [
+  "2", "4.", "2-4", "2.-4.", "2 ~ 4", "2 thru 4", "2,4", "2, 3, and 4.", "2. and 4.", "2 & 3-4",
+  "2-3; 4", "2 to claim 4",
+]
+
+const statuses_first: List<Text> = ["", "(Withdrawn) ", "[New]: ", "(Withdrawn) - (Amended)"]
+
+const canceled_endings: List<Text> = [
+  "(Canceled)",
+  "Canceled",
+  "now DELETED",
+  "cancelled without prejudice",
+  "(Withdrawn - Canceled)",
+  "[Previously presented, now cancelled by amendment]",
+  "(Withdrawn and deleted)",
+  "(withdrawn canceled)",
+  "(Original (canceled))",
+]
+
+const punctuation_after: List<Text> = ["", ".", ";", ",", " :", " –", ".;"]
+
+test "any numbers, statuses, canceled mark and punctuation make a line that cancels" (
+  picks: [u8; 6],
+) {
+  parts: [List<Text>; 6] = [
+    ["", "Claim ", "CLAIMS ", "Claim(s) "],
+    canceled_numbers,
+    [" ", ": ", " - "],
+    statuses_first,
+    canceled_endings,
+    punctuation_after,
+  ]
+  line = List.filled_by(6, at => copy parts[at][picks[at] % parts[at].size]).join("")
+  expect bodies("1. A clamp\n{line}\nA vise.\n5. A jig.") == ["1: A clamp", "5: A jig."]
+  expect split("4. A clamp.\n{line}") fails Unreadable { .. }
+  expect split("{line}\n2. A jig.") fails Unreadable { .. }
+}
+
+test "a claim is canceled just the same if its marks begin a later line" {
+  gap = each("\n", "\n(New)\n", " (New)\n")
+  marks = each(statuses_first) + each(canceled_endings) + each("", ";")
+  expect bodies("1. A clamp.\n2.{gap}{marks}\nClaim 5: A jig.") == ["1: A clamp.", "5: A jig."]
+}
+
+test "the numbers in a line that cancels claims have to rise" {
+  numbers = each("3, 2", "2 and 2", "2-4, 3", "2, 4-3", "3.-2.", "2, 5")
+  expect split("1. A clamp.\n{numbers} {each(canceled_endings)}\n5. A jig.") fails Unreadable { .. }
+}
+
+test "a status that only mentions something canceled deletes nothing" {
+  status = each(
+    "(New - replaces canceled claim 5)",
+    "(New - canceled claim 5 rewritten)",
+    "(New, with claim 5 canceled)",
+    "(Amended - deleted words in brackets)",
+    "(Withdrawn - not canceled)",
+    "(Withdrawn, non-canceled)",
+    "(Withdrawn - to be canceled)",
+  )
+  expect bodies("2. {status}\nA vise.") == ["2: A vise."]
+}
+
 test "a line with anything more, or less, cancels nothing" {
   line = each(
     "claim 2 (not canceled)",
