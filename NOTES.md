@@ -1,7 +1,7 @@
 # Notes
 
 ## Open questions
-None.
+- **Should "2. (Withdrawn) (Canceled) A vise." or "2. (Withdrawn - Canceled) A vise." be deleted?** The ticket only deletes a line that says no more, so these still survive, though "2. (Canceled) A vise." doesn't.
 
 ## Rules that must always hold
 1. A phrase counts as introduced only if every alternative chain introduces it first.
@@ -35,7 +35,8 @@ Claims and references:
 - Struck text before a claim's number, as in "[[2]] 3. The", belongs to that claim.
 - Striking several whole claims takes a pair of brackets for each, and a claim's struck steps can't be numbered "1." at the start of a line.
 - In "[[[", the extra bracket is live, as in "[[[New]]Canceled]", unless the struck text closes it, as in "[[[New] ]]".
-- Text between a line that cancels claims and the next claim is ignored. A canceled range that falls, such as "3-2 (Canceled)", is refused.
+- Text between a line that cancels claims and the next claim is ignored. A canceled range that falls, such as "3-2 (Canceled)", is refused, and so is a claim 3 after "2, 4. (Canceled)".
+- A line such as "claims 1, [deleted]." is a wrapped reference, and cancels nothing.
 - A number that's skipped counts as a deleted claim. A withdrawn claim survives.
 - A reference to any higher number is reported as later, whether or not that claim exists.
 - All the claims that a claim mentions are alternatives, however they're joined, so in "claims 1 and 2" each has to introduce a phrase.

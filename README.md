@@ -94,12 +94,16 @@ A heading is no reference, and neither it nor its status introduces or uses a ph
 Other layouts, such as `3:` or `3)`, aren't read. Such a line is part of the claim above, or is ignored if that one's canceled or there's none, so compare `open`'s count of `claims` with what you expect. A document in which no claim survives is refused as `unreadable`.
 
 A line marks claims as deleted, and belongs to no claim's text, if it has just these, in upper or lower case and however spaced:
-- optionally "Claim" or "Claims";
-- one number, or two joined by a dash, "to" or "through", each with or without a period;
-- optionally a colon;
-- a mark in round or square brackets that begins with "canceled", "cancelled" or "deleted", with or without "previously", "currently" or "now" before it, and optionally a period.
+- a list of one or more numbers or ranges, joined by commas, semicolons, "and", "or", "&" or "/". Each number can have "Claim" or "Claims" before it and a period after it;
+- any statuses;
+- a canceled mark, which is "canceled", "cancelled" or "deleted", with or without "previously", "currently" or "now" before it. In round or square brackets, anything can follow that word. Without brackets, only "without prejudice" can;
+- punctuation, such as periods, colons, commas, semicolons and dashes, around those marks.
 
-So `2.-3. (Canceled)` and `Claim 2: [deleted without prejudice].` both do. Their numbers have to rise like any others. `3. Canceled.` and `3. (Canceled) A vise.` are deleted too, whatever lines follow them. The form without brackets can have the same words before it, end in "without prejudice" and follow a status, as in `3. (Withdrawn) Now canceled without prejudice.` A claim that says any more on that line survives, and so does one whose words are all struck.
+So `2.-3. Canceled.`, `2, 3. (Canceled);`, `2. (Withdrawn) (Canceled)` and `Claim 2: [deleted without prejudice].` all do. Their numbers have to rise like any others, along the line too. The rule goes by the line alone, so a sentence that wraps to leave just `2 to 3 deleted.` on a line is taken for one.
+
+The canceled mark can share a status's brackets, as in `2. (Withdrawn - Canceled)`. It has to follow punctuation, "and" or the status's first word, and have no word after it but a preposition. That's a guess, which leaves out `(Withdrawn - not canceled)` and `(New - canceled claim 5 rewritten)`, and also `(Withdrawn and later canceled)`.
+
+The marks can also have a line to themselves, straight after a heading or its status. `3. (Canceled) A vise.` is deleted too, whatever lines follow it. Any other claim that says more on that line survives, even `3. (Withdrawn) (Canceled) A vise.`, and so does one whose words are all struck.
 
 Within a claim, everything from `[[` to the next `]]` is struck, and is read as if it weren't there, even inside a word. Where struck text opens a square bracket and meets `]]]`, the first of those closes that bracket, so all of `[[[New]]]` is struck. A `[[` that isn't closed within its claim is ordinary text, so struck text never runs over a line that begins a claim, with any of these headings. Offsets count the document as it was sent. `renumber` and `expand` keep struck text as written, except inside a reference that's rewritten or a preamble that's dropped.
 

@@ -1,7 +1,8 @@
 // Splits a document into its numbered claims, and leaves out the canceled ones.
 import unicode
+import ./english { claim_words, range_words }
 import ./source { ClaimNumber, Span, Unreadable, claim_number, is_digits }
-import ./tokens { Token, skip_words, text_at }
+import ./tokens { Token, is_number, skip_any, skip_words, text_at }
 
 pub const max_claims = 10_000
 
@@ -20,6 +21,7 @@ const status_words: List<Text> = [
   "allowed",
 ]
 
+const list_words: List<Text> = [",", ";", "and", "or", "&", "/"]
 const words_before_reference: List<Text> = ["of", "to", "in", "per", "or", "and"]
 
 // A claim that hasn't been canceled. Its `heading` runs from the start of a line to just after its
@@ -36,11 +38,11 @@ pub data Entry {
 }
 
 type Form =
-  | plain          // "3. A clamp", or "3-5. Canceled"
+  | plain          // "3. A clamp", or "3-5. (Canceled) A clamp"
   | lone_number    // "3." with nothing more on its line
   | named          // "Claim 3:"
   | with_status    // "3 (New)", or "Claim 3 (canceled): A clamp"
-  | canceled_line  // "Claims 3 to 5 (Canceled)", whose span is the whole line
+  | canceled_line  // The "3 to 5" of "Claims 2, 3 to 5 (Canceled)". Its span is the whole line.
 
 // What begins a claim, or several canceled ones.
 type Heading { form: Form, first: ClaimNumber, last: ClaimNumber, span: Span, digits: Span? = none }
@@ -122,15 +124,17 @@ fn find_headings(document: Str) -> List<Heading> fails Unreadable {
   for span in source.lines(document) {
     (line, start) = (span.text_in(document), span.start)
     var rest = copy span
-    found = read_canceled_line(line, start)
-      else read_full_heading(line, start)
-      else read_plain_heading(line, start)
-    if found is some(heading)
+    if read_canceled_line(line, start) is some(canceled) {
+      headings.append(canceled)
+      rest.start = span.end
+      above.is_canceled = true
+      awaits_text = false
+    } else if (read_full_heading(line, start) else read_plain_heading(line, start)) is some(heading)
         and not (headings.last() is some(last) and is_wrapped(document, heading, last, above)) {
       headings.push(heading)
       rest.start = heading.span.end
-      above.is_canceled = heading.form == :canceled_line
-      awaits_text = not above.is_canceled
+      above.is_canceled = false
+      awaits_text = true
     }
 
     above.span = trimmed(document, rest)
@@ -207,36 +211,83 @@ fn read_plain_heading(line: Str, line_start: Size) -> Heading? fails Unreadable 
   if heading.first <= heading.last { heading } else { none }
 }
 
-// Reads a line that has just a label and a mark, such as "Claims 2.-3.: (Canceled by amendment)."
-fn read_canceled_line(line: Str, line_start: Size) -> Heading? fails Unreadable {
-  open = try line.find_in(ascii_set("(["))
-  ending = trim(trim(line[open..]).trim_suffix("."))
-  if read_mark(ending) != Mark { size: ending.size, is_canceled: true } { return none }
+// Reads a line that has just numbers and a cancellation, such as "Claims 2.-3., 5: (Canceled)."
+// Each number or range of its list is a heading.
+fn read_canceled_line(line: Str, line_start: Size) -> List<Heading>? fails Unreadable {
+  lower = line.lower_ascii()
+  if not canceled_words.any(word => lower.contains(word)) { return none }
 
-  label = tokens.split(line, Span { start: 0, end: open })
-  var at = if text_at(label, 0) is "claim" | "claims" { 1 } else { 0 }
-  first = try read_number(label, edit at)
-  var last = first
-  if text_at(label, at) is "-" | "—" | "to" | "through" {
-    at += 1
-    last = try read_number(label, edit at)
+  label = tokens.split(line, Span { start: 0, end: line.size })
+  var ranges = List<(Int, Int)>(), end = 0, next = 0
+  while find_number(label, next) is some(first) {
+    after_range_word = skip_any(label, skip_number(label, first), range_words)
+    last = if after_range_word is some(at) { find_number(label, at) else first } else { first }
+    ranges.push((first, last))
+    end = skip_number(label, last)
+    next = end
+    while list_words.has(text_at(label, next)) { next += 1 }
+    if next == end { break }
   }
 
-  if (skip_words(label, at, ":") else at) != label.size { return none }
-  Heading {
+  // A preview's "claims 1, [deleted]" is a reference, even if it wraps onto a line of its own.
+  if next > end and skip_words(label, next, "[ deleted ]") is not none { return none }
+
+  rest = try label.get(end)
+  if ranges.is_empty() or not is_cancellation(line[rest.span.start..]) { return none }
+  ranges.map(((first, last)) => Heading {
     form: :canceled_line,
-    first: claim_number(first),
-    last: claim_number(last),
+    first: claim_number(label[first].text),
+    last: claim_number(label[last].text),
     span: Span { start: line_start, end: line_start + line.size },
+  })
+}
+
+// Returns where a number is, if it's at `at` or follows a "claim" there.
+fn find_number(label: [Token], at: Int) -> Int? {
+  number = if claim_words.has(text_at(label, at)) {
+    skip_words(label, at + 1, "( s )") else at + 1
+  } else {
+    at
+  }
+
+  if is_number(label, number) { number } else { none }
+}
+
+fn skip_number(label: [Token], at: Int) -> Int { skip_words(label, at + 1, ".") else at + 1 }
+
+// Returns whether some text has only statuses, canceled marks and punctuation, and does cancel.
+fn is_cancellation(text: Str) -> Bool {
+  var rest = text, is_canceled = false
+  loop {
+    rest = unicode.split_prefix_where(rest, c => is_blank(c) or is_punctuation(c)).1
+    if rest == "" { return is_canceled }
+    if read_mark(rest) is some(mark) {
+      is_canceled = is_canceled or mark.is_canceled or shares_brackets(rest[..mark.size])
+      rest = rest[mark.size..]
+    } else {
+      rest = strip_canceled(rest) else return false
+      rest = strip_words(rest, "without prejudice") else rest
+      is_canceled = true
+    }
   }
 }
 
-// Returns the digits at `at`, and moves past them and any period.
-fn read_number(label: [Token], edit at: Int) -> Text? {
-  digits = text_at(label, at)
-  if not is_digits(digits) { return none }
-  at = skip_words(label, at + 1, ".") else at + 1
-  digits
+fn is_punctuation(c: Char) -> Bool {
+  c is '.' | ',' | ';' | ':' | '!' | '…' | '/' | '-' | '‐'..='—' | '−'
+}
+
+// Returns whether a status has a canceled mark of its own, as "(Withdrawn - now canceled)" does,
+// and "(New - canceled claim 5 rewritten)" and "(Withdrawn - not canceled)" don't.
+fn shares_brackets(status: Str) -> Bool {
+  words = tokens.split(status, Span { start: 0, end: status.size })
+  at = words.find_where(word => canceled_words.has(word.text)) else return false
+  before = if time_words.has(words[at - 1].text) { at - 2 } else { at - 1 }
+  is_set_off = words[before].kind == :mark
+    or words[before].text == "and"
+    or status_words.has(words[before].text)
+  is_denied = text_at(words, before - 1) is "not" | "non" | "un"
+  is_whole = words[at + 1].kind == :mark or english.class_of(words[at + 1].text) == :preposition
+  is_set_off and is_whole and not is_denied
 }
 
 // Reads the mark that `text` begins with, which may have brackets of its own inside it.
@@ -268,7 +319,8 @@ fn find_body(document: Str, whole: Span) -> Body {
   }
 
   span = trimmed(document, Span { start: whole.end - rest.size, end: whole.end })
-  if opens_with_cancellation(span.text_in(document)) {
+  if opens_with_cancellation(span.text_in(document))
+      or (mark is not none and opens_with_cancellation(text)) {
     return Body { span: Span { start: whole.end, end: whole.end }, is_canceled: true }
   }
 
@@ -282,8 +334,7 @@ fn has_withdrawn_status(text: Str) -> Bool {
 
 // Returns whether the first line has only words such as "Now canceled without prejudice."
 fn opens_with_cancellation(text: Str) -> Bool {
-  rest = strip_canceled(trim(source.lines(text)[0].text_in(text))) else return false
-  (strip_words(rest, "without prejudice") else rest) is "" | "."
+  is_cancellation(source.lines(text)[0].text_in(text))
 }
 
 // If `text` begins with words such as "canceled" or "previously deleted", returns what follows.

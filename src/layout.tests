@@ -166,6 +166,8 @@ test "a line with anything more, or less, cancels nothing" {
     "2 to (deleted)",
     "claims (deleted)",
     "2 (deleted",
+    "claims 1, [deleted].",
+    "2, 3/[deleted],",
   )
   expect bodies("1. A use\n{line}") == ["1: A use\n{line}"]
 }
