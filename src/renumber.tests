@@ -520,3 +520,16 @@ test "a claim about something canceled survives" {
   text = "1. A clamp.\n2. (New) A vise for canceled stamps.\n4. A kit with a clamp of claim 2."
   expect Patent.parse(text).claims.size == 3 and briefs_in(text) == []
 }
+
+test "a range keeps its middle if its end is a patent claim or the claim" {
+  noun = each("patent claim", "the claim")
+  text = "1. A clamp with a pin.\n2. A clamp.\n3. (Canceled)\n4. A clamp with a pin.\n"
+    + "5. A kit with a clamp of any one of {noun} 1 to {noun} 4, wherein the pin is steel."
+  expect briefs_in(text) == ["5 deleted_claim <1 to {noun} 4>", "5 not_introduced <the pin>"]
+  expect preview(text, []).messages() == ["5: refers to deleted claim 3"]
+  expect expanded(text, 5).0.map(each => each.chain) == [[5], [1, 5], [2, 5], [4, 5]]
+
+  last = "4. The clamp of any one of {noun} 1 to {noun} 3."
+  found = preview("1. A clamp.\n2. A clamp.\n3. A clamp.\n{last}", [], [1, 3, 2, 4])
+  expect found.claims[3] == last and found.faults == []
+}
