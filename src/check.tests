@@ -9,7 +9,7 @@ pub fn events_of(text: Str, request: Check) -> List<Event> {
 
 const whole: Check = Check { id: 1, document: "d" }
 
-fn faults_in(lines: [Str]) -> List<Text> {
+pub fn faults_in(lines: [Str]) -> List<Text> {
   events_of(lines.join("\n"), whole).filter_map(event => {
     if event is :fault(fault) { "{fault.claim}: {fault.message}" } else { none }
   })

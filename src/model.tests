@@ -197,6 +197,8 @@ const range_words: List<Text> = [
   "—",
   " to and including ",
   " thru ",
+  " to patent claim ",
+  " to the claim ",
 ]
 
 const any_preceding: List<Text> = [

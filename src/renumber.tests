@@ -1,9 +1,10 @@
 import ./check {
-  brief, briefs_in, buckets, canceled_lines, expect_unread, jumble_of, third_headings, unread_kits,
-  wordier_cancellations,
+  brief, briefs_in, buckets, canceled_lines, expect_unread, faults_in, jumble_of, third_headings,
+  unread_kits, wordier_cancellations,
 }
 import ./expand { expanded }
 import ./model { Draft, model_of }
+import ./protocol { Chain }
 
 data Preview { claims: List<Text> = [], faults: List<Fault> = [] }
 
@@ -532,4 +533,62 @@ test "a range keeps its middle if its end is a patent claim or the claim" {
   last = "4. The clamp of any one of {noun} 1 to {noun} 3."
   found = preview("1. A clamp.\n2. A clamp.\n3. A clamp.\n{last}", [], [1, 3, 2, 4])
   expect found.claims[3] == last and found.faults == []
+}
+
+// What can come before a claim's number, and after it.
+const claim_wordings: List<(Text, Text)> = [
+  ("claim ", ""),
+  ("Claims ", ""),
+  ("claim(s) ", ""),
+  ("patent claim ", ""),
+  ("the claim ", ""),
+  ("said claim ", ""),
+  ("the said patent claim ", ""),
+  ("the above claim ", ""),
+  ("claim No. ", ""),
+  ("the claim #", ""),
+  ("claim (", ")"),
+]
+
+// Leaves out what depends on how a range is written.
+fn meaning_of(range: Str, rest: Str) -> (List<Text>, List<Chain>, List<Text>) {
+  text = "1. A clamp with a pin.\n2. A clamp.\n3. (Canceled)\n4. A clamp with a pin.\n"
+    + "5. The clamp of {range}{rest}, wherein the pin is steel."
+  found = preview(text, [], [4, 1, 5, 2])
+  expect found.claims[2].count("(") == found.claims[2].count(")")
+  expect cited_at(Patent.parse(found.claims.join("\n")), 2) == [1, 2, 4]
+
+  chains = expanded(text, 5).0.map(each => Chain { ..each, text: each.text.replace(range, "") })
+  (faults_in([text]), chains, found.messages())
+}
+
+// Rule 20.
+test "a range means the same in every call, however its ends are written" {
+  ((before, after), (before_end, after_end)) =
+    (each(claim_wordings), each(claim_wordings + [("", "")]))
+  word = each(" to ", "-", " up to and including ")
+  range = "{before}1{after}{word}{before_end}4{after_end}"
+  expect meaning_of(range, "") == meaning_of("claim 1 to claim 4", "")
+}
+
+test "a range ends at a figure that has its own claim, whatever follows" {
+  (before, after) = each(claim_wordings)
+  rest = each(" parts", " bolts", " K", " to 100 degrees")
+  expect meaning_of("claim 1 to {before}4{after}", rest) == meaning_of("claim 1 to claim 4", rest)
+}
+
+test "a list goes on from a range in the way that its end is written" {
+  expect reading_of("claim 2 to the claim No. 3 or No. 4").parents == [2, 3, 4]
+}
+
+test "a range doesn't end in a choice of claims" {
+  expect reading_of(
+    "claim 2 to {each("any one of claims", "a claim", "the kit of claim")} 4"
+  ).parents == [2, 4]
+}
+
+test "a reference in words doesn't become the end of a range" {
+  lead = each("the", "said", "the said", "the above", "patent")
+  expect_same_references("claim 1 to {lead} preceding claim", [1, 2, 3, 5, 4])
+  expect_same_references("the preceding claim to {lead} claim 1", [1, 2, 3, 5, 4])
 }
