@@ -23,6 +23,7 @@
 17. Each surviving claim that a `check` asks for gets exactly one `checked` or `skipped`, in order. Only a withdrawn claim is ever skipped, and only with `skip_withdrawn`.
 18. Writing "and" and an amount with its unit after a reference to one claim never changes the claim's parents, and no preview changes that amount.
 19. A figure in a list or a range that isn't read as a claim is reported, unless it's a measure, a count or part of a name.
+20. A range means the same claims, in whichever of the documented ways its ends are written.
 
 ## Other rules
 Claims and references:
@@ -45,6 +46,7 @@ Claims and references:
 - "Any preceding claim" skips canceled claims, and is a fault only if none survives. A range such as "claims 1 to 4" reports each canceled claim inside it.
 - A list's numbers are in figures, and are joined by commas, "or", "and", "/" or "&". If its first is labeled or in brackets, the others can be too, as in "claim No. 1 or No. 3" and "claims (1) to (4)".
 - A range has a dash, "~", "to", "up to", "through", "thru", "through to" or "(up) to and including". It can begin with "from", which goes if it's rewritten.
+- A range's end can have its own "claim", in any way that its start can, as in "the claim 1 to the claim 4" and "claim 1 to patent claim No. 4". Those words go if it's rewritten. A reference in words ends no range, so "claim 1 to the preceding claim" means just those two.
 - "Claims 5 to 2" means 2 to 5. A claim's number can't be over 999,999,999.
 - The "the" in "the claim 1" or "the above claims 1 to 3" is part of the reference.
 - A number after a reference isn't a claim if it's a measure ("claim 1 to 100 degrees") or a count after the singular "claim" ("claim 1 and 2 bolts", but not "2 claims"). In "claim 1 or 2 to 100 degrees", the 2 is a claim.
@@ -90,10 +92,10 @@ Withdrawn claims:
 
 Calls:
 - If an `open` is refused for any reason, even as a `bad_request`, the document of that name is closed, so that nothing answers for stale text.
-- `expand` drops a preamble such as "The clamp of claim 1," or "The clamp of claim 1 above," and joins the rest with a semicolon. A claim for something else, such as "A kit with the clamp of claim 1", is kept whole on a new line. Struck text goes with a dropped preamble only if it comes before the end of that preamble's last word or number.
+- `expand` drops a preamble such as "The clamp of claim 1,", "The clamp of the patent claim No. 1," or "The clamp of claim 1 above," and joins the rest with a semicolon. A claim for something else, such as "A kit with the clamp of claim 1", is kept whole on a new line. Struck text goes with a dropped preamble only if it comes before the end of that preamble's last word or number.
 - `renumber` numbers the claims from 1, and leaves out canceled ones. A reference with no surviving claim becomes "[deleted]", which later checks report. A range that loses only some claims shrinks, and the preview reports the loss.
 - `renumber` drops the whitespace around each claim, and puts one space after a plain "3." that has no status on its line.
 - "Any preceding claim" and "the preceding claim" keep their words in a renumbering unless they'd then mean other claims.
-- A rewritten reference gains the word "herein" if the words beside it could otherwise be misread, as in "any one of claims 1 to 3 herein and 2 bolts".
+- A rewritten reference gains the word "herein" if the words beside it could otherwise be misread, as in "any one of claims 1 to 3 herein and 2 bolts". It gains "that of" too if it could be taken for the end of a range, as in "claim 1 to that of claim 3 herein".
 - An editor that closes its sending side still gets its answers. In a shutdown, running calls have up to 4 seconds.
 - A connection is closed after 8 idle hours, or a minute of silence partway through a line, or a minute in which the editor reads nothing that's waiting for it.

@@ -199,6 +199,7 @@ Only tested:
 - Each event's messages and offsets, and a chain's `is_broken`.
 - That a preview, when it's read again, refers to the same claims. That's tried on the model's claims, and on references followed by awkward words or jumbled together, but only on one line (src/renumber.tests).
 - That an amount or a name after a reference gives no parent and keeps its digits, and that a figure in doubt is reported, on tables of wordings and generated units (src/renumber.tests).
+- That a range gets the same answers from every call, with each pair of wordings for its ends (src/renumber.tests).
 - That struck text changes no answer, by adding it anywhere in generated claims (src/struck.tests). With `skip_withdrawn`, that's only tried on examples.
 - That a document has the same faults, chains and new numbers under any of the headings, and that `renumber` keeps them, on generated claims and headings (src/patent.tests).
 - That with `about_claims`, a "claim" with no figure gets the same faults, traces, chains and preview as another noun, on generated claims (src/patent.tests).

@@ -23,14 +23,16 @@ pub fn find(body: Span, tokens: [Token], mentions: [Mention], references: [Refer
     else return Preamble { subject: "", addition: none }
   last = references.last() else return Preamble { subject: subject.name, addition: none }
 
-  is_plain = tokens.all(token => {
+  var is_plain = true
+  for index, token in tokens {
     at = token.span.start
-    at < subject.span.end
-      or at >= last.span.end
+    if at >= last.span.end or not is_plain { break }
+    is_plain = at < subject.span.end
       or token.kind != :letters
       or linking_words.has(token.text)
-      or references.any(reference => reference.span.start <= at < reference.span.end)
-  })
+      or (token.text == "patent" and english.claim_words.has(text_at(tokens, index + 1)))
+      or references.any(each => each.start_of_words() <= at < each.span.end)
+  }
 
   Preamble {
     subject: subject.name,

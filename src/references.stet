@@ -11,6 +11,9 @@ import ./tokens {
 
 pub const max_references = 256
 
+// This counts the tokens of "the said immediately above-mentioned patent claim".
+const max_lead_size = 8
+
 // Renumbering writes this in place of the number of a claim that's gone.
 pub const deleted_marker = "[deleted]"
 
@@ -24,8 +27,8 @@ pub type Unread = word | figure
 
 // When the words beside a reference could be misread once it's rewritten. Those of "claims 1 to 3
 // to 100 degrees" could if it then `ends_alone`, and those of "any preceding claim and 2 bolts"
-// `always` could.
-pub type Crowding = clear | ends_alone | always
+// `always` could. In "claim 1 to the preceding claim", the second reference `could_end_range`.
+pub type Crowding = clear | ends_alone | always | could_end_range
 
 // "claim 1 or 3 to 5" has two references, whose spans are "1" and "3 to 5". One that's in words,
 // such as "any preceding claim", spans all of its words. In "the above claims 1 to 3", `article`
@@ -40,6 +43,9 @@ pub data Reference {
 }
 
 pub fn Reference.is_read(self) -> Bool { @target is not :unread(_) }
+
+// A list's first reference also has the words before its number, as in "the above claim No. 1".
+pub fn Reference.start_of_words(self) -> Size { @article else @noun else @span.start }
 
 // How a list begins: "claim 1", "claim No. 1" or "claim (1)". Its later numbers can be written the
 // same way, but the 2 in "(1) the clamp of claim 1 and (2) a box" is no claim.
@@ -204,22 +210,24 @@ fn Lead.extend_by_count(edit self, tokens: [Token]) {
 // Reads a list such as "1, 2 or 4 to 6", and returns the index after it and any figure that ends
 // it.
 fn read_list(tokens: [Token], start: Int, edit found: List<Reference>) -> Int? fails Unreadable {
-  (labeling, first) = read_label(tokens, skip_words(tokens, start, "( s )") else start)
+  var (labeling, first) = read_label(tokens, start)
   is_singular = text_at(tokens, start - 1) == "claim"
   var end =
-    try read_item(tokens, first, labeling, Place { link: :opening, is_singular }, edit found)
+    try read_item(tokens, first, edit labeling, Place { link: :opening, is_singular }, edit found)
   var is_open = end == first + 1  // It ends in a lone number, and has yet to have "and" or "or".
   while find_next_item(tokens, end, labeling) is some(next) {
     link = link_before(tokens, next)
     is_awaited = is_open and link == :addition and not is_singular
     place = Place { link, is_singular, is_awaited }
-    match judge(tokens, next, labeling, place) {
-      :claim_number => {}
-      :amount(after) => return after
-      :unclear(after) => return note_unclear(tokens, next, after, edit found)
+    if is_number(tokens, next) {
+      match judge(tokens, next, labeling, place) {
+        :claim_number => {}
+        :amount(after) => return after
+        :unclear(after) => return note_unclear(tokens, next, after, edit found)
+      }
     }
 
-    end = read_item(tokens, next, labeling, place, edit found) else break
+    end = read_item(tokens, next, edit labeling, place, edit found) else break
     is_open = end == next + 1 and link == :comma
   }
 
@@ -231,7 +239,9 @@ fn note_unclear(tokens: [Token], at: Int, end: Int, edit found: List<Reference>)
   end
 }
 
-fn read_label(tokens: [Token], at: Int) -> (Labeling, Int) {
+// Reads what's between "claim" and its number, which it returns the index of.
+fn read_label(tokens: [Token], start: Int) -> (Labeling, Int) {
+  at = skip_words(tokens, start, "( s )") else start
   if skip_any(tokens, at, number_labels) is some(next) { return (:labeled, next) }
   if text_at(tokens, at) == "(" { (:bracketed, at + 1) } else { (:bare, at) }
 }
@@ -270,7 +280,7 @@ fn skip_separators(tokens: [Token], at: Int) -> Int? {
 fn read_item(
   tokens: [Token],
   at: Int,
-  labeling: Labeling,
+  edit labeling: Labeling,
   place: Place,
   edit found: List<Reference>,
 ) -> Int? fails Unreadable {
@@ -282,21 +292,51 @@ fn read_item(
   // "From" only begins a range, and is part of it, so that it goes if the range is rewritten.
   first = skip_words(tokens, at, "from") else at
   if not is_number(tokens, first) { return none }
-  last = find_number_after_range_word(tokens, first, labeling) else first
-  verdict = if last > first { judge_range_end(tokens, last, labeling, place) } else { none }
-  if verdict == :claim_number {
-    found.push(Reference {
-      span: span_of(tokens, at, last + 1),
-      target: numbers_between(tokens[first], tokens[last]),
-      crowding: crowding_of_range(tokens, last, labeling, place),
-    })
-
+  if find_named_end(tokens, first) is some((own, last)) {
+    found.push(range_at(tokens, at, last, labeling, place))
+    if own != :bare { labeling = own }
     return last + 1
+  }
+
+  var unclear: (Int, Int)? = none
+  if find_number_after_range_word(tokens, first, labeling) is some(last) {
+    match judge(tokens, last, labeling, place.at_range_end(tokens[last - 1].kind == :letters)) {
+      :claim_number => {
+        found.push(range_at(tokens, at, last, labeling, place))
+        return last + 1
+      }
+      :amount(_) => {}
+      :unclear(end) => unclear = (last, end)
+    }
   }
 
   if at < first { return none }
   found.push(Reference { span: tokens[at].span, target: numbers_between(tokens[at], tokens[at]) })
-  if verdict is some(:unclear(end)) { note_unclear(tokens, last, end, edit found) } else { at + 1 }
+  if unclear is some((start, end)) { note_unclear(tokens, start, end, edit found) } else { at + 1 }
+}
+
+// The range begins at `at`, with its first number or "from".
+fn range_at(tokens: [Token], at: Int, last: Int, labeling: Labeling, place: Place) -> Reference
+    fails Unreadable {
+  first = skip_words(tokens, at, "from") else at
+
+  // Rewriting it mustn't leave one bracket of "(1) to claim 4" or "1 to claim (4)" behind.
+  start = if is_in_brackets(tokens, at) and tokens[last - 1].text != "(" { at - 1 } else { at }
+  takes_bracket = is_in_brackets(tokens, last) and tokens[first + 1].text != ")"
+  end = if takes_bracket { last + 2 } else { last + 1 }
+
+  // It's rewritten with a hyphen or a bare "to", and may shrink to its last number.
+  rewritten = if place.link == :opening {
+    place.at_range_end(tokens[last - 1].text != "-")
+  } else {
+    place
+  }
+
+  Reference {
+    span: span_of(tokens, start, end),
+    target: numbers_between(tokens[first], tokens[last]),
+    crowding: crowding_of_range(tokens, end - 1, labeling, rewritten),
+  }
 }
 
 fn numbers_between(one: Token, other: Token) -> Target fails Unreadable {
@@ -306,7 +346,6 @@ fn numbers_between(one: Token, other: Token) -> Target fails Unreadable {
 
 // Judges a later figure, and any other that would make one amount with it.
 fn judge(tokens: [Token], at: Int, labeling: Labeling, place: Place) -> Verdict {
-  if not is_number(tokens, at) { return :claim_number }
   if begins_name(tokens, at, labeling) { return :amount(skip_rest_of_figure(tokens, at, [","])) }
 
   last = figures.last_of_number(tokens, at)
@@ -328,7 +367,9 @@ fn judge(tokens: [Token], at: Int, labeling: Labeling, place: Place) -> Verdict 
 // The 3 in "claim 2 and 3 or 4 grams" is in doubt for the words after the 4.
 fn judge_before_or(tokens: [Token], at: Int, labeling: Labeling, place: Place) -> Verdict {
   last = figures.last_of_number(tokens, at)
-  if place.link is :comma | :addition and text_at(tokens, last + 1) == "or" {
+  if place.link is :comma | :addition
+      and text_at(tokens, last + 1) == "or"
+      and is_number(tokens, last + 2) {
     // After "and", the "or" doesn't show that a claim is due, as it does in "claim 2, 3 or 4".
     is_added = place.link == :addition and place.is_singular
     other = Place { ..place, link: if is_added { :comma } else { :choice } }
@@ -367,12 +408,6 @@ fn judge_low_end(tokens: [Token], at: Int, high: Int, labeling: Labeling, place:
   }
 }
 
-// `place` is that of the range's first number.
-fn judge_range_end(tokens: [Token], at: Int, labeling: Labeling, place: Place) -> Verdict? {
-  if claim_words.has(tokens[at - 1].text) { return :claim_number }
-  judge(tokens, at, labeling, place.at_range_end(tokens[at - 1].kind == :letters))
-}
-
 // "Claim 2 to 4" may only say where something goes, but "claims 2 to 4" and "claim 2-4" don't. A
 // list's later range has been judged as a whole already.
 fn Place.at_range_end(self, is_worded: Bool) -> Place {
@@ -380,25 +415,39 @@ fn Place.at_range_end(self, is_worded: Bool) -> Place {
   Place { ..self, link: if is_loose { :range_word } else { :choice }, is_awaited: true }
 }
 
-// A range is rewritten with a hyphen or a bare "to", and may shrink to its last number.
 fn crowding_of_range(tokens: [Token], last: Int, labeling: Labeling, place: Place) -> Crowding {
-  rewritten = if place.link == :opening {
-    place.at_range_end(tokens[last - 1].text != "-")
-  } else {
-    place
-  }
-
-  if judge(tokens, last, labeling, rewritten) != :claim_number { return :always }
+  if judge(tokens, last, labeling, place) != :claim_number { return :always }
   if find_number_after_range_word(tokens, last, labeling) is none { :clear } else { :ends_alone }
 }
 
 fn find_number_after_range_word(tokens: [Token], at: Int, labeling: Labeling) -> Int? {
-  end = try skip_gap(tokens, at + 1, labeling, start => {
-    next = try skip_any(tokens, start, range_words)
-    skip_any(tokens, next, claim_words) else next
-  })
+  if find_named_end(tokens, at) is some((_, end)) { return end }
+  end = try (skip_gap(tokens, at + 1, labeling, start => skip_any(tokens, start, range_words))
+    else skip_range_word(tokens, at))
 
   if is_number(tokens, end) { end } else { none }
+}
+
+// If a range from the number at `at` ends in words such as "the patent claim No. 4", returns how
+// that end is labeled and where its number is.
+fn find_named_end(tokens: [Token], at: Int) -> (Labeling, Int)? {
+  start = try skip_range_word(tokens, at)
+  noun = start + try tokens[start..].first_items(max_lead_size)
+    .find_where(token => claim_words.has(token.text))
+  lead = read_lead(tokens, noun, tokens[start].span.start)
+  if lead.start != start or lead.is_choice or lead.count is not none { return none }
+
+  (labeling, end) = read_label(tokens, noun + 1)
+  if is_number(tokens, end) { (labeling, end) } else { none }
+}
+
+// Returns the index after the range word that follows the number at `at`, or its brackets.
+fn skip_range_word(tokens: [Token], at: Int) -> Int? {
+  skip_any(tokens, if is_in_brackets(tokens, at) { at + 2 } else { at + 1 }, range_words)
+}
+
+fn is_in_brackets(tokens: [Token], at: Int) -> Bool {
+  text_at(tokens, at - 1) == "(" and text_at(tokens, at + 1) == ")"
 }
 
 // Returns whether a figure begins a name such as "1,3-butadiene" or "2,2'-bipyridine".
@@ -444,15 +493,18 @@ fn read_words(tokens: [Token], at: Int, lead: Lead, own: Int, edit found: List<R
   }
 
   start = lead.start
-  is_crowded = runs_on(tokens, end)
-    or (skip_back(tokens, start, range_words) is some(word) and may_end_reference(tokens, word - 1))
-  found.push(Reference {
-    span: span_of(tokens, start, end),
-    target,
-    is_in_words: true,
-    crowding: if is_crowded { :always } else { :clear },
-  })
 
+  // Any stray word before it, such as the first of "the the preceding claim", would join "claim".
+  word = skip_back(tokens, read_lead(tokens, start, lead.floor).start, range_words)
+  crowding: Crowding = if word is some(link) and may_end_reference(tokens, link - 1) {
+    :could_end_range
+  } else if runs_on(tokens, end) {
+    :always
+  } else {
+    :clear
+  }
+
+  found.push(Reference { span: span_of(tokens, start, end), target, is_in_words: true, crowding })
   end
 }
 

@@ -211,6 +211,7 @@ test "a rewritten reference is closed off only where it could be misread" {
     ("the preceding claim, 2 of which", "the claim 3 herein, 2 of which"),
     ("claim 1 and 2 to claim 3 supports", "claim 1 and 3 herein supports"),
     ("claims 2 to 3 to 100 degrees", "claims 3 herein to 100 degrees"),
+    ("claim 1 to the preceding claim", "claim 1 to that of claim 3 herein"),
     ("claim 1 or 2-3 supports", "claim 1 or 3 supports"),
   )
   expect preview("1. A pin.\n2. A nut.\n3. A jig.\n4. A kit of {before}.", [2], [1, 4, 3]).claims[1]

@@ -3,7 +3,12 @@ import ./references { Range, Reference, deleted_marker }
 
 // Whether the text names just these ranges. One that replaces words has its own "claim" in front.
 pub spec fn spells(text: [u8], ranges: [Range], is_in_words: Bool) -> Bool {
-  openings: [Str] = if is_in_words { ["claim ", "the claim ", "any one of claims "] } else { [""] }
+  openings: [Str] = if is_in_words {
+    ["claim ", "the claim ", "that of claim ", "any one of claims "]
+  } else {
+    [""]
+  }
+
   dashes: [Str] = ["-", "–", " to "]
   closings: [Str] = ["", " ", " herein"]
   any opening in openings {
@@ -33,17 +38,22 @@ pub fn write(ranges: [Range], replaced: Reference, document: Str) -> Text {
   "{opening_for(ranges, replaced)}{numbers}{closing_for(ranges, replaced, document)}"
 }
 
-// "The" parts a reference from words before it that would otherwise be read as more of it.
+// "That of" keeps a reference from being read as the end of a range.
 fn opening_for(ranges: [Range], replaced: Reference) -> Str {
   if not replaced.is_in_words { return "" }
   if ranges.sum(range => range.last - range.first + 1) > 1 { return "any one of claims " }
-  if replaced.crowding == :clear { "claim " } else { "the claim " }
+  match replaced.crowding {
+    :clear => "claim "
+    :ends_alone | :always => "the claim "
+    :could_end_range => "that of claim "
+  }
 }
 
-// "Herein" does the same for the words after it.
+// "Herein" parts it from words after it that would otherwise be read as more of it.
 fn closing_for(ranges: [Range], replaced: Reference, document: Str) -> Str {
   ends_alone = ranges.last() is some(range) and range.first == range.last
-  if replaced.crowding == :always or (replaced.crowding == :ends_alone and ends_alone) {
+  if replaced.crowding is :always | :could_end_range
+      or (replaced.crowding == :ends_alone and ends_alone) {
     return " herein"
   }
 
