@@ -212,7 +212,7 @@ test "claims as they're really written have only their real faults" {
 }
 
 // Describes each fault and each trace by its claim, its text, and what was found.
-fn findings(lines: [Str]) -> List<Text> {
+pub fn findings(lines: [Str]) -> List<Text> {
   events_of(lines.join("\n"), Check { ..whole, trace: true }).filter_map(event => match event {
     :fault(fault) => "{fault.claim} <{fault.at.text}> {fault.message}"
     :traced(trace) => "{trace.claim} <{trace.at.text}> from {trace.sources.map(each => each.claim)}"

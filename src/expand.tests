@@ -1,4 +1,4 @@
-import ./check { buckets, wrapped_kits }
+import ./check { briefs_in, buckets, findings, wrapped_kits }
 import ./model { Draft, model_of }
 
 pub fn expanded(text: Str, number: Int, limit: Size? = none) -> (List<Chain>, Done) {
@@ -138,3 +138,16 @@ test "a name that begins with figures gives no chain" {
   expect expanded("{start} claim 2 and 1,3-butadiene.", 3).0.map(each => each.chain) == [[2, 3]]
   expect expanded("{start} claims 1,2.", 3).0.map(each => each.chain) == [[1, 3], [2, 3]]
 }
+
+test "the array of a claim is an array" {
+  (article, noun) = each(("An", "array"), ("A", "set"), ("A", "pair"), ("A", "plurality"))
+  lines = ["1. {article} {noun} of sensors.", "2. The {noun} of claim 1, with a cover."]
+  expect findings(lines) == ["2 <The {noun}> from [1]"]
+  expect expanded(lines.join("\n"), 2).0[0].text == "{article} {noun} of sensors; with a cover."
+
+  kit =
+    "1. A clamp.\n2. The clamp of claim 1, with a pin.\n3. A kit comprising the {noun} of claim 2."
+  expect briefs_in(kit) == ["3 not_introduced <the {noun}>"]
+}
+
+expect briefs_in("1. A method of cutting.\n2. A program that performs the steps of claim 1.") == []
