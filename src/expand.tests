@@ -151,3 +151,38 @@ test "the array of a claim is an array" {
 }
 
 expect briefs_in("1. A method of cutting.\n2. A program that performs the steps of claim 1.") == []
+
+// Describes the faults, traces and chains of a claim that uses a noun just before a reference.
+fn answers_about(subject: Str, use: Str, link: Str, reference: Str) -> List<Text> {
+  last = "3. {use} {link} {reference}, with a cover."
+  lines = ["1. A {subject} of pins.", "2. A {subject} of nuts, as in claim 1.", last]
+  findings(lines) + expanded(lines.join("\n"), 3).0.map(each => each.text.replace(last[3..], ""))
+}
+
+test "of and according to mean the same before any reference, whatever the noun" {
+  noun = each("array", "set", "pair", "plurality", "series", "clamp")
+  (subject, use) = (each(noun[..], "vise"), "{each("The", "A kit with said")} {noun}")
+  reference = each(
+    "claim 2",
+    "claims 1 to 2",
+    "claim2",
+    "claim(s) 2",
+    "claim number 2",
+    "patent claim 2",
+    "previous claim 2",
+    "independent claim 1",
+    "claim [deleted]",
+    "claim two",
+    "any preceding claim",
+    "preceding claims",
+    "claims above",
+  )
+  expect answers_about(subject, use, "of", reference)
+    == answers_about(subject, use, "according to", reference)
+}
+
+test "the plurality of some parts is still those parts" {
+  parts = each("pins", "claim handlers")
+  lines = ["1. A kit with {parts}.", "2. A use of the plurality of {parts} of claim 1."]
+  expect findings(lines).last() == "2 <the plurality of {parts}> from [1]"
+}
