@@ -63,6 +63,7 @@ Claims and references:
 Phrases:
 - Phrases match by their words, apart from case, hyphens and quantities such as "two" or "at least one". A singular doesn't introduce its plural, but "at least one" and "one or more" introduce both.
 - "The preceding frame" and "the case of the watch" are set expressions, and aren't checked, though they can name a part.
+- "The plurality of springs" uses "springs", and so does the pair, set, series or array of them. Before a reference, even one such as "claim two" that isn't read, that word is itself the phrase.
 - "A coil spring" doesn't introduce "the spring".
 - "First and second springs" are a first spring and a second spring, and introduce "the springs" too.
 - The phrase that opens a claim also introduces its last words, up to eight, so "The method" can follow "A computer-implemented method".

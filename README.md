@@ -208,6 +208,7 @@ Only tested:
 - That every "claim" or "claims" is read or reported, on generated jumbles, and which figures after a reference are reported, on tables of wordings (src/check.tests).
 - That every "the" or "said" is answered, and that "a" introduces the same words, on generated wording (src/check.tests).
 - That a verb before an article introduces no part, on tables of wordings, and that no word counts without its "non-" or "anti-", on generated names (src/basis.tests).
+- That "the array of" and the like mean what "the array according to" does before a reference, on tables of wordings (src/expand.tests).
 - The wording of an expanded claim, by examples, and that it loses no phrase of the model's.
 - That a check never answers for text that a later `open` was to replace, on generated sequences of accepted and refused ones (src/main.tests).
 - That calls of every kind which overlap end once and send what they would have sent alone, on generated sequences of requests, and that a short call ends among endless ones. The real server is run on a simulated network, and test/run.stet gives the built one the largest documents.

@@ -66,7 +66,7 @@ pub fn Patent.parse(take sent: Text, is_about_claims: Bool = false) -> Patent fa
     understood = found.filter(reference => reference.is_read())
     graph.add(Node.of(numbering, position, understood.map(reference => reference.target)))
 
-    var mentions = phrases.find(words.join(pieces))
+    var mentions = phrases.find(words.join(pieces), citations(found, text.live))
     opening = preamble.find(entry.body, pieces, mentions, understood)
     mentions.retain(mention => not is_part_of_reference(mention, understood))
     if is_about_claims {
@@ -108,6 +108,13 @@ fn only_uses(take mentions: List<Mention>) -> List<Mention> {
   }
 
   uses
+}
+
+// Returns the words of each reference, and each "claim" that's likely one too, as in "claim two".
+fn citations(found: [Reference], document: Str) -> List<Span> {
+  found
+    .filter(each => each.is_read() or each.span.text_in(document).equals_no_case_ascii("claim"))
+    .map(each => Span { start: each.start_of_words(), end: each.span.end })
 }
 
 // "The next claim" is a reference, and not a phrase that needs an introduction.

@@ -70,8 +70,9 @@ const idioms_before_of: List<Text> = [
 
 const idiom_starts: List<Text> = ["same", "following", "preceding", "foregoing"]
 
-// Returns a claim's mentions in the order of its text.
-pub fn find(words: [Word]) -> List<Mention> {
+// Returns a claim's mentions in the order of its text. `citations` has the words that refer to
+// other claims, in order.
+pub fn find(words: [Word], citations: [Span] = []) -> List<Mention> {
   var mentions = List<Mention>(), at = 0, last_end: Int? = none, was_use = false
   var was_subject = false  // The last phrase was part of a subject that begins with "the".
   while at < words.size {
@@ -93,7 +94,7 @@ pub fn find(words: [Word]) -> List<Mention> {
     shares_article =
       is_in_subject or (was_use and last_end == at - 1 and class_at(words, at - 1) == :conjunction)
 
-    phrase = read_phrase(words, at)
+    phrase = read_phrase(words, at, citations)
     var names = match class {
       :definite if is_idiom(words, at, phrase.end) => []
       :definite => copy phrase.names
@@ -199,7 +200,7 @@ fn is_joiner(words: [Word]) -> Bool {
 
 // `first` is the index of the article, or of the first word if there's none. After "the" or "said",
 // any words at all give a phrase with a name.
-fn read_phrase(words: [Word], first: Int) -> Phrase {
+fn read_phrase(words: [Word], first: Int, citations: [Span]) -> Phrase {
   opening = words[first].class
   has_article = opening is :definite | :indefinite
   var start = if opening.is_determiner() { first + 1 } else { first }, is_any_number = false
@@ -210,7 +211,7 @@ fn read_phrase(words: [Word], first: Int) -> Phrase {
 
     if collectives.has(word_at(words, start))
         and word_at(words, start + 1) == "of"
-        and (class_at(words, start + 2).is_content() or can_lead_name(word_at(words, start + 2))) {
+        and names_parts(words, start + 2, citations) {
       start += 2
     }
   }
@@ -252,6 +253,16 @@ fn read_phrase(words: [Word], first: Int) -> Phrase {
 
   if has_article and read_any_words(words, first, start) is some(phrase) { return phrase }
   Phrase { names: [], end: start }
+}
+
+// Tells "the array of sensors" and "the set of claim handlers" from "the array of claim 1".
+fn names_parts(words: [Word], start: Int, citations: [Span]) -> Bool {
+  if not class_at(words, start).is_content() { return can_lead_name(word_at(words, start)) }
+
+  last = words[name_end(words, start, :other) - 1]
+  next = citations.partition_point(span => span.end <= words[start].span.start)
+  citation = citations.get(next) else return true
+  citation.start >= last.span.end or (citation.end <= last.span.start and last.class == :plural)
 }
 
 // Skips the rest of "the said", "the or each", "the (or each)" or "the/each".
