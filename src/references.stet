@@ -344,41 +344,41 @@ fn numbers_between(one: Token, other: Token) -> Target fails Unreadable {
   :numbers(Range { first: min(start, end), last: max(start, end) })
 }
 
-// Judges a later figure, and any other that would make one amount with it.
+// Judges a later figure. The 3 in "claim 2 and 3 or 4 grams" is in doubt for the words after the 4.
 fn judge(tokens: [Token], at: Int, labeling: Labeling, place: Place) -> Verdict {
-  if begins_name(tokens, at, labeling) { return :amount(skip_rest_of_figure(tokens, at, [","])) }
+  verdict = judge_amount(tokens, at, labeling, place)
+  if verdict != :claim_number or place.link is not :comma | :addition { return verdict }
 
-  last = figures.last_of_number(tokens, at)
-  if find_number_after_range_word(tokens, last, labeling) is some(end) {
-    // In "No. 2-No. 4", the "2-No" isn't a name like "2-propanol".
-    if skip_any(tokens, last + 1, range_words) != end { return :claim_number }
-    return judge_low_end(tokens, at, end, labeling, place)
+  last = figures.last_of_number(tokens, find_high_end(tokens, at) else at)
+  if text_at(tokens, last + 1) != "or" or not is_number(tokens, last + 2) { return verdict }
+
+  // After "and", the "or" doesn't show that a claim is due, as it does in "claim 2, 3 or 4".
+  is_added = place.link == :addition and place.is_singular
+  other = if is_added { place } else { Place { ..place, link: :choice } }
+  match judge_amount(tokens, last + 2, labeling, other) {
+    :claim_number => :claim_number
+    :amount(end) | :unclear(end) => :unclear(end)
   }
-
-  if skip_any(tokens, last + 1, range_words) is some(next)
-      and skip_any(tokens, next, approximations) is some(end)
-      and is_number(tokens, end) {
-    return judge_low_end(tokens, at, end, labeling, place)
-  }
-
-  judge_before_or(tokens, at, labeling, place)
 }
 
-// The 3 in "claim 2 and 3 or 4 grams" is in doubt for the words after the 4.
-fn judge_before_or(tokens: [Token], at: Int, labeling: Labeling, place: Place) -> Verdict {
-  last = figures.last_of_number(tokens, at)
-  if place.link is :comma | :addition
-      and text_at(tokens, last + 1) == "or"
-      and is_number(tokens, last + 2) {
-    // After "and", the "or" doesn't show that a claim is due, as it does in "claim 2, 3 or 4".
-    is_added = place.link == :addition and place.is_singular
-    other = Place { ..place, link: if is_added { :comma } else { :choice } }
-    if judge(tokens, last + 2, labeling, other) is :amount(end) | :unclear(end) {
-      return :unclear(end)
-    }
+// Judges a figure together with the other end of any range that it begins.
+fn judge_amount(tokens: [Token], at: Int, labeling: Labeling, place: Place) -> Verdict {
+  if begins_name(tokens, at, labeling) { return :amount(skip_rest_of_figure(tokens, at, [","])) }
+  if find_high_end(tokens, at) is some(high) {
+    return judge_low_end(tokens, at, high, labeling, place)
   }
 
+  // In "No. 2-No. 4", the "2-No" isn't a name like "2-propanol".
+  last = figures.last_of_number(tokens, at)
+  if find_number_after_range_word(tokens, last, labeling) is not none { return :claim_number }
   figures.judge(tokens, at, place.setting())
+}
+
+// Returns where the second figure is in "3-4" or "1,000 to about 2,000".
+fn find_high_end(tokens: [Token], at: Int) -> Int? {
+  next = try skip_any(tokens, figures.last_of_number(tokens, at) + 1, range_words)
+  high = skip_any(tokens, next, approximations) else next
+  if is_number(tokens, high) { high } else { none }
 }
 
 fn Place.setting(self) -> figures.Setting {
@@ -401,7 +401,7 @@ fn judge_low_end(tokens: [Token], at: Int, high: Int, labeling: Labeling, place:
     return :claim_number
   }
 
-  match judge_before_or(tokens, high, labeling, place) {
+  match figures.judge(tokens, high, place.setting()) {
     :claim_number => :claim_number
     :amount(end) if has_unit(tokens, end - 1) and not place.is_awaited => :amount(end)
     :amount(end) | :unclear(end) => :unclear(end)
