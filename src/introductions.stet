@@ -294,6 +294,8 @@ fn is_short_for(short: Str, name: Str) -> Bool {
   if name.size <= short.size or last_word(name) != last_word(short) { return false }
   var wanted = short, rest = name
   loop {
+    decreases rest.size
+
     (word, after) = cut_word(rest)
     rest = after else return word == wanted
     if cut_word(wanted) is (first, some(others)) and first == word { wanted = others }

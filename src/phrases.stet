@@ -364,6 +364,8 @@ pub fn has_last_words(name: Str, words: Str) -> Bool {
 
 // Cuts a name after its first word, which includes any prefix.
 pub fn cut_word(name: Str) -> (Str, Str?) {
+  claim if result.1 is some(rest) { rest.size < name.size }
+
   var size = 0
   for word in name.split(' ') {
     size += word.size + 1
