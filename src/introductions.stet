@@ -1,5 +1,5 @@
 // Which claims introduce each phrase, and so whether one does ahead of a use of it.
-import ./phrases { Mention, Reading, cut_word }
+import ./phrases { Mention, Reading, is_prefix }
 import ./source { Span }
 
 // Where a claim introduces a phrase, and the letter of its label.
@@ -292,14 +292,18 @@ fn is_short_for(short: Str, name: Str) -> Bool {
   claim if result { name.has(' ') and last_word(name) == last_word(short) }
 
   if name.size <= short.size or last_word(name) != last_word(short) { return false }
-  var wanted = short, rest = name
-  loop {
-    decreases rest.size
-
-    (word, after) = cut_word(rest)
-    rest = after else return word == wanted
-    if cut_word(wanted) is (first, some(others)) and first == word { wanted = others }
+  var wanted = short, is_found = false
+  var left: Str? = short  // What's wanted after this word's prefixes, or none if they didn't match.
+  for word in name.split(' ') {
+    is_found = left == word
+    left = if left is some(words) and words.cut(' ').0 == word { words.cut(' ').1 } else { none }
+    if not is_prefix(word) {
+      wanted = left else wanted
+      left = wanted
+    }
   }
+
+  is_found
 }
 
 // Of a phrase's names in several lengths, a use has just one for a candidate.

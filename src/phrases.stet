@@ -354,25 +354,12 @@ fn short_forms(name: Str) -> List<Text> {
 }
 
 // One of these is part of the word after it, which means the opposite without it.
-fn is_prefix(word: Str) -> Bool { word is "non" | "anti" }
+pub fn is_prefix(word: Str) -> Bool { word is "non" | "anti" }
 
 // Returns whether a longer name ends in just these words.
 pub fn has_last_words(name: Str, words: Str) -> Bool {
   start = name.strip_suffix(" {words}") else return false
   not is_prefix(start.cut_last(' ').1 else start)
-}
-
-// Cuts a name after its first word, which includes any prefix.
-pub fn cut_word(name: Str) -> (Str, Str?) {
-  claim if result.1 is some(rest) { rest.size < name.size }
-
-  var size = 0
-  for word in name.split(' ') {
-    size += word.size + 1
-    if not is_prefix(word) { break }
-  }
-
-  if size > name.size { (name, none) } else { (name[..size - 1], name[size..]) }
 }
 
 // A phrase with no article can be new too, as in "comprising springs" or "made of steel".

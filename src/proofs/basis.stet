@@ -99,13 +99,10 @@ proof fn outcome_is_evident(evidence: Evidence, patent: Patent, position: Size, 
     }
   }
 
-  unfold outcome(patent, chain, position, evidence.own.use)
   if is_chain(patent.graph.nodes, position, chain) {
     clues_show_candidates(evidence.own, patent, position, chain)
     if evidence.action is some(action) {
       clues_show_candidates(action.rest, patent, position, chain)
-      prove (any at in chain { patent.verbs.has_ahead(at, evidence.own.use) })
-        == has_introduction(chain, action.has_verb)
     }
   }
 }
