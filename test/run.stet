@@ -132,6 +132,29 @@ fn run_most_unread_and_labeled(port: net.Port) {
   editor.expect_end(`"faults":47000}`)
 }
 
+fn run_longest_figures_and_cancellations(port: net.Port) {
+  var editor = Editor(port)
+  editor.start_open(1, "1. A kit of claims " + "100,".repeat((max_document_size - 19) / 4))
+  editor.expect_end("more than 256 references")
+
+  // This is one amount, whose unit isn't known.
+  amount = "1" + ",000".repeat((max_document_size - 40) / 4)
+  editor.start_open(2, "1. A.\n2. A kit of claim 1 and {amount} K")
+  editor.expect_end(`"claims":2}`)
+  editor.send(`{"id":3,"call":"renumber","document":"d"}`)
+  editor.expect_end(`"claims":2,"faults":1}`)
+
+  numbers = List.filled_by(150_000, at => "{at + 2}").join(",")
+  editor.start_open(4, "1. A.\n{numbers} (Withdrawn) Canceled.")
+  editor.expect_end(`"claims":1}`)
+
+  // Each "claim" here is unread, and each set is missing.
+  editor.start_open(5, "1. " + "the set of claim, ".repeat(58_000))
+  editor.expect_end(`"claims":1}`)
+  editor.send(`{"id":6,"call":"check","document":"d"}`)
+  editor.expect_end(`"faults":116000}`)
+}
+
 // Each claim builds on all the earlier ones, and the next to last brings in a second spring.
 fn most_implied() -> Text {
   var text = "1. A clamp for loading a coil spring.\n"
@@ -196,6 +219,7 @@ fn main() {
   run_largest_documents(port)
   run_largest_listings(port)
   run_most_unread_and_labeled(port)
+  run_longest_figures_and_cancellations(port)
   run_most_implied(port)
   run_beside_an_endless_call(port)
   if exec.stop(server, :term, 10s) is not :exited(0) { panic("the server didn't stop cleanly") }
