@@ -28,6 +28,7 @@ const units: Set<Text> = word_set("""
 const bases: Set<Text> = word_set("weight mass volume mole molar atom atomic")
 
 const longer_units: List<Text> = ["per cent", "at %", "at . %"]
+const dimensions: Set<Text> = word_set("long wide thick high deep tall")
 const open_ends: List<Text> = ["or more", "or less", "or fewer"]
 
 // These look like nouns, but often follow a claim's number.
@@ -169,7 +170,7 @@ fn may_be_verb(tokens: [Token], at: Int, setting: Setting) -> Bool {
   // Compare "claim 2 or 3 dissolves in water" with "claim 2 or 3 bolts."
   goes_on = tokens.get(at + 1)?.kind != :mark
     and class_of(text_at(tokens, at + 1)) is not :conjunction | :participle | :gerund
-  setting == :among_claims or can_be_verb(word) or goes_on
+  setting != :offered or can_be_verb(word) or goes_on
 }
 
 // This puts any figure in doubt, as in "400 K", "3 in.", "3' UTR", "3:1", "3 1/2" or "3- or 4-ply".
@@ -191,7 +192,11 @@ fn looks_like_unit(tokens: [Token], at: Int) -> Bool {
 // Returns whether what begins at `start` could be a unit or a part at all, even an unknown one.
 fn may_be_counted(tokens: [Token], start: Int, setting: Setting) -> Bool {
   first = tokens.get(start) else return false
-  if first.text is "(" | "[" | "/" { return has_unit(tokens, start) }
+  if first.text == "in" { return dimensions.has(text_at(tokens, start + 1)) }
+  if first.text is "(" | "[" | "/" {
+    return has_unit(tokens, start) or is_joined_by(tokens, start + 2, "/")  // As in "(w/w)%".
+  }
+
   if first.kind != :letters { return not punctuation.has(first.text) }
 
   var at = start

@@ -365,7 +365,7 @@ const unit_spellings: List<Text> = [
   " mm", "mm", "%", " weight percent", " mass%", " wt.-%", " at%", " at. %", " per cent", "‰",
   " parts by weight", "℃", " ºC", "°", " K", "A", " A", " µm", " Å", " ㎎", " mol/L", " Pa·s",
   " in.", " in", "in", "\"", "'", " [mm]", " (wt%)", " €", " furlongs", " furlongs a day",
-  " centipoise", " fluid ounces", " heaped spoon", " second", "-fold",
+  " centipoise", " fluid ounces", " heaped spoon", " second", " (w/w)%", " in long", "-fold",
 ]
 
 fn expect_amount_is_kept(reference: Str, parent: Int, amount: Str) {
@@ -487,6 +487,7 @@ test "a figure that could be a claim is either read or reported" {
 }
 
 test "a figure is reported if it could end the claims or begin an amount" {
+  expect reading_of("claim 2 to 3 dissolves").faults == ["5 unread_reference <3>"]
   expect reading_of("claim 2 or 3 bolts").faults == ["5 unread_reference <3>"]
   expect reading_of("claim 2 and 3-4 supports").faults == ["5 unread_reference <3-4>"]
   expect reading_of("claims 2 and 3 to 4 liters").faults == ["5 unread_reference <3 to 4>"]
