@@ -46,7 +46,7 @@ The number of chains can double with each claim, so give `expand` a `limit` or b
 | … of kind `not_introduced` | `phrase`, one `chain` that lacks it, and `parents`: each of the claim's alternatives that has such a chain |
 | … of kind `ambiguous` | `phrase`, one `chain` in which it's ambiguous, the `parents` that have such a chain, and that chain's `candidates`, sorted by `start` and then `name` |
 | … of kind `deleted_claim`, `later_claim`, `own_claim` or `no_earlier_claim` | `numbers`, with the `first` and `last` at fault, if the reference has any |
-| … of kind `unread_reference` | Nothing more. Its `at` is the word or figure that wasn't read |
+| … of kind `unread_reference` | Nothing more. Its `at` is the word, the figure or the figures that weren't read |
 | `traced` | `claim`, `at`, `phrase`, and `sources`: the `claim`, `start` and `end` of the introduction in each chain's nearest claim that has one |
 | `implied` | `claim`, `at`, `phrase`, one `chain` that doesn't introduce it, that chain's `reason`, and, except for a property, its `source` |
 | `checked` | `claim`, and its count of `faults` |
@@ -65,11 +65,11 @@ Claims are in English. Each begins a line with a heading, and the numbers rise. 
 A later figure in a list or a range gives no parent, keeps its digits and isn't reported if it's:
 - a measure, with a unit that the program knows: `claim 2 and 3 weight percent`, `claim 2 to 100℃`;
 - part of a name: `claim 2, 3D printed`, `claim 2 and 3-(methylamino)propanol`;
-- a count, after the singular "claim" and "and", a comma or "to": `claim 2 and 3 coil springs`.
+- a count, after the singular "claim" and "and", a comma or "to": `claim 2 and 3 coil springs`. After "to", a lone plural could be a verb, so it's reported.
 
 **A figure that may be one of those is left alone too, and reported as an `unread_reference`.** It may be if what follows it could be a unit or something that's counted. After the singular "claim" and "and", a comma or "to", that's any sign or noun, as in `claim 2 to 400 K` or `claim 2 and 3 holding pins`. After "or", a range's dash or the plural "claims", a claim is likelier, so it's only the likes of a lone letter, a prime or a count that can't begin with a verb, as in `claim 2 or 3 coil springs`.
 
-That's a guess from word lists and endings, so read a preview before you use it. Where a claim is likelier, an amount can still be mistaken for one, as the 2 in "claims 1 to 3 and 2 bolts" and the 3 in "claim 2 or 3 locking pins" are. So can any amount before a word such as "of" or "in", as in "claim 2 and 3 of the pins". And a word that isn't known for a verb or an adjective is taken for a noun, so the 3 is reported in "claim 1 to 3 useful for cutting", and passes for a count in "claim 2 and 3 grip pipes".
+That's a guess from word lists and endings, so read a preview before you use it. Where a claim is likelier, an amount can still be mistaken for one, as the 2 in "claims 1 to 3 and 2 bolts" and the 3 in "claim 2 or 3 locking pins" or "claims 2 and 3 furlongs" are. So can any amount before a word such as "of" or "in", as in "claim 2 and 3 of the pins". And a word that isn't known for a verb or an adjective is taken for a noun, so the 3 is reported in "claim 1 to 3 useful for cutting", and passes for a count in "claim 2 and 3 grip pipes".
 
 After a reference's first number, figures that are joined by commas without spaces and end in a hyphen and a letter are a name, and are neither read as claims nor reported. So `claim 1 and 1,3-butadiene` refers only to claim 1, but so does `claim 1 or 2,3-propanol being the solvent`.
 

@@ -1,4 +1,5 @@
 # Reviews
+Bugs 1, 2, 7, 9, 10 and 11 have been fixed since, and so have the known gaps about "2. (Withdrawn) (Canceled)" and "a non-volatile memory". The other findings stand.
 
 ## 2027-01-07, at 53a18cc
 I read the spec, the notes and the code, and tried the built server over TCP:
