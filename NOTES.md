@@ -1,8 +1,5 @@
 # Notes
 
-## Open questions
-- **Should "2. (Withdrawn) (Canceled) A vise." or "2. (Withdrawn - Canceled) A vise." be deleted?** The ticket only deletes a line that says no more, so these still survive, though "2. (Canceled) A vise." doesn't.
-
 ## Rules that must always hold
 1. A phrase counts as introduced only if every alternative chain introduces it first.
 2. A reference to a later or deleted claim is always reported.
