@@ -1,15 +1,12 @@
 import ./basis_model { Listing, Outcome, Pick, listing_of }
-import ./check { briefs_in, events_of }
-import ./expand { expanded }
+import ./helpers { briefs_in, events_of, expanded, implying, tracing }
 import ./model { Draft, Suffix }
 import ./protocol { Check, Event, Fault }
-
-const implying: Check = Check { id: 1, document: "d", implied: true }
 
 fn NamedSource.brief(self) -> Text { "{@name} {@claim}:{@start}-{@end}" }
 
 // Describes each fault and implied phrase, with its chain and sources.
-fn answers(lines: [Str]) -> List<Text> {
+fn bases_in(lines: [Str]) -> List<Text> {
   events_of(lines.join("\n"), implying).filter_map(event => match event {
     :fault(fault) => {
       candidates = (fault.candidates else []).map(each => ", {each.brief()}").join("")
@@ -42,14 +39,14 @@ test "two candidates are ambiguous, and one name twice is not" {
     "4. The clamp of claim 2 or 3, wherein the spring is steel.",
     "5. The clamp of claim 3, wherein the spring is steel.",
   ]
-  expect answers(lines) == [
+  expect bases_in(lines) == [
     "<the spring> ambiguous [1, 2, 4] by [2], coil spring 1:16-29, leaf spring 2:61-74",
     "<the spring> short_form [1, 3, 5], coil spring 3:106-119",
   ]
 }
 
 test "each alternative can have its own basis, but each needs one" {
-  expect answers([
+  expect bases_in([
     "1. A clamp.",
     "2. The clamp of claim 1, with a coil spring.",
     "3. The clamp of claim 1, with a leaf spring.",
@@ -155,7 +152,7 @@ test "an action is a basis for what it was done to" {
 }
 
 test "an action's verb and noun have to be in the same chain" {
-  expect answers([
+  expect bases_in([
     "1. A method.",
     "2. The method of claim 1, with a request.",
     "3. The method of claim 1, which receives.",
@@ -250,7 +247,7 @@ test "implied bases agree with a model that judges every chain" (
 ) {
   plain = listing_of(first, others, suffix)
   (text, starts) = plain.write()
-  strict = events_of(text, Check { ..implying, implied: false, trace: true })
+  strict = events_of(text, tracing)
   events = events_of(text, Check { ..implying, trace: true })
   expect_only_missing_phrases_change(strict, events)
   expect events_of(text, implying) == events.filter(event => event is not :traced(_))
@@ -339,7 +336,7 @@ test "a verb introduces no part" {
     "2. The device of claim 1, wherein the display shows the image, the filter is digital, and the",
     "filtered signal is weak.",
   ]) == ["not_introduced", "not_introduced", "action <signal>"]
-  expect answers([
+  expect bases_in([
     "1. A table with legs that support a top.",
     "2. The table of claim 1, wherein the support is flat, and the legs hold the top.",
   ]) == ["<the support> not_introduced [1, 2] by [1]"]

@@ -1,18 +1,10 @@
-import ./model { Draft, Model, model_of }
-
-pub fn events_of(text: Str, request: Check) -> List<Event> {
-  patent = Patent.parse(text)
-  var checker = Checker.new(patent, request), events = List<Event>()
-  while events.last() is not some(:done(_)) { events.append(checker.step(patent)) }
-  events
+import ./helpers {
+  brief, briefs_in, checking, events_of, expect_unread, faults_in, findings, skipping, tracing,
 }
-
-const whole: Check = Check { id: 1, document: "d" }
-
-pub fn faults_in(lines: [Str]) -> List<Text> {
-  events_of(lines.join("\n"), whole).filter_map(event => {
-    if event is :fault(fault) { "{fault.claim}: {fault.message}" } else { none }
-  })
+import ./model { Draft, Model, model_of }
+import ./samples {
+  buckets, canceled_lines, jumble_of, restricted_clamps, third_headings, unread_kits,
+  wordier_cancellations, wrapped_kits,
 }
 
 test "references to later and deleted claims are reported" {
@@ -40,9 +32,9 @@ test "references to later and deleted claims are reported" {
 
 test "one claim can be checked by itself" {
   text = "1. A clamp of claim 9.\n2. (Canceled)\n3. A clamp of claim 1."
-  expect events_of(text, Check { ..whole, claim: 3 })
+  expect events_of(text, Check { ..checking, claim: 3 })
     == [:checked(Checked { claim: 3, faults: 0 }), :done(Done { claims: 1, faults: 0 })]
-  expect events_of(text, Check { ..whole, claim: each(2, 4, -1) }) fails Refusal {
+  expect events_of(text, Check { ..checking, claim: each(2, 4, -1) }) fails Refusal {
     code: :unknown_claim,
     ..,
   }
@@ -76,7 +68,7 @@ test "a faulty reference is an alternative that introduces nothing" {
 
 test "a trace leads to the introduction in each alternative" {
   text = "1. A pin.\n2. A nut and a pin.\n3. The pin of claim 1 or 2."
-  expect events_of(text, Check { ..whole, claim: 3, trace: true })[0] == :traced(Traced {
+  expect events_of(text, Check { ..checking, claim: 3, trace: true })[0] == :traced(Traced {
     claim: 3,
     at: protocol.Excerpt { start: 33, end: 40, text: "The pin" },
     phrase: "pin",
@@ -86,7 +78,7 @@ test "a trace leads to the introduction in each alternative" {
 
 test "a check agrees with a model that lists every chain" (drafts: List<Draft>) {
   plain = model_of(drafts)
-  var events = events_of(plain.text(), Check { ..whole, trace: true })
+  var events = events_of(plain.text(), tracing)
   for own in plain.survivors() {
     count =
       events.find_where(event => event is :checked(_)) else panic("claim {own} wasn't checked")
@@ -136,14 +128,6 @@ fn expect_references(plain: Model, own: Int, events: [Event]) {
   } else {
     none
   }))
-}
-
-pub fn expect_unread(plain: Model, own: Int, found: [Fault]) {
-  (draft, text) = (plain.drafts[own - 1], plain.text())
-  unread = found.filter(fault => fault.claim == own and fault.kind == :unread_reference)
-  expect unread.all(fault => text[fault.at.start..fault.at.end] == fault.at.text)
-  expect unread.map(fault => fault.at.text)
-    == List.filled_by(draft.citations.size, at => at).filter_map(at => draft.unread_at(at))
 }
 
 fn expect_phrases(plain: Model, own: Int, events: [Event]) {
@@ -211,15 +195,6 @@ test "claims as they're really written have only their real faults" {
     ]
 }
 
-// Describes each fault and each trace by its claim, its text, and what was found.
-pub fn findings(lines: [Str]) -> List<Text> {
-  events_of(lines.join("\n"), Check { ..whole, trace: true }).filter_map(event => match event {
-    :fault(fault) => "{fault.claim} <{fault.at.text}> {fault.message}"
-    :traced(trace) => "{trace.claim} <{trace.at.text}> from {trace.sources.map(each => each.claim)}"
-    else => none
-  })
-}
-
 test "an amended reference points at its new claim" {
   expect findings([
     "1. A clamp with a jaw.",
@@ -252,17 +227,6 @@ test "brackets that aren't closed within their claim strike nothing" {
   expect findings(["1. A clamp [[with a jaw.", "2. A use of the jaw]] of claim [[2]] 1."])
     == ["2 <the jaw> from [1]"]
 }
-
-pub const canceled_lines: List<Text> = [
-  "2.-3. (Canceled)",
-  "2. - 3. (Cancelled)",
-  "2 - 3. (Canceled)",
-  "2-3 (Canceled)",
-  "2 to 3. (Canceled)",
-  "Claims 2-3 (Canceled)",
-  "Claim 2: (canceled).",
-  "2. (Canceled without prejudice)",
-]
 
 test "a reference to a canceled claim is reported" {
   lines = ["1. A clamp.", each(canceled_lines), "4. A clamp according to claim 2."]
@@ -321,7 +285,7 @@ fn wording(picks: [(u8, Bool)], choices: [Text]) -> Text {
 
 // Returns the text and offsets of each phrase that has a fault or a trace.
 fn answered(text: Str) -> List<protocol.Excerpt> {
-  events_of(text, Check { ..whole, trace: true }).filter_map(event => match event {
+  events_of(text, tracing).filter_map(event => match event {
     :fault(fault) => fault.at
     :traced(trace) => trace.at
     else => none
@@ -361,7 +325,7 @@ test "the same words after a introduce a phrase" (picks: List<(u8, Bool)>) {
 
   first = "1. A clamp with a {phrase}.\n"
   second = "2. A use of claim 1 with "
-  events = events_of("{first}{second}the {phrase}.", Check { ..whole, claim: 2, trace: true })
+  events = events_of("{first}{second}the {phrase}.", Check { ..checking, claim: 2, trace: true })
   expect events[0] is :traced(trace) and trace.at.start == first.size + second.size
 }
 
@@ -373,33 +337,6 @@ test "the words that lead up to a reference's numbers aren't a phrase" {
     `2 <the claim handler> "claim handler" isn't introduced earlier in the chain 1 > 2`,
   ]
 }
-
-pub const buckets = """
-  Listing of Claims:
-  Claims 1-5 (canceled)
-  Claim 6 (previously presented): A bucket with a handle.
-  Claim 7 (new): The bucket of claim 6, wherein the lid is wood.
-  Claim 8 (new): A bucket according to claim 3.
-  """
-
-pub const third_headings: List<Text> = [
-  "3 (New)",
-  "3 (new):",
-  "Claim 3.",
-  "CLAIM 3:",
-  "Claim 3. (New)",
-  "Claim 3: [Original]",
-  "Claim 3 (Withdrawn - currently amended).",
-  "Claim [[4]] 3 (new):",
-]
-
-pub const wrapped_kits = """
-  Claim 1. A clamp with a jaw.
-  Claim 2. A kit with a box and the clamp of
-  claim 1.
-  Claim 3. The kit of
-  Claim 2: wherein the jaw is flat.
-  """
 
 fn count_and_faults(lines: [Str]) -> (Int, List<Text>) {
   (Patent.parse(lines.join("\n")).claims.size, faults_in(lines))
@@ -535,14 +472,6 @@ test "a hyphen at the end of a line doesn't join an article or a conjunction" {
   expect faults_in(["1. A kit comprising-", "a pin-", "and a nut on the pin."]) == []
 }
 
-pub const wordier_cancellations: List<Text> = [
-  "2. (Previously canceled)",
-  "Claim 2 (currently cancelled):",
-  "2. Now deleted.",
-  "2. Canceled without prejudice.",
-  "2. (Withdrawn) Canceled.",
-]
-
 test "a claim that's canceled in more words doesn't survive" {
   expect count_and_faults(["1. A clamp.", each(wordier_cancellations), "3. A vise as in claim 2."])
     == (2, ["3: refers to deleted claim 2"])
@@ -558,27 +487,10 @@ test "a claim that only begins with canceled survives" {
   expect count_and_faults(["1. A clamp.", second, "3. A vise as in claim 2."]) == (3, [])
 }
 
-pub const unread_kits = """
-  1. A clamp.
-  2. A pin.
-  3. A nut.
-  4. A kit as in claim three.
-  5. A kit as in claim 1 (or 3).
-  6. A kit as in any preceding method claim.
-  """
-
-// Describes a fault by its claim, its kind and its text.
-pub fn brief(fault: Fault) -> Text { "{fault.claim} {fault.kind.name} <{fault.at.text}>" }
-
-pub fn briefs_in(text: Str) -> List<Text> {
-  events_of(text, whole)
-    .filter_map(event => if event is :fault(fault) { brief(fault) } else { none })
-}
-
 test "a reference that isn't read is reported" {
   expect briefs_in(unread_kits)
     == ["4 unread_reference <claim>", "5 unread_reference <3>", "6 unread_reference <claim>"]
-  expect events_of(unread_kits, whole).last() == :done(Done { claims: 6, faults: 3 })
+  expect events_of(unread_kits, checking).last() == :done(Done { claims: 6, faults: 3 })
 }
 
 fn briefs_in_mix(words: Str) -> List<Text> {
@@ -600,23 +512,10 @@ test "a figure after a reference is reported only if it could be a claim" {
   ) == []
 }
 
-pub const reference_scraps: List<Text> = """
-  claim claims 1 2 3 4 1-3 2-4 to - , or and [deleted] preceding next above any the bolts mm ( ) .5
-  up from no. # below two said patent immediately (s) ; of optionally method
-  """.words()
-  .map(word => copy word)
-
-// Generated numbers are mostly small. A long jumble would have too many references to open.
-pub fn jumble_of(picks: [u8]) -> Text {
-  picks.first_items(12)
-    .map(pick => reference_scraps[Int(pick) * 11 % reference_scraps.size][..])
-    .join(" ")
-}
-
 // Every reference is a fault in a document's only claim, so its faults show what was read.
 test "every claim or claims is either read or reported" (before: List<u8>, after: List<u8>) {
   text = "9. A kit of {jumble_of(before)} claim {jumble_of(after)}."
-  found = events_of(text, whole).filter_map(event => {
+  found = events_of(text, checking).filter_map(event => {
     if event is :fault(fault) and fault.kind != :not_introduced { fault } else { none }
   })
 
@@ -726,7 +625,7 @@ test "a resin with one label doesn't introduce one with another" {
     "3 <the resin> from [1, 2]",
     "3 <the dye (C)> from [1]",
   ]
-  expect events_of(lines.join("\n"), whole).any(event => {
+  expect events_of(lines.join("\n"), checking).any(event => {
     event is :fault(fault)
       and fault.phrase == "resin (B)"
       and fault.chain == [1, 3]
@@ -767,8 +666,6 @@ test "a claim's subject has its label in its short forms too" {
   ]
 }
 
-const skipping: Check = Check { ..whole, skip_withdrawn: true }
-
 // Describes every event of a check.
 fn outline(text: Str, request: Check = skipping) -> List<Text> {
   events_of(text, request).map(event => match event {
@@ -782,13 +679,6 @@ fn outline(text: Str, request: Check = skipping) -> List<Text> {
     else => panic("a stray event")
   })
 }
-
-pub const restricted_clamps = """
-  1. (Original) A clamp with a jaw.
-  2. (Original) The clamp of claim 1, wherein the spring is steel.
-  3. (Withdrawn) A method, wherein the lever is pulled.
-  4. (Withdrawn) The method of claim 3, wherein the pin is turned.
-  """
 
 test "a withdrawn claim that's named is checked as usual" {
   expect outline(restricted_clamps, Check { ..skipping, claim: 3 })
@@ -865,7 +755,7 @@ test "skipping changes only withdrawn claims, and hides no later or deleted one"
   implied: Bool,
 ) {
   plain = model_of(drafts)
-  (text, full) = (plain.text(), Check { ..whole, trace, implied })
+  (text, full) = (plain.text(), Check { ..checking, trace, implied })
   var expected = List<Event>()
   for own in plain.survivors() {
     var usual = events_of(text, Check { ..full, claim: own })

@@ -1,18 +1,6 @@
-import ./check { briefs_in, buckets, findings, wrapped_kits }
+import ./helpers { briefs_in, expanded, findings }
 import ./model { Draft, model_of }
-
-pub fn expanded(text: Str, number: Int, limit: Size? = none) -> (List<Chain>, Done) {
-  patent = Patent.parse(text)
-  var expander = Expander.new(patent, Expand { id: 1, document: "d", claim: number, limit })
-  var found = List<Chain>()
-  loop {
-    match expander.step(patent) {
-      [:chain(chain)] => found.push(chain)
-      [:done(done)] => return (found, done)
-      else => panic("a stray event")
-    }
-  }
-}
+import ./samples { buckets, wrapped_kits }
 
 const clamps = """
   1. A clamp comprising a base.

@@ -2,7 +2,7 @@
 import json
 import tasks
 import server/scenarios { checkpoint, send_sigterm, write_bytes }
-import ./check { restricted_clamps }
+import ./samples { restricted_clamps }
 
 fn with_server(scenario: fn()) {
   scenarios.run(main, settings: ["--listen", "127.0.0.1:8090"], scenario)

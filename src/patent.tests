@@ -1,9 +1,8 @@
 // A claim means the same under any heading, so these compare a document whose headings are drawn
 // with the same claims headed "1.".
-import ./check { events_of }
+import ./helpers { events_of, events_of_every_call, skipping }
 import ./model { Draft, model_of }
-import ./protocol { Check, Event }
-import ./struck { answers }
+import ./protocol { Event }
 
 // Some statuses have words that would be a phrase or a reference in a claim's text.
 const statuses: List<Text> = [
@@ -106,7 +105,7 @@ test "a claim's heading changes no answer, and is kept in a renumbering" (
   }
 
   delete: List<Int> = if deletes { [1] } else { [] }
-  var expected = answers(plain, delete)
+  var expected = events_of_every_call(plain, delete)
   for edit event in expected {
     if edit event is :renumbered(each) {
       heading = styles[each.claim - 1].heading(each.new_number, false)
@@ -114,7 +113,7 @@ test "a claim's heading changes no answer, and is kept in a renumbering" (
     }
   }
 
-  expect answers(headed, delete).map(event => comparable(event))
+  expect events_of_every_call(headed, delete).map(event => comparable(event))
     == expected.map(event => comparable(event))
 }
 
@@ -126,7 +125,7 @@ test "a claim is skipped for its status, whatever its heading" (styles: List<Sty
     if heading.contains("Withdrawn") { withdrawn.push(at + 2) }
   }
 
-  expect events_of(text, Check { id: 1, document: "d", skip_withdrawn: true })
+  expect events_of(text, skipping)
       .filter_map(event => if event is :skipped(each) { each.claim } else { none })
     == withdrawn
 }
@@ -165,8 +164,8 @@ test "how lines end, and invisible marks at their ends, change no answer" (
   before = invisible_marks[marks.0 % invisible_marks.size]
   after = invisible_marks[marks.1 % invisible_marks.size]
   sent = plain.replace("\n", "{before}{line_breaks[line_break % line_breaks.size]}{after}")
-  expect answers(sent, []).map(event => visible(event))
-    == answers(plain, []).map(event => visible(event))
+  expect events_of_every_call(sent, []).map(event => visible(event))
+    == events_of_every_call(plain, []).map(event => visible(event))
 }
 
 const before_noun: List<Text> = [
@@ -218,20 +217,22 @@ fn claims_about(noun: Str, claims: [(Pick, List<(Pick, Pick)>)]) -> Text {
 test "in a patent about claims, a claim with no figure is like any other noun" (
   claims: List<(Pick, List<(Pick, Pick)>)>,
 ) {
-  expected = answers(claims_about("frame", claims), [1])
-  expect answers(claims_about("claim", claims), [1], true).map(event => protocol.line(1, event))
+  expected = events_of_every_call(claims_about("frame", claims), [1])
+  expect events_of_every_call(claims_about("claim", claims), [1], true)
+      .map(event => protocol.line(1, event))
     == expected.map(event => protocol.line(1, event).replace("frame", "claim"))
 }
 
 test "in a patent about claims, a reference doesn't introduce a claim" {
   text = "1. A pin.\n2. A use {each(numbered_references)}, with the {each("claim", "claims")}."
-  expect answers(text, [], true).any(event => event is :fault(fault) and fault.phrase is not none)
+  expect events_of_every_call(text, [], true)
+    .any(event => event is :fault(fault) and fault.phrase is not none)
 }
 
 test "in a patent about claims, a deleted mark is reported and keeps its words" {
   second =
     "2. A use {each("of claim [Deleted]", "of claims 1 or [ deleted ]", "[of claim [deleted]]")}."
-  events = answers("1. A pin.\n{second}", [], true)
+  events = events_of_every_call("1. A pin.\n{second}", [], true)
   expect events.count(event => event is :fault(fault) and fault.kind == :deleted_claim) == 2
   expect events.any(event => event is :renumbered(each) and each.text == second)
 }

@@ -1,31 +1,9 @@
-import ./check {
-  brief, briefs_in, buckets, canceled_lines, expect_unread, faults_in, jumble_of, third_headings,
-  unread_kits, wordier_cancellations,
-}
-import ./expand { expanded }
+import ./helpers { Preview, brief, briefs_in, expanded, expect_unread, faults_in, preview }
 import ./model { Draft, model_of }
 import ./protocol { Chain }
-
-data Preview { claims: List<Text> = [], faults: List<Fault> = [] }
-
-fn preview(text: Str, delete: [Int], order: List<Int>? = none) -> Preview {
-  patent = Patent.parse(text)
-  var renumberer =
-    Renumberer.new(patent, Renumber { id: 1, document: "d", delete: copy delete, order })
-  var found = Preview {}
-  loop {
-    for event in renumberer.step(patent) {
-      match event {
-        :renumbered(each) => found.claims.push(each.text)
-        :fault(fault) => found.faults.push(fault)
-        :done(_) => return found
-        else => panic("a stray event")
-      }
-    }
-  }
+import ./samples {
+  buckets, canceled_lines, jumble_of, third_headings, unread_kits, wordier_cancellations,
 }
-
-fn Preview.messages(self) -> List<Text> { @faults.map(fault => "{fault.claim}: {fault.message}") }
 
 const clamps = """
   1. A clamp with 3 jaws.

@@ -1,10 +1,8 @@
 // Struck text is read as if it weren't there, so these compare a document with and without it.
-import ./check { Checker }
-import ./expand { Expander }
+import ./helpers { events_of_every_call }
 import ./model { Draft, model_of }
 import ./patent { Patent }
-import ./protocol { Check, Event, Expand, Renumber }
-import ./renumber { Renumberer }
+import ./protocol { Event }
 
 const struck_texts: List<Text> = [
   "[[2]]",
@@ -37,34 +35,6 @@ fn amended(text: Str, strikes: [Strike]) -> Text {
   result
 }
 
-// Returns the events of both kinds of check, an expansion of each claim, and a renumbering.
-pub fn answers(text: Str, delete: [Int], is_about_claims: Bool = false) -> List<Event> {
-  patent = Patent.parse(text, is_about_claims)
-  var events = List<Event>()
-  var checker = Checker.new(patent, Check { id: 1, document: "d", trace: true })
-  while not step_ends(edit events, checker.step(patent)) {}
-
-  // The faults in references are the same in both, so they're listed once.
-  var judged = List<Event>()
-  checker = Checker.new(patent, Check { id: 1, document: "d", implied: true })
-  while not step_ends(edit judged, checker.step(patent)) {}
-  events.extend(judged.filter(event => event is not :fault(protocol.Fault { phrase: none, .. })))
-
-  for number in patent.numbering.numbers {
-    var expander = Expander.new(patent, Expand { id: 1, document: "d", claim: number, limit: 4 })
-    while not step_ends(edit events, expander.step(patent)) {}
-  }
-
-  var renumberer = Renumberer.new(patent, Renumber { id: 1, document: "d", delete: copy delete })
-  while not step_ends(edit events, renumberer.step(patent)) {}
-  events
-}
-
-fn step_ends(edit events: List<Event>, step: [Event]) -> Bool {
-  events.extend(step)
-  step.last() is some(:done(_))
-}
-
 // Moves a span of the plain text to where it is once the strikes are added.
 fn moved(start: Int, end: Int, strikes: [Strike]) -> (Int, Int) {
   (
@@ -92,7 +62,7 @@ fn live_characters(text: Str) -> Text {
 
 fn expect_same_answers(plain: Str, strikes: [Strike], delete: [Int]) {
   sent = amended(plain, strikes)
-  var expected = answers(plain, delete), found = answers(sent, delete)
+  var expected = events_of_every_call(plain, delete), found = events_of_every_call(sent, delete)
   for edit event in expected {
     match edit event {
       :fault(fault) => {
@@ -193,7 +163,7 @@ test "struck text is kept as written, at any place in a claim" {
   second = each("2.", "Claim 12:", " 12 (new):")
   plain = "1. (New) A clamp. \n{second} A kit with the clamp of claim 1.\n"
   sent = amended(plain, [Strike { at: each(0..plain.size + 1), text: "[[a  nut.]]" }])
-  events = answers(sent, [])
+  events = events_of_every_call(sent, [])
   expect events.count(event => event is :renumbered(each) and each.text.contains("[[a  nut.]]"))
     == 1
   expect events.any(event => {
@@ -205,9 +175,11 @@ test "struck text is kept as written, at any place in a claim" {
 
 test "a stray bracket doesn't reach into a claim whose first line has struck text" {
   line = each("Claim 2 (Canceled) [[A vise.]]", "[[3]] 2. (Canceled)", "2[[-3]]. (Canceled)")
-  expect answers("1. A clamp [[with a jaw.\n{line}\n4. A kit.", []).filter_map(event => {
-    if event is :renumbered(each) { each.text } else { none }
-  }) == ["1. A clamp [[with a jaw.", "2. A kit."]
+  expect events_of_every_call("1. A clamp [[with a jaw.\n{line}\n4. A kit.", [])
+      .filter_map(event => {
+        if event is :renumbered(each) { each.text } else { none }
+      })
+    == ["1. A clamp [[with a jaw.", "2. A kit."]
 }
 
 test "a square bracket just before struck text isn't struck with it" {
@@ -216,13 +188,14 @@ test "a square bracket just before struck text isn't struck with it" {
     ("2. [[[New] ]](Canceled)", "2"),
     ("2. A vise.", "[[[2]]deleted]"),
   )
-  expect answers("1. A clamp.\n{second}\n3. A kit of claim {cited}.", [])
+  expect events_of_every_call("1. A clamp.\n{second}\n3. A kit of claim {cited}.", [])
       .count(event => event is :fault(fault) and fault.kind == :deleted_claim)
     == 2
 }
 
 test "a claim is canceled after a struck status in square brackets" {
-  events = answers("1. A clamp.\n2. [[[New]]] (Canceled)\n3. A vise as in claim 2.", [])
+  events =
+    events_of_every_call("1. A clamp.\n2. [[[New]]] (Canceled)\n3. A vise as in claim 2.", [])
   expect events.filter_map(event => if event is :renumbered(each) { each.text } else { none })
     == ["1. A clamp.", "2. A vise as in claim [deleted]."]
   expect events[1] is :fault(fault) and fault.kind == :deleted_claim and fault.at.text == "2"

@@ -1,0 +1,119 @@
+// Runs the calls on a document, and describes their events, for the tests of every module.
+import ./check { Checker }
+import ./expand { Expander }
+import ./model { Model }
+import ./patent { Patent }
+import ./protocol { Chain, Check, Done, Event, Expand, Fault, Renumber }
+import ./renumber { Renumberer }
+
+pub const checking: Check = Check { id: 1, document: "d" }
+pub const tracing: Check = Check { ..checking, trace: true }
+pub const implying: Check = Check { ..checking, implied: true }
+pub const skipping: Check = Check { ..checking, skip_withdrawn: true }
+
+fn run_to_end(step: fn() -> List<Event>) -> List<Event> {
+  var events = List<Event>()
+  while events.last() is not some(:done(_)) { events.append(step()) }
+  events
+}
+
+fn run_check(patent: Patent, request: Check) -> List<Event> {
+  var checker = Checker.new(patent, request)
+  run_to_end(() => checker.step(patent))
+}
+
+fn run_expand(patent: Patent, number: Int, limit: Size?) -> List<Event> {
+  var expander = Expander.new(patent, Expand { id: 1, document: "d", claim: number, limit })
+  run_to_end(() => expander.step(patent))
+}
+
+fn run_renumber(patent: Patent, delete: [Int], order: List<Int>?) -> List<Event> {
+  var renumberer =
+    Renumberer.new(patent, Renumber { id: 1, document: "d", delete: copy delete, order })
+  run_to_end(() => renumberer.step(patent))
+}
+
+pub fn events_of(text: Str, request: Check) -> List<Event> {
+  run_check(Patent.parse(text), request)
+}
+
+pub fn expanded(text: Str, number: Int, limit: Size? = none) -> (List<Chain>, Done) {
+  var chains = List<Chain>()
+  for event in run_expand(Patent.parse(text), number, limit) {
+    match event {
+      :chain(chain) => chains.push(chain)
+      :done(done) => return (chains, done)
+      else => panic("a stray event")
+    }
+  }
+
+  panic("every call ends with done")
+}
+
+pub data Preview { claims: List<Text> = [], faults: List<Fault> = [] }
+
+pub fn preview(text: Str, delete: [Int], order: List<Int>? = none) -> Preview {
+  var found = Preview {}
+  for event in run_renumber(Patent.parse(text), delete, order) {
+    match event {
+      :renumbered(each) => found.claims.push(each.text)
+      :fault(fault) => found.faults.push(fault)
+      :done(_) => {}
+      else => panic("a stray event")
+    }
+  }
+
+  found
+}
+
+// Returns the events of both kinds of check, an expansion of each claim, and a renumbering.
+pub fn events_of_every_call(
+  text: Str,
+  delete: [Int],
+  is_about_claims: Bool = false,
+) -> List<Event> {
+  patent = Patent.parse(text, is_about_claims)
+
+  // The faults in references are the same in both checks, so they're listed once.
+  judged =
+    run_check(patent, implying).filter(event => event is not :fault(Fault { phrase: none, .. }))
+  run_check(patent, tracing)
+    + judged
+    + patent.numbering.numbers.flat_map(number => run_expand(patent, number, 4))
+    + run_renumber(patent, delete, none)
+}
+
+pub fn Preview.messages(self) -> List<Text> {
+  @faults.map(fault => "{fault.claim}: {fault.message}")
+}
+
+pub fn faults_in(lines: [Str]) -> List<Text> {
+  events_of(lines.join("\n"), checking).filter_map(event => {
+    if event is :fault(fault) { "{fault.claim}: {fault.message}" } else { none }
+  })
+}
+
+// Describes each fault and each trace by its claim, its text, and what was found.
+pub fn findings(lines: [Str]) -> List<Text> {
+  events_of(lines.join("\n"), tracing).filter_map(event => match event {
+    :fault(fault) => "{fault.claim} <{fault.at.text}> {fault.message}"
+    :traced(trace) => "{trace.claim} <{trace.at.text}> from {trace.sources.map(each => each.claim)}"
+    else => none
+  })
+}
+
+// Describes a fault by its claim, its kind and its text.
+pub fn brief(fault: Fault) -> Text { "{fault.claim} {fault.kind.name} <{fault.at.text}>" }
+
+pub fn briefs_in(text: Str) -> List<Text> {
+  events_of(text, checking)
+    .filter_map(event => if event is :fault(fault) { brief(fault) } else { none })
+}
+
+pub fn expect_unread(plain: Model, own: Int, found: [Fault]) {
+  (draft, text) = (plain.drafts[own - 1], plain.text())
+  unread = found.filter(fault => fault.claim == own and fault.kind == :unread_reference)
+  expect unread.all(fault => text[fault.at.start..fault.at.end] == fault.at.text)
+  expect unread.map(fault => fault.at.text)
+    == List.filled_by(draft.citations.size, at => at).filter_map(at => draft.unread_at(at))
+}
