@@ -1,5 +1,5 @@
 import ./basis_model { Listing, Outcome, Pick, listing_of }
-import ./helpers { briefs_in, events_of, expanded, implying, tracing }
+import ./helpers { events_of, expanded, findings, implying, tracing, verdicts }
 import ./model { Draft, Suffix }
 import ./protocol { Check, Event, Fault }
 
@@ -16,17 +16,6 @@ fn bases_in(lines: [Str]) -> List<Text> {
       source = each.source.map(found => ", {found.brief()}") else ""
       "<{each.at.text}> {each.reason} {each.chain}{source}"
     }
-    else => none
-  })
-}
-
-// Describes them by just their kind or reason, and the names of their sources.
-fn verdicts(lines: [Str]) -> List<Text> {
-  events_of(lines.join("\n"), implying).filter_map(event => match event {
-    :fault(fault) => {
-      "{fault.kind}" + (fault.candidates else []).map(each => " <{each.name}>").join("")
-    }
-    :implied(each) => "{each.reason}" + (each.source.map(found => " <{found.name}>") else "")
     else => none
   })
 }
@@ -399,7 +388,7 @@ test "a part isn't introduced by its opposite" {
     "2 not_introduced <The volatile memory>",
     "2 not_introduced <the reflective coating>",
   ]
-  expect briefs_in(lines.join("\n")) == opposites + ["3 not_introduced <the coating>"]
+  expect findings(lines) == opposites + ["3 not_introduced <the coating>"]
   expect verdicts(lines)
     == ["not_introduced", "not_introduced", "short_form <anti reflective coating>"]
   expect verdicts([
@@ -434,7 +423,7 @@ test "no call takes a word without its prefix, or with another word's" (
   is_ending = long.last_items(short.size) == short
   is_short_form = long.last() == short.last() and is_subsequence(short, long)
 
-  expect briefs_in(lines.join("\n")).is_empty() == is_ending
+  expect findings(lines).is_empty() == is_ending
   expect (verdicts(lines) != ["not_introduced"]) == is_short_form
   expect (expanded(lines.join("\n"), 2).0[0].text == "A {long.join(" ")}; in tin.") == is_ending
 }

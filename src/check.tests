@@ -1,5 +1,5 @@
 import ./helpers {
-  brief, briefs_in, checking, events_of, expect_unread, faults_in, findings, skipping, tracing,
+  brief, checking, events_of, expect_unread, faults_among, findings, messages_in, skipping, tracing,
 }
 import ./model { Draft, Model, model_of }
 import ./samples {
@@ -8,7 +8,7 @@ import ./samples {
 }
 
 test "references to later and deleted claims are reported" {
-  expect faults_in([
+  expect messages_in([
     "1. A clamp of any preceding claim.",
     "2. (Canceled)",
     "3. A clamp of claim 2 or 5.",
@@ -41,7 +41,7 @@ test "one claim can be checked by itself" {
 }
 
 test "a phrase needs an introduction in every alternative" {
-  expect faults_in([
+  expect messages_in([
     "1. A clamp comprising a base.",
     "2. The clamp of claim 1, further comprising a spring.",
     "3. The clamp of claim 1, further comprising a lever and a spring.",
@@ -60,10 +60,11 @@ test "a phrase needs an introduction in every alternative" {
 }
 
 test "a faulty reference is an alternative that introduces nothing" {
-  expect faults_in(["1. A clamp.", "2. (Canceled) A clamp.", "3. The clamp of claim 1 or 2."]) == [
-    "3: refers to deleted claim 2",
-    `3: "clamp" isn't introduced earlier in this claim, which begins with a faulty reference`,
-  ]
+  expect messages_in(["1. A clamp.", "2. (Canceled) A clamp.", "3. The clamp of claim 1 or 2."])
+    == [
+      "3: refers to deleted claim 2",
+      `3: "clamp" isn't introduced earlier in this claim, which begins with a faulty reference`,
+    ]
 }
 
 test "a trace leads to the introduction in each alternative" {
@@ -123,11 +124,7 @@ fn expect_references(plain: Model, own: Int, events: [Event]) {
   }
 
   expect reported == expected
-  expect_unread(plain, own, events.filter_map(event => if event is :fault(fault) {
-    fault
-  } else {
-    none
-  }))
+  expect_unread(plain, own, faults_among(events))
 }
 
 fn expect_phrases(plain: Model, own: Int, events: [Event]) {
@@ -170,7 +167,7 @@ fn expect_phrases(plain: Model, own: Int, events: [Event]) {
 fn distinct(numbers: [Int]) -> List<Int> { Set.of(numbers).keys().sorted() }
 
 test "claims as they're really written have only their real faults" {
-  expect faults_in([
+  expect messages_in([
     "1. A hydraulic door closer comprising:",
     "  a housing (10) defining a cylindrical chamber having a first end and a second end;",
     "  a piston slidably disposed within the cylindrical chamber;",
@@ -196,41 +193,52 @@ test "claims as they're really written have only their real faults" {
 }
 
 test "an amended reference points at its new claim" {
-  expect findings([
-    "1. A clamp with a jaw.",
-    "2. The clamp of claim 1, with a spring.",
-    "3. The clamp of claim 1, with a pin.",
-    "4. (Currently amended) The clamp of claim [[2]] 3, wherein the pin is steel.",
-  ]).last_items(2) == ["4 <The clamp> from [1]", "4 <the pin> from [3]"]
-  expect findings([
+  expect findings(
+    [
+      "1. A clamp with a jaw.",
+      "2. The clamp of claim 1, with a spring.",
+      "3. The clamp of claim 1, with a pin.",
+      "4. (Currently amended) The clamp of claim [[2]] 3, wherein the pin is steel.",
+    ],
+    tracing,
+  ).last_items(2) == ["4 <The clamp> from [1]", "4 <the pin> from [3]"]
+
+  lines = [
     "1. A clamp.",
     "2. A clamp according to claim [[1]]3.",
     "3. A clamp according to claim 1.",
-  ]) == ["2 <3> refers to later claim 3"]
+  ]
+  expect findings(lines, tracing) == ["2 later_claim <3>"]
+  expect messages_in(lines) == ["2: refers to later claim 3"]
 }
 
 test "struck text introduces nothing and uses nothing" {
-  expect findings([
+  lines = [
     "1. A clamp with [[a spring and]] a jaw.",
     "2. The clamp of claim 1, wherein the spring is steel.",
     "3. The clamp of claim 1, wherein the [[jaw]] lever is steel.",
     "4. The clamp of claim 1, wherein the jaw[[s are]] is flat.",
-  ]).filter(finding => not finding.contains("<The clamp> from"))
-    == [
-      `2 <the spring> "spring" isn't introduced earlier in the chain 1 > 2`,
-      `3 <the [[jaw]] lever> "lever" isn't introduced earlier in the chain 1 > 3`,
-      "4 <the jaw> from [1]",
-    ]
+  ]
+  expect findings(lines, tracing).filter(finding => not finding.contains("<The clamp> from")) == [
+    "2 not_introduced <the spring>",
+    "3 not_introduced <the [[jaw]] lever>",
+    "4 <the jaw> from [1]",
+  ]
+  expect messages_in(lines) == [
+    `2: "spring" isn't introduced earlier in the chain 1 > 2`,
+    `3: "lever" isn't introduced earlier in the chain 1 > 3`,
+  ]
 }
 
 test "brackets that aren't closed within their claim strike nothing" {
-  expect findings(["1. A clamp [[with a jaw.", "2. A use of the jaw]] of claim [[2]] 1."])
+  expect findings(["1. A clamp [[with a jaw.", "2. A use of the jaw]] of claim [[2]] 1."], tracing)
     == ["2 <the jaw> from [1]"]
 }
 
 test "a reference to a canceled claim is reported" {
   lines = ["1. A clamp.", each(canceled_lines), "4. A clamp according to claim 2."]
-  expect findings(lines) == ["4 <2> refers to deleted claim 2"]
+  expect findings(lines, tracing) == ["4 deleted_claim <2>"]
+  expect messages_in(lines) == ["4: refers to deleted claim 2"]
   expect Patent.parse(lines.join("\n")).claims.size == 2
 }
 
@@ -245,20 +253,25 @@ const unusual_phrases: List<Text> = [
 test "a phrase is checked, whatever word it begins with" {
   phrase = each(unusual_phrases)
   second = "2. The clamp of claim 1, wherein the {phrase} is steel."
-  expect findings(["1. A clamp.", second])[1..]
-    == ["2 <the {phrase}> \"{phrase}\" isn't introduced earlier in the chain 1 > 2"]
-  expect findings(["1. A clamp with a {phrase}.", second])[1..] == ["2 <the {phrase}> from [1]"]
+  expect findings(["1. A clamp.", second], tracing)[1..] == ["2 not_introduced <the {phrase}>"]
+  expect messages_in(["1. A clamp.", second])
+    == ["2: \"{phrase}\" isn't introduced earlier in the chain 1 > 2"]
+  expect findings(["1. A clamp with a {phrase}.", second], tracing)[1..]
+    == ["2 <the {phrase}> from [1]"]
 }
 
 test "the or each spring uses a spring" {
   second = "2. The clamp of claim 1, wherein the or each spring is steel."
-  expect findings(["1. A clamp.", second])[1..]
-    == [`2 <the or each spring> "spring" isn't introduced earlier in the chain 1 > 2`]
-  expect findings(["1. A clamp with a spring.", second])[1..] == ["2 <the or each spring> from [1]"]
+  expect findings(["1. A clamp.", second], tracing)[1..]
+    == ["2 not_introduced <the or each spring>"]
+  expect messages_in(["1. A clamp.", second])
+    == [`2: "spring" isn't introduced earlier in the chain 1 > 2`]
+  expect findings(["1. A clamp with a spring.", second], tracing)[1..]
+    == ["2 <the or each spring> from [1]"]
 }
 
 test "a through hole isn't a through bolt" {
-  expect faults_in([
+  expect messages_in([
     "1. A clamp with a through hole.",
     "2. The clamp of claim 1, wherein the through bolt is steel.",
   ]) == [`2: "through bolt" isn't introduced earlier in the chain 1 > 2`]
@@ -331,15 +344,18 @@ test "the same words after a introduce a phrase" (picks: List<(u8, Bool)>) {
 
 test "the words that lead up to a reference's numbers aren't a phrase" {
   lead = each("any of the above claims", "the previous claims", "said claims", "the claim")
-  expect findings(["1. A clamp.", "2. A use of {lead} 1, by the claim handler."]) == [
-    "2 <claim> this isn't read as a reference, so it isn't checked or renumbered; "
+  lines = ["1. A clamp.", "2. A use of {lead} 1, by the claim handler."]
+  expect findings(lines, tracing)
+    == ["2 unread_reference <claim>", "2 not_introduced <the claim handler>"]
+  expect messages_in(lines) == [
+    "2: this isn't read as a reference, so it isn't checked or renumbered; "
       + "if it's an ordinary noun, open the document with `about_claims`",
-    `2 <the claim handler> "claim handler" isn't introduced earlier in the chain 1 > 2`,
+    `2: "claim handler" isn't introduced earlier in the chain 1 > 2`,
   ]
 }
 
 fn count_and_faults(lines: [Str]) -> (Int, List<Text>) {
-  (Patent.parse(lines.join("\n")).claims.size, faults_in(lines))
+  (Patent.parse(lines.join("\n")).claims.size, messages_in(lines))
 }
 
 test "an amendment listing is read" {
@@ -379,7 +395,7 @@ test "a canceled mark deletes its claim, whatever text follows" {
 }
 
 test "at least doesn't make a phrase the subject of a verb" {
-  expect faults_in([
+  expect messages_in([
     "1. A clamp with at least three coil springs on a base, wherein at least one pin bears on it.",
     "2. The clamp of claim 1, wherein the coil springs are steel and the pin is brass.",
   ]) == []
@@ -406,12 +422,12 @@ test "a page footer doesn't bring a canceled claim back" {
 }
 
 test "the immediately preceding claim is reported if it's canceled" {
-  expect faults_in(["1. A pin.", "2. (Canceled)", "3. A kit of the immediately preceding claim."])
+  expect messages_in(["1. A pin.", "2. (Canceled)", "3. A kit of the immediately preceding claim."])
     == ["3: refers to deleted claim 2"]
 }
 
 test "a list under one the introduces nothing" {
-  expect faults_in([
+  expect messages_in([
     "1. A clamp with a spring, wherein the spring, lever and pin are steel.",
     "2. The clamp of claim 1, wherein the lever holds the pin.",
   ])
@@ -422,22 +438,22 @@ test "a list under one the introduces nothing" {
 }
 
 test "a count in figures can be repeated" {
-  expect faults_in(["1. A clamp with 2 bolts, wherein the 2 bolts are steel."]) == []
+  expect messages_in(["1. A clamp with 2 bolts, wherein the 2 bolts are steel."]) == []
 }
 
 test "a name can wrap at its hyphen" {
-  expect faults_in(["1. A clamp with a spring-", "loaded pin, the spring-loaded pin being tin."])
+  expect messages_in(["1. A clamp with a spring-", "loaded pin, the spring-loaded pin being tin."])
     == []
 }
 
 test "a dash between clauses isn't a hyphen" {
-  expect faults_in(["1. A clamp with a pin—which is tin—and a nut on the pin."]) == []
-  expect faults_in(["1. A pin.", "2. A kit of claim 1 or 3—wherein it is tin."])
+  expect messages_in(["1. A clamp with a pin—which is tin—and a nut on the pin."]) == []
+  expect messages_in(["1. A pin.", "2. A kit of claim 1 or 3—wherein it is tin."])
     == ["2: refers to later claim 3"]
 }
 
 test "a subscript or superscript is part of its name" {
-  expect faults_in(["1. A dye with an R¹ group, wherein the R² group is methyl."])
+  expect messages_in(["1. A dye with an R¹ group, wherein the R² group is methyl."])
     == [`1: "r2 group" isn't introduced earlier in this claim`]
 }
 
@@ -457,19 +473,19 @@ test "a name introduces just itself, however it's written and whatever clause fo
   names = spellings.flat_map(row => row.map(name => (row[0], name)))
   ((one, introduced), (other, used)) = (each(names), each(names))
   clause = each(", which is tin", "—which is tin", "—being tin", "—if any")
-  expect faults_in(["1. A kit with a {introduced}{clause}; and the {used}{clause}."]).is_empty()
+  expect messages_in(["1. A kit with a {introduced}{clause}; and the {used}{clause}."]).is_empty()
     == (one == other)
 }
 
 test "a dash before a clause hides no claim" {
   list = each("claim 1 or 3", "claims 1, 3", "claims 2 to 3", "claims 2—3")
   clause = each("—wherein", "-wherein", "–wherein", "-\nwherein", "—characterized in that")
-  expect faults_in(["1. A pin.", "2. A kit of {list}{clause} it is tin."])
+  expect messages_in(["1. A pin.", "2. A kit of {list}{clause} it is tin."])
     .has("2: refers to later claim 3")
 }
 
 test "a hyphen at the end of a line doesn't join an article or a conjunction" {
-  expect faults_in(["1. A kit comprising-", "a pin-", "and a nut on the pin."]) == []
+  expect messages_in(["1. A kit comprising-", "a pin-", "and a nut on the pin."]) == []
 }
 
 test "a claim that's canceled in more words doesn't survive" {
@@ -488,19 +504,19 @@ test "a claim that only begins with canceled survives" {
 }
 
 test "a reference that isn't read is reported" {
-  expect briefs_in(unread_kits)
+  expect findings([unread_kits])
     == ["4 unread_reference <claim>", "5 unread_reference <3>", "6 unread_reference <claim>"]
   expect events_of(unread_kits, checking).last() == :done(Done { claims: 6, faults: 3 })
 }
 
-fn briefs_in_mix(words: Str) -> List<Text> {
-  briefs_in("1. A resin.\n2. A dye.\n3. A wax.\n4. A mix comprising a resin of {words}.")
+fn findings_in_mix(words: Str) -> List<Text> {
+  findings(["1. A resin.\n2. A dye.\n3. A wax.\n4. A mix comprising a resin of {words}."])
 }
 
 test "a figure after a reference is reported only if it could be a claim" {
-  expect briefs_in_mix(each("claims 1; 3", "claim 1 or of 3", "claim 1 or alternatively 3"))
+  expect findings_in_mix(each("claims 1; 3", "claim 1 or of 3", "claim 1 or alternatively 3"))
     == ["4 unread_reference <3>"]
-  expect briefs_in_mix(
+  expect findings_in_mix(
     each(
       "claim 1 and 3-propanol",
       "claim 1 and 1,3-butadiene",
@@ -515,10 +531,7 @@ test "a figure after a reference is reported only if it could be a claim" {
 // Every reference is a fault in a document's only claim, so its faults show what was read.
 test "every claim or claims is either read or reported" (before: List<u8>, after: List<u8>) {
   text = "9. A kit of {jumble_of(before)} claim {jumble_of(after)}."
-  found = events_of(text, checking).filter_map(event => {
-    if event is :fault(fault) and fault.kind != :not_introduced { fault } else { none }
-  })
-
+  found = faults_among(events_of(text, checking)).filter(fault => fault.kind != :not_introduced)
   for start in 0..text.size {
     if not text[start..].starts_with("claim") { continue }
     next = found.first_where(fault => fault.at.end > start) else panic("it was passed over: {text}")
@@ -549,18 +562,17 @@ test "the word claim is reported wherever it's a word of its own" {
     ("A use of a policy/", "claim", " - or a pin"),
     ("A use of ", "cl[[x]]aim", " one"),
   )
-  expect briefs_in("1. {before}{word}{after}.") == ["1 unread_reference <{word}>"]
+  expect findings(["1. {before}{word}{after}."]) == ["1 unread_reference <{word}>"]
 }
 
 test "the word claim isn't reported in a heading, a status or a longer word" {
-  expect briefs_in(
-    each(
-      "Listing of claims:\nClaim 1 (previously presented as a claim): A pin.",
-      "1.\n(New claim) A pin.\nClaims 2-3 (canceled)\nand claims like them",
-      "1. A claim-based counter-claim, reclaimed by a claimant.",
-      "1. A claims-\nhandling unit for a 3-claim set of non‐claims.",
-    )
-  ) == []
+  document = each(
+    "Listing of claims:\nClaim 1 (previously presented as a claim): A pin.",
+    "1.\n(New claim) A pin.\nClaims 2-3 (canceled)\nand claims like them",
+    "1. A claim-based counter-claim, reclaimed by a claimant.",
+    "1. A claims-\nhandling unit for a 3-claim set of non‐claims.",
+  )
+  expect findings([document]) == []
 }
 
 const read_references: List<Text> = [
@@ -576,8 +588,8 @@ const gaps: List<Text> = ["; ", " (or ", " [and, preferably, ", ", or of ", ";op
 
 test "a figure that could go on from any reference is reported" {
   figure = each("3", "3, wherein it is tin", "3 to 4", "3,4", "3 and 2 bolts", "3 holds a pin")
-  expect briefs_in_mix(each(read_references) + each(gaps) + figure) == ["4 unread_reference <3>"]
-  expect briefs_in_mix("claim 1 {figure}") == ["4 unread_reference <3>"]
+  expect findings_in_mix(each(read_references) + each(gaps) + figure) == ["4 unread_reference <3>"]
+  expect findings_in_mix("claim 1 {figure}") == ["4 unread_reference <3>"]
 }
 
 test "a measure, a count, a name or a label after any reference isn't reported" {
@@ -604,12 +616,13 @@ test "a measure, a count, a name or a label after any reference isn't reported" 
     "(2) a dye",
     "[12]",
   )
-  expect briefs_in_mix(each(read_references) + each(gaps) + figure) == []
+  expect findings_in_mix(each(read_references) + each(gaps) + figure) == []
 }
 
 test "a figure that's further from a reference isn't reported" {
-  expect briefs_in_mix(each("claim 1 with 3", "claim 1: 3", "claim 1) or 3", "claim 1 herein or 3"))
-    == []
+  expect findings_in_mix(
+    each("claim 1 with 3", "claim 1: 3", "claim 1) or 3", "claim 1 herein or 3")
+  ) == []
 }
 
 test "a resin with one label doesn't introduce one with another" {
@@ -619,12 +632,13 @@ test "a resin with one label doesn't introduce one with another" {
     "3. The mix of claim 1 or 2, wherein the resin (B) is red, the resin (A) is blue, the resin is",
     "dry and the dye (C) is wet.",
   ]
-  expect findings(lines)[2..] == [
-    `3 <the resin (B)> "resin (B)" isn't introduced earlier in the chain 1 > 3`,
+  expect findings(lines, tracing)[2..] == [
+    "3 not_introduced <the resin (B)>",
     "3 <the resin (A)> from [1]",
     "3 <the resin> from [1, 2]",
     "3 <the dye (C)> from [1]",
   ]
+  expect messages_in(lines) == [`3: "resin (B)" isn't introduced earlier in the chain 1 > 3`]
   expect events_of(lines.join("\n"), checking).any(event => {
     event is :fault(fault)
       and fault.phrase == "resin (B)"
@@ -650,34 +664,24 @@ test "a label tells parts apart, however they're named" {
   )
   labels = [(" (A)", 1), ("(A)", 1), ("\n( B )", 2), (" (Γ)", 3), ("", 0)]
   ((one, first), (other, second)) = (each(labels), each(labels))
-  expect faults_in(["1. A mix with {introduced}{one}; wherein {used}{other} is red."]).is_empty()
+  expect messages_in(["1. A mix with {introduced}{one}; wherein {used}{other} is red."]).is_empty()
     == (first == second or first == 0 or second == 0)
 }
 
 test "other brackets aren't labels" {
   other = each(" (12)", " (b)", " (II)", " (B1)", " [B]", " (B, C)", " (12) (B)", ", (B)")
-  expect faults_in(["1. A mix with a resin (A); wherein the resin{other} is red."]) == []
+  expect messages_in(["1. A mix with a resin (A); wherein the resin{other} is red."]) == []
 }
 
 test "a claim's subject has its label in its short forms too" {
-  expect findings(["1. An epoxy resin (A).", "2. The resin (B) of claim 1, on the resin (A)."]) == [
-    `2 <The resin (B)> "resin (B)" isn't introduced earlier in the chain 1 > 2`,
-    "2 <the resin (A)> from [1]",
-  ]
+  lines = ["1. An epoxy resin (A).", "2. The resin (B) of claim 1, on the resin (A)."]
+  expect findings(lines, tracing)
+    == ["2 not_introduced <The resin (B)>", "2 <the resin (A)> from [1]"]
+  expect messages_in(lines) == [`2: "resin (B)" isn't introduced earlier in the chain 1 > 2`]
 }
 
-// Describes every event of a check.
 fn outline(text: Str, request: Check = skipping) -> List<Text> {
-  events_of(text, request).map(event => match event {
-    :fault(fault) => brief(fault)
-    :traced(trace) => "{trace.claim} traced <{trace.at.text}>"
-    :implied(implied) => "{implied.claim} implied <{implied.at.text}>"
-    :checked(checked) => "{checked.claim} checked"
-    :skipped(skipped) => "{skipped.claim} skipped"
-    :done(Done { claims: some(checked), skipped: some(skipped), faults: some(count), .. }) =>
-      "claims {checked}, skipped {skipped}, faults {count}"
-    else => panic("a stray event")
-  })
+  events_of(text, request).map(event => brief(event))
 }
 
 test "a withdrawn claim that's named is checked as usual" {
@@ -712,7 +716,7 @@ test "a skipped claim has no trace and no implied basis" {
   expect outline(text, Check { ..skipping, trace: true, implied: true }) == [
     "1 checked",
     "2 skipped",
-    "3 traced <The clamp>",
+    "3 <The clamp> from [1]",
     "3 implied <the spring>",
     "3 checked",
     "claims 2, skipped 1, faults 0",

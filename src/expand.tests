@@ -1,4 +1,4 @@
-import ./helpers { briefs_in, expanded, findings }
+import ./helpers { expanded, findings, messages_in, tracing }
 import ./model { Draft, model_of }
 import ./samples { buckets, wrapped_kits }
 
@@ -130,21 +130,23 @@ test "a name that begins with figures gives no chain" {
 test "the array of a claim is an array" {
   (article, noun) = each(("An", "array"), ("A", "set"), ("A", "pair"), ("A", "plurality"))
   lines = ["1. {article} {noun} of sensors.", "2. The {noun} of claim 1, with a cover."]
-  expect findings(lines) == ["2 <The {noun}> from [1]"]
+  expect findings(lines, tracing) == ["2 <The {noun}> from [1]"]
   expect expanded(lines.join("\n"), 2).0[0].text == "{article} {noun} of sensors; with a cover."
 
   kit =
     "1. A clamp.\n2. The clamp of claim 1, with a pin.\n3. A kit comprising the {noun} of claim 2."
-  expect briefs_in(kit) == ["3 not_introduced <the {noun}>"]
+  expect findings([kit]) == ["3 not_introduced <the {noun}>"]
 }
 
-expect briefs_in("1. A method of cutting.\n2. A program that performs the steps of claim 1.") == []
+expect findings(["1. A method of cutting.", "2. A program that performs the steps of claim 1."])
+  == []
 
 // Describes the faults, traces and chains of a claim that uses a noun just before a reference.
 fn answers_about(subject: Str, use: Str, link: Str, reference: Str) -> List<Text> {
   last = "3. {use} {link} {reference}, with a cover."
   lines = ["1. A {subject} of pins.", "2. A {subject} of nuts, as in claim 1.", last]
-  findings(lines) + expanded(lines.join("\n"), 3).0.map(each => each.text.replace(last[3..], ""))
+  expansions = expanded(lines.join("\n"), 3).0.map(each => each.text.replace(last[3..], ""))
+  findings(lines, tracing) + messages_in(lines) + expansions
 }
 
 test "of and according to mean the same before any reference, whatever the noun" {
@@ -172,5 +174,5 @@ test "of and according to mean the same before any reference, whatever the noun"
 test "the plurality of some parts is still those parts" {
   parts = each("pins", "claim handlers")
   lines = ["1. A kit with {parts}.", "2. A use of the plurality of {parts} of claim 1."]
-  expect findings(lines).last() == "2 <the plurality of {parts}> from [1]"
+  expect findings(lines, tracing).last() == "2 <the plurality of {parts}> from [1]"
 }

@@ -83,33 +83,52 @@ pub fn events_of_every_call(
     + run_renumber(patent, delete, none)
 }
 
-pub fn Preview.messages(self) -> List<Text> {
-  @faults.map(fault => "{fault.claim}: {fault.message}")
+pub fn faults_among(events: [Event]) -> List<Fault> {
+  events.filter_map(event => if event is :fault(fault) { fault } else { none })
 }
 
-pub fn faults_in(lines: [Str]) -> List<Text> {
-  events_of(lines.join("\n"), checking).filter_map(event => {
-    if event is :fault(fault) { "{fault.claim}: {fault.message}" } else { none }
-  })
+pub fn messages_of(faults: [Fault]) -> List<Text> {
+  faults.map(fault => "{fault.claim}: {fault.message}")
 }
 
-// Describes each fault and each trace by its claim, its text, and what was found.
-pub fn findings(lines: [Str]) -> List<Text> {
-  events_of(lines.join("\n"), tracing).filter_map(event => match event {
-    :fault(fault) => "{fault.claim} <{fault.at.text}> {fault.message}"
+// Describes a check's faults by their claims and messages.
+pub fn messages_in(lines: [Str]) -> List<Text> {
+  messages_of(faults_among(events_of(lines.join("\n"), checking)))
+}
+
+// Describes one of a check's events by its claim, its kind and the text that it's about.
+pub fn brief(event: Event) -> Text {
+  match event {
+    :fault(fault) => "{fault.claim} {fault.kind.name} <{fault.at.text}>"
     :traced(trace) => "{trace.claim} <{trace.at.text}> from {trace.sources.map(each => each.claim)}"
+    :implied(implied) => "{implied.claim} implied <{implied.at.text}>"
+    :checked(checked) => "{checked.claim} checked"
+    :skipped(skipped) => "{skipped.claim} skipped"
+    :done(Done { claims: some(checked), skipped: some(skipped), faults: some(count), .. }) =>
+      "claims {checked}, skipped {skipped}, faults {count}"
+    else => panic("a stray event")
+  }
+}
+
+// Describes a check's faults, and any traces and implied bases that the request asks for.
+pub fn findings(lines: [Str], request: Check = checking) -> List<Text> {
+  events_of(lines.join("\n"), request)
+    .filter(event => event is :fault(_) | :traced(_) | :implied(_))
+    .map(event => brief(event))
+}
+
+// Describes what `implied` makes of each phrase that isn't introduced, with the names it rests on.
+pub fn verdicts(lines: [Str]) -> List<Text> {
+  events_of(lines.join("\n"), implying).filter_map(event => match event {
+    :fault(fault) => {
+      "{fault.kind}" + (fault.candidates else []).map(each => " <{each.name}>").join("")
+    }
+    :implied(each) => "{each.reason}" + (each.source.map(found => " <{found.name}>") else "")
     else => none
   })
 }
 
-// Describes a fault by its claim, its kind and its text.
-pub fn brief(fault: Fault) -> Text { "{fault.claim} {fault.kind.name} <{fault.at.text}>" }
-
-pub fn briefs_in(text: Str) -> List<Text> {
-  events_of(text, checking)
-    .filter_map(event => if event is :fault(fault) { brief(fault) } else { none })
-}
-
+// Expects the unread references of claim `own` to be reported just as the model has them.
 pub fn expect_unread(plain: Model, own: Int, found: [Fault]) {
   (draft, text) = (plain.drafts[own - 1], plain.text())
   unread = found.filter(fault => fault.claim == own and fault.kind == :unread_reference)

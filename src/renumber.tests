@@ -1,4 +1,6 @@
-import ./helpers { Preview, brief, briefs_in, expanded, expect_unread, faults_in, preview }
+import ./helpers {
+  Preview, brief, expanded, expect_unread, findings, messages_in, messages_of, preview,
+}
 import ./model { Draft, model_of }
 import ./protocol { Chain }
 import ./samples {
@@ -35,7 +37,8 @@ test "a reference to a deleted claim is marked and reported" {
     "3. The clamp of claim [deleted].",
     "4. The clamp of any preceding claim.",
   ]
-  expect found.messages() == ["4: refers to deleted claim 3", "6: refers to deleted claim 5"]
+  expect messages_of(found.faults)
+    == ["4: refers to deleted claim 3", "6: refers to deleted claim 5"]
 }
 
 test "words that would change their meaning are replaced by numbers" {
@@ -46,7 +49,7 @@ test "words that would change their meaning are replaced by numbers" {
     "5. (New) The clamp of claim 1.",
     "6. The clamp of claim 4.",
   ]
-  expect found.messages() == [
+  expect messages_of(found.faults) == [
     "4: refers to later claim 3",
     "7: refers to later claim 3",
     "7: refers to later claims 5 to 6",
@@ -221,7 +224,7 @@ test "a line that cancels claims is left out" {
 
 test "an amendment listing keeps its headings" {
   found = preview(buckets, [])
-  expect found.messages() == ["8: refers to deleted claim 3"]
+  expect messages_of(found.faults) == ["8: refers to deleted claim 3"]
   expect found.claims == [
     "Claim 1 (previously presented): A bucket with a handle.",
     "Claim 2 (new): The bucket of claim 1, wherein the lid is wood.",
@@ -254,7 +257,7 @@ test "a claim that's canceled in more words is left out" {
 
 test "a reference that isn't read is reported, and keeps its words" {
   found = preview(unread_kits, [2])
-  expect found.faults.map(fault => brief(fault))
+  expect found.faults.map(fault => brief(:fault(fault)))
     == ["4 unread_reference <claim>", "5 unread_reference <3>", "6 unread_reference <claim>"]
   expect found.claims[2..] == [
     "3. A kit as in claim three.",
@@ -279,8 +282,8 @@ data Reading { parents: List<Int>, text: Text, faults: List<Text> = [] }
 fn reading_of(words: Str) -> Reading {
   document = "{kits}{words}."
   found = preview(document, [1])
-  faults = found.faults.map(fault => brief(fault))
-  expect briefs_in(document) == faults
+  faults = found.faults.map(fault => brief(:fault(fault)))
+  expect findings([document]) == faults
   Reading {
     parents: expanded(document, 5).0.map(each => each.chain[0]),
     text: found.claims[3].trim_prefix("4. A kit with a resin of ").trim_suffix("."),
@@ -493,21 +496,21 @@ test "a line of numbers and a canceled mark deletes its claims" {
   )
   text = "1. A clamp.\n{line}\n4. A kit with a clamp of claim 2."
   expect Patent.parse(text).claims.size == 2
-  expect briefs_in(text) == ["4 deleted_claim <2>"]
+  expect findings([text]) == ["4 deleted_claim <2>"]
   expect preview(text, []).claims == ["1. A clamp.", "2. A kit with a clamp of claim [deleted]."]
 }
 
 test "a claim about something canceled survives" {
   text = "1. A clamp.\n2. (New) A vise for canceled stamps.\n4. A kit with a clamp of claim 2."
-  expect Patent.parse(text).claims.size == 3 and briefs_in(text) == []
+  expect Patent.parse(text).claims.size == 3 and findings([text]) == []
 }
 
 test "a range keeps its middle if its end is a patent claim or the claim" {
   noun = each("patent claim", "the claim")
   text = "1. A clamp with a pin.\n2. A clamp.\n3. (Canceled)\n4. A clamp with a pin.\n"
     + "5. A kit with a clamp of any one of {noun} 1 to {noun} 4, wherein the pin is steel."
-  expect briefs_in(text) == ["5 deleted_claim <1 to {noun} 4>", "5 not_introduced <the pin>"]
-  expect preview(text, []).messages() == ["5: refers to deleted claim 3"]
+  expect findings([text]) == ["5 deleted_claim <1 to {noun} 4>", "5 not_introduced <the pin>"]
+  expect messages_of(preview(text, []).faults) == ["5: refers to deleted claim 3"]
   expect expanded(text, 5).0.map(each => each.chain) == [[5], [1, 5], [2, 5], [4, 5]]
 
   last = "4. The clamp of any one of {noun} 1 to {noun} 3."
@@ -539,7 +542,7 @@ fn meaning_of(range: Str, rest: Str) -> (List<Text>, List<Chain>, List<Text>) {
   expect cited_at(Patent.parse(found.claims.join("\n")), 2) == [1, 2, 4]
 
   chains = expanded(text, 5).0.map(each => Chain { ..each, text: each.text.replace(range, "") })
-  (faults_in([text]), chains, found.messages())
+  (messages_in([text]), chains, messages_of(found.faults))
 }
 
 // Rule 20.
