@@ -509,25 +509,6 @@ test "a reference that isn't read is reported" {
   expect events_of(unread_kits, checking).last() == :done(Done { claims: 6, faults: 3 })
 }
 
-fn findings_in_mix(words: Str) -> List<Text> {
-  findings(["1. A resin.\n2. A dye.\n3. A wax.\n4. A mix comprising a resin of {words}."])
-}
-
-test "a figure after a reference is reported only if it could be a claim" {
-  expect findings_in_mix(each("claims 1; 3", "claim 1 or of 3", "claim 1 or alternatively 3"))
-    == ["4 unread_reference <3>"]
-  expect findings_in_mix(
-    each(
-      "claim 1 and 3-propanol",
-      "claim 1 and 1,3-butadiene",
-      "claim 1 and 5 to 10% tin",
-      "claim 1 and optionally 2 fillers",
-      "claim 1; and (2) a dye",
-      "claim 1 [[or claim three]]",
-    )
-  ) == []
-}
-
 // Every reference is a fault in a document's only claim, so its faults show what was read.
 test "every claim or claims is either read or reported" (before: List<u8>, after: List<u8>) {
   text = "9. A kit of {jumble_of(before)} claim {jumble_of(after)}."
@@ -573,56 +554,6 @@ test "the word claim isn't reported in a heading, a status or a longer word" {
     "1. A claims-\nhandling unit for a 3-claim set of non‐claims.",
   )
   expect findings([document]) == []
-}
-
-const read_references: List<Text> = [
-  "claim 1",
-  "claims 1 to 2",
-  "claim No. 1",
-  "claim (1)",
-  "any preceding claim",
-  "the claim above",
-]
-
-const gaps: List<Text> = ["; ", " (or ", " [and, preferably, ", ", or of ", ";optionally "]
-
-test "a figure that could go on from any reference is reported" {
-  figure = each("3", "3, wherein it is tin", "3 to 4", "3,4", "3 and 2 bolts", "3 holds a pin")
-  expect findings_in_mix(each(read_references) + each(gaps) + figure) == ["4 unread_reference <3>"]
-  expect findings_in_mix("claim 1 {figure}") == ["4 unread_reference <3>"]
-}
-
-test "a measure, a count, a name or a label after any reference isn't reported" {
-  figure = each(
-    "5 mm wide",
-    "2.5 cups",
-    "5 to 10% tin",
-    "5 weight percent",
-    "1,000 ppm",
-    "1/2 mol",
-    "1 filler",
-    "2 tablets a day",
-    "2 coil springs",
-    "2 spring-loaded O-rings",
-    "2 further fillers",
-    "2 or more fillers",
-    "2 or 3 fillers",
-    "2-3 fillers",
-    "3-propanol",
-    "1,3-butadiene",
-    "2,2'-bipyridine",
-    "2-(methylamino)ethanol",
-    "1H-indole",
-    "(2) a dye",
-    "[12]",
-  )
-  expect findings_in_mix(each(read_references) + each(gaps) + figure) == []
-}
-
-test "a figure that's further from a reference isn't reported" {
-  expect findings_in_mix(
-    each("claim 1 with 3", "claim 1: 3", "claim 1) or 3", "claim 1 herein or 3")
-  ) == []
 }
 
 test "a resin with one label doesn't introduce one with another" {

@@ -121,12 +121,6 @@ test "a preamble with a label is kept" {
     == "A resin.\nThe resin (B) of claim 1, in tin."
 }
 
-test "a name that begins with figures gives no chain" {
-  start = "1. A resin.\n2. A dye.\n3. A mix comprising a dye of"
-  expect expanded("{start} claim 2 and 1,3-butadiene.", 3).0.map(each => each.chain) == [[2, 3]]
-  expect expanded("{start} claims 1,2.", 3).0.map(each => each.chain) == [[1, 3], [2, 3]]
-}
-
 test "the array of a claim is an array" {
   (article, noun) = each(("An", "array"), ("A", "set"), ("A", "pair"), ("A", "plurality"))
   lines = ["1. {article} {noun} of sensors.", "2. The {noun} of claim 1, with a cover."]

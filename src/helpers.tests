@@ -4,7 +4,10 @@ import ./expand { Expander }
 import ./model { Model }
 import ./patent { Patent }
 import ./protocol { Chain, Check, Done, Event, Expand, Fault, Renumber }
+import ./references
 import ./renumber { Renumberer }
+import ./source { Span }
+import ./tokens
 
 pub const checking: Check = Check { id: 1, document: "d" }
 pub const tracing: Check = Check { ..checking, trace: true }
@@ -135,4 +138,36 @@ pub fn expect_unread(plain: Model, own: Int, found: [Fault]) {
   expect unread.all(fault => text[fault.at.start..fault.at.end] == fault.at.text)
   expect unread.map(fault => fault.at.text)
     == List.filled_by(draft.citations.size, at => at).filter_map(at => draft.unread_at(at))
+}
+
+// Describes each reference that's read in the text of claim 7, as its own words and what they mean.
+pub fn references_in(text: Str) -> List<Text> {
+  found = references.find(tokens.split(text, Span { start: 0, end: text.size }), 7)
+  found.filter(reference => reference.is_read()).map(reference => {
+    meaning = if reference.target is :numbers(range) {
+      "{range.first}..{range.last}"
+    } else {
+      "{reference.target}"
+    }
+
+    "{reference.span.text_in(text)} = {meaning}"
+  })
+}
+
+const kits = "1. A vise.\n2. A resin.\n3. A dye.\n4. A dye.\n5. A kit with a resin of "
+
+// What every call makes of the words that end the last of the `kits`. The `text` is those words
+// once claim 1 is deleted.
+pub data Answers { parents: List<Int>, text: Text, faults: List<Text> = [] }
+
+pub fn answers_to(words: Str) -> Answers {
+  document = "{kits}{words}."
+  found = preview(document, [1])
+  faults = found.faults.map(fault => brief(:fault(fault)))
+  expect findings([document]) == faults
+  Answers {
+    parents: expanded(document, 5).0.map(each => each.chain[0]),
+    text: found.claims[3].trim_prefix("4. A kit with a resin of ").trim_suffix("."),
+    faults,
+  }
 }

@@ -1,5 +1,5 @@
 import ./helpers {
-  Preview, brief, expanded, expect_unread, findings, messages_in, messages_of, preview,
+  Preview, answers_to, brief, expanded, expect_unread, findings, messages_in, messages_of, preview,
 }
 import ./model { Draft, model_of }
 import ./protocol { Chain }
@@ -266,225 +266,6 @@ test "a reference that isn't read is reported, and keeps its words" {
   ]
 }
 
-test "a name that begins with figures isn't renumbered" {
-  text = "1. A resin.\n2. A dye.\n3. A mix comprising a dye of claim 2 and 1,3-butadiene."
-  found = preview(text, [], [2, 1, 3])
-  expect found.faults == []
-  expect found.claims[2] == "3. A mix comprising a dye of claim 1 and 1,3-butadiene."
-}
-
-const kits = "1. A vise.\n2. A resin.\n3. A dye.\n4. A dye.\n5. A kit with a resin of "
-
-// What every call makes of the words that end the last of the `kits`. The `text` is those words
-// once claim 1 is deleted.
-data Reading { parents: List<Int>, text: Text, faults: List<Text> = [] }
-
-fn reading_of(words: Str) -> Reading {
-  document = "{kits}{words}."
-  found = preview(document, [1])
-  faults = found.faults.map(fault => brief(:fault(fault)))
-  expect findings([document]) == faults
-  Reading {
-    parents: expanded(document, 5).0.map(each => each.chain[0]),
-    text: found.claims[3].trim_prefix("4. A kit with a resin of ").trim_suffix("."),
-    faults,
-  }
-}
-
-test "an amount or a name after a reference gives no parent, and keeps its digits" {
-  rest = each(
-    " and 3 weight percent of carbon",
-    " and 3 coil springs",
-    " and 1,000 ppm of tin",
-    " to 4 liters of water",
-    " to 100℃",
-    " and 3-(methylamino)propanol",
-    " and 3H-indole",
-    ", 3D printed in nylon",
-    " and 3 to 4 mass% of tin",
-    " to 1,200 degrees",
-  )
-  expect reading_of("claim 2{rest}") == Reading { parents: [2], text: "claim 1{rest}" }
-}
-
-test "a figure that may be an amount or a claim is left alone and reported" {
-  (rest, figure) = each((" and 3,5 % tin", "3,5"), (" to 400 K", "400"), (" and 3' UTR", "3"))
-  expect reading_of("claim 2{rest}")
-    == Reading { parents: [2], text: "claim 1{rest}", faults: ["5 unread_reference <{figure}>"] }
-}
-
-test "a claim's number is still read before a plural, a measure or a clause" {
-  (before, after) = each(
-    ("claim 2 or 3 having coil springs", "claim 1 or 2 having coil springs"),
-    ("claim 2 or 3 holding pins", "claim 1 or 2 holding pins"),
-    ("claim 2 or 3 to 100 degrees", "claim 1 or 2 to 100 degrees"),
-    ("claims 2,3 wherein a lid is red", "claims 1,2 wherein a lid is red"),
-    ("claim 2 and 3, wherein a lid is red", "claim 1 and 2, wherein a lid is red"),
-  )
-  expect reading_of(before) == Reading { parents: [2, 3], text: after }
-  expect reading_of("claims 2 to 4 mixed with dyes")
-    == Reading { parents: [2, 3, 4], text: "claims 1 to 3 mixed with dyes" }
-}
-
-const single_references: List<(Text, Int)> = [
-  ("claim 2", 2),
-  ("Claim No. 3", 3),
-  ("claim (2)", 2),
-  ("claim(s) 2", 2),
-  ("the patent claim 4", 4),
-  ("the preceding claim", 4),
-]
-
-const amounts: List<Text> = [
-  "1", "3", "400", "3.5", "3,5", "1,000", "1,000,000", "3 000", "3/4", "3 1/2", "3-1/2", "3½",
-  "3 to 4", "3-4", "1,000 to 2,000", "3 to about 4", "3 or 4", "3 or more ", "3 ± 1", "3 x 4",
-  "3×10⁵", "3:1",
-]
-
-// The program doesn't know all of these.
-const unit_spellings: List<Text> = [
-  " mm", "mm", "%", " weight percent", " mass%", " wt.-%", " at%", " at. %", " per cent", "‰",
-  " parts by weight", "℃", " ºC", "°", " K", "A", " A", " µm", " Å", " ㎎", " mol/L", " Pa·s",
-  " in.", " in", "in", "\"", "'", " [mm]", " (wt%)", " €", " furlongs", " furlongs a day",
-  " centipoise", " fluid ounces", " heaped spoon", " second", " (w/w)%", " in long", "-fold",
-]
-
-fn expect_amount_is_kept(reference: Str, parent: Int, amount: Str) {
-  found = reading_of("{reference} and {amount} of tin")
-  expect found.parents == [parent]
-  expect found.text == "{reading_of(reference).text} and {amount} of tin"
-    or found.text == "the claim 3 herein and {amount} of tin"
-  expect found.faults.all(fault => fault.starts_with("5 unread_reference"))
-}
-
-// Rule 18.
-test "an amount after a reference to one claim is kept, however it's written" {
-  expect_amount_is_kept("claim 2", 2, each(amounts) + each(unit_spellings))
-}
-
-test "an amount after a reference to one claim is kept, whatever its unit" (
-  picks: (u8, u8),
-  letters: List<u8>,
-) {
-  (reference, parent) = single_references[picks.0 % single_references.size]
-
-  // No English word begins this way, so it's not a word such as "wherein" or "mixed".
-  unit = "q{letters.map(pick => "{Char('a' + pick % 26)}").join("")}x"
-  expect_amount_is_kept(reference, parent, "{amounts[picks.1 % amounts.size]} {unit}")
-}
-
-// Each of these comes before a figure that could be one more claim's number.
-const open_lists: List<(Text, List<Int>)> = [
-  ("claim 2 and ", [2]),
-  ("claim 2, ", [2]),
-  ("claim 2 & ", [2]),
-  ("claim 2 or ", [2]),
-  ("claim 2 and/or ", [2]),
-  ("claims 2 and ", [2]),
-  ("claims 2 to 3 and ", [2, 3]),
-  ("claims 2 or 3, or ", [2, 3]),
-  ("claim No. 2 or ", [2]),
-  ("claim 3 to ", [3]),
-  ("claim 2 or 3 to ", [2, 3]),
-  ("claims 2 to 3 to ", [2, 3]),
-]
-
-test "a measure, a count or a name gives no parent, in any list or range" {
-  (list, parents) = each(open_lists)
-  rest = each(
-    "4 weight percent of tin",
-    "4 liters",
-    "4 drops of dye",
-    "4 K",
-    "4℃",
-    "4,000 ppm",
-    "4,5 %",
-    "4/5 cup",
-    "4-5 mm",
-    "4 coil springs",
-    "4 or more pins",
-    "4 spring-loaded pins",
-    "4D film",
-    "4β-sterol",
-    "4' UTR",
-    "4-(methylamino)butanol",
-    "4,5-(methylenedioxy)aniline",
-  )
-  found = reading_of(list + rest)
-  expect found.parents == parents and found.text.ends_with(rest)
-  expect found.faults.all(fault => fault.starts_with("5 unread_reference"))
-}
-
-test "a claim's number is read before a clause, in any list or range" {
-  (list, parents) = each(open_lists[..open_lists.size - 1])
-  rest = each(
-    "",
-    ", 5 mm wide",
-    "; a pin",
-    " (a) on a pin",
-    " wherein a lid is red",
-    "—wherein it is tin",
-    "comprising pins",
-    " further comprising pins",
-    " having coil springs",
-    " holding a pin",
-    " mixed with dyes",
-    " characterized by pins",
-    " in which pins lie",
-    " in water",
-    " at times",
-    " for pins",
-    " inclusive",
-    " hereof",
-    " and a pin",
-    "'s kind",
-    " is tin",
-    " hold a pin",
-  )
-  found = reading_of("{list}4{rest}")
-  expect found.parents == parents + [4] and found.faults == []
-  expect found.text.ends_with("3{rest}")
-}
-
-// Rule 19. Each of these could be a claim's number, with a verb or an adjective after it.
-test "a figure that could be a claim is either read or reported" {
-  (list, parents) = each(open_lists[..open_lists.size - 1])
-  rest = each(
-    " holding pins",
-    " hold pins",
-    " holds a pin",
-    " useful for pins",
-    " dissolve in water",
-    " storing data",
-    " N-terminally",
-    " plus fillers",
-    " or 3 useful for pins",
-    ",5 mm wide",
-  )
-  found = reading_of("{list}4{rest}")
-  expect found.parents.has(4) != found.faults.any(fault => fault.contains("4"))
-  expect found.parents.has(4) or (found.text.ends_with("4{rest}") and found.parents != [])
-  expect found.parents[0] == parents[0]
-}
-
-test "a figure is reported if it could end the claims or begin an amount" {
-  expect reading_of("claim 2 to 3 dissolves").faults == ["5 unread_reference <3>"]
-  expect reading_of("claim 2 or 3 bolts").faults == ["5 unread_reference <3>"]
-  expect reading_of("claim 2 and 3-4 supports").faults == ["5 unread_reference <3-4>"]
-  expect reading_of("claims 2 and 3 to 4 liters").faults == ["5 unread_reference <3 to 4>"]
-  expect reading_of("claim 2 to 3 to 4 liters").faults == ["5 unread_reference <3 to 4>"]
-  expect reading_of("claims 2 to 3 and 4 to 5 liters").faults == []
-}
-
-test "a word that may be a verb leaves a claim's number alone where one is due" {
-  list = each("claim 2 or 3", "claim 2-3", "claims 2 and 3", "claims 2 to 3")
-  rest = each(" supports", " dissolves in water", " hold pins", " useful for pins", " e.g. a pin")
-  found = reading_of(list + rest)
-  expect found.parents == [2, 3] and found.faults == []
-}
-
-expect reading_of("claims 2 to 3 and 4 bolts").parents == [2, 3, 4]
-
 test "a line of numbers and a canceled mark deletes its claims" {
   line = each(
     "2.-3. Canceled.",
@@ -561,11 +342,11 @@ test "a range ends at a figure that has its own claim, whatever follows" {
 }
 
 test "a list goes on from a range in the way that its end is written" {
-  expect reading_of("claim 2 to the claim No. 3 or No. 4").parents == [2, 3, 4]
+  expect answers_to("claim 2 to the claim No. 3 or No. 4").parents == [2, 3, 4]
 }
 
 test "a range doesn't end in a choice of claims" {
-  expect reading_of(
+  expect answers_to(
     "claim 2 to {each("any one of claims", "a claim", "the kit of claim")} 4"
   ).parents == [2, 4]
 }
