@@ -3,8 +3,7 @@ import ./helpers {
 }
 import ./model { Draft, Model, model_of }
 import ./samples {
-  buckets, canceled_lines, jumble_of, restricted_clamps, third_headings, unread_kits,
-  wordier_cancellations, wrapped_kits,
+  buckets, canceled_lines, restricted_clamps, third_headings, wordier_cancellations, wrapped_kits,
 }
 
 test "references to later and deleted claims are reported" {
@@ -421,11 +420,6 @@ test "a page footer doesn't bring a canceled claim back" {
   ]) == (2, ["3: refers to deleted claim 2"])
 }
 
-test "the immediately preceding claim is reported if it's canceled" {
-  expect messages_in(["1. A pin.", "2. (Canceled)", "3. A kit of the immediately preceding claim."])
-    == ["3: refers to deleted claim 2"]
-}
-
 test "a list under one the introduces nothing" {
   expect messages_in([
     "1. A clamp with a spring, wherein the spring, lever and pin are steel.",
@@ -477,13 +471,6 @@ test "a name introduces just itself, however it's written and whatever clause fo
     == (one == other)
 }
 
-test "a dash before a clause hides no claim" {
-  list = each("claim 1 or 3", "claims 1, 3", "claims 2 to 3", "claims 2—3")
-  clause = each("—wherein", "-wherein", "–wherein", "-\nwherein", "—characterized in that")
-  expect messages_in(["1. A pin.", "2. A kit of {list}{clause} it is tin."])
-    .has("2: refers to later claim 3")
-}
-
 test "a hyphen at the end of a line doesn't join an article or a conjunction" {
   expect messages_in(["1. A kit comprising-", "a pin-", "and a nut on the pin."]) == []
 }
@@ -501,59 +488,6 @@ test "a range can be previously canceled" {
 test "a claim that only begins with canceled survives" {
   second = "2. Canceled check holder with a clip."
   expect count_and_faults(["1. A clamp.", second, "3. A vise as in claim 2."]) == (3, [])
-}
-
-test "a reference that isn't read is reported" {
-  expect findings([unread_kits])
-    == ["4 unread_reference <claim>", "5 unread_reference <3>", "6 unread_reference <claim>"]
-  expect events_of(unread_kits, checking).last() == :done(Done { claims: 6, faults: 3 })
-}
-
-// Every reference is a fault in a document's only claim, so its faults show what was read.
-test "every claim or claims is either read or reported" (before: List<u8>, after: List<u8>) {
-  text = "9. A kit of {jumble_of(before)} claim {jumble_of(after)}."
-  found = faults_among(events_of(text, checking)).filter(fault => fault.kind != :not_introduced)
-  for start in 0..text.size {
-    if not text[start..].starts_with("claim") { continue }
-    next = found.first_where(fault => fault.at.end > start) else panic("it was passed over: {text}")
-    if next.at.start <= start { continue }
-
-    // Otherwise it has to begin a list of numbers.
-    expect next.kind != :unread_reference
-    expect text[start..next.at.start].words()
-      .list()[1..]
-      .all(word => word is "(s)" | "no." | "#" | "(")
-  }
-
-  for fault in found.filter(each => each.kind == :unread_reference) {
-    expect found.count(other => other.at.start < fault.at.end and fault.at.start < other.at.end)
-      == 1
-  }
-}
-
-test "the word claim is reported wherever it's a word of its own" {
-  (before, word, after) = each(
-    ("A ", "CLAIMS", " form"),
-    ("A use of ", "claim", "(s) one"),
-    ("A use of ", "claim", "-3"),
-    ("A use of ", "claim", " ３"),
-    ("A use of one ", "claim", "'s pin"),
-    ("A use of a method ", "claim", "—wherein it is tin"),
-    ("A use of a method ", "claim", "-wherein it is tin"),
-    ("A use of a policy/", "claim", " - or a pin"),
-    ("A use of ", "cl[[x]]aim", " one"),
-  )
-  expect findings(["1. {before}{word}{after}."]) == ["1 unread_reference <{word}>"]
-}
-
-test "the word claim isn't reported in a heading, a status or a longer word" {
-  document = each(
-    "Listing of claims:\nClaim 1 (previously presented as a claim): A pin.",
-    "1.\n(New claim) A pin.\nClaims 2-3 (canceled)\nand claims like them",
-    "1. A claim-based counter-claim, reclaimed by a claimant.",
-    "1. A claims-\nhandling unit for a 3-claim set of non‐claims.",
-  )
-  expect findings([document]) == []
 }
 
 test "a resin with one label doesn't introduce one with another" {

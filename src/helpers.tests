@@ -171,3 +171,15 @@ pub fn answers_to(words: Str) -> Answers {
     faults,
   }
 }
+
+// Returns each number that a claim refers to.
+pub fn cited_at(patent: Patent, position: Size) -> List<Int> {
+  patent.claims[position].references.flat_map(reference => match reference.target {
+    // Damaged input can have a range of millions, and these documents have only a few claims.
+    :numbers(range) =>
+      List.filled_by(min(range.last - range.first + 1, 1000), at => range.first + at)
+    :any_preceding => copy patent.numbering.numbers[..position]
+    :any_following => copy patent.numbering.numbers[position + 1..]
+    :marked_deleted | :unread(_) => []
+  })
+}

@@ -1,4 +1,10 @@
-import ./helpers { references_in }
+import ./helpers {
+  answers_to, checking, cited_at, events_of, expanded, faults_among, findings, messages_in,
+  messages_of, preview, references_in,
+}
+import ./patent { Patent }
+import ./protocol { Chain, Done }
+import ./samples { jumble_of, unread_kits }
 
 test "a single claim" {
   expect references_in(
@@ -80,4 +86,133 @@ test "the words around a direction say how many claims it means" {
     ("any one of the above-mentioned claims", "any_preceding"),
   )
   expect references_in("The clamp of {words}, wherein") == ["{words} = {meaning}"]
+}
+
+test "a range keeps its middle if its end is a patent claim or the claim" {
+  noun = each("patent claim", "the claim")
+  text = "1. A clamp with a pin.\n2. A clamp.\n3. (Canceled)\n4. A clamp with a pin.\n"
+    + "5. A kit with a clamp of any one of {noun} 1 to {noun} 4, wherein the pin is steel."
+  expect findings([text]) == ["5 deleted_claim <1 to {noun} 4>", "5 not_introduced <the pin>"]
+  expect messages_of(preview(text, []).faults) == ["5: refers to deleted claim 3"]
+  expect expanded(text, 5).0.map(each => each.chain) == [[5], [1, 5], [2, 5], [4, 5]]
+
+  last = "4. The clamp of any one of {noun} 1 to {noun} 3."
+  found = preview("1. A clamp.\n2. A clamp.\n3. A clamp.\n{last}", [], [1, 3, 2, 4])
+  expect found.claims[3] == last and found.faults == []
+}
+
+// What can come before a claim's number, and after it.
+const claim_wordings: List<(Text, Text)> = [
+  ("claim ", ""),
+  ("Claims ", ""),
+  ("claim(s) ", ""),
+  ("patent claim ", ""),
+  ("the claim ", ""),
+  ("said claim ", ""),
+  ("the said patent claim ", ""),
+  ("the above claim ", ""),
+  ("claim No. ", ""),
+  ("the claim #", ""),
+  ("claim (", ")"),
+]
+
+// Leaves out what depends on how a range is written.
+fn meaning_of(range: Str, rest: Str) -> (List<Text>, List<Chain>, List<Text>) {
+  text = "1. A clamp with a pin.\n2. A clamp.\n3. (Canceled)\n4. A clamp with a pin.\n"
+    + "5. The clamp of {range}{rest}, wherein the pin is steel."
+  found = preview(text, [], [4, 1, 5, 2])
+  expect found.claims[2].count("(") == found.claims[2].count(")")
+  expect cited_at(Patent.parse(found.claims.join("\n")), 2) == [1, 2, 4]
+
+  chains = expanded(text, 5).0.map(each => Chain { ..each, text: each.text.replace(range, "") })
+  (messages_in([text]), chains, messages_of(found.faults))
+}
+
+test "a range means the same in every call, however its ends are written" {
+  ((before, after), (before_end, after_end)) =
+    (each(claim_wordings), each(claim_wordings + [("", "")]))
+  word = each(" to ", "-", " up to and including ")
+  range = "{before}1{after}{word}{before_end}4{after_end}"
+  expect meaning_of(range, "") == meaning_of("claim 1 to claim 4", "")
+}
+
+test "a range ends at a figure that has its own claim, whatever follows" {
+  (before, after) = each(claim_wordings)
+  rest = each(" parts", " bolts", " K", " to 100 degrees")
+  expect meaning_of("claim 1 to {before}4{after}", rest) == meaning_of("claim 1 to claim 4", rest)
+}
+
+test "a list goes on from a range in the way that its end is written" {
+  expect answers_to("claim 2 to the claim No. 3 or No. 4").parents == [2, 3, 4]
+}
+
+test "a range doesn't end in a choice of claims" {
+  expect answers_to(
+    "claim 2 to {each("any one of claims", "a claim", "the kit of claim")} 4"
+  ).parents == [2, 4]
+}
+
+test "the immediately preceding claim is reported if it's canceled" {
+  expect messages_in(["1. A pin.", "2. (Canceled)", "3. A kit of the immediately preceding claim."])
+    == ["3: refers to deleted claim 2"]
+}
+
+test "a dash before a clause hides no claim" {
+  list = each("claim 1 or 3", "claims 1, 3", "claims 2 to 3", "claims 2—3")
+  clause = each("—wherein", "-wherein", "–wherein", "-\nwherein", "—characterized in that")
+  expect messages_in(["1. A pin.", "2. A kit of {list}{clause} it is tin."])
+    .has("2: refers to later claim 3")
+}
+
+test "a reference that isn't read is reported" {
+  expect findings([unread_kits])
+    == ["4 unread_reference <claim>", "5 unread_reference <3>", "6 unread_reference <claim>"]
+  expect events_of(unread_kits, checking).last() == :done(Done { claims: 6, faults: 3 })
+}
+
+// Every reference is a fault in a document's only claim, so its faults show what was read.
+test "every claim or claims is either read or reported" (before: List<u8>, after: List<u8>) {
+  text = "9. A kit of {jumble_of(before)} claim {jumble_of(after)}."
+  found = faults_among(events_of(text, checking)).filter(fault => fault.kind != :not_introduced)
+  for start in 0..text.size {
+    if not text[start..].starts_with("claim") { continue }
+    next = found.first_where(fault => fault.at.end > start) else panic("it was passed over: {text}")
+    if next.at.start <= start { continue }
+
+    // Otherwise it has to begin a list of numbers.
+    expect next.kind != :unread_reference
+    expect text[start..next.at.start].words()
+      .list()[1..]
+      .all(word => word is "(s)" | "no." | "#" | "(")
+  }
+
+  for fault in found.filter(each => each.kind == :unread_reference) {
+    expect found.count(other => other.at.start < fault.at.end and fault.at.start < other.at.end)
+      == 1
+  }
+}
+
+test "the word claim is reported wherever it's a word of its own" {
+  (before, word, after) = each(
+    ("A ", "CLAIMS", " form"),
+    ("A use of ", "claim", "(s) one"),
+    ("A use of ", "claim", "-3"),
+    ("A use of ", "claim", " ３"),
+    ("A use of one ", "claim", "'s pin"),
+    ("A use of a method ", "claim", "—wherein it is tin"),
+    ("A use of a method ", "claim", "-wherein it is tin"),
+    ("A use of a policy/", "claim", " - or a pin"),
+    ("A use of ", "cl[[x]]aim", " one"),
+  )
+  expect findings(["1. {before}{word}{after}."]) == ["1 unread_reference <{word}>"]
+}
+
+test "the word claim isn't reported in a heading, a status or a longer word" {
+  document = each(
+    "Listing of claims:\nClaim 1 (previously presented as a claim): A pin.",
+    "1.\n(New claim) A pin.\nClaims 2-3 (canceled)\nand claims like them",
+    "1. A claim-based counter-claim, reclaimed by a claimant.",
+    "1. A claims-\nhandling unit for a 3-claim set of non‐claims.",
+  )
+  expect findings([document]) == []
 }
