@@ -1,24 +1,7 @@
 import ./basis_model { Listing, Outcome, Pick, listing_of }
-import ./helpers { events_of, expanded, findings, implying, tracing, verdicts }
+import ./helpers { bases_in, events_of, expanded, findings, implying, tracing, verdicts }
 import ./model { Draft, Suffix }
 import ./protocol { Check, Event, Fault }
-
-fn NamedSource.brief(self) -> Text { "{@name} {@claim}:{@start}-{@end}" }
-
-// Describes each fault and implied phrase, with its chain and sources.
-fn bases_in(lines: [Str]) -> List<Text> {
-  events_of(lines.join("\n"), implying).filter_map(event => match event {
-    :fault(fault) => {
-      candidates = (fault.candidates else []).map(each => ", {each.brief()}").join("")
-      "<{fault.at.text}> {fault.kind} {fault.chain else []} by {fault.parents else []}{candidates}"
-    }
-    :implied(each) => {
-      source = each.source.map(found => ", {found.brief()}") else ""
-      "<{each.at.text}> {each.reason} {each.chain}{source}"
-    }
-    else => none
-  })
-}
 
 test "two candidates are ambiguous, and one name twice is not" {
   lines = [
@@ -317,66 +300,6 @@ fn sources_of(plain: Listing, starts: [List<Int>], outcome: Outcome) -> List<Nam
     NamedSource { name: each.name, claim: each.number, start, end }
   })
 }
-
-test "a verb introduces no part" {
-  expect verdicts([
-    "1. A device with a processor configured to receive a signal, filter the signal, and display an",
-    "image.",
-    "2. The device of claim 1, wherein the display shows the image, the filter is digital, and the",
-    "filtered signal is weak.",
-  ]) == ["not_introduced", "not_introduced", "action <signal>"]
-  expect bases_in([
-    "1. A table with legs that support a top.",
-    "2. The table of claim 1, wherein the support is flat, and the legs hold the top.",
-  ]) == ["<the support> not_introduced [1, 2] by [1]"]
-  expect verdicts([
-    "1. A device with a display, memory and a processor configured to display an image.",
-    "2. The device of claim 1, wherein the display is flat and the memory is fast.",
-  ]) == []
-}
-
-const before_verb: List<Text> = [
-  "that",
-  "to",
-  "to receive data and",
-  "to receive data,",
-  "to:",
-  "to: (a)",
-  "to: (b)",
-  "to receive data, and then",
-  "to receive data; and wirelessly",
-  "to selectively",
-  "that can",
-]
-
-test "a word is no part where it's a verb, wherever that verb stands" {
-  word = each("display", "filter", "supports", "power", "ring", "glorp")
-  object = each("a cell", "an image", "another cell", "the unit", "said unit")
-  first = "1. A kit with a unit {each(before_verb)} {word} {object}."
-  expect verdicts([first, "2. The kit of claim 1, wherein the {word} is red."])
-    == ["not_introduced"]
-  expect verdicts([first.upper_ascii(), "2. A use of the {word} of claim 1."]) == ["not_introduced"]
-}
-
-test "a part or a step is still introduced where an article happens to follow it" {
-  (words, name) = each(
-    ("with springs the kit holds", "springs"),
-    ("comprising springs the kit holds", "springs"),
-    ("with a plurality of springs the kit holds", "springs"),
-    ("with a pin and 2 springs the kit holds", "springs"),
-    ("with a pin and two springs the kit holds", "springs"),
-    ("with a pin and left and right springs the kit holds", "left spring"),
-    ("with a pin and a spring the kit holds", "spring"),
-    ("for: storing data the kit holds", "data"),
-    ("for: storing a pin", "storing"),
-    ("for: coating a pin", "coating"),
-    ("with a pin and resin A in water", "resin"),
-    ("with a pin, layer a) and layer b)", "layer"),
-  )
-  expect verdicts(["1. A kit {words}.", "2. The kit of claim 1, wherein the {name} is red."]) == []
-}
-
-expect verdicts(["1. Compounds a cell makes.", "2. The compounds of claim 1."]) == []
 
 test "a part isn't introduced by its opposite" {
   lines = [

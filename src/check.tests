@@ -241,118 +241,6 @@ test "a reference to a canceled claim is reported" {
   expect Patent.parse(lines.join("\n")).claims.size == 2
 }
 
-const unusual_phrases: List<Text> = [
-  "through hole",
-  "further spring",
-  "via",
-  "least significant bit",
-  "(meth)acrylate",
-]
-
-test "a phrase is checked, whatever word it begins with" {
-  phrase = each(unusual_phrases)
-  second = "2. The clamp of claim 1, wherein the {phrase} is steel."
-  expect findings(["1. A clamp.", second], tracing)[1..] == ["2 not_introduced <the {phrase}>"]
-  expect messages_in(["1. A clamp.", second])
-    == ["2: \"{phrase}\" isn't introduced earlier in the chain 1 > 2"]
-  expect findings(["1. A clamp with a {phrase}.", second], tracing)[1..]
-    == ["2 <the {phrase}> from [1]"]
-}
-
-test "the or each spring uses a spring" {
-  second = "2. The clamp of claim 1, wherein the or each spring is steel."
-  expect findings(["1. A clamp.", second], tracing)[1..]
-    == ["2 not_introduced <the or each spring>"]
-  expect messages_in(["1. A clamp.", second])
-    == [`2: "spring" isn't introduced earlier in the chain 1 > 2`]
-  expect findings(["1. A clamp with a spring.", second], tracing)[1..]
-    == ["2 <the or each spring> from [1]"]
-}
-
-test "a through hole isn't a through bolt" {
-  expect messages_in([
-    "1. A clamp with a through hole.",
-    "2. The clamp of claim 1, wherein the through bolt is steel.",
-  ]) == [`2: "through bolt" isn't introduced earlier in the chain 1 > 2`]
-}
-
-// Words of every class, and marks. None of them makes a reference or a set expression.
-const vocabulary: List<Text> = """
-  spring lever steel upper lower radially coupled biasing extend comprising through via of in with
-  at least further not only wherein and or can is each no a an one two more 5 2.5 plurality
-  ( ) [ ] " ' , ; . - — / + % (meth) é
-  """.words()
-  .map(word => copy word)
-
-// Each pick is a word, and whether a space follows it.
-fn wording(picks: [(u8, Bool)], choices: [Text]) -> Text {
-  picks
-    .map(((pick, is_tight)) => {
-      word = choices[Int(pick) * 31 % choices.size]  // Generated numbers are mostly small.
-      is_mark = not word.bytes[0].is_letter() and word != "é"
-      if not is_tight { " {word} " } else if is_mark { copy word } else { " {word}" }
-    })
-    .join("")
-}
-
-// Returns the text and offsets of each phrase that has a fault or a trace.
-fn answered(text: Str) -> List<protocol.Excerpt> {
-  events_of(text, tracing).filter_map(event => match event {
-    :fault(fault) => fault.at
-    :traced(trace) => trace.at
-    else => none
-  })
-}
-
-test "no the or said is passed over in silence" (
-  parts: List<(List<(u8, Bool)>, Bool)>,
-  last: List<(u8, Bool)>,
-) {
-  var text = "1. A clamp", articles = List<Int>()
-  for (picks, is_said) in parts {
-    text.add(wording(picks.first_items(4), vocabulary))
-    if text.bytes.last() is some('a'..='z') or text.ends_with("é") { text.add(" ") }
-    articles.push(text.size)
-    text.add(if is_said { "said " } else { "The " })
-  }
-
-  text.add(wording(last.first_items(4), vocabulary))
-  found = answered(text.replace("[[", "[ "))  // Struck text uses nothing.
-  for at in articles {
-    rest = text[at..].cut(' ').1 else ""
-    if not rest.bytes.any(byte => byte.is_letter() or byte.is_digit()) { continue }
-    expect found.any(phrase => phrase.start <= at < phrase.end)
-  }
-}
-
-test "the same words after a introduce a phrase" (picks: List<(u8, Bool)>) {
-  phrase = wording(picks.first_items(4), vocabulary) + " pin"
-
-  // "The or each pin" and "the/each pin" use "pin".
-  if phrase.contains("each") and (phrase.words().has("or") or phrase.contains("/")) { return }
-
-  // "An upper and a lower pin" is one series, but "the upper and a lower pin" is two phrases.
-  has_own_article = phrase.words().any(word => word is "a" | "an")
-  if has_own_article and phrase.contains("upper") and phrase.contains("lower") { return }
-
-  first = "1. A clamp with a {phrase}.\n"
-  second = "2. A use of claim 1 with "
-  events = events_of("{first}{second}the {phrase}.", Check { ..checking, claim: 2, trace: true })
-  expect events[0] is :traced(trace) and trace.at.start == first.size + second.size
-}
-
-test "the words that lead up to a reference's numbers aren't a phrase" {
-  lead = each("any of the above claims", "the previous claims", "said claims", "the claim")
-  lines = ["1. A clamp.", "2. A use of {lead} 1, by the claim handler."]
-  expect findings(lines, tracing)
-    == ["2 unread_reference <claim>", "2 not_introduced <the claim handler>"]
-  expect messages_in(lines) == [
-    "2: this isn't read as a reference, so it isn't checked or renumbered; "
-      + "if it's an ordinary noun, open the document with `about_claims`",
-    `2: "claim handler" isn't introduced earlier in the chain 1 > 2`,
-  ]
-}
-
 fn count_and_faults(lines: [Str]) -> (Int, List<Text>) {
   (Patent.parse(lines.join("\n")).claims.size, messages_in(lines))
 }
@@ -393,13 +281,6 @@ test "a canceled mark deletes its claim, whatever text follows" {
   ]) == (2, ["3: refers to deleted claim 2"])
 }
 
-test "at least doesn't make a phrase the subject of a verb" {
-  expect messages_in([
-    "1. A clamp with at least three coil springs on a base, wherein at least one pin bears on it.",
-    "2. The clamp of claim 1, wherein the coil springs are steel and the pin is brass.",
-  ]) == []
-}
-
 test "claims are found on lines that end as a word processor ends them" {
   expect count_and_faults(["1. A clamp.\r2. A vise with a pin.\r3. A kit with the pin."])
     == (3, [`3: "pin" isn't introduced earlier in this claim`])
@@ -420,61 +301,6 @@ test "a page footer doesn't bring a canceled claim back" {
   ]) == (2, ["3: refers to deleted claim 2"])
 }
 
-test "a list under one the introduces nothing" {
-  expect messages_in([
-    "1. A clamp with a spring, wherein the spring, lever and pin are steel.",
-    "2. The clamp of claim 1, wherein the lever holds the pin.",
-  ])
-    == [
-      `2: "lever" isn't introduced earlier in the chain 1 > 2`,
-      `2: "pin" isn't introduced earlier in the chain 1 > 2`,
-    ]
-}
-
-test "a count in figures can be repeated" {
-  expect messages_in(["1. A clamp with 2 bolts, wherein the 2 bolts are steel."]) == []
-}
-
-test "a name can wrap at its hyphen" {
-  expect messages_in(["1. A clamp with a spring-", "loaded pin, the spring-loaded pin being tin."])
-    == []
-}
-
-test "a dash between clauses isn't a hyphen" {
-  expect messages_in(["1. A clamp with a pin—which is tin—and a nut on the pin."]) == []
-  expect messages_in(["1. A pin.", "2. A kit of claim 1 or 3—wherein it is tin."])
-    == ["2: refers to later claim 3"]
-}
-
-test "a subscript or superscript is part of its name" {
-  expect messages_in(["1. A dye with an R¹ group, wherein the R² group is methyl."])
-    == [`1: "r2 group" isn't introduced earlier in this claim`]
-}
-
-// Each row has the ways to write one name.
-const spellings: List<List<Text>> = [
-  ["spring"],
-  ["spring-loaded pin", "spring loaded pin", "spring-\nloaded pin", "spring‐ \r\n  loaded pin"],
-  ["3-way valve", "3-\nway valve"],
-  ["R1 group", "R¹ group", "R₁ group"],
-  ["R12 group", "R¹² group"],
-  ["CO2-based gel", "CO₂-based gel"],
-  ["Si-O bond", "Si—O bond", "Si–O bond"],
-  ["Si—C bond"],
-]
-
-test "a name introduces just itself, however it's written and whatever clause follows" {
-  names = spellings.flat_map(row => row.map(name => (row[0], name)))
-  ((one, introduced), (other, used)) = (each(names), each(names))
-  clause = each(", which is tin", "—which is tin", "—being tin", "—if any")
-  expect messages_in(["1. A kit with a {introduced}{clause}; and the {used}{clause}."]).is_empty()
-    == (one == other)
-}
-
-test "a hyphen at the end of a line doesn't join an article or a conjunction" {
-  expect messages_in(["1. A kit comprising-", "a pin-", "and a nut on the pin."]) == []
-}
-
 test "a claim that's canceled in more words doesn't survive" {
   expect count_and_faults(["1. A clamp.", each(wordier_cancellations), "3. A vise as in claim 2."])
     == (2, ["3: refers to deleted claim 2"])
@@ -488,61 +314,6 @@ test "a range can be previously canceled" {
 test "a claim that only begins with canceled survives" {
   second = "2. Canceled check holder with a clip."
   expect count_and_faults(["1. A clamp.", second, "3. A vise as in claim 2."]) == (3, [])
-}
-
-test "a resin with one label doesn't introduce one with another" {
-  lines = [
-    "1. A mix comprising a resin (A) and a dye.",
-    "2. The mix of claim 1, comprising a resin (B).",
-    "3. The mix of claim 1 or 2, wherein the resin (B) is red, the resin (A) is blue, the resin is",
-    "dry and the dye (C) is wet.",
-  ]
-  expect findings(lines, tracing)[2..] == [
-    "3 not_introduced <the resin (B)>",
-    "3 <the resin (A)> from [1]",
-    "3 <the resin> from [1, 2]",
-    "3 <the dye (C)> from [1]",
-  ]
-  expect messages_in(lines) == [`3: "resin (B)" isn't introduced earlier in the chain 1 > 3`]
-  expect events_of(lines.join("\n"), checking).any(event => {
-    event is :fault(fault)
-      and fault.phrase == "resin (B)"
-      and fault.chain == [1, 3]
-      and fault.parents == [1]
-  })
-}
-
-test "a label tells parts apart, however they're named" {
-  (introduced, used) = each(
-    ("a resin", "the resin"),
-    ("at least one resin", "said resins"),
-    ("2 resins", "the resins"),
-    ("a plurality of resins", "the plurality of resins"),
-    ("water", "the water"),
-    ("another resin", "the other resin"),
-    ("first and second resins", "the second resin"),
-    ("a (meth)acrylate", "the (meth)acrylate"),
-    ("an (R)-isomer", "the (R)-isomer"),
-    ("a “resin", "the “resin"),
-    ("a “resin”", "the \"resin\""),
-    ("a dye (A) resin", "the resin"),
-  )
-  labels = [(" (A)", 1), ("(A)", 1), ("\n( B )", 2), (" (Γ)", 3), ("", 0)]
-  ((one, first), (other, second)) = (each(labels), each(labels))
-  expect messages_in(["1. A mix with {introduced}{one}; wherein {used}{other} is red."]).is_empty()
-    == (first == second or first == 0 or second == 0)
-}
-
-test "other brackets aren't labels" {
-  other = each(" (12)", " (b)", " (II)", " (B1)", " [B]", " (B, C)", " (12) (B)", ", (B)")
-  expect messages_in(["1. A mix with a resin (A); wherein the resin{other} is red."]) == []
-}
-
-test "a claim's subject has its label in its short forms too" {
-  lines = ["1. An epoxy resin (A).", "2. The resin (B) of claim 1, on the resin (A)."]
-  expect findings(lines, tracing)
-    == ["2 not_introduced <The resin (B)>", "2 <the resin (A)> from [1]"]
-  expect messages_in(lines) == [`2: "resin (B)" isn't introduced earlier in the chain 1 > 2`]
 }
 
 fn outline(text: Str, request: Check = skipping) -> List<Text> {

@@ -3,7 +3,7 @@ import ./check { Checker }
 import ./expand { Expander }
 import ./model { Model }
 import ./patent { Patent }
-import ./protocol { Chain, Check, Done, Event, Expand, Fault, Renumber }
+import ./protocol { Chain, Check, Done, Event, Expand, Fault, NamedSource, Renumber }
 import ./references
 import ./renumber { Renumberer }
 import ./source { Span }
@@ -181,5 +181,24 @@ pub fn cited_at(patent: Patent, position: Size) -> List<Int> {
     :any_preceding => copy patent.numbering.numbers[..position]
     :any_following => copy patent.numbering.numbers[position + 1..]
     :marked_deleted | :unread(_) => []
+  })
+}
+
+fn place_of(source: NamedSource) -> Text {
+  "{source.name} {source.claim}:{source.start}-{source.end}"
+}
+
+// Describes each fault and implied phrase, with its chain and sources.
+pub fn bases_in(lines: [Str]) -> List<Text> {
+  events_of(lines.join("\n"), implying).filter_map(event => match event {
+    :fault(fault) => {
+      candidates = (fault.candidates else []).map(each => ", {place_of(each)}").join("")
+      "<{fault.at.text}> {fault.kind} {fault.chain else []} by {fault.parents else []}{candidates}"
+    }
+    :implied(each) => {
+      source = each.source.map(found => ", {place_of(found)}") else ""
+      "<{each.at.text}> {each.reason} {each.chain}{source}"
+    }
+    else => none
   })
 }
