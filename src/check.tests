@@ -2,9 +2,7 @@ import ./helpers {
   brief, checking, events_of, expect_unread, faults_among, findings, messages_in, skipping, tracing,
 }
 import ./model { Draft, Model, model_of }
-import ./samples {
-  buckets, canceled_lines, restricted_clamps, third_headings, wordier_cancellations, wrapped_kits,
-}
+import ./samples { restricted_clamps }
 
 test "references to later and deleted claims are reported" {
   expect messages_in([
@@ -191,131 +189,6 @@ test "claims as they're really written have only their real faults" {
     ]
 }
 
-test "an amended reference points at its new claim" {
-  expect findings(
-    [
-      "1. A clamp with a jaw.",
-      "2. The clamp of claim 1, with a spring.",
-      "3. The clamp of claim 1, with a pin.",
-      "4. (Currently amended) The clamp of claim [[2]] 3, wherein the pin is steel.",
-    ],
-    tracing,
-  ).last_items(2) == ["4 <The clamp> from [1]", "4 <the pin> from [3]"]
-
-  lines = [
-    "1. A clamp.",
-    "2. A clamp according to claim [[1]]3.",
-    "3. A clamp according to claim 1.",
-  ]
-  expect findings(lines, tracing) == ["2 later_claim <3>"]
-  expect messages_in(lines) == ["2: refers to later claim 3"]
-}
-
-test "struck text introduces nothing and uses nothing" {
-  lines = [
-    "1. A clamp with [[a spring and]] a jaw.",
-    "2. The clamp of claim 1, wherein the spring is steel.",
-    "3. The clamp of claim 1, wherein the [[jaw]] lever is steel.",
-    "4. The clamp of claim 1, wherein the jaw[[s are]] is flat.",
-  ]
-  expect findings(lines, tracing).filter(finding => not finding.contains("<The clamp> from")) == [
-    "2 not_introduced <the spring>",
-    "3 not_introduced <the [[jaw]] lever>",
-    "4 <the jaw> from [1]",
-  ]
-  expect messages_in(lines) == [
-    `2: "spring" isn't introduced earlier in the chain 1 > 2`,
-    `3: "lever" isn't introduced earlier in the chain 1 > 3`,
-  ]
-}
-
-test "brackets that aren't closed within their claim strike nothing" {
-  expect findings(["1. A clamp [[with a jaw.", "2. A use of the jaw]] of claim [[2]] 1."], tracing)
-    == ["2 <the jaw> from [1]"]
-}
-
-test "a reference to a canceled claim is reported" {
-  lines = ["1. A clamp.", each(canceled_lines), "4. A clamp according to claim 2."]
-  expect findings(lines, tracing) == ["4 deleted_claim <2>"]
-  expect messages_in(lines) == ["4: refers to deleted claim 2"]
-  expect Patent.parse(lines.join("\n")).claims.size == 2
-}
-
-fn count_and_faults(lines: [Str]) -> (Int, List<Text>) {
-  (Patent.parse(lines.join("\n")).claims.size, messages_in(lines))
-}
-
-test "an amendment listing is read" {
-  expect count_and_faults([buckets])
-    == (3, [`7: "lid" isn't introduced earlier in the chain 6 > 7`, "8: refers to deleted claim 3"])
-  expect count_and_faults([
-    "Claims 1-5 (canceled)",
-    "Claim 6 (previously presented): A bucket with a handle.",
-    "Claim 7 (new): The bucket of claim 3, wherein the lid is wood.",
-  ]).1.has("7: refers to deleted claim 3")
-}
-
-test "a claim with another heading is checked after a canceled one" {
-  third = "{each(third_headings)} A clamp according to claim 2."
-  expect count_and_faults(["1. A clamp.", "2. (Canceled)", third])
-    == (2, ["3: refers to deleted claim 2"])
-}
-
-test "a heading with a status ends an unfinished claim" {
-  expect count_and_faults([
-    "1. A clamp",
-    "2 (New) The clamp of claim 1, with a spring.",
-    "3. The clamp of claim 1, wherein the spring is steel.",
-  ]) == (3, [`3: "spring" isn't introduced earlier in the chain 1 > 3`])
-}
-
-test "a reference that wraps onto a new line isn't a heading" {
-  expect count_and_faults([wrapped_kits]) == (3, [])
-}
-
-test "a canceled mark deletes its claim, whatever text follows" {
-  expect count_and_faults([
-    "Claim 1: A clamp.",
-    "Claim 2 (canceled): The clamp of claim 1, with a pin.",
-    "Claim 3: A clamp according to claim 2.",
-  ]) == (2, ["3: refers to deleted claim 2"])
-}
-
-test "claims are found on lines that end as a word processor ends them" {
-  expect count_and_faults(["1. A clamp.\r2. A vise with a pin.\r3. A kit with the pin."])
-    == (3, [`3: "pin" isn't introduced earlier in this claim`])
-}
-
-test "an invisible mark doesn't hide a heading" {
-  expect count_and_faults(["1. A clamp with a pin.", "\u{200b}2. A kit with the pin."])
-    == (2, [`2: "pin" isn't introduced earlier in this claim`])
-}
-
-test "a page footer doesn't bring a canceled claim back" {
-  expect count_and_faults([
-    "1. A clamp.",
-    "2. Canceled.",
-    "",
-    "Page 2 of 4",
-    "3. A kit of claim 2.",
-  ]) == (2, ["3: refers to deleted claim 2"])
-}
-
-test "a claim that's canceled in more words doesn't survive" {
-  expect count_and_faults(["1. A clamp.", each(wordier_cancellations), "3. A vise as in claim 2."])
-    == (2, ["3: refers to deleted claim 2"])
-}
-
-test "a range can be previously canceled" {
-  expect count_and_faults(["1. A clamp.", "2-3. (Previously canceled)", "4. A vise as in claim 3."])
-    == (2, ["4: refers to deleted claim 3"])
-}
-
-test "a claim that only begins with canceled survives" {
-  second = "2. Canceled check holder with a clip."
-  expect count_and_faults(["1. A clamp.", second, "3. A vise as in claim 2."]) == (3, [])
-}
-
 fn outline(text: Str, request: Check = skipping) -> List<Text> {
   events_of(text, request).map(event => brief(event))
 }
@@ -421,15 +294,4 @@ test "skipping changes only withdrawn claims, and hides no later or deleted one"
   }))
 
   expect events_of(text, Check { ..full, skip_withdrawn: true }) == expected
-}
-
-test "a struck status doesn't count, and struck text doesn't hide a live one" {
-  (status, ending) = each(
-    ("[[(Withdrawn)]]", "checked"),
-    ("[[[Withdrawn]]] (Original)", "checked"),
-    ("([[Withdrawn - ]]currently amended)", "checked"),
-    ("[[(Original)]] (Withdrawn)", "skipped"),
-    ("([[Previously ]]with[[-]]drawn)", "skipped"),
-  )
-  expect outline("1. {status} A clamp.")[0] == "1 {ending}"
 }

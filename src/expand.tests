@@ -67,17 +67,6 @@ test "each of the model's chains comes exactly once" (drafts: List<Draft>) {
 expect expanded("1. A pipe clamp.\n2. The clamp of claim 1, in steel.", 2).0[0].text
   == "A pipe clamp; in steel."
 
-test "an amended reference gives the chain of its new claim" {
-  text = """
-    1. A clamp with a jaw.
-    2. The clamp of claim 1, with a spring.
-    3. The clamp of claim 1, with a pin.
-    4. (Currently amended) The clamp of claim [[2]] 3, wherein the pin is steel.
-    """
-  expect expanded(text, 4).0.map(each => (each.chain, each.text))
-    == [([1, 3, 4], "A clamp with a jaw; with a pin; wherein the pin is steel.")]
-}
-
 test "struck text after a preamble's references is kept" {
   text = """
     1. A clamp. [[It is red.]]

@@ -1,3 +1,7 @@
+import ./helpers { findings, messages_in, preview, tracing }
+import ./patent { Patent }
+import ./samples { buckets, third_headings, wrapped_kits }
+
 fn bodies(document: Str) -> List<Text> {
   split(document).map(entry => "{entry.number}: {entry.body.text_in(document)}")
 }
@@ -13,12 +17,6 @@ test "a number that wraps to the start of a line doesn't begin a claim" {
   expect bodies("1. A gap of\n2.5 mm.") == ["1: A gap of\n2.5 mm."]
   expect bodies("1. A clamp.\n2. A use of claim\n1.\n3. A vise.")
     == ["1: A clamp.", "2: A use of claim\n1.", "3: A vise."]
-}
-
-test "canceled claims are left out" {
-  marker = each("(Canceled)", "(cancelled).", "[Deleted]", "Canceled.", "(Canceled) A vise.")
-  label = each("2", "2-4", "2–4")
-  expect bodies("1. A clamp.\n{label}. {marker}\n5. A jig.") == ["1: A clamp.", "5: A jig."]
 }
 
 test "a status isn't part of the claim, but other brackets are" {
@@ -225,25 +223,58 @@ test "numbers have to rise from any heading to any other" {
   expect split("{first}\n{second} A vise.\n3. A jig.") fails Unreadable { .. }
 }
 
-const canceled_claims: List<Text> = [
-  "2. Canceled.",
-  "2. deleted",
-  "2.\nCancelled.",
-  "2-3. Canceled.",
-  "Claim 2: Canceled",
-  "2. (Canceled) A vise.",
-  "2 [deleted]: A vise",
-  "Claims 2-3 (Canceled)",
+// Each of these cancels claim 2, and any others up to the number beside it.
+const cancellations: List<(Text, Int)> = [
+  ("2. Canceled.", 2),
+  ("2. deleted", 2),
+  ("2. Now deleted.", 2),
+  ("2. Canceled without prejudice.", 2),
+  ("2.\nCancelled.", 2),
+  ("2. (Canceled without prejudice)", 2),
+  ("2. (Previously canceled)", 2),
+  ("2. (Withdrawn) Canceled.", 2),
+  ("2. (Withdrawn) (Canceled)", 2),
+  ("2. (Withdrawn - Canceled)", 2),
+  ("2. (Canceled) A vise.", 2),
+  ("2 [deleted]: A vise", 2),
+  ("Claim 2: Canceled", 2),
+  ("Claim 2: (canceled).", 2),
+  ("Claim 2 (currently cancelled):", 2),
+  ("2-3. Canceled.", 3),
+  ("2-3. (Previously canceled)", 3),
+  ("2-3 (Canceled)", 3),
+  ("2 - 3. (Canceled)", 3),
+  ("2 to 3. (Canceled)", 3),
+  ("2.-3. Canceled.", 3),
+  ("2.-3. (Canceled)", 3),
+  ("2.-3. (Canceled);", 3),
+  ("2. - 3. (Cancelled)", 3),
+  ("2. and 3. (Canceled)", 3),
+  ("2, 3. (Canceled)", 3),
+  ("Claims 2-3 (Canceled)", 3),
 ]
+
+test "a claim that's canceled in any way is left out, and a reference to it is reported" {
+  (canceled, last) = each(cancellations)
+  (cited, next) = (each(2..=last), last + each(1, 2))
+  lines = ["1. A clamp.", canceled, "{next}. A kit with a clamp of claim {cited}."]
+  expect count_and_faults(lines) == (2, ["{next}: refers to deleted claim {cited}"])
+  expect findings(lines, tracing) == ["{next} deleted_claim <{cited}>"]
+  expect preview(lines.join("\n"), []).claims
+    == ["1. A clamp.", "2. A kit with a clamp of claim [deleted]."]
+}
+
+test "a canceled mark can follow one number or a range" {
+  marker = each("(Canceled)", "(cancelled).", "[Deleted]", "Canceled.", "(Canceled) A vise.")
+  label = each("2", "2-4", "2–4")
+  expect bodies("1. A clamp.\n{label}. {marker}\n5. A jig.") == ["1: A clamp.", "5: A jig."]
+}
 
 const stray_lines: List<Text> = ["", "Page 2 of 4", "New claims:", "- 7 -", "(New)", "A vise."]
 
-test "a claim that's canceled in any way stays so, whatever lines follow it" (
-  way: u8,
-  picks: List<u8>,
-) {
+test "a claim that's canceled in any way stays so, whatever lines follow it" (picks: List<u8>) {
   below = picks.map(pick => "\n{stray_lines[pick % stray_lines.size]}").join("")
-  canceled = canceled_claims[way % canceled_claims.size]
+  canceled = each(cancellations).0
   expect bodies("1. A clamp.\n{canceled}{below}\n4. A jig.") == ["1: A clamp.", "4: A jig."]
 }
 
@@ -261,7 +292,7 @@ const bare_openings: List<Text> = [
 ]
 
 const times: List<Text> = ["", "previously ", "Currently\u{a0}", "NOW  "]
-const cancellations: List<Text> = ["canceled", "Cancelled", "DELETED"]
+const canceled_spellings: List<Text> = ["canceled", "Cancelled", "DELETED"]
 
 test "a word for when changes no way of canceling" {
   (before, after) = each(
@@ -272,13 +303,13 @@ test "a word for when changes no way of canceling" {
     ("Claims 2 to 3 [", "]"),
     ("2.-3. (", " without prejudice)"),
   )
-  canceled = before + each(times) + each(cancellations) + after
+  canceled = before + each(times) + each(canceled_spellings) + after
   expect bodies("1. A clamp.\n{canceled}\nClaim 4: A jig.") == ["1: A clamp.", "4: A jig."]
 }
 
 test "a cancellation with no brackets takes its claim, and no other" {
   ending = each("", ".", " without prejudice", "  Without Prejudice.", "\nPage 2 of 4")
-  canceled = each(bare_openings) + each(times) + each(cancellations) + ending
+  canceled = each(bare_openings) + each(times) + each(canceled_spellings) + ending
   expect bodies("1. A clamp.\n{canceled}\nClaim 4: A jig.") == ["1: A clamp.", "4: A jig."]
 }
 
@@ -334,4 +365,74 @@ test "nor does the word in a claim's text" {
     "(Withdrawn pins.",
   )
   expect withdrawn_in("1. {text}\n2. (Withdrawn) A vise.") == [2]
+}
+
+fn count_and_faults(lines: [Str]) -> (Int, List<Text>) {
+  (Patent.parse(lines.join("\n")).claims.size, messages_in(lines))
+}
+
+test "an amendment listing is read" {
+  expect count_and_faults([buckets])
+    == (3, [`7: "lid" isn't introduced earlier in the chain 6 > 7`, "8: refers to deleted claim 3"])
+  expect count_and_faults([
+    "Claims 1-5 (canceled)",
+    "Claim 6 (previously presented): A bucket with a handle.",
+    "Claim 7 (new): The bucket of claim 3, wherein the lid is wood.",
+  ]).1.has("7: refers to deleted claim 3")
+}
+
+test "a claim with another heading is checked after a canceled one" {
+  third = "{each(third_headings)} A clamp according to claim 2."
+  expect count_and_faults(["1. A clamp.", "2. (Canceled)", third])
+    == (2, ["3: refers to deleted claim 2"])
+}
+
+test "a heading with a status ends an unfinished claim" {
+  expect count_and_faults([
+    "1. A clamp",
+    "2 (New) The clamp of claim 1, with a spring.",
+    "3. The clamp of claim 1, wherein the spring is steel.",
+  ]) == (3, [`3: "spring" isn't introduced earlier in the chain 1 > 3`])
+}
+
+test "a reference that wraps onto a new line isn't a heading" {
+  expect count_and_faults([wrapped_kits]) == (3, [])
+}
+
+test "a canceled mark deletes its claim, whatever text follows" {
+  expect count_and_faults([
+    "Claim 1: A clamp.",
+    "Claim 2 (canceled): The clamp of claim 1, with a pin.",
+    "Claim 3: A clamp according to claim 2.",
+  ]) == (2, ["3: refers to deleted claim 2"])
+}
+
+test "claims are found on lines that end as a word processor ends them" {
+  expect count_and_faults(["1. A clamp.\r2. A vise with a pin.\r3. A kit with the pin."])
+    == (3, [`3: "pin" isn't introduced earlier in this claim`])
+}
+
+test "an invisible mark doesn't hide a heading" {
+  expect count_and_faults(["1. A clamp with a pin.", "\u{200b}2. A kit with the pin."])
+    == (2, [`2: "pin" isn't introduced earlier in this claim`])
+}
+
+test "a page footer doesn't bring a canceled claim back" {
+  expect count_and_faults([
+    "1. A clamp.",
+    "2. Canceled.",
+    "",
+    "Page 2 of 4",
+    "3. A kit of claim 2.",
+  ]) == (2, ["3: refers to deleted claim 2"])
+}
+
+test "a claim that only begins with canceled survives" {
+  second = "2. Canceled check holder with a clip."
+  expect count_and_faults(["1. A clamp.", second, "3. A vise as in claim 2."]) == (3, [])
+}
+
+test "a claim about something canceled survives" {
+  text = "1. A clamp.\n2. (New) A vise for canceled stamps.\n4. A kit with a clamp of claim 2."
+  expect Patent.parse(text).claims.size == 3 and findings([text]) == []
 }

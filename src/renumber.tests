@@ -1,6 +1,6 @@
-import ./helpers { Preview, brief, cited_at, expect_unread, findings, messages_of, preview }
+import ./helpers { Preview, brief, cited_at, expect_unread, messages_of, preview }
 import ./model { Draft, model_of }
-import ./samples { buckets, canceled_lines, third_headings, unread_kits, wordier_cancellations }
+import ./samples { buckets, third_headings, unread_kits }
 
 const clamps = """
   1. A clamp with 3 jaws.
@@ -102,24 +102,6 @@ test "read again, the preview refers to the same claims" (drafts: List<Draft>, r
   }
 }
 
-test "an amended reference is renumbered, and its struck number stays" {
-  text = """
-    1. A clamp with a jaw.
-    2. The clamp of claim 1, with a spring.
-    3. The clamp of claim 1, with a pin.
-    4. (Currently amended) The clamp of claim [[2]] 3, wherein the pin is steel.
-    """
-  found = preview(text, [2])
-  expect found.faults == []
-  expect found.claims[2]
-    == "3. (Currently amended) The clamp of claim [[2]] 2, wherein the pin is steel."
-}
-
-test "a line that cancels claims is left out" {
-  expect preview("1. A clamp.\n{each(canceled_lines)}\n4. A clamp according to claim 2.", []).claims
-    == ["1. A clamp.", "2. A clamp according to claim [deleted]."]
-}
-
 test "an amendment listing keeps its headings" {
   found = preview(buckets, [])
   expect messages_of(found.faults) == ["8: refers to deleted claim 3"]
@@ -141,11 +123,6 @@ test "a plain heading is tidied, and any other is kept as written" {
     == ["1. A pin.", "2. A nut.", "Claim  3 :\nA jig.", "4.(New)A kit."]
 }
 
-test "a claim that's canceled in more words is left out" {
-  expect preview("1. A clamp.\n{each(wordier_cancellations)}\n3. A vise as in claim 2.", []).claims
-    == ["1. A clamp.", "2. A vise as in claim [deleted]."]
-}
-
 test "a reference that isn't read is reported, and keeps its words" {
   found = preview(unread_kits, [2])
   expect found.faults.map(fault => brief(:fault(fault)))
@@ -155,24 +132,4 @@ test "a reference that isn't read is reported, and keeps its words" {
     "4. A kit as in claim 1 (or 3).",
     "5. A kit as in any preceding method claim.",
   ]
-}
-
-test "a line of numbers and a canceled mark deletes its claims" {
-  line = each(
-    "2.-3. Canceled.",
-    "2.-3. (Canceled);",
-    "2. and 3. (Canceled)",
-    "2, 3. (Canceled)",
-    "2. (Withdrawn) (Canceled)",
-    "2. (Withdrawn - Canceled)",
-  )
-  text = "1. A clamp.\n{line}\n4. A kit with a clamp of claim 2."
-  expect Patent.parse(text).claims.size == 2
-  expect findings([text]) == ["4 deleted_claim <2>"]
-  expect preview(text, []).claims == ["1. A clamp.", "2. A kit with a clamp of claim [deleted]."]
-}
-
-test "a claim about something canceled survives" {
-  text = "1. A clamp.\n2. (New) A vise for canceled stamps.\n4. A kit with a clamp of claim 2."
-  expect Patent.parse(text).claims.size == 3 and findings([text]) == []
 }

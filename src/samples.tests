@@ -43,25 +43,6 @@ pub const restricted_clamps = """
   4. (Withdrawn) The method of claim 3, wherein the pin is turned.
   """
 
-pub const canceled_lines: List<Text> = [
-  "2.-3. (Canceled)",
-  "2. - 3. (Cancelled)",
-  "2 - 3. (Canceled)",
-  "2-3 (Canceled)",
-  "2 to 3. (Canceled)",
-  "Claims 2-3 (Canceled)",
-  "Claim 2: (canceled).",
-  "2. (Canceled without prejudice)",
-]
-
-pub const wordier_cancellations: List<Text> = [
-  "2. (Previously canceled)",
-  "Claim 2 (currently cancelled):",
-  "2. Now deleted.",
-  "2. Canceled without prejudice.",
-  "2. (Withdrawn) Canceled.",
-]
-
 const reference_scraps: List<Text> = """
   claim claims 1 2 3 4 1-3 2-4 to - , or and [deleted] preceding next above any the bolts mm ( ) .5
   up from no. # below two said patent immediately (s) ; of optionally method

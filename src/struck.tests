@@ -1,5 +1,8 @@
 // Struck text is read as if it weren't there, so these compare a document with and without it.
-import ./helpers { events_of_every_call }
+import ./helpers {
+  brief, events_of, events_of_every_call, expanded, findings, messages_in, preview, skipping,
+  tracing,
+}
 import ./model { Draft, model_of }
 import ./patent { Patent }
 import ./protocol { Event }
@@ -227,4 +230,82 @@ type Step = word | open | close
 test "struck text takes its own square brackets, and no others" (steps: List<Step>) {
   (before, after) = each(("a ", " b"), ("[a ", "] b"), ("[", "a] b"), ("[a", "]"), ("a ", "]] b"))
   expect AmendedText.new("{before}[[{bracketed(steps)}]]{after}").live == before + after
+}
+
+test "an amended reference points at its new claim" {
+  expect findings(
+    [
+      "1. A clamp with a jaw.",
+      "2. The clamp of claim 1, with a spring.",
+      "3. The clamp of claim 1, with a pin.",
+      "4. (Currently amended) The clamp of claim [[2]] 3, wherein the pin is steel.",
+    ],
+    tracing,
+  ).last_items(2) == ["4 <The clamp> from [1]", "4 <the pin> from [3]"]
+
+  lines = [
+    "1. A clamp.",
+    "2. A clamp according to claim [[1]]3.",
+    "3. A clamp according to claim 1.",
+  ]
+  expect findings(lines, tracing) == ["2 later_claim <3>"]
+  expect messages_in(lines) == ["2: refers to later claim 3"]
+}
+
+test "struck text introduces nothing and uses nothing" {
+  lines = [
+    "1. A clamp with [[a spring and]] a jaw.",
+    "2. The clamp of claim 1, wherein the spring is steel.",
+    "3. The clamp of claim 1, wherein the [[jaw]] lever is steel.",
+    "4. The clamp of claim 1, wherein the jaw[[s are]] is flat.",
+  ]
+  expect findings(lines, tracing).filter(finding => not finding.contains("<The clamp> from")) == [
+    "2 not_introduced <the spring>",
+    "3 not_introduced <the [[jaw]] lever>",
+    "4 <the jaw> from [1]",
+  ]
+  expect messages_in(lines) == [
+    `2: "spring" isn't introduced earlier in the chain 1 > 2`,
+    `3: "lever" isn't introduced earlier in the chain 1 > 3`,
+  ]
+}
+
+test "brackets that aren't closed within their claim strike nothing" {
+  expect findings(["1. A clamp [[with a jaw.", "2. A use of the jaw]] of claim [[2]] 1."], tracing)
+    == ["2 <the jaw> from [1]"]
+}
+
+test "a struck status doesn't count, and struck text doesn't hide a live one" {
+  (status, ending) = each(
+    ("[[(Withdrawn)]]", "checked"),
+    ("[[[Withdrawn]]] (Original)", "checked"),
+    ("([[Withdrawn - ]]currently amended)", "checked"),
+    ("[[(Original)]] (Withdrawn)", "skipped"),
+    ("([[Previously ]]with[[-]]drawn)", "skipped"),
+  )
+  expect brief(events_of("1. {status} A clamp.", skipping)[0]) == "1 {ending}"
+}
+
+test "an amended reference gives the chain of its new claim" {
+  text = """
+    1. A clamp with a jaw.
+    2. The clamp of claim 1, with a spring.
+    3. The clamp of claim 1, with a pin.
+    4. (Currently amended) The clamp of claim [[2]] 3, wherein the pin is steel.
+    """
+  expect expanded(text, 4).0.map(each => (each.chain, each.text))
+    == [([1, 3, 4], "A clamp with a jaw; with a pin; wherein the pin is steel.")]
+}
+
+test "an amended reference is renumbered, and its struck number stays" {
+  text = """
+    1. A clamp with a jaw.
+    2. The clamp of claim 1, with a spring.
+    3. The clamp of claim 1, with a pin.
+    4. (Currently amended) The clamp of claim [[2]] 3, wherein the pin is steel.
+    """
+  found = preview(text, [2])
+  expect found.faults == []
+  expect found.claims[2]
+    == "3. (Currently amended) The clamp of claim [[2]] 2, wherein the pin is steel."
 }
