@@ -350,3 +350,17 @@ test "no call takes a word without its prefix, or with another word's" (
   expect (verdicts(lines) != ["not_introduced"]) == is_short_form
   expect (expanded(lines.join("\n"), 2).0[0].text == "A {long.join(" ")}; in tin.") == is_ending
 }
+
+test "non goes with just the next word, with a hyphen or without" {
+  lines = [
+    "1. A non volatile memory with a non-light-emitting region.",
+    "2. The non-volatile memory of claim 1, wherein the emitting region is flat and the "
+      + "light-emitting region is red.",
+  ]
+  expect findings(lines, Check { ..implying, trace: true }) == [
+    "2 <The non-volatile memory> from [1]",
+    "2 implied <the emitting region>",
+    "2 not_introduced <the light-emitting region>",
+  ]
+  expect verdicts(lines) == ["short_form <non light emitting region>", "not_introduced"]
+}

@@ -295,3 +295,24 @@ test "skipping changes only withdrawn claims, and hides no later or deleted one"
 
   expect events_of(text, Check { ..full, skip_withdrawn: true }) == expected
 }
+
+test "a skipped claim is still a parent, and gives a basis" {
+  text = """
+    1. (Withdrawn) A clamp with a coil spring.
+    2. (New) The clamp of claim 1, wherein the spring holds the pin.
+    """
+  request = Check { ..skipping, implied: true }
+  expect outline(text, request) == [
+    "1 skipped",
+    "2 implied <the spring>",
+    "2 not_introduced <the pin>",
+    "2 checked",
+    "claims 1, skipped 1, faults 1",
+  ]
+
+  events = events_of(text, request)
+  expect events[1] is :implied(each)
+    and each.source is some(found)
+    and (found.name, found.claim) == ("coil spring", 1)
+  expect events[2] is :fault(fault) and fault.chain == [1, 2]
+}

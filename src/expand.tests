@@ -1,6 +1,6 @@
 import ./helpers { expanded, findings, messages_in, tracing }
 import ./model { Draft, model_of }
-import ./samples { buckets, wrapped_kits }
+import ./samples { buckets, pinned_clamps, wrapped_kits }
 
 const clamps = """
   1. A clamp comprising a base.
@@ -158,4 +158,16 @@ test "the plurality of some parts is still those parts" {
   parts = each("pins", "claim handlers")
   lines = ["1. A kit with {parts}.", "2. A use of the plurality of {parts} of claim 1."]
   expect findings(lines, tracing).last() == "2 <the plurality of {parts}> from [1]"
+}
+
+test "a preamble with a patent claim is dropped" {
+  expect expanded(pinned_clamps, 3).0.map(each => each.text) == [
+    "A clamp with a jaw; wherein the jaw is flat.",
+    "A clamp with a jaw; with a pin; wherein the jaw is flat.",
+  ]
+}
+
+test "a limit of 0 sends no chain" {
+  (found, done) = expanded(pinned_clamps, 3, 0)
+  expect found == [] and done == Done { chains: 0, has_more: true }
 }

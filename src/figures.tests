@@ -306,3 +306,27 @@ test "a figure that's further from a reference isn't reported" {
     each("claim 1 with 3", "claim 1: 3", "claim 1) or 3", "claim 1 herein or 3")
   ) == []
 }
+
+const resins = "1. A vise.\n2. A resin.\n3. A resin.\n4. A resin.\n5. A kit with a resin of "
+
+test "a list ends at the first figure that isn't read" {
+  (words, figure) = each(
+    ("claims 2; 3; 4", "3"),
+    ("claim (2) or 3", "3"),
+    ("claim 2 and 3 or 4 grams of tin", "3 or 4"),
+    ("claim 2 to 4 useful for cutting", "4"),
+  )
+  expect answers_to(words, resins) == Answers {
+    parents: [2],
+    text: words.replace("2", "1"),
+    faults: ["5 unread_reference <{figure}>"],
+  }
+}
+
+test "an or that offers one more claim doesn't make an amount" {
+  (before, after) = each(
+    ("claim 2, 3 or 4 holding pins", "claim 1, 2 or 3 holding pins"),
+    ("claim 2 or 3 or more preferably claim 4", "claim 1 or 2 or more preferably claim 3"),
+  )
+  expect answers_to(before, resins) == Answers { parents: [2, 3, 4], text: after }
+}

@@ -156,12 +156,12 @@ pub fn references_in(text: Str) -> List<Text> {
 
 const kits = "1. A vise.\n2. A resin.\n3. A dye.\n4. A dye.\n5. A kit with a resin of "
 
-// What every call makes of the words that end the last of the `kits`. The `text` is those words
+// What every call makes of the words that end the last of five claims. The `text` is those words
 // once claim 1 is deleted.
 pub data Answers { parents: List<Int>, text: Text, faults: List<Text> = [] }
 
-pub fn answers_to(words: Str) -> Answers {
-  document = "{kits}{words}."
+pub fn answers_to(words: Str, start: Str = kits) -> Answers {
+  document = "{start}{words}."
   found = preview(document, [1])
   faults = found.faults.map(fault => brief(:fault(fault)))
   expect findings([document]) == faults

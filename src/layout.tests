@@ -1,4 +1,4 @@
-import ./helpers { findings, messages_in, preview, tracing }
+import ./helpers { brief, events_of, findings, messages_in, preview, skipping, tracing }
 import ./patent { Patent }
 import ./samples { buckets, third_headings, wrapped_kits }
 
@@ -435,4 +435,35 @@ test "a claim that only begins with canceled survives" {
 test "a claim about something canceled survives" {
   text = "1. A clamp.\n2. (New) A vise for canceled stamps.\n4. A kit with a clamp of claim 2."
   expect Patent.parse(text).claims.size == 3 and findings([text]) == []
+}
+
+test "a canceled mark after a status doesn't cancel a claim that says more" {
+  lines = ["1. A clamp.", "2. (Withdrawn) (Canceled) A vise.", "3. A kit with a vise of claim 2."]
+  expect count_and_faults(lines) == (3, [])
+  expect events_of(lines.join("\n"), skipping).map(event => brief(event))
+    == ["1 checked", "2 skipped", "3 checked", "claims 2, skipped 1, faults 0"]
+  expect count_and_faults([lines.join("\n").replace("(Withdrawn) ", "")])
+    == (2, ["3: refers to deleted claim 2"])
+}
+
+test "no claim can come between the numbers of a line that cancels claims" {
+  start = "1. A clamp.\n2, 4. (Canceled)\n"
+  expect split("{start}3. A vise.") fails Unreadable { .. }
+  expect count_and_faults(["{start}5. A kit with a clamp of claims 1 to 4."])
+    == (2, ["5: refers to deleted claims 2 to 4"])
+}
+
+test "text after the last claim is part of it" {
+  lines = [
+    "1. A clamp with a jaw.",
+    "2. The clamp of claim 1.",
+    "Abstract",
+    "The jaw grips the pipe.",
+  ]
+  expect count_and_faults(lines).0 == 2 and findings(lines) == ["2 not_introduced <the pipe>"]
+}
+
+test "several withdrawn claims on one line join the claim above" {
+  expect bodies("1. A clamp.\nClaims 2-4 (withdrawn)\n5. A jig.")
+    == ["1: A clamp.\nClaims 2-4 (withdrawn)", "5: A jig."]
 }

@@ -1,6 +1,6 @@
 import ./helpers { Preview, brief, cited_at, expect_unread, messages_of, preview }
 import ./model { Draft, model_of }
-import ./samples { buckets, third_headings, unread_kits }
+import ./samples { buckets, pinned_clamps, third_headings, unread_kits }
 
 const clamps = """
   1. A clamp with 3 jaws.
@@ -132,4 +132,11 @@ test "a reference that isn't read is reported, and keeps its words" {
     "4. A kit as in claim 1 (or 3).",
     "5. A kit as in any preceding method claim.",
   ]
+}
+
+test "deleting a claim twice is the same as deleting it once" {
+  found = preview(pinned_clamps, [2, 2])
+  expect found == preview(pinned_clamps, [2])
+  expect found.faults.map(fault => fault.kind) == [:deleted_claim]
+  expect found.claims[1] == "2. The clamp of claim 1 or [deleted], wherein the jaw is flat."
 }

@@ -55,3 +55,9 @@ pub fn jumble_of(picks: [u8]) -> Text {
     .map(pick => reference_scraps[Int(pick) * 11 % reference_scraps.size][..])
     .join(" ")
 }
+
+pub const pinned_clamps = """
+  1. A clamp with a jaw.
+  2. The clamp of the patent claim No. 1, with a pin.
+  3. The clamp of claim 1 or 2, wherein the jaw is flat.
+  """
