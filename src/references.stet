@@ -8,11 +8,12 @@ import ./source { Span, Unreadable, claim_number }
 import ./tokens {
   Token, is_joined_by, is_number, skip_any, skip_back, skip_words, span_of, text_at,
 }
+import ./wording {
+  Direction, Labeling, Lead, find_named_end, find_next_item, find_range_end, is_in_brackets,
+  nearness_words, read_label, read_lead,
+}
 
 pub const max_references = 256
-
-// This counts the tokens of "the said immediately above-mentioned patent claim".
-const max_lead_size = 8
 
 // Renumbering writes this in place of the number of a claim that's gone.
 pub const deleted_marker = "[deleted]"
@@ -47,50 +48,12 @@ pub fn Reference.is_read(self) -> Bool { @target is not :unread(_) }
 // A list's first reference also has the words before its number, as in "the above claim No. 1".
 pub fn Reference.start_of_words(self) -> Size { @article else @noun else @span.start }
 
-// How a list begins: "claim 1", "claim No. 1" or "claim (1)". Its later numbers can be written the
-// same way, but the 2 in "(1) the clamp of claim 1 and (2) a box" is no claim.
-type Labeling = bare | labeled | bracketed
-
 // What leads up to a figure. A `choice` is "or" or a label, and an `addition` is "and", "&" or "/".
 type Link = opening | choice | comma | addition | range_word
 
 // Where a figure stands, in a list that `is_singular` if it follows "claim". A figure `is_awaited`
 // if the list would be unfinished without it, as "claims 2 and" would.
 type Place { link: Link, is_singular: Bool, is_awaited: Bool = false }
-
-type Direction = earlier | later
-
-// The words that lead up to "claim", as in "either of the two preceding claims". `start` is the
-// index of the first, and `article` is the offset of "the".
-type Lead {
-  start: Int,
-  floor: Size,  // The offset where the reference before it ends.
-  is_choice: Bool = false,
-  article: Size? = none,
-  count: Int? = none,
-  direction: Direction? = none,
-}
-
-const number_labels: List<Text> = ["no .", "nos .", "no", "nos", "numbers", "number", "#"]
-const separators: List<Text> = [",", "or", "and", "/", "&"]
-
-// In each list of wordings, one comes before any shorter one that's part of it.
-const earlier_words: List<Text> = [
-  "preceding", "previous", "foregoing", "above", "prior", "earlier", "aforementioned",
-  "aforesaid", "above - mentioned", "above mentioned", "abovementioned",
-]
-
-const later_words: List<Text> = ["following", "next", "subsequent", "succeeding", "later", "below"]
-
-const nearness_words: List<Text> = ["immediately", "directly", "last", "next"]
-const counts: List<Text> = ["two", "three", "four", "five", "six", "seven", "eight", "nine", "ten"]
-const articles: List<Text> = ["the said", "the", "said"]
-
-const choices: List<Text> = [
-  "one or more of", "at least one of", "any one of", "any of", "one of", "either of",
-]
-
-const indefinite_choices: List<Text> = ["any one", "any", "an", "a"]
 
 const approximations: List<Text> = ["about", "approximately", "less than", "at most"]
 
@@ -171,42 +134,6 @@ fn find_stray_figure(tokens: [Token], end: Int) -> Int? {
   if is_alone or is_in_name(tokens, last) or is_amount(tokens, last) { none } else { at }
 }
 
-// Reads backward from `claim_at`, which is where "claim" is.
-fn read_lead(tokens: [Token], claim_at: Int, floor: Size) -> Lead {
-  var lead = Lead { start: claim_at, floor }
-  _ = lead.extend(tokens, ["patent"])
-  lead.extend_by_count(tokens)
-  if lead.extend(tokens, earlier_words) {
-    lead.direction = :earlier
-  } else if lead.extend(tokens, later_words) {
-    lead.direction = :later
-  }
-
-  if lead.direction is not none {
-    _ = lead.extend(tokens, nearness_words)
-    lead.extend_by_count(tokens)
-  }
-
-  if lead.extend(tokens, articles) { lead.article = tokens[lead.start].span.start }
-  lead.is_choice = lead.extend(tokens, choices)
-    or (lead.article is none and lead.extend(tokens, indefinite_choices))
-  lead
-}
-
-// Takes in one of the wordings, if it comes just before.
-fn Lead.extend(edit self, tokens: [Token], wordings: [Text]) -> Bool {
-  start = skip_back(tokens, @start, wordings) else return false
-  if tokens[start].span.start < @floor { return false }
-  @start = start
-  true
-}
-
-fn Lead.extend_by_count(edit self, tokens: [Token]) {
-  if @extend(tokens, counts) {
-    @count = counts.find(tokens[@start].text).map(index => index + 2)
-  }
-}
-
 // Reads a list such as "1, 2 or 4 to 6", and returns the index after it and any figure that ends
 // it.
 fn read_list(tokens: [Token], start: Int, edit found: List<Reference>) -> Int? fails Unreadable {
@@ -239,42 +166,12 @@ fn note_unclear(tokens: [Token], at: Int, end: Int, edit found: List<Reference>)
   end
 }
 
-// Reads what's between "claim" and its number, which it returns the index of.
-fn read_label(tokens: [Token], start: Int) -> (Labeling, Int) {
-  at = skip_words(tokens, start, "( s )") else start
-  if skip_any(tokens, at, number_labels) is some(next) { return (:labeled, next) }
-  if text_at(tokens, at) == "(" { (:bracketed, at + 1) } else { (:bare, at) }
-}
-
-// Skips all that's between two numbers of a list, given a way to skip the words that join them.
-fn skip_gap(tokens: [Token], at: Int, labeling: Labeling, skip_joiner: fn(Int) -> Int?) -> Int? {
-  if labeling == :bracketed and text_at(tokens, at) == ")" {
-    return skip_words(tokens, try skip_joiner(at + 1), "(")
-  }
-
-  next = try skip_joiner(at)
-  if labeling == :labeled { skip_any(tokens, next, number_labels) else next } else { next }
-}
-
-// Returns where a list could go on, after an item that ends at `end`.
-fn find_next_item(tokens: [Token], end: Int, labeling: Labeling) -> Int? {
-  next = try skip_gap(tokens, end, labeling, at => skip_separators(tokens, at))
-  is_item = is_number(tokens, next) or skip_words(tokens, next, "[ deleted ]") is not none
-  if is_item { next } else { none }
-}
-
 fn link_before(tokens: [Token], at: Int) -> Link {
   match text_at(tokens, at - 1) {
     "," => :comma
     "and" | "&" | "/" => :addition
     else => :choice
   }
-}
-
-fn skip_separators(tokens: [Token], at: Int) -> Int? {
-  var next = at
-  while separators.has(text_at(tokens, next)) { next += 1 }
-  if next > at { next } else { none }
 }
 
 fn read_item(
@@ -299,7 +196,7 @@ fn read_item(
   }
 
   var unclear: (Int, Int)? = none
-  if find_number_after_range_word(tokens, first, labeling) is some(last) {
+  if find_range_end(tokens, first, labeling) is some(last) {
     match judge(tokens, last, labeling, place.at_range_end(tokens[last - 1].kind == :letters)) {
       :claim_number => {
         found.push(range_at(tokens, at, last, labeling, place))
@@ -370,7 +267,7 @@ fn judge_amount(tokens: [Token], at: Int, labeling: Labeling, place: Place) -> V
 
   // In "No. 2-No. 4", the "2-No" isn't a name like "2-propanol".
   last = figures.last_of_number(tokens, at)
-  if find_number_after_range_word(tokens, last, labeling) is not none { return :claim_number }
+  if find_range_end(tokens, last, labeling) is not none { return :claim_number }
   figures.judge(tokens, at, place.setting())
 }
 
@@ -417,37 +314,7 @@ fn Place.at_range_end(self, is_worded: Bool) -> Place {
 
 fn crowding_of_range(tokens: [Token], last: Int, labeling: Labeling, place: Place) -> Crowding {
   if judge(tokens, last, labeling, place) != :claim_number { return :always }
-  if find_number_after_range_word(tokens, last, labeling) is none { :clear } else { :ends_alone }
-}
-
-fn find_number_after_range_word(tokens: [Token], at: Int, labeling: Labeling) -> Int? {
-  if find_named_end(tokens, at) is some((_, end)) { return end }
-  end = try (skip_gap(tokens, at + 1, labeling, start => skip_any(tokens, start, range_words))
-    else skip_range_word(tokens, at))
-
-  if is_number(tokens, end) { end } else { none }
-}
-
-// If a range from the number at `at` ends in words such as "the patent claim No. 4", returns how
-// that end is labeled and where its number is.
-fn find_named_end(tokens: [Token], at: Int) -> (Labeling, Int)? {
-  start = try skip_range_word(tokens, at)
-  noun = start + try tokens[start..].first_items(max_lead_size)
-    .find_where(token => claim_words.has(token.text))
-  lead = read_lead(tokens, noun, tokens[start].span.start)
-  if lead.start != start or lead.is_choice or lead.count is not none { return none }
-
-  (labeling, end) = read_label(tokens, noun + 1)
-  if is_number(tokens, end) { (labeling, end) } else { none }
-}
-
-// Returns the index after the range word that follows the number at `at`, or its brackets.
-fn skip_range_word(tokens: [Token], at: Int) -> Int? {
-  skip_any(tokens, if is_in_brackets(tokens, at) { at + 2 } else { at + 1 }, range_words)
-}
-
-fn is_in_brackets(tokens: [Token], at: Int) -> Bool {
-  text_at(tokens, at - 1) == "(" and text_at(tokens, at + 1) == ")"
+  if find_range_end(tokens, last, labeling) is none { :clear } else { :ends_alone }
 }
 
 // Returns whether a figure begins a name such as "1,3-butadiene" or "2,2'-bipyridine".
@@ -457,8 +324,7 @@ fn begins_name(tokens: [Token], at: Int, labeling: Labeling) -> Bool {
   if is_comma_in_figures(tokens, at - 1) and is_comma_in_figures(tokens, at - 3) { return false }
 
   last = skip_rest_of_figure(tokens, at, [","]) - 1
-  is_hyphenated_to_name(tokens, last)
-    and find_number_after_range_word(tokens, last, labeling) is none
+  is_hyphenated_to_name(tokens, last) and find_range_end(tokens, last, labeling) is none
 }
 
 fn is_comma_in_figures(tokens: [Token], at: Int) -> Bool {
@@ -515,7 +381,7 @@ fn runs_on(tokens: [Token], end: Int) -> Bool {
     if judge(tokens, next, :bare, place) is not :amount(_) { return true }
   }
 
-  find_number_after_range_word(tokens, end - 1, :bare) is not none
+  find_range_end(tokens, end - 1, :bare) is not none
     or begins_name(tokens, end - 1, :bare)
     or figures.judge(tokens, end - 1, :among_claims) != :claim_number
 }
