@@ -1,25 +1,12 @@
 // Splits a document into its numbered claims, and leaves out the canceled ones.
 import unicode
 import ./english { claim_words, range_words }
+import ./marks
+import ./scan { strip_stop, strip_words, trim, trim_start, trimmed }
 import ./source { ClaimNumber, Span, Unreadable, claim_number, is_digits }
 import ./tokens { Token, is_number, skip_any, skip_words, text_at }
 
 pub const max_claims = 10_000
-
-const canceled_words: List<Text> = ["canceled", "cancelled", "deleted"]
-const time_words: List<Text> = ["previously", "currently", "now"]
-
-// A status is a mark in brackets that begins with one of these.
-const status_words: List<Text> = [
-  "original",
-  "new",
-  "amended",
-  "currently amended",
-  "previously",
-  "withdrawn",
-  "not entered",
-  "allowed",
-]
 
 const list_words: List<Text> = [",", ";", "and", "or", "&", "/"]
 const words_before_reference: List<Text> = ["of", "to", "in", "per", "or", "and"]
@@ -47,11 +34,12 @@ type Form =
 // What begins a claim, or several canceled ones.
 type Heading { form: Form, first: ClaimNumber, last: ClaimNumber, span: Span, digits: Span? = none }
 
-// A status or a canceled mark. Its `size` includes its brackets.
-type Mark { size: Size, is_canceled: Bool }
+// How far a claim has come. One that's only `headed` has no words yet, so its marks may still
+// follow.
+type Progress = headed | worded | canceled
 
-// What a claim says after its status.
-type Body { span: Span, is_canceled: Bool }
+// The `words` on one line, apart from any heading and marks, and how far its claim has then come.
+type Line { progress: Progress, words: Span }
 
 // Returns the start of each line that begins a claim, whether or not it's canceled.
 pub fn claim_starts(document: Str) -> List<Size> fails Unreadable {
@@ -85,9 +73,8 @@ pub fn split(document: Str) -> List<Entry> fails Unreadable {
 
     if heading.form == :canceled_line { continue }
     end = headings.get(index + 1).map(next => line_end_above(document, next)) else document.size
-    whole = trimmed(document, Span { start: heading.span.end, end })
-    body = find_body(document, whole)
-    if body.is_canceled { continue }
+    marked = marks.read(document, Span { start: heading.span.end, end })
+    if marked.standing == :canceled { continue }
     if heading.first != heading.last {
       fail Unreadable { message: "claims {heading.first}-{heading.last} aren't marked as canceled" }
     }
@@ -100,9 +87,9 @@ pub fn split(document: Str) -> List<Entry> fails Unreadable {
       number: heading.first,
       heading: heading.span,
       digits: heading.digits,
-      body: body.span,
+      body: marked.words,
       end,
-      is_withdrawn: has_withdrawn_status(whole.text_in(document)),
+      is_withdrawn: marked.standing == :withdrawn,
     })
   }
 
@@ -119,47 +106,47 @@ fn line_end_above(document: Str, heading: Heading) -> Size {
 }
 
 fn find_headings(document: Str) -> List<Heading> fails Unreadable {
-  var headings = List<Heading>(), awaits_text = false
-  var above = Body { span: Span { start: 0, end: 0 }, is_canceled: false }  // Just its last line.
+  var headings = List<Heading>()
+  var above = Line { progress: :worded, words: Span { start: 0, end: 0 } }
   for span in source.lines(document) {
     (line, start) = (span.text_in(document), span.start)
-    var rest = copy span
     if read_canceled_line(line, start) is some(canceled) {
       headings.append(canceled)
-      rest.start = span.end
-      above.is_canceled = true
-      awaits_text = false
+      above = Line { progress: :canceled, words: Span { start: span.end, end: span.end } }
     } else if (read_full_heading(line, start) else read_plain_heading(line, start)) is some(heading)
         and not (headings.last() is some(last) and is_wrapped(document, heading, last, above)) {
       headings.push(heading)
-      rest.start = heading.span.end
-      above.is_canceled = false
-      awaits_text = true
-    }
-
-    above.span = trimmed(document, rest)
-    if awaits_text and above.span.start < above.span.end {
-      // The status can be on an earlier line than the "Canceled" that follows it.
-      start_of_text = headings[headings.size - 1].span.end
-      above = find_body(document, trimmed(document, Span { start: start_of_text, end: span.end }))
-      awaits_text = not above.is_canceled and above.span.start == above.span.end
+      above = read_opening(document, heading, span.end)
+    } else if above.progress == :headed and trim_start(line) != "" {
+      above = read_opening(document, headings[headings.size - 1], span.end)
+    } else {
+      above.words = trimmed(document, span)
     }
   }
 
   headings
 }
 
+// Reads a claim that had no words before the line that ends at `end`. It starts from the heading,
+// since a status can be on an earlier line than the "Canceled" that follows it.
+fn read_opening(document: Str, heading: Heading, end: Size) -> Line {
+  marked = marks.read(document, Span { start: heading.span.end, end })
+  if marked.standing == :canceled { return Line { progress: :canceled, words: marked.words } }
+  has_words = marked.words.start < marked.words.end
+  Line { progress: if has_words { :worded } else { :headed }, words: marked.words }
+}
+
 // A wrapped line can begin with the "claim 1." or the "1." of "… of claim 1." `above` is what the
 // claim headed `last` has on the line before.
-fn is_wrapped(document: Str, heading: Heading, last: Heading, above: Body) -> Bool {
+fn is_wrapped(document: Str, heading: Heading, last: Heading, above: Line) -> Bool {
   if heading.form is not :lone_number | :named { return false }
-  text = above.span.text_in(document)
+  text = above.words.text_in(document)
   unquoted = unicode.split_suffix_where(text, c => c is '"' | '\'' | '”' | '’').0
   if text == "" or unquoted.ends_with(".") or text.ends_with(")") or text.ends_with("]") {
     return false
   }
 
-  if heading.form == :lone_number or not above.is_canceled { return true }
+  if heading.form == :lone_number or above.progress != :canceled { return true }
 
   // What follows a canceled mark needn't be a sentence, and a claim that's taken for more of it
   // would vanish with no fault to show for it.
@@ -173,13 +160,12 @@ fn is_wrapped(document: Str, heading: Heading, last: Heading, above: Body) -> Bo
 fn read_full_heading(line: Str, line_start: Size) -> Heading? fails Unreadable {
   after_word = strip_words(line, "claim")
   label = after_word else line
-  (digits, after_digits) =
-    unicode.split_prefix_where(label[leading_space(label)..], c => c.is_digit())
+  (digits, after_digits) = unicode.split_prefix_where(trim_start(label), c => c.is_digit())
   if digits == "" { return none }
 
   after_stop = strip_stop(after_digits)
   rest = after_stop else after_digits
-  has_status = read_mark(trim(rest)) is not none
+  has_status = marks.begins_with_mark(trim_start(rest))
   if not has_status and (after_word is none or after_stop is none) { return none }
 
   number = claim_number(digits)
@@ -195,7 +181,7 @@ fn read_full_heading(line: Str, line_start: Size) -> Heading? fails Unreadable {
 }
 
 fn read_plain_heading(line: Str, line_start: Size) -> Heading? fails Unreadable {
-  (label, after_dot) = line[leading_space(line)..].cut('.')
+  (label, after_dot) = trim_start(line).cut('.')
   rest = try after_dot
   if rest.get(0) is some(next) and next.is_digit() { return none }  // It's a measure, like 2.5 mm.
 
@@ -214,8 +200,7 @@ fn read_plain_heading(line: Str, line_start: Size) -> Heading? fails Unreadable 
 // Reads a line that has just numbers and a cancellation, such as "Claims 2.-3., 5: (Canceled)."
 // Each number or range of its list is a heading.
 fn read_canceled_line(line: Str, line_start: Size) -> List<Heading>? fails Unreadable {
-  lower = line.lower_ascii()
-  if not canceled_words.any(word => lower.contains(word)) { return none }
+  if not marks.may_cancel(line) { return none }
 
   label = tokens.split(line, Span { start: 0, end: line.size })
   var ranges = List<(Int, Int)>(), end = 0, next = 0
@@ -233,7 +218,7 @@ fn read_canceled_line(line: Str, line_start: Size) -> List<Heading>? fails Unrea
   if next > end and skip_words(label, next, "[ deleted ]") is not none { return none }
 
   rest = try label.get(end)
-  if ranges.is_empty() or not is_cancellation(line[rest.span.start..]) { return none }
+  if ranges.is_empty() or not marks.is_cancellation(line[rest.span.start..]) { return none }
   ranges.map(((first, last)) => Heading {
     form: :canceled_line,
     first: claim_number(label[first].text),
@@ -254,133 +239,3 @@ fn find_number(label: [Token], at: Int) -> Int? {
 }
 
 fn skip_number(label: [Token], at: Int) -> Int { skip_words(label, at + 1, ".") else at + 1 }
-
-// Returns whether some text has only statuses, canceled marks and punctuation, and does cancel.
-fn is_cancellation(text: Str) -> Bool {
-  var rest = text, is_canceled = false
-  loop {
-    rest = unicode.split_prefix_where(rest, c => is_blank(c) or is_punctuation(c)).1
-    if rest == "" { return is_canceled }
-    if read_mark(rest) is some(mark) {
-      is_canceled = is_canceled or mark.is_canceled or shares_brackets(rest[..mark.size])
-      rest = rest[mark.size..]
-    } else {
-      rest = strip_canceled(rest) else return false
-      rest = strip_words(rest, "without prejudice") else rest
-      is_canceled = true
-    }
-  }
-}
-
-fn is_punctuation(c: Char) -> Bool {
-  c is '.' | ',' | ';' | ':' | '!' | '…' | '/' | '-' | '‐'..='—' | '−'
-}
-
-// Returns whether a status has a canceled mark of its own, as "(Withdrawn - now canceled)" does,
-// and "(New - canceled claim 5 rewritten)" and "(Withdrawn - not canceled)" don't.
-fn shares_brackets(status: Str) -> Bool {
-  words = tokens.split(status, Span { start: 0, end: status.size })
-  at = words.find_where(word => canceled_words.has(word.text)) else return false
-  before = if time_words.has(words[at - 1].text) { at - 2 } else { at - 1 }
-  is_set_off = words[before].kind == :mark
-    or words[before].text == "and"
-    or status_words.has(words[before].text)
-  is_denied = text_at(words, before - 1) is "not" | "non" | "un"
-  is_whole = words[at + 1].kind == :mark or english.class_of(words[at + 1].text) == :preposition
-  is_set_off and is_whole and not is_denied
-}
-
-// Reads the mark that `text` begins with, which may have brackets of its own inside it.
-fn read_mark(text: Str) -> Mark? {
-  if not text.starts_with("(") and not text.starts_with("[") { return none }
-  is_canceled = strip_canceled(text[1..]) is not none
-  if not is_canceled and status_words.all(words => strip_words(text[1..], words) is none) {
-    return none
-  }
-
-  var depth = 0
-  for at, byte in text.bytes {
-    if byte is '(' | '[' { depth += 1 }
-    if byte is ')' | ']' { depth -= 1 }
-    if depth == 0 { return Mark { size: at + 1, is_canceled } }
-  }
-
-  none
-}
-
-// `whole` is the text after a heading, without the whitespace around it.
-fn find_body(document: Str, whole: Span) -> Body {
-  text = whole.text_in(document)
-  mark = read_mark(text)
-  rest = if mark is some(status) {
-    strip_stop(text[status.size..]) else text[status.size..]
-  } else {
-    text
-  }
-
-  span = trimmed(document, Span { start: whole.end - rest.size, end: whole.end })
-  if opens_with_cancellation(span.text_in(document))
-      or (mark is not none and opens_with_cancellation(text)) {
-    return Body { span: Span { start: whole.end, end: whole.end }, is_canceled: true }
-  }
-
-  Body { span, is_canceled: mark?.is_canceled else false }
-}
-
-// `text` is all that follows a heading, without the whitespace around it.
-fn has_withdrawn_status(text: Str) -> Bool {
-  read_mark(text) is not none and strip_words(text[1..], "withdrawn") is not none
-}
-
-// Returns whether the first line has only words such as "Now canceled without prejudice."
-fn opens_with_cancellation(text: Str) -> Bool {
-  is_cancellation(source.lines(text)[0].text_in(text))
-}
-
-// If `text` begins with words such as "canceled" or "previously deleted", returns what follows.
-fn strip_canceled(text: Str) -> Str? {
-  strip_one_of(strip_one_of(text, time_words) else text, canceled_words)
-}
-
-fn strip_one_of(text: Str, words: [Text]) -> Str? {
-  from text
-
-  (first, rest) = unicode.split_prefix_where(text[leading_space(text)..], unicode.is_letter)
-  if words.any(word => first.equals_no_case_ascii(word)) { rest } else { none }
-}
-
-// If `text` begins with these whole words, in any case and however spaced, returns what follows.
-fn strip_words(text: Str, words: Str) -> Str? {
-  from text
-
-  var rest = text
-  for word in words.words() {
-    (first, after) = unicode.split_prefix_where(rest[leading_space(rest)..], unicode.is_letter)
-    if not first.equals_no_case_ascii(word) { return none }
-    rest = after
-  }
-
-  rest
-}
-
-// If `text` begins with a colon, or a period that isn't a decimal point, returns what follows.
-fn strip_stop(text: Str) -> Str? {
-  start = text[leading_space(text)..]
-  if start.get(1) is some(next) and next.is_digit() { return start.strip_prefix(":") }
-  start.strip_prefix(":") else start.strip_prefix(".")
-}
-
-fn trimmed(document: Str, span: Span) -> Span {
-  text = span.text_in(document)
-  start = span.start + leading_space(text)
-  Span { start, end: start + trim(text).size }
-}
-
-pub fn trim(text: Str) -> Str {
-  unicode.split_suffix_where(text[leading_space(text)..], is_blank).0
-}
-
-fn leading_space(text: Str) -> Size { unicode.split_prefix_where(text, is_blank).0.size }
-
-// Pasted text can have marks that don't show, such as a byte order mark or a zero-width space.
-fn is_blank(c: Char) -> Bool { c.is_space() or unicode.is_default_ignorable(c) }

@@ -2,12 +2,12 @@
 // and the rest are numbered from 1. It's a preview, and doesn't change the document.
 import ./chains { rises }
 import ./faults { are_about_numbers, is_only, reports }
-import ./layout
 import ./numbering { Numbering, covers, is_within, points_at }
 import ./patent { Claim, Patent }
 import ./plan { Plan, add_number, as_ranges }
 import ./protocol { Done, Event, Fault, Refusal, Renumber, Renumbered }
 import ./references { Range, Reference, Target }
+import ./scan
 import ./source { Span }
 import ./spelling { spells }
 import ./struck { AmendedText }
@@ -197,10 +197,10 @@ fn text_before(document: AmendedText, current: Claim, item: Size) -> Str {
 // after the number.
 fn with_number(document: AmendedText, current: Claim, number: Int, rest: Str) -> Text {
   digits =
-    current.digits else return "{document.struck_in(current.heading)}{number}. {layout.trim(rest)}"
+    current.digits else return "{document.struck_in(current.heading)}{number}. {scan.trim(rest)}"
   before = document.quote_around(Span { start: current.heading.start, end: digits.start })
   inside = document.struck_in(Span { start: digits.start + 1, end: digits.end })
-  layout.trim("{before}{inside}{number}{rest}")
+  scan.trim("{before}{inside}{number}{rest}")
 }
 
 // Whether a reference's words would name this new number, if they were left as they are in the
