@@ -1,6 +1,7 @@
 // Runs the calls on a document, and describes their events, for the tests of every module.
 import ./check { Checker }
 import ./expand { Expander }
+import ./layout
 import ./model { Model }
 import ./patent { Patent }
 import ./protocol { Chain, Check, Done, Event, Expand, Fault, NamedSource, Renumber }
@@ -201,4 +202,13 @@ pub fn bases_in(lines: [Str]) -> List<Text> {
     }
     else => none
   })
+}
+
+// Describes each surviving claim by its number and its words.
+pub fn bodies(document: Str) -> List<Text> {
+  layout.split(document).map(entry => "{entry.number}: {entry.body.text_in(document)}")
+}
+
+pub fn count_and_faults(lines: [Str]) -> (Int, List<Text>) {
+  (Patent.parse(lines.join("\n")).claims.size, messages_in(lines))
 }
