@@ -361,7 +361,7 @@ fn find_source(patent: Patent, is_in_chain: [Bool], use: Mention) -> NamedSource
   span = patent.text.locate(place.span)
   NamedSource {
     name: use.name,
-    claim: patent.claims[place.position].number,
+    claim: patent.claims[place.position].entry.number,
     start: span.start,
     end: span.end,
   }

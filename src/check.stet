@@ -102,7 +102,7 @@ pub fn Checker.step(edit self, patent: Patent) -> List<Event> {
   events
 }
 
-fn Checker.skips(self, current: Claim) -> Bool { @skips_withdrawn and current.is_withdrawn }
+fn Checker.skips(self, current: Claim) -> Bool { @skips_withdrawn and current.entry.is_withdrawn }
 
 // A claim's items are its references and then, unless it's skipped, its uses.
 pub spec fn Checker.item_count(self, current: Claim) -> Int {
@@ -111,10 +111,10 @@ pub spec fn Checker.item_count(self, current: Claim) -> Int {
 
 // Rule 17: a claim ends with one event, which is `skipped` only if it's withdrawn.
 pub spec fn Checker.is_ending(self, events: [Event], current: Claim) -> Bool {
-  if @skips_withdrawn and current.is_withdrawn {
-    events == [:skipped(Skipped { claim: current.number })]
+  if @skips_withdrawn and current.entry.is_withdrawn {
+    events == [:skipped(Skipped { claim: current.entry.number })]
   } else {
-    events == [:checked(Checked { claim: current.number, faults: @claim_faults })]
+    events == [:checked(Checked { claim: current.entry.number, faults: @claim_faults })]
   }
 }
 
@@ -155,7 +155,7 @@ pub proof fn hides_no_bad_reference(checker: Checker, events: [Event], patent: P
   claim if target is :numbers(range) {
     every number: Int {
       if is_within(number, range)
-          and (number > current.number or not patent.numbering.numbers.has(number)) {
+          and (number > current.entry.number or not patent.numbering.numbers.has(number)) {
         any event in events {
           event is :fault(fault) and fault.numbers is some(named) and is_within(number, named)
         }
@@ -164,7 +164,7 @@ pub proof fn hides_no_bad_reference(checker: Checker, events: [Event], patent: P
   }
 
   claim if target is :any_following | :marked_deleted | :unread(_) { events is [:fault(_)] }
-  claim if target is :any_preceding and checker.position == 0 and current.number > 1 {
+  claim if target is :any_preceding and checker.position == 0 and current.entry.number > 1 {
     events is [:fault(_)]
   }
 }
@@ -233,7 +233,7 @@ fn judged(patent: Patent, position: Size, use: Mention) -> Event? {
     :ambiguous(gap, candidates) =>
       :fault(faults.of_ambiguity(patent, position, use, gap, candidates))
     :implied(reason, source) => :implied(Implied {
-      claim: patent.claims[position].number,
+      claim: patent.claims[position].entry.number,
       at: faults.excerpt(patent, use.labeled_span()),
       phrase: use.labeled_name(),
       chain: patent.numbers_at(chain.reversed()),
@@ -260,12 +260,12 @@ fn traced(patent: Patent, position: Size, use: Mention) -> Traced {
   claim is_trace_of(result, patent, position, use)
 
   Traced {
-    claim: patent.claims[position].number,
+    claim: patent.claims[position].entry.number,
     at: faults.excerpt(patent, use.labeled_span()),
     phrase: use.labeled_name(),
     sources: patent.find_sources(position, use).map(place => {
       span = patent.text.locate(place.span)
-      Source { claim: patent.claims[place.position].number, start: span.start, end: span.end }
+      Source { claim: patent.claims[place.position].entry.number, start: span.start, end: span.end }
     }),
   }
 }
@@ -274,9 +274,9 @@ fn Checker.finish_claim(edit self, patent: Patent) -> Event {
   current = patent.claims[@position]
   ending: Event = if @skips(current) {
     @skipped += 1
-    :skipped(Skipped { claim: current.number })
+    :skipped(Skipped { claim: current.entry.number })
   } else {
-    :checked(Checked { claim: current.number, faults: @claim_faults })
+    :checked(Checked { claim: current.entry.number, faults: @claim_faults })
   }
 
   @total_faults += @claim_faults

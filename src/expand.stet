@@ -1,7 +1,8 @@
 // The `expand` call, which streams a claim written out in full, once for each of its chains.
 import unicode
 import ./chains { is_chain, is_not_before_itself, is_passed }
-import ./patent { Claim, Patent }
+import ./layout { Entry }
+import ./patent { Patent }
 import ./phrases
 import ./protocol { Chain, Done, Event, Expand, Refusal }
 import ./source { Span }
@@ -91,7 +92,7 @@ fn full_text(patent: Patent, positions: [Size]) -> Text {
   var period: Size? = none  // Where the sentence so far ends. Struck text can follow it.
   for index, position in positions {
     current = patent.claims[position]
-    var dropped = Span { start: current.heading.start, end: current.body.start }
+    var dropped = Span { start: current.entry.heading.start, end: current.entry.body.start }
     if index > 0
         and is_same_subject(current.preamble.subject, subject)
         and current.preamble.addition is some(span) {
@@ -100,7 +101,7 @@ fn full_text(patent: Patent, positions: [Size]) -> Text {
         c => c.is_space() or c is ',' | ';' | ':' | ')' | '—',
       )
       if addition is "" | "." {
-        struck = patent.text.struck_in(Span { start: span.start, end: current.end + 1 })
+        struck = patent.text.struck_in(Span { start: span.start, end: current.entry.end + 1 })
         if struck != "" { text.add(" {struck.trim_end()}") }
         continue
       }
@@ -113,7 +114,7 @@ fn full_text(patent: Patent, positions: [Size]) -> Text {
       subject = current.preamble.subject
     }
 
-    period = add_rest(edit text, patent.text, current, dropped)
+    period = add_rest(edit text, patent.text, current.entry, dropped)
   }
 
   text
@@ -121,11 +122,11 @@ fn full_text(patent: Patent, positions: [Size]) -> Text {
 
 // Adds what a claim says after the part that's `dropped`, and that part's struck text. Returns the
 // offset in `text` of the period that ends the claim, if one does.
-fn add_rest(edit text: Text, document: AmendedText, current: Claim, dropped: Span) -> Size? {
+fn add_rest(edit text: Text, document: AmendedText, entry: Entry, dropped: Span) -> Size? {
   text.add(document.struck_in(dropped))
-  rest = Span { start: dropped.end, end: current.body.end }
-  ending = document.quote_around(Span { start: rest.end, end: current.end })
-  text.add(document.quote_around(Span { start: rest.start, end: current.end }))
+  rest = Span { start: dropped.end, end: entry.body.end }
+  ending = document.quote_around(Span { start: rest.end, end: entry.end })
+  text.add(document.quote_around(Span { start: rest.start, end: entry.end }))
   period = if rest.text_in(document.live).ends_with(".") {
     text.size - ending.size - 1
   } else {

@@ -71,7 +71,7 @@ pub fn of_reference(patent: Patent, position: Size, reference: Reference) -> Lis
   owner = patent.claims[position]
   (kind, message): (FaultKind, Str) = match reference.target {
     :numbers(range) => {
-      return patent.numbering.bad_numbers(owner.number, range)
+      return patent.numbering.bad_numbers(owner.entry.number, range)
         .map(bad => of_numbers(patent, owner, reference, bad))
     }
     :any_preceding if position > 0 => return []
@@ -82,7 +82,7 @@ pub fn of_reference(patent: Patent, position: Size, reference: Reference) -> Lis
     :unread(:figure) => (:unread_reference, unread_figure)
   }
 
-  [Fault { claim: owner.number, kind, at: excerpt(patent, reference.span), message }]
+  [Fault { claim: owner.entry.number, kind, at: excerpt(patent, reference.span), message }]
 }
 
 // Rules 2, 8 and 12 hold in a claim that's skipped too, so it still gets these faults.
@@ -102,7 +102,7 @@ const unread_figure = "this isn't read as a claim's number, so it isn't checked 
 // This is for a reference that has no numbers, and no claim left to point at.
 pub fn of_lost_reference(patent: Patent, position: Size, reference: Reference) -> Fault {
   Fault {
-    claim: patent.claims[position].number,
+    claim: patent.claims[position].entry.number,
     kind: :deleted_claim,
     at: excerpt(patent, reference.span),
     message: "refers to a claim that was deleted",
@@ -120,7 +120,7 @@ pub fn of_ranges(
 ) -> List<Fault> {
   require position < patent.claims.size
   proved require every range in deleted + own + later { range.first <= range.last }
-  claim are_about_numbers(result, patent.claims[position].number)
+  claim are_about_numbers(result, patent.claims[position].entry.number)
   claim every number: Int {
     reports(result, :deleted_claim, number) == covers(deleted, number)
   }
@@ -144,7 +144,7 @@ fn of_numbers(patent: Patent, owner: Claim, reference: Reference, bad: BadNumber
   }
 
   at = excerpt(patent, reference.span)
-  Fault { claim: owner.number, kind, at, message, numbers: bad.range }
+  Fault { claim: owner.entry.number, kind, at, message, numbers: bad.range }
 }
 
 fn name_claims(range: Range) -> Text {
@@ -236,7 +236,7 @@ fn of_phrase(
   }
 
   Fault {
-    claim: patent.claims[position].number,
+    claim: patent.claims[position].entry.number,
     kind,
     at: excerpt(patent, use.labeled_span()),
     message: "\"{use.labeled_name()}\" {problem} in {place}{note}",

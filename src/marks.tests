@@ -3,7 +3,6 @@ import ./helpers {
 }
 import ./layout { split }
 import ./source { Unreadable }
-import ./patent
 
 // Each of these cancels claim 2, and any others up to the number beside it.
 const cancellations: List<(Text, Int)> = [
@@ -265,8 +264,8 @@ test "a claim that only begins with canceled survives" {
 }
 
 test "a claim about something canceled survives" {
-  text = "1. A clamp.\n2. (New) A vise for canceled stamps.\n4. A kit with a clamp of claim 2."
-  expect patent.Patent.parse(text).claims.size == 3 and findings([text]) == []
+  second = "2. (New) A vise for canceled stamps."
+  expect count_and_faults(["1. A clamp.", second, "4. A kit with a clamp of claim 2."]) == (3, [])
 }
 
 test "a canceled mark after a status doesn't cancel a claim that says more" {

@@ -1,25 +1,21 @@
 // A document's claims, read once when it's opened, and the tracing of a phrase through them.
 import ./chains { Gap, Graph, Node, is_chain, is_node_of, rises }
 import ./introductions { Index, Introduction, introduces_ahead, is_first }
-import ./layout
+import ./layout { Entry }
 import ./numbering { Numbering }
 import ./phrases { Mention }
 import ./preamble { Preamble }
 import ./protocol { Refusal }
 import ./references { Reference }
-import ./source { ClaimNumber, Span, Unreadable }
+import ./source { Span, Unreadable }
 import ./struck { AmendedText }
 import ./tokens
 import ./verbs { Verbs, Vocabulary }
 import ./words
 
+// A surviving claim, with all that was read in its words.
 pub data Claim {
-  number: ClaimNumber,
-  heading: Span,
-  digits: Span?,
-  body: Span,
-  end: Size,
-  is_withdrawn: Bool,
+  entry: Entry,
   preamble: Preamble,
   references: List<Reference>,  // This has the unread ones too, in the order of the text.
   is_dependent: Bool,           // Some reference was read.
@@ -42,7 +38,7 @@ pub type Patent {
 
   // All that's worked out here agrees with the numbers, references and mentions that were read.
   claim every at, each in @claims {
-    @numbering.numbers[at] == each.number
+    @numbering.numbers[at] == each.entry.number
       and is_node_of(
         @graph.nodes[at],
         @numbering.numbers,
@@ -77,12 +73,7 @@ pub fn Patent.parse(take sent: Text, is_about_claims: Bool = false) -> Patent fa
     index.add(position, mentions)
     vocabulary.add(position, pieces)
     claims.push(Claim {
-      number: entry.number,
-      heading: entry.heading,
-      digits: entry.digits,
-      body: entry.body,
-      end: entry.end,
-      is_withdrawn: entry.is_withdrawn,
+      entry,
       preamble: opening,
       references: found,
       is_dependent: not understood.is_empty(),

@@ -2,6 +2,7 @@
 // and the rest are numbered from 1. It's a preview, and doesn't change the document.
 import ./chains { rises }
 import ./faults { are_about_numbers, is_only, reports }
+import ./layout { Entry }
 import ./numbering { Numbering, covers, is_within, points_at }
 import ./patent { Claim, Patent }
 import ./plan { Plan, add_number, as_ranges }
@@ -138,7 +139,7 @@ pub fn Renumberer.step(edit self, patent: Patent) -> List<Event> {
         }
     } else {
       result is [:renumbered(each)]
-        and each.claim == owner.number
+        and each.claim == owner.entry.number
         and each.new_number == was.done + 1
         and self == Renumberer { ..was, done: @done, item: 0, text: "" }
         and @done == was.done + 1
@@ -152,11 +153,11 @@ pub fn Renumberer.step(edit self, patent: Patent) -> List<Event> {
   current = patent.claims[position]
   reference = current.references.get(@item) else {
     @text.add(text_before(patent.text, current, @item))
-    text = with_number(patent.text, current, @done + 1, @text)
+    text = with_number(patent.text, current.entry, @done + 1, @text)
     @text.clear()
     @done += 1
     @item = 0
-    return [:renumbered(Renumbered { claim: current.number, new_number: @done, text })]
+    return [:renumbered(Renumbered { claim: current.entry.number, new_number: @done, text })]
   }
 
   targets = @plan.translate(patent.numbering, position, reference.target)
@@ -188,17 +189,17 @@ pub spec fn Renumberer.has_rewritten(
 fn text_before(document: AmendedText, current: Claim, item: Size) -> Str {
   from document
 
-  start = current.references.get(item - 1)?.span.end else (current.digits else current.heading).end
-  end = current.references.get(item)?.span.start else current.end
+  start = current.references.get(item - 1)?.span.end
+    else (current.entry.digits else current.entry.heading).end
+  end = current.references.get(item)?.span.start else current.entry.end
   document.quote_around(Span { start, end })
 }
 
 // A plain "3." is written afresh. Any other heading stays as it is, and `rest` has the part of it
 // after the number.
-fn with_number(document: AmendedText, current: Claim, number: Int, rest: Str) -> Text {
-  digits =
-    current.digits else return "{document.struck_in(current.heading)}{number}. {scan.trim(rest)}"
-  before = document.quote_around(Span { start: current.heading.start, end: digits.start })
+fn with_number(document: AmendedText, entry: Entry, number: Int, rest: Str) -> Text {
+  digits = entry.digits else return "{document.struck_in(entry.heading)}{number}. {scan.trim(rest)}"
+  before = document.quote_around(Span { start: entry.heading.start, end: digits.start })
   inside = document.struck_in(Span { start: digits.start + 1, end: digits.end })
   scan.trim("{before}{inside}{number}{rest}")
 }
@@ -279,7 +280,8 @@ fn Renumberer.rewrite(
   original = patent.text.quote(reference.span)
   if not reference.is_read() { return original }
   if patent.is_about_claims and reference.target == :marked_deleted { return original }
-  if targets is [only] and @meaning_if_kept(patent.claims[position].number, reference) == only {
+  if targets is [only]
+      and @meaning_if_kept(patent.claims[position].entry.number, reference) == only {
     return original
   }
 
@@ -346,7 +348,7 @@ fn Renumberer.find_faults(
 
   prove if targets.size > 0 { covers(targets, targets[0].first) }
   if targets.any(range => range.first <= @done + 1 <= range.last) {
-    add_number(edit own, patent.claims[position].number)
+    add_number(edit own, patent.claims[position].entry.number)
   }
 
   later = as_ranges(patent.numbers_at(@plan.positions_after(@done + 1, targets)))

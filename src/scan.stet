@@ -1,5 +1,4 @@
-// Reads words and spaces straight from the text. Every line is searched for a heading and its
-// marks, which is too much text to split into tokens.
+// Reads words and spaces straight from the text, as finding a claim's heading and marks has to.
 import unicode
 import ./source { Span }
 
