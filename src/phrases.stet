@@ -4,7 +4,7 @@ import ./english { can_lead_name, plural, singular }
 import ./source { Span }
 import ./words {
   Label, Setting, Word, class_at, end_after_noun, label_at, name_end, phrase_end, setting_at,
-  word_at,
+  word_at, words_in_label,
 }
 
 pub type Role = introduction | use
@@ -34,15 +34,23 @@ pub fn Mention.labeled_name(self) -> Text {
 
 pub fn Mention.labeled_span(self) -> Span { Span { ..@span, end: @label?.end else @span.end } }
 
-// A noun phrase, apart from its article. `end` is the index of the word after it. `whole` names
+// A noun phrase, apart from its article. `end` is the index of the word after it. `series` names
 // a series as one thing: "first and second springs" are also "springs".
 type Phrase {
   names: List<Text>,
   end: Int,
   is_any_number: Bool = false,
-  whole: Text? = none,
+  series: Text? = none,
   reread_from: Int? = none,  // Set if the words may not be a phrase, as in "(a) a spring".
 }
+
+// One of the names that a phrase introduces or uses.
+type Name { text: Text, reading: Reading = :whole }
+
+// How far a "the" goes on after its own phrase. In "the spring and lever" it covers both, so the
+// lever isn't new. It covers all of a subject, as in "wherein the spring, lever and pin", but
+// elsewhere a comma often leads on to new parts.
+type Reach = nowhere | past_conjunction | through_subject
 
 const max_short_form_words = 8
 
@@ -73,64 +81,100 @@ const idiom_starts: List<Text> = ["same", "following", "preceding", "foregoing"]
 // Returns a claim's mentions in the order of its text. `citations` has the words that refer to
 // other claims, in order.
 pub fn find(words: [Word], citations: [Span] = []) -> List<Mention> {
-  var mentions = List<Mention>(), at = 0, last_end: Int? = none, was_use = false
-  var was_subject = false  // The last phrase was part of a subject that begins with "the".
+  var mentions = List<Mention>(), at = 0, last_end: Int? = none, reach: Reach = :nowhere
   while at < words.size {
-    class = words[at].class
-
-    // A content word right after a phrase is its verb, as in "the lever moves".
-    can_begin = class.is_determiner()
-      or class == :number
-      or (class.is_content() and at != last_end)
-      or (can_lead_name(words[at].text) and words_before_nouns.has(word_at(words, at - 1)))
-    if not can_begin {
+    if not can_begin_phrase(words, at, last_end) {
       at += 1
       continue
     }
 
-    // In "the spring and lever", the article covers both, so the lever isn't new. It covers all of
-    // a subject, but elsewhere a comma often leads on to new parts.
-    is_in_subject = was_subject and last_end is some(gap) and is_joiner(words[gap..at])
-    shares_article =
-      is_in_subject or (was_use and last_end == at - 1 and class_at(words, at - 1) == :conjunction)
-
     phrase = read_phrase(words, at, citations)
-    var names = match class {
-      :definite if is_idiom(words, at, phrase.end) => []
-      :definite => copy phrase.names
-      :determiner => []
-      _ if is_verb(words, at, phrase) => []
-      :indefinite | :number => introduced_names(phrase, words[at].text)
-      _ if shares_article => []
-      else => bare_names(words, at, phrase)
-    }
+    is_covered = last_end is some(gap) and reach.crosses(words[gap..at])
+    add_mentions(edit mentions, words, at, phrase.end, names_of(words, at, phrase, is_covered))
 
-    role: Role = if class == :definite { :use } else { :introduction }
-    if role == :introduction and not names.is_empty() {
-      if phrase.whole is some(whole) { names.push(whole) }
-      if at == 0 { names.append(short_forms(names[0])) }
-    }
-
-    is_quoted = word_at(words, phrase.end) is "”" | "\""
-    after_name = if is_quoted { phrase.end + 1 } else { phrase.end }
-    label = label_at(words, after_name)
-    is_before_of = word_at(words, if label is none { after_name } else { after_name + 3 }) == "of"
-    overlong = find_overlong(words, at, phrase)
-    for index, name in names {
-      span = Span { start: words[at].span.start, end: words[phrase.end - 1].span.end }
-      reading: Reading = if index == overlong { :overlong } else { :whole }
-      mentions.push(Mention { role, name, span, label, reading, is_before_of })
-    }
-
-    end = if role == :use { phrase.end } else { phrase.reread_from else phrase.end }
+    end = if role_at(words, at) == :use { phrase.end } else { phrase.reread_from else phrase.end }
+    reach = reach_after(words, at, is_covered and reach == :through_subject)
     last_end = end
-    was_use = role == :use
-    was_subject = (was_use and setting_at(words, at) == :subject)
-      or (is_in_subject and (was_use or class.is_content()))
     at = max(end, at + 1)
   }
 
   mentions
+}
+
+// A content word right after a phrase is its verb, as in "the lever moves".
+fn can_begin_phrase(words: [Word], at: Int, last_end: Int?) -> Bool {
+  class = words[at].class
+  class.is_determiner()
+    or class == :number
+    or (class.is_content() and at != last_end)
+    or (can_lead_name(words[at].text) and words_before_nouns.has(word_at(words, at - 1)))
+}
+
+fn role_at(words: [Word], first: Int) -> Role {
+  if words[first].class == :definite { :use } else { :introduction }
+}
+
+// Returns whether a "the" covers the phrase that comes after these words.
+fn Reach.crosses(self, gap: [Word]) -> Bool {
+  match self {
+    :nowhere => false
+    :past_conjunction => gap is [word] and word.class == :conjunction
+    :through_subject => {
+      not gap.is_empty() and gap.all(word => word.text == "," or word.class == :conjunction)
+    }
+  }
+}
+
+// Returns the reach after the phrase that begins at `first`.
+fn reach_after(words: [Word], first: Int, is_in_subject: Bool) -> Reach {
+  if role_at(words, first) == :use {
+    is_subject = is_in_subject or setting_at(words, first) == :subject
+    return if is_subject { :through_subject } else { :past_conjunction }
+  }
+
+  if is_in_subject and words[first].class.is_content() { :through_subject } else { :nowhere }
+}
+
+// Returns the names that a phrase uses or introduces. It `is_covered` if an earlier "the" reaches
+// it.
+fn names_of(words: [Word], first: Int, phrase: Phrase, is_covered: Bool) -> List<Name> {
+  var names = match words[first].class {
+    :definite => return if is_idiom(words, first, phrase.end) { [] } else { as_whole(phrase.names) }
+    :determiner => return []
+    _ if is_verb(words, first, phrase) => return []
+    :indefinite | :number => counted_names(words, first, phrase)
+    _ if is_covered => return []
+    else => bare_names(words, first, phrase)
+  }
+
+  if names.is_empty() { return names }
+  if phrase.series is some(text) { names.push(Name { text }) }
+  if first == 0 { names.append(as_whole(short_forms(names[0].text))) }
+  names
+}
+
+fn as_whole(names: [Text]) -> List<Name> { names.map(text => Name { text }) }
+
+// Adds a mention for each name of the phrase from `first` up to `end`.
+fn add_mentions(
+  edit mentions: List<Mention>,
+  words: [Word],
+  first: Int,
+  end: Int,
+  take names: List<Name>,
+) {
+  if names.is_empty() { return }
+
+  role = role_at(words, first)
+  span = Span { start: words[first].span.start, end: words[end - 1].span.end }
+  after_name = if word_at(words, end) is "”" | "\"" { end + 1 } else { end }
+  label = label_at(words, after_name)
+  after_label = if label is none { after_name } else { after_name + words_in_label }
+  is_before_of = word_at(words, after_label) == "of"
+  for name in take names {
+    Name { text, reading } = take name
+    mentions.push(Mention { role, name: text, span, label, reading, is_before_of })
+  }
 }
 
 fn is_likely_letter(words: [Word], at: Int) -> Bool {
@@ -141,7 +185,7 @@ fn is_likely_letter(words: [Word], at: Int) -> Bool {
 // an image". One such as "storing" also names its step, so it doesn't count.
 fn is_verb(words: [Word], first: Int, phrase: Phrase) -> Bool {
   is_bare = words[first].class.is_content() or is_likely_letter(words, first)
-  if not is_bare or first == 0 or phrase.whole is not none { return false }
+  if not is_bare or first == 0 or phrase.series is not none { return false }
   if not begins_object(words, phrase.end) { return false }
 
   before = words[first - 1]
@@ -154,23 +198,6 @@ fn is_verb(words: [Word], first: Int, phrase: Phrase) -> Bool {
 fn begins_object(words: [Word], at: Int) -> Bool {
   is_name = word_at(words, at) == "a" and words[at].is_capital and not words[at - 1].is_capital
   class_at(words, at) is :definite | :indefinite and not is_name and not is_likely_letter(words, at)
-}
-
-// Returns which of a phrase's names begins with what may be a letter or a verb. The words after
-// that introduce a name too.
-fn find_overlong(words: [Word], first: Int, phrase: Phrase) -> Size? {
-  if is_likely_letter(words, first) { return 0 }
-  if first == 0 or not words[first].class.is_content() { return none }
-  if not may_begin_with_verb(words, first, phrase) { return none }
-
-  // A verb is unlikely in "with locking pins" or "a pair of locking pins".
-  before = word_at(words, first - 1)
-  if before == "with" or (before == "of" and collectives.has(word_at(words, first - 2))) {
-    return none
-  }
-
-  // In "to upper and lower jaws", it's the "and lower jaws" that comes after the series.
-  if phrase.whole is none { 0 } else { phrase.names.size }
 }
 
 // Marks each name that's just the end of a whole name in the same words. It comes after references
@@ -192,10 +219,6 @@ fn Mention.is_whole_of(self, other: Mention) -> Bool {
     and @span.end == other.span.end
     and @name.strip_suffix(other.name) is some(start)
     and start.ends_with(" ")
-}
-
-fn is_joiner(words: [Word]) -> Bool {
-  not words.is_empty() and words.all(word => word.text == "," or word.class == :conjunction)
 }
 
 // `first` is the index of the article, or of the first word if there's none. After "the" or "said",
@@ -327,21 +350,28 @@ fn read_series(words: [Word], start: Int, setting: Setting) -> Phrase? {
   if end == at { return none }
   written = name_of(words[at..end])
   thing = with_last_word(written, singular)
-  whole = if written == thing { with_last_word(thing, plural) } else { written }
-  Phrase { names: modifiers.map(modifier => "{modifier} {thing}"), end, whole }
+  series = if written == thing { with_last_word(thing, plural) } else { written }
+  Phrase { names: modifiers.map(modifier => "{modifier} {thing}"), end, series }
 }
 
-fn introduced_names(phrase: Phrase, first_word: Str) -> List<Text> {
-  phrase.names.flat_map(name => {
-    one = with_last_word(name, singular)
+// Returns what a phrase introduces after "a" or a quantity.
+fn counted_names(words: [Word], first: Int, phrase: Phrase) -> List<Name> {
+  // If the "a" is only a letter, the words after it are read again, and introduce a name too.
+  reading: Reading = if is_likely_letter(words, first) { :overlong } else { :whole }
+  var names = List<Name>()
+  for text in phrase.names {
     if phrase.is_any_number {
-      [one, if one == name { with_last_word(name, plural) } else { name }]
-    } else if first_word == "another" {
-      [name, "other {name}"]
+      one = with_last_word(text, singular)
+      many = if one == text { with_last_word(text, plural) } else { copy text }
+      names.push(Name { text: one })
+      names.push(Name { text: many })
     } else {
-      [name]
+      names.push(Name { text, reading })
+      if words[first].text == "another" { names.push(Name { text: "other {text}" }) }
     }
-  })
+  }
+
+  names
 }
 
 // What a claim is for can be named by its last words, so that "The method of claim 1" can follow
@@ -363,7 +393,7 @@ pub fn has_last_words(name: Str, words: Str) -> Bool {
 }
 
 // A phrase with no article can be new too, as in "comprising springs" or "made of steel".
-fn bare_names(words: [Word], start: Int, phrase: Phrase) -> List<Text> {
+fn bare_names(words: [Word], start: Int, phrase: Phrase) -> List<Name> {
   before = class_at(words, start - 1)
   if phrase.end == start or before == :auxiliary { return [] }
 
@@ -376,11 +406,23 @@ fn bare_names(words: [Word], start: Int, phrase: Phrase) -> List<Text> {
     return []
   }
 
-  if may_begin_with_verb(words, start, phrase) {
-    return phrase.names + [name_of(words[start + 1..phrase.end])]
+  var names = as_whole(phrase.names)
+  if not may_begin_with_verb(words, start, phrase) { return names }
+
+  var rest = Name { text: name_of(words[start + 1..phrase.end]) }
+  if is_verb_likely(words, start) {
+    // The series in "to upper and lower jaws" has no verb, so it's the rest that isn't a name.
+    if phrase.series is none { names[0].reading = :overlong } else { rest.reading = :overlong }
   }
 
-  copy phrase.names
+  names.push(rest)
+  names
+}
+
+// A verb is unlikely to open a claim, and in "with locking pins" or "a pair of locking pins".
+fn is_verb_likely(words: [Word], at: Int) -> Bool {
+  before = word_at(words, at - 1)
+  at > 0 and before != "with" and not (before == "of" and collectives.has(word_at(words, at - 2)))
 }
 
 // In "receiving data" and "to hold sheets", the first word is a verb.

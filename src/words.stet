@@ -74,6 +74,8 @@ pub fn word_at(words: [Word], at: Int) -> Str { words.get(at)?.text else "" }
 // One capital letter alone in round brackets. `end` is the offset after them.
 pub data Label { letter: Char, end: Size }
 
+pub const words_in_label = 3  // Each of its brackets is a word.
+
 pub fn label_at(words: [Word], at: Int) -> Label? {
   if word_at(words, at) != "(" or word_at(words, at + 2) != ")" { return none }
   [letter] = words[at + 1].text.char_list() else return none
