@@ -1,14 +1,17 @@
 // Runs the calls on a document, and describes their events, for the tests of every module.
 import ./check { Checker }
+import ./citations { Citations }
 import ./expand { Expander }
 import ./layout
 import ./model { Model }
 import ./patent { Patent }
+import ./phrases { Mention }
 import ./protocol { Chain, Check, Done, Event, Expand, Fault, NamedSource, Renumber }
 import ./references
 import ./renumber { Renumberer }
 import ./source { Span }
 import ./tokens
+import ./words
 
 pub const checking: Check = Check { id: 1, document: "d" }
 pub const tracing: Check = Check { ..checking, trace: true }
@@ -211,4 +214,10 @@ pub fn bodies(document: Str) -> List<Text> {
 
 pub fn count_and_faults(lines: [Str]) -> (Int, List<Text>) {
   (Patent.parse(lines.join("\n")).claims.size, messages_in(lines))
+}
+
+// Finds the mentions in one claim's words, as if they had no references.
+pub fn mentions_in(text: Str) -> List<Mention> {
+  pieces = tokens.split(text, Span { start: 0, end: text.size })
+  phrases.find(words.join(pieces), Citations.of([], text, false)).mentions
 }

@@ -1,5 +1,4 @@
-import ./tokens
-import ./words
+import ./helpers { mentions_in }
 
 test is_short_for {
   "spring", "coil spring"                              => true
@@ -20,8 +19,7 @@ test is_short_for {
 fn index_of(claims: [Str]) -> (Index, Mention) {
   var index = Index.new(), last: Mention? = none
   for position, text in claims {
-    var mentions = phrases.find(words.join(tokens.split(text, Span { start: 0, end: text.size })))
-    phrases.mark_shortened(edit mentions)
+    mentions = mentions_in(text)
     index.add(position, mentions)
     last = mentions.last_where(mention => mention.role == :use)
   }

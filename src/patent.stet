@@ -1,13 +1,14 @@
 // A document's claims, read once when it's opened, and the tracing of a phrase through them.
 import ./chains { Gap, Graph, Node, is_chain, is_node_of, rises }
+import ./citations { Citations }
 import ./introductions { Index, Introduction, introduces_ahead, is_first }
 import ./layout { Entry }
 import ./numbering { Numbering }
-import ./phrases { Mention }
+import ./phrases { Mention, Phrases }
 import ./preamble { Preamble }
 import ./protocol { Refusal }
 import ./references { Reference }
-import ./source { Span, Unreadable }
+import ./source { Unreadable }
 import ./struck { AmendedText }
 import ./tokens
 import ./verbs { Verbs, Vocabulary }
@@ -62,19 +63,13 @@ pub fn Patent.parse(take sent: Text, is_about_claims: Bool = false) -> Patent fa
     understood = found.filter(reference => reference.is_read())
     graph.add(Node.of(numbering, position, understood.map(reference => reference.target)))
 
-    var mentions = phrases.find(words.join(pieces), citations(found, text.live))
-    opening = preamble.find(entry.body, pieces, mentions, understood)
-    mentions.retain(mention => not is_part_of_reference(mention, understood))
-    if is_about_claims {
-      mentions.retain(mention => not introduces_reference(mention, understood))
-    }
-
-    phrases.mark_shortened(edit mentions)
+    citations = Citations.of(found, text.live, is_about_claims)
+    Phrases { opening, mentions } = phrases.find(words.join(pieces), citations)
     index.add(position, mentions)
     vocabulary.add(position, pieces)
     claims.push(Claim {
       entry,
-      preamble: opening,
+      preamble: preamble.find(entry.body, pieces, opening, understood),
       references: found,
       is_dependent: not understood.is_empty(),
       uses: only_uses(mentions),
@@ -99,27 +94,6 @@ fn only_uses(take mentions: List<Mention>) -> List<Mention> {
   }
 
   uses
-}
-
-// Returns the words of each reference, and each "claim" that's likely one too, as in "claim two".
-fn citations(found: [Reference], document: Str) -> List<Span> {
-  found
-    .filter(each => each.is_read() or each.span.text_in(document).equals_no_case_ascii("claim"))
-    .map(each => Span { start: each.start_of_words(), end: each.span.end })
-}
-
-// "The next claim" is a reference, and not a phrase that needs an introduction.
-fn is_part_of_reference(mention: Mention, found: [Reference]) -> Bool {
-  at = mention.span.start
-  found.any(reference => reference.span.start <= at < reference.span.end or reference.article == at)
-}
-
-// Where claims are among the parts, "of claim 1" mustn't introduce "the claim".
-fn introduces_reference(mention: Mention, found: [Reference]) -> Bool {
-  mention.role == :introduction
-    and found.any(
-      reference => reference.noun is some(at) and mention.span.start <= at < mention.span.end
-    )
 }
 
 // Returns the position of the claim that a request names.

@@ -1,5 +1,6 @@
 // Finds the phrases that a claim introduces ("a spring") and those that it uses ("the spring").
 // This looks at one claim alone, so a phrase has the same name in every chain.
+import ./citations { Citations }
 import ./english { can_lead_name, plural, singular }
 import ./source { Span }
 import ./words {
@@ -33,6 +34,10 @@ pub fn Mention.labeled_name(self) -> Text {
 }
 
 pub fn Mention.labeled_span(self) -> Span { Span { ..@span, end: @label?.end else @span.end } }
+
+// A claim's `mentions` are in the order of its text. Its `opening` is that of its first words, even
+// if they're a reference and so mention nothing, as in "The previous claim, wherein".
+pub data Phrases { mentions: List<Mention>, opening: Mention? }
 
 // A noun phrase, apart from its article. `end` is the index of the word after it. `series` names
 // a series as one thing: "first and second springs" are also "springs".
@@ -78,9 +83,20 @@ const idioms_before_of: List<Text> = [
 
 const idiom_starts: List<Text> = ["same", "following", "preceding", "foregoing"]
 
-// Returns a claim's mentions in the order of its text. `citations` has the words that refer to
-// other claims, in order.
-pub fn find(words: [Word], citations: [Span] = []) -> List<Mention> {
+pub fn find(words: [Word], citations: Citations) -> Phrases {
+  var mentions = read_mentions(words, citations)
+  opening = if mentions.first() is some(first) and first.span.start == words[0].span.start {
+    copy first
+  } else {
+    none
+  }
+
+  mentions.retain(each => not citations.covers(each.span, each.role == :introduction))
+  mark_shortened(edit mentions)
+  Phrases { mentions, opening }
+}
+
+fn read_mentions(words: [Word], citations: Citations) -> List<Mention> {
   var mentions = List<Mention>(), at = 0, last_end: Int? = none, reach: Reach = :nowhere
   while at < words.size {
     if not can_begin_phrase(words, at, last_end) {
@@ -202,7 +218,7 @@ fn begins_object(words: [Word], at: Int) -> Bool {
 
 // Marks each name that's just the end of a whole name in the same words. It comes after references
 // are taken out, since the 1 in "claim 1 holding coil springs" is no count.
-pub fn mark_shortened(edit mentions: List<Mention>) {
+fn mark_shortened(edit mentions: List<Mention>) {
   var first = 0, end = 0  // These enclose the mentions that overlap the one at `at`.
   for at in 0..mentions.size {
     span = mentions[at].span
@@ -223,7 +239,7 @@ fn Mention.is_whole_of(self, other: Mention) -> Bool {
 
 // `first` is the index of the article, or of the first word if there's none. After "the" or "said",
 // any words at all give a phrase with a name.
-fn read_phrase(words: [Word], first: Int, citations: [Span]) -> Phrase {
+fn read_phrase(words: [Word], first: Int, citations: Citations) -> Phrase {
   opening = words[first].class
   has_article = opening is :definite | :indefinite
   var start = if opening.is_determiner() { first + 1 } else { first }, is_any_number = false
@@ -279,12 +295,11 @@ fn read_phrase(words: [Word], first: Int, citations: [Span]) -> Phrase {
 }
 
 // Tells "the array of sensors" and "the set of claim handlers" from "the array of claim 1".
-fn names_parts(words: [Word], start: Int, citations: [Span]) -> Bool {
+fn names_parts(words: [Word], start: Int, citations: Citations) -> Bool {
   if not class_at(words, start).is_content() { return can_lead_name(word_at(words, start)) }
 
   last = words[name_end(words, start, :other) - 1]
-  next = citations.partition_point(span => span.end <= words[start].span.start)
-  citation = citations.get(next) else return true
+  citation = citations.first_after(words[start].span.start) else return true
   citation.start >= last.span.end or (citation.end <= last.span.start and last.class == :plural)
 }
 

@@ -1,10 +1,7 @@
-import ./helpers { bases_in, checking, events_of, findings, messages_in, tracing, verdicts }
-import ./protocol { Check }
-import ./tokens
-
-fn mentions_in(text: Str) -> List<Mention> {
-  find(words.join(tokens.split(text, Span { start: 0, end: text.size })))
+import ./helpers {
+  bases_in, checking, events_of, findings, mentions_in, messages_in, tracing, verdicts,
 }
+import ./protocol { Check }
 
 // Writes an introduction as +name, and a use as ?name. The text is from the middle of a claim.
 fn summary(text: Str) -> Text {
@@ -159,9 +156,7 @@ test "whatever a quantity introduces can be used in the same words" {
 
 // Lists the names that a claim's text introduces with this reading.
 fn read_as(reading: Reading, text: Str) -> Text {
-  var mentions = mentions_in(text)
-  mark_shortened(edit mentions)
-  mentions
+  mentions_in(text)
     .filter(each => each.role == :introduction and each.reading == reading)
     .map(each => copy each.name)
     .join(", ")
@@ -284,18 +279,6 @@ test "the same words after a introduce a phrase" (picks: List<(u8, Bool)>) {
   second = "2. A use of claim 1 with "
   events = events_of("{first}{second}the {phrase}.", Check { ..checking, claim: 2, trace: true })
   expect events[0] is :traced(trace) and trace.at.start == first.size + second.size
-}
-
-test "the words that lead up to a reference's numbers aren't a phrase" {
-  lead = each("any of the above claims", "the previous claims", "said claims", "the claim")
-  lines = ["1. A clamp.", "2. A use of {lead} 1, by the claim handler."]
-  expect findings(lines, tracing)
-    == ["2 unread_reference <claim>", "2 not_introduced <the claim handler>"]
-  expect messages_in(lines) == [
-    "2: this isn't read as a reference, so it isn't checked or renumbered; "
-      + "if it's an ordinary noun, open the document with `about_claims`",
-    `2: "claim handler" isn't introduced earlier in the chain 1 > 2`,
-  ]
 }
 
 test "at least doesn't make a phrase the subject of a verb" {

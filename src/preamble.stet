@@ -4,13 +4,14 @@ import ./phrases { Mention }
 import ./references { Reference }
 import ./source { Span }
 import ./tokens { Token, skip_any, text_at }
+import ./wording
 
 // `subject` is what the claim is for, or "" if it doesn't begin with that. `addition` is the text
 // after the references, if nothing but the subject comes before them.
 pub data Preamble { subject: Text, addition: Span? }
 
 const linking_words: List<Text> = [
-  "according", "accordance", "and", "any", "as", "claim", "claimed", "claims", "defined",
+  "according", "accordance", "and", "any", "as", "claimed", "defined",
   "described", "either", "forth", "in", "of", "one", "or", "per", "recited", "set", "to", "with",
 ]
 
@@ -18,9 +19,8 @@ const closings: List<Text> = [
   "above", "herein", "hereof", "inclusive", ", inclusive", "( inclusive )",
 ]
 
-pub fn find(body: Span, tokens: [Token], mentions: [Mention], references: [Reference]) -> Preamble {
-  subject = mentions.first_where(mention => mention.span.start == body.start)
-    else return Preamble { subject: "", addition: none }
+pub fn find(body: Span, tokens: [Token], opening: Mention?, references: [Reference]) -> Preamble {
+  subject = opening else return Preamble { subject: "", addition: none }
   last = references.last() else return Preamble { subject: subject.name, addition: none }
 
   var is_plain = true
@@ -30,7 +30,7 @@ pub fn find(body: Span, tokens: [Token], mentions: [Mention], references: [Refer
     is_plain = at < subject.span.end
       or token.kind != :letters
       or linking_words.has(token.text)
-      or (token.text == "patent" and english.claim_words.has(text_at(tokens, index + 1)))
+      or wording.is_in_claim_noun(tokens, index)
       or references.any(each => each.start_of_words() <= at < each.span.end)
   }
 

@@ -23,6 +23,7 @@ pub data Lead {
   direction: Direction? = none,
 }
 
+const kinds_of_claim: List<Text> = ["patent"]
 const number_labels: List<Text> = ["no .", "nos .", "no", "nos", "numbers", "number", "#"]
 const separators: List<Text> = [",", "or", "and", "/", "&"]
 
@@ -44,10 +45,15 @@ const choices: List<Text> = [
 
 const indefinite_choices: List<Text> = ["any one", "any", "an", "a"]
 
+// Returns whether a token is one of the words of "claim" or "patent claim".
+pub fn is_in_claim_noun(tokens: [Token], at: Int) -> Bool {
+  claim_words.has(text_at(tokens, skip_any(tokens, at, kinds_of_claim) else at))
+}
+
 // Reads backward from `claim_at`, which is where "claim" is.
 pub fn read_lead(tokens: [Token], claim_at: Int, floor: Size) -> Lead {
   var lead = Lead { start: claim_at, floor }
-  _ = lead.extend(tokens, ["patent"])
+  _ = lead.extend(tokens, kinds_of_claim)
   lead.extend_by_count(tokens)
   if lead.extend(tokens, earlier_words) {
     lead.direction = :earlier
