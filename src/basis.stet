@@ -2,10 +2,11 @@
 // missing. Each question is put to all of a claim's chains at once.
 import ./chains { Gap, has_introduction, is_chain, rises }
 import ./clashes { Names }
-import ./introductions { Candidate, has_candidate, introduces_ahead, is_among, last_word }
+import ./introductions { Candidate, has_candidate, introduces_ahead, is_among }
 import ./patent { Patent }
 import ./phrases { Mention }
 import ./protocol { NamedSource, Reason }
+import ./shortening { last_word }
 
 part proofs/basis
 

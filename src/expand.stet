@@ -3,8 +3,8 @@ import unicode
 import ./chains { is_chain, is_not_before_itself, is_passed }
 import ./layout { Entry }
 import ./patent { Patent }
-import ./phrases
 import ./protocol { Chain, Done, Event, Expand, Refusal }
+import ./shortening
 import ./source { Span }
 import ./struck { AmendedText }
 
@@ -139,5 +139,5 @@ fn add_rest(edit text: Text, document: AmendedText, entry: Entry, dropped: Span)
 
 // "The clamp" can stand for "A pipe clamp", but not the other way around.
 fn is_same_subject(later: Str, earlier: Str) -> Bool {
-  earlier == later or phrases.has_last_words(earlier, later)
+  earlier == later or shortening.is_ending_of(later, earlier)
 }

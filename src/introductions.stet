@@ -1,5 +1,6 @@
 // Which claims introduce each phrase, and so whether one does ahead of a use of it.
-import ./phrases { Mention, Reading, is_prefix }
+import ./phrases { Mention, Reading }
+import ./shortening { is_short_for, last_word }
 import ./source { Span }
 
 // Where a claim introduces a phrase, and the letter of its label.
@@ -81,6 +82,11 @@ fn Introduction.suits(self, use: Mention) -> Bool {
   @letter is none or use.label is none or @letter == use.letter()
 }
 
+// Returns whether this counts for a use in the claim at `position`.
+fn Introduction.is_ahead_of(self, position: Size, use: Mention) -> Bool {
+  @suits(use) and (@position < position or (@position == position and @span.end <= use.span.start))
+}
+
 pub fn Index.new() -> Index {
   claim result.mentions.size == 0
 
@@ -150,17 +156,12 @@ pub fn Index.introduces_first(self, position: Size, use: Mention) -> List<Bool> 
   places = @places.get(use.name) else return found
   for index, place in places {
     invariant every at in 0..position + 1 {
-      found[at] == any done in places[..index] {
-        done.position == at
-          and done.suits(use)
-          and (at < position or done.span.end <= use.span.start)
-      }
+      found[at]
+        == any done in places[..index] { done.position == at and done.is_ahead_of(position, use) }
     }
 
     if place.position > position { break }
-    if place.suits(use) and (place.position < position or place.span.end <= use.span.start) {
-      found[place.position] = true
-    }
+    if place.is_ahead_of(position, use) { found[place.position] = true }
   }
 
   found
@@ -216,10 +217,6 @@ pub fn Index.find_in_chain(self, is_in_chain: [Bool], use: Mention) -> Introduct
   })
 
   first_in_claim(places, nearest.position, use)
-}
-
-fn Introduction.is_ahead_of(self, position: Size, use: Mention) -> Bool {
-  @suits(use) and (@position < position or (@position == position and @span.end <= use.span.start))
 }
 
 // A longer name that a use may be short for, and a claim that introduces it.
@@ -287,25 +284,6 @@ fn Index.find_as_candidate(self, position: Size, use: Mention, name: Str) -> Lis
     .map(place => Candidate { name, position: place.position })
 }
 
-// Whether a longer name has the same last word, and the short one's other words in order.
-fn is_short_for(short: Str, name: Str) -> Bool {
-  claim if result { name.has(' ') and last_word(name) == last_word(short) }
-
-  if name.size <= short.size or last_word(name) != last_word(short) { return false }
-  var wanted = short, is_found = false
-  var left: Str? = short  // What's wanted after this word's prefixes, or none if they didn't match.
-  for word in name.split(' ') {
-    is_found = left == word
-    left = if left is some(words) and words.cut(' ').0 == word { words.cut(' ').1 } else { none }
-    if not is_prefix(word) {
-      wanted = left else wanted
-      left = wanted
-    }
-  }
-
-  is_found
-}
-
 // Of a phrase's names in several lengths, a use has just one for a candidate.
 fn can_stand_for(reading: Reading, name: Str, short: Str) -> Bool {
   match reading {
@@ -314,8 +292,6 @@ fn can_stand_for(reading: Reading, name: Str, short: Str) -> Bool {
     :overlong => short.cut(' ') is (first, some(_)) and first == name.cut(' ').0
   }
 }
-
-pub fn last_word(name: Str) -> Str { name.cut_last(' ').1 else name }
 
 // Words share groups, since a list for each could double the memory that a document takes.
 fn group_of(word: Str) -> u8 {

@@ -1,20 +1,5 @@
 import ./helpers { mentions_in }
 
-test is_short_for {
-  "spring", "coil spring"                              => true
-  "first arm", "first pivot arm"                       => true
-  "pivot arm", "first pivot arm"                       => true
-  "first steel arm", "long first thin steel pivot arm" => true
-  "arm arm", "arm pivot arm"                           => true
-  "spring", "spring"                                   => false
-  "spring", "spring seat"                              => false
-  "spring", "coil springs"                             => false
-  "ring", "coil spring"                                => false
-  "steel spring", "coil spring"                        => false
-  "pivot first arm", "first steel pivot arm"           => false
-  "arm arm", "first pivot arm"                         => false
-}
-
 // Indexes some claims, and returns the last one's last use too.
 fn index_of(claims: [Str]) -> (Index, Mention) {
   var index = Index.new(), last: Mention? = none

@@ -2,6 +2,7 @@
 // This looks at one claim alone, so a phrase has the same name in every chain.
 import ./citations { Citations }
 import ./english { can_lead_name, plural, singular }
+import ./shortening
 import ./source { Span }
 import ./words {
   Label, Setting, Word, class_at, end_after_noun, label_at, name_end, phrase_end, setting_at,
@@ -56,8 +57,6 @@ type Name { text: Text, reading: Reading = :whole }
 // lever isn't new. It covers all of a subject, as in "wherein the spring, lever and pin", but
 // elsewhere a comma often leads on to new parts.
 type Reach = nowhere | past_conjunction | through_subject
-
-const max_short_form_words = 8
 
 const collectives: List<Text> = ["plurality", "pair", "set", "series", "array"]
 
@@ -165,7 +164,10 @@ fn names_of(words: [Word], first: Int, phrase: Phrase, is_covered: Bool) -> List
 
   if names.is_empty() { return names }
   if phrase.series is some(text) { names.push(Name { text }) }
-  if first == 0 { names.append(as_whole(short_forms(names[0].text))) }
+
+  // What a claim is for can be named by its last words, so that "The method of claim 1" can follow
+  // "A computer-implemented method".
+  if first == 0 { names.append(as_whole(shortening.endings_of(names[0].text))) }
   names
 }
 
@@ -387,24 +389,6 @@ fn counted_names(words: [Word], first: Int, phrase: Phrase) -> List<Name> {
   }
 
   names
-}
-
-// What a claim is for can be named by its last words, so that "The method of claim 1" can follow
-// "A computer-implemented method".
-fn short_forms(name: Str) -> List<Text> {
-  parts = name.words().list()
-  List
-    .filled_by(min(parts.size - 1, max_short_form_words), at => parts.last_items(at + 1).join(" "))
-    .filter(form => has_last_words(name, form))
-}
-
-// One of these is part of the word after it, which means the opposite without it.
-pub fn is_prefix(word: Str) -> Bool { word is "non" | "anti" }
-
-// Returns whether a longer name ends in just these words.
-pub fn has_last_words(name: Str, words: Str) -> Bool {
-  start = name.strip_suffix(" {words}") else return false
-  not is_prefix(start.cut_last(' ').1 else start)
 }
 
 // A phrase with no article can be new too, as in "comprising springs" or "made of steel".
