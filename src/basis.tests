@@ -243,7 +243,6 @@ fn start_of(event: Event) -> Int? {
   }
 }
 
-// Rule 16.
 fn expect_only_missing_phrases_change(strict: [Event], events: [Event]) {
   expect events.size == strict.size
   var claim_start = 0

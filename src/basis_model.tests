@@ -137,7 +137,7 @@ pub fn Listing.judge(self, chain: [Int], at: Int) -> Outcome {
   Outcome { rule: if name == "surface" and use.is_before_of { "property" } else { "lacking" } }
 }
 
-// The first two rules.
+// Judges whether a name is introduced, or else is a short form.
 fn judge_name(earlier: [Earlier], name: Str) -> Outcome? {
   if trace_name(earlier, name) is some(found) {
     return Outcome { rule: "introduced", found: [found] }

@@ -109,7 +109,7 @@ pub spec fn Checker.item_count(self, current: Claim) -> Int {
   current.references.size + if @skips(current) { 0 } else { current.uses.size }
 }
 
-// Rule 17: a claim ends with one event, which is `skipped` only if it's withdrawn.
+// A claim ends with one event, which is `skipped` only if it's withdrawn.
 pub spec fn Checker.is_ending(self, events: [Event], current: Claim) -> Bool {
   if @skips_withdrawn and current.entry.is_withdrawn {
     events == [:skipped(Skipped { claim: current.entry.number })]
@@ -143,7 +143,7 @@ pub spec fn Checker.is_answer(self, events: [Event], patent: Patent) -> Bool {
   }
 }
 
-// Rules 2, 8 and 12: whatever the options, an examiner hears of each reference that's to a later
+// Whatever the options, an examiner hears of each reference that's to a later
 // or deleted claim, or that wasn't read.
 pub proof fn hides_no_bad_reference(checker: Checker, events: [Event], patent: Patent) {
   require checker.position < patent.claims.size
@@ -193,7 +193,7 @@ fn Checker.check_item(self, patent: Patent) -> List<Event>? {
   if @is_tracing { [:traced(traced(patent, @position, use))] } else { [] }
 }
 
-// Rule 15: a chain that lacks the phrase outweighs an ambiguous one, and it's implied only if
+// A chain that lacks the phrase outweighs an ambiguous one, and it's implied only if
 // there's neither.
 pub spec fn is_judgment_of(event: Event, patent: Patent, position: Size, use: Mention) -> Bool {
   numbers = patent.numbering.numbers

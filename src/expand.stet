@@ -79,7 +79,7 @@ pub fn Expander.step(edit self, patent: Patent) -> List<Event> {
   [
     :chain(Chain {
       chain: patent.numbers_at(positions),
-      is_broken: patent.is_cut_short(positions[0]),
+      is_broken: patent.is_broken(positions[0]),
       text: full_text(patent, positions),
     }),
   ]

@@ -33,7 +33,7 @@ pub spec fn is_only(found: [Fault], own: Int, kind: FaultKind) -> Bool {
   found is [fault] and fault.claim == own and fault.kind == kind and fault.numbers is none
 }
 
-// Rules 2 and 4: these are exactly the faults of a reference from the claim at `position`.
+// Whether these are exactly the faults of a reference from the claim at `position`.
 pub spec fn are_faults_of(found: [Fault], numbers: [Int], position: Size, target: Target) -> Bool {
   own = numbers.get(position) else return false
   match target {
@@ -85,7 +85,7 @@ pub fn of_reference(patent: Patent, position: Size, reference: Reference) -> Lis
   [Fault { claim: owner.entry.number, kind, at: excerpt(patent, reference.span), message }]
 }
 
-// Rules 2, 8 and 12 hold in a claim that's skipped too, so it still gets these faults.
+// A reference that is or could be to a later or deleted claim is reported even in a skipped claim.
 pub fn is_always_reported(fault: Fault) -> Bool {
   match fault.kind {
     :deleted_claim | :later_claim | :unread_reference => true
@@ -155,7 +155,7 @@ fn name_claims(range: Range) -> Text {
   }
 }
 
-// Rule 4: the fault names a real chain that lacks the phrase, and just the parents that have one.
+// Whether a fault names a real chain that lacks the phrase, and just the parents that have one.
 pub spec fn is_fault_of(fault: Fault, patent: Patent, position: Size, use: Mention) -> Bool {
   fault.kind == :not_introduced
     and patent.numbering.numbers.get(position) == fault.claim
@@ -229,7 +229,7 @@ fn of_phrase(
     "the chain {chain.map(number => "{number}").join(" > ")}"
   }
 
-  note = if patent.is_cut_short(gap.chain[gap.chain.size - 1]) {
+  note = if patent.is_broken(gap.chain[gap.chain.size - 1]) {
     ", which begins with a faulty reference"
   } else {
     ""

@@ -113,15 +113,16 @@ pub fn Patent.numbers_at(self, positions: [Size]) -> List<Int> {
   positions.map(position => @numbering.numbers[position])
 }
 
-// Returns whether a chain with this root ends at a faulty reference, and not an independent claim.
-pub fn Patent.is_cut_short(self, root: Size) -> Bool { @claims[root].is_dependent }
+// Returns whether a chain with this root begins with a faulty reference, and not with an
+// independent claim.
+pub fn Patent.is_broken(self, root: Size) -> Bool { @claims[root].is_dependent }
 
 // Whether a chain has no claim that introduces a phrase ahead of this use of it.
 pub spec fn Patent.lacks(self, chain: [Size], position: Size, use: Mention) -> Bool {
   every at in chain { not introduces_ahead(@index.mentions, at, position, use) }
 }
 
-// Rule 1: every one of a claim's chains introduces the phrase first.
+// Whether every one of a claim's chains introduces the phrase first.
 pub spec fn Patent.is_introduced(self, position: Size, use: Mention) -> Bool {
   every chain: List<Size> {
     not (is_chain(@graph.nodes, position, chain) and @lacks(chain, position, use))
@@ -168,7 +169,7 @@ pub fn Patent.find_sources(self, position: Size, use: Mention) -> List<Introduct
   claim rises(result.map(place => place.position))
   claim every place in result { is_first(place, @index.mentions, use) }
 
-  // Rule 14: a use is never traced to an introduction with another label.
+  // A use is never traced to an introduction with another label.
   claim every place in result {
     not (place.letter is some(letter) and use.label is some(label) and label.letter != letter)
   }

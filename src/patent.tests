@@ -1,5 +1,5 @@
-// A claim means the same under any heading, so these compare a document whose headings are drawn
-// with the same claims headed "1.".
+// These compare the answers of every call for two documents that should mean the same. They differ
+// in their headings, in their line breaks, or in having "claim" for one of their nouns.
 import ./helpers { events_of, events_of_every_call, skipping }
 import ./model { Draft, model_of }
 import ./protocol { Event }

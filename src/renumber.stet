@@ -240,7 +240,7 @@ fn Renumberer.meaning_if_kept(self, old_number: Int, reference: Reference) -> Ra
   }
 }
 
-// Rule 3: the text of a reference in the preview names just the new numbers of the surviving claims
+// Whether the text of a reference in the preview names just the new numbers of the surviving claims
 // that it pointed at, either by its `original` words or by listing them. Words that weren't read
 // stay as they are.
 pub spec fn Renumberer.is_wording(
@@ -288,8 +288,8 @@ fn Renumberer.rewrite(
   spelling.write(targets, reference, patent.text.live)
 }
 
-// Rules 2 and 4 in a preview: these are exactly the faults of a reference from the claim that's
-// being written. They use the old numbers.
+// Whether these are exactly the faults of a reference from the claim that's being written. They
+// use the old numbers.
 pub spec fn Renumberer.are_faults(self, found: [Fault], numbers: [Int], target: Target) -> Bool {
   order = @plan.order
   position = order.get(@done) else return false

@@ -38,7 +38,9 @@ pub fn write(ranges: [Range], replaced: Reference, document: Str) -> Text {
   "{opening_for(ranges, replaced)}{numbers}{closing_for(ranges, replaced, document)}"
 }
 
-// "That of" keeps a reference from being read as the end of a range.
+// Where "herein" will follow, "the" is there for the reader, to make one phrase of "the claim 3
+// herein". Those words could end a range, so after the likes of "claim 1 to" it's "that of claim
+// 3".
 fn opening_for(ranges: [Range], replaced: Reference) -> Str {
   if not replaced.is_in_words { return "" }
   if ranges.sum(range => range.last - range.first + 1) > 1 { return "any one of claims " }

@@ -1,4 +1,5 @@
-// Struck text is read as if it weren't there, so these compare a document with and without it.
+// Struck text is read as if it weren't there, so most of these compare a document with and without
+// it.
 import ./helpers {
   brief, events_of, events_of_every_call, expanded, findings, messages_in, preview, skipping,
   tracing,
