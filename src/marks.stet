@@ -107,8 +107,8 @@ fn read_mark(text: Str) -> Mark? {
 // Returns none if these words don't begin a mark.
 fn standing_of(words: Str) -> Standing? {
   if strip_canceled(words) is not none { return :canceled }
-  if strip_words(words, "withdrawn") is not none { return :withdrawn }
-  if strip_any(words, status_words) is not none { :live } else { none }
+  if strip_any(words, status_words) is none { return none }
+  if strip_words(words, "withdrawn") is none { :live } else { :withdrawn }
 }
 
 // If `text` begins with words such as "canceled" or "previously deleted", returns what follows.

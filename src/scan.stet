@@ -30,13 +30,14 @@ pub fn strip_words(text: Str, words: Str) -> Str? {
   rest
 }
 
-// Does the same for the first of several choices that fits.
+// Does the same for the first of several choices that fits. They have to be in lower case.
 pub fn strip_any(text: Str, choices: [Text]) -> Str? {
   from text
 
   start = trim_start(text)
+  initial = (try start.get(0)).lower_ascii()  // This rules out most choices quickly.
   for words in choices {
-    if strip_words(start, words) is some(rest) { return rest }
+    if words[0] == initial and strip_words(start, words) is some(rest) { return rest }
   }
 
   none

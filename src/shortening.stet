@@ -6,18 +6,11 @@ const max_ending_words = 8
 
 pub fn last_word(name: Str) -> Str { name.cut_last(' ').1 else name }
 
-fn is_negation(word: [u8]) -> Bool { word == "non" or word == "anti" }
-
-// Returns whether the byte at `at` is a space that ends a term.
-fn ends_term(name: [u8], at: Int) -> Bool {
-  if name.get(at) != ' ' { return false }
-  before = name[..at]
-  not is_negation(before.cut_last(' ').1 else before)
-}
+fn ends_term(word: Str) -> Bool { word is not "non" | "anti" }
 
 // Returns whether a longer name ends in just these terms.
 pub fn is_ending_of(ending: Str, name: Str) -> Bool {
-  name.ends_with(ending) and ends_term(name, name.size - ending.size - 1)
+  name.strip_suffix(" {ending}") is some(start) and ends_term(last_word(start))
 }
 
 // Returns a name's short endings, such as "method" for "computer implemented method".
@@ -35,11 +28,12 @@ pub fn is_short_for(short: Str, name: Str) -> Bool {
   if name.size <= short.size or last_word(name) != last_word(short) { return false }
 
   // Each term but the last is crossed off the short name, if it's the next one there.
-  var unmatched = short.bytes, term_start = 0
-  for at in 0..name.size {
-    if ends_term(name, at) {
-      unmatched = unmatched.strip_prefix(name.bytes[term_start..at + 1]) else unmatched
-      term_start = at + 1
+  var unmatched = short.bytes, term_start = 0, next_word = 0
+  for word in name.split(' ') {
+    next_word += word.size + 1
+    if next_word <= name.size and ends_term(word) {
+      unmatched = unmatched.strip_prefix(name.bytes[term_start..next_word]) else unmatched
+      term_start = next_word
     }
   }
 
