@@ -30,8 +30,9 @@ pub fn is_short_for(short: Str, name: Str) -> Bool {
   // Each term but the last is crossed off the short name, if it's the next one there.
   var unmatched = short.bytes, term_start = 0, next_word = 0
   for word in name.split(' ') {
+    if word.size >= name.size - next_word { break }  // It's the last word.
     next_word += word.size + 1
-    if next_word <= name.size and ends_term(word) {
+    if ends_term(word) {
       unmatched = unmatched.strip_prefix(name.bytes[term_start..next_word]) else unmatched
       term_start = next_word
     }
