@@ -1,5 +1,5 @@
 import ./helpers {
-  brief, checking, events_of, expect_unread, faults_among, findings, messages_in, skipping, tracing,
+  brief, checking, events_of, expect_unread, faults_among, messages_in, skipping, tracing,
 }
 import ./model { Draft, Model, model_of }
 import ./samples { restricted_clamps }

@@ -1,4 +1,4 @@
-import ./helpers { Answers, answers_to, expanded, findings, preview, references_in }
+import ./helpers { Effect, effect_of, expanded, findings, preview, references_in }
 
 test "a quantity after a reference isn't a claim" {
   rest =
@@ -58,13 +58,13 @@ test "an amount or a name after a reference gives no parent, and keeps its digit
     " and 3 to 4 mass% of tin",
     " to 1,200 degrees",
   )
-  expect answers_to("claim 2{rest}") == Answers { parents: [2], text: "claim 1{rest}" }
+  expect effect_of("claim 2{rest}") == Effect { parents: [2], text: "claim 1{rest}" }
 }
 
 test "a figure that may be an amount or a claim is left alone and reported" {
   (rest, figure) = each((" and 3,5 % tin", "3,5"), (" to 400 K", "400"), (" and 3' UTR", "3"))
-  expect answers_to("claim 2{rest}")
-    == Answers { parents: [2], text: "claim 1{rest}", faults: ["5 unread_reference <{figure}>"] }
+  expect effect_of("claim 2{rest}")
+    == Effect { parents: [2], text: "claim 1{rest}", faults: ["5 unread_reference <{figure}>"] }
 }
 
 test "a claim's number is still read before a plural, a measure or a clause" {
@@ -75,9 +75,9 @@ test "a claim's number is still read before a plural, a measure or a clause" {
     ("claims 2,3 wherein a lid is red", "claims 1,2 wherein a lid is red"),
     ("claim 2 and 3, wherein a lid is red", "claim 1 and 2, wherein a lid is red"),
   )
-  expect answers_to(before) == Answers { parents: [2, 3], text: after }
-  expect answers_to("claims 2 to 4 mixed with dyes")
-    == Answers { parents: [2, 3, 4], text: "claims 1 to 3 mixed with dyes" }
+  expect effect_of(before) == Effect { parents: [2, 3], text: after }
+  expect effect_of("claims 2 to 4 mixed with dyes")
+    == Effect { parents: [2, 3, 4], text: "claims 1 to 3 mixed with dyes" }
 }
 
 const single_references: List<(Text, Int)> = [
@@ -104,9 +104,9 @@ const unit_spellings: List<Text> = [
 ]
 
 fn expect_amount_is_kept(reference: Str, parent: Int, amount: Str) {
-  found = answers_to("{reference} and {amount} of tin")
+  found = effect_of("{reference} and {amount} of tin")
   expect found.parents == [parent]
-  expect found.text == "{answers_to(reference).text} and {amount} of tin"
+  expect found.text == "{effect_of(reference).text} and {amount} of tin"
     or found.text == "the claim 3 herein and {amount} of tin"
   expect found.faults.all(fault => fault.starts_with("5 unread_reference"))
 }
@@ -163,7 +163,7 @@ test "a measure, a count or a name gives no parent, in any list or range" {
     "4-(methylamino)butanol",
     "4,5-(methylenedioxy)aniline",
   )
-  found = answers_to(list + rest)
+  found = effect_of(list + rest)
   expect found.parents == parents and found.text.ends_with(rest)
   expect found.faults.all(fault => fault.starts_with("5 unread_reference"))
 }
@@ -194,7 +194,7 @@ test "a claim's number is read before a clause, in any list or range" {
     " is tin",
     " hold a pin",
   )
-  found = answers_to("{list}4{rest}")
+  found = effect_of("{list}4{rest}")
   expect found.parents == parents + [4] and found.faults == []
   expect found.text.ends_with("3{rest}")
 }
@@ -214,29 +214,29 @@ test "a figure that could be a claim is either read or reported" {
     " or 3 useful for pins",
     ",5 mm wide",
   )
-  found = answers_to("{list}4{rest}")
+  found = effect_of("{list}4{rest}")
   expect found.parents.has(4) != found.faults.any(fault => fault.contains("4"))
   expect found.parents.has(4) or (found.text.ends_with("4{rest}") and found.parents != [])
   expect found.parents[0] == parents[0]
 }
 
 test "a figure is reported if it could end the claims or begin an amount" {
-  expect answers_to("claim 2 to 3 dissolves").faults == ["5 unread_reference <3>"]
-  expect answers_to("claim 2 or 3 bolts").faults == ["5 unread_reference <3>"]
-  expect answers_to("claim 2 and 3-4 supports").faults == ["5 unread_reference <3-4>"]
-  expect answers_to("claims 2 and 3 to 4 liters").faults == ["5 unread_reference <3 to 4>"]
-  expect answers_to("claim 2 to 3 to 4 liters").faults == ["5 unread_reference <3 to 4>"]
-  expect answers_to("claims 2 to 3 and 4 to 5 liters").faults == []
+  expect effect_of("claim 2 to 3 dissolves").faults == ["5 unread_reference <3>"]
+  expect effect_of("claim 2 or 3 bolts").faults == ["5 unread_reference <3>"]
+  expect effect_of("claim 2 and 3-4 supports").faults == ["5 unread_reference <3-4>"]
+  expect effect_of("claims 2 and 3 to 4 liters").faults == ["5 unread_reference <3 to 4>"]
+  expect effect_of("claim 2 to 3 to 4 liters").faults == ["5 unread_reference <3 to 4>"]
+  expect effect_of("claims 2 to 3 and 4 to 5 liters").faults == []
 }
 
 test "a word that may be a verb leaves a claim's number alone where one is due" {
   list = each("claim 2 or 3", "claim 2-3", "claims 2 and 3", "claims 2 to 3")
   rest = each(" supports", " dissolves in water", " hold pins", " useful for pins", " e.g. a pin")
-  found = answers_to(list + rest)
+  found = effect_of(list + rest)
   expect found.parents == [2, 3] and found.faults == []
 }
 
-expect answers_to("claims 2 to 3 and 4 bolts").parents == [2, 3, 4]
+expect effect_of("claims 2 to 3 and 4 bolts").parents == [2, 3, 4]
 
 fn findings_in_mix(words: Str) -> List<Text> {
   findings(["1. A resin.\n2. A dye.\n3. A wax.\n4. A mix comprising a resin of {words}."])
@@ -316,7 +316,7 @@ test "a list ends at the first figure that isn't read" {
     ("claim 2 and 3 or 4 grams of tin", "3 or 4"),
     ("claim 2 to 4 useful for cutting", "4"),
   )
-  expect answers_to(words, resins) == Answers {
+  expect effect_of(words, resins) == Effect {
     parents: [2],
     text: words.replace("2", "1"),
     faults: ["5 unread_reference <{figure}>"],
@@ -328,5 +328,5 @@ test "an or that offers one more claim doesn't make an amount" {
     ("claim 2, 3 or 4 holding pins", "claim 1, 2 or 3 holding pins"),
     ("claim 2 or 3 or more preferably claim 4", "claim 1 or 2 or more preferably claim 3"),
   )
-  expect answers_to(before, resins) == Answers { parents: [2, 3, 4], text: after }
+  expect effect_of(before, resins) == Effect { parents: [2, 3, 4], text: after }
 }

@@ -103,6 +103,10 @@ pub fn messages_in(lines: [Str]) -> List<Text> {
   messages_of(faults_among(events_of(lines.join("\n"), checking)))
 }
 
+pub fn count_and_faults(lines: [Str]) -> (Int, List<Text>) {
+  (Patent.parse(lines.join("\n")).claims.size, messages_in(lines))
+}
+
 // Describes one of a check's events by its claim, its kind and the text that it's about.
 pub fn brief(event: Event) -> Text {
   match event {
@@ -122,6 +126,25 @@ pub fn findings(lines: [Str], request: Check = checking) -> List<Text> {
   events_of(lines.join("\n"), request)
     .filter(event => event is :fault(_) | :traced(_) | :implied(_))
     .map(event => brief(event))
+}
+
+fn place_of(source: NamedSource) -> Text {
+  "{source.name} {source.claim}:{source.start}-{source.end}"
+}
+
+// Describes each fault and implied phrase, with its chain and sources.
+pub fn bases_in(lines: [Str]) -> List<Text> {
+  events_of(lines.join("\n"), implying).filter_map(event => match event {
+    :fault(fault) => {
+      candidates = (fault.candidates else []).map(each => ", {place_of(each)}").join("")
+      "<{fault.at.text}> {fault.kind} {fault.chain else []} by {fault.parents else []}{candidates}"
+    }
+    :implied(each) => {
+      source = each.source.map(found => ", {place_of(found)}") else ""
+      "<{each.at.text}> {each.reason} {each.chain}{source}"
+    }
+    else => none
+  })
 }
 
 // Describes what `implied` makes of each phrase that isn't introduced, with the names it rests on.
@@ -144,38 +167,6 @@ pub fn expect_unread(plain: Model, own: Int, found: [Fault]) {
     == List.filled_by(draft.citations.size, at => at).filter_map(at => draft.unread_at(at))
 }
 
-// Describes each reference that's read in the text of claim 7, as its own words and what they mean.
-pub fn references_in(text: Str) -> List<Text> {
-  found = references.find(tokens.split(text, Span { start: 0, end: text.size }), 7)
-  found.filter(reference => reference.is_read()).map(reference => {
-    meaning = if reference.target is :numbers(range) {
-      "{range.first}..{range.last}"
-    } else {
-      "{reference.target}"
-    }
-
-    "{reference.span.text_in(text)} = {meaning}"
-  })
-}
-
-const kits = "1. A vise.\n2. A resin.\n3. A dye.\n4. A dye.\n5. A kit with a resin of "
-
-// What every call makes of the words that end the last of five claims. The `text` is those words
-// once claim 1 is deleted.
-pub data Answers { parents: List<Int>, text: Text, faults: List<Text> = [] }
-
-pub fn answers_to(words: Str, start: Str = kits) -> Answers {
-  document = "{start}{words}."
-  found = preview(document, [1])
-  faults = found.faults.map(fault => brief(:fault(fault)))
-  expect findings([document]) == faults
-  Answers {
-    parents: expanded(document, 5).0.map(each => each.chain[0]),
-    text: found.claims[3].trim_prefix("4. A kit with a resin of ").trim_suffix("."),
-    faults,
-  }
-}
-
 // Returns each number that a claim refers to.
 pub fn cited_at(patent: Patent, position: Size) -> List<Int> {
   patent.claims[position].references.flat_map(reference => match reference.target {
@@ -188,23 +179,22 @@ pub fn cited_at(patent: Patent, position: Size) -> List<Int> {
   })
 }
 
-fn place_of(source: NamedSource) -> Text {
-  "{source.name} {source.claim}:{source.start}-{source.end}"
-}
+const kits = "1. A vise.\n2. A resin.\n3. A dye.\n4. A dye.\n5. A kit with a resin of "
 
-// Describes each fault and implied phrase, with its chain and sources.
-pub fn bases_in(lines: [Str]) -> List<Text> {
-  events_of(lines.join("\n"), implying).filter_map(event => match event {
-    :fault(fault) => {
-      candidates = (fault.candidates else []).map(each => ", {place_of(each)}").join("")
-      "<{fault.at.text}> {fault.kind} {fault.chain else []} by {fault.parents else []}{candidates}"
-    }
-    :implied(each) => {
-      source = each.source.map(found => ", {place_of(found)}") else ""
-      "<{each.at.text}> {each.reason} {each.chain}{source}"
-    }
-    else => none
-  })
+// What every call makes of the words that end the last of five claims. The `text` is those words
+// once claim 1 is deleted.
+pub data Effect { parents: List<Int>, text: Text, faults: List<Text> = [] }
+
+pub fn effect_of(words: Str, start: Str = kits) -> Effect {
+  document = "{start}{words}."
+  found = preview(document, [1])
+  faults = found.faults.map(fault => brief(:fault(fault)))
+  expect findings([document]) == faults
+  Effect {
+    parents: expanded(document, 5).0.map(each => each.chain[0]),
+    text: found.claims[3].trim_prefix("4. A kit with a resin of ").trim_suffix("."),
+    faults,
+  }
 }
 
 // Describes each surviving claim by its number and its words.
@@ -212,8 +202,18 @@ pub fn bodies(document: Str) -> List<Text> {
   layout.split(document).map(entry => "{entry.number}: {entry.body.text_in(document)}")
 }
 
-pub fn count_and_faults(lines: [Str]) -> (Int, List<Text>) {
-  (Patent.parse(lines.join("\n")).claims.size, messages_in(lines))
+// Describes each reference that's read in the text of claim 7, as its own words and what they mean.
+pub fn references_in(text: Str) -> List<Text> {
+  found = references.find(tokens.split(text, Span { start: 0, end: text.size }), 7)
+  found.filter(reference => reference.is_read()).map(reference => {
+    meaning = if reference.target is :numbers(range) {
+      "{range.first}..{range.last}"
+    } else {
+      "{reference.target}"
+    }
+
+    "{reference.span.text_in(text)} = {meaning}"
+  })
 }
 
 // Finds the mentions in one claim's words, as if they had no references.

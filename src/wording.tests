@@ -1,5 +1,5 @@
 import ./helpers {
-  answers_to, cited_at, expanded, findings, messages_in, messages_of, preview, references_in,
+  cited_at, effect_of, expanded, findings, messages_in, messages_of, preview, references_in,
 }
 import ./patent { Patent }
 import ./protocol { Chain }
@@ -100,11 +100,11 @@ test "a range ends at a figure that has its own claim, whatever follows" {
 }
 
 test "a list goes on from a range in the way that its end is written" {
-  expect answers_to("claim 2 to the claim No. 3 or No. 4").parents == [2, 3, 4]
+  expect effect_of("claim 2 to the claim No. 3 or No. 4").parents == [2, 3, 4]
 }
 
 test "a range doesn't end in a choice of claims" {
-  expect answers_to(
+  expect effect_of(
     "claim 2 to {each("any one of claims", "a claim", "the kit of claim")} 4"
   ).parents == [2, 4]
 }
